@@ -1,0 +1,13 @@
+# Notes
+
+## Open questions
+- **How much may be held back?** SPEC.md doesn't say what to do when there's a choice. We hold back as little as we can: nothing waits that could take effect, alone or with other changes. When a constraint is any function, that can take exponential time, so the search has a limit that the caller can change. A change that reaches the limit waits, and is marked as undecided.
+- **Can one component restart without the others?** SPEC.md only defines a full restart. We allow it, and a change that would break a constraint goes on waiting.
+
+## What must always hold
+1. The settings that I'm told to run satisfy every constraint, at all times.
+2. An invalid request changes nothing, and a valid one is never refused.
+3. A fixed field never changes until its components restart, and I'm told exactly which components those are.
+4. Nothing that I asked for is lost: each value is running or pending, and a full restart yields exactly my last accepted request.
+5. Asking for a field's running value cancels its pending change.
+6. An immediate change waits only if it would clash with one that's waiting.
