@@ -1,0 +1,107 @@
+// What a user declares about their settings, and whether a set of values fits that.
+
+// Value is what a field can hold, such as an Int, a Text or a variant of the user's own.
+pub type Schema<Value: Owned + Copy + Equal> {
+  internal readonly fields: Map<Text, Field>,
+  internal readonly constraints: List<Constraint<Value>>,
+}
+
+internal type Field {
+  // The components that have to restart for a change to take effect. An immediate field has none.
+  internal readonly components: List<Text>,
+  // The positions in Schema.constraints of those that read this field.
+  internal readonly constraints: List<Size> = [],
+}
+
+// The test is given only the fields that are listed, so no other field can affect it.
+internal type Constraint<Value: Owned + Copy + Equal> {
+  internal readonly name: Text,
+  internal readonly fields: List<Text>,
+  test: fn([Value]) -> Bool,
+}
+
+// A mistake in a declaration. Each case holds a field's name.
+pub type SchemaError = duplicate_field(Text) | no_component(Text) | undeclared_field(Text)
+
+SchemaError is Shown {
+  fn text(self) -> Text {
+    match self {
+      :duplicate_field(name) => "the field {name} is declared twice"
+      :no_component(name) => "the fixed field {name} has no component to restart"
+      :undeclared_field(name) => "a constraint reads the field {name}, which isn't declared"
+    }
+  }
+}
+
+// Why a set of values was refused. It holds a name and never a value, which could be a secret.
+pub type Invalid = unknown(Text) | missing(Text) | not_comparable(Text) | breaks(Text)
+
+Invalid is Shown {
+  fn text(self) -> Text {
+    match self {
+      :unknown(name) => "there is no setting called {name}"
+      :missing(name) => "the setting {name} is missing"
+      :not_comparable(name) => "the setting {name} has a value, such as NaN, that can't be compared"
+      :breaks(constraint) => "the settings break a constraint: {constraint}"
+    }
+  }
+}
+
+pub fn Schema.new() -> Schema<Value> { Schema { fields: Map(), constraints: [] } }
+
+// Declares a field whose changes can take effect at once.
+pub fn Schema.add_immediate(edit self, name: Str) fails SchemaError {
+  if @fields.has(name) { fail :duplicate_field(name) }
+  @fields[name] = Field { components: [] }
+}
+
+// Declares a field that keeps its value until all of these components restart together.
+pub fn Schema.add_fixed(edit self, name: Str, take components: List<Text>) fails SchemaError {
+  if @fields.has(name) { fail :duplicate_field(name) }
+  if components.is_empty() { fail :no_component(name) }
+  @fields[name] = Field { components }
+}
+
+// Declares a constraint on fields that are already declared. `test` is given their values, in the
+// order of `fields`. It's also tried on mixtures of old and new values that break other
+// constraints, so it should return false for what it can't handle, and not panic.
+pub fn Schema.add_constraint(
+  edit self,
+  name: Str,
+  take fields: List<Text>,
+  take test: fn([Value]) -> Bool,
+) fails SchemaError {
+  for field in fields {
+    if not @fields.has(field) { fail :undeclared_field(field) }
+  }
+
+  position = @constraints.size
+  for field in fields {
+    edit readers = @fields[field].constraints
+    if readers.last() != position { readers.push(position) }
+  }
+
+  @constraints.push(Constraint { name, fields, test })
+}
+
+// Fails with the first thing that's wrong with a whole set of values.
+pub fn Schema.validate(self, values: Map<Text, Value>) fails Invalid {
+  for name, value in values {
+    if not @fields.has(name) { fail :unknown(name) }
+
+    // Such a value would always look changed, so a restart could never clear it.
+    if value != value { fail :not_comparable(name) }
+  }
+
+  for name, _ in @fields {
+    if not values.has(name) { fail :missing(name) }
+  }
+
+  for constraint in @constraints {
+    if not constraint.holds(values) { fail :breaks(constraint.name) }
+  }
+}
+
+internal fn Constraint.holds(self, values: Map<Text, Value>) -> Bool {
+  @test(@fields.map(name => values[name]))
+}
