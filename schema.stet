@@ -97,9 +97,12 @@ pub fn Schema.validate(self, values: Map<Text, Value>) fails Invalid {
     if not values.has(name) { fail :missing(name) }
   }
 
-  for constraint in @constraints {
-    if not constraint.holds(values) { fail :breaks(constraint.name) }
-  }
+  if @first_broken(values) is some(constraint) { fail :breaks(constraint.name) }
+}
+
+// Returns the first constraint that the values break. They have to include every field.
+internal fn Schema.first_broken(self, values: Map<Text, Value>) -> read Constraint<Value>? {
+  @constraints.first_where(constraint => not constraint.holds(values))
 }
 
 internal fn Constraint.holds(self, values: Map<Text, Value>) -> Bool {

@@ -1,0 +1,78 @@
+fn is_ascending(values: [Int]) -> Bool { values.is_sorted() }
+fn are_equal(values: [Int]) -> Bool { values.all(value => value == values[0]) }
+fn fit_in_last(values: [Int]) -> Bool { values[..values.size - 1].sum() <= values[values.size - 1] }
+
+// The fields are a, b, c and so on, and a constraint lists its fields as a word, such as "ab".
+fn letters(word: Str) -> List<Text> { word.chars.map(letter => "{letter}") }
+
+fn lettered(values: [Int]) -> Map<Text, Int> {
+  var named = Map<Text, Int>()
+  for at, name in letters("abcdefghijklmnopqrstuvwxyz")[..values.size] { named[name] = values[at] }
+  named
+}
+
+data Rule { fields: Text, test: fn([Int]) -> Bool }
+
+// Returns the mixture's values, and the undecided changes as a word.
+fn mixed(
+  rules: [Rule],
+  running: [Int],
+  requested: [Int],
+  changes: Str,
+  limit: SearchLimit = 100,
+) -> (List<Int>, Text) {
+  var schema = Schema<Int>.new()
+  for name, _ in lettered(running) { schema.add_immediate(name) }
+  for rule in rules {
+    schema.add_constraint(rule.fields, letters(rule.fields), rule.test)
+  }
+
+  mixture = mix(schema, lettered(running), lettered(requested), letters(changes), limit)
+  (mixture.values.values(), mixture.undecided.keys().sorted().join(""))
+}
+
+fn rule(fields: Str, take test: fn([Int]) -> Bool) -> Rule { Rule { fields, test } }
+
+test "a change that would clash is held back, and the others aren't" {
+  rules = [rule("ab", is_ascending)]
+  expect mixed(rules, [1, 2, 0], [5, 9, 7], "ac") == ([1, 2, 7], "")
+  expect mixed(rules, [1, 2, 0], [2, 9, 7], "ac") == ([2, 2, 7], "")
+}
+
+test "holding one change holds those that depend on it" {
+  rules = [rule("ab", is_ascending), rule("bc", is_ascending)]
+  expect mixed(rules, [1, 2, 3], [7, 8, 9], each("ab", "ba")) == ([1, 2, 3], "")
+  expect mixed(rules, [1, 2, 3], [2, 8, 9], each("ab", "ba")) == ([2, 2, 3], "")
+}
+
+test "changes that are only valid together are applied together" {
+  rules = [rule("abc", are_equal), rule("de", is_ascending)]
+  expect mixed(rules, [1, 1, 1, 1, 1], [2, 2, 2, 2, 2], "abcd") == ([2, 2, 2, 1, 1], "")
+}
+
+test "when there's room for one of two changes, the first gets it" {
+  rules = [rule("abc", fit_in_last)]
+  expect mixed(rules, [1, 1, 6], [5, 5, 10], "ab") == ([5, 1, 6], "")
+  expect mixed(rules, [1, 1, 6], [5, 5, 10], "ba") == ([1, 5, 6], "")
+}
+
+test "a partner that doesn't help is put back" {
+  // a only fits if c shrinks, and b is tried first.
+  rules = [rule("abcd", fit_in_last)]
+  expect mixed(rules, [1, 1, 5, 7], [5, 9, 1, 15], "abc") == ([5, 1, 1, 7], "")
+}
+
+test "a change that reaches the limit waits, and is undecided" {
+  rules = [rule("abc", are_equal), rule("de", is_ascending)]
+  expect mixed(rules, [1, 1, 1, 1, 1], [2, 2, 2, 2, 2], "abcd", 2) == ([1, 1, 1, 1, 1], "abc")
+  expect mixed(rules, [1, 1, 1, 1, 1], [2, 2, 2, 2, 2], "abcd", 3) == ([2, 2, 2, 1, 1], "")
+}
+
+test "a change that reached the limit is tried again after a later one makes room" {
+  rules = [rule("abcd", fit_in_last)]
+  expect mixed(rules, [1, 1, 5, 7], [5, 9, 1, 15], "abc", 1) == ([5, 1, 1, 7], "")
+}
+
+test "the limit doesn't matter when nothing clashes" {
+  expect mixed([rule("abc", are_equal)], [1, 1, 1], [2, 2, 2], "abc", 1) == ([2, 2, 2], "")
+}
