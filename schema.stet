@@ -105,6 +105,23 @@ internal fn Schema.first_broken(self, values: Map<Text, Value>) -> read Constrai
   @constraints.first_where(constraint => not constraint.holds(values))
 }
 
+// Returns the names of the constraints that would break if one of these valid values were changed.
+internal fn Schema.broken_by(
+  self,
+  values: Map<Text, Value>,
+  name: Str,
+  value: Value,
+) -> List<Text> {
+  var broken = List<Text>()
+  for position in @fields[name].constraints {
+    constraint = @constraints[position]
+    arguments = constraint.fields.map(field => if field == name { value } else { values[field] })
+    if not constraint.test(arguments) { broken.push(constraint.name) }
+  }
+
+  broken
+}
+
 internal fn Constraint.holds(self, values: Map<Text, Value>) -> Bool {
   @test(@fields.map(name => values[name]))
 }

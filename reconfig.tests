@@ -1,0 +1,116 @@
+fn is_ascending(values: [Int]) -> Bool { values.is_sorted() }
+
+const at_start: Map<Text, Int> = Map.of_pairs([
+  ("log_level", 1),
+  ("port", 80),
+  ("certificate", 1),
+  ("pool", 10),
+  ("min_workers", 2),
+  ("max_workers", 8),
+])
+
+fn server_schema() -> Schema<Int> {
+  var schema = Schema<Int>.new()
+  schema.add_immediate("log_level")
+  schema.add_fixed("port", ["http"])
+  schema.add_fixed("certificate", ["http", "admin"])
+  schema.add_fixed("pool", ["database"])
+  schema.add_immediate("min_workers")
+  schema.add_immediate("max_workers")
+  schema.add_constraint("min <= max", ["min_workers", "max_workers"], is_ascending)
+  schema.add_constraint("max <= pool", ["max_workers", "pool"], is_ascending)
+  schema
+}
+
+fn server() -> Settings<Int> { Settings.new(server_schema(), at_start) }
+
+// The starting values, with some of them replaced.
+fn edited(edits: [(Str, Int)]) -> Map<Text, Int> {
+  var values = copy at_start
+  for (name, value) in edits { values[name] = value }
+  values
+}
+
+test "a server can't start with invalid settings" {
+  expect Settings.new(server_schema(), edited([("pool", 1)])) fails :breaks("max <= pool")
+}
+
+test "an immediate change takes effect, and a fixed one waits" {
+  var settings = server()
+  plan = settings.request(edited([("log_level", 3), ("port", 443)]))
+  expect plan.running == edited([("log_level", 3)]) and plan.changed == ["log_level"]
+  expect plan.pending.keys() == ["port"] and plan.restarts == ["http"]
+  expect plan.pending["port"] == Pending { value: 443, reason: :needs_restart(["http"]) }
+  expect settings.running == plan.running and settings.pending == plan.pending
+}
+
+test "an immediate change that would clash with a waiting one says which constraint holds it" {
+  var settings = server()
+  plan = settings.request(edited([("pool", 50), ("min_workers", 20), ("max_workers", 40)]))
+  expect plan.running == at_start and plan.changed.is_empty() and plan.restarts == ["database"]
+  expect plan.pending["max_workers"] == Pending { value: 40, reason: :clashes(["max <= pool"]) }
+  expect plan.pending["min_workers"] == Pending { value: 20, reason: :clashes(["min <= max"]) }
+}
+
+test "a change that's held back keeps its running value, and not the one from the start" {
+  var settings = server()
+  _ = settings.request(edited([("max_workers", 9)]))
+  expect settings.request(edited([("pool", 50), ("max_workers", 40)])).running["max_workers"] == 9
+}
+
+test "each component is named once" {
+  var settings = server()
+  plan = settings.request(edited([("pool", 50), ("certificate", 2), ("port", 443)]))
+  expect plan.restarts == ["http", "admin", "database"] and settings.restarts() == plan.restarts
+}
+
+test "an invalid request changes nothing, even if its immediate part is valid" {
+  var settings = server()
+  _ = settings.request(edited([("port", 443)]))
+  before = copy settings
+  expect settings.request(edited([("log_level", 3), ("pool", 1)])) fails :breaks("max <= pool")
+  expect settings.request(edited([("log_level", 3), ("prot", 1)])) fails :unknown("prot")
+  expect settings.request(Map()) fails :missing("log_level")
+  expect settings == before
+  expect settings.restart_all().running == edited([("port", 443)])
+}
+
+test "requesting a field's running value cancels its pending change, and no other" {
+  var settings = server()
+  _ = settings.request(edited([("port", 443), ("pool", 50), ("max_workers", 40)]))
+  plan = settings.request(edited([("pool", 50)]))
+  expect plan.pending.keys() == ["pool"] and plan.restarts == ["database"]
+  expect settings.request(at_start).restarts.is_empty() and settings.pending.is_empty()
+}
+
+test "a later request releases a change that no longer clashes" {
+  var settings = server()
+  _ = settings.request(edited([("pool", 50), ("min_workers", 9), ("max_workers", 40)]))
+  plan = settings.request(edited([("min_workers", 9), ("max_workers", 10)]))
+  expect plan.changed == ["min_workers", "max_workers"] and plan.pending.is_empty()
+}
+
+test "a full restart runs the last accepted request" {
+  var settings = server()
+  _ = settings.request(edited([("port", 443)]))
+  last = edited([("log_level", 3), ("pool", 50), ("max_workers", 40)])
+  _ = settings.request(last)
+  plan = settings.restart_all()
+  expect plan.running == last and settings.running == last
+  expect plan.changed == ["pool", "max_workers"]
+  expect plan.pending.is_empty() and plan.restarts.is_empty()
+}
+
+test "a change that the search gave up on says so" {
+  var schema = server_schema()
+  schema.add_constraint("max <= 2 * min", ["max_workers", "min_workers"], is_at_most_double)
+  schema.add_constraint("level <= certificate", ["log_level", "certificate"], is_ascending)
+  start = edited([("min_workers", 2), ("max_workers", 4)])
+  wanted = edited([("min_workers", 5), ("max_workers", 9), ("log_level", 2), ("certificate", 2)])
+
+  var hasty = Settings.new(schema, start, search_limit: 1), patient = Settings.new(schema, start)
+  expect hasty.request(wanted).pending["min_workers"].reason == :undecided(["min <= max"])
+  expect patient.request(wanted).changed == ["min_workers", "max_workers"]
+}
+
+fn is_at_most_double(values: [Int]) -> Bool { values[0] <= 2 * values[1] }
