@@ -66,17 +66,13 @@ pub fn Settings.new(
 // changes.
 pub fn Settings.request(edit self, take values: Map<Text, Value>) -> Plan<Value> fails Invalid {
   @schema.validate(values)
+  @advance(values, Set())
+}
 
-  changes = differences(@schema, @running, values)
-    .filter(name => @schema.fields[name].components.is_empty())
-  mixture = mixing.mix(@schema, @running, values, changes, @search_limit)
-  pending = remainder(@schema, mixture, values)
-  changed = differences(@schema, @running, mixture.values)
-
-  @running = mixture.values
-  @requested = values
-  @pending = pending
-  @plan(changed)
+// Records that these components restart together, and returns the settings to start them with. A
+// change goes on waiting if it also needs another component, or clashes with a change that does.
+pub fn Settings.restart(edit self, components: [Text]) -> Plan<Value> {
+  @advance(@requested, Set.of(components))
 }
 
 // Records a restart of every component, after which the last accepted request is running.
@@ -92,6 +88,25 @@ pub fn Settings.restarts(self) -> List<Text> {
   var components = Set<Text>()
   for name, _ in @pending { components.extend(@schema.fields[name].components) }
   components.into_list()
+}
+
+// Moves as close to a valid request as is possible while only the given components restart.
+fn Settings.advance(
+  edit self,
+  take requested: Map<Text, Value>,
+  restarting: Set<Text>,
+) -> Plan<Value> {
+  changes = differences(@schema, @running, requested)
+    .filter(name => @schema.fields[name].can_change(restarting))
+  mixture = mixing.mix(@schema, @running, requested, changes, @search_limit)
+  pending = remainder(@schema, mixture, requested, restarting)
+  changed = differences(@schema, @running, mixture.values)
+
+  // The user's tests have all run by now, so a panic in one can't leave this half changed.
+  @running = mixture.values
+  @requested = requested
+  @pending = pending
+  @plan(changed)
 }
 
 fn Settings.plan(self, take changed: List<Text>) -> Plan<Value> {
@@ -112,13 +127,14 @@ fn remainder<Value: Owned + Copy + Equal>(
   schema: Schema<Value>,
   mixture: mixing.Mixture<Value>,
   requested: Map<Text, Value>,
+  restarting: Set<Text>,
 ) -> Map<Text, Pending<Value>> {
   var pending = Map<Text, Pending<Value>>()
   for name in differences(schema, mixture.values, requested) {
     value = requested[name]
-    components = schema.fields[name].components
-    reason: Reason = if not components.is_empty() {
-      :needs_restart(components)
+    field = schema.fields[name]
+    reason: Reason = if not field.can_change(restarting) {
+      :needs_restart(field.components)
     } else if mixture.undecided.has(name) {
       :undecided(schema.broken_by(mixture.values, name, value))
     } else {

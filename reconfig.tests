@@ -114,3 +114,40 @@ test "a change that the search gave up on says so" {
 }
 
 fn is_at_most_double(values: [Int]) -> Bool { values[0] <= 2 * values[1] }
+
+test "restarting one component applies its changes and those that it held back" {
+  var settings = server()
+  _ = settings.request(edited([("port", 443), ("pool", 50), ("max_workers", 40)]))
+  plan = settings.restart(["database"])
+  expect plan.running == edited([("pool", 50), ("max_workers", 40)])
+  expect plan.changed == ["pool", "max_workers"] and plan.restarts == ["http"]
+}
+
+test "a field that several components share waits until they restart together" {
+  var settings = server()
+  _ = settings.request(edited([("port", 443), ("certificate", 2)]))
+  expect settings.restart(["http"]).changed == ["port"]
+  expect settings.restart(["admin"]).changed.is_empty()
+  expect settings.pending["certificate"].reason == :needs_restart(["http", "admin"])
+  expect settings.restart(["admin", "http"]).changed == ["certificate"]
+}
+
+test "a restart doesn't apply a change that clashes with another component's" {
+  var schema = server_schema()
+  schema.add_constraint("pool <= port", ["pool", "port"], is_ascending)
+  var settings = Settings.new(schema, at_start)
+  wanted = edited([("pool", 100), ("port", 443)])
+  _ = settings.request(wanted)
+
+  plan = settings.restart(["database"])
+  expect plan.running == at_start and plan.pending["pool"].reason == :clashes(["pool <= port"])
+  expect plan.restarts == ["http", "database"]
+  expect settings.restart(plan.restarts).running == wanted
+}
+
+test "restarting a component that has no fixed fields changes nothing" {
+  var settings = server()
+  _ = settings.request(edited([("port", 443)]))
+  before = copy settings
+  expect settings.restart(["metrics"]).changed.is_empty() and settings == before
+}

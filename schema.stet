@@ -122,6 +122,11 @@ internal fn Schema.broken_by(
   broken
 }
 
+// Whether the field may take a new value while these components restart.
+internal fn Field.can_change(self, restarting: Set<Text>) -> Bool {
+  @components.all(component => restarting.has(component))
+}
+
 internal fn Constraint.holds(self, values: Map<Text, Value>) -> Bool {
   @test(@fields.map(name => values[name]))
 }
