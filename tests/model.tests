@@ -1,0 +1,188 @@
+// Runs the package's public calls on small random schemas, and judges each plan by trying every
+// mixture. A constraint here is a truth table, so it can be any function at all.
+
+import random
+import reconfig { Pending, Plan, Reason, Schema, Settings }
+
+const names: List<Text> = ["a", "b", "c", "d", "e", "f", "g"]
+const component_sets: List<List<Text>> = [["front"], ["back"], ["front", "back"]]
+
+// Each value is 0, 1 or 2, and `permitted` has a row for each number that they spell in base 3.
+data Rule { name: Text, fields: List<Text>, permitted: List<Bool> }
+
+data World {
+  owners: Map<Text, List<Text>>,
+  rules: List<Rule>,
+  // Sets of values that all the rules permit. Few others are valid.
+  valid: List<Map<Text, Int>>,
+}
+
+fn row(values: [Int]) -> Int {
+  var number = 0
+  for value in values { number = number * 3 + value }
+  number
+}
+
+fn permits(values: [Int], permitted: [Bool]) -> Bool { permitted[row(values)] }
+
+fn random_values(edit rng: random.Rng) -> Map<Text, Int> {
+  Map.of(names, name => (name, rng.below(3)))
+}
+
+fn random_world(edit rng: random.Rng) -> World {
+  var owners = Map<Text, List<Text>>(), rules = List<Rule>()
+  for name in names {
+    owners[name] = if rng.chance(0.3) { component_sets[rng.below(3)] } else { [] }
+  }
+
+  valid = List.filled_by(4, _ => random_values(edit rng))
+  for number in 0..rng.below(7) {
+    fields = List.filled_by(rng.between(1, 5), _ => names[rng.below(names.size)])
+    var permitted = List.filled_by(3.pow(fields.size), _ => rng.chance(0.5))
+    for values in valid { permitted[row(fields.map(name => values[name]))] = true }
+    rules.push(Rule { name: "rule {number}", fields, permitted })
+  }
+
+  World { owners, rules, valid }
+}
+
+fn World.schema(self) -> Schema<Int> {
+  var schema = Schema<Int>.new()
+  for name, owners in @owners {
+    if owners.is_empty() { schema.add_immediate(name) } else { schema.add_fixed(name, owners) }
+  }
+
+  for rule in @rules {
+    schema.add_constraint(rule.name, rule.fields, permits(_, rule.permitted))
+  }
+
+  schema
+}
+
+fn World.broken(self, values: Map<Text, Int>) -> List<Text> {
+  @rules
+    .filter(rule => not permits(rule.fields.map(name => values[name]), rule.permitted))
+    .map(rule => rule.name)
+}
+
+fn World.is_free(self, name: Str, restarted: [Text]) -> Bool {
+  @owners[name].all(owner => restarted.has(owner))
+}
+
+// Returns every change that's part of some valid way to apply more of the request.
+fn World.missed(
+  self,
+  running: Map<Text, Int>,
+  requested: Map<Text, Int>,
+  restarted: [Text],
+) -> Set<Text> {
+  held = names.filter(name => running[name] != requested[name] and @is_free(name, restarted))
+  var missed = Set<Text>()
+  for subset in 1..(1 << held.size) {
+    var values = copy running, applied = List<Text>()
+    for bit, name in held {
+      if ((subset >> bit) & 1) == 0 { continue }
+      values[name] = requested[name]
+      applied.push(name)
+    }
+
+    if @broken(values).is_empty() { missed.extend(applied) }
+  }
+
+  missed
+}
+
+fn World.judge(
+  self,
+  plan: Plan<Int>,
+  before: Map<Text, Int>,
+  requested: Map<Text, Int>,
+  restarted: [Text],
+) {
+  running = plan.running
+  expect running.size == names.size and @broken(running).is_empty()
+  expect plan.changed == names.filter(name => running[name] != before[name])
+  expect plan.changed.all(name => running[name] == requested[name] and @is_free(name, restarted))
+
+  waiting = names.filter(name => running[name] != requested[name])
+  expect plan.pending.keys() == waiting
+  var restarts = List<Text>()
+  for owner in waiting.flat_map(name => @owners[name]) { _ = restarts.push_unique(owner) }
+  expect plan.restarts == restarts and restarts.is_empty() == waiting.is_empty()
+
+  missed = @missed(running, requested, restarted)
+  for name, pending in plan.pending {
+    var alone = copy running
+    alone[name] = requested[name]
+    expect pending.value == requested[name]
+    expect @is_free(name, restarted) == (pending.reason is not :needs_restart(_))
+    match pending.reason {
+      :needs_restart(components) => expect components == @owners[name]
+      :clashes(constraints) => expect constraints == @broken(alone) and not missed.has(name)
+      :undecided(constraints) => expect constraints == @broken(alone) and not constraints.is_empty()
+    }
+  }
+}
+
+// Makes a series of random calls, and returns the reason for every change that had to wait.
+fn play(seed: Int, search_limit: Int) -> List<Reason> {
+  var rng = random.new(seed), reasons = List<Reason>()
+  world = random_world(edit rng)
+  var requested = world.valid[0]
+  var settings = Settings.new(world.schema(), requested, search_limit)
+
+  for _ in 0..12 {
+    before = copy settings
+    var restarted = List<Text>()
+    plan = match rng.below(8) {
+      0 => {
+        restarted = ["front", "back"]
+        settings.restart_all()
+      }
+      1 => {
+        restarted = component_sets[rng.below(3)]
+        settings.restart(restarted)
+      }
+      else => {
+        values = if rng.chance(0.7) { world.valid[rng.below(4)] } else { random_values(edit rng) }
+        if world.broken(values).first() is some(first) {
+          expect settings.request(values) fails :breaks(first)
+          expect settings.running == before.running and settings.pending == before.pending
+          expect settings.requested == requested
+          continue
+        }
+
+        requested = values
+        settings.request(values)
+      }
+    }
+
+    world.judge(plan, before.running, requested, restarted)
+    expect settings.running == plan.running and settings.pending == plan.pending
+    expect settings.requested == requested
+
+    var preview = copy settings
+    expect preview.restart(plan.restarts).running == requested
+    for _, pending in plan.pending { reasons.push(pending.reason) }
+  }
+
+  reasons
+}
+
+test "every plan is valid, and holds back only what it has to" (seed: Int) {
+  expect play(seed, reconfig.default_search_limit).all(reason => reason is not :undecided(_))
+}
+
+type SmallLimit = Int where 1 <= it <= 6
+
+test "with a small search limit, whatever is missed is undecided" (seed: Int, limit: SmallLimit) {
+  _ = play(seed, limit)
+}
+
+test "the random worlds reach every kind of reason" {
+  var reasons = List<Reason>()
+  for seed in 0..2000 { reasons.append(play(seed, 3)) }
+  expect reasons.count(reason => reason is :needs_restart(_)) > 100
+  expect reasons.count(reason => reason is :clashes(_)) > 100
+  expect reasons.count(reason => reason is :undecided(_)) > 100
+}
