@@ -1,2 +1,53 @@
 # reconfig
-Splits a new configuration into changes that can take effect now and changes that must wait for a restart, and keeps the running mixture valid.
+Splits a new configuration into changes that can take effect now and changes that must wait for a restart, and keeps the running mixture valid. It only decides: reading the file, applying values and restarting are left to you.
+
+Add it with `stet add PATH/TO/reconfig local/reconfig`.
+
+```stet
+import local/reconfig { Schema, Settings }
+
+fn at_most(values: [Int]) -> Bool { values is [low, high] and low <= high }
+
+fn main() {
+  var schema = Schema<Int>.new()
+  schema.add_immediate("timeout")
+  schema.add_immediate("workers")
+  schema.add_fixed("connections", ["database pool"])
+  schema.add_constraint("each worker has a connection", ["workers", "connections"], at_most)
+
+  at_start: Map<Text, Int> = Map.of_pairs([("timeout", 30), ("workers", 4), ("connections", 8)])
+  var settings = Settings.new(schema, at_start)
+
+  // This fails, and changes nothing, if the request isn't valid as a whole.
+  plan = settings.request(Map.of_pairs([("timeout", 10), ("workers", 16), ("connections", 32)]))
+  Console.print("{plan.changed}")         // ["timeout"]
+  Console.print("{plan.pending.keys()}")  // ["workers", "connections"], as 16 workers don't fit yet
+  Console.print("{plan.restarts}")        // ["database pool"]
+
+  restarted = settings.restart(plan.restarts)
+  Console.print("{restarted.running["workers"]}")  // 16
+}
+```
+
+A value can be of any type that has `==`. For settings of several types, use a variant, as demo/main.stet does.
+
+| Call | What it does |
+|-|-|
+| `schema.add_immediate(name)` | Declares a field that can change at once. |
+| `schema.add_fixed(name, components)` | Declares a field that's fixed until all of those components restart together. |
+| `schema.add_constraint(name, fields, test)` | Declares a constraint. `test` is a named function, and gets those fields' values in that order. It's tried on mixtures that break other constraints, so it should return false and not panic. |
+| `schema.validate(values)` | Fails with `Invalid` if a field is unknown, missing or NaN, or a constraint is broken. |
+| `Settings.new(schema, running)` | Starts from valid values, or fails with `Invalid`. |
+| `settings.request(values)` | Replaces the last request with a whole new one, and returns a `Plan`, or fails with `Invalid`. |
+| `settings.restart(components)` | Records that those components restart together, and returns a `Plan`. |
+| `settings.restart_all()` | Records a full restart, and returns a `Plan`. |
+| `settings.running`, `.requested`, `.pending`, `.restarts()` | Say where things stand. |
+
+A `Plan` has the settings to run (`running`), the fields that just `changed`, the `pending` values, each with its reason, and the components that need `restarts`. Apply the changed fields together, since some may not be valid without the others.
+
+To change one field, edit a copy of `settings.requested` and request that. To preview a call, or if applying its plan might fail, make it on a `copy` of the settings, and keep the copy once it has worked.
+
+## What's held back
+An immediate change waits only if it would break a constraint, and no set of other immediate changes mends that. So a minimum and a maximum that are only valid together move together. A change that waits keeps its running value, and the reason `clashes` names the constraints. If there's room for only one of two changes, they're tried in the order that their fields were declared.
+
+The search tries at most `search_limit` combinations for each change. That's the last argument of `Settings.new`, and its default of 1,024 always settles up to 11 changes that are linked by constraints, or up to 1,024 if no constraint reads more than two of them. A change that reaches the limit waits too, with the reason `undecided`. When nothing clashes, there's no search.
