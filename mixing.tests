@@ -76,3 +76,15 @@ test "a change that reached the limit is tried again after a later one makes roo
 test "the limit doesn't matter when nothing clashes" {
   expect mixed([rule("abc", are_equal)], [1, 1, 1], [2, 2, 2], "abc", 1) == ([2, 2, 2], "")
 }
+
+test "1,024 tries settle 11 linked changes, and not always 12" {
+  size = each(11, 12)
+  all_fields = "abcdefghijklm"[..size + 1]
+
+  // The last field can't change, so every combination of the others fails.
+  running = List.filled(size + 1, 1)
+  requested = List.filled(size + 1, 2)
+  (values, undecided) =
+    mixed([rule(all_fields, are_equal)], running, requested, all_fields[..size], 1024)
+  expect values == running and undecided.is_empty() == (size == 11)
+}

@@ -1,0 +1,65 @@
+// Times one large request on each shape of schema, and checks how much of it takes effect. Every
+// field goes from 1 to 2, including the fixed one, `limit`.
+import reconfig { Schema, Settings }
+
+// `size` is the number of immediate fields, and `applied` is how many of them can change.
+table Shape | size: Int | applied: Int {
+  // Each field is at most the fixed one.
+  separate  | 10_000    | 0
+  // Each field is at most the next, and the last is at most the fixed one.
+  chain     | 1000      | 0
+  // Each field equals the next.
+  lockstep  | 1024      | 1024
+  // The fields share one budget, which has room for half of the changes.
+  budget    | 100       | 50
+}
+
+fn is_ascending(values: [Int]) -> Bool { values.is_sorted() }
+fn are_equal(values: [Int]) -> Bool { values[0] == values[1] }
+
+// The first value is `limit`. The budget is 1.5 for each field, and rises to 3.
+fn fit_budget(values: [Int]) -> Bool { 2 * values[1..].sum() <= 3 * values[0] * (values.size - 1) }
+
+fn schema_of(shape: Shape, names: [Text]) -> Schema<Int> {
+  var schema = Schema<Int>.new()
+  for name in names { schema.add_immediate(name) }
+  schema.add_fixed("limit", ["server"])
+
+  // This one always clashes, so that the search runs.
+  schema.add_immediate("held")
+  schema.add_constraint("held", ["held", "limit"], is_ascending)
+
+  match shape {
+    :separate => for name in names { schema.add_constraint(name, [name, "limit"], is_ascending) }
+    :chain => for at, name in names {
+      schema.add_constraint(name, [name, names.get(at + 1) else "limit"], is_ascending)
+    }
+    :lockstep => for at in 1..names.size {
+      schema.add_constraint(names[at], [names[at - 1], names[at]], are_equal)
+    }
+    :budget => schema.add_constraint("budget", ["limit"] + names, fit_budget)
+  }
+
+  schema
+}
+
+fn all_set_to(names: [Text], value: Int) -> Map<Text, Int> {
+  Map.of(names + ["limit", "held"], name => (name, value))
+}
+
+fn main() -> u8 {
+  for shape in Shape.all {
+    names = List.filled_by(shape.size, number => "field {number}")
+    var settings = Settings.new(schema_of(shape, names), all_set_to(names, 1))
+    start = Clock.monotonic()
+    plan = settings.request(all_set_to(names, 2))
+    Console.print("{shape.name}: {shape.size} fields in {Clock.monotonic() - start}")
+
+    if plan.changed.size != shape.applied {
+      Log.line("{plan.changed.size} fields changed, and not {shape.applied}")
+      return 1
+    }
+  }
+
+  0
+}
