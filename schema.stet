@@ -5,6 +5,12 @@ pub type Schema<Value: Owned + Copy + Equal> {
   internal readonly fields: Map<Text, Field>,
   internal readonly constraints: List<Constraint<Value>>,
 }
+  // A constraint reads only declared fields, and each of those knows of it.
+  claim every position, constraint in @constraints {
+    every name in constraint.fields {
+      @fields.has(name) and @fields[name].constraints.has(position)
+    }
+  }
 
 internal type Field {
   // The components that have to restart for a change to take effect. An immediate field has none.
@@ -51,12 +57,25 @@ pub fn Schema.new() -> Schema<Value> { Schema { fields: Map(), constraints: [] }
 
 // Declares a field whose changes can take effect at once.
 pub fn Schema.add_immediate(edit self, name: Str) fails SchemaError {
+  claim fails == (old @fields).has(name)
+  claim if succeeds { @fields[name].components.is_empty() } else { identical(self, old self) }
+  claim @extends(old self)
+
   if @fields.has(name) { fail :duplicate_field(name) }
   @fields[name] = Field { components: [] }
 }
 
 // Declares a field that keeps its value until all of these components restart together.
 pub fn Schema.add_fixed(edit self, name: Str, take components: List<Text>) fails SchemaError {
+  claim fails == ((old @fields).has(name) or (old components).is_empty())
+  claim if succeeds {
+    @fields[name].components == old components
+  } else {
+    identical(self, old self)
+  }
+
+  claim @extends(old self)
+
   if @fields.has(name) { fail :duplicate_field(name) }
   if components.is_empty() { fail :no_component(name) }
   @fields[name] = Field { components }
@@ -71,6 +90,18 @@ pub fn Schema.add_constraint(
   take fields: List<Text>,
   take test: fn([Value]) -> Bool,
 ) fails SchemaError {
+  claim succeeds == every field in old fields { (old @fields).has(field) }
+  claim if succeeds {
+    identical(
+      @constraints,
+      old @constraints + [Constraint { name, fields: old fields, test: old test }],
+    )
+  } else {
+    identical(self, old self)
+  }
+
+  claim @extends(old self)
+
   for field in fields {
     if not @fields.has(field) { fail :undeclared_field(field) }
   }
@@ -86,6 +117,8 @@ pub fn Schema.add_constraint(
 
 // Fails with the first thing that's wrong with a whole set of values.
 pub fn Schema.validate(self, values: Map<Text, Value>) fails Invalid {
+  claim succeeds == @accepts(values)
+
   for name, value in values {
     if not @fields.has(name) { fail :unknown(name) }
 
@@ -102,6 +135,8 @@ pub fn Schema.validate(self, values: Map<Text, Value>) fails Invalid {
 
 // Returns the first constraint that the values break. They have to include every field.
 internal fn Schema.first_broken(self, values: Map<Text, Value>) -> read Constraint<Value>? {
+  claim (result is none) == @allows(values)
+
   @constraints.first_where(constraint => not constraint.holds(values))
 }
 
@@ -116,7 +151,7 @@ internal fn Schema.broken_by(
   for position in @fields[name].constraints {
     constraint = @constraints[position]
     arguments = constraint.fields.map(field => if field == name { value } else { values[field] })
-    if not constraint.test(arguments) { broken.push(constraint.name) }
+    if not constraint.run(arguments) { broken.push(constraint.name) }
   }
 
   broken
@@ -128,5 +163,43 @@ internal fn Field.can_change(self, restarting: Set<Text>) -> Bool {
 }
 
 internal fn Constraint.holds(self, values: Map<Text, Value>) -> Bool {
-  @test(@fields.map(name => values[name]))
+  claim result == @is_met(values)
+
+  @run(@fields.map(name => values[name]))
+}
+
+fn Constraint.run(self, arguments: [Value]) -> Bool { @test(arguments) }
+
+// The claims are written in terms of these definitions, which are never compiled.
+
+// Whether the user's test returns true for these values, as opposed to false or a panic.
+internal spec fn Constraint.is_met(self, values: Map<Text, Value>) -> Bool {
+  if not every name in @fields { values.has(name) } { return false }
+  arguments = @fields.map(name => values[name])
+  @run(arguments) returns _ and @run(arguments)
+}
+
+// Whether the values satisfy every constraint.
+pub spec fn Schema.allows(self, values: Map<Text, Value>) -> Bool {
+  every constraint in @constraints { constraint.is_met(values) }
+}
+
+// Whether the values are for exactly the declared fields, and none is a NaN.
+pub spec fn Schema.fits(self, values: Map<Text, Value>) -> Bool {
+  (every name, value in values { @fields.has(name) and value == value })
+    and every name, _ in @fields { values.has(name) }
+}
+
+// Whether the values would be a valid request.
+pub spec fn Schema.accepts(self, values: Map<Text, Value>) -> Bool {
+  @fits(values) and @allows(values)
+}
+
+// Whether all of an earlier schema's declarations still stand.
+pub spec fn Schema.extends(self, earlier: Schema<Value>) -> Bool {
+  (every name, field in earlier.fields {
+    @fields.has(name) and @fields[name].components == field.components
+  })
+    and earlier.constraints.size <= @constraints.size
+    and identical(@constraints[..earlier.constraints.size], earlier.constraints[..])
 }
