@@ -26,6 +26,19 @@ internal fn mix<Value: Owned + Copy + Equal>(
   changes: [Text],
   limit: SearchLimit,
 ) -> Mixture<Value> {
+  proved require schema.allows(running)
+  proved require every name in changes {
+    running.has(name) and requested.has(name) and schema.fields.has(name)
+  }
+
+  claim schema.allows(result.values)
+  claim every name: Text {
+    is_same(result.values, running, name)
+      or (changes.has(name) and is_same(result.values, requested, name))
+  }
+
+  claim terminates
+
   // When nothing clashes, the limit mustn't matter.
   var all_applied = copy running
   for name in changes { all_applied[name] = requested[name] }
@@ -35,8 +48,27 @@ internal fn mix<Value: Owned + Copy + Equal>(
 
   var search = Search { values: running, open: Set.of(changes), tries_left: 0 }
   loop {
+    invariant schema.allows(search.values)
+    invariant every name in search.open { changes.has(name) }
+    invariant every name: Text {
+      is_same(search.values, running, name)
+        or (changes.has(name) and is_same(search.values, requested, name))
+    }
+
+    decreases search.open.size
+
     open_before = search.open.size
-    for name in changes { search.decide(schema, requested, name, limit) }
+    for name in changes {
+      invariant search.open.size <= open_before
+      invariant schema.allows(search.values)
+      invariant every other in search.open { changes.has(other) }
+      invariant every other: Text {
+        is_same(search.values, running, other)
+          or (changes.has(other) and is_same(search.values, requested, other))
+      }
+
+      search.decide(schema, requested, name, limit)
+    }
 
     // Deciding one change can make another easy, so those that reached the limit get another turn.
     if search.open.size == open_before { break }
@@ -63,6 +95,18 @@ fn Search.decide(
   name: Str,
   limit: SearchLimit,
 ) {
+  proved require schema.allows(@values) and @is_ready(schema, requested)
+  claim schema.allows(@values)
+  claim @open.size <= old @open.size
+  claim every other: Text {
+    if @open.has(other) { (old @open).has(other) }
+  }
+
+  claim every other: Text {
+    is_same(@values, old @values, other)
+      or ((old @open).has(other) and is_same(@values, requested, other))
+  }
+
   if not @open.swap_remove(name) { return }
   @tries_left = limit
   if @try_apply(schema, requested, name, []) is :gave_up { @open.add(name) }
@@ -78,6 +122,33 @@ fn Search.try_apply(
   name: Str,
   unchecked: [Size],
 ) -> Attempt {
+  proved require @is_ready(schema, requested) and not @open.has(name)
+  proved require @values.has(name) and requested.has(name) and schema.fields.has(name)
+  proved require every position, constraint in schema.constraints {
+    constraint.is_met(@values) or unchecked.has(position) or constraint.fields.has(name)
+  }
+
+  claim if result is :applied {
+    schema.allows(@values) and is_same(@values, requested, name) and every other: Text {
+      if (old @open).has(other) and not @open.has(other) {
+        is_same(@values, requested, other)
+      } else {
+        other == name or is_same(@values, old @values, other)
+      }
+    }
+  } else {
+    every other: Text {
+      is_same(@values, old @values, other) and @open.has(other) == (old @open).has(other)
+    }
+  }
+
+  claim every other: Text {
+    if @open.has(other) { (old @open).has(other) }
+  }
+
+  claim @open.size <= old @open.size
+  decreases @open.size
+
   if @tries_left == 0 { return :gave_up }
   @tries_left -= 1
 
@@ -86,10 +157,26 @@ fn Search.try_apply(
   broken_at = suspects.find_where(position => not schema.constraints[position].holds(@values))
     else return :applied
 
+  spec tried = @values
+  prove every position, constraint in schema.constraints {
+    constraint.is_met(tried) or suspects[broken_at..].has(position)
+  }
+
   // A change that didn't help stays out while the rest are tried, so no combination is tried twice.
   var attempt = Attempt.impossible, left_out = List<Text>()
   for other in schema.constraints[suspects[broken_at]].fields {
+    invariant attempt is :impossible
+    invariant every field: Text { is_same(@values, tried, field) }
+    invariant every field: Text {
+      (old @open).has(field) == (@open.has(field) or left_out.has(field))
+    }
+
+    invariant every field in left_out { not @open.has(field) }
+    invariant @open.size + left_out.size <= old @open.size
+
     if not @open.swap_remove(other) { continue }
+
+    // allow(deep-input): each level uses up one of the tries, which the caller limits.
     attempt = @try_apply(schema, requested, other, suspects[broken_at + 1..])
     if attempt is :applied { break }
     left_out.push(other)
@@ -99,4 +186,22 @@ fn Search.try_apply(
   @open.extend(left_out)
   if attempt is not :applied { @values[name] = previous }
   attempt
+}
+
+// The claims are written in terms of these definitions, which are never compiled.
+
+// Whether two sets of values agree about one field.
+internal spec fn is_same<Value: Owned + Copy + Equal>(
+  a: Map<Text, Value>,
+  b: Map<Text, Value>,
+  name: Str,
+) -> Bool {
+  identical(a.get(name), b.get(name))
+}
+
+// Whether each open change is to a declared field, which has a value and a requested one.
+spec fn Search.is_ready(self, schema: Schema<Value>, requested: Map<Text, Value>) -> Bool {
+  every name in @open {
+    schema.fields.has(name) and @values.has(name) and requested.has(name)
+  }
 }

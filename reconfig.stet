@@ -26,6 +26,8 @@ pub type Settings<Value: Owned + Copy + Equal> {
   // The requested values that aren't running yet, in the order that their fields were declared.
   pub readonly pending: Map<Text, Pending<Value>>,
 }
+  claim @schema.accepts(@running) and @schema.accepts(@requested)
+  claim is_remainder(@pending, @running, @requested)
 
 pub data Pending<Value: Owned + Copy + Equal> { value: Value, reason: Reason }
 
@@ -58,6 +60,13 @@ pub fn Settings.new(
   take running: Map<Text, Value>,
   search_limit: SearchLimit = default_search_limit,
 ) -> Settings<Value> fails Invalid {
+  claim succeeds == (old schema).accepts(old running)
+  claim if succeeds {
+    identical(result.schema, old schema)
+      and identical(result.running, old running)
+      and identical(result.requested, old running)
+  }
+
   schema.validate(running)
   Settings { schema, search_limit, running, requested: running, pending: Map() }
 }
@@ -65,18 +74,37 @@ pub fn Settings.new(
 // Asks for a whole new set of values, in place of the last request. If it isn't valid, nothing
 // changes.
 pub fn Settings.request(edit self, take values: Map<Text, Value>) -> Plan<Value> fails Invalid {
+  claim succeeds == (old @schema).accepts(old values)
+  claim if fails { identical(self, old self) }
+  claim if succeeds {
+    identical(@requested, old values) and @follows(old self, [], result)
+  }
+
+  // Requesting a field's running value cancels its pending change.
+  claim if succeeds {
+    every name, value in old values {
+      if (old @running)[name] == value { not @pending.has(name) and @running[name] == value }
+    }
+  }
+
   @schema.validate(values)
-  @advance(values, Set())
+  @advance(values, [])
 }
 
 // Records that these components restart together, and returns the settings to start them with. A
 // change goes on waiting if it also needs another component, or clashes with a change that does.
 pub fn Settings.restart(edit self, components: [Text]) -> Plan<Value> {
-  @advance(@requested, Set.of(components))
+  claim identical(@requested, old @requested) and @follows(old self, components, result)
+
+  @advance(@requested, components)
 }
 
 // Records a restart of every component, after which the last accepted request is running.
 pub fn Settings.restart_all(edit self) -> Plan<Value> {
+  claim identical(@running, old @requested) and identical(@requested, old @requested)
+  claim identical(@schema, old @schema) and @is_described_by(result, old @running)
+  claim result.pending.is_empty() and result.restarts.is_empty()
+
   changed = @pending.keys()
   @running = @requested
   @pending.clear()
@@ -85,6 +113,8 @@ pub fn Settings.restart_all(edit self) -> Plan<Value> {
 
 // Returns each component that a pending change to a fixed field is waiting for, once.
 pub fn Settings.restarts(self) -> List<Text> {
+  claim every component: Text { result.has(component) == @waits_for(component) }
+
   var components = Set<Text>()
   for name, _ in @pending { components.extend(@schema.fields[name].components) }
   components.into_list()
@@ -94,8 +124,11 @@ pub fn Settings.restarts(self) -> List<Text> {
 fn Settings.advance(
   edit self,
   take requested: Map<Text, Value>,
-  restarting: Set<Text>,
+  restarting: [Text],
 ) -> Plan<Value> {
+  proved require @schema.accepts(requested)
+  claim identical(@requested, old requested) and @follows(old self, restarting, result)
+
   changes = differences(@schema, @running, requested)
     .filter(name => @schema.fields[name].can_change(restarting))
   mixture = mixing.mix(@schema, @running, requested, changes, @search_limit)
@@ -119,6 +152,10 @@ fn differences<Value: Owned + Copy + Equal>(
   before: Map<Text, Value>,
   after: Map<Text, Value>,
 ) -> List<Text> {
+  claim every name: Text {
+    result.has(name) == (schema.fields.has(name) and before.get(name) != after.get(name))
+  }
+
   schema.fields.keys().filter(name => before[name] != after[name])
 }
 
@@ -127,10 +164,17 @@ fn remainder<Value: Owned + Copy + Equal>(
   schema: Schema<Value>,
   mixture: mixing.Mixture<Value>,
   requested: Map<Text, Value>,
-  restarting: Set<Text>,
+  restarting: [Text],
 ) -> Map<Text, Pending<Value>> {
+  proved require schema.fits(mixture.values) and schema.fits(requested)
+  claim is_remainder(result, mixture.values, requested)
+
   var pending = Map<Text, Pending<Value>>()
-  for name in differences(schema, mixture.values, requested) {
+  waiting = differences(schema, mixture.values, requested)
+  for at, name in waiting {
+    invariant every other: Text { pending.has(other) == waiting[..at].has(other) }
+    invariant every other, change in pending { requested.get(other) == change.value }
+
     value = requested[name]
     field = schema.fields[name]
     reason: Reason = if not field.can_change(restarting) {
@@ -145,4 +189,51 @@ fn remainder<Value: Owned + Copy + Equal>(
   }
 
   pending
+}
+
+// The claims are written in terms of these definitions, which are never compiled.
+
+// Whether `pending` holds just the requested values that aren't running.
+spec fn is_remainder<Value: Owned + Copy + Equal>(
+  pending: Map<Text, Pending<Value>>,
+  running: Map<Text, Value>,
+  requested: Map<Text, Value>,
+) -> Bool {
+  (every name: Text {
+    pending.has(name) == (running.get(name) != requested.get(name))
+  }) and every name, change in pending { requested.get(name) == change.value }
+}
+
+// Whether a component has a field with a pending change.
+pub spec fn Settings.waits_for(self, component: Str) -> Bool {
+  any name, _ in @pending {
+    @schema.fields.get(name) is some(field) and field.components.has(component)
+  }
+}
+
+// Whether a plan tells the truth about these settings, and about what changed since `before`.
+pub spec fn Settings.is_described_by(self, plan: Plan<Value>, before: Map<Text, Value>) -> Bool {
+  identical(plan.running, @running)
+    and identical(plan.pending, @pending)
+    and (every name: Text {
+      plan.changed.has(name) == (before.get(name) != @running.get(name))
+    })
+    and every component: Text { plan.restarts.has(component) == @waits_for(component) }
+}
+
+// Whether these settings and their plan may follow earlier ones, when some components restart. A
+// field only changes to its requested value, and only if all of its components restart.
+pub spec fn Settings.follows(
+  self,
+  earlier: Settings<Value>,
+  restarting: [Text],
+  plan: Plan<Value>,
+) -> Bool {
+  identical(@schema, earlier.schema)
+    and @is_described_by(plan, earlier.running)
+    and every name, field in @schema.fields {
+      mixing.is_same(@running, earlier.running, name)
+        or (mixing.is_same(@running, @requested, name)
+          and every component in field.components { restarting.has(component) })
+    }
 }

@@ -158,7 +158,7 @@ internal fn Schema.broken_by(
 }
 
 // Whether the field may take a new value while these components restart.
-internal fn Field.can_change(self, restarting: Set<Text>) -> Bool {
+internal fn Field.can_change(self, restarting: [Text]) -> Bool {
   @components.all(component => restarting.has(component))
 }
 
@@ -184,10 +184,14 @@ pub spec fn Schema.allows(self, values: Map<Text, Value>) -> Bool {
   every constraint in @constraints { constraint.is_met(values) }
 }
 
+// Whether there's a value for every field.
+internal spec fn Schema.is_covered_by(self, values: Map<Text, Value>) -> Bool {
+  every name, _ in @fields { values.has(name) }
+}
+
 // Whether the values are for exactly the declared fields, and none is a NaN.
 pub spec fn Schema.fits(self, values: Map<Text, Value>) -> Bool {
-  (every name, value in values { @fields.has(name) and value == value })
-    and every name, _ in @fields { values.has(name) }
+  (every name, value in values { @fields.has(name) and value == value }) and @is_covered_by(values)
 }
 
 // Whether the values would be a valid request.
