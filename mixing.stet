@@ -6,7 +6,7 @@
 // tries each of those in turn. That finds changes which are only valid together, such as a minimum
 // and a maximum, and never looks at fields that have nothing to do with the clash.
 
-import ./schema { Schema }
+import ./schema { Constraint, Schema }
 
 // How many combinations to try for each change. It also limits the depth of the recursion.
 pub type SearchLimit = Int where it >= 1
@@ -31,30 +31,42 @@ internal fn mix<Value: Owned + Copy + Equal>(
     running.has(name) and requested.has(name) and schema.fields.has(name)
   }
 
-  claim schema.allows(result.values)
-  claim every name: Text {
-    is_same(result.values, running, name)
-      or (changes.has(name) and is_same(result.values, requested, name))
+  claim schema.allows(result.values) and applies_some(changes, running, requested, result.values)
+
+  // No valid mixture applies more, apart from the undecided changes.
+  claim leaves_only(result.undecided, schema, result.values, requested, changes)
+
+  // If the changes are valid all together, then they're all applied.
+  claim every goal: Map<Text, Value> {
+    if schema.allows(goal) and applies_all(changes, running, requested, goal) {
+      applies_all(changes, running, requested, result.values)
+    }
   }
 
   claim terminates
 
   // When nothing clashes, the limit mustn't matter.
   var all_applied = copy running
-  for name in changes { all_applied[name] = requested[name] }
+  for at, name in changes {
+    invariant applies_all(changes[..at], running, requested, all_applied)
+
+    all_applied[name] = requested[name]
+  }
+
   if schema.first_broken(all_applied) is none {
     return Mixture { values: all_applied, undecided: Set() }
+  }
+
+  prove every goal: Map<Text, Value> {
+    if applies_all(changes, running, requested, goal) { not schema.allows(goal) }
   }
 
   var search = Search { values: running, open: Set.of(changes), tries_left: 0 }
   loop {
     invariant schema.allows(search.values)
     invariant every name in search.open { changes.has(name) }
-    invariant every name: Text {
-      is_same(search.values, running, name)
-        or (changes.has(name) and is_same(search.values, requested, name))
-    }
-
+    invariant applies_some(changes, running, requested, search.values)
+    invariant leaves_only(search.open, schema, search.values, requested, changes)
     decreases search.open.size
 
     open_before = search.open.size
@@ -62,10 +74,8 @@ internal fn mix<Value: Owned + Copy + Equal>(
       invariant search.open.size <= open_before
       invariant schema.allows(search.values)
       invariant every other in search.open { changes.has(other) }
-      invariant every other: Text {
-        is_same(search.values, running, other)
-          or (changes.has(other) and is_same(search.values, requested, other))
-      }
+      invariant applies_some(changes, running, requested, search.values)
+      invariant leaves_only(search.open, schema, search.values, requested, changes)
 
       search.decide(schema, requested, name, limit)
     }
@@ -97,15 +107,18 @@ fn Search.decide(
 ) {
   proved require schema.allows(@values) and @is_ready(schema, requested)
   claim schema.allows(@values)
-  claim @open.size <= old @open.size
-  claim every other: Text {
-    if @open.has(other) { (old @open).has(other) }
+  claim @open.size <= old @open.size and (old self).can_reach(@values, requested)
+
+  // A change is only ruled out if no valid mixture has it.
+  claim every goal: Map<Text, Value> {
+    if schema.allows(goal) and (old self).can_reach(goal, requested) {
+      every other in old @open {
+        @open.has(other) or is_same(@values, requested, other) or is_same(goal, @values, other)
+      }
+    }
   }
 
-  claim every other: Text {
-    is_same(@values, old @values, other)
-      or ((old @open).has(other) and is_same(@values, requested, other))
-  }
+  claim every other in @open { (old @open).has(other) }
 
   if not @open.swap_remove(name) { return }
   @tries_left = limit
@@ -142,8 +155,19 @@ fn Search.try_apply(
     }
   }
 
-  claim every other: Text {
-    if @open.has(other) { (old @open).has(other) }
+  claim every other in @open { (old @open).has(other) }
+
+  // It only says that a change is impossible if no choice of the open changes makes it valid.
+  claim if result is :impossible {
+    every goal: Map<Text, Value> {
+      if is_same(goal, requested, name) and every other: Text {
+        other == name
+          or is_same(goal, old @values, other)
+          or ((old @open).has(other) and is_same(goal, requested, other))
+      } {
+        not schema.allows(goal)
+      }
+    }
   }
 
   claim @open.size <= old @open.size
@@ -164,7 +188,17 @@ fn Search.try_apply(
 
   // A change that didn't help stays out while the rest are tried, so no combination is tried twice.
   var attempt = Attempt.impossible, left_out = List<Text>()
-  for other in schema.constraints[suspects[broken_at]].fields {
+  broken = schema.constraints[suspects[broken_at]]
+  for at, other in broken.fields {
+    invariant every field in broken.fields[..at] { not @open.has(field) }
+    invariant every goal: Map<Text, Value> {
+      if schema.allows(goal) and every field: Text {
+        is_same(goal, tried, field) or ((old @open).has(field) and is_same(goal, requested, field))
+      } {
+        every field in left_out { is_same(goal, tried, field) }
+      }
+    }
+
     invariant attempt is :impossible
     invariant every field: Text { is_same(@values, tried, field) }
     invariant every field: Text {
@@ -182,6 +216,19 @@ fn Search.try_apply(
     left_out.push(other)
     if attempt is :gave_up { break }
   }
+
+  // With all of its open fields left out, the broken constraint can't be mended.
+  prove if attempt is :impossible {
+    every goal: Map<Text, Value> {
+      if schema.allows(goal) and every field: Text {
+        is_same(goal, tried, field) or ((old @open).has(field) and is_same(goal, requested, field))
+      } {
+        broken.is_met(goal) and every field in broken.fields { is_same(goal, tried, field) }
+      }
+    }
+  }
+
+  proof same_verdict(broken, tried)
 
   @open.extend(left_out)
   if attempt is not :applied { @values[name] = previous }
@@ -203,5 +250,63 @@ internal spec fn is_same<Value: Owned + Copy + Equal>(
 spec fn Search.is_ready(self, schema: Schema<Value>, requested: Map<Text, Value>) -> Bool {
   every name in @open {
     schema.fields.has(name) and @values.has(name) and requested.has(name)
+  }
+}
+
+// Whether `goal` is these values with some of the open changes applied.
+spec fn Search.can_reach(self, goal: Map<Text, Value>, requested: Map<Text, Value>) -> Bool {
+  every name: Text {
+    is_same(goal, @values, name) or (@open.has(name) and is_same(goal, requested, name))
+  }
+}
+
+// Whether `after` is `before`, with some of the changes given their requested values.
+internal spec fn applies_some<Value: Owned + Copy + Equal>(
+  changes: [Text],
+  before: Map<Text, Value>,
+  requested: Map<Text, Value>,
+  after: Map<Text, Value>,
+) -> Bool {
+  every name: Text {
+    is_same(after, before, name) or (changes.has(name) and is_same(after, requested, name))
+  }
+}
+
+// Whether `after` is `before`, with all of the changes given their requested values.
+internal spec fn applies_all<Value: Owned + Copy + Equal>(
+  changes: [Text],
+  before: Map<Text, Value>,
+  requested: Map<Text, Value>,
+  after: Map<Text, Value>,
+) -> Bool {
+  every name: Text {
+    if changes.has(name) { is_same(after, requested, name) } else { is_same(after, before, name) }
+  }
+}
+
+// Whether every valid way to apply more of the changes to `values` uses only those in `open`.
+internal spec fn leaves_only<Value: Owned + Copy + Equal>(
+  open: Set<Text>,
+  schema: Schema<Value>,
+  values: Map<Text, Value>,
+  requested: Map<Text, Value>,
+  changes: [Text],
+) -> Bool {
+  every goal: Map<Text, Value> {
+    if schema.allows(goal) and applies_some(changes, values, requested, goal) {
+      every name: Text { open.has(name) or is_same(goal, values, name) }
+    }
+  }
+}
+
+// A constraint's verdict depends only on its own fields.
+proof fn same_verdict<Value: Owned + Copy + Equal>(
+  constraint: Constraint<Value>,
+  values: Map<Text, Value>,
+) {
+  claim every other: Map<Text, Value> {
+    if every field in constraint.fields { is_same(other, values, field) } {
+      constraint.is_met(other) == constraint.is_met(values)
+    }
   }
 }

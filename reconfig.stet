@@ -6,7 +6,7 @@
 
 pub module
 
-import ./mixing
+import ./mixing { is_same }
 import ./schema as declared
 
 pub type Schema<Value: Owned + Copy + Equal> = declared.Schema<Value>
@@ -77,7 +77,9 @@ pub fn Settings.request(edit self, take values: Map<Text, Value>) -> Plan<Value>
   claim succeeds == (old @schema).accepts(old values)
   claim if fails { identical(self, old self) }
   claim if succeeds {
-    identical(@requested, old values) and @follows(old self, [], result)
+    identical(@requested, old values)
+      and @follows(old self, [], result)
+      and @holds_back_only_clashes([])
   }
 
   // Requesting a field's running value cancels its pending change.
@@ -95,6 +97,7 @@ pub fn Settings.request(edit self, take values: Map<Text, Value>) -> Plan<Value>
 // change goes on waiting if it also needs another component, or clashes with a change that does.
 pub fn Settings.restart(edit self, components: [Text]) -> Plan<Value> {
   claim identical(@requested, old @requested) and @follows(old self, components, result)
+  claim @holds_back_only_clashes(components)
 
   @advance(@requested, components)
 }
@@ -128,12 +131,27 @@ fn Settings.advance(
 ) -> Plan<Value> {
   proved require @schema.accepts(requested)
   claim identical(@requested, old requested) and @follows(old self, restarting, result)
+  claim @holds_back_only_clashes(restarting)
 
-  changes = differences(@schema, @running, requested)
-    .filter(name => @schema.fields[name].can_change(restarting))
+  changes = free_changes(@schema, @running, requested, restarting)
   mixture = mixing.mix(@schema, @running, requested, changes, @search_limit)
   pending = remainder(@schema, mixture, requested, restarting)
   changed = differences(@schema, @running, mixture.values)
+
+  // If every change is free, then applying them all gives the request, which is valid.
+  prove if every name in pending.keys() { @schema.is_free(name, restarting) } {
+    pending.is_empty()
+  } by {
+    prove mixing.applies_all(changes, @running, requested, requested)
+    prove every name: Text { is_same(mixture.values, requested, name) }
+  }
+
+  // A free field that isn't one of the changes already has its requested value.
+  prove every name: Text {
+    if @schema.is_free(name, restarting) {
+      changes.has(name) or is_same(mixture.values, requested, name)
+    }
+  }
 
   // The user's tests have all run by now, so a panic in one can't leave this half changed.
   @running = mixture.values
@@ -159,6 +177,21 @@ fn differences<Value: Owned + Copy + Equal>(
   schema.fields.keys().filter(name => before[name] != after[name])
 }
 
+// Returns the fields whose changes don't have to wait for a component that isn't restarting.
+fn free_changes<Value: Owned + Copy + Equal>(
+  schema: Schema<Value>,
+  running: Map<Text, Value>,
+  requested: Map<Text, Value>,
+  restarting: [Text],
+) -> List<Text> {
+  claim every name: Text {
+    result.has(name)
+      == (schema.is_free(name, restarting) and running.get(name) != requested.get(name))
+  }
+
+  differences(schema, running, requested).filter(name => schema.fields[name].can_change(restarting))
+}
+
 // Returns the requested values that the mixture leaves out, each with its reason.
 fn remainder<Value: Owned + Copy + Equal>(
   schema: Schema<Value>,
@@ -168,12 +201,20 @@ fn remainder<Value: Owned + Copy + Equal>(
 ) -> Map<Text, Pending<Value>> {
   proved require schema.fits(mixture.values) and schema.fits(requested)
   claim is_remainder(result, mixture.values, requested)
+  claim every name, change in result {
+    (change.reason is :undecided(_))
+      == (mixture.undecided.has(name) and schema.is_free(name, restarting))
+  }
 
   var pending = Map<Text, Pending<Value>>()
   waiting = differences(schema, mixture.values, requested)
   for at, name in waiting {
     invariant every other: Text { pending.has(other) == waiting[..at].has(other) }
     invariant every other, change in pending { requested.get(other) == change.value }
+    invariant every other, change in pending {
+      (change.reason is :undecided(_))
+        == (mixture.undecided.has(other) and schema.is_free(other, restarting))
+    }
 
     value = requested[name]
     field = schema.fields[name]
@@ -221,8 +262,7 @@ pub spec fn Settings.is_described_by(self, plan: Plan<Value>, before: Map<Text, 
     and every component: Text { plan.restarts.has(component) == @waits_for(component) }
 }
 
-// Whether these settings and their plan may follow earlier ones, when some components restart. A
-// field only changes to its requested value, and only if all of its components restart.
+// Whether these settings and their plan may follow earlier ones, when some components restart.
 pub spec fn Settings.follows(
   self,
   earlier: Settings<Value>,
@@ -231,9 +271,33 @@ pub spec fn Settings.follows(
 ) -> Bool {
   identical(@schema, earlier.schema)
     and @is_described_by(plan, earlier.running)
-    and every name, field in @schema.fields {
-      mixing.is_same(@running, earlier.running, name)
-        or (mixing.is_same(@running, @requested, name)
-          and every component in field.components { restarting.has(component) })
+    and @is_step(earlier.running, @running, restarting)
+}
+
+// Whether `after` differs from `before` only by requested values, in fields that are free to
+// change.
+pub spec fn Settings.is_step(
+  self,
+  before: Map<Text, Value>,
+  after: Map<Text, Value>,
+  restarting: [Text],
+) -> Bool {
+  every name: Text {
+    is_same(after, before, name)
+      or (@schema.is_free(name, restarting) and is_same(after, @requested, name))
+  }
+}
+
+// Whether nothing is pending that could be running, when some components restart. Something can
+// only be pending if a change is waiting for another component, and no valid settings go a step
+// further, except by changes that are marked as undecided.
+pub spec fn Settings.holds_back_only_clashes(self, restarting: [Text]) -> Bool {
+  (@pending.is_empty() or any name, _ in @pending { not @schema.is_free(name, restarting) })
+    and every goal: Map<Text, Value> {
+      if @schema.allows(goal) and @is_step(@running, goal, restarting) {
+        every name, change in @pending {
+          change.reason is :undecided(_) or is_same(goal, @running, name)
+        }
+      }
     }
 }

@@ -199,6 +199,12 @@ pub spec fn Schema.accepts(self, values: Map<Text, Value>) -> Bool {
   @fits(values) and @allows(values)
 }
 
+// Whether a field is immediate, or else all of its components are among those that restart.
+pub spec fn Schema.is_free(self, name: Str, restarting: [Text]) -> Bool {
+  @fields.get(name) is some(field)
+    and every component in field.components { restarting.has(component) }
+}
+
 // Whether all of an earlier schema's declarations still stand.
 pub spec fn Schema.extends(self, earlier: Schema<Value>) -> Bool {
   (every name, field in earlier.fields {
