@@ -178,6 +178,12 @@ fn Search.try_apply(
 
   previous = replace(edit @values[name], requested[name])
   suspects = unchecked + schema.fields[name].constraints
+
+  // The change can only have broken the constraints that read its field.
+  prove every position, constraint in schema.constraints {
+    constraint.is_met(@values) or suspects.has(position)
+  }
+
   broken_at = suspects.find_where(position => not schema.constraints[position].holds(@values))
     else return :applied
 

@@ -10,6 +10,7 @@ pub fn restart_after(take settings: Settings<Int>, steps: [Step]) -> Bool {
   var current = settings
   var last_accepted = copy current.requested
   for step in steps {
+    // Only an accepted request changes what a restart will run.
     invariant identical(current.requested, last_accepted)
 
     match step {

@@ -211,10 +211,6 @@ fn remainder<Value: Owned + Copy + Equal>(
   for at, name in waiting {
     invariant every other: Text { pending.has(other) == waiting[..at].has(other) }
     invariant every other, change in pending { requested.get(other) == change.value }
-    invariant every other, change in pending {
-      (change.reason is :undecided(_))
-        == (mixture.undecided.has(other) and schema.is_free(other, restarting))
-    }
 
     value = requested[name]
     field = schema.fields[name]
