@@ -21,6 +21,9 @@ fn mixed(
   changes: Str,
   limit: SearchLimit = 100,
 ) -> (List<Int>, Text) {
+  // This is what `mix` asks of its callers: each change is to a field.
+  require letters(changes).all(name => lettered(running).has(name))
+
   var schema = Schema<Int>.new()
   for name, _ in lettered(running) { schema.add_immediate(name) }
   for rule in rules {
