@@ -51,3 +51,18 @@ To change one field, edit a copy of `settings.requested` and request that. To pr
 An immediate change waits only if it would break a constraint, and no set of other immediate changes mends that. So a minimum and a maximum that are only valid together move together. A change that waits keeps its running value, and the reason `clashes` names the constraints. If there's room for only one of two changes, they're tried in the order that their fields were declared.
 
 The search tries at most `search_limit` combinations for each change. That's the last argument of `Settings.new`, and its default of 1,024 always settles up to 11 changes that are linked by constraints, or up to 1,024 if no constraint reads more than two of them. A change that reaches the limit waits too, with the reason `undecided`. When nothing clashes, there's no search.
+
+With no clash, a request takes time in proportion to the size of the schema. The slow cases are one constraint over many changes that don't all fit (0.3 s for 100, and 20 s for 1,000), and a long chain of held changes (0.15 s for 1,000, and 20 s for 10,000). A lower limit shortens the first.
+
+## What's proved
+- The running settings satisfy every constraint, from `new` onward.
+- A request is accepted exactly when it's valid, and one that's refused changes nothing.
+- A field only changes to its requested value, and a fixed one only when all of its components restart.
+- `pending` holds exactly the requested values that aren't running, and requesting a field's running value takes it out.
+- A plan's `changed` names exactly the fields that changed, and its `restarts` names exactly the components of the pending fixed fields. Restarting those together runs the whole request.
+- After any series of calls, a full restart yields exactly the last accepted request.
+- Nothing is pending unless a fixed change is. No valid settings apply more of the immediate changes, apart from those that are marked `undecided`.
+
+The proofs are checked with Int values and with the demo's variant, and those about several calls (proved.stet) with Int. They cover the calls that return, so they say nothing of one in which a constraint's test panics. To rely on one for your own type and tests, claim it on your function that calls the package.
+
+The rest is only tested, mostly on random schemas, by trying every mixture: that a change is `undecided` only when the search is as large as this page says, the names in a reason, the order of the lists, which of two competing changes wins, and floats.

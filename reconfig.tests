@@ -151,3 +151,12 @@ test "restarting a component that has no fixed fields changes nothing" {
   before = copy settings
   expect settings.restart(["metrics"]).changed.is_empty() and settings == before
 }
+
+test "floats can be settings, and 0.0 is the same value as -0.0" {
+  var schema = Schema<F64>.new()
+  schema.add_fixed("sample_rate", ["tracer"])
+  running: Map<Text, F64> = Map.of_pairs([("sample_rate", 0.0)])
+  var settings = Settings.new(schema, running)
+  expect settings.request(Map.of_pairs([("sample_rate", 0.5)])).restarts == ["tracer"]
+  expect settings.request(Map.of_pairs([("sample_rate", -0.0)])).pending.is_empty()
+}
