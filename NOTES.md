@@ -11,9 +11,11 @@
 4. Nothing that I asked for is lost: each value is running or pending, and a full restart yields exactly my last accepted request.
 5. Asking for a field's running value cancels its pending change.
 6. An immediate change waits only if it would clash with one that's waiting.
+7. When changes compete, mine never loses to a field that I declared later, unless an earlier change needs that one or I'm told that it's undecided.
 
 ## Other rules
 - Any name can be given to `restart`, since a component needn't have a fixed field. One that has none changes nothing.
 - A reason describes the latest call. A fixed field that a restart couldn't apply has `clashes`, and goes back to `needs_restart` at the next request.
+- A change that reaches the search limit is tried again once others have been decided. If that rules it out, it has `clashes`, unless a later field's change was applied first. Then it stays `undecided`, since it might have had that one's room.
 - An invalid request reports one problem: an unknown field or a NaN, or else a missing field, or else the first constraint that it breaks, in the order declared.
 - Values are compared with `==`, so going from 0.0 to -0.0 isn't a change.

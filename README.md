@@ -48,9 +48,9 @@ A `Plan` has the settings to run (`running`), the fields that just `changed`, th
 To change one field, edit a copy of `settings.requested` and request that. To preview a call, or if applying its plan might fail, make it on a `copy` of the settings, and keep the copy once it has worked.
 
 ## What's held back
-An immediate change waits only if it would break a constraint, and no set of other immediate changes mends that. So a minimum and a maximum that are only valid together move together. A change that waits keeps its running value, and the reason `clashes` names the constraints. If there's room for only one of two changes, they're tried in the order that their fields were declared.
+An immediate change waits only if it would break a constraint, and no set of other immediate changes mends that. So a minimum and a maximum that are only valid together move together. A change that waits keeps its running value, and the reason `clashes` names the constraints. If there's room for only one of two changes, the field that was declared first gets it, unless a change that's earlier still can't do without the other. The order in which a constraint lists its fields plays no part.
 
-The search tries at most `search_limit` combinations for each change. That's the last argument of `Settings.new`, and its default of 1,024 always settles up to 11 changes that are linked by constraints, or up to 1,024 if no constraint reads more than two of them. A change that reaches the limit waits too, with the reason `undecided`. When nothing clashes, there's no search.
+The search tries at most `search_limit` combinations for each change. That's the last argument of `Settings.new`, and its default of 1,024 always settles up to 11 changes that are linked by constraints, or up to 1,024 if no constraint reads more than two of them. A change that reaches the limit waits too, with the reason `undecided`, and a later one may take its room. When nothing clashes, there's no search.
 
 With no clash, a request takes time in proportion to the size of the schema. The slow cases are one constraint over many changes that don't all fit (0.3 s for 100, and 20 s for 1,000), and a long chain of held changes (0.15 s for 1,000, and 20 s for 10,000). A lower limit shortens the first.
 

@@ -5,6 +5,9 @@
 // breaks a constraint, only another change to one of that constraint's fields can mend it, so it
 // tries each of those in turn. That finds changes which are only valid together, such as a minimum
 // and a maximum, and never looks at fields that have nothing to do with the clash.
+//
+// A change that was only applied to mend a constraint stays open until its own turn, and a search
+// before then may take it back. So it can't use up the room of a change that comes before it.
 
 import ./schema { Constraint, Schema }
 
@@ -18,7 +21,7 @@ internal data Mixture<Value: Owned + Copy + Equal> {
 }
 
 // Gives as many of the fields in `changes` their requested values as the constraints allow. Earlier
-// ones are tried first. `running` has to be valid, and `requested` has to have every field.
+// ones take priority. `running` has to be valid, and `requested` has to have every field.
 internal fn mix<Value: Owned + Copy + Equal>(
   schema: Schema<Value>,
   running: Map<Text, Value>,
@@ -62,111 +65,119 @@ internal fn mix<Value: Owned + Copy + Equal>(
   }
 
   var search = Search { values: running, open: Set.of(changes), tries_left: 0 }
+  var undecided = Set.of(changes)
+
+  // No change has been kept from this position on.
+  var kept_until: Size = 0
   loop {
     invariant schema.allows(search.values)
-    invariant every name in search.open { changes.has(name) }
+    invariant every name in search.open { changes.has(name) and undecided.has(name) }
     invariant applies_some(changes, running, requested, search.values)
-    invariant leaves_only(search.open, schema, search.values, requested, changes)
+    invariant search.rules_out_rightly(schema, running, requested, changes)
     decreases search.open.size
 
     open_before = search.open.size
-    for name in changes {
+    for at, name in changes {
       invariant search.open.size <= open_before
       invariant schema.allows(search.values)
-      invariant every other in search.open { changes.has(other) }
+      invariant every other in search.open { changes.has(other) and undecided.has(other) }
       invariant applies_some(changes, running, requested, search.values)
-      invariant leaves_only(search.open, schema, search.values, requested, changes)
+      invariant search.rules_out_rightly(schema, running, requested, changes)
 
-      search.decide(schema, requested, name, limit)
+      if not search.open.has(name) { continue }
+      match search.decide(schema, running, requested, name, limit) {
+        :succeeded => {
+          undecided.swap_remove(name)
+          kept_until = max(kept_until, at + 1)
+        }
+        // If a later change was kept first, a longer search might have given this one its room.
+        :impossible => if kept_until <= at { undecided.swap_remove(name) }
+        :gave_up => {}
+      }
     }
 
     // Deciding one change can make another easy, so those that reached the limit get another turn.
     if search.open.size == open_before { break }
   }
 
-  Mixture { values: search.values, undecided: search.open }
+  Mixture { values: search.values, undecided }
 }
 
 type Search<Value: Owned + Copy + Equal> {
   values: Map<Text, Value>,
-  // The changes that have been neither applied nor ruled out.
+  // The changes that have been neither kept nor ruled out. Each may be applied for now, or not.
   open: Set<Text>,
   tries_left: Int,
 }
 
-type Attempt = applied | impossible | gave_up
+type Attempt = succeeded | impossible | gave_up
 
-// Applies an open change or rules it out, unless that takes more tries than the limit. One that's
-// ruled out stays so, since applying other changes only leaves fewer combinations.
+// Keeps an open change or rules it out, unless that takes more tries than the limit. One that's
+// ruled out stays so, since keeping other changes only leaves fewer combinations.
 fn Search.decide(
   edit self,
   schema: Schema<Value>,
+  running: Map<Text, Value>,
   requested: Map<Text, Value>,
   name: Str,
   limit: SearchLimit,
-) {
-  proved require schema.allows(@values) and @is_ready(schema, requested)
-  claim schema.allows(@values)
-  claim @open.size <= old @open.size and (old self).can_reach(@values, requested)
+) -> Attempt {
+  proved require schema.allows(@values) and @is_ready(schema, running, requested)
+  proved require @open.has(name)
+  claim schema.allows(@values) and (old self).can_reach(@values, running, requested)
+  claim (result is :succeeded) == is_same(@values, requested, name)
+  claim @open.size <= old @open.size
+  claim every other: Text {
+    @open.has(other) == ((old @open).has(other) and (other != name or result is :gave_up))
+  }
 
   // A change is only ruled out if no valid mixture has it.
-  claim every goal: Map<Text, Value> {
-    if schema.allows(goal) and (old self).can_reach(goal, requested) {
-      every other in old @open {
-        @open.has(other) or is_same(@values, requested, other) or is_same(goal, @values, other)
+  claim if result is :impossible {
+    every goal: Map<Text, Value> {
+      if schema.allows(goal) and (old self).can_reach(goal, running, requested) {
+        is_same(goal, @values, name)
       }
     }
   }
 
-  claim every other in @open { (old @open).has(other) }
+  @open.swap_remove(name)
+  if @values[name] == requested[name] { return :succeeded }
 
-  if not @open.swap_remove(name) { return }
   @tries_left = limit
-  if @try_apply(schema, requested, name, []) is :gave_up { @open.add(name) }
+  attempt = @try_switch(schema, running, requested, name, [])
+  if attempt is :gave_up { @open.add(name) }
+  attempt
 }
 
-// Applies the change to `name`, along with any open changes that it needs, or else leaves the
-// values and the open changes as they were. `unchecked` has the position of every constraint that
-// may be broken, apart from those that read `name`.
-fn Search.try_apply(
+// Applies the change to `name`, or takes it back if it's applied, and does the same to any open
+// changes that this needs. If it can't, it leaves the values as they were. `unchecked` has the
+// position of every constraint that may be broken, apart from those that read `name`.
+fn Search.try_switch(
   edit self,
   schema: Schema<Value>,
+  running: Map<Text, Value>,
   requested: Map<Text, Value>,
   name: Str,
   unchecked: [Size],
 ) -> Attempt {
-  proved require @is_ready(schema, requested) and not @open.has(name)
-  proved require @values.has(name) and requested.has(name) and schema.fields.has(name)
+  proved require @is_ready(schema, running, requested) and not @open.has(name)
+  proved require is_either(@values, running, requested, name) and schema.fields.has(name)
   proved require every position, constraint in schema.constraints {
     constraint.is_met(@values) or unchecked.has(position) or constraint.fields.has(name)
   }
 
-  claim if result is :applied {
-    schema.allows(@values) and is_same(@values, requested, name) and every other: Text {
-      if (old @open).has(other) and not @open.has(other) {
-        is_same(@values, requested, other)
-      } else {
-        other == name or is_same(@values, old @values, other)
-      }
-    }
+  claim if result is :succeeded {
+    schema.allows(@values) and (old self).can_switch_to(@values, running, requested, name)
   } else {
-    every other: Text {
-      is_same(@values, old @values, other) and @open.has(other) == (old @open).has(other)
-    }
+    every other: Text { is_same(@values, old @values, other) }
   }
 
-  claim every other in @open { (old @open).has(other) }
+  claim every other: Text { @open.has(other) == (old @open).has(other) }
 
-  // It only says that a change is impossible if no choice of the open changes makes it valid.
+  // It only says that a switch is impossible if no choice of the open changes makes it valid.
   claim if result is :impossible {
     every goal: Map<Text, Value> {
-      if is_same(goal, requested, name) and every other: Text {
-        other == name
-          or is_same(goal, old @values, other)
-          or ((old @open).has(other) and is_same(goal, requested, other))
-      } {
-        not schema.allows(goal)
-      }
+      if (old self).can_switch_to(goal, running, requested, name) { not schema.allows(goal) }
     }
   }
 
@@ -176,37 +187,36 @@ fn Search.try_apply(
   if @tries_left == 0 { return :gave_up }
   @tries_left -= 1
 
-  previous = replace(edit @values[name], requested[name])
+  switched = if @values[name] == requested[name] { running[name] } else { requested[name] }
+  previous = replace(edit @values[name], switched)
   suspects = unchecked + schema.fields[name].constraints
 
-  // The change can only have broken the constraints that read its field.
+  // The switch can only have broken the constraints that read its field.
   prove every position, constraint in schema.constraints {
     constraint.is_met(@values) or suspects.has(position)
   }
 
   broken_at = suspects.find_where(position => not schema.constraints[position].holds(@values))
-    else return :applied
+    else return :succeeded
 
-  spec tried = @values
+  spec tried = self
   prove every position, constraint in schema.constraints {
-    constraint.is_met(tried) or suspects[broken_at..].has(position)
+    constraint.is_met(tried.values) or suspects[broken_at..].has(position)
   }
 
-  // A change that didn't help stays out while the rest are tried, so no combination is tried twice.
+  // A switch that didn't help stays out while the rest are tried, so no combination is tried twice.
   var attempt = Attempt.impossible, left_out = List<Text>()
   broken = schema.constraints[suspects[broken_at]]
   for at, other in broken.fields {
     invariant every field in broken.fields[..at] { not @open.has(field) }
     invariant every goal: Map<Text, Value> {
-      if schema.allows(goal) and every field: Text {
-        is_same(goal, tried, field) or ((old @open).has(field) and is_same(goal, requested, field))
-      } {
-        every field in left_out { is_same(goal, tried, field) }
+      if schema.allows(goal) and tried.can_reach(goal, running, requested) {
+        every field in left_out { is_same(goal, tried.values, field) }
       }
     }
 
     invariant attempt is :impossible
-    invariant every field: Text { is_same(@values, tried, field) }
+    invariant every field: Text { is_same(@values, tried.values, field) }
     invariant every field: Text {
       (old @open).has(field) == (@open.has(field) or left_out.has(field))
     }
@@ -217,27 +227,24 @@ fn Search.try_apply(
     if not @open.swap_remove(other) { continue }
 
     // allow(deep-input): each level uses up one of the tries, which the caller limits.
-    attempt = @try_apply(schema, requested, other, suspects[broken_at + 1..])
-    if attempt is :applied { break }
+    attempt = @try_switch(schema, running, requested, other, suspects[broken_at + 1..])
     left_out.push(other)
-    if attempt is :gave_up { break }
+    if attempt is not :impossible { break }
   }
 
   // With all of its open fields left out, the broken constraint can't be mended.
   prove if attempt is :impossible {
     every goal: Map<Text, Value> {
-      if schema.allows(goal) and every field: Text {
-        is_same(goal, tried, field) or ((old @open).has(field) and is_same(goal, requested, field))
-      } {
-        broken.is_met(goal) and every field in broken.fields { is_same(goal, tried, field) }
+      if schema.allows(goal) and tried.can_reach(goal, running, requested) {
+        broken.is_met(goal) and every field in broken.fields { is_same(goal, tried.values, field) }
       }
     }
   }
 
-  proof same_verdict(broken, tried)
+  proof same_verdict(broken, tried.values)
 
   @open.extend(left_out)
-  if attempt is not :applied { @values[name] = previous }
+  if attempt is not :succeeded { @values[name] = previous }
   attempt
 }
 
@@ -252,17 +259,79 @@ internal spec fn is_same<Value: Owned + Copy + Equal>(
   identical(a.get(name), b.get(name))
 }
 
-// Whether each open change is to a declared field, which has a value and a requested one.
-spec fn Search.is_ready(self, schema: Schema<Value>, requested: Map<Text, Value>) -> Bool {
+// Whether a field has a running value and a requested one, and `values` gives it one of them.
+spec fn is_either<Value: Owned + Copy + Equal>(
+  values: Map<Text, Value>,
+  running: Map<Text, Value>,
+  requested: Map<Text, Value>,
+  name: Str,
+) -> Bool {
+  running.has(name)
+    and requested.has(name)
+    and (is_same(values, running, name) or is_same(values, requested, name))
+}
+
+// Whether each open change is to a declared field, which has one of its two values.
+spec fn Search.is_ready(
+  self,
+  schema: Schema<Value>,
+  running: Map<Text, Value>,
+  requested: Map<Text, Value>,
+) -> Bool {
   every name in @open {
-    schema.fields.has(name) and @values.has(name) and requested.has(name)
+    schema.fields.has(name) and is_either(@values, running, requested, name)
   }
 }
 
-// Whether `goal` is these values with some of the open changes applied.
-spec fn Search.can_reach(self, goal: Map<Text, Value>, requested: Map<Text, Value>) -> Bool {
+// Whether `goal` is these values with some of the open changes switched.
+spec fn Search.can_reach(
+  self,
+  goal: Map<Text, Value>,
+  running: Map<Text, Value>,
+  requested: Map<Text, Value>,
+) -> Bool {
   every name: Text {
-    is_same(goal, @values, name) or (@open.has(name) and is_same(goal, requested, name))
+    is_same(goal, @values, name) or (@open.has(name) and is_either(goal, running, requested, name))
+  }
+}
+
+// Whether `goal` is these values with `name` switched, and some of the open changes too.
+spec fn Search.can_switch_to(
+  self,
+  goal: Map<Text, Value>,
+  running: Map<Text, Value>,
+  requested: Map<Text, Value>,
+  name: Str,
+) -> Bool {
+  is_same(goal, if is_same(@values, requested, name) { running } else { requested }, name)
+    and every other: Text {
+      other == name
+        or is_same(goal, @values, other)
+        or (@open.has(other) and is_either(goal, running, requested, other))
+    }
+}
+
+// Whether a change is applied, and can no longer be taken back.
+spec fn Search.keeps(self, requested: Map<Text, Value>, name: Str) -> Bool {
+  not @open.has(name) and is_same(@values, requested, name)
+}
+
+// Whether no valid mixture has all the changes that are kept, and one that's been ruled out.
+spec fn Search.rules_out_rightly(
+  self,
+  schema: Schema<Value>,
+  running: Map<Text, Value>,
+  requested: Map<Text, Value>,
+  changes: [Text],
+) -> Bool {
+  every goal: Map<Text, Value> {
+    if schema.allows(goal)
+        and applies_some(changes, running, requested, goal)
+        and every name in changes {
+          not @keeps(requested, name) or is_same(goal, requested, name)
+        } {
+      @can_reach(goal, running, requested)
+    }
   }
 }
 

@@ -59,6 +59,18 @@ test "when there's room for one of two changes, the first gets it" {
   expect mixed(rules, [1, 1, 6], [5, 5, 10], "ba") == ([1, 5, 6], "")
 }
 
+test "a partner gives way to an earlier change, if another partner will do" {
+  // a needs c or d to shrink, and b only fits if c doesn't.
+  rules = [rule(each("acde", "adce"), fit_in_last), rule("bc", is_ascending)]
+  expect mixed(rules, [1, 1, 5, 5, 11], [5, 5, 1, 1, 11], "abcd") == ([5, 5, 5, 1, 11], "")
+}
+
+test "a partner doesn't give way if an earlier change can't do without it" {
+  // a needs c to shrink, and b only fits if it doesn't.
+  rules = [rule("acd", fit_in_last), rule("bc", is_ascending)]
+  expect mixed(rules, [1, 1, 5, 6], [5, 5, 1, 6], "abc") == ([5, 1, 1, 6], "")
+}
+
 test "a partner that doesn't help is put back" {
   // a only fits if c shrinks, and b is tried first.
   rules = [rule("abcd", fit_in_last)]
@@ -73,7 +85,22 @@ test "a change that reaches the limit waits, and is undecided" {
 
 test "a change that reached the limit is tried again after a later one makes room" {
   rules = [rule("abcd", fit_in_last)]
-  expect mixed(rules, [1, 1, 5, 7], [5, 9, 1, 15], "abc", 1) == ([5, 1, 1, 7], "")
+
+  // One try can't show that b wouldn't fit in place of c, which comes after it. Four can.
+  expect mixed(rules, [1, 1, 5, 7], [5, 9, 1, 15], "abc", 1) == ([5, 1, 1, 7], "b")
+  expect mixed(rules, [1, 1, 5, 7], [5, 9, 1, 15], "abc", 4) == ([5, 1, 1, 7], "")
+}
+
+test "a change that reached the limit is undecided if a later one then takes its room" {
+  // a and c move together, and there's room for either a or b.
+  rules = [rule("abd", fit_in_last), rule("ac", are_equal)]
+  expect mixed(rules, [1, 1, 1, 6], [5, 5, 5, 10], "abc", 1) == ([1, 5, 1, 6], "a")
+  expect mixed(rules, [1, 1, 1, 6], [5, 5, 5, 10], "abc", 2) == ([5, 1, 5, 6], "")
+}
+
+test "a change that reached the limit is ruled out once those that it needs have been" {
+  rules = [rule("ab", is_ascending), rule("bc", is_ascending), rule("cd", is_ascending)]
+  expect mixed(rules, [1, 1, 1, 1], [2, 2, 2, 2], "abc", 1) == ([1, 1, 1, 1], "")
 }
 
 test "the limit doesn't matter when nothing clashes" {

@@ -115,6 +115,24 @@ test "a change that the search gave up on says so" {
 
 fn is_at_most_double(values: [Int]) -> Bool { values[0] <= 2 * values[1] }
 
+fn fit_in_eleven(values: [Int]) -> Bool { values.sum() <= 11 }
+fn reach_first(values: [Int]) -> Bool { values[0] <= values[1..].sum() }
+
+test "the field that was declared first wins, however a constraint lists them" {
+  var schema = Schema<Int>.new()
+  for name in ["a", "b", "c"] { schema.add_immediate(name) }
+  schema.add_fixed("floor", ["server"])
+  listed = each("abc", "acb", "bac", "bca", "cab", "cba").chars.map(letter => "{letter}")
+  schema.add_constraint("budget", listed, fit_in_eleven)
+  schema.add_constraint("floor", ["floor", "b", "c"], reach_first)
+
+  // a needs b or c to shrink, and the floor only lets one of them.
+  running: Map<Text, Int> = Map.of_pairs([("a", 1), ("b", 5), ("c", 5), ("floor", 6)])
+  var settings = Settings.new(schema, running)
+  plan = settings.request(Map.of_pairs([("a", 5), ("b", 1), ("c", 1), ("floor", 2)]))
+  expect plan.changed == ["a", "b"] and plan.pending["c"].reason == :clashes(["floor"])
+}
+
 test "restarting one component applies its changes and those that it held back" {
   var settings = server()
   _ = settings.request(edited([("port", 443), ("pool", 50), ("max_workers", 40)]))

@@ -69,15 +69,15 @@ fn World.is_free(self, name: Str, restarted: [Text]) -> Bool {
   @owners[name].all(owner => restarted.has(owner))
 }
 
-// Returns every change that's part of some valid way to apply more of the request.
-fn World.missed(
+// Returns the changes of each valid way to apply more of the request.
+fn World.ways(
   self,
   running: Map<Text, Int>,
   requested: Map<Text, Int>,
   restarted: [Text],
-) -> Set<Text> {
+) -> List<List<Text>> {
   held = names.filter(name => running[name] != requested[name] and @is_free(name, restarted))
-  var missed = Set<Text>()
+  var ways = List<List<Text>>()
   for subset in 1..(1 << held.size) {
     var values = copy running, applied = List<Text>()
     for bit, name in held {
@@ -86,10 +86,16 @@ fn World.missed(
       applied.push(name)
     }
 
-    if @broken(values).is_empty() { missed.extend(applied) }
+    if @broken(values).is_empty() { ways.push(applied) }
   }
 
-  missed
+  ways
+}
+
+// Whether one of the ways has this change, and gives up none that was made to an earlier field.
+fn deserved_room(name: Str, changed: [Text], ways: [List<Text>]) -> Bool {
+  earlier = changed.filter(other => other < name)  // The names are in alphabetical order.
+  ways.any(way => way.has(name) and earlier.all(other => way.has(other)))
 }
 
 fn World.judge(
@@ -110,7 +116,8 @@ fn World.judge(
   for owner in waiting.flat_map(name => @owners[name]) { _ = restarts.push_unique(owner) }
   expect plan.restarts == restarts and restarts.is_empty() == waiting.is_empty()
 
-  missed = @missed(running, requested, restarted)
+  missed = @ways(running, requested, restarted).flat_map(way => way)
+  ways = @ways(before, requested, restarted)
   for name, pending in plan.pending {
     var alone = copy running
     alone[name] = requested[name]
@@ -118,7 +125,10 @@ fn World.judge(
     expect @is_free(name, restarted) == (pending.reason is not :needs_restart(_))
     match pending.reason {
       :needs_restart(components) => expect components == @owners[name]
-      :clashes(constraints) => expect constraints == @broken(alone) and not missed.has(name)
+      :clashes(constraints) => {
+        expect constraints == @broken(alone) and not missed.has(name)
+        expect not deserved_room(name, plan.changed, ways)
+      }
       :undecided(constraints) => expect constraints == @broken(alone) and not constraints.is_empty()
     }
   }
