@@ -34,10 +34,24 @@ internal fn mix<Value: Owned + Copy + Equal>(
     running.has(name) and requested.has(name) and schema.fields.has(name)
   }
 
+  proved require changes.all_distinct(name => name)
   claim schema.allows(result.values) and applies_some(changes, running, requested, result.values)
 
   // No valid mixture applies more, apart from the undecided changes.
   claim leaves_only(result.undecided, schema, result.values, requested, changes)
+
+  // A change that isn't undecided only gives way to earlier ones.
+  claim every at, name in changes {
+    result.undecided.has(name)
+      or is_same(result.values, requested, name)
+      or every goal: Map<Text, Value> {
+        if schema.allows(goal)
+            and applies_some(changes, running, requested, goal)
+            and applies_as_much(changes[..at], result.values, requested, goal) {
+          not is_same(goal, requested, name)
+        }
+      }
+  }
 
   // If the changes are valid all together, then they're all applied.
   claim every goal: Map<Text, Value> {
@@ -74,6 +88,8 @@ internal fn mix<Value: Owned + Copy + Equal>(
     invariant every name in search.open { changes.has(name) and undecided.has(name) }
     invariant applies_some(changes, running, requested, search.values)
     invariant search.rules_out_rightly(schema, running, requested, changes)
+    invariant search.keeps_only(requested, changes, kept_until)
+    invariant search.is_in_order(schema, running, requested, changes, undecided)
     decreases search.open.size
 
     open_before = search.open.size
@@ -83,6 +99,8 @@ internal fn mix<Value: Owned + Copy + Equal>(
       invariant every other in search.open { changes.has(other) and undecided.has(other) }
       invariant applies_some(changes, running, requested, search.values)
       invariant search.rules_out_rightly(schema, running, requested, changes)
+      invariant search.keeps_only(requested, changes, kept_until)
+      invariant search.is_in_order(schema, running, requested, changes, undecided)
 
       if not search.open.has(name) { continue }
       match search.decide(schema, running, requested, name, limit) {
@@ -332,6 +350,45 @@ spec fn Search.rules_out_rightly(
         } {
       @can_reach(goal, running, requested)
     }
+  }
+}
+
+// Whether no change is kept from the position `until` on.
+spec fn Search.keeps_only(self, requested: Map<Text, Value>, changes: [Text], until: Int) -> Bool {
+  every at, name in changes { at < until or not @keeps(requested, name) }
+}
+
+// Whether each change that's been decided is kept, or can't go with the earlier ones that are.
+spec fn Search.is_in_order(
+  self,
+  schema: Schema<Value>,
+  running: Map<Text, Value>,
+  requested: Map<Text, Value>,
+  changes: [Text],
+  undecided: Set<Text>,
+) -> Bool {
+  every at, name in changes {
+    undecided.has(name) or @keeps(requested, name) or every goal: Map<Text, Value> {
+      if schema.allows(goal)
+          and applies_some(changes, running, requested, goal)
+          and every earlier in changes[..at] {
+            not @keeps(requested, earlier) or is_same(goal, requested, earlier)
+          } {
+        not is_same(goal, requested, name)
+      }
+    }
+  }
+}
+
+// Whether `goal` applies each of these changes that `values` does.
+internal spec fn applies_as_much<Value: Owned + Copy + Equal>(
+  changes: [Text],
+  values: Map<Text, Value>,
+  requested: Map<Text, Value>,
+  goal: Map<Text, Value>,
+) -> Bool {
+  every name in changes {
+    not is_same(values, requested, name) or is_same(goal, requested, name)
   }
 }
 

@@ -21,8 +21,9 @@ fn mixed(
   changes: Str,
   limit: SearchLimit = 100,
 ) -> (List<Int>, Text) {
-  // This is what `mix` asks of its callers: each change is to a field.
+  // This is what `mix` asks of its callers: each change is to a field, and is listed once.
   require letters(changes).all(name => lettered(running).has(name))
+  require Set.of(letters(changes)).size == changes.size
 
   var schema = Schema<Int>.new()
   for name, _ in lettered(running) { schema.add_immediate(name) }

@@ -80,6 +80,7 @@ pub fn Settings.request(edit self, take values: Map<Text, Value>) -> Plan<Value>
     identical(@requested, old values)
       and @follows(old self, [], result)
       and @holds_back_only_clashes([])
+      and @favors_earlier_fields(old @running, [])
   }
 
   // Requesting a field's running value cancels its pending change.
@@ -97,7 +98,7 @@ pub fn Settings.request(edit self, take values: Map<Text, Value>) -> Plan<Value>
 // change goes on waiting if it also needs another component, or clashes with a change that does.
 pub fn Settings.restart(edit self, components: [Text]) -> Plan<Value> {
   claim identical(@requested, old @requested) and @follows(old self, components, result)
-  claim @holds_back_only_clashes(components)
+  claim @holds_back_only_clashes(components) and @favors_earlier_fields(old @running, components)
 
   @advance(@requested, components)
 }
@@ -131,7 +132,7 @@ fn Settings.advance(
 ) -> Plan<Value> {
   proved require @schema.accepts(requested)
   claim identical(@requested, old requested) and @follows(old self, restarting, result)
-  claim @holds_back_only_clashes(restarting)
+  claim @holds_back_only_clashes(restarting) and @favors_earlier_fields(old @running, restarting)
 
   changes = free_changes(@schema, @running, requested, restarting)
   mixture = mixing.mix(@schema, @running, requested, changes, @search_limit)
@@ -174,6 +175,8 @@ fn differences<Value: Owned + Copy + Equal>(
     result.has(name) == (schema.fields.has(name) and before.get(name) != after.get(name))
   }
 
+  claim schema.orders(result)
+
   schema.fields.keys().filter(name => before[name] != after[name])
 }
 
@@ -188,6 +191,8 @@ fn free_changes<Value: Owned + Copy + Equal>(
     result.has(name)
       == (schema.is_free(name, restarting) and running.get(name) != requested.get(name))
   }
+
+  claim schema.orders(result)
 
   differences(schema, running, requested).filter(name => schema.fields[name].can_change(restarting))
 }
@@ -296,4 +301,24 @@ pub spec fn Settings.holds_back_only_clashes(self, restarting: [Text]) -> Bool {
         }
       }
     }
+}
+
+// Whether a change only gives way to fields that were declared before its own. Starting again from
+// `before`, no valid step has both that change and all that were made to those earlier fields.
+pub spec fn Settings.favors_earlier_fields(
+  self,
+  before: Map<Text, Value>,
+  restarting: [Text],
+) -> Bool {
+  every name, change in @pending {
+    change.reason is :undecided(_) or every goal: Map<Text, Value> {
+      if @schema.allows(goal) and @is_step(before, goal, restarting) and every earlier: Text {
+        not @schema.precedes(earlier, name)
+          or @pending.has(earlier)
+          or is_same(goal, @running, earlier)
+      } {
+        is_same(goal, @running, name)
+      }
+    }
+  }
 }

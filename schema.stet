@@ -58,7 +58,12 @@ pub fn Schema.new() -> Schema<Value> { Schema { fields: Map(), constraints: [] }
 // Declares a field whose changes can take effect at once.
 pub fn Schema.add_immediate(edit self, name: Str) fails SchemaError {
   claim fails == (old @fields).has(name)
-  claim if succeeds { @fields[name].components.is_empty() } else { identical(self, old self) }
+  claim if succeeds {
+    @fields.keys() == (old @fields).keys() + [name] and @fields[name].components.is_empty()
+  } else {
+    identical(self, old self)
+  }
+
   claim @extends(old self)
 
   if @fields.has(name) { fail :duplicate_field(name) }
@@ -69,7 +74,7 @@ pub fn Schema.add_immediate(edit self, name: Str) fails SchemaError {
 pub fn Schema.add_fixed(edit self, name: Str, take components: List<Text>) fails SchemaError {
   claim fails == ((old @fields).has(name) or (old components).is_empty())
   claim if succeeds {
-    @fields[name].components == old components
+    @fields.keys() == (old @fields).keys() + [name] and @fields[name].components == old components
   } else {
     identical(self, old self)
   }
@@ -100,7 +105,7 @@ pub fn Schema.add_constraint(
     identical(self, old self)
   }
 
-  claim @extends(old self)
+  claim @extends(old self) and @fields.keys() == (old @fields).keys()
 
   for field in fields {
     if not @fields.has(field) { fail :undeclared_field(field) }
@@ -203,6 +208,18 @@ pub spec fn Schema.accepts(self, values: Map<Text, Value>) -> Bool {
 pub spec fn Schema.is_free(self, name: Str, restarting: [Text]) -> Bool {
   @fields.get(name) is some(field)
     and every component in field.components { restarting.has(component) }
+}
+
+// Whether one field was declared before another.
+pub spec fn Schema.precedes(self, first: Str, second: Str) -> Bool {
+  @fields.position(first) is some(a) and @fields.position(second) is some(b) and a < b
+}
+
+// Whether these fields are listed once each, in the order that they were declared.
+pub spec fn Schema.orders(self, names: [Text]) -> Bool {
+  every later in 0..names.size {
+    every at in 0..later { @precedes(names[at], names[later]) }
+  }
 }
 
 // Whether all of an earlier schema's declarations still stand.
