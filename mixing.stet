@@ -41,17 +41,10 @@ internal fn mix<Value: Owned + Copy + Equal>(
   claim leaves_only(result.undecided, schema, result.values, requested, changes)
 
   // A change that isn't undecided only gives way to earlier ones.
-  claim every at, name in changes {
-    result.undecided.has(name)
-      or is_same(result.values, requested, name)
-      or every goal: Map<Text, Value> {
-        if schema.allows(goal)
-            and applies_some(changes, running, requested, goal)
-            and applies_as_much(changes[..at], result.values, requested, goal) {
-          not is_same(goal, requested, name)
-        }
-      }
-  }
+  claim favors_earlier(schema, running, requested, changes, result)
+
+  // The limit is never reached in a small group of linked changes.
+  claim avoids_small_groups(result.undecided, schema, changes, limit)
 
   // If the changes are valid all together, then they're all applied.
   claim every goal: Map<Text, Value> {
@@ -78,57 +71,92 @@ internal fn mix<Value: Owned + Copy + Equal>(
     if applies_all(changes, running, requested, goal) { not schema.allows(goal) }
   }
 
-  var search = Search { values: running, open: Set.of(changes), tries_left: 0 }
-  var undecided = Set.of(changes)
-
-  // No change has been kept from this position on.
-  var kept_until: Size = 0
+  var search = Search { values: running, open: Set.of(changes), undecided: Set.of(changes) }
   loop {
-    invariant schema.allows(search.values)
-    invariant every name in search.open { changes.has(name) and undecided.has(name) }
-    invariant applies_some(changes, running, requested, search.values)
+    invariant search.is_sound(schema, running, requested, changes)
     invariant search.rules_out_rightly(schema, running, requested, changes)
-    invariant search.keeps_only(requested, changes, kept_until)
-    invariant search.is_in_order(schema, running, requested, changes, undecided)
+    invariant search.is_in_order(schema, running, requested, changes)
+    invariant search.settles_small_groups(schema, changes, limit, 0)
     decreases search.open.size
 
     open_before = search.open.size
-    for at, name in changes {
+    for at in 0..changes.size {
       invariant search.open.size <= open_before
-      invariant schema.allows(search.values)
-      invariant every other in search.open { changes.has(other) and undecided.has(other) }
-      invariant applies_some(changes, running, requested, search.values)
+      invariant search.is_sound(schema, running, requested, changes)
       invariant search.rules_out_rightly(schema, running, requested, changes)
-      invariant search.keeps_only(requested, changes, kept_until)
-      invariant search.is_in_order(schema, running, requested, changes, undecided)
+      invariant search.is_in_order(schema, running, requested, changes)
+      invariant search.settles_small_groups(schema, changes, limit, at)
 
-      if not search.open.has(name) { continue }
-      match search.decide(schema, running, requested, name, limit) {
-        :succeeded => {
-          undecided.swap_remove(name)
-          kept_until = max(kept_until, at + 1)
-        }
-        // If a later change was kept first, a longer search might have given this one its room.
-        :impossible => if kept_until <= at { undecided.swap_remove(name) }
-        :gave_up => {}
-      }
+      search.take_turn(schema, running, requested, changes, at, limit)
     }
 
     // Deciding one change can make another easy, so those that reached the limit get another turn.
     if search.open.size == open_before { break }
   }
 
-  Mixture { values: search.values, undecided }
+  proof search.ends_well(schema, running, requested, changes)
+  Mixture { values: search.values, undecided: search.undecided }
 }
 
 type Search<Value: Owned + Copy + Equal> {
   values: Map<Text, Value>,
   // The changes that have been neither kept nor ruled out. Each may be applied for now, or not.
   open: Set<Text>,
-  tries_left: Int,
+  // The open changes, and those that were only ruled out after a later one was kept.
+  undecided: Set<Text>,
+  // No change has been kept from this position on.
+  kept_until: Size = 0,
+  tries_left: Int = 0,
 }
 
 type Attempt = succeeded | impossible | gave_up
+
+// Tries to decide the change at this position, if it's still open.
+fn Search.take_turn(
+  edit self,
+  schema: Schema<Value>,
+  running: Map<Text, Value>,
+  requested: Map<Text, Value>,
+  changes: [Text],
+  at: Size,
+  limit: SearchLimit,
+) {
+  proved require at < changes.size and @is_sound(schema, running, requested, changes)
+  claim @is_sound(schema, running, requested, changes) and @open.size <= old @open.size
+  claim if (old self).rules_out_rightly(schema, running, requested, changes) {
+    @rules_out_rightly(schema, running, requested, changes)
+      and (not (old self).is_in_order(schema, running, requested, changes)
+        or @is_in_order(schema, running, requested, changes))
+  }
+
+  claim if (old self).settles_small_groups(schema, changes, limit, at) {
+    @settles_small_groups(schema, changes, limit, at + 1)
+  }
+
+  name = changes[at]
+  if not @open.has(name) { return }
+  prove every group: List<Text> {
+    if schema.separates(group, changes) and group.has(name) { @stays_in(schema, group, name, []) }
+  }
+
+  attempt = @decide(schema, running, requested, name, limit)
+  match attempt {
+    :succeeded => {
+      @undecided.swap_remove(name)
+      @kept_until = max(@kept_until, at + 1)
+    }
+    // If a later change was kept first, a longer search might have given this one its room.
+    :impossible => if @kept_until <= at { @undecided.swap_remove(name) }
+    :gave_up => {}
+  }
+
+  prove every other in changes {
+    @keeps(requested, other)
+      == ((old self).keeps(requested, other) or (other == name and attempt is :succeeded))
+  }
+
+  prove every position, other in changes { other != name or position == at }
+}
 
 // Keeps an open change or rules it out, unless that takes more tries than the limit. One that's
 // ruled out stays so, since keeping other changes only leaves fewer combinations.
@@ -158,7 +186,20 @@ fn Search.decide(
     }
   }
 
+  claim if result is :gave_up {
+    every group: List<Text> {
+      if (old self).stays_in(schema, group, name, []) { not is_small(schema, group, limit) }
+    }
+  }
+
+  spec open_before = @open
   @open.swap_remove(name)
+  prove every group: List<Text> {
+    if group.has(name) { among(group, @open) < group.size }
+  } by {
+    fewer_among(@open, open_before, name)
+  }
+
   if @values[name] == requested[name] { return :succeeded }
 
   @tries_left = limit
@@ -199,6 +240,15 @@ fn Search.try_switch(
     }
   }
 
+  // It tries each combination of the open changes that are linked to this one at most once. If the
+  // constraints only link pairs, it never has a choice, so it tries each of those changes once.
+  claim if result is :gave_up { @tries_left == 0 }
+  claim every group: List<Text> {
+    if (old self).stays_in(schema, group, name, unchecked) {
+      tries_wanted(old @tries_left, @tries_left, result) <= most_tries(schema, group, old @open)
+    }
+  }
+
   claim @open.size <= old @open.size
   decreases @open.size
 
@@ -209,10 +259,8 @@ fn Search.try_switch(
   previous = replace(edit @values[name], switched)
   suspects = unchecked + schema.fields[name].constraints
 
-  // The switch can only have broken the constraints that read its field.
-  prove every position, constraint in schema.constraints {
-    constraint.is_met(@values) or suspects.has(position)
-  }
+  proof breaks_only_readers(schema, old @values, @values, name, unchecked)
+  prove (old self).can_switch_to(@values, running, requested, name)
 
   broken_at = suspects.find_where(position => not schema.constraints[position].holds(@values))
     else return :succeeded
@@ -220,6 +268,12 @@ fn Search.try_switch(
   spec tried = self
   prove every position, constraint in schema.constraints {
     constraint.is_met(tried.values) or suspects[broken_at..].has(position)
+  }
+
+  prove every group: List<Text> {
+    if (old self).stays_in(schema, group, name, unchecked) {
+      tried.stays_in(schema, group, name, suspects)
+    }
   }
 
   // A switch that didn't help stays out while the rest are tried, so no combination is tried twice.
@@ -241,12 +295,39 @@ fn Search.try_switch(
 
     invariant every field in left_out { not @open.has(field) }
     invariant @open.size + left_out.size <= old @open.size
+    invariant every group: List<Text> {
+      if (old self).stays_in(schema, group, name, unchecked) {
+        among(group, @open) <= among(group, old @open)
+          and if schema.links_only_pairs(group) {
+            old @tries_left - @tries_left == 1
+              or (old @tries_left - @tries_left <= 1 + among(group, old @open)
+                and every field in broken.fields { not @open.has(field) })
+          } else {
+            old @tries_left - @tries_left + combinations(among(group, @open))
+              <= 1 + combinations(among(group, old @open))
+          }
+      }
+    }
 
+    spec open_before = @open
     if not @open.swap_remove(other) { continue }
+    proof fewer_among(@open, open_before, other)
+    prove every group: List<Text> {
+      if (old self).stays_in(schema, group, name, unchecked) {
+        @stays_in(schema, group, other, suspects[broken_at + 1..])
+          and 2 * combinations(among(group, @open)) <= combinations(among(group, open_before))
+          and (not schema.links_only_pairs(group)
+            or every field in broken.fields { not @open.has(field) })
+      }
+    }
+
+    spec open_during = @open
 
     // allow(deep-input): each level uses up one of the tries, which the caller limits.
     attempt = @try_switch(schema, running, requested, other, suspects[broken_at + 1..])
+    proof same_among(@open, open_during)
     left_out.push(other)
+    prove if attempt is :succeeded { (old self).can_switch_to(@values, running, requested, name) }
     if attempt is not :impossible { break }
   }
 
@@ -353,9 +434,23 @@ spec fn Search.rules_out_rightly(
   }
 }
 
-// Whether no change is kept from the position `until` on.
-spec fn Search.keeps_only(self, requested: Map<Text, Value>, changes: [Text], until: Int) -> Bool {
-  every at, name in changes { at < until or not @keeps(requested, name) }
+// Whether the values are a valid mixture, and the other fields are as their comments say.
+spec fn Search.is_sound(
+  self,
+  schema: Schema<Value>,
+  running: Map<Text, Value>,
+  requested: Map<Text, Value>,
+  changes: [Text],
+) -> Bool {
+  changes.all_distinct(name => name)
+    and (every name in changes {
+      running.has(name) and requested.has(name) and schema.fields.has(name)
+    })
+    and schema.allows(@values)
+    and applies_some(changes, running, requested, @values)
+    and (every name in @open { @undecided.has(name) })
+    and (every name in @undecided { changes.has(name) })
+    and every at, name in changes { at < @kept_until or not @keeps(requested, name) }
 }
 
 // Whether each change that's been decided is kept, or can't go with the earlier ones that are.
@@ -365,10 +460,9 @@ spec fn Search.is_in_order(
   running: Map<Text, Value>,
   requested: Map<Text, Value>,
   changes: [Text],
-  undecided: Set<Text>,
 ) -> Bool {
   every at, name in changes {
-    undecided.has(name) or @keeps(requested, name) or every goal: Map<Text, Value> {
+    @undecided.has(name) or @keeps(requested, name) or every goal: Map<Text, Value> {
       if schema.allows(goal)
           and applies_some(changes, running, requested, goal)
           and every earlier in changes[..at] {
@@ -376,6 +470,170 @@ spec fn Search.is_in_order(
           } {
         not is_same(goal, requested, name)
       }
+    }
+  }
+}
+
+// Whether the limit is enough for a group of linked changes.
+internal spec fn is_small<Value: Owned + Copy + Equal>(
+  schema: Schema<Value>,
+  group: [Text],
+  limit: Int,
+) -> Bool {
+  combinations(group.size - 1) <= limit or (group.size <= limit and schema.links_only_pairs(group))
+}
+
+// Whether a change in a small group is only undecided because its first turn is still to come.
+spec fn Search.settles_small_groups(
+  self,
+  schema: Schema<Value>,
+  changes: [Text],
+  limit: Int,
+  turn: Int,
+) -> Bool {
+  every group: List<Text> {
+    if schema.separates(group, changes) and is_small(schema, group, limit) {
+      every at, name in changes {
+        if group.has(name) and @undecided.has(name) {
+          @open.has(name) and @kept_until <= turn <= at
+        }
+      }
+    }
+  }
+}
+
+// Whether a search from `name` can only come to the group's fields. No constraint links those to
+// another open change, and each unchecked one reads a field of the group that's already switched.
+spec fn Search.stays_in(
+  self,
+  schema: Schema<Value>,
+  group: [Text],
+  name: Str,
+  unchecked: [Size],
+) -> Bool {
+  group.has(name)
+    and (every constraint in schema.constraints {
+      every inside in constraint.fields {
+        every other in constraint.fields {
+          if group.has(inside) and @open.has(other) { group.has(other) }
+        }
+      }
+    })
+    and every position in unchecked {
+      position < schema.constraints.size and any field in schema.constraints[position].fields {
+        group.has(field) and not @open.has(field)
+      }
+    }
+}
+
+// How many tries a search can take in a group, if these changes are open.
+spec fn most_tries<Value: Owned + Copy + Equal>(
+  schema: Schema<Value>,
+  group: [Text],
+  open: Set<Text>,
+) -> Int {
+  if schema.links_only_pairs(group) {
+    1 + among(group, open)
+  } else {
+    combinations(among(group, open))
+  }
+}
+
+// How many tries were used, along with the one that was refused if the search gave up.
+spec fn tries_wanted(before: Int, after: Int, attempt: Attempt) -> Int {
+  before - after + Int(attempt is :gave_up)
+}
+
+// How many ways there are to choose some of `count` things.
+internal spec fn combinations(count: Int) -> Int {
+  claim result >= 1 and result > count
+
+  if count <= 0 { 1 } else { 2 * combinations(count - 1) }
+}
+
+// How many of a group's fields are in a set.
+spec fn among(group: [Text], set: Set<Text>) -> Int { group.count(name => set.has(name)) }
+
+// Removing one of a group's fields from a set leaves fewer of them in it.
+proof fn fewer_among(smaller: Set<Text>, larger: Set<Text>, removed: Str) {
+  require larger.has(removed) and not smaller.has(removed)
+  require every name in smaller { larger.has(name) }
+  claim every group: List<Text> {
+    if group.has(removed) { among(group, smaller) < among(group, larger) }
+  }
+}
+
+// The order of a set doesn't affect the count.
+proof fn same_among(a: Set<Text>, b: Set<Text>) {
+  require every name: Text { a.has(name) == b.has(name) }
+  claim every group: List<Text> { among(group, a) == among(group, b) }
+}
+
+// Each thing more at least doubles the combinations.
+proof fn combinations_grow(fewer: Int, more: Int) {
+  about combinations(fewer), combinations(more)
+  claim if 0 <= fewer < more { 2 * combinations(fewer) <= combinations(more) }
+}
+
+// What the search's invariants say about its result.
+proof fn Search.ends_well(
+  self,
+  schema: Schema<Value>,
+  running: Map<Text, Value>,
+  requested: Map<Text, Value>,
+  changes: [Text],
+) {
+  require @is_sound(schema, running, requested, changes)
+  claim if @rules_out_rightly(schema, running, requested, changes) {
+    leaves_only(@undecided, schema, @values, requested, changes)
+  }
+
+  claim if @is_in_order(schema, running, requested, changes) {
+    favors_earlier(schema, running, requested, changes, Mixture {
+      values: @values,
+      undecided: @undecided,
+    })
+  }
+
+  prove every goal: Map<Text, Value> {
+    if applies_some(changes, @values, requested, goal) {
+      applies_some(changes, running, requested, goal)
+        and applies_as_much(changes, @values, requested, goal)
+    }
+  }
+}
+
+// Whether each change is applied or undecided, or can't go with the earlier ones that are applied.
+internal spec fn favors_earlier<Value: Owned + Copy + Equal>(
+  schema: Schema<Value>,
+  running: Map<Text, Value>,
+  requested: Map<Text, Value>,
+  changes: [Text],
+  mixture: Mixture<Value>,
+) -> Bool {
+  every at, name in changes {
+    mixture.undecided.has(name)
+      or is_same(mixture.values, requested, name)
+      or every goal: Map<Text, Value> {
+        if schema.allows(goal)
+            and applies_some(changes, running, requested, goal)
+            and applies_as_much(changes[..at], mixture.values, requested, goal) {
+          not is_same(goal, requested, name)
+        }
+      }
+  }
+}
+
+// Whether none of these names is in a small group of linked changes.
+internal spec fn avoids_small_groups<Value: Owned + Copy + Equal>(
+  names: Set<Text>,
+  schema: Schema<Value>,
+  changes: [Text],
+  limit: Int,
+) -> Bool {
+  every group: List<Text> {
+    if schema.separates(group, changes) and is_small(schema, group, limit) {
+      every name in group { not names.has(name) }
     }
   }
 }
@@ -428,6 +686,27 @@ internal spec fn leaves_only<Value: Owned + Copy + Equal>(
     if schema.allows(goal) and applies_some(changes, values, requested, goal) {
       every name: Text { open.has(name) or is_same(goal, values, name) }
     }
+  }
+}
+
+// Switching a field can only break the constraints that read it.
+proof fn breaks_only_readers<Value: Owned + Copy + Equal>(
+  schema: Schema<Value>,
+  before: Map<Text, Value>,
+  after: Map<Text, Value>,
+  name: Str,
+  unchecked: [Size],
+) {
+  require schema.fields.has(name)
+    and every other: Text { other == name or is_same(after, before, other) }
+  require every position, constraint in schema.constraints {
+    constraint.is_met(before) or unchecked.has(position) or constraint.fields.has(name)
+  }
+
+  claim every position, constraint in schema.constraints {
+    constraint.is_met(after) or (unchecked + schema.fields[name].constraints).has(position)
+  } by {
+    same_verdict(constraint, before)
   }
 }
 

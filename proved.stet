@@ -1,5 +1,6 @@
 // Laws about several calls. This file is only here for its proofs, and can't be imported.
-import ./reconfig { Settings }
+import ./mixing { combinations }
+import ./reconfig { Plan, Schema, Settings }
 
 pub type Step = request(Map<Text, Int>) | restart(List<Text>) | restart_all
 
@@ -31,4 +32,30 @@ pub fn restart_listed(edit settings: Settings<Int>) {
   claim settings.pending.is_empty() and settings.running == old settings.requested
 
   _ = settings.restart(settings.restarts())
+}
+
+// The default limit settles 11 linked changes, or 1,024 if no constraint reads more than two of
+// them, however many others the request has.
+pub fn request_by_default(
+  schema: Schema<Int>,
+  running: Map<Text, Int>,
+  requested: Map<Text, Int>,
+) -> Plan<Int> {
+  claim succeeds == (schema.accepts(running) and schema.accepts(requested))
+  claim if succeeds {
+    every group: List<Text> {
+      if schema.separates(group, schema.changes_between(running, requested, []))
+          and (group.size <= 11 or (group.size <= 1024 and schema.links_only_pairs(group))) {
+        every name, change in result.pending {
+          not (group.has(name) and change.reason is :undecided(_))
+        }
+      }
+    }
+  }
+
+  prove combinations(10) == 1024 by { unfold combinations(10) 11 }
+  prove every count in -1..=10 { combinations(count) <= 1024 }
+
+  var settings = Settings.new(schema, running)
+  settings.request(requested)
 }

@@ -65,6 +65,7 @@ pub fn Settings.new(
     identical(result.schema, old schema)
       and identical(result.running, old running)
       and identical(result.requested, old running)
+      and result.search_limit == search_limit
   }
 
   schema.validate(running)
@@ -81,6 +82,7 @@ pub fn Settings.request(edit self, take values: Map<Text, Value>) -> Plan<Value>
       and @follows(old self, [], result)
       and @holds_back_only_clashes([])
       and @favors_earlier_fields(old @running, [])
+      and @settles_small_groups(old @running, [])
   }
 
   // Requesting a field's running value cancels its pending change.
@@ -99,6 +101,7 @@ pub fn Settings.request(edit self, take values: Map<Text, Value>) -> Plan<Value>
 pub fn Settings.restart(edit self, components: [Text]) -> Plan<Value> {
   claim identical(@requested, old @requested) and @follows(old self, components, result)
   claim @holds_back_only_clashes(components) and @favors_earlier_fields(old @running, components)
+  claim @settles_small_groups(old @running, components)
 
   @advance(@requested, components)
 }
@@ -106,7 +109,8 @@ pub fn Settings.restart(edit self, components: [Text]) -> Plan<Value> {
 // Records a restart of every component, after which the last accepted request is running.
 pub fn Settings.restart_all(edit self) -> Plan<Value> {
   claim identical(@running, old @requested) and identical(@requested, old @requested)
-  claim identical(@schema, old @schema) and @is_described_by(result, old @running)
+  claim identical(@schema, old @schema) and @search_limit == old @search_limit
+  claim @is_described_by(result, old @running)
   claim result.pending.is_empty() and result.restarts.is_empty()
 
   changed = @pending.keys()
@@ -133,6 +137,7 @@ fn Settings.advance(
   proved require @schema.accepts(requested)
   claim identical(@requested, old requested) and @follows(old self, restarting, result)
   claim @holds_back_only_clashes(restarting) and @favors_earlier_fields(old @running, restarting)
+  claim @settles_small_groups(old @running, restarting)
 
   changes = free_changes(@schema, @running, requested, restarting)
   mixture = mixing.mix(@schema, @running, requested, changes, @search_limit)
@@ -145,6 +150,7 @@ fn Settings.advance(
   } by {
     prove mixing.applies_all(changes, @running, requested, requested)
     prove every name: Text { is_same(mixture.values, requested, name) }
+    nothing_remains(pending, mixture.values, requested)
   }
 
   // A free field that isn't one of the changes already has its requested value.
@@ -155,9 +161,12 @@ fn Settings.advance(
   }
 
   // The user's tests have all run by now, so a panic in one can't leave this half changed.
+  spec mixed = mixture
   @running = mixture.values
   @requested = requested
   @pending = pending
+  proof @order_carries_over(old @running, restarting, changes, mixed)
+  proof @limit_carries_over(old @running, restarting, changes, mixed.undecided)
   @plan(changed)
 }
 
@@ -271,6 +280,7 @@ pub spec fn Settings.follows(
   plan: Plan<Value>,
 ) -> Bool {
   identical(@schema, earlier.schema)
+    and @search_limit == earlier.search_limit
     and @is_described_by(plan, earlier.running)
     and @is_step(earlier.running, @running, restarting)
 }
@@ -320,5 +330,87 @@ pub spec fn Settings.favors_earlier_fields(
         is_same(goal, @running, name)
       }
     }
+  }
+}
+
+// Whether no change is undecided in any group that's small enough for the limit, and that no
+// constraint links to the other changes from `before`.
+pub spec fn Settings.settles_small_groups(
+  self,
+  before: Map<Text, Value>,
+  restarting: [Text],
+) -> Bool {
+  changes = @schema.changes_between(before, @requested, restarting)
+  every group: List<Text> {
+    if @schema.separates(group, changes) and mixing.is_small(@schema, group, @search_limit) {
+      every name, change in @pending { not (group.has(name) and change.reason is :undecided(_)) }
+    }
+  }
+}
+
+// Nothing is pending once the whole request is running.
+proof fn nothing_remains<Value: Owned + Copy + Equal>(
+  pending: Map<Text, Pending<Value>>,
+  running: Map<Text, Value>,
+  requested: Map<Text, Value>,
+) {
+  require is_remainder(pending, running, requested)
+  require every name: Text { is_same(running, requested, name) }
+  claim pending.is_empty()
+}
+
+// What `mix` claims about the order of its changes holds for the order of the fields.
+proof fn Settings.order_carries_over(
+  self,
+  before: Map<Text, Value>,
+  restarting: [Text],
+  changes: [Text],
+  mixture: mixing.Mixture<Value>,
+) {
+  require identical(@running, mixture.values) and @schema.orders(changes)
+  require mixing.applies_some(changes, before, @requested, @running)
+  require every name: Text {
+    changes.has(name)
+      == (@schema.is_free(name, restarting) and before.get(name) != @requested.get(name))
+  }
+
+  require every name, change in @pending {
+    (change.reason is :undecided(_))
+      == (mixture.undecided.has(name) and @schema.is_free(name, restarting))
+  }
+
+  require mixing.favors_earlier(@schema, before, @requested, changes, mixture)
+  claim @favors_earlier_fields(before, restarting)
+
+  prove every goal: Map<Text, Value> {
+    if @is_step(before, goal, restarting) { mixing.applies_some(changes, before, @requested, goal) }
+  }
+
+  prove every at, name in changes {
+    every earlier in changes[..at] { @schema.precedes(earlier, name) }
+  }
+}
+
+// What `mix` claims about small groups holds for the reasons that are pending.
+proof fn Settings.limit_carries_over(
+  self,
+  before: Map<Text, Value>,
+  restarting: [Text],
+  changes: [Text],
+  undecided: Set<Text>,
+) {
+  require every name in changes {
+    @schema.is_free(name, restarting) and before.get(name) != @requested.get(name)
+  }
+
+  require every name, change in @pending {
+    change.reason is not :undecided(_) or undecided.has(name)
+  }
+
+  require mixing.avoids_small_groups(undecided, @schema, changes, @search_limit)
+  claim @settles_small_groups(before, restarting)
+
+  prove every name in changes {
+    @schema.changes_between(before, @requested, restarting).has(name)
   }
 }

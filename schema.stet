@@ -12,6 +12,13 @@ pub type Schema<Value: Owned + Copy + Equal> {
     }
   }
 
+  // A field knows of no other constraints.
+  claim every name, field in @fields {
+    every position in field.constraints {
+      position < @constraints.size and @constraints[position].fields.has(name)
+    }
+  }
+
 internal type Field {
   // The components that have to restart for a change to take effect. An immediate field has none.
   internal readonly components: List<Text>,
@@ -219,6 +226,40 @@ pub spec fn Schema.precedes(self, first: Str, second: Str) -> Bool {
 pub spec fn Schema.orders(self, names: [Text]) -> Bool {
   every later in 0..names.size {
     every at in 0..later { @precedes(names[at], names[later]) }
+  }
+}
+
+// The fields that differ between two sets of values, and are free while these components restart.
+pub spec fn Schema.changes_between(
+  self,
+  before: Map<Text, Value>,
+  after: Map<Text, Value>,
+  restarting: [Text],
+) -> [Text] {
+  @fields.keys().filter(name => @is_free(name, restarting) and before.get(name) != after.get(name))
+}
+
+// Whether no constraint links a field in the group to one of the changes that's outside it.
+pub spec fn Schema.separates(self, group: [Text], changes: [Text]) -> Bool {
+  every constraint in @constraints {
+    every inside in constraint.fields {
+      every other in constraint.fields {
+        if group.has(inside) and changes.has(other) { group.has(other) }
+      }
+    }
+  }
+}
+
+// Whether no constraint reads more than two of the group's fields.
+pub spec fn Schema.links_only_pairs(self, group: [Text]) -> Bool {
+  every constraint in @constraints {
+    every a in constraint.fields {
+      every b in constraint.fields {
+        every c in constraint.fields {
+          if group.has(a) and group.has(b) and group.has(c) { a == b or b == c or a == c }
+        }
+      }
+    }
   }
 }
 
