@@ -243,15 +243,18 @@ fn Search.try_switch(
   // It tries each combination of the open changes that are linked to this one at most once. If the
   // constraints only link pairs, it never has a choice, so it tries each of those changes once.
   claim if result is :gave_up { @tries_left == 0 }
-  claim every group: List<Text> {
-    if (old self).stays_in(schema, group, name, unchecked) {
-      tries_wanted(old @tries_left, @tries_left, result) <= most_tries(schema, group, old @open)
-    }
-  }
+  claim (old self).needs_few_tries(
+    schema,
+    name,
+    unchecked,
+    tries_wanted(old @tries_left, @tries_left, result),
+  )
 
   claim @open.size <= old @open.size
   decreases @open.size
 
+  spec start = self
+  proof @affords_first_try(schema, name, unchecked)
   if @tries_left == 0 { return :gave_up }
   @tries_left -= 1
 
@@ -266,14 +269,9 @@ fn Search.try_switch(
     else return :succeeded
 
   spec tried = self
+  prove tried.is_ready(schema, running, requested)
   prove every position, constraint in schema.constraints {
     constraint.is_met(tried.values) or suspects[broken_at..].has(position)
-  }
-
-  prove every group: List<Text> {
-    if (old self).stays_in(schema, group, name, unchecked) {
-      tried.stays_in(schema, group, name, suspects)
-    }
   }
 
   // A switch that didn't help stays out while the rest are tried, so no combination is tried twice.
@@ -295,37 +293,19 @@ fn Search.try_switch(
 
     invariant every field in left_out { not @open.has(field) }
     invariant @open.size + left_out.size <= old @open.size
-    invariant every group: List<Text> {
-      if (old self).stays_in(schema, group, name, unchecked) {
-        among(group, @open) <= among(group, old @open)
-          and if schema.links_only_pairs(group) {
-            old @tries_left - @tries_left == 1
-              or (old @tries_left - @tries_left <= 1 + among(group, old @open)
-                and every field in broken.fields { not @open.has(field) })
-          } else {
-            old @tries_left - @tries_left + combinations(among(group, @open))
-              <= 1 + combinations(among(group, old @open))
-          }
-      }
-    }
+    invariant start.can_afford(self, schema, name, unchecked, broken.fields)
 
-    spec open_before = @open
+    spec before = self
     if not @open.swap_remove(other) { continue }
-    proof fewer_among(@open, open_before, other)
-    prove every group: List<Text> {
-      if (old self).stays_in(schema, group, name, unchecked) {
-        @stays_in(schema, group, other, suspects[broken_at + 1..])
-          and 2 * combinations(among(group, @open)) <= combinations(among(group, open_before))
-          and (not schema.links_only_pairs(group)
-            or every field in broken.fields { not @open.has(field) })
-      }
-    }
-
-    spec open_during = @open
+    spec trying = self
+    proof passes_suspects_on(schema, tried.values, @values, suspects, broken_at, other)
+    proof tried.looks_for_the_rest(trying, schema, running, requested, left_out, other)
 
     // allow(deep-input): each level uses up one of the tries, which the caller limits.
     attempt = @try_switch(schema, running, requested, other, suspects[broken_at + 1..])
-    proof same_among(@open, open_during)
+    proof start.pays_for_try(
+      before, trying, self, schema, name, unchecked, broken_at, other, attempt,
+    )
     left_out.push(other)
     prove if attempt is :succeeded { (old self).can_switch_to(@values, running, requested, name) }
     if attempt is not :impossible { break }
@@ -341,6 +321,7 @@ fn Search.try_switch(
   }
 
   proof same_verdict(broken, tried.values)
+  proof start.affords_stopping(self, schema, name, unchecked, broken.fields)
 
   @open.extend(left_out)
   if attempt is not :succeeded { @values[name] = previous }
@@ -539,6 +520,129 @@ spec fn most_tries<Value: Owned + Copy + Equal>(
   }
 }
 
+// Whether this is no more than the most tries for any group that a search from `name` stays in.
+spec fn Search.needs_few_tries(
+  self,
+  schema: Schema<Value>,
+  name: Str,
+  unchecked: [Size],
+  tries: Int,
+) -> Bool {
+  opaque
+  every group: List<Text> {
+    if @stays_in(schema, group, name, unchecked) { tries <= most_tries(schema, group, @open) }
+  }
+}
+
+// Whether a search that has come to `now` could still try each of a broken constraint's open
+// `fields`, and take no more than the most tries.
+spec fn Search.can_afford(
+  self,
+  now: Search<Value>,
+  schema: Schema<Value>,
+  name: Str,
+  unchecked: [Size],
+  fields: [Text],
+) -> Bool {
+  opaque
+  used = @tries_left - now.tries_left
+  every group: List<Text> {
+    if @stays_in(schema, group, name, unchecked) {
+      among(group, now.open) <= among(group, @open)
+        and if schema.links_only_pairs(group) {
+          used == 1
+            or (used <= 1 + among(group, @open)
+              and every field in fields { not now.open.has(field) })
+        } else {
+          used + combinations(among(group, now.open)) <= 1 + combinations(among(group, @open))
+        }
+    }
+  }
+}
+
+// A search can afford its first try, and then has all the rest to spend.
+proof fn Search.affords_first_try(self, schema: Schema<Value>, name: Str, unchecked: [Size]) {
+  claim @needs_few_tries(schema, name, unchecked, 1)
+  claim every now: Search<Value> {
+    every fields: List<Text> {
+      if identical(now.open, @open) and now.tries_left == @tries_left - 1 {
+        @can_afford(now, schema, name, unchecked, fields)
+      }
+    }
+  }
+}
+
+// A search that can afford to go on hasn't taken too many tries yet.
+proof fn Search.affords_stopping(
+  self,
+  now: Search<Value>,
+  schema: Schema<Value>,
+  name: Str,
+  unchecked: [Size],
+  fields: [Text],
+) {
+  claim if @can_afford(now, schema, name, unchecked, fields) {
+    @needs_few_tries(schema, name, unchecked, @tries_left - now.tries_left)
+  }
+}
+
+// Leaving a field out halves the combinations that remain, and the other half pays for trying it.
+// The search was at `before`, closed `other` to be at `trying`, and ended that try at `after`.
+proof fn Search.pays_for_try(
+  self,
+  before: Search<Value>,
+  trying: Search<Value>,
+  after: Search<Value>,
+  schema: Schema<Value>,
+  name: Str,
+  unchecked: [Size],
+  broken_at: Size,
+  other: Str,
+  attempt: Attempt,
+) {
+  require schema.fields.has(name) and not @open.has(name)
+
+  spec suspects = unchecked + schema.fields[name].constraints
+
+  require broken_at < suspects.size and suspects[broken_at] < schema.constraints.size
+
+  spec fields = schema.constraints[suspects[broken_at]].fields
+  spec tries = tries_wanted(trying.tries_left, after.tries_left, attempt)
+
+  require fields.has(other) and before.open.has(other) and trying.tries_left == before.tries_left
+  require every field in before.open { @open.has(field) }
+  require every field: Text {
+    trying.open.has(field) == (before.open.has(field) and field != other)
+      and after.open.has(field) == trying.open.has(field)
+  }
+
+  require @can_afford(before, schema, name, unchecked, fields)
+  require trying.needs_few_tries(schema, other, suspects[broken_at + 1..], tries)
+
+  claim attempt is :gave_up or @can_afford(after, schema, name, unchecked, fields)
+  claim @needs_few_tries(
+    schema,
+    name,
+    unchecked,
+    tries_wanted(@tries_left, after.tries_left, attempt),
+  )
+
+  fewer_among(trying.open, before.open, other)
+  same_among(after.open, trying.open)
+  prove every group: List<Text> {
+    if @stays_in(schema, group, name, unchecked) { @stays_in(schema, group, name, suspects) }
+  }
+
+  prove every group: List<Text> {
+    if @stays_in(schema, group, name, unchecked) {
+      trying.stays_in(schema, group, other, suspects[broken_at + 1..])
+        and 2 * combinations(among(group, trying.open)) <= combinations(among(group, before.open))
+        and (not schema.links_only_pairs(group)
+          or every field in fields { not trying.open.has(field) })
+    }
+  }
+}
+
 // How many tries were used, along with the one that was refused if the search gave up.
 spec fn tries_wanted(before: Int, after: Int, attempt: Attempt) -> Int {
   before - after + Int(attempt is :gave_up)
@@ -707,6 +811,58 @@ proof fn breaks_only_readers<Value: Owned + Copy + Equal>(
     constraint.is_met(after) or (unchecked + schema.fields[name].constraints).has(position)
   } by {
     same_verdict(constraint, before)
+  }
+}
+
+// The next search needn't be told of the broken constraint, since that reads its own field.
+proof fn passes_suspects_on<Value: Owned + Copy + Equal>(
+  schema: Schema<Value>,
+  tried: Map<Text, Value>,
+  values: Map<Text, Value>,
+  suspects: [Size],
+  broken_at: Size,
+  other: Str,
+) {
+  require broken_at < suspects.size and suspects[broken_at] < schema.constraints.size
+  require schema.constraints[suspects[broken_at]].fields.has(other)
+  require every field: Text { is_same(values, tried, field) }
+  require every position, constraint in schema.constraints {
+    constraint.is_met(tried) or suspects[broken_at..].has(position)
+  }
+
+  claim every position, constraint in schema.constraints {
+    constraint.is_met(values)
+      or suspects[broken_at + 1..].has(position)
+      or constraint.fields.has(other)
+  } by {
+    same_verdict(constraint, tried)
+  }
+}
+
+// If a mixture switches `other` and none of the fields left out, the next search looks for it.
+proof fn Search.looks_for_the_rest(
+  self,
+  trying: Search<Value>,
+  schema: Schema<Value>,
+  running: Map<Text, Value>,
+  requested: Map<Text, Value>,
+  left_out: [Text],
+  other: Str,
+) {
+  require @is_ready(schema, running, requested) and @open.has(other)
+  require every field in trying.open { @open.has(field) }
+  require every field: Text { is_same(trying.values, @values, field) }
+  require every field in @open {
+    field == other or trying.open.has(field) or left_out.has(field)
+  }
+
+  claim trying.is_ready(schema, running, requested)
+  claim is_either(trying.values, running, requested, other) and schema.fields.has(other)
+  claim every goal: Map<Text, Value> {
+    if @can_reach(goal, running, requested)
+        and every field in left_out { is_same(goal, @values, field) } {
+      is_same(goal, @values, other) or trying.can_switch_to(goal, running, requested, other)
+    }
   }
 }
 

@@ -7,7 +7,7 @@
 pub module
 
 import ./mixing { is_same }
-import ./schema as declared
+import ./schema as declared { Constraint }
 
 pub type Schema<Value: Owned + Copy + Equal> = declared.Schema<Value>
 pub type SchemaError = declared.SchemaError
@@ -92,6 +92,11 @@ pub fn Settings.request(edit self, take values: Map<Text, Value>) -> Plan<Value>
     }
   }
 
+  // These hold even if a constraint's test panics: the settings don't change until all have run.
+  claim before Settings<Value>.commit(settings, _, _, _) { identical(settings, old self) }
+  claim before Constraint.run(_, _) { Settings.commit never called }
+  claim if succeeds { Settings.commit called }
+
   @schema.validate(values)
   @advance(values, [])
 }
@@ -103,6 +108,11 @@ pub fn Settings.restart(edit self, components: [Text]) -> Plan<Value> {
   claim @holds_back_only_clashes(components) and @favors_earlier_fields(old @running, components)
   claim @settles_small_groups(old @running, components)
 
+  // These hold even if a constraint's test panics: the settings don't change until all have run.
+  claim before Settings<Value>.commit(settings, _, _, _) { identical(settings, old self) }
+  claim before Constraint.run(_, _) { Settings.commit never called }
+  claim Settings.commit called
+
   @advance(@requested, components)
 }
 
@@ -112,6 +122,9 @@ pub fn Settings.restart_all(edit self) -> Plan<Value> {
   claim identical(@schema, old @schema) and @search_limit == old @search_limit
   claim @is_described_by(result, old @running)
   claim result.pending.is_empty() and result.restarts.is_empty()
+
+  // No constraint's test can get in its way by panicking.
+  claim Constraint.run never called
 
   changed = @pending.keys()
   @running = @requested
@@ -160,14 +173,26 @@ fn Settings.advance(
     }
   }
 
-  // The user's tests have all run by now, so a panic in one can't leave this half changed.
   spec mixed = mixture
-  @running = mixture.values
-  @requested = requested
-  @pending = pending
+  @commit(mixture.values, requested, pending)
   proof @order_carries_over(old @running, restarting, changes, mixed)
   proof @limit_carries_over(old @running, restarting, changes, mixed.undecided)
   @plan(changed)
+}
+
+// Makes all of a call's changes together, once the user's tests have run.
+fn Settings.commit(
+  edit self,
+  take running: Map<Text, Value>,
+  take requested: Map<Text, Value>,
+  take pending: Map<Text, Pending<Value>>,
+) {
+  proved require @schema.accepts(running) and @schema.accepts(requested)
+  proved require is_remainder(pending, running, requested)
+
+  @running = running
+  @requested = requested
+  @pending = pending
 }
 
 fn Settings.plan(self, take changed: List<Text>) -> Plan<Value> {

@@ -180,7 +180,8 @@ internal fn Constraint.holds(self, values: Map<Text, Value>) -> Bool {
   @run(@fields.map(name => values[name]))
 }
 
-fn Constraint.run(self, arguments: [Value]) -> Bool { @test(arguments) }
+// This is the only call of a user's test, so that claims can say when one runs.
+internal fn Constraint.run(self, arguments: [Value]) -> Bool { @test(arguments) }
 
 // The claims are written in terms of these definitions, which are never compiled.
 
