@@ -9,6 +9,8 @@
 // A change that was only applied to mend a constraint stays open until its own turn, and a search
 // before then may take it back. So it can't use up the room of a change that comes before it.
 
+part proofs/search, proofs/tries
+
 import ./schema { Constraint, Schema }
 
 // How many combinations to try for each change. It also limits the depth of the recursion.
@@ -339,370 +341,53 @@ internal spec fn is_same<Value: Owned + Copy + Equal>(
   identical(a.get(name), b.get(name))
 }
 
-// Whether a field has a running value and a requested one, and `values` gives it one of them.
-spec fn is_either<Value: Owned + Copy + Equal>(
-  values: Map<Text, Value>,
-  running: Map<Text, Value>,
+// Whether `after` is `before`, with some of the changes given their requested values.
+internal spec fn applies_some<Value: Owned + Copy + Equal>(
+  changes: [Text],
+  before: Map<Text, Value>,
   requested: Map<Text, Value>,
-  name: Str,
-) -> Bool {
-  running.has(name)
-    and requested.has(name)
-    and (is_same(values, running, name) or is_same(values, requested, name))
-}
-
-// Whether each open change is to a declared field, which has one of its two values.
-spec fn Search.is_ready(
-  self,
-  schema: Schema<Value>,
-  running: Map<Text, Value>,
-  requested: Map<Text, Value>,
-) -> Bool {
-  every name in @open {
-    schema.fields.has(name) and is_either(@values, running, requested, name)
-  }
-}
-
-// Whether `goal` is these values with some of the open changes switched.
-spec fn Search.can_reach(
-  self,
-  goal: Map<Text, Value>,
-  running: Map<Text, Value>,
-  requested: Map<Text, Value>,
+  after: Map<Text, Value>,
 ) -> Bool {
   every name: Text {
-    is_same(goal, @values, name) or (@open.has(name) and is_either(goal, running, requested, name))
+    is_same(after, before, name) or (changes.has(name) and is_same(after, requested, name))
   }
 }
 
-// Whether `goal` is these values with `name` switched, and some of the open changes too.
-spec fn Search.can_switch_to(
-  self,
-  goal: Map<Text, Value>,
-  running: Map<Text, Value>,
+// Whether `after` is `before`, with all of the changes given their requested values.
+internal spec fn applies_all<Value: Owned + Copy + Equal>(
+  changes: [Text],
+  before: Map<Text, Value>,
   requested: Map<Text, Value>,
-  name: Str,
+  after: Map<Text, Value>,
 ) -> Bool {
-  is_same(goal, if is_same(@values, requested, name) { running } else { requested }, name)
-    and every other: Text {
-      other == name
-        or is_same(goal, @values, other)
-        or (@open.has(other) and is_either(goal, running, requested, other))
-    }
+  every name: Text {
+    if changes.has(name) { is_same(after, requested, name) } else { is_same(after, before, name) }
+  }
 }
 
-// Whether a change is applied, and can no longer be taken back.
-spec fn Search.keeps(self, requested: Map<Text, Value>, name: Str) -> Bool {
-  not @open.has(name) and is_same(@values, requested, name)
+// Whether `goal` applies each of these changes that `values` does.
+internal spec fn applies_as_much<Value: Owned + Copy + Equal>(
+  changes: [Text],
+  values: Map<Text, Value>,
+  requested: Map<Text, Value>,
+  goal: Map<Text, Value>,
+) -> Bool {
+  every name in changes {
+    not is_same(values, requested, name) or is_same(goal, requested, name)
+  }
 }
 
-// Whether no valid mixture has all the changes that are kept, and one that's been ruled out.
-spec fn Search.rules_out_rightly(
-  self,
+// Whether every valid way to apply more of the changes to `values` uses only those in `open`.
+internal spec fn leaves_only<Value: Owned + Copy + Equal>(
+  open: Set<Text>,
   schema: Schema<Value>,
-  running: Map<Text, Value>,
+  values: Map<Text, Value>,
   requested: Map<Text, Value>,
   changes: [Text],
 ) -> Bool {
   every goal: Map<Text, Value> {
-    if schema.allows(goal)
-        and applies_some(changes, running, requested, goal)
-        and every name in changes {
-          not @keeps(requested, name) or is_same(goal, requested, name)
-        } {
-      @can_reach(goal, running, requested)
-    }
-  }
-}
-
-// Whether the values are a valid mixture, and the other fields are as their comments say.
-spec fn Search.is_sound(
-  self,
-  schema: Schema<Value>,
-  running: Map<Text, Value>,
-  requested: Map<Text, Value>,
-  changes: [Text],
-) -> Bool {
-  changes.all_distinct(name => name)
-    and (every name in changes {
-      running.has(name) and requested.has(name) and schema.fields.has(name)
-    })
-    and schema.allows(@values)
-    and applies_some(changes, running, requested, @values)
-    and (every name in @open { @undecided.has(name) })
-    and (every name in @undecided { changes.has(name) })
-    and every at, name in changes { at < @kept_until or not @keeps(requested, name) }
-}
-
-// Whether each change that's been decided is kept, or can't go with the earlier ones that are.
-spec fn Search.is_in_order(
-  self,
-  schema: Schema<Value>,
-  running: Map<Text, Value>,
-  requested: Map<Text, Value>,
-  changes: [Text],
-) -> Bool {
-  every at, name in changes {
-    @undecided.has(name) or @keeps(requested, name) or every goal: Map<Text, Value> {
-      if schema.allows(goal)
-          and applies_some(changes, running, requested, goal)
-          and every earlier in changes[..at] {
-            not @keeps(requested, earlier) or is_same(goal, requested, earlier)
-          } {
-        not is_same(goal, requested, name)
-      }
-    }
-  }
-}
-
-// Whether the limit is enough for a group of linked changes.
-internal spec fn is_small<Value: Owned + Copy + Equal>(
-  schema: Schema<Value>,
-  group: [Text],
-  limit: Int,
-) -> Bool {
-  combinations(group.size - 1) <= limit or (group.size <= limit and schema.links_only_pairs(group))
-}
-
-// Whether a change in a small group is only undecided because its first turn is still to come.
-spec fn Search.settles_small_groups(
-  self,
-  schema: Schema<Value>,
-  changes: [Text],
-  limit: Int,
-  turn: Int,
-) -> Bool {
-  every group: List<Text> {
-    if schema.separates(group, changes) and is_small(schema, group, limit) {
-      every at, name in changes {
-        if group.has(name) and @undecided.has(name) {
-          @open.has(name) and @kept_until <= turn <= at
-        }
-      }
-    }
-  }
-}
-
-// Whether a search from `name` can only come to the group's fields. No constraint links those to
-// another open change, and each unchecked one reads a field of the group that's already switched.
-spec fn Search.stays_in(
-  self,
-  schema: Schema<Value>,
-  group: [Text],
-  name: Str,
-  unchecked: [Size],
-) -> Bool {
-  group.has(name)
-    and (every constraint in schema.constraints {
-      every inside in constraint.fields {
-        every other in constraint.fields {
-          if group.has(inside) and @open.has(other) { group.has(other) }
-        }
-      }
-    })
-    and every position in unchecked {
-      position < schema.constraints.size and any field in schema.constraints[position].fields {
-        group.has(field) and not @open.has(field)
-      }
-    }
-}
-
-// How many tries a search can take in a group, if these changes are open.
-spec fn most_tries<Value: Owned + Copy + Equal>(
-  schema: Schema<Value>,
-  group: [Text],
-  open: Set<Text>,
-) -> Int {
-  if schema.links_only_pairs(group) {
-    1 + among(group, open)
-  } else {
-    combinations(among(group, open))
-  }
-}
-
-// Whether this is no more than the most tries for any group that a search from `name` stays in.
-spec fn Search.needs_few_tries(
-  self,
-  schema: Schema<Value>,
-  name: Str,
-  unchecked: [Size],
-  tries: Int,
-) -> Bool {
-  opaque
-  every group: List<Text> {
-    if @stays_in(schema, group, name, unchecked) { tries <= most_tries(schema, group, @open) }
-  }
-}
-
-// Whether a search that has come to `now` could still try each of a broken constraint's open
-// `fields`, and take no more than the most tries.
-spec fn Search.can_afford(
-  self,
-  now: Search<Value>,
-  schema: Schema<Value>,
-  name: Str,
-  unchecked: [Size],
-  fields: [Text],
-) -> Bool {
-  opaque
-  used = @tries_left - now.tries_left
-  every group: List<Text> {
-    if @stays_in(schema, group, name, unchecked) {
-      among(group, now.open) <= among(group, @open)
-        and if schema.links_only_pairs(group) {
-          used == 1
-            or (used <= 1 + among(group, @open)
-              and every field in fields { not now.open.has(field) })
-        } else {
-          used + combinations(among(group, now.open)) <= 1 + combinations(among(group, @open))
-        }
-    }
-  }
-}
-
-// A search can afford its first try, and then has all the rest to spend.
-proof fn Search.affords_first_try(self, schema: Schema<Value>, name: Str, unchecked: [Size]) {
-  claim @needs_few_tries(schema, name, unchecked, 1)
-  claim every now: Search<Value> {
-    every fields: List<Text> {
-      if identical(now.open, @open) and now.tries_left == @tries_left - 1 {
-        @can_afford(now, schema, name, unchecked, fields)
-      }
-    }
-  }
-}
-
-// A search that can afford to go on hasn't taken too many tries yet.
-proof fn Search.affords_stopping(
-  self,
-  now: Search<Value>,
-  schema: Schema<Value>,
-  name: Str,
-  unchecked: [Size],
-  fields: [Text],
-) {
-  claim if @can_afford(now, schema, name, unchecked, fields) {
-    @needs_few_tries(schema, name, unchecked, @tries_left - now.tries_left)
-  }
-}
-
-// Leaving a field out halves the combinations that remain, and the other half pays for trying it.
-// The search was at `before`, closed `other` to be at `trying`, and ended that try at `after`.
-proof fn Search.pays_for_try(
-  self,
-  before: Search<Value>,
-  trying: Search<Value>,
-  after: Search<Value>,
-  schema: Schema<Value>,
-  name: Str,
-  unchecked: [Size],
-  broken_at: Size,
-  other: Str,
-  attempt: Attempt,
-) {
-  require schema.fields.has(name) and not @open.has(name)
-
-  spec suspects = unchecked + schema.fields[name].constraints
-
-  require broken_at < suspects.size and suspects[broken_at] < schema.constraints.size
-
-  spec fields = schema.constraints[suspects[broken_at]].fields
-  spec tries = tries_wanted(trying.tries_left, after.tries_left, attempt)
-
-  require fields.has(other) and before.open.has(other) and trying.tries_left == before.tries_left
-  require every field in before.open { @open.has(field) }
-  require every field: Text {
-    trying.open.has(field) == (before.open.has(field) and field != other)
-      and after.open.has(field) == trying.open.has(field)
-  }
-
-  require @can_afford(before, schema, name, unchecked, fields)
-  require trying.needs_few_tries(schema, other, suspects[broken_at + 1..], tries)
-
-  claim attempt is :gave_up or @can_afford(after, schema, name, unchecked, fields)
-  claim @needs_few_tries(
-    schema,
-    name,
-    unchecked,
-    tries_wanted(@tries_left, after.tries_left, attempt),
-  )
-
-  fewer_among(trying.open, before.open, other)
-  same_among(after.open, trying.open)
-  prove every group: List<Text> {
-    if @stays_in(schema, group, name, unchecked) { @stays_in(schema, group, name, suspects) }
-  }
-
-  prove every group: List<Text> {
-    if @stays_in(schema, group, name, unchecked) {
-      trying.stays_in(schema, group, other, suspects[broken_at + 1..])
-        and 2 * combinations(among(group, trying.open)) <= combinations(among(group, before.open))
-        and (not schema.links_only_pairs(group)
-          or every field in fields { not trying.open.has(field) })
-    }
-  }
-}
-
-// How many tries were used, along with the one that was refused if the search gave up.
-spec fn tries_wanted(before: Int, after: Int, attempt: Attempt) -> Int {
-  before - after + Int(attempt is :gave_up)
-}
-
-// How many ways there are to choose some of `count` things.
-internal spec fn combinations(count: Int) -> Int {
-  claim result >= 1 and result > count
-
-  if count <= 0 { 1 } else { 2 * combinations(count - 1) }
-}
-
-// How many of a group's fields are in a set.
-spec fn among(group: [Text], set: Set<Text>) -> Int { group.count(name => set.has(name)) }
-
-// Removing one of a group's fields from a set leaves fewer of them in it.
-proof fn fewer_among(smaller: Set<Text>, larger: Set<Text>, removed: Str) {
-  require larger.has(removed) and not smaller.has(removed)
-  require every name in smaller { larger.has(name) }
-  claim every group: List<Text> {
-    if group.has(removed) { among(group, smaller) < among(group, larger) }
-  }
-}
-
-// The order of a set doesn't affect the count.
-proof fn same_among(a: Set<Text>, b: Set<Text>) {
-  require every name: Text { a.has(name) == b.has(name) }
-  claim every group: List<Text> { among(group, a) == among(group, b) }
-}
-
-// Each thing more at least doubles the combinations.
-proof fn combinations_grow(fewer: Int, more: Int) {
-  about combinations(fewer), combinations(more)
-  claim if 0 <= fewer < more { 2 * combinations(fewer) <= combinations(more) }
-}
-
-// What the search's invariants say about its result.
-proof fn Search.ends_well(
-  self,
-  schema: Schema<Value>,
-  running: Map<Text, Value>,
-  requested: Map<Text, Value>,
-  changes: [Text],
-) {
-  require @is_sound(schema, running, requested, changes)
-  claim if @rules_out_rightly(schema, running, requested, changes) {
-    leaves_only(@undecided, schema, @values, requested, changes)
-  }
-
-  claim if @is_in_order(schema, running, requested, changes) {
-    favors_earlier(schema, running, requested, changes, Mixture {
-      values: @values,
-      undecided: @undecided,
-    })
-  }
-
-  prove every goal: Map<Text, Value> {
-    if applies_some(changes, @values, requested, goal) {
-      applies_some(changes, running, requested, goal)
-        and applies_as_much(changes, @values, requested, goal)
+    if schema.allows(goal) and applies_some(changes, values, requested, goal) {
+      every name: Text { open.has(name) or is_same(goal, values, name) }
     }
   }
 }
@@ -728,6 +413,22 @@ internal spec fn favors_earlier<Value: Owned + Copy + Equal>(
   }
 }
 
+// How many ways there are to choose some of `count` things.
+internal spec fn combinations(count: Int) -> Int {
+  claim result >= 1 and result > count
+
+  if count <= 0 { 1 } else { 2 * combinations(count - 1) }
+}
+
+// Whether the limit is enough for a group of linked changes.
+internal spec fn is_small<Value: Owned + Copy + Equal>(
+  schema: Schema<Value>,
+  group: [Text],
+  limit: Int,
+) -> Bool {
+  combinations(group.size - 1) <= limit or (group.size <= limit and schema.links_only_pairs(group))
+}
+
 // Whether none of these names is in a small group of linked changes.
 internal spec fn avoids_small_groups<Value: Owned + Copy + Equal>(
   names: Set<Text>,
@@ -738,142 +439,6 @@ internal spec fn avoids_small_groups<Value: Owned + Copy + Equal>(
   every group: List<Text> {
     if schema.separates(group, changes) and is_small(schema, group, limit) {
       every name in group { not names.has(name) }
-    }
-  }
-}
-
-// Whether `goal` applies each of these changes that `values` does.
-internal spec fn applies_as_much<Value: Owned + Copy + Equal>(
-  changes: [Text],
-  values: Map<Text, Value>,
-  requested: Map<Text, Value>,
-  goal: Map<Text, Value>,
-) -> Bool {
-  every name in changes {
-    not is_same(values, requested, name) or is_same(goal, requested, name)
-  }
-}
-
-// Whether `after` is `before`, with some of the changes given their requested values.
-internal spec fn applies_some<Value: Owned + Copy + Equal>(
-  changes: [Text],
-  before: Map<Text, Value>,
-  requested: Map<Text, Value>,
-  after: Map<Text, Value>,
-) -> Bool {
-  every name: Text {
-    is_same(after, before, name) or (changes.has(name) and is_same(after, requested, name))
-  }
-}
-
-// Whether `after` is `before`, with all of the changes given their requested values.
-internal spec fn applies_all<Value: Owned + Copy + Equal>(
-  changes: [Text],
-  before: Map<Text, Value>,
-  requested: Map<Text, Value>,
-  after: Map<Text, Value>,
-) -> Bool {
-  every name: Text {
-    if changes.has(name) { is_same(after, requested, name) } else { is_same(after, before, name) }
-  }
-}
-
-// Whether every valid way to apply more of the changes to `values` uses only those in `open`.
-internal spec fn leaves_only<Value: Owned + Copy + Equal>(
-  open: Set<Text>,
-  schema: Schema<Value>,
-  values: Map<Text, Value>,
-  requested: Map<Text, Value>,
-  changes: [Text],
-) -> Bool {
-  every goal: Map<Text, Value> {
-    if schema.allows(goal) and applies_some(changes, values, requested, goal) {
-      every name: Text { open.has(name) or is_same(goal, values, name) }
-    }
-  }
-}
-
-// Switching a field can only break the constraints that read it.
-proof fn breaks_only_readers<Value: Owned + Copy + Equal>(
-  schema: Schema<Value>,
-  before: Map<Text, Value>,
-  after: Map<Text, Value>,
-  name: Str,
-  unchecked: [Size],
-) {
-  require schema.fields.has(name)
-    and every other: Text { other == name or is_same(after, before, other) }
-  require every position, constraint in schema.constraints {
-    constraint.is_met(before) or unchecked.has(position) or constraint.fields.has(name)
-  }
-
-  claim every position, constraint in schema.constraints {
-    constraint.is_met(after) or (unchecked + schema.fields[name].constraints).has(position)
-  } by {
-    same_verdict(constraint, before)
-  }
-}
-
-// The next search needn't be told of the broken constraint, since that reads its own field.
-proof fn passes_suspects_on<Value: Owned + Copy + Equal>(
-  schema: Schema<Value>,
-  tried: Map<Text, Value>,
-  values: Map<Text, Value>,
-  suspects: [Size],
-  broken_at: Size,
-  other: Str,
-) {
-  require broken_at < suspects.size and suspects[broken_at] < schema.constraints.size
-  require schema.constraints[suspects[broken_at]].fields.has(other)
-  require every field: Text { is_same(values, tried, field) }
-  require every position, constraint in schema.constraints {
-    constraint.is_met(tried) or suspects[broken_at..].has(position)
-  }
-
-  claim every position, constraint in schema.constraints {
-    constraint.is_met(values)
-      or suspects[broken_at + 1..].has(position)
-      or constraint.fields.has(other)
-  } by {
-    same_verdict(constraint, tried)
-  }
-}
-
-// If a mixture switches `other` and none of the fields left out, the next search looks for it.
-proof fn Search.looks_for_the_rest(
-  self,
-  trying: Search<Value>,
-  schema: Schema<Value>,
-  running: Map<Text, Value>,
-  requested: Map<Text, Value>,
-  left_out: [Text],
-  other: Str,
-) {
-  require @is_ready(schema, running, requested) and @open.has(other)
-  require every field in trying.open { @open.has(field) }
-  require every field: Text { is_same(trying.values, @values, field) }
-  require every field in @open {
-    field == other or trying.open.has(field) or left_out.has(field)
-  }
-
-  claim trying.is_ready(schema, running, requested)
-  claim is_either(trying.values, running, requested, other) and schema.fields.has(other)
-  claim every goal: Map<Text, Value> {
-    if @can_reach(goal, running, requested)
-        and every field in left_out { is_same(goal, @values, field) } {
-      is_same(goal, @values, other) or trying.can_switch_to(goal, running, requested, other)
-    }
-  }
-}
-
-// A constraint's verdict depends only on its own fields.
-proof fn same_verdict<Value: Owned + Copy + Equal>(
-  constraint: Constraint<Value>,
-  values: Map<Text, Value>,
-) {
-  claim every other: Map<Text, Value> {
-    if every field in constraint.fields { is_same(other, values, field) } {
-      constraint.is_met(other) == constraint.is_met(values)
     }
   }
 }

@@ -1,0 +1,232 @@
+// The invariants and lemmas which show that the search finds the best valid mixture.
+
+part of mixing
+
+// Whether a field has a running value and a requested one, and `values` gives it one of them.
+spec fn is_either<Value: Owned + Copy + Equal>(
+  values: Map<Text, Value>,
+  running: Map<Text, Value>,
+  requested: Map<Text, Value>,
+  name: Str,
+) -> Bool {
+  running.has(name)
+    and requested.has(name)
+    and (is_same(values, running, name) or is_same(values, requested, name))
+}
+
+// Whether each open change is to a declared field, which has one of its two values.
+spec fn Search.is_ready(
+  self,
+  schema: Schema<Value>,
+  running: Map<Text, Value>,
+  requested: Map<Text, Value>,
+) -> Bool {
+  every name in @open {
+    schema.fields.has(name) and is_either(@values, running, requested, name)
+  }
+}
+
+// Whether `goal` is these values with some of the open changes switched.
+spec fn Search.can_reach(
+  self,
+  goal: Map<Text, Value>,
+  running: Map<Text, Value>,
+  requested: Map<Text, Value>,
+) -> Bool {
+  every name: Text {
+    is_same(goal, @values, name) or (@open.has(name) and is_either(goal, running, requested, name))
+  }
+}
+
+// Whether `goal` is these values with `name` switched, and some of the open changes too.
+spec fn Search.can_switch_to(
+  self,
+  goal: Map<Text, Value>,
+  running: Map<Text, Value>,
+  requested: Map<Text, Value>,
+  name: Str,
+) -> Bool {
+  is_same(goal, if is_same(@values, requested, name) { running } else { requested }, name)
+    and every other: Text {
+      other == name
+        or is_same(goal, @values, other)
+        or (@open.has(other) and is_either(goal, running, requested, other))
+    }
+}
+
+// Whether a change is applied, and can no longer be taken back.
+spec fn Search.keeps(self, requested: Map<Text, Value>, name: Str) -> Bool {
+  not @open.has(name) and is_same(@values, requested, name)
+}
+
+// Whether the values are a valid mixture, and the other fields are as their comments say.
+spec fn Search.is_sound(
+  self,
+  schema: Schema<Value>,
+  running: Map<Text, Value>,
+  requested: Map<Text, Value>,
+  changes: [Text],
+) -> Bool {
+  changes.all_distinct(name => name)
+    and (every name in changes {
+      running.has(name) and requested.has(name) and schema.fields.has(name)
+    })
+    and schema.allows(@values)
+    and applies_some(changes, running, requested, @values)
+    and (every name in @open { @undecided.has(name) })
+    and (every name in @undecided { changes.has(name) })
+    and every at, name in changes { at < @kept_until or not @keeps(requested, name) }
+}
+
+// Whether no valid mixture has all the changes that are kept, and one that's been ruled out.
+spec fn Search.rules_out_rightly(
+  self,
+  schema: Schema<Value>,
+  running: Map<Text, Value>,
+  requested: Map<Text, Value>,
+  changes: [Text],
+) -> Bool {
+  every goal: Map<Text, Value> {
+    if schema.allows(goal)
+        and applies_some(changes, running, requested, goal)
+        and every name in changes {
+          not @keeps(requested, name) or is_same(goal, requested, name)
+        } {
+      @can_reach(goal, running, requested)
+    }
+  }
+}
+
+// Whether each change that's been decided is kept, or can't go with the earlier ones that are.
+spec fn Search.is_in_order(
+  self,
+  schema: Schema<Value>,
+  running: Map<Text, Value>,
+  requested: Map<Text, Value>,
+  changes: [Text],
+) -> Bool {
+  every at, name in changes {
+    @undecided.has(name) or @keeps(requested, name) or every goal: Map<Text, Value> {
+      if schema.allows(goal)
+          and applies_some(changes, running, requested, goal)
+          and every earlier in changes[..at] {
+            not @keeps(requested, earlier) or is_same(goal, requested, earlier)
+          } {
+        not is_same(goal, requested, name)
+      }
+    }
+  }
+}
+
+// What the search's invariants say about its result.
+proof fn Search.ends_well(
+  self,
+  schema: Schema<Value>,
+  running: Map<Text, Value>,
+  requested: Map<Text, Value>,
+  changes: [Text],
+) {
+  require @is_sound(schema, running, requested, changes)
+  claim if @rules_out_rightly(schema, running, requested, changes) {
+    leaves_only(@undecided, schema, @values, requested, changes)
+  }
+
+  claim if @is_in_order(schema, running, requested, changes) {
+    favors_earlier(schema, running, requested, changes, Mixture {
+      values: @values,
+      undecided: @undecided,
+    })
+  }
+
+  prove every goal: Map<Text, Value> {
+    if applies_some(changes, @values, requested, goal) {
+      applies_some(changes, running, requested, goal)
+        and applies_as_much(changes, @values, requested, goal)
+    }
+  }
+}
+
+// Switching a field can only break the constraints that read it.
+proof fn breaks_only_readers<Value: Owned + Copy + Equal>(
+  schema: Schema<Value>,
+  before: Map<Text, Value>,
+  after: Map<Text, Value>,
+  name: Str,
+  unchecked: [Size],
+) {
+  require schema.fields.has(name)
+    and every other: Text { other == name or is_same(after, before, other) }
+  require every position, constraint in schema.constraints {
+    constraint.is_met(before) or unchecked.has(position) or constraint.fields.has(name)
+  }
+
+  claim every position, constraint in schema.constraints {
+    constraint.is_met(after) or (unchecked + schema.fields[name].constraints).has(position)
+  } by {
+    same_verdict(constraint, before)
+  }
+}
+
+// The next search needn't be told of the broken constraint, since that reads its own field.
+proof fn passes_suspects_on<Value: Owned + Copy + Equal>(
+  schema: Schema<Value>,
+  tried: Map<Text, Value>,
+  values: Map<Text, Value>,
+  suspects: [Size],
+  broken_at: Size,
+  other: Str,
+) {
+  require broken_at < suspects.size and suspects[broken_at] < schema.constraints.size
+  require schema.constraints[suspects[broken_at]].fields.has(other)
+  require every field: Text { is_same(values, tried, field) }
+  require every position, constraint in schema.constraints {
+    constraint.is_met(tried) or suspects[broken_at..].has(position)
+  }
+
+  claim every position, constraint in schema.constraints {
+    constraint.is_met(values)
+      or suspects[broken_at + 1..].has(position)
+      or constraint.fields.has(other)
+  } by {
+    same_verdict(constraint, tried)
+  }
+}
+
+// If a mixture switches `other` and none of the fields left out, the next search looks for it.
+proof fn Search.looks_for_the_rest(
+  self,
+  trying: Search<Value>,
+  schema: Schema<Value>,
+  running: Map<Text, Value>,
+  requested: Map<Text, Value>,
+  left_out: [Text],
+  other: Str,
+) {
+  require @is_ready(schema, running, requested) and @open.has(other)
+  require every field in trying.open { @open.has(field) }
+  require every field: Text { is_same(trying.values, @values, field) }
+  require every field in @open {
+    field == other or trying.open.has(field) or left_out.has(field)
+  }
+
+  claim trying.is_ready(schema, running, requested)
+  claim is_either(trying.values, running, requested, other) and schema.fields.has(other)
+  claim every goal: Map<Text, Value> {
+    if @can_reach(goal, running, requested)
+        and every field in left_out { is_same(goal, @values, field) } {
+      is_same(goal, @values, other) or trying.can_switch_to(goal, running, requested, other)
+    }
+  }
+}
+
+// A constraint's verdict depends only on its own fields.
+proof fn same_verdict<Value: Owned + Copy + Equal>(
+  constraint: Constraint<Value>,
+  values: Map<Text, Value>,
+) {
+  claim every other: Map<Text, Value> {
+    if every field in constraint.fields { is_same(other, values, field) } {
+      constraint.is_met(other) == constraint.is_met(values)
+    }
+  }
+}

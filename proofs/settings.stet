@@ -1,0 +1,70 @@
+// The lemmas that turn what `mix` claims into what Settings claims.
+
+part of reconfig
+
+// Nothing is pending once the whole request is running.
+proof fn nothing_remains<Value: Owned + Copy + Equal>(
+  pending: Map<Text, Pending<Value>>,
+  running: Map<Text, Value>,
+  requested: Map<Text, Value>,
+) {
+  require is_remainder(pending, running, requested)
+  require every name: Text { is_same(running, requested, name) }
+  claim pending.is_empty()
+}
+
+// What `mix` claims about the order of its changes holds for the order of the fields.
+proof fn Settings.order_carries_over(
+  self,
+  before: Map<Text, Value>,
+  restarting: [Text],
+  changes: [Text],
+  mixture: mixing.Mixture<Value>,
+) {
+  require identical(@running, mixture.values) and @schema.orders(changes)
+  require mixing.applies_some(changes, before, @requested, @running)
+  require every name: Text {
+    changes.has(name)
+      == (@schema.is_free(name, restarting) and before.get(name) != @requested.get(name))
+  }
+
+  require every name, change in @pending {
+    (change.reason is :undecided(_))
+      == (mixture.undecided.has(name) and @schema.is_free(name, restarting))
+  }
+
+  require mixing.favors_earlier(@schema, before, @requested, changes, mixture)
+  claim @favors_earlier_fields(before, restarting)
+
+  prove every goal: Map<Text, Value> {
+    if @is_step(before, goal, restarting) { mixing.applies_some(changes, before, @requested, goal) }
+  }
+
+  prove every at, name in changes {
+    every earlier in changes[..at] { @schema.precedes(earlier, name) }
+  }
+}
+
+// What `mix` claims about small groups holds for the reasons that are pending.
+proof fn Settings.limit_carries_over(
+  self,
+  before: Map<Text, Value>,
+  restarting: [Text],
+  changes: [Text],
+  undecided: Set<Text>,
+) {
+  require every name in changes {
+    @schema.is_free(name, restarting) and before.get(name) != @requested.get(name)
+  }
+
+  require every name, change in @pending {
+    change.reason is not :undecided(_) or undecided.has(name)
+  }
+
+  require mixing.avoids_small_groups(undecided, @schema, changes, @search_limit)
+  claim @settles_small_groups(before, restarting)
+
+  prove every name in changes {
+    @schema.changes_between(before, @requested, restarting).has(name)
+  }
+}

@@ -1,0 +1,211 @@
+// The invariants and lemmas which limit how many tries the search takes.
+
+part of mixing
+
+// Whether a change in a small group is only undecided because its first turn is still to come.
+spec fn Search.settles_small_groups(
+  self,
+  schema: Schema<Value>,
+  changes: [Text],
+  limit: Int,
+  turn: Int,
+) -> Bool {
+  every group: List<Text> {
+    if schema.separates(group, changes) and is_small(schema, group, limit) {
+      every at, name in changes {
+        if group.has(name) and @undecided.has(name) {
+          @open.has(name) and @kept_until <= turn <= at
+        }
+      }
+    }
+  }
+}
+
+// Whether a search from `name` can only come to the group's fields. No constraint links those to
+// another open change, and each unchecked one reads a field of the group that's already switched.
+spec fn Search.stays_in(
+  self,
+  schema: Schema<Value>,
+  group: [Text],
+  name: Str,
+  unchecked: [Size],
+) -> Bool {
+  group.has(name)
+    and (every constraint in schema.constraints {
+      every inside in constraint.fields {
+        every other in constraint.fields {
+          if group.has(inside) and @open.has(other) { group.has(other) }
+        }
+      }
+    })
+    and every position in unchecked {
+      position < schema.constraints.size and any field in schema.constraints[position].fields {
+        group.has(field) and not @open.has(field)
+      }
+    }
+}
+
+// How many of a group's fields are in a set.
+spec fn among(group: [Text], set: Set<Text>) -> Int { group.count(name => set.has(name)) }
+
+// How many tries a search can take in a group, if these changes are open.
+spec fn most_tries<Value: Owned + Copy + Equal>(
+  schema: Schema<Value>,
+  group: [Text],
+  open: Set<Text>,
+) -> Int {
+  if schema.links_only_pairs(group) {
+    1 + among(group, open)
+  } else {
+    combinations(among(group, open))
+  }
+}
+
+// How many tries were used, along with the one that was refused if the search gave up.
+spec fn tries_wanted(before: Int, after: Int, attempt: Attempt) -> Int {
+  before - after + Int(attempt is :gave_up)
+}
+
+// Whether this is no more than the most tries for any group that a search from `name` stays in.
+spec fn Search.needs_few_tries(
+  self,
+  schema: Schema<Value>,
+  name: Str,
+  unchecked: [Size],
+  tries: Int,
+) -> Bool {
+  opaque
+  every group: List<Text> {
+    if @stays_in(schema, group, name, unchecked) { tries <= most_tries(schema, group, @open) }
+  }
+}
+
+// Whether a search that has come to `now` could still try each of a broken constraint's open
+// `fields`, and take no more than the most tries.
+spec fn Search.can_afford(
+  self,
+  now: Search<Value>,
+  schema: Schema<Value>,
+  name: Str,
+  unchecked: [Size],
+  fields: [Text],
+) -> Bool {
+  opaque
+  used = @tries_left - now.tries_left
+  every group: List<Text> {
+    if @stays_in(schema, group, name, unchecked) {
+      among(group, now.open) <= among(group, @open)
+        and if schema.links_only_pairs(group) {
+          used == 1
+            or (used <= 1 + among(group, @open)
+              and every field in fields { not now.open.has(field) })
+        } else {
+          used + combinations(among(group, now.open)) <= 1 + combinations(among(group, @open))
+        }
+    }
+  }
+}
+
+// A search can afford its first try, and then has all the rest to spend.
+proof fn Search.affords_first_try(self, schema: Schema<Value>, name: Str, unchecked: [Size]) {
+  claim @needs_few_tries(schema, name, unchecked, 1)
+  claim every now: Search<Value> {
+    every fields: List<Text> {
+      if identical(now.open, @open) and now.tries_left == @tries_left - 1 {
+        @can_afford(now, schema, name, unchecked, fields)
+      }
+    }
+  }
+}
+
+// A search that can afford to go on hasn't taken too many tries yet.
+proof fn Search.affords_stopping(
+  self,
+  now: Search<Value>,
+  schema: Schema<Value>,
+  name: Str,
+  unchecked: [Size],
+  fields: [Text],
+) {
+  claim if @can_afford(now, schema, name, unchecked, fields) {
+    @needs_few_tries(schema, name, unchecked, @tries_left - now.tries_left)
+  }
+}
+
+// Leaving a field out halves the combinations that remain, and the other half pays for trying it.
+// The search was at `before`, closed `other` to be at `trying`, and ended that try at `after`.
+proof fn Search.pays_for_try(
+  self,
+  before: Search<Value>,
+  trying: Search<Value>,
+  after: Search<Value>,
+  schema: Schema<Value>,
+  name: Str,
+  unchecked: [Size],
+  broken_at: Size,
+  other: Str,
+  attempt: Attempt,
+) {
+  require schema.fields.has(name) and not @open.has(name)
+
+  spec suspects = unchecked + schema.fields[name].constraints
+
+  require broken_at < suspects.size and suspects[broken_at] < schema.constraints.size
+
+  spec fields = schema.constraints[suspects[broken_at]].fields
+  spec tries = tries_wanted(trying.tries_left, after.tries_left, attempt)
+
+  require fields.has(other) and before.open.has(other) and trying.tries_left == before.tries_left
+  require every field in before.open { @open.has(field) }
+  require every field: Text {
+    trying.open.has(field) == (before.open.has(field) and field != other)
+      and after.open.has(field) == trying.open.has(field)
+  }
+
+  require @can_afford(before, schema, name, unchecked, fields)
+  require trying.needs_few_tries(schema, other, suspects[broken_at + 1..], tries)
+
+  claim attempt is :gave_up or @can_afford(after, schema, name, unchecked, fields)
+  claim @needs_few_tries(
+    schema,
+    name,
+    unchecked,
+    tries_wanted(@tries_left, after.tries_left, attempt),
+  )
+
+  fewer_among(trying.open, before.open, other)
+  same_among(after.open, trying.open)
+  prove every group: List<Text> {
+    if @stays_in(schema, group, name, unchecked) { @stays_in(schema, group, name, suspects) }
+  }
+
+  prove every group: List<Text> {
+    if @stays_in(schema, group, name, unchecked) {
+      trying.stays_in(schema, group, other, suspects[broken_at + 1..])
+        and 2 * combinations(among(group, trying.open)) <= combinations(among(group, before.open))
+        and (not schema.links_only_pairs(group)
+          or every field in fields { not trying.open.has(field) })
+    }
+  }
+}
+
+// Removing one of a group's fields from a set leaves fewer of them in it.
+proof fn fewer_among(smaller: Set<Text>, larger: Set<Text>, removed: Str) {
+  require larger.has(removed) and not smaller.has(removed)
+  require every name in smaller { larger.has(name) }
+  claim every group: List<Text> {
+    if group.has(removed) { among(group, smaller) < among(group, larger) }
+  }
+}
+
+// The order of a set doesn't affect the count.
+proof fn same_among(a: Set<Text>, b: Set<Text>) {
+  require every name: Text { a.has(name) == b.has(name) }
+  claim every group: List<Text> { among(group, a) == among(group, b) }
+}
+
+// Each thing more at least doubles the combinations.
+proof fn combinations_grow(fewer: Int, more: Int) {
+  about combinations(fewer), combinations(more)
+  claim if 0 <= fewer < more { 2 * combinations(fewer) <= combinations(more) }
+}
