@@ -31,7 +31,11 @@ pub fn restart_after(take settings: Settings<Int>, steps: [Step]) -> Bool {
 pub fn restart_listed(edit settings: Settings<Int>) {
   claim settings.pending.is_empty() and settings.running == old settings.requested
 
+  spec before = settings
   _ = settings.restart(settings.restarts())
+
+  // A restart makes nothing new wait.
+  prove every name, _ in settings.pending { before.pending.has(name) }
 }
 
 // The default limit settles 11 linked changes, or 1,024 if no constraint reads more than two of

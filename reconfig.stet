@@ -247,11 +247,14 @@ fn remainder<Value: Owned + Copy + Equal>(
       == (mixture.undecided.has(name) and schema.is_free(name, restarting))
   }
 
+  claim names_components(result, schema, restarting)
+
   var pending = Map<Text, Pending<Value>>()
   waiting = differences(schema, mixture.values, requested)
   for at, name in waiting {
     invariant every other: Text { pending.has(other) == waiting[..at].has(other) }
     invariant every other, change in pending { requested.get(other) == change.value }
+    invariant names_components(pending, schema, restarting)
 
     value = requested[name]
     field = schema.fields[name]
@@ -282,6 +285,23 @@ spec fn is_remainder<Value: Owned + Copy + Equal>(
   }) and every name, change in pending { requested.get(name) == change.value }
 }
 
+// Whether the changes that aren't free, and no others, say that they need their fields' components.
+spec fn names_components<Value: Owned + Copy + Equal>(
+  pending: Map<Text, Pending<Value>>,
+  schema: Schema<Value>,
+  restarting: [Text],
+) -> Bool {
+  every name, change in pending {
+    if change.reason is :needs_restart(components) {
+      not schema.is_free(name, restarting)
+        and schema.fields.get(name) is some(field)
+        and components == field.components
+    } else {
+      schema.is_free(name, restarting)
+    }
+  }
+}
+
 // Whether a component has a field with a pending change.
 pub spec fn Settings.waits_for(self, component: Str) -> Bool {
   any name, _ in @pending {
@@ -310,6 +330,7 @@ pub spec fn Settings.follows(
     and @search_limit == earlier.search_limit
     and @is_described_by(plan, earlier.running)
     and @is_step(earlier.running, @running, restarting)
+    and names_components(@pending, @schema, restarting)
 }
 
 // Whether `after` differs from `before` only by requested values, in fields that are free to

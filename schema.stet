@@ -60,7 +60,11 @@ Invalid is Shown {
   }
 }
 
-pub fn Schema.new() -> Schema<Value> { Schema { fields: Map(), constraints: [] } }
+pub fn Schema.new() -> Schema<Value> {
+  claim result.fields.is_empty() and result.constraints.is_empty()
+
+  Schema { fields: Map(), constraints: [] }
+}
 
 // Declares a field whose changes can take effect at once.
 pub fn Schema.add_immediate(edit self, name: Str) fails SchemaError {
@@ -71,7 +75,7 @@ pub fn Schema.add_immediate(edit self, name: Str) fails SchemaError {
     identical(self, old self)
   }
 
-  claim @extends(old self)
+  claim @extends(old self) and identical(@constraints, old @constraints)
 
   if @fields.has(name) { fail :duplicate_field(name) }
   @fields[name] = Field { components: [] }
@@ -86,7 +90,7 @@ pub fn Schema.add_fixed(edit self, name: Str, take components: List<Text>) fails
     identical(self, old self)
   }
 
-  claim @extends(old self)
+  claim @extends(old self) and identical(@constraints, old @constraints)
 
   if @fields.has(name) { fail :duplicate_field(name) }
   if components.is_empty() { fail :no_component(name) }
