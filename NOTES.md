@@ -2,6 +2,7 @@
 
 ## Open questions
 - **How much may be held back?** SPEC.md doesn't say what to do when there's a choice. We hold back as little as we can: nothing waits that could take effect, alone or with other changes. When a constraint is any function, that can take exponential time, so the search has a limit that the caller can change. A change that reaches the limit waits, and is marked as undecided.
+- **Which of two competing changes wins?** SPEC.md doesn't say. The field that was declared first does. Where the search limit leaves that in doubt, we mark the loser as undecided, even if we know that it clashes with what's now running.
 - **Can one component restart without the others?** SPEC.md only defines a full restart. We allow it, and a change that would break a constraint goes on waiting.
 
 ## What must always hold
@@ -12,6 +13,8 @@
 5. Asking for a field's running value cancels its pending change.
 6. An immediate change waits only if it would clash with one that's waiting.
 7. When changes compete, mine never loses to a field that I declared later, unless an earlier change needs that one or I'm told that it's undecided.
+8. With the default limit, I'm never told that a change is undecided among 11 linked changes or fewer, or among 1,024 if no constraint reads more than two of them.
+9. A constraint's test that panics never leaves my settings half changed.
 
 ## Other rules
 - Any name can be given to `restart`, since a component needn't have a fixed field. One that has none changes nothing.
