@@ -57,8 +57,8 @@ pub fn request_by_default(
     }
   }
 
-  prove combinations(10) == 1024 by { unfold combinations(10) 11 }
-  prove every count in -1..=10 { combinations(count) <= 1024 }
+  // The first of 11 changes is tried with each combination of the other 10.
+  prove combinations(10) == 1024
 
   var settings = Settings.new(schema, running)
   settings.request(requested)

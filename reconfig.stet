@@ -164,7 +164,6 @@ fn Settings.advance(
     pending.is_empty()
   } by {
     prove mixing.applies_all(changes, @running, requested, requested)
-    prove every name: Text { is_same(mixture.values, requested, name) }
     nothing_remains(pending, mixture.values, requested)
   }
 

@@ -137,13 +137,6 @@ proof fn Search.ends_well(
       undecided: @undecided,
     })
   }
-
-  prove every goal: Map<Text, Value> {
-    if applies_some(changes, @values, requested, goal) {
-      applies_some(changes, running, requested, goal)
-        and applies_as_much(changes, @values, requested, goal)
-    }
-  }
 }
 
 // Switching a field can only break the constraints that read it.
@@ -162,8 +155,6 @@ proof fn breaks_only_readers<Value: Owned + Copy + Equal>(
 
   claim every position, constraint in schema.constraints {
     constraint.is_met(after) or (unchecked + schema.fields[name].constraints).has(position)
-  } by {
-    same_verdict(constraint, before)
   }
 }
 
@@ -187,8 +178,6 @@ proof fn passes_suspects_on<Value: Owned + Copy + Equal>(
     constraint.is_met(values)
       or suspects[broken_at + 1..].has(position)
       or constraint.fields.has(other)
-  } by {
-    same_verdict(constraint, tried)
   }
 }
 

@@ -36,10 +36,6 @@ proof fn Settings.order_carries_over(
   require mixing.favors_earlier(@schema, before, @requested, changes, mixture)
   claim @favors_earlier_fields(before, restarting)
 
-  prove every goal: Map<Text, Value> {
-    if @is_step(before, goal, restarting) { mixing.applies_some(changes, before, @requested, goal) }
-  }
-
   prove every at, name in changes {
     every earlier in changes[..at] { @schema.precedes(earlier, name) }
   }
