@@ -115,6 +115,29 @@ test "a change that the search gave up on says so" {
 
 fn is_at_most_double(values: [Int]) -> Bool { values[0] <= 2 * values[1] }
 
+fn are_equal(values: [Int]) -> Bool { values.all(value => value == values[0]) }
+
+test "changes that only fit together don't wait for a clash that they have no part in" {
+  // README.md suggests a lower limit for speed, and the default is 1,024.
+  (count, limit) = each((2, 1), (20, 16), (1025, default_search_limit))
+  replicas = List.filled_by(count, number => "replica {number}")
+  var schema = server_schema(), running = copy at_start
+  var wanted = edited([("pool", 50), ("max_workers", 40)])
+  for name in replicas {
+    schema.add_immediate(name)
+    running[name] = 1
+    wanted[name] = 2
+  }
+
+  for at in 1..count {
+    schema.add_constraint("in step", replicas[at - 1..=at], are_equal)
+  }
+
+  var settings = Settings.new(schema, running, limit)
+  plan = settings.request(wanted)
+  expect plan.changed == replicas and plan.pending.keys() == ["pool", "max_workers"]
+}
+
 fn fit_in_eleven(values: [Int]) -> Bool { values.sum() <= 11 }
 fn reach_first(values: [Int]) -> Bool { values[0] <= values[1..].sum() }
 
