@@ -48,6 +48,9 @@ internal fn mix<Value: Owned + Copy + Equal>(
   // The limit is never reached in a small group of linked changes.
   claim avoids_small_groups(result.undecided, schema, changes, limit)
 
+  // Changes that can't clash are applied, whatever the limit.
+  claim applies_harmless(schema, running, requested, changes, result.values)
+
   // If the changes are valid all together, then they're all applied.
   claim every goal: Map<Text, Value> {
     if schema.allows(goal) and applies_all(changes, running, requested, goal) {
@@ -410,6 +413,40 @@ internal spec fn favors_earlier<Value: Owned + Copy + Equal>(
           not is_same(goal, requested, name)
         }
       }
+  }
+}
+
+// Whether these changes can't clash: once they're applied, each constraint that reads one of them
+// is met, whichever of the other changes are applied too.
+internal spec fn is_harmless<Value: Owned + Copy + Equal>(
+  group: [Text],
+  schema: Schema<Value>,
+  running: Map<Text, Value>,
+  requested: Map<Text, Value>,
+  changes: [Text],
+) -> Bool {
+  (every name in group { changes.has(name) }) and every goal: Map<Text, Value> {
+    if applies_some(changes, running, requested, goal)
+        and every name in group { is_same(goal, requested, name) } {
+      every constraint in schema.constraints {
+        every name in constraint.fields { not group.has(name) or constraint.is_met(goal) }
+      }
+    }
+  }
+}
+
+// Whether `values` applies every group of changes that can't clash.
+internal spec fn applies_harmless<Value: Owned + Copy + Equal>(
+  schema: Schema<Value>,
+  running: Map<Text, Value>,
+  requested: Map<Text, Value>,
+  changes: [Text],
+  values: Map<Text, Value>,
+) -> Bool {
+  every group: List<Text> {
+    if is_harmless(group, schema, running, requested, changes) {
+      every name in group { is_same(values, requested, name) }
+    }
   }
 }
 

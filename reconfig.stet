@@ -85,6 +85,7 @@ pub fn Settings.request(edit self, take values: Map<Text, Value>) -> Plan<Value>
       and @holds_back_only_clashes([])
       and @favors_earlier_fields(old @running, [])
       and @settles_small_groups(old @running, [])
+      and @runs_harmless_changes(old @running, [])
   }
 
   // Requesting a field's running value cancels its pending change.
@@ -109,6 +110,7 @@ pub fn Settings.restart(edit self, components: [Text]) -> Plan<Value> {
   claim identical(@requested, old @requested) and @follows(old self, components, result)
   claim @holds_back_only_clashes(components) and @favors_earlier_fields(old @running, components)
   claim @settles_small_groups(old @running, components)
+  claim @runs_harmless_changes(old @running, components)
 
   // These hold even if a constraint's test panics: the settings don't change until all have run.
   claim before Settings<Value>.commit(settings, _, _, _) { identical(settings, old self) }
@@ -153,6 +155,7 @@ fn Settings.advance(
   claim identical(@requested, old requested) and @follows(old self, restarting, result)
   claim @holds_back_only_clashes(restarting) and @favors_earlier_fields(old @running, restarting)
   claim @settles_small_groups(old @running, restarting)
+  claim @runs_harmless_changes(old @running, restarting)
 
   changes = free_changes(@schema, @running, requested, restarting)
   mixture = mixing.mix(@schema, @running, requested, changes, @search_limit)
@@ -178,6 +181,7 @@ fn Settings.advance(
   @commit(mixture.values, requested, pending)
   proof @order_carries_over(old @running, restarting, changes, mixed)
   proof @limit_carries_over(old @running, restarting, changes, mixed.undecided)
+  proof @harmless_carries_over(old @running, restarting, changes)
   @plan(changed)
 }
 
@@ -393,4 +397,15 @@ pub spec fn Settings.settles_small_groups(
       every name, change in @pending { not (group.has(name) and change.reason is :undecided(_)) }
     }
   }
+}
+
+// Whether every group of the changes from `before` is running if it can't clash, which means that
+// it breaks none of its constraints, whichever other changes are made or held.
+pub spec fn Settings.runs_harmless_changes(
+  self,
+  before: Map<Text, Value>,
+  restarting: [Text],
+) -> Bool {
+  changes = @schema.changes_between(before, @requested, restarting)
+  mixing.applies_harmless(@schema, before, @requested, changes, @running)
 }

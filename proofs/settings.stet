@@ -64,3 +64,27 @@ proof fn Settings.limit_carries_over(
     @schema.changes_between(before, @requested, restarting).has(name)
   }
 }
+
+// What `mix` claims about harmless changes holds for any list of the same changes.
+proof fn Settings.harmless_carries_over(
+  self,
+  before: Map<Text, Value>,
+  restarting: [Text],
+  changes: [Text],
+) {
+  require every name: Text {
+    changes.has(name)
+      == (@schema.is_free(name, restarting) and before.get(name) != @requested.get(name))
+  }
+
+  require mixing.applies_harmless(@schema, before, @requested, changes, @running)
+  claim @runs_harmless_changes(before, restarting)
+
+  spec listed = @schema.changes_between(before, @requested, restarting)
+  prove every name: Text { listed.has(name) == changes.has(name) }
+  prove every group: List<Text> {
+    if mixing.is_harmless(group, @schema, before, @requested, listed) {
+      mixing.is_harmless(group, @schema, before, @requested, changes)
+    }
+  }
+}
