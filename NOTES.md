@@ -11,7 +11,7 @@
 3. A fixed field never changes until its components restart, and I'm told exactly which components those are.
 4. Nothing that I asked for is lost: each value is running or pending, and a full restart yields exactly my last accepted request.
 5. Asking for a field's running value cancels its pending change.
-6. An immediate change waits only if it would clash with one that's waiting.
+6. An immediate change waits only if it would clash with one that's waiting, or I'm told that it's undecided. Changes that can't clash never wait, whatever the limit.
 7. When changes compete, mine never loses to a field that I declared later, unless an earlier change needs that one or I'm told that it's undecided.
 8. With the default limit, I'm never told that a change is undecided among 11 linked changes or fewer, or among 1,024 if no constraint reads more than two of them.
 9. A constraint's test that panics never leaves my settings half changed.

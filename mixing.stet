@@ -1,15 +1,15 @@
 // Chooses which changes to apply, so that the mixture of old and new values is valid and nothing
 // waits that doesn't have to.
 //
-// It starts from the running values, which are valid, and applies one change at a time. If that
-// breaks a constraint, only another change to one of that constraint's fields can mend it, so it
-// tries each of those in turn. That finds changes which are only valid together, such as a minimum
-// and a maximum, and never looks at fields that have nothing to do with the clash.
+// It starts with every change that has no part in a clash, and applies the others one at a time. If
+// that breaks a constraint, only another change to one of that constraint's fields can mend it, so
+// it tries each of those in turn. That finds changes which are only valid together, such as a
+// minimum and a maximum, and never looks at fields that have nothing to do with the clash.
 //
-// A change that was only applied to mend a constraint stays open until its own turn, and a search
-// before then may take it back. So it can't use up the room of a change that comes before it.
+// A change that's applied before its own turn stays open until then, and a search may take it back.
+// So it can't use up the room of a change that comes before it.
 
-part proofs/search, proofs/tries
+part proofs/harmless, proofs/search, proofs/tries
 
 import ./schema { Constraint, Schema }
 
@@ -60,28 +60,18 @@ internal fn mix<Value: Owned + Copy + Equal>(
 
   claim terminates
 
-  // When nothing clashes, the limit mustn't matter.
-  var all_applied = copy running
-  for at, name in changes {
-    invariant applies_all(changes[..at], running, requested, all_applied)
-
-    all_applied[name] = requested[name]
+  var search = Search {
+    values: avoid_clashes(schema, running, requested, changes),
+    open: Set.of(changes),
+    undecided: Set.of(changes),
   }
 
-  if schema.first_broken(all_applied) is none {
-    return Mixture { values: all_applied, undecided: Set() }
-  }
-
-  prove every goal: Map<Text, Value> {
-    if applies_all(changes, running, requested, goal) { not schema.allows(goal) }
-  }
-
-  var search = Search { values: running, open: Set.of(changes), undecided: Set.of(changes) }
   loop {
     invariant search.is_sound(schema, running, requested, changes)
     invariant search.rules_out_rightly(schema, running, requested, changes)
     invariant search.is_in_order(schema, running, requested, changes)
     invariant search.settles_small_groups(schema, changes, limit, 0)
+    invariant applies_harmless(schema, running, requested, changes, search.values)
     decreases search.open.size
 
     open_before = search.open.size
@@ -91,6 +81,7 @@ internal fn mix<Value: Owned + Copy + Equal>(
       invariant search.rules_out_rightly(schema, running, requested, changes)
       invariant search.is_in_order(schema, running, requested, changes)
       invariant search.settles_small_groups(schema, changes, limit, at)
+      invariant applies_harmless(schema, running, requested, changes, search.values)
 
       search.take_turn(schema, running, requested, changes, at, limit)
     }
@@ -100,7 +91,90 @@ internal fn mix<Value: Owned + Copy + Equal>(
   }
 
   proof search.ends_well(schema, running, requested, changes)
+  proof all_are_harmless(schema, running, requested, changes, search.values)
   Mixture { values: search.values, undecided: search.undecided }
+}
+
+// Applies all of the changes, and then takes back those that a broken constraint reads, until none
+// is broken. That takes no search, so the limit only matters to the changes that are taken back.
+fn avoid_clashes<Value: Owned + Copy + Equal>(
+  schema: Schema<Value>,
+  running: Map<Text, Value>,
+  requested: Map<Text, Value>,
+  changes: [Text],
+) -> Map<Text, Value> {
+  proved require schema.allows(running)
+  proved require every name in changes { running.has(name) and requested.has(name) }
+  claim schema.allows(result) and applies_some(changes, running, requested, result)
+  claim applies_harmless(schema, running, requested, changes, result)
+  claim terminates
+
+  var values = copy running
+  for at, name in changes {
+    invariant applies_all(changes[..at], running, requested, values)
+
+    values[name] = requested[name]
+  }
+
+  // A constraint can only be broken if it's among the suspects that are still to be checked.
+  var suspects = List.filled_by(schema.constraints.size, position => Size(position)), checked = 0
+  var applied = Set.of(changes)
+  while checked < suspects.size {
+    invariant every name: Text {
+      is_same(values, if applied.has(name) { requested } else { running }, name)
+    }
+
+    invariant every name in applied { changes.has(name) }
+    invariant applies_harmless(schema, running, requested, changes, values)
+    invariant 0 <= checked <= suspects.size
+    invariant every position, constraint in schema.constraints {
+      constraint.is_met(values) or suspects[checked..].has(position)
+    }
+
+    decreases (applied.size, suspects.size - checked)
+
+    position = suspects[checked]
+    checked += 1
+    if schema.constraints[position].holds(values) { continue }
+
+    spec was_applied = applied
+    spec queued = suspects.size
+    prove every group: List<Text> {
+      if is_harmless(group, schema, running, requested, changes) {
+        meets_readers(schema, group, values)
+      }
+    }
+
+    fields = schema.constraints[position].fields
+    for at, name in fields {
+      invariant every other: Text {
+        is_same(values, if applied.has(other) { requested } else { running }, other)
+      }
+
+      invariant every other: Text {
+        applied.has(other) == (was_applied.has(other) and not fields[..at].has(other))
+      }
+
+      invariant applied.size < was_applied.size
+        or (applied.size == was_applied.size and suspects.size == queued)
+      invariant checked <= suspects.size
+      invariant every other, constraint in schema.constraints {
+        other == position or constraint.is_met(values) or suspects[checked..].has(other)
+      }
+
+      if not applied.swap_remove(name) { continue }
+      spec earlier = values
+      spec waiting = suspects[checked..]
+      values[name] = running[name]
+      suspects.extend(schema.fields[name].constraints)
+      prove suspects[checked..] == waiting + schema.fields[name].constraints
+      proof breaks_only_readers(schema, earlier, values, name, waiting)
+    }
+
+    proof same_verdict(schema.constraints[position], running)
+  }
+
+  values
 }
 
 type Search<Value: Owned + Copy + Equal> {
@@ -138,13 +212,19 @@ fn Search.take_turn(
     @settles_small_groups(schema, changes, limit, at + 1)
   }
 
+  claim if applies_harmless(schema, running, requested, changes, old @values) {
+    applies_harmless(schema, running, requested, changes, @values)
+  }
+
   name = changes[at]
   if not @open.has(name) { return }
   prove every group: List<Text> {
     if schema.separates(group, changes) and group.has(name) { @stays_in(schema, group, name, []) }
   }
 
+  spec start = self
   attempt = @decide(schema, running, requested, name, limit)
+  proof start.keeps_harmless(@values, schema, running, requested, changes, name)
   match attempt {
     :succeeded => {
       @undecided.swap_remove(name)
@@ -177,6 +257,12 @@ fn Search.decide(
   proved require @open.has(name)
   claim schema.allows(@values) and (old self).can_reach(@values, running, requested)
   claim (result is :succeeded) == is_same(@values, requested, name)
+  claim if is_same(old @values, requested, name) {
+    identical(@values, old @values)
+  } else {
+    (old self).spares(@values, schema, running, requested, name)
+  }
+
   claim @open.size <= old @open.size
   claim every other: Text {
     @open.has(other) == ((old @open).has(other) and (other != name or result is :gave_up))
@@ -197,18 +283,21 @@ fn Search.decide(
     }
   }
 
-  spec open_before = @open
+  spec before = self
   @open.swap_remove(name)
   prove every group: List<Text> {
     if group.has(name) { among(group, @open) < group.size }
   } by {
-    fewer_among(@open, open_before, name)
+    fewer_among(@open, before.open, name)
   }
 
   if @values[name] == requested[name] { return :succeeded }
 
   @tries_left = limit
+  spec start = self
   attempt = @try_switch(schema, running, requested, name, [])
+  proof before.spares_at_first(@values, schema, running, requested, name)
+  proof before.spares_from(start, @values, schema, running, requested, name)
   if attempt is :gave_up { @open.add(name) }
   attempt
 }
@@ -237,6 +326,7 @@ fn Search.try_switch(
   }
 
   claim every other: Text { @open.has(other) == (old @open).has(other) }
+  claim result is not :succeeded or (old self).spares(@values, schema, running, requested, name)
 
   // It only says that a switch is impossible if no choice of the open changes makes it valid.
   claim if result is :impossible {
@@ -269,6 +359,7 @@ fn Search.try_switch(
 
   proof breaks_only_readers(schema, old @values, @values, name, unchecked)
   prove (old self).can_switch_to(@values, running, requested, name)
+  proof start.spares_at_first(@values, schema, running, requested, name)
 
   broken_at = suspects.find_where(position => not schema.constraints[position].holds(@values))
     else return :succeeded
@@ -311,6 +402,18 @@ fn Search.try_switch(
     proof start.pays_for_try(
       before, trying, self, schema, name, unchecked, broken_at, other, attempt,
     )
+    proof start.spares_while_mending(
+      tried.values,
+      trying,
+      @values,
+      schema,
+      running,
+      requested,
+      name,
+      suspects[broken_at],
+      other,
+    )
+
     left_out.push(other)
     prove if attempt is :succeeded { (old self).can_switch_to(@values, running, requested, name) }
     if attempt is not :impossible { break }
@@ -416,6 +519,17 @@ internal spec fn favors_earlier<Value: Owned + Copy + Equal>(
   }
 }
 
+// Whether the values meet each constraint that reads one of the group's fields.
+internal spec fn meets_readers<Value: Owned + Copy + Equal>(
+  schema: Schema<Value>,
+  group: [Text],
+  values: Map<Text, Value>,
+) -> Bool {
+  every constraint in schema.constraints {
+    every name in constraint.fields { not group.has(name) or constraint.is_met(values) }
+  }
+}
+
 // Whether these changes can't clash: once they're applied, each constraint that reads one of them
 // is met, whichever of the other changes are applied too.
 internal spec fn is_harmless<Value: Owned + Copy + Equal>(
@@ -428,9 +542,7 @@ internal spec fn is_harmless<Value: Owned + Copy + Equal>(
   (every name in group { changes.has(name) }) and every goal: Map<Text, Value> {
     if applies_some(changes, running, requested, goal)
         and every name in group { is_same(goal, requested, name) } {
-      every constraint in schema.constraints {
-        every name in constraint.fields { not group.has(name) or constraint.is_met(goal) }
-      }
+      meets_readers(schema, group, goal)
     }
   }
 }

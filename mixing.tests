@@ -79,8 +79,9 @@ test "a partner that doesn't help is put back" {
 }
 
 test "a change that reaches the limit waits, and is undecided" {
-  rules = [rule("abc", are_equal), rule("de", is_ascending)]
-  expect mixed(rules, [1, 1, 1, 1, 1], [2, 2, 2, 2, 2], "abcd", 2) == ([1, 1, 1, 1, 1], "abc")
+  // d can't change, and its clash draws in a.
+  rules = [rule("abc", are_equal), rule("dea", is_ascending)]
+  expect mixed(rules, [1, 1, 1, 1, 1], [2, 2, 2, 2, 2], "abcd", 2) == ([1, 1, 1, 1, 1], "abcd")
   expect mixed(rules, [1, 1, 1, 1, 1], [2, 2, 2, 2, 2], "abcd", 3) == ([2, 2, 2, 1, 1], "")
 }
 
@@ -106,6 +107,12 @@ test "a change that reached the limit is ruled out once those that it needs have
 
 test "the limit doesn't matter when nothing clashes" {
   expect mixed([rule("abc", are_equal)], [1, 1, 1], [2, 2, 2], "abc", 1) == ([2, 2, 2], "")
+}
+
+test "the limit doesn't matter to changes that have no part in the clash, even if they're linked" {
+  rules = [rule("abc", are_equal), rule("de", is_ascending), rule("da", is_ascending)]
+  changes = each("abcd", "dabc")
+  expect mixed(rules, [1, 1, 1, 1, 1], [2, 2, 2, 2, 2], changes, 1) == ([2, 2, 2, 1, 1], "")
 }
 
 test "1,024 tries settle 11 linked changes, and not always 12" {

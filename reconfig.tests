@@ -104,7 +104,7 @@ test "a full restart runs the last accepted request" {
 test "a change that the search gave up on says so" {
   var schema = server_schema()
   schema.add_constraint("max <= 2 * min", ["max_workers", "min_workers"], is_at_most_double)
-  schema.add_constraint("level <= certificate", ["log_level", "certificate"], is_ascending)
+  schema.add_constraint("ascending", ["log_level", "certificate", "min_workers"], is_ascending)
   start = edited([("min_workers", 2), ("max_workers", 4)])
   wanted = edited([("min_workers", 5), ("max_workers", 9), ("log_level", 2), ("certificate", 2)])
 

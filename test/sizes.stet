@@ -25,9 +25,9 @@ fn schema_of(shape: Shape, names: [Text]) -> Schema<Int> {
   for name in names { schema.add_immediate(name) }
   schema.add_fixed("limit", ["server"])
 
-  // This one always clashes, so that the search runs.
+  // This one always clashes, and draws in the first field, so that the search runs.
   schema.add_immediate("held")
-  schema.add_constraint("held", ["held", "limit"], is_ascending)
+  schema.add_constraint("held", ["held", "limit", names[0]], is_ascending)
 
   match shape {
     :separate => for name in names { schema.add_constraint(name, [name, "limit"], is_ascending) }

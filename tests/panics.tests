@@ -29,7 +29,9 @@ fn server(take fatal: List<Int>) -> Settings<Int> {
   schema.add_immediate("workers")
   schema.add_fixed("pool", ["database"])
   schema.add_constraint("fragile", ["log_level", "port", "workers", "pool"], panic_at(_, fatal))
-  schema.add_constraint("workers <= pool", ["workers", "pool"], at_most)
+
+  // This lists the log level only so that it takes a search to apply it.
+  schema.add_constraint("workers <= pool", ["workers", "pool", "log_level"], at_most)
   Settings.new(schema, named([1, 1, 1, 1]))
 }
 

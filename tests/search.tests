@@ -22,9 +22,19 @@ fn is_lifted_or_permitted(values: [Int], permitted: [Bool]) -> Bool {
   values[0] == 1 or permitted[row(values[1..])]
 }
 
+fn is_lifted_or_unchanged(values: [Int]) -> Bool { values[0] == 1 or values[1] == 0 }
+
+// When changes are `tangled`, a constraint that always clashes reads them, so each needs a search.
+type Start = plain | tangled
+
 data Outcome { bits: List<Int>, undecided: Int = 0 }
 
-fn outcome(size: Size, rules: [Rule], limit: Int = reconfig.default_search_limit) -> Outcome {
+fn outcome(
+  size: Size,
+  rules: [Rule],
+  start: Start,
+  limit: Int = reconfig.default_search_limit,
+) -> Outcome {
   names = List.filled_by(size, field => "{field}")
   var schema = Schema<Int>.new()
   for name in names { schema.add_immediate(name) }
@@ -34,9 +44,10 @@ fn outcome(size: Size, rules: [Rule], limit: Int = reconfig.default_search_limit
     schema.add_constraint("rule {number}", fields, is_lifted_or_permitted(_, rule.permitted))
   }
 
-  // This one always clashes, so that the search runs.
+  // This one always clashes, whatever the other fields do.
   schema.add_immediate("held")
-  schema.add_constraint("held", ["lifted", "held"], is_lifted_or_permitted(_, [true, false]))
+  tangled = names.filter(_ => start is :tangled)
+  schema.add_constraint("held", ["lifted", "held"] + tangled, is_lifted_or_unchanged)
 
   all_names = names + ["lifted", "held"]
   var settings = Settings.new(schema, Map.of(all_names, name => (name, 0)), limit)
@@ -79,7 +90,8 @@ type FewChanges = Int where 1 <= it <= 11
 test "n changes are settled in 2^(n - 1) tries, whatever the rules" (seed: Int, size: FewChanges) {
   var rng = random.new(seed)
   rules = wide_rules(edit rng, size)
-  expect outcome(size, rules, 1 << (size - 1)) == Outcome { bits: best_by_counting(size, rules) }
+  best = Outcome { bits: best_by_counting(size, rules) }
+  for start in Start.all { expect outcome(size, rules, start, 1 << (size - 1)) == best }
 }
 
 test "the default limit settles any number of groups of 11 linked changes" (seed: Int) {
@@ -96,7 +108,7 @@ test "the default limit settles any number of groups of 11 linked changes" (seed
     }
   }
 
-  expect outcome(33, rules) == Outcome { bits: best }
+  for start in Start.all { expect outcome(33, rules, start) == Outcome { bits: best } }
 }
 
 // Returns rules on two fields each. The first ones link all of the fields in a chain or a tree, in
@@ -163,32 +175,38 @@ type SomeChanges = Int where 1 <= it <= 60
 test "n changes are settled in n tries, if the rules are on pairs" (seed: Int, size: SomeChanges) {
   var rng = random.new(seed)
   rules = pair_rules(edit rng, size)
-  expect outcome(size, rules, size) == Outcome { bits: best_by_forcing(size, rules) }
+  best = Outcome { bits: best_by_forcing(size, rules) }
+  for start in Start.all { expect outcome(size, rules, start, size) == best }
 }
 
 test "the default limit settles 1,024 linked changes, if the rules are on pairs" {
   set_time_limit(120s)
   var rng = random.new(each(0..8))
   rules = pair_rules(edit rng, 1024)
-  expect outcome(1024, rules) == Outcome { bits: best_by_forcing(1024, rules) }
+  best = Outcome { bits: best_by_forcing(1024, rules) }
+  for start in Start.all { expect outcome(1024, rules, start) == best }
 }
 
 test "the default limit doesn't always settle 1,025" {
   set_time_limit(120s)
   size = each(1024, 1025)
-  lockstep = List.filled_by(size - 1, at => {
-    Rule { fields: [at, at + 1], permitted: [true, false, false, true] }
+
+  // Each change needs the next, and it takes them all to find that the last rules out the first.
+  var ring = List.filled_by(size - 1, at => {
+    Rule { fields: [at, at + 1], permitted: [true, true, false, true] }
   })
 
-  expect outcome(size, lockstep).undecided == if size == 1024 { 0 } else { size }
+  ring.push(Rule { fields: [size - 1, 0], permitted: [true, true, true, false] })
+  expect outcome(size, ring, :plain)
+    == Outcome { bits: [0] + List.filled(size - 1, 1), undecided: if size == 1024 { 0 } else { 1 } }
 }
 
 test "the random rules often need every one of those tries" {
   var wide = 0, pairs = 0
   for seed in 0..300 {
     var rng = random.new(seed)
-    if outcome(6, wide_rules(edit rng, 6), (1 << 5) - 1).undecided > 0 { wide += 1 }
-    if outcome(20, pair_rules(edit rng, 20), 20 - 1).undecided > 0 { pairs += 1 }
+    if outcome(6, wide_rules(edit rng, 6), :tangled, (1 << 5) - 1).undecided > 0 { wide += 1 }
+    if outcome(20, pair_rules(edit rng, 20), :tangled, 20 - 1).undecided > 0 { pairs += 1 }
   }
 
   expect wide > 20 and pairs > 20

@@ -1,0 +1,177 @@
+// The invariants and lemmas which show that a search never takes back changes that can't clash.
+
+part of mixing
+
+// Whether a search from `name` can't break a constraint that reads the group, as long as it leaves
+// the group as it is.
+spec fn Search.cannot_upset(
+  self,
+  schema: Schema<Value>,
+  running: Map<Text, Value>,
+  requested: Map<Text, Value>,
+  group: [Text],
+  name: Str,
+) -> Bool {
+  not group.has(name) and every goal: Map<Text, Value> {
+    if every other: Text {
+      is_same(goal, @values, other)
+        or (not group.has(other)
+          and (other == name or @open.has(other))
+          and is_either(goal, running, requested, other))
+    } {
+      meets_readers(schema, group, goal)
+    }
+  }
+}
+
+// Whether `after` leaves alone every group that a search from `name` can't upset.
+spec fn Search.spares(
+  self,
+  after: Map<Text, Value>,
+  schema: Schema<Value>,
+  running: Map<Text, Value>,
+  requested: Map<Text, Value>,
+  name: Str,
+) -> Bool {
+  opaque
+  every group: List<Text> {
+    if @cannot_upset(schema, running, requested, group, name) {
+      every field in group { is_same(after, @values, field) }
+    }
+  }
+}
+
+// Switching just `name` spares every such group.
+proof fn Search.spares_at_first(
+  self,
+  after: Map<Text, Value>,
+  schema: Schema<Value>,
+  running: Map<Text, Value>,
+  requested: Map<Text, Value>,
+  name: Str,
+) {
+  claim if every other: Text { other == name or is_same(after, @values, other) } {
+    @spares(after, schema, running, requested, name)
+  }
+}
+
+// Closing changes doesn't widen what a search may do.
+proof fn Search.spares_from(
+  self,
+  start: Search<Value>,
+  after: Map<Text, Value>,
+  schema: Schema<Value>,
+  running: Map<Text, Value>,
+  requested: Map<Text, Value>,
+  name: Str,
+) {
+  require identical(start.values, @values) and every field in start.open { @open.has(field) }
+  claim if start.spares(after, schema, running, requested, name) {
+    @spares(after, schema, running, requested, name)
+  }
+
+  prove every group: List<Text> {
+    if @cannot_upset(schema, running, requested, group, name) {
+      start.cannot_upset(schema, running, requested, group, name)
+    }
+  }
+}
+
+// A broken constraint reads no such group, so the search that mends it spares them too.
+proof fn Search.spares_while_mending(
+  self,
+  tried: Map<Text, Value>,
+  trying: Search<Value>,
+  after: Map<Text, Value>,
+  schema: Schema<Value>,
+  running: Map<Text, Value>,
+  requested: Map<Text, Value>,
+  name: Str,
+  broken: Size,
+  other: Str,
+) {
+  require every field: Text { field == name or is_same(tried, @values, field) }
+  require is_either(tried, running, requested, name)
+  require every field: Text { is_same(trying.values, tried, field) }
+  require @open.has(other) and every field in trying.open { @open.has(field) }
+  require broken < schema.constraints.size and schema.constraints[broken].fields.has(other)
+  require not schema.constraints[broken].is_met(tried)
+  claim if trying.spares(after, schema, running, requested, other) {
+    @spares(after, schema, running, requested, name)
+  }
+
+  prove every group: List<Text> {
+    if @cannot_upset(schema, running, requested, group, name) {
+      meets_readers(schema, group, tried)
+    }
+  }
+
+  prove every group: List<Text> {
+    if @cannot_upset(schema, running, requested, group, name) {
+      trying.cannot_upset(schema, running, requested, group, other)
+    }
+  }
+}
+
+// Harmless changes that are applied stay so, since a search from another change can't upset them.
+proof fn Search.keeps_harmless(
+  self,
+  after: Map<Text, Value>,
+  schema: Schema<Value>,
+  running: Map<Text, Value>,
+  requested: Map<Text, Value>,
+  changes: [Text],
+  name: Str,
+) {
+  require applies_some(changes, running, requested, @values)
+  require changes.has(name) and every other in @open { changes.has(other) }
+  require if is_same(@values, requested, name) {
+    identical(after, @values)
+  } else {
+    @spares(after, schema, running, requested, name)
+  }
+
+  claim if applies_harmless(schema, running, requested, changes, @values) {
+    applies_harmless(schema, running, requested, changes, after)
+  }
+
+  if is_same(@values, requested, name) { return }
+  if not applies_harmless(schema, running, requested, changes, @values) { return }
+
+  prove every group: List<Text> {
+    if is_harmless(group, schema, running, requested, changes) {
+      @cannot_upset(schema, running, requested, group, name)
+    }
+  }
+}
+
+// Changes that are valid all together can't clash, since there are no others.
+proof fn all_are_harmless<Value: Owned + Copy + Equal>(
+  schema: Schema<Value>,
+  running: Map<Text, Value>,
+  requested: Map<Text, Value>,
+  changes: [Text],
+  values: Map<Text, Value>,
+) {
+  require applies_some(changes, running, requested, values)
+  require applies_harmless(schema, running, requested, changes, values)
+  claim every goal: Map<Text, Value> {
+    if schema.allows(goal) and applies_all(changes, running, requested, goal) {
+      applies_all(changes, running, requested, values)
+    }
+  }
+
+  prove every goal: Map<Text, Value> {
+    if schema.allows(goal) and applies_all(changes, running, requested, goal) {
+      every other: Map<Text, Value> {
+        if applies_all(changes, running, requested, other) { schema.allows(other) }
+      }
+    }
+  }
+
+  prove every goal: Map<Text, Value> {
+    if schema.allows(goal) and applies_all(changes, running, requested, goal) {
+      is_harmless(changes, schema, running, requested, changes)
+    }
+  }
+}
