@@ -138,6 +138,34 @@ test "changes that only fit together don't wait for a clash that they have no pa
   expect plan.changed == replicas and plan.pending.keys() == ["pool", "max_workers"]
 }
 
+fn fit_in_first(values: [Int]) -> Bool { values[1..].sum() <= values[0] }
+
+// A test may only take so many steps. This needs a small part of them, unless every tier that's
+// still undecided is searched in full again each time that one is ruled out.
+test "a chain of held changes that share a budget is decided in good time" {
+  tiers = List.filled_by(200, number => "tier {number}")
+  var schema = Schema<Int>.new()
+  for name in tiers { schema.add_immediate(name) }
+  for name in ["top", "memory"] { schema.add_fixed(name, ["cache"]) }
+  schema.add_constraint("budget", ["memory"] + tiers, fit_in_first)
+  for at, name in tiers {
+    schema.add_constraint(
+      "{name} fits the next",
+      [name, tiers.get(at + 1) else "top"],
+      is_ascending,
+    )
+  }
+
+  var running = Map.of(tiers + ["top"], name => (name, 1))
+  var wanted = Map.of(tiers + ["top"], name => (name, 2))
+  running["memory"] = tiers.size + 1
+  wanted["memory"] = 2 * tiers.size
+
+  var settings = Settings.new(schema, running)
+  plan = settings.request(wanted)
+  expect plan.running == running and tiers.all(name => plan.pending[name].reason is :clashes(_))
+}
+
 fn fit_in_eleven(values: [Int]) -> Bool { values.sum() <= 11 }
 fn reach_first(values: [Int]) -> Bool { values[0] <= values[1..].sum() }
 
