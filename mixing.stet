@@ -58,6 +58,12 @@ internal fn mix<Value: Owned + Copy + Equal>(
     }
   }
 
+  // However the changes are linked, each has at most twice the limit's tries, and one more for each
+  // change that's decided.
+  claim if succeeds {
+    Search.spend_try.calls.size <= changes.size * (2 * limit + changes.size)
+  }
+
   claim terminates
 
   var search = Search {
@@ -202,6 +208,7 @@ fn Search.take_turn(
 ) {
   proved require at < changes.size and @is_sound(schema, running, requested, changes)
   claim @is_sound(schema, running, requested, changes) and @open.size <= old @open.size
+  claim if succeeds { Search.spend_try.calls.size <= limit }
   claim if (old self).rules_out_rightly(schema, running, requested, changes) {
     @rules_out_rightly(schema, running, requested, changes)
       and (not (old self).is_in_order(schema, running, requested, changes)
@@ -257,6 +264,7 @@ fn Search.decide(
   proved require @open.has(name)
   claim schema.allows(@values) and (old self).can_reach(@values, running, requested)
   claim (result is :succeeded) == is_same(@values, requested, name)
+  claim if succeeds { Search.spend_try.calls.size <= limit }
   claim if is_same(old @values, requested, name) {
     identical(@values, old @values)
   } else {
@@ -345,13 +353,15 @@ fn Search.try_switch(
     tries_wanted(old @tries_left, @tries_left, result),
   )
 
+  claim Search.spend_try.calls.size == old @tries_left - @tries_left
+  claim old @tries_left < 0 or @tries_left >= 0
   claim @open.size <= old @open.size
   decreases @open.size
 
   spec start = self
   proof @affords_first_try(schema, name, unchecked)
   if @tries_left == 0 { return :gave_up }
-  @tries_left -= 1
+  @spend_try()
 
   switched = if @values[name] == requested[name] { running[name] } else { requested[name] }
   previous = replace(edit @values[name], switched)
@@ -382,6 +392,8 @@ fn Search.try_switch(
     }
 
     invariant attempt is :impossible
+    invariant Search.spend_try.calls.size == old @tries_left - @tries_left
+    invariant old @tries_left < 0 or @tries_left >= 0
     invariant every field: Text { is_same(@values, tried.values, field) }
     invariant every field: Text {
       (old @open).has(field) == (@open.has(field) or left_out.has(field))
@@ -435,6 +447,9 @@ fn Search.try_switch(
   if attempt is not :succeeded { @values[name] = previous }
   attempt
 }
+
+// This is called once for each combination that's tried, so that claims can count them.
+fn Search.spend_try(edit self) { @tries_left -= 1 }
 
 // The claims are written in terms of these definitions, which are never compiled.
 
