@@ -19,6 +19,6 @@
 ## Other rules
 - Any name can be given to `restart`, since a component needn't have a fixed field. One that has none changes nothing.
 - A reason describes the latest call. A fixed field that a restart couldn't apply has `clashes`, and goes back to `needs_restart` at the next request.
-- A change that reaches the search limit is tried again once others have been decided. If that rules it out, it has `clashes`, unless a later field's change was applied first. Then it stays `undecided`, since it might have had that one's room.
+- A change that reaches the search limit gets a second search once others have been decided, and after that it's only tried by itself. If that rules it out, it has `clashes`, unless a later field's change was applied first. Then it stays `undecided`, since it might have had that one's room.
 - An invalid request reports one problem: an unknown field or a NaN, or else a missing field, or else the first constraint that it breaks, in the order declared.
 - Values are compared with `==`, so going from 0.0 to -0.0 isn't a change.

@@ -52,9 +52,9 @@ A panic in a constraint's test can't be caught. It ends the task that made the c
 ## What's held back
 An immediate change waits only if it would break a constraint, and no set of other immediate changes mends that. So a minimum and a maximum that are only valid together move together. A change that waits keeps its running value, and the reason `clashes` names the constraints. If there's room for only one of two changes, the field that was declared first gets it, unless a change that's earlier still can't do without the other. The order in which a constraint lists its fields plays no part.
 
-The search tries at most `search_limit` combinations for each change. That's the last argument of `Settings.new`, and its default of 1,024 always settles up to 11 changes that are linked by constraints, or up to 1,024 if no constraint reads more than two of them. In general, a limit of 2^(n - 1) settles n linked changes, and so does a limit of n in that second case. Two changes are linked if a constraint reads both, or through other changes, but not through a field that can't change now. A change that reaches the limit waits too, with the reason `undecided`, and a later one may take its room. Changes that have no part in a clash need no search, so the limit doesn't matter to them.
+A search tries at most `search_limit` combinations, and a change gets at most two searches. The limit is the last argument of `Settings.new`, and its default of 1,024 always settles up to 11 changes that are linked by constraints, or up to 1,024 if no constraint reads more than two of them. In general, a limit of 2^(n - 1) settles n linked changes, and so does a limit of n in that second case. Two changes are linked if a constraint reads both, or through other changes, but not through a field that can't change now. A change that reaches the limit waits too, with the reason `undecided`, and a later one may take its room. Changes that have no part in a clash need no search, so the limit doesn't matter to them.
 
-With no clash, a request takes time in proportion to the size of the schema. The slow cases are one constraint over many changes that don't all fit (0.3 s for 100, and 20 s for 1,000), and a long chain of held changes (0.15 s for 1,000, and 20 s for 10,000). A lower limit shortens the first.
+With no clash, a request takes time in proportion to the size of the schema. The slow cases are one constraint over many changes that don't all fit (0.3 s for 100, and 20 s for 1,000), and a long chain of held changes (0.15 s for 1,000, and 20 s for 10,000). Both at once take about as long as the first. A lower limit shortens the first.
 
 ## What's proved
 - The running settings satisfy every constraint, from `new` onward.
@@ -68,6 +68,7 @@ With no clash, a request takes time in proportion to the size of the schema. The
 - Changes that can't clash always take effect, however many they are and whatever the limit. Those are any that, made together, keep their constraints whichever other changes are made or held.
 - A change that `clashes` hasn't lost to a later one: of the valid mixtures that the call could have chosen, none has both it and the changes that were made to earlier fields.
 - No change is `undecided` in a group of linked changes that's within the sizes above, for any limit and for the default, however many other changes there are.
+- Searching among n changes takes at most n × (2 × `search_limit` + n) tries in all.
 - `request` and `restart` change nothing until the last of your tests has run, and `restart_all` runs none. So a test that panics can't leave the settings half changed.
 
 The proofs are checked with Int values, and most with the demo's variant too. Those in proved.stet, about several calls and the default limit, are only checked with Int. All but the last cover just the calls that return, and it isn't proved that no call panics: the package's own indexes and sums are proved safe or else checked as it runs. To rely on a proof for your own type and tests, claim it on your function that calls the package.

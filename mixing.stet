@@ -13,8 +13,12 @@ part proofs/harmless, proofs/search, proofs/tries
 
 import ./schema { Constraint, Schema }
 
-// How many combinations to try for each change. It also limits the depth of the recursion.
+// How many combinations one search may try. It also limits the depth of the recursion.
 pub type SearchLimit = Int where it >= 1
+
+// How many searches a change gets. After those it's only tried by itself, or else a chain that's
+// decided one link at a time would cost a search of every change for each link.
+const searches_per_change = 2
 
 internal data Mixture<Value: Owned + Copy + Equal> {
   values: Map<Text, Value>,
@@ -72,25 +76,37 @@ internal fn mix<Value: Owned + Copy + Equal>(
     undecided: Set.of(changes),
   }
 
+  var round = 0
+  spec var allowed = 0
   loop {
+    invariant 0 <= round and round + search.open.size <= changes.size
+    invariant allowed == if round <= 2 { round * limit } else { 2 * limit + round - 2 }
+    invariant Search.spend_try.calls.size <= changes.size * allowed
+    invariant round == 0 or avoids_small_groups(search.undecided, schema, changes, limit)
     invariant search.is_sound(schema, running, requested, changes)
     invariant search.rules_out_rightly(schema, running, requested, changes)
     invariant search.is_in_order(schema, running, requested, changes)
-    invariant search.settles_small_groups(schema, changes, limit, 0)
+    invariant round > 0 or search.settles_small_groups(schema, changes, limit, 0)
     invariant applies_harmless(schema, running, requested, changes, search.values)
     decreases search.open.size
 
+    tries: SearchLimit = if round < searches_per_change { limit } else { 1 }
     open_before = search.open.size
     for at in 0..changes.size {
+      invariant Search.spend_try.calls.size <= changes.size * allowed + at * tries
+      invariant round == 0 or avoids_small_groups(search.undecided, schema, changes, limit)
       invariant search.open.size <= open_before
       invariant search.is_sound(schema, running, requested, changes)
       invariant search.rules_out_rightly(schema, running, requested, changes)
       invariant search.is_in_order(schema, running, requested, changes)
-      invariant search.settles_small_groups(schema, changes, limit, at)
+      invariant round > 0 or search.settles_small_groups(schema, changes, limit, at)
       invariant applies_harmless(schema, running, requested, changes, search.values)
 
-      search.take_turn(schema, running, requested, changes, at, limit)
+      search.take_turn(schema, running, requested, changes, at, tries)
     }
+
+    round += 1
+    spec allowed += tries
 
     // Deciding one change can make another easy, so those that reached the limit get another turn.
     if search.open.size == open_before { break }
@@ -208,6 +224,7 @@ fn Search.take_turn(
 ) {
   proved require at < changes.size and @is_sound(schema, running, requested, changes)
   claim @is_sound(schema, running, requested, changes) and @open.size <= old @open.size
+  claim every name in @undecided { (old @undecided).has(name) }
   claim if succeeds { Search.spend_try.calls.size <= limit }
   claim if (old self).rules_out_rightly(schema, running, requested, changes) {
     @rules_out_rightly(schema, running, requested, changes)

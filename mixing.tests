@@ -105,6 +105,22 @@ test "a change that reached the limit is ruled out once those that it needs have
   expect mixed(rules, [1, 1, 1, 1], [2, 2, 2, 2], "abc", 1) == ([1, 1, 1, 1], "")
 }
 
+test "a change that has had its two searches is still applied once it fits by itself" {
+  // Each change needs the next, and f's clash draws them all in.
+  rules = [
+    rule("ab", is_ascending),
+    rule("bc", is_ascending),
+    rule("cd", is_ascending),
+    rule("de", is_ascending),
+    rule("fgabcde", starts_ascending),
+  ]
+
+  running = [1, 1, 1, 1, 1, 1, 1]
+  expect mixed(rules, running, [2, 2, 2, 2, 2, 2, 2], "abcdef", 2).0 == [2, 2, 2, 2, 2, 1, 1]
+}
+
+fn starts_ascending(values: [Int]) -> Bool { values[0] <= values[1] }
+
 test "the limit doesn't matter when nothing clashes" {
   expect mixed([rule("abc", are_equal)], [1, 1, 1], [2, 2, 2], "abc", 1) == ([2, 2, 2], "")
 }
