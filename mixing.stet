@@ -370,6 +370,8 @@ fn Search.try_switch(
     tries_wanted(old @tries_left, @tries_left, result),
   )
 
+  // No combination is tried for free, and none once the tries have run out.
+  claim result is :gave_up or @tries_left < old @tries_left
   claim Search.spend_try.calls.size == old @tries_left - @tries_left
   claim old @tries_left < 0 or @tries_left >= 0
   claim @open.size <= old @open.size
@@ -410,6 +412,7 @@ fn Search.try_switch(
 
     invariant attempt is :impossible
     invariant Search.spend_try.calls.size == old @tries_left - @tries_left
+    invariant @tries_left < old @tries_left
     invariant old @tries_left < 0 or @tries_left >= 0
     invariant every field: Text { is_same(@values, tried.values, field) }
     invariant every field: Text {

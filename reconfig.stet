@@ -56,7 +56,7 @@ pub data Plan<Value: Owned + Copy + Equal> {
 }
 
 // Starts from the values that the server is running. `search_limit` is how many combinations to try
-// for each change that clashes.
+// in each search for a way to apply a change that clashes.
 pub fn Settings.new(
   take schema: Schema<Value>,
   take running: Map<Text, Value>,
