@@ -69,12 +69,6 @@ proof fn Search.spares_from(
   claim if start.spares(after, schema, running, requested, name) {
     @spares(after, schema, running, requested, name)
   }
-
-  prove every group: List<Text> {
-    if @cannot_upset(schema, running, requested, group, name) {
-      start.cannot_upset(schema, running, requested, group, name)
-    }
-  }
 }
 
 // A broken constraint reads no such group, so the search that mends it spares them too.

@@ -35,10 +35,6 @@ proof fn Settings.order_carries_over(
 
   require mixing.favors_earlier(@schema, before, @requested, changes, mixture)
   claim @favors_earlier_fields(before, restarting)
-
-  prove every at, name in changes {
-    every earlier in changes[..at] { @schema.precedes(earlier, name) }
-  }
 }
 
 // What `mix` claims about small groups holds for the reasons that are pending.
@@ -82,9 +78,4 @@ proof fn Settings.harmless_carries_over(
 
   spec listed = @schema.changes_between(before, @requested, restarting)
   prove every name: Text { listed.has(name) == changes.has(name) }
-  prove every group: List<Text> {
-    if mixing.is_harmless(group, @schema, before, @requested, listed) {
-      mixing.is_harmless(group, @schema, before, @requested, changes)
-    }
-  }
 }
