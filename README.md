@@ -29,13 +29,13 @@ fn main() {
 }
 ```
 
-A value can be of any type that has `==`. For settings of several types, use a variant, as demo/main.stet does.
+A value can be of any type that has `==`. For settings of several types, use a variant, as demo/main.stet does. A value that's `==` to the running one isn't a change, and `==` ignores the order of a Map or a Set, so use a List for a setting whose order matters.
 
 | Call | What it does |
 |-|-|
 | `schema.add_immediate(name)` | Declares a field that can change at once. |
 | `schema.add_fixed(name, components)` | Declares a field that's fixed until all of those components restart together. |
-| `schema.add_constraint(name, fields, test)` | Declares a constraint. `test` is a named function, and gets those fields' values in that order. It's tried on mixtures that break other constraints, so it should return false and not panic. It shouldn't tell apart values that are `==`, such as 0.0 and -0.0. |
+| `schema.add_constraint(name, fields, test)` | Declares a constraint. `test` is a named function, and gets those fields' values in that order. It's tried on mixtures that break other constraints, even earlier ones, so it should return false and not panic. It shouldn't tell apart values that are `==`, such as 0.0 and -0.0. |
 | `schema.validate(values)` | Fails with `Invalid` if a field is unknown, missing or NaN, or a constraint is broken. |
 | `Settings.new(schema, running)` | Starts from valid values, or fails with `Invalid`. |
 | `settings.request(values)` | Replaces the last request with a whole new one, and returns a `Plan`, or fails with `Invalid`. |
@@ -50,9 +50,9 @@ To change one field, edit a copy of `settings.requested` and request that. To pr
 A panic in a constraint's test can't be caught. It ends the task that made the call, or the whole program if that's `main` or a shared value's method. To outlive one, make the call on a copy inside `tasks.isolated`, as tests/panics.tests does.
 
 ## What's held back
-An immediate change waits only if it would break a constraint, and no set of other immediate changes mends that. So a minimum and a maximum that are only valid together move together. A change that waits keeps its running value, and the reason `clashes` names the constraints. If there's room for only one of two changes, the field that was declared first gets it, unless a change that's earlier still can't do without the other. The order in which a constraint lists its fields plays no part.
+An immediate change waits only if it would break a constraint, and the search finds no set of other immediate changes that mends that. So a minimum and a maximum that are only valid together move together. A change that waits keeps its running value, and the reason `clashes` names the constraints. If there's room for only one of two changes, the field that was declared first gets it, unless a change that's earlier still can't do without the other. The order in which a constraint lists its fields plays no part.
 
-A search tries at most `search_limit` combinations, and a change gets at most two searches. The limit is the last argument of `Settings.new`, and its default of 1,024 always settles up to 11 changes that are linked by constraints, or up to 1,024 if no constraint reads more than two of them. In general, a limit of 2^(n - 1) settles n linked changes, and so does a limit of n in that second case. Two changes are linked if a constraint reads both, or through other changes, but not through a field that can't change now. A change that reaches the limit waits too, with the reason `undecided`, and a later one may take its room. Changes that have no part in a clash need no search, so the limit doesn't matter to them.
+A search tries at most `search_limit` combinations, and a change gets at most two searches. The limit is the last argument of `Settings.new`, and its default of 1,024 always settles up to 11 changes that are linked by constraints, or up to 1,024 if no constraint reads more than two of them. In general, a limit of 2^(n - 1) settles n linked changes, and so does a limit of n in that second case. Two changes are linked if a constraint reads both, or through other changes, but not through a field that can't change now. A change that reaches the limit waits too, with the reason `undecided`, and a later one may take its room. In a group that's too large, one change that can't be made may use up the tries of all the others, so that they all wait. Changes that have no part in a clash need no search, so the limit doesn't matter to them.
 
 With no clash, a request takes time in proportion to the size of the schema. The slow cases are one constraint over many changes that don't all fit (0.3 s for 100, and 20 s for 1,000), and a long chain of held changes (0.15 s for 1,000, and 20 s for 10,000). Both at once take about as long as the first. A lower limit shortens the first.
 
@@ -65,12 +65,12 @@ With no clash, a request takes time in proportion to the size of the schema. The
 - A change has the reason `needs_restart` exactly when one of its field's components isn't restarting, and that reason lists all of them.
 - After any series of calls, a full restart yields exactly the last accepted request.
 - Nothing is pending unless a fixed change is. No valid settings apply more of the immediate changes, apart from those that are marked `undecided`.
-- Changes that can't clash always take effect, however many they are and whatever the limit. Those are any that, made together, keep their constraints whichever other changes are made or held.
+- Immediate changes that keep their constraints when they're made together, whichever other changes are made or held, always take effect, whatever the limit.
 - A change that `clashes` hasn't lost to a later one: of the valid mixtures that the call could have chosen, none has both it and the changes that were made to earlier fields.
 - No change is `undecided` in a group of linked changes that's within the sizes above, for any limit and for the default, however many other changes there are.
-- Searching among n changes takes at most n × (2 × `search_limit` + n) tries in all.
+- The search tries at most n × (2 × `search_limit` + n) combinations in all, for n changes.
 - `request` and `restart` change nothing until the last of your tests has run, and `restart_all` runs none. So a test that panics can't leave the settings half changed.
 
-The proofs are checked with Int values, and most with the demo's variant too. Those in proved.stet, about several calls and the default limit, are only checked with Int. All but the last cover just the calls that return, and it isn't proved that no call panics: the package's own indexes and sums are proved safe or else checked as it runs. To rely on a proof for your own type and tests, claim it on your function that calls the package.
+The proofs are checked with Int values, and most with the demo's variant too, so they don't cover values that are `==` and yet differ. A full restart switches to the requested one of those without listing it as `changed`. Those in proved.stet, about several calls and the default limit, are only checked with Int. All but the last cover just the calls that return, and it isn't proved that no call panics: the package's own indexes and sums are proved safe or else checked as it runs, and a search that's hundreds of thousands of changes deep, under a limit that high, can run out of stack. To rely on a proof for your own type and tests, claim it on your function that calls the package.
 
 The rest is only tested, mostly on random schemas, by trying every mixture: which constraints a reason names, which problem a refusal names, the order of a plan's lists, how much is still applied in a group that's too large for the limit, floats, and carrying on after a panic. The times above were measured by hand.
