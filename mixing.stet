@@ -424,6 +424,16 @@ fn Search.try_switch(
     invariant start.can_afford(self, schema, name, unchecked, broken.fields)
 
     spec before = self
+
+    // The tries are paid for from here, before `other` is closed.
+    prove start.can_afford(
+      before,
+      schema,
+      name,
+      unchecked,
+      schema.constraints[suspects[broken_at]].fields,
+    )
+
     if not @open.swap_remove(other) { continue }
     spec trying = self
     proof passes_suspects_on(schema, tried.values, @values, suspects, broken_at, other)
