@@ -1,0 +1,87 @@
+// A constraint relies on each earlier one that reads only fields that it reads too.
+
+import reconfig { Schema, Settings }
+
+fn is_less(values: [Int]) -> Bool { values[0] < values[1] }
+fn at_most(values: [Int]) -> Bool { values[0] <= values[1] }
+fn is_five_more(values: [Int]) -> Bool { values[0] - values[1] >= 5 }
+
+// This divides by zero if high equals low.
+fn is_gentle(values: [Int]) -> Bool { values is [ramp, high, low] and ramp / (high - low) <= 10 }
+
+fn named(values: [Int]) -> Map<Text, Int> {
+  var by_name = Map<Text, Int>()
+  for at, value in values { by_name[["low", "high", "ramp", "pool"][at]] = value }
+  by_name
+}
+
+// `low` is immediate, unless it's given components.
+fn ramp_schema(take low_components: List<Text> = []) -> Schema<Int> {
+  var schema = Schema<Int>.new()
+  if low_components.is_empty() {
+    schema.add_immediate("low")
+  } else {
+    schema.add_fixed("low", low_components)
+  }
+
+  schema.add_fixed("high", ["cache"])
+  schema.add_immediate("ramp")
+  schema.add_constraint("order", ["low", "high"], is_less)
+  schema.add_constraint("slope", ["ramp", "high", "low"], is_gentle)
+  schema
+}
+
+test "a test isn't run on a mixture that breaks a constraint that it relies on" {
+  var settings = Settings.new(ramp_schema(), named([10, 20, 50]))
+  plan = settings.request(named([20, 40, 100]))
+  expect plan.changed == ["ramp"] and plan.pending["low"].reason == :clashes(["order"])
+  expect plan.pending["high"].reason == :needs_restart(["cache"])
+  expect settings.restart(["cache"]).changed == ["low", "high"] and settings.pending.is_empty()
+}
+
+test "a reason still names the broken constraints that rely on no broken one" {
+  var schema = ramp_schema()
+  schema.add_fixed("pool", ["cache"])
+  schema.add_constraint("room", ["low", "pool"], at_most)
+  var settings = Settings.new(schema, named([10, 20, 50, 15]))
+  plan = settings.request(named([20, 40, 100, 30]))
+  expect plan.changed == ["ramp"] and plan.pending["low"].reason == :clashes(["order", "room"])
+}
+
+test "a restart doesn't run a test on such a mixture either" {
+  var settings = Settings.new(ramp_schema(["reader"]), named([10, 20, 50]))
+  expect settings.request(named([20, 40, 100])).changed == ["ramp"]
+  plan = settings.restart(["reader"])
+  expect plan.changed.is_empty() and plan.pending["low"].reason == :clashes(["order"])
+  expect settings.restart(["cache"]).changed == ["high"]
+  expect settings.restart(["reader"]).changed == ["low"]
+}
+
+test "a refusal names the constraint that's relied on" {
+  expect Settings.new(ramp_schema(), named([20, 20, 50])) fails :breaks("order")
+  var settings = Settings.new(ramp_schema(), named([10, 20, 50]))
+  expect settings.request(named([20, 20, 50])) fails :breaks("order")
+}
+
+test "of two constraints on the same fields, the later relies on the earlier" {
+  (declared, low, broken) = each(
+    (["order", "gap"], 20, "order"),
+    (["order", "gap"], 18, "gap"),
+    (["gap", "order"], 20, "gap"),
+    (["gap", "order"], 18, "gap"),
+  )
+
+  var schema = Schema<Int>.new()
+  schema.add_immediate("low")
+  schema.add_fixed("high", ["cache"])
+  for name in declared {
+    if name == "order" {
+      schema.add_constraint(name, ["low", "high"], is_less)
+    } else {
+      schema.add_constraint(name, ["high", "low"], is_five_more)
+    }
+  }
+
+  var settings = Settings.new(schema, named([10, 20]))
+  expect settings.request(named([low, 40])).pending["low"].reason == :clashes([broken])
+}
