@@ -157,7 +157,7 @@ fn avoid_clashes<Value: Owned + Copy + Equal>(
 
     position = suspects[checked]
     checked += 1
-    if schema.constraints[position].holds(values) { continue }
+    if schema.holds(position, values) { continue }
 
     spec was_applied = applied
     spec queued = suspects.size
@@ -390,8 +390,8 @@ fn Search.try_switch(
   prove (old self).can_switch_to(@values, running, requested, name)
   proof start.spares_at_first(@values, schema, running, requested, name)
 
-  broken_at = suspects.find_where(position => not schema.constraints[position].holds(@values))
-    else return :succeeded
+  broken_at =
+    suspects.find_where(position => not schema.holds(position, @values)) else return :succeeded
 
   spec tried = self
   prove tried.is_ready(schema, running, requested)

@@ -16,6 +16,10 @@ pub type SchemaError = declared.SchemaError
 pub type Invalid = declared.Invalid
 pub type SearchLimit = mixing.SearchLimit
 
+// No call runs a test on values that break a constraint that it relies on, since that has to be
+// proved wherever Schema.holds is called.
+claim never uses Constraint.run except [declared.Schema.holds]
+
 // Enough to try every combination of 11 changes.
 pub const default_search_limit = 1024
 
@@ -243,7 +247,7 @@ fn remainder<Value: Owned + Copy + Equal>(
   requested: Map<Text, Value>,
   restarting: [Text],
 ) -> Map<Text, Pending<Value>> {
-  proved require schema.fits(mixture.values) and schema.fits(requested)
+  proved require schema.accepts(mixture.values) and schema.fits(requested)
   claim is_remainder(result, mixture.values, requested)
   claim every name, change in result {
     (change.reason is :undecided(_))
@@ -252,21 +256,23 @@ fn remainder<Value: Owned + Copy + Equal>(
 
   claim names_components(result, schema, restarting)
 
-  var pending = Map<Text, Pending<Value>>()
+  var pending = Map<Text, Pending<Value>>(), values = copy mixture.values
   waiting = differences(schema, mixture.values, requested)
   for at, name in waiting {
     invariant every other: Text { pending.has(other) == waiting[..at].has(other) }
     invariant every other, change in pending { requested.get(other) == change.value }
     invariant names_components(pending, schema, restarting)
+    invariant every other: Text { is_same(values, mixture.values, other) }
 
     value = requested[name]
     field = schema.fields[name]
     reason: Reason = if not field.can_change(restarting) {
       :needs_restart(field.components)
-    } else if mixture.undecided.has(name) {
-      :undecided(schema.broken_by(mixture.values, name, value))
     } else {
-      :clashes(schema.broken_by(mixture.values, name, value))
+      values[name] = value
+      broken = schema.broken_by(values, name)
+      values[name] = mixture.values[name]
+      if mixture.undecided.has(name) { :undecided(broken) } else { :clashes(broken) }
     }
 
     pending[name] = Pending { value, reason }

@@ -146,28 +146,21 @@ pub fn Schema.validate(self, values: Map<Text, Value>) fails Invalid {
     if not values.has(name) { fail :missing(name) }
   }
 
-  if @first_broken(values) is some(constraint) { fail :breaks(constraint.name) }
+  for position, constraint in @constraints {
+    if not @holds(position, values) { fail :breaks(constraint.name) }
+  }
 }
 
-// Returns the first constraint that the values break. They have to include every field.
-internal fn Schema.first_broken(self, values: Map<Text, Value>) -> read Constraint<Value>? {
-  claim (result is none) == @allows(values)
+// Returns the names of the constraints that the values break, of those that read one field. They
+// have to meet all the others.
+internal fn Schema.broken_by(self, values: Map<Text, Value>, name: Str) -> List<Text> {
+  proved require every constraint in @constraints {
+    constraint.is_met(values) or constraint.fields.has(name)
+  }
 
-  @constraints.first_where(constraint => not constraint.holds(values))
-}
-
-// Returns the names of the constraints that would break if one of these valid values were changed.
-internal fn Schema.broken_by(
-  self,
-  values: Map<Text, Value>,
-  name: Str,
-  value: Value,
-) -> List<Text> {
   var broken = List<Text>()
   for position in @fields[name].constraints {
-    constraint = @constraints[position]
-    arguments = constraint.fields.map(field => if field == name { value } else { values[field] })
-    if not constraint.run(arguments) { broken.push(constraint.name) }
+    if not @holds(position, values) { broken.push(@constraints[position].name) }
   }
 
   broken
@@ -178,14 +171,18 @@ internal fn Field.can_change(self, restarting: [Text]) -> Bool {
   @components.all(component => restarting.has(component))
 }
 
-internal fn Constraint.holds(self, values: Map<Text, Value>) -> Bool {
-  claim result == @is_met(values)
+// Runs the test of the constraint at this position.
+internal fn Schema.holds(self, position: Size, values: Map<Text, Value>) -> Bool {
+  // A test is never run on values that break a constraint that it relies on.
+  proved require @can_test(position, values)
+  claim position < @constraints.size and result == @constraints[position].is_met(values)
 
-  @run(@fields.map(name => values[name]))
+  constraint = @constraints[position]
+  constraint.run(constraint.fields.map(name => values[name]))
 }
 
 // This is the only call of a user's test, so that claims can say when one runs.
-internal fn Constraint.run(self, arguments: [Value]) -> Bool { @test(arguments) }
+fn Constraint.run(self, arguments: [Value]) -> Bool { @test(arguments) }
 
 // The claims are written in terms of these definitions, which are never compiled.
 
@@ -194,6 +191,19 @@ internal spec fn Constraint.is_met(self, values: Map<Text, Value>) -> Bool {
   if not every name in @fields { values.has(name) } { return false }
   arguments = @fields.map(name => values[name])
   @run(arguments) returns _ and @run(arguments)
+}
+
+// Whether one constraint comes after another, and reads every field that the other does.
+internal spec fn Schema.relies_on(self, later: Int, earlier: Int) -> Bool {
+  0 <= earlier < later < @constraints.size
+    and every name in @constraints[earlier].fields { @constraints[later].fields.has(name) }
+}
+
+// Whether the values meet every constraint that the one at this position relies on.
+internal spec fn Schema.can_test(self, position: Int, values: Map<Text, Value>) -> Bool {
+  every earlier, constraint in @constraints {
+    if @relies_on(position, earlier) { constraint.is_met(values) }
+  }
 }
 
 // Whether the values satisfy every constraint.

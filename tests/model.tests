@@ -1,5 +1,6 @@
 // Runs the package's public calls on small random schemas, and judges each plan by trying every
-// mixture. A constraint here is a truth table, so it can be any function at all.
+// mixture. A constraint here is a truth table, so it can be any function at all. Its test panics if
+// it's run on values that break a constraint that it relies on.
 
 import random
 import reconfig { Pending, Plan, Reason, Schema, Settings }
@@ -23,13 +24,35 @@ fn row(values: [Int]) -> Int {
   number
 }
 
-fn permits(values: [Int], permitted: [Bool]) -> Bool { permitted[row(values)] }
+fn Rule.permits(self, values: Map<Text, Int>) -> Bool {
+  @permitted[row(@fields.map(name => values[name]))]
+}
+
+fn trusting_test(arguments: [Int], rule: Rule, relied_on: [Rule]) -> Bool {
+  var values = Map<Text, Int>()
+  for at, name in rule.fields { values[name] = arguments[at] }
+  if not relied_on.all(other => other.permits(values)) { panic("it relies on a broken rule") }
+  rule.permits(values)
+}
 
 fn random_values(edit rng: random.Rng) -> Map<Text, Int> {
   Map.of(names, name => (name, rng.below(3)))
 }
 
-fn random_world(edit rng: random.Rng) -> World {
+// In a `nested` world, about half of the rules read all of an earlier rule's fields.
+type Layout = scattered | nested
+
+fn random_fields(edit rng: random.Rng, layout: Layout, earlier: [Rule]) -> List<Text> {
+  if layout is :nested and rng.chance(0.5) and rng.choice(earlier) is some(rule) {
+    var fields = Set.of(rule.fields + [names[rng.below(names.size)]]).into_list()
+    rng.shuffle(edit fields)
+    return fields
+  }
+
+  List.filled_by(rng.between(1, 5), _ => names[rng.below(names.size)])
+}
+
+fn random_world(edit rng: random.Rng, layout: Layout) -> World {
   var owners = Map<Text, List<Text>>(), rules = List<Rule>()
   for name in names {
     owners[name] = if rng.chance(0.3) { component_sets[rng.below(3)] } else { [] }
@@ -37,7 +60,7 @@ fn random_world(edit rng: random.Rng) -> World {
 
   valid = List.filled_by(4, _ => random_values(edit rng))
   for number in 0..rng.below(7) {
-    fields = List.filled_by(rng.between(1, 5), _ => names[rng.below(names.size)])
+    fields = random_fields(edit rng, layout, rules)
     var permitted = List.filled_by(3.pow(fields.size), _ => rng.chance(0.5))
     for values in valid { permitted[row(fields.map(name => values[name]))] = true }
     rules.push(Rule { name: "rule {number}", fields, permitted })
@@ -52,17 +75,27 @@ fn World.schema(self) -> Schema<Int> {
     if owners.is_empty() { schema.add_immediate(name) } else { schema.add_fixed(name, owners) }
   }
 
-  for rule in @rules {
-    schema.add_constraint(rule.name, rule.fields, permits(_, rule.permitted))
+  for at, rule in @rules {
+    schema.add_constraint(rule.name, rule.fields, trusting_test(_, rule, @relied_on(at)))
   }
 
   schema
 }
 
+fn World.relied_on(self, at: Size) -> List<Rule> {
+  @rules[..at].filter(earlier => earlier.fields.all(name => @rules[at].fields.has(name)))
+}
+
+// Leaves out the broken rules that rely on a broken one, as a reason does.
 fn World.broken(self, values: Map<Text, Int>) -> List<Text> {
-  @rules
-    .filter(rule => not permits(rule.fields.map(name => values[name]), rule.permitted))
-    .map(rule => rule.name)
+  var broken = List<Text>()
+  for at, rule in @rules {
+    if not rule.permits(values) and @relied_on(at).all(other => other.permits(values)) {
+      broken.push(rule.name)
+    }
+  }
+
+  broken
 }
 
 fn World.is_free(self, name: Str, restarted: [Text]) -> Bool {
@@ -135,9 +168,9 @@ fn World.judge(
 }
 
 // Makes a series of random calls, and returns the reason for every change that had to wait.
-fn play(seed: Int, search_limit: Int) -> List<Reason> {
+fn play(seed: Int, search_limit: Int, layout: Layout = :scattered) -> List<Reason> {
   var rng = random.new(seed), reasons = List<Reason>()
-  world = random_world(edit rng)
+  world = random_world(edit rng, layout)
   var requested = world.valid[0]
   var settings = Settings.new(world.schema(), requested, search_limit)
 
@@ -187,6 +220,12 @@ type SmallLimit = Int where 1 <= it <= 6
 
 test "with a small search limit, whatever is missed is undecided" (seed: Int, limit: SmallLimit) {
   _ = play(seed, limit)
+}
+
+test "no test is run on values that break a rule that it relies on, however they're nested" {
+  set_time_limit(120s)
+  limit = each(2, reconfig.default_search_limit)
+  for seed in 0..500 { _ = play(seed, limit, :nested) }
 }
 
 test "the random worlds reach every kind of reason" {
