@@ -3,13 +3,12 @@
 ## Open questions
 - **How much may be held back?** SPEC.md doesn't say what to do when there's a choice. We hold back as little as we can: nothing waits that could take effect, alone or with other changes. When a constraint is any function, that can take exponential time, so the search has a limit that the caller can change. A change that reaches the limit waits, and is marked as undecided.
 - **Is it enough to settle 11 linked changes?** Take 14 weights with a fixed total. One goes up by 50, which clashes with a fixed field, and another goes down by 50. The other 12 move by 1, and are valid without those two. They all wait as undecided, since each one's search is spent on the hopeless weight. With 12 weights in all, the other 10 take effect. Trying small combinations first would mend this case, at the price of more tries for changes that need many partners.
-- **Should a constraint be able to rely on earlier ones?** It can't now. If one says `low < high` and the next divides by `high - low`, then a valid request panics when the new `low` equals the running `high`. Only running a test once the earlier ones pass would be safer, but a reason could then name just one constraint.
 - **Is a reordered Map or Set a change?** Not now, since `==` ignores their order. The request is accepted, nothing is changed or pending, and the new order only runs after a full restart. A constraint that tells such values apart can also leave a change pending with nothing to restart. The alternative is to let the caller say how values are compared.
 - **Which of two competing changes wins?** SPEC.md doesn't say. The field that was declared first does. Where the search limit leaves that in doubt, we mark the loser as undecided, even if we know that it clashes with what's now running.
 - **Can one component restart without the others?** SPEC.md only defines a full restart. We allow it, and a change that would break a constraint goes on waiting.
 
 ## What must always hold
-1. The settings that I'm told to run satisfy every constraint, at all times.
+1. The settings that I'm told to run satisfy every constraint, at all times, including those that rely on others.
 2. An invalid request changes nothing, and a valid one is never refused.
 3. A fixed field never changes until its components restart, and I'm told exactly which components those are.
 4. Nothing that I asked for is lost: each value is running or pending, and a full restart yields exactly my last accepted request.
@@ -19,6 +18,7 @@
 8. With the default limit, I'm never told that a change is undecided among 11 linked changes or fewer, or among 1,024 if no constraint reads more than two of them.
 9. A constraint's test that panics never leaves my settings half changed.
 10. The search limit bounds the work: no change gets more than two searches, however the changes are linked.
+11. A constraint's test is never run on values that break an earlier constraint that it relies on.
 
 ## Other rules
 - Any name can be given to `restart`, since a component needn't have a fixed field. One that has none changes nothing.

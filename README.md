@@ -35,7 +35,7 @@ A value can be of any type that has `==`. For settings of several types, use a v
 |-|-|
 | `schema.add_immediate(name)` | Declares a field that can change at once. |
 | `schema.add_fixed(name, components)` | Declares a field that's fixed until all of those components restart together. |
-| `schema.add_constraint(name, fields, test)` | Declares a constraint. `test` is a named function, and gets those fields' values in that order. It's tried on mixtures that break other constraints, even earlier ones, so it should return false and not panic. It shouldn't tell apart values that are `==`, such as 0.0 and -0.0. |
+| `schema.add_constraint(name, fields, test)` | Declares a constraint. `test` is a named function, and gets those fields' values in that order. It's tried on mixtures that break other constraints, apart from those that it relies on (see below), so it should return false and not panic. It shouldn't tell apart values that are `==`, such as 0.0 and -0.0. |
 | `schema.validate(values)` | Fails with `Invalid` if a field is unknown, missing or NaN, or a constraint is broken. |
 | `Settings.new(schema, running)` | Starts from valid values, or fails with `Invalid`. |
 | `settings.request(values)` | Replaces the last request with a whole new one, and returns a `Plan`, or fails with `Invalid`. |
@@ -47,10 +47,12 @@ A `Plan` has the settings to run (`running`), the fields that just `changed`, th
 
 To change one field, edit a copy of `settings.requested` and request that. To preview a call, or if applying its plan might fail, make it on a `copy` of the settings, and keep the copy once it has worked.
 
+A constraint *relies on* each earlier one that reads only fields that it reads too, in whatever order they're listed. No call runs its test on values that break one of those. So after a constraint that `low < high`, one that reads both can divide by `high - low`. To rely on a constraint that reads other fields, list those fields as well.
+
 A panic in a constraint's test can't be caught. It ends the task that made the call, or the whole program if that's `main` or a shared value's method. To outlive one, make the call on a copy inside `tasks.isolated`, as tests/panics.tests does.
 
 ## What's held back
-An immediate change waits only if it would break a constraint, and the search finds no set of other immediate changes that mends that. So a minimum and a maximum that are only valid together move together. A change that waits keeps its running value, and the reason `clashes` names the constraints. If there's room for only one of two changes, the field that was declared first gets it, unless a change that's earlier still can't do without the other. The order in which a constraint lists its fields plays no part, unless the search reaches its limit.
+An immediate change waits only if it would break a constraint, and the search finds no set of other immediate changes that mends that. So a minimum and a maximum that are only valid together move together. A change that waits keeps its running value, and the reason `clashes` names the constraints that it would break, in the order declared, leaving out any that relies on a broken one. If there's room for only one of two changes, the field that was declared first gets it, unless a change that's earlier still can't do without the other. The order in which a constraint lists its fields plays no part, unless the search reaches its limit.
 
 A search tries at most `search_limit` combinations, and a change gets at most two searches. The limit is the last argument of `Settings.new`, and its default of 1,024 always settles up to 11 changes that are linked by constraints, or up to 1,024 if no constraint reads more than two of them. In general, a limit of 2^(n - 1) settles n linked changes, and so does a limit of n in that second case. Two changes are linked if a constraint reads both, or through other changes, but not through a field that can't change now. A change that reaches the limit waits too, with the reason `undecided`, and a later one may take its room. In a group that's too large, one change that can't be made may use up the tries of all the others, so that they all wait. Changes that have no part in a clash need no search, so the limit doesn't matter to them.
 
@@ -69,8 +71,9 @@ With no clash, a request takes time in proportion to the size of the schema. The
 - A change that `clashes` hasn't lost to a later one: of the valid mixtures that the call could have chosen, none has both it and the changes that were made to earlier fields.
 - No change is `undecided` in a group of linked changes that's within the sizes above, for any limit and for the default, however many other changes there are.
 - The search tries at most n × (2 × `search_limit` + n) combinations in all, for n changes.
+- No test is run on values that break a constraint that it relies on.
 - `request` and `restart` change nothing until the last of your tests has run, and `restart_all` runs none. So a test that panics can't leave the settings half changed.
 
-The proofs are checked with Int values, and most with the demo's variant too. Those in proved.stet, about several calls and the default limit, are only checked with Int. So none covers two values that are `==` and yet differ, and a full restart swaps one for the other without listing it as `changed`. All but the last rule cover just the calls that return, and it isn't proved that no call panics: the package's own indexes and sums are proved safe or else checked as it runs, and a search that's hundreds of thousands of changes deep, under a limit that high, can run out of stack. To rely on a proof for your own type and tests, claim it on your function that calls the package.
+The proofs are checked with Int values, and most with the demo's variant too. Those in proved.stet, about several calls and the default limit, are only checked with Int. So none covers two values that are `==` and yet differ, and a full restart swaps one for the other without listing it as `changed`. All but the last two rules cover just the calls that return, and it isn't proved that no call panics: the package's own indexes and sums are proved safe or else checked as it runs, and a search that's hundreds of thousands of changes deep, under a limit that high, can run out of stack. To rely on a proof for your own type and tests, claim it on your function that calls the package.
 
 The rest is only tested, mostly on random schemas, by trying every mixture: which constraints a reason names, which problem a refusal names, the order of a plan's lists, how much is still applied in a group that's too large for the limit, floats, and carrying on after a panic. The times above were measured by hand.

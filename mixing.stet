@@ -138,65 +138,96 @@ fn avoid_clashes<Value: Owned + Copy + Equal>(
     values[name] = requested[name]
   }
 
-  // A constraint can only be broken if it's among the suspects that are still to be checked.
-  var suspects = List.filled_by(schema.constraints.size, position => Size(position)), checked = 0
+  // A constraint can only be broken if it's among the suspects.
+  var suspects = List.filled_by(schema.constraints.size, position => Size(position))
   var applied = Set.of(changes)
-  while checked < suspects.size {
-    invariant every name: Text {
-      is_same(values, if applied.has(name) { requested } else { running }, name)
-    }
-
+  while not suspects.is_empty() {
+    invariant applies_just(applied, running, requested, values)
     invariant every name in applied { changes.has(name) }
     invariant applies_harmless(schema, running, requested, changes, values)
-    invariant 0 <= checked <= suspects.size
+    invariant schema.is_safe_order(suspects)
     invariant every position, constraint in schema.constraints {
-      constraint.is_met(values) or suspects[checked..].has(position)
+      constraint.is_met(values) or suspects.has(position)
     }
 
-    decreases (applied.size, suspects.size - checked)
+    decreases (applied.size, suspects.size)
 
-    position = suspects[checked]
-    checked += 1
-    if schema.holds(position, values) { continue }
-
-    spec was_applied = applied
-    spec queued = suspects.size
-    prove every group: List<Text> {
-      if is_harmless(group, schema, running, requested, changes) {
-        meets_readers(schema, group, values)
-      }
-    }
-
-    fields = schema.constraints[position].fields
-    for at, name in fields {
-      invariant every other: Text {
-        is_same(values, if applied.has(other) { requested } else { running }, other)
-      }
-
-      invariant every other: Text {
-        applied.has(other) == (was_applied.has(other) and not fields[..at].has(other))
-      }
-
-      invariant applied.size < was_applied.size
-        or (applied.size == was_applied.size and suspects.size == queued)
-      invariant checked <= suspects.size
+    // Once one of its fields is taken back, a constraint waits for the next pass, since an earlier
+    // one that it relies on may now be broken.
+    var disturbed = Set<Size>()
+    spec applied_before = applied.size
+    for at, position in suspects {
+      invariant applies_just(applied, running, requested, values)
+      invariant every name in applied { changes.has(name) }
+      invariant applies_harmless(schema, running, requested, changes, values)
+      invariant applied.size < applied_before
+        or (applied.size == applied_before and disturbed.is_empty())
+      invariant schema.has_dependents_in(disturbed)
       invariant every other, constraint in schema.constraints {
-        other == position or constraint.is_met(values) or suspects[checked..].has(other)
+        constraint.is_met(values) or suspects[at..].has(other) or disturbed.has(other)
       }
 
-      if not applied.swap_remove(name) { continue }
-      spec earlier = values
-      spec waiting = suspects[checked..]
-      values[name] = running[name]
-      suspects.extend(schema.fields[name].constraints)
-      prove suspects[checked..] == waiting + schema.fields[name].constraints
-      proof breaks_only_readers(schema, earlier, values, name, waiting)
+      if disturbed.has(position) or schema.holds(position, values) { continue }
+
+      spec before = values
+      fields = schema.constraints[position].fields
+      take_back(schema, running, fields, edit values, edit applied, edit disturbed)
+      prove every name in fields { is_same(values, running, name) }
+      proof same_verdict(schema.constraints[position], running)
+      prove schema.constraints[position].is_met(values)
+      proof takes_no_harmless(schema, running, requested, changes, before, values, position)
     }
 
-    proof same_verdict(schema.constraints[position], running)
+    suspects = disturbed.keys().sorted()
   }
 
   values
+}
+
+// Takes back those of the named changes that are applied, and adds their readers to `disturbed`.
+fn take_back<Value: Owned + Copy + Equal>(
+  schema: Schema<Value>,
+  running: Map<Text, Value>,
+  names: [Text],
+  edit values: Map<Text, Value>,
+  edit applied: Set<Text>,
+  edit disturbed: Set<Size>,
+) {
+  claim every name: Text {
+    applied.has(name) == ((old applied).has(name) and not names.has(name))
+      and is_same(
+        values,
+        if (old applied).has(name) and names.has(name) { running } else { old values },
+        name,
+      )
+  }
+
+  claim applied.size < old applied.size
+    or (applied.size == old applied.size and disturbed.size == old disturbed.size)
+  claim every position in old disturbed { disturbed.has(position) }
+  claim if schema.has_dependents_in(old disturbed) { schema.has_dependents_in(disturbed) }
+  claim every position, constraint in schema.constraints {
+    disturbed.has(position) or constraint.is_met(values) == constraint.is_met(old values)
+  }
+
+  for at, name in names {
+    invariant every other: Text {
+      applied.has(other) == ((old applied).has(other) and not names[..at].has(other))
+        and is_same(
+          values,
+          if (old applied).has(other) and names[..at].has(other) { running } else { old values },
+          other,
+        )
+    }
+
+    if not applied.swap_remove(name) { continue }
+    values[name] = running[name]
+    disturbed.extend(schema.fields[name].constraints)
+  }
+
+  prove every position, constraint in schema.constraints {
+    disturbed.has(position) or every name in constraint.fields { is_same(values, old values, name) }
+  }
 }
 
 type Search<Value: Owned + Copy + Equal> {
@@ -340,6 +371,7 @@ fn Search.try_switch(
 ) -> Attempt {
   proved require @is_ready(schema, running, requested) and not @open.has(name)
   proved require is_either(@values, running, requested, name) and schema.fields.has(name)
+  proved require schema.is_safe_order(unchecked)
   proved require every position, constraint in schema.constraints {
     constraint.is_met(@values) or unchecked.has(position) or constraint.fields.has(name)
   }
@@ -384,14 +416,13 @@ fn Search.try_switch(
 
   switched = if @values[name] == requested[name] { running[name] } else { requested[name] }
   previous = replace(edit @values[name], switched)
-  suspects = unchecked + schema.fields[name].constraints
+  suspects = schema.with_readers(unchecked, name)
 
-  proof breaks_only_readers(schema, old @values, @values, name, unchecked)
+  proof breaks_only_readers(schema, old @values, @values, name)
   prove (old self).can_switch_to(@values, running, requested, name)
   proof start.spares_at_first(@values, schema, running, requested, name)
 
-  broken_at =
-    suspects.find_where(position => not schema.holds(position, @values)) else return :succeeded
+  broken_at = schema.find_broken(suspects, @values) else return :succeeded
 
   spec tried = self
   prove tried.is_ready(schema, running, requested)
@@ -442,7 +473,7 @@ fn Search.try_switch(
     // allow(deep-input): each level uses up one of the tries, which the caller limits.
     attempt = @try_switch(schema, running, requested, other, suspects[broken_at + 1..])
     proof start.pays_for_try(
-      before, trying, self, schema, name, unchecked, broken_at, other, attempt,
+      before, trying, self, schema, name, unchecked, suspects, broken_at, other, attempt,
     )
     proof start.spares_while_mending(
       tried.values,

@@ -19,6 +19,9 @@ pub type Schema<Value: Owned + Copy + Equal> {
     }
   }
 
+  // A field lists its constraints in the order that they were declared.
+  claim every _, field in @fields { is_rising(field.constraints) }
+
 internal type Field {
   // The components that have to restart for a change to take effect. An immediate field has none.
   internal readonly components: List<Text>,
@@ -98,8 +101,9 @@ pub fn Schema.add_fixed(edit self, name: Str, take components: List<Text>) fails
 }
 
 // Declares a constraint on fields that are already declared. `test` is given their values, in the
-// order of `fields`. It's also tried on mixtures of old and new values that break other
-// constraints, so it should return false for what it can't handle, and not panic.
+// order of `fields`. It can rely on each earlier constraint that reads only fields that it reads
+// too. It's also tried on mixtures of old and new values that break the others, so there it should
+// return false for what it can't handle, and not panic.
 pub fn Schema.add_constraint(
   edit self,
   name: Str,
@@ -152,18 +156,95 @@ pub fn Schema.validate(self, values: Map<Text, Value>) fails Invalid {
 }
 
 // Returns the names of the constraints that the values break, of those that read one field. They
-// have to meet all the others.
+// have to meet all the others. One that relies on a broken one can't be tested, and is left out.
 internal fn Schema.broken_by(self, values: Map<Text, Value>, name: Str) -> List<Text> {
   proved require every constraint in @constraints {
     constraint.is_met(values) or constraint.fields.has(name)
   }
 
-  var broken = List<Text>()
-  for position in @fields[name].constraints {
-    if not @holds(position, values) { broken.push(@constraints[position].name) }
+  var broken = List<Text>(), left_out = Set<Size>()
+  readers = @fields[name].constraints
+  for at, position in readers {
+    invariant @has_dependents_in(left_out)
+    invariant every earlier in readers[..at] {
+      @constraints[earlier].is_met(values) or every later, _ in @constraints {
+        if @relies_on(later, earlier) { left_out.has(later) }
+      }
+    }
+
+    if left_out.has(position) or @holds(position, values) { continue }
+    broken.push(@constraints[position].name)
+    left_out.extend(@dependents(position))
   }
 
   broken
+}
+
+// Returns the constraints that rely on the one at this position, which has to read a field.
+fn Schema.dependents(self, position: Size) -> List<Size> {
+  claim every later, _ in @constraints { result.has(later) == @relies_on(later, position) }
+
+  // They read all of its fields, so it's enough to look at the field that has the fewest readers.
+  names = @constraints[position].fields
+  rarest = names.min_by(name => @fields[name].constraints.size) else panic("it reads no field")
+  prove names.has(rarest)
+  @fields[rarest].constraints.filter(later => later > position and @reads_all(later, names))
+}
+
+fn Schema.reads_all(self, position: Size, names: [Text]) -> Bool {
+  claim if position < @constraints.size {
+    result == every name in names { @constraints[position].fields.has(name) }
+  }
+
+  names.all(name => @fields[name].is_read_by(position))
+}
+
+// Tests the constraints at these positions in turn, and returns how many come before a broken one.
+internal fn Schema.find_broken(self, suspects: [Size], values: Map<Text, Value>) -> Size? {
+  proved require @is_safe_order(suspects)
+  proved require every position, constraint in @constraints {
+    constraint.is_met(values) or suspects.has(position)
+  }
+
+  claim if result is some(at) {
+    at < suspects.size
+      and suspects[at] < @constraints.size
+      and not @constraints[suspects[at]].is_met(values)
+      and every position, constraint in @constraints {
+        constraint.is_met(values) or suspects[at..].has(position)
+      }
+  } else {
+    @allows(values)
+  }
+
+  for at, position in suspects {
+    invariant every other, constraint in @constraints {
+      constraint.is_met(values) or suspects[at..].has(other)
+    }
+
+    if not @holds(position, values) { return at }
+  }
+
+  none
+}
+
+// Adds the constraints that read a field to a list of those that need testing. Any that it already
+// has are moved to the end with the rest, since they may rely on those.
+internal fn Schema.with_readers(self, suspects: [Size], name: Str) -> List<Size> {
+  claim every position: Size {
+    result.has(position) == (suspects.has(position) or @fields[name].constraints.has(position))
+  }
+
+  claim if @is_safe_order(suspects) { @is_safe_order(result) }
+
+  field = @fields[name]
+  suspects.filter(position => not field.is_read_by(position)) + field.constraints
+}
+
+fn Field.is_read_by(self, position: Size) -> Bool {
+  claim if is_rising(@constraints) { result == @constraints.has(position) }
+
+  @constraints.get(@constraints.partition_point(reader => reader < position)) == position
 }
 
 // Whether the field may take a new value while these components restart.
@@ -203,6 +284,28 @@ internal spec fn Schema.relies_on(self, later: Int, earlier: Int) -> Bool {
 internal spec fn Schema.can_test(self, position: Int, values: Map<Text, Value>) -> Bool {
   every earlier, constraint in @constraints {
     if @relies_on(position, earlier) { constraint.is_met(values) }
+  }
+}
+
+// Whether none of the constraints at these positions is listed before one that it relies on.
+internal spec fn Schema.is_safe_order(self, positions: [Size]) -> Bool {
+  every later in 0..positions.size {
+    every at in 0..later { not @relies_on(positions[at], positions[later]) }
+  }
+}
+
+// Whether a set of positions has every constraint that relies on one of them.
+internal spec fn Schema.has_dependents_in(self, positions: Set<Size>) -> Bool {
+  every earlier in positions {
+    every later, _ in @constraints {
+      if @relies_on(later, earlier) { positions.has(later) }
+    }
+  }
+}
+
+spec fn is_rising(positions: [Size]) -> Bool {
+  every later in 0..positions.size {
+    every at in 0..later { positions[at] < positions[later] }
   }
 }
 

@@ -145,16 +145,10 @@ proof fn breaks_only_readers<Value: Owned + Copy + Equal>(
   before: Map<Text, Value>,
   after: Map<Text, Value>,
   name: Str,
-  unchecked: [Size],
 ) {
-  require schema.fields.has(name)
-    and every other: Text { other == name or is_same(after, before, other) }
-  require every position, constraint in schema.constraints {
-    constraint.is_met(before) or unchecked.has(position) or constraint.fields.has(name)
-  }
-
-  claim every position, constraint in schema.constraints {
-    constraint.is_met(after) or (unchecked + schema.fields[name].constraints).has(position)
+  require every other: Text { other == name or is_same(after, before, other) }
+  claim every constraint in schema.constraints {
+    constraint.fields.has(name) or constraint.is_met(after) == constraint.is_met(before)
   }
 }
 
@@ -174,6 +168,7 @@ proof fn passes_suspects_on<Value: Owned + Copy + Equal>(
     constraint.is_met(tried) or suspects[broken_at..].has(position)
   }
 
+  claim if schema.is_safe_order(suspects) { schema.is_safe_order(suspects[broken_at + 1..]) }
   claim every position, constraint in schema.constraints {
     constraint.is_met(values)
       or suspects[broken_at + 1..].has(position)

@@ -142,13 +142,15 @@ proof fn Search.pays_for_try(
   schema: Schema<Value>,
   name: Str,
   unchecked: [Size],
+  suspects: [Size],
   broken_at: Size,
   other: Str,
   attempt: Attempt,
 ) {
   require schema.fields.has(name) and not @open.has(name)
-
-  spec suspects = unchecked + schema.fields[name].constraints
+  require every position in suspects {
+    unchecked.has(position) or schema.fields[name].constraints.has(position)
+  }
 
   require broken_at < suspects.size and suspects[broken_at] < schema.constraints.size
 
