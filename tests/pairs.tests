@@ -1,0 +1,53 @@
+// In a group of up to 40 linked changes, none waits that could take effect alone or with one other.
+
+import reconfig { Schema, Settings, default_search_limit }
+
+fn at_most(values: [Int]) -> Bool { values[0] <= values[1] }
+fn average_100(values: [Int]) -> Bool { values.sum() == 100 * values.size }
+
+fn weights(count: Size) -> List<Text> { List.filled_by(count, at => "w{at + 1}") }
+
+// The weights are immediate, unless they're given components.
+fn balancer(count: Size, components: [Text], limit: Int = default_search_limit) -> Settings<Int> {
+  var schema = Schema<Int>.new()
+  for name in weights(count) {
+    if components.is_empty() {
+      schema.add_immediate(name)
+    } else {
+      schema.add_fixed(name, components)
+    }
+  }
+
+  schema.add_fixed("cap", ["proxy"])
+  schema.add_constraint("total", weights(count), average_100)
+  schema.add_constraint("capped", ["w1", "cap"], at_most)
+
+  var running = Map.of(weights(count), name => (name, 100))
+  running["cap"] = 120
+  Settings.new(schema, running, limit)
+}
+
+// w1 is over the running cap, and w2 makes up for it. The others move by 1.
+fn reweighted(count: Size) -> Map<Text, Int> {
+  var values: Map<Text, Int> = Map.of_pairs([("cap", 200), ("w1", 150), ("w2", 50)])
+  for number in 3..=count {
+    values["w{number}"] = if number % 2 == 1 { 101 } else { 99 }
+  }
+
+  values
+}
+
+test "two weights that are blocked don't hold back the others" {
+  set_time_limit(120s)
+  count = each(14, 40)
+  var settings = balancer(count, [], each(default_search_limit, 2000))
+  plan = settings.request(reweighted(count))
+  expect plan.changed == weights(count)[2..] and plan.pending.keys() == ["w1", "w2", "cap"]
+  expect settings.restart(["proxy"]).changed == ["w1", "w2", "cap"] and settings.pending.is_empty()
+}
+
+test "two weights that are blocked don't hold back the others at a restart" {
+  var settings = balancer(40, ["balancer"])
+  expect settings.request(reweighted(40)).changed.is_empty()
+  expect settings.restart(["balancer"]).changed == weights(40)[2..]
+}
