@@ -52,6 +52,9 @@ internal fn mix<Value: Owned + Copy + Equal>(
   // The limit is never reached in a small group of linked changes.
   claim avoids_small_groups(result.undecided, schema, changes, limit)
 
+  // In a group of up to 40, no change waits that could be applied alone or with one partner.
+  claim limit < 1024 or leaves_no_pair(schema, requested, changes, result.values)
+
   // Changes that can't clash are applied, whatever the limit.
   claim applies_harmless(schema, running, requested, changes, result.values)
 
@@ -634,6 +637,42 @@ internal spec fn applies_harmless<Value: Owned + Copy + Equal>(
   every group: List<Text> {
     if is_harmless(group, schema, running, requested, changes) {
       every name in group { is_same(values, requested, name) }
+    }
+  }
+}
+
+// Whether a change is applied already, or else can't be, either alone or with one of the others.
+// A change that's its own partner is applied alone.
+internal spec fn is_applied_or_stuck<Value: Owned + Copy + Equal>(
+  schema: Schema<Value>,
+  requested: Map<Text, Value>,
+  changes: [Text],
+  values: Map<Text, Value>,
+  name: Str,
+) -> Bool {
+  every partner in changes {
+    every goal: Map<Text, Value> {
+      if schema.allows(goal) and every other: Text {
+        is_same(goal, if other == name or other == partner { requested } else { values }, other)
+      } {
+        is_same(values, requested, name)
+      }
+    }
+  }
+}
+
+// Whether that's true of each change in every group of up to 40 linked changes.
+internal spec fn leaves_no_pair<Value: Owned + Copy + Equal>(
+  schema: Schema<Value>,
+  requested: Map<Text, Value>,
+  changes: [Text],
+  values: Map<Text, Value>,
+) -> Bool {
+  every group: List<Text> {
+    if schema.separates(group, changes) and group.size <= 40 {
+      every name in changes {
+        not group.has(name) or is_applied_or_stuck(schema, requested, changes, values, name)
+      }
     }
   }
 }

@@ -90,6 +90,7 @@ pub fn Settings.request(edit self, take values: Map<Text, Value>) -> Plan<Value>
       and @favors_earlier_fields(old @running, [])
       and @settles_small_groups(old @running, [])
       and @runs_harmless_changes(old @running, [])
+      and @leaves_no_pair(old @running, [])
   }
 
   // Requesting a field's running value cancels its pending change.
@@ -115,6 +116,7 @@ pub fn Settings.restart(edit self, components: [Text]) -> Plan<Value> {
   claim @holds_back_only_clashes(components) and @favors_earlier_fields(old @running, components)
   claim @settles_small_groups(old @running, components)
   claim @runs_harmless_changes(old @running, components)
+  claim @leaves_no_pair(old @running, components)
 
   // These hold even if a constraint's test panics: the settings don't change until all have run.
   claim before Settings<Value>.commit(settings, _, _, _) { identical(settings, old self) }
@@ -160,6 +162,7 @@ fn Settings.advance(
   claim @holds_back_only_clashes(restarting) and @favors_earlier_fields(old @running, restarting)
   claim @settles_small_groups(old @running, restarting)
   claim @runs_harmless_changes(old @running, restarting)
+  claim @leaves_no_pair(old @running, restarting)
 
   changes = free_changes(@schema, @running, requested, restarting)
   mixture = mixing.mix(@schema, @running, requested, changes, @search_limit)
@@ -414,4 +417,12 @@ pub spec fn Settings.runs_harmless_changes(
 ) -> Bool {
   changes = @schema.changes_between(before, @requested, restarting)
   mixing.applies_harmless(@schema, before, @requested, changes, @running)
+}
+
+// Whether, at the default limit or above, none of the changes from `before` is left waiting that
+// could be applied alone or with one other, in any group of up to 40 linked changes.
+pub spec fn Settings.leaves_no_pair(self, before: Map<Text, Value>, restarting: [Text]) -> Bool {
+  changes = @schema.changes_between(before, @requested, restarting)
+  @search_limit < default_search_limit
+    or mixing.leaves_no_pair(@schema, @requested, changes, @running)
 }

@@ -1,5 +1,6 @@
 // In a group of up to 40 linked changes, none waits that could take effect alone or with one other.
 
+import random
 import reconfig { Schema, Settings, default_search_limit }
 
 fn at_most(values: [Int]) -> Bool { values[0] <= values[1] }
@@ -50,4 +51,57 @@ test "two weights that are blocked don't hold back the others at a restart" {
   var settings = balancer(40, ["balancer"])
   expect settings.request(reweighted(40)).changed.is_empty()
   expect settings.restart(["balancer"]).changed == weights(40)[2..]
+}
+
+// The first value is a fixed field's. Changing it lifts these, so that any request is valid.
+fn is_lifted_or_balanced(values: [Int]) -> Bool { values[0] == 1 or values[1..].sum() == 0 }
+fn is_lifted_or_led(values: [Int]) -> Bool { values[0] == 1 or values[1] == 0 or values[2] != 0 }
+
+// Weights that have to add up to 0. Each pair in `leads` is a weight, and one that it can't move
+// without.
+fn balanced_schema(count: Size, blocked: [Text], leads: [(Text, Text)]) -> Schema<Int> {
+  var schema = Schema<Int>.new()
+  for name in weights(count) { schema.add_immediate(name) }
+  schema.add_fixed("lifted", ["server"])
+  schema.add_constraint("total", ["lifted"] + weights(count).reversed(), is_lifted_or_balanced)
+  for name in blocked {
+    schema.add_constraint("blocked", ["lifted", name], is_lifted_or_balanced)
+  }
+
+  for (name, leader) in leads {
+    schema.add_constraint("led", ["lifted", name, leader], is_lifted_or_led)
+  }
+
+  schema
+}
+
+fn all_zero(count: Size) -> Map<Text, Int> {
+  Map.of(weights(count) + ["lifted"], name => (name, 0))
+}
+
+test "random weights leave nothing waiting that's valid alone or with one partner" {
+  set_time_limit(120s)
+  var rng = random.new(each(0..12))
+  count = each(16, 40)
+  names = weights(count)
+  blocked = List.filled_by(count / 4, _ => names[rng.below(count)])
+  leads = List.filled_by(rng.below(count), _ => (names[rng.below(count)], names[rng.below(count)]))
+  schema = balanced_schema(count, blocked, leads)
+
+  // The moves differ widely in size, so that few combinations balance.
+  var wanted = Map.of(names, name => (name, [-1, 1][rng.below(2)] * 5.pow(rng.below(count / 4))))
+  wanted["lifted"] = 1
+  var settings = Settings.new(schema, all_zero(count))
+  plan = settings.request(wanted)
+  expect schema.validate(plan.running) succeeds
+
+  waiting = names.filter(name => plan.pending.has(name))
+  for at, name in waiting {
+    for partner in waiting[at..] {
+      var more = copy plan.running
+      more[name] = wanted[name]
+      more[partner] = wanted[partner]
+      expect schema.validate(more) fails :breaks(_)
+    }
+  }
 }
