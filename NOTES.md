@@ -2,7 +2,6 @@
 
 ## Open questions
 - **How much may be held back?** SPEC.md doesn't say what to do when there's a choice. We hold back as little as we can: nothing waits that could take effect, alone or with other changes. When a constraint is any function, that can take exponential time, so the search has a limit that the caller can change. A change that reaches the limit waits, and is marked as undecided.
-- **Is it enough to settle 11 linked changes?** Take 14 weights with a fixed total. One goes up by 50, which clashes with a fixed field, and another goes down by 50. The other 12 move by 1, and are valid without those two. They all wait as undecided, since each one's search is spent on the hopeless weight. With 12 weights in all, the other 10 take effect. Trying small combinations first would mend this case, at the price of more tries for changes that need many partners.
 - **Is a reordered Map or Set a change?** Not now, since `==` ignores their order. The request is accepted, nothing is changed or pending, and the new order only runs after a full restart. A constraint that tells such values apart can also leave a change pending with nothing to restart. The alternative is to let the caller say how values are compared.
 - **Which of two competing changes wins?** SPEC.md doesn't say. The field that was declared first does. Where the search limit leaves that in doubt, we mark the loser as undecided, even if we know that it clashes with what's now running.
 - **Can one component restart without the others?** SPEC.md only defines a full restart. We allow it, and a change that would break a constraint goes on waiting.
@@ -17,12 +16,14 @@
 7. When changes compete, mine never loses to a field that I declared later, unless an earlier change needs that one or I'm told that it's undecided.
 8. With the default limit, I'm never told that a change is undecided among 11 linked changes or fewer, or among 1,024 if no constraint reads more than two of them.
 9. A constraint's test that panics never leaves my settings half changed.
-10. The search limit bounds the work: no change gets more than two searches, however the changes are linked.
+10. The search limit bounds the work: no change gets more than two searches, and n changes get at most n × (2 × limit + 41 × n) tries in all, however they're linked.
 11. A constraint's test is never run on values that break an earlier constraint that it relies on.
+12. With the default limit or above, and up to 40 linked changes, nothing is left waiting that could take effect alone or with one partner.
 
 ## Other rules
 - Any name can be given to `restart`, since a component needn't have a fixed field. One that has none changes nothing.
 - A reason describes the latest call. A fixed field that a restart couldn't apply has `clashes`, and goes back to `needs_restart` at the next request.
-- A change that reaches the search limit gets a second search once others have been decided, and after that it's only tried by itself. If that rules it out, it has `clashes`, unless a later field's change was applied first. Then it stays `undecided`, since it might have had that one's room.
+- A change that reaches the search limit gets a second search once others have been decided, and then it's tried by itself. If that rules it out, it has `clashes`, unless a later field's change was applied first. Then it stays `undecided`, since it might have had that one's room.
+- At the default limit or above, the changes that are still undecided are then tried alone and in pairs, earliest field first, each with the earliest partner that will do. Those that are left stay `undecided`. Below the default, that step is skipped.
 - An invalid request reports one problem: an unknown field or a NaN, or else a missing field, or else the first constraint that it breaks, in the order declared.
 - Values are compared with `==`, so going from 0.0 to -0.0 isn't a change.

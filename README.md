@@ -54,7 +54,9 @@ A panic in a constraint's test can't be caught. It ends the task that made the c
 ## What's held back
 An immediate change waits only if it would break a constraint, and the search finds no set of other immediate changes that mends that. So a minimum and a maximum that are only valid together move together. A change that waits keeps its running value, and the reason `clashes` names the constraints that it would break, in the order declared, leaving out any that relies on a broken one. If there's room for only one of two changes, the field that was declared first gets it, unless a change that's earlier still can't do without the other. The order in which a constraint lists its fields plays no part, unless the search reaches its limit.
 
-A search tries at most `search_limit` combinations, and a change gets at most two searches. The limit is the last argument of `Settings.new`, and its default of 1,024 always settles up to 11 changes that are linked by constraints, or up to 1,024 if no constraint reads more than two of them. In general, a limit of 2^(n - 1) settles n linked changes, and so does a limit of n in that second case. Two changes are linked if a constraint reads both, or through other changes, but not through a field that can't change now. A change that reaches the limit waits too, with the reason `undecided`, and a later one may take its room. In a group that's too large, one change that can't be made may use up the tries of all the others, so that they all wait. Changes that have no part in a clash need no search, so the limit doesn't matter to them.
+A search tries at most `search_limit` combinations, and a change gets at most two searches. The limit is the last argument of `Settings.new`, and its default of 1,024 always settles up to 11 changes that are linked by constraints, or up to 1,024 if no constraint reads more than two of them. In general, a limit of 2^(n - 1) settles n linked changes, and so does a limit of n in that second case. Two changes are linked if a constraint reads both, or through other changes, but not through a field that can't change now. A change that reaches the limit waits too, with the reason `undecided`, and a later one may take its room. Changes that have no part in a clash need no search, so the limit doesn't matter to them.
+
+In a group that's too large for the limit, one change that can't be made may use up the tries of all the others. So at the default limit or above, the undecided changes are then tried alone and in pairs. In a group of up to 40 linked changes, a request or a restart never leaves a change waiting that it could still apply, either by itself or with just one other waiting change. In a larger group, at a lower limit, or if it needs more partners, a change may be left `undecided`.
 
 With no clash, a request takes time in proportion to the size of the schema. The slow cases are one constraint over many changes that don't all fit (0.3 s for 100, and 20 s for 1,000), and a long chain of held changes (0.15 s for 1,000, and 20 s for 10,000). Both at once take about as long as the first. A lower limit shortens the first.
 
@@ -70,10 +72,11 @@ With no clash, a request takes time in proportion to the size of the schema. The
 - Immediate changes that keep their constraints when they're made together, whichever other changes are made or held, always take effect, whatever the limit.
 - A change that `clashes` hasn't lost to a later one: of the valid mixtures that the call could have chosen, none has both it and the changes that were made to earlier fields.
 - No change is `undecided` in a group of linked changes that's within the sizes above, for any limit and for the default, however many other changes there are.
-- The search tries at most n × (2 × `search_limit` + n) combinations in all, for n changes.
+- At the default limit or above, no change in a group of up to 40 linked changes is left waiting if the call could still apply it, alone or with one other.
+- The search tries at most n × (2 × `search_limit` + n) combinations in all, for n changes, and looking for pairs takes at most 40 × n × n more.
 - No test is run on values that break a constraint that it relies on.
 - `request` and `restart` change nothing until the last of your tests has run, and `restart_all` runs none. So a test that panics can't leave the settings half changed.
 
 The proofs are checked with Int values, and most with the demo's variant too. Those in proved.stet, about several calls and the default limit, are only checked with Int. So none covers two values that are `==` and yet differ, and a full restart swaps one for the other without listing it as `changed`. All but the last two rules cover just the calls that return, and it isn't proved that no call panics: the package's own indexes and sums are proved safe or else checked as it runs, and a search that's hundreds of thousands of changes deep, under a limit that high, can run out of stack. To rely on a proof for your own type and tests, claim it on your function that calls the package.
 
-The rest is only tested, mostly on random schemas, by trying every mixture: which constraints a reason names, which problem a refusal names, the order of a plan's lists, how much is still applied in a group that's too large for the limit, floats, and carrying on after a panic. The times above were measured by hand.
+The rest is only tested, mostly on random schemas, by trying every mixture: which constraints a reason names, which problem a refusal names, the order of a plan's lists, what else is applied in a group that's too large for the limit, which of two competing pairs wins there, floats, and carrying on after a panic. The times above were measured by hand.

@@ -8,13 +8,18 @@
 //
 // A change that's applied before its own turn stays open until then, and a search may take it back.
 // So it can't use up the room of a change that comes before it.
+//
+// Last, pairing.stet tries the changes that are still undecided, alone and two at a time.
 
-part proofs/harmless, proofs/search, proofs/tries
+part pairing, proofs/harmless, proofs/pairs, proofs/search, proofs/tries
 
 import ./schema { Constraint, Schema }
 
 // How many combinations one search may try. It also limits the depth of the recursion.
 pub type SearchLimit = Int where it >= 1
+
+// Enough to try every combination of 11 changes.
+internal const default_limit = 1024
 
 // How many searches a change gets. After those it's only tried by itself, or else a chain that's
 // decided one link at a time would cost a search of every change for each link.
@@ -71,6 +76,12 @@ internal fn mix<Value: Owned + Copy + Equal>(
     Search.spend_try.calls.size <= changes.size * (2 * limit + changes.size)
   }
 
+  // After that, each has at most 40 tries for pairs in a round, and there's at most a round for
+  // each.
+  claim if succeeds {
+    Mixture.try_pair.calls.size <= 40 * changes.size * changes.size
+  }
+
   claim terminates
 
   var search = Search {
@@ -116,8 +127,17 @@ internal fn mix<Value: Owned + Copy + Equal>(
   }
 
   proof search.ends_well(schema, running, requested, changes)
-  proof all_are_harmless(schema, running, requested, changes, search.values)
-  Mixture { values: search.values, undecided: search.undecided }
+  proof pigeonhole(search.undecided.keys(), name => name, changes)
+  var mixture = Mixture { values: search.values, undecided: search.undecided }
+  spec searched = mixture
+
+  // A caller who lowers the limit has asked for less work.
+  if limit >= default_limit { mixture.apply_pairs(schema, requested, changes) }
+
+  proof mixture.keeps_promises(searched, schema, running, requested, changes)
+  proof mixture.has_no_pair_left(schema, requested, changes)
+  proof all_are_harmless(schema, running, requested, changes, mixture.values)
+  mixture
 }
 
 // Applies all of the changes, and then takes back those that a broken constraint reads, until none
@@ -641,8 +661,25 @@ internal spec fn applies_harmless<Value: Owned + Copy + Equal>(
   }
 }
 
+// Whether applying two changes to the values would break a constraint. A change that's its own
+// partner is applied alone.
+internal spec fn pair_clashes<Value: Owned + Copy + Equal>(
+  schema: Schema<Value>,
+  requested: Map<Text, Value>,
+  values: Map<Text, Value>,
+  name: Str,
+  partner: Str,
+) -> Bool {
+  every goal: Map<Text, Value> {
+    if every other: Text {
+      is_same(goal, if other == name or other == partner { requested } else { values }, other)
+    } {
+      not schema.allows(goal)
+    }
+  }
+}
+
 // Whether a change is applied already, or else can't be, either alone or with one of the others.
-// A change that's its own partner is applied alone.
 internal spec fn is_applied_or_stuck<Value: Owned + Copy + Equal>(
   schema: Schema<Value>,
   requested: Map<Text, Value>,
@@ -650,15 +687,8 @@ internal spec fn is_applied_or_stuck<Value: Owned + Copy + Equal>(
   values: Map<Text, Value>,
   name: Str,
 ) -> Bool {
-  every partner in changes {
-    every goal: Map<Text, Value> {
-      if schema.allows(goal) and every other: Text {
-        is_same(goal, if other == name or other == partner { requested } else { values }, other)
-      } {
-        is_same(values, requested, name)
-      }
-    }
-  }
+  is_same(values, requested, name)
+    or every partner in changes { pair_clashes(schema, requested, values, name, partner) }
 }
 
 // Whether that's true of each change in every group of up to 40 linked changes.

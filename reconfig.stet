@@ -21,7 +21,7 @@ pub type SearchLimit = mixing.SearchLimit
 claim never uses Constraint.run except [declared.Schema.holds]
 
 // Enough to try every combination of 11 changes.
-pub const default_search_limit = 1024
+pub const default_search_limit = mixing.default_limit
 
 pub type Settings<Value: Owned + Copy + Equal> {
   schema: Schema<Value>,
@@ -189,6 +189,7 @@ fn Settings.advance(
   proof @order_carries_over(old @running, restarting, changes, mixed)
   proof @limit_carries_over(old @running, restarting, changes, mixed.undecided)
   proof @harmless_carries_over(old @running, restarting, changes)
+  proof @pairs_carry_over(old @running, restarting, changes)
   @plan(changed)
 }
 

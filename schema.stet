@@ -241,6 +241,13 @@ internal fn Schema.with_readers(self, suspects: [Size], name: Str) -> List<Size>
   suspects.filter(position => not field.is_read_by(position)) + field.constraints
 }
 
+// Lists some of the fields in the order that they were declared.
+internal fn Schema.in_declared_order(self, names: Set<Text>) -> List<Text> {
+  claim result.size == names.size and every name: Text { result.has(name) == names.has(name) }
+
+  names.keys().sorted_by(name => @fields.position(name) else panic("it isn't a field"))
+}
+
 fn Field.is_read_by(self, position: Size) -> Bool {
   claim if is_rising(@constraints) { result == @constraints.has(position) }
 

@@ -79,3 +79,25 @@ proof fn Settings.harmless_carries_over(
   spec listed = @schema.changes_between(before, @requested, restarting)
   prove every name: Text { listed.has(name) == changes.has(name) }
 }
+
+// So does what it claims about pairs.
+proof fn Settings.pairs_carry_over(
+  self,
+  before: Map<Text, Value>,
+  restarting: [Text],
+  changes: [Text],
+) {
+  require every name: Text {
+    changes.has(name)
+      == (@schema.is_free(name, restarting) and before.get(name) != @requested.get(name))
+  }
+
+  require @search_limit < 1024 or mixing.leaves_no_pair(@schema, @requested, changes, @running)
+  claim @leaves_no_pair(before, restarting)
+
+  spec listed = @schema.changes_between(before, @requested, restarting)
+  prove every name: Text { listed.has(name) == changes.has(name) }
+  prove every group: List<Text> {
+    if @schema.separates(group, listed) { @schema.separates(group, changes) }
+  }
+}

@@ -105,3 +105,22 @@ test "random weights leave nothing waiting that's valid alone or with one partne
     }
   }
 }
+
+// Returns the weights that change, when the first ones are asked to make these moves and the rest
+// can't be balanced. w40 is tried first, so that no search succeeds.
+fn changed_by(moves: [Int], leads: [(Text, Text)]) -> List<Text> {
+  var wanted = Map.of(weights(40), name => (name, 1000))
+  for at, move in moves { wanted["w{at + 1}"] = move }
+  wanted["lifted"] = 1
+  var settings = Settings.new(balanced_schema(40, [], leads), all_zero(40))
+  settings.request(wanted).changed
+}
+
+test "a pair is applied once later pairs have made room for it" {
+  expect changed_by([1, -1, 5, -5, 25, -25], [("w1", "w3"), ("w3", "w5")]) == weights(6)
+}
+
+test "of two partners that would do, the one that was declared first is applied" {
+  expect changed_by([1, -1, -1], []) == ["w1", "w2"]
+  expect changed_by([1, 1, -1], []) == ["w1", "w3"]
+}

@@ -1,0 +1,164 @@
+// The invariants and lemmas which show that no valid pair of changes is left waiting.
+
+part of mixing
+
+// Whether this is an earlier mixture, with some of its undecided changes applied.
+spec fn Mixture.builds_on(self, earlier: Mixture<Value>, requested: Map<Text, Value>) -> Bool {
+  every name: Text {
+    if @undecided.has(name) == earlier.undecided.has(name) {
+      is_same(@values, earlier.values, name)
+    } else {
+      earlier.undecided.has(name) and is_same(@values, requested, name)
+    }
+  }
+}
+
+// Whether applying two changes to the values would break this constraint.
+spec fn pair_breaks<Value: Owned + Copy + Equal>(
+  constraint: Constraint<Value>,
+  requested: Map<Text, Value>,
+  values: Map<Text, Value>,
+  name: Str,
+  partner: Str,
+) -> Bool {
+  every goal: Map<Text, Value> {
+    if every other in constraint.fields {
+      is_same(goal, if other == name or other == partner { requested } else { values }, other)
+    } {
+      not constraint.is_met(goal)
+    }
+  }
+}
+
+// Whether a change is linked to too many undecided ones to be in a group of up to 40.
+spec fn Mixture.is_crowded(self, schema: Schema<Value>, name: Str) -> Bool {
+  opaque
+  every group: List<Text> {
+    if group.has(name) and schema.separates(group, @undecided.keys()) { group.size > 40 }
+  }
+}
+
+// Whether a change is decided, or is in too large a group, or clashes with each undecided partner.
+spec fn Mixture.has_tried_pairs(
+  self,
+  schema: Schema<Value>,
+  requested: Map<Text, Value>,
+  name: Str,
+) -> Bool {
+  not @undecided.has(name)
+    or @is_crowded(schema, name)
+    or every partner in @undecided { pair_clashes(schema, requested, @values, name, partner) }
+}
+
+// What's been tried still stands as long as nothing has changed.
+proof fn Mixture.tries_carry_over(
+  self,
+  other: Mixture<Value>,
+  schema: Schema<Value>,
+  requested: Map<Text, Value>,
+) {
+  claim if identical(@undecided, other.undecided)
+      and every name: Text { is_same(@values, other.values, name) } {
+    every name: Text {
+      if @has_tried_pairs(schema, requested, name) {
+        other.has_tried_pairs(schema, requested, name)
+      }
+    }
+  }
+}
+
+// A change's group holds it and all of its partners.
+proof fn Mixture.links_partners(
+  self,
+  schema: Schema<Value>,
+  position: Size,
+  name: Str,
+  partners: Set<Text>,
+) {
+  require position < schema.constraints.size and schema.constraints[position].fields.has(name)
+  require every other in partners {
+    other != name and @undecided.has(other) and schema.constraints[position].fields.has(other)
+  }
+
+  claim partners.size < 40 or @is_crowded(schema, name)
+
+  prove every group: List<Text> {
+    if group.has(name) and schema.separates(group, @undecided.keys()) { group.size > partners.size }
+  } by {
+    is_larger(group, partners, name)
+  }
+}
+
+proof fn is_larger(group: [Text], members: Set<Text>, extra: Str) {
+  claim if group.has(extra) and every name in members { name != extra and group.has(name) } {
+    group.size > members.size
+  } by {
+    pigeonhole(members.keys(), name => name, group)
+  }
+}
+
+// Applying two changes can only break their readers, and breaks those whatever other fields hold.
+proof fn only_pair_matters<Value: Owned + Copy + Equal>(
+  schema: Schema<Value>,
+  requested: Map<Text, Value>,
+  before: Map<Text, Value>,
+  after: Map<Text, Value>,
+  name: Str,
+  partner: Str,
+) {
+  require schema.allows(before) and every other: Text {
+    is_same(after, if other == name or other == partner { requested } else { before }, other)
+  }
+
+  claim every constraint in schema.constraints {
+    constraint.is_met(after) or constraint.fields.has(name) or constraint.fields.has(partner)
+  }
+
+  claim every constraint in schema.constraints {
+    constraint.is_met(after) or pair_breaks(constraint, requested, before, name, partner)
+  }
+}
+
+// What's true of the search's result is still true once more of its undecided changes are applied.
+proof fn Mixture.keeps_promises(
+  self,
+  searched: Mixture<Value>,
+  schema: Schema<Value>,
+  running: Map<Text, Value>,
+  requested: Map<Text, Value>,
+  changes: [Text],
+) {
+  require @builds_on(searched, requested) and every name in searched.undecided { changes.has(name) }
+  require applies_some(changes, running, requested, searched.values)
+  require leaves_only(searched.undecided, schema, searched.values, requested, changes)
+  require favors_earlier(schema, running, requested, changes, searched)
+  require applies_harmless(schema, running, requested, changes, searched.values)
+  claim applies_some(changes, running, requested, @values)
+  claim leaves_only(@undecided, schema, @values, requested, changes)
+  claim favors_earlier(schema, running, requested, changes, self)
+  claim applies_harmless(schema, running, requested, changes, @values)
+}
+
+// Only undecided changes can still be applied, so it's enough to have tried the pairs of those.
+proof fn Mixture.has_no_pair_left(
+  self,
+  schema: Schema<Value>,
+  requested: Map<Text, Value>,
+  changes: [Text],
+) {
+  require every name in @undecided { changes.has(name) }
+  require leaves_only(@undecided, schema, @values, requested, changes)
+  claim if every name in changes { @has_tried_pairs(schema, requested, name) } {
+    leaves_no_pair(schema, requested, changes, @values)
+  }
+
+  prove every group: List<Text> {
+    if schema.separates(group, changes) { schema.separates(group, @undecided.keys()) }
+  }
+
+  prove every name in changes {
+    if @has_tried_pairs(schema, requested, name) {
+      @is_crowded(schema, name) or is_applied_or_stuck(schema, requested, changes, @values, name)
+    }
+  }
+}
