@@ -23,6 +23,7 @@ fn main() {
   Console.print("{plan.changed}")         // ["timeout"]
   Console.print("{plan.pending.keys()}")  // ["workers", "connections"], as 16 workers don't fit yet
   Console.print("{plan.restarts}")        // ["database pool"]
+  Console.print("{plan.pending["workers"].reason}")  // it would break: each worker has a connection
 
   restarted = settings.restart(plan.restarts)
   Console.print("{restarted.running["workers"]}")  // 16
@@ -44,6 +45,8 @@ A value can be of any type that has `==`. For settings of several types, use a v
 | `settings.running`, `.requested`, `.pending`, `.restarts()` | Say where things stand. |
 
 A `Plan` has the settings to run (`running`), the fields that just `changed`, the `pending` values, each with its reason, and the components that need `restarts`. Apply the changed fields together, since some may not be valid without the others.
+
+A reason can be interpolated, as an `Invalid` can. It shows names and never a value, as in `it needs a restart of: cache, proxy`, `it would break: order, room` or `it would break: total (the search reached its limit)`.
 
 To change one field, edit a copy of `settings.requested` and request that. To preview a call, or if applying its plan might fail, make it on a `copy` of the settings, and keep the copy once it has worked.
 

@@ -37,7 +37,8 @@ pub type Settings<Value: Owned + Copy + Equal> {
 
 pub data Pending<Value: Owned + Copy + Equal> { value: Value, reason: Reason }
 
-// Why a change is waiting.
+// Why a change is waiting. It holds names and never a value, which could be a secret. A list of
+// constraints leaves out any that relies on a broken one.
 pub type Reason =
   // The field is fixed until these components restart together.
   | needs_restart(List<Text>)
@@ -46,6 +47,16 @@ pub type Reason =
   // By itself the change would break these constraints, and the search for other changes that make
   // it valid reached `search_limit`.
   | undecided(List<Text>)
+
+Reason is Shown {
+  fn text(self) -> Text {
+    match self {
+      :needs_restart(components) => "it needs a restart of: {components.join(", ")}"
+      :clashes(broken) => "it would break: {broken.join(", ")}"
+      :undecided(broken) => "it would break: {broken.join(", ")} (the search reached its limit)"
+    }
+  }
+}
 
 // What the caller should do after a request or a restart.
 pub data Plan<Value: Owned + Copy + Equal> {
