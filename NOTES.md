@@ -1,10 +1,7 @@
 # Notes
 
 ## Open questions
-- **How much may be held back?** SPEC.md doesn't say what to do when there's a choice. We hold back as little as we can: nothing waits that could take effect, alone or with other changes. When a constraint is any function, that can take exponential time, so the search has a limit that the caller can change. A change that reaches the limit waits, and is marked as undecided.
-- **Is a reordered Map or Set a change?** Not now, since `==` ignores their order. The request is accepted, nothing is changed or pending, and the new order only runs after a full restart. A constraint that tells such values apart can also leave a change pending with nothing to restart. The alternative is to let the caller say how values are compared.
-- **Which of two competing changes wins?** SPEC.md doesn't say. The field that was declared first does. Where the search limit leaves that in doubt, we mark the loser as undecided, even if we know that it clashes with what's now running.
-- **Can one component restart without the others?** SPEC.md only defines a full restart. We allow it, and a change that would break a constraint goes on waiting.
+None.
 
 ## What must always hold
 1. The settings that I'm told to run satisfy every constraint, at all times, including those that rely on others.
@@ -21,9 +18,12 @@
 12. With the default limit or above, and up to 40 linked changes, nothing is left waiting that could take effect alone or with one partner.
 
 ## Other rules
+- As little as possible is held back. That can take exponential time, so the search has a limit, and a change that reaches it waits as `undecided`.
+- Of two competing changes, the field declared first wins. A loser that the limit leaves in doubt stays `undecided`, even if it's known to clash with what's now running.
+- Some components may restart without the others. A change that would then break a constraint goes on waiting.
 - Any name can be given to `restart`, since a component needn't have a fixed field. One that has none changes nothing.
 - A reason describes the latest call. A fixed field that a restart couldn't apply has `clashes`, and goes back to `needs_restart` at the next request.
 - A change that reaches the search limit gets a second search once others have been decided, and then it's tried by itself. If that rules it out, it has `clashes`, unless a later field's change was applied first. Then it stays `undecided`, since it might have had that one's room.
 - At the default limit or above, the changes that are still undecided are then tried alone and in pairs, earliest field first, each with the earliest partner that will do. Those that are left stay `undecided`. Below the default, that step is skipped.
 - An invalid request reports one problem: an unknown field or a NaN, or else a missing field, or else the first constraint that it breaks, in the order declared.
-- Values are compared with `==`, so going from 0.0 to -0.0 isn't a change.
+- Values are compared by `==` alone, so a reordered Map or Set isn't a change, and nor is going from 0.0 to -0.0.
