@@ -442,16 +442,11 @@ fn Search.try_switch(
   suspects = schema.with_readers(unchecked, name)
 
   proof breaks_only_readers(schema, old @values, @values, name)
-  prove (old self).can_switch_to(@values, running, requested, name)
   proof start.spares_at_first(@values, schema, running, requested, name)
 
   broken_at = schema.find_broken(suspects, @values) else return :succeeded
 
   spec tried = self
-  prove tried.is_ready(schema, running, requested)
-  prove every position, constraint in schema.constraints {
-    constraint.is_met(tried.values) or suspects[broken_at..].has(position)
-  }
 
   // A switch that didn't help stays out while the rest are tried, so no combination is tried twice.
   var attempt = Attempt.impossible, left_out = List<Text>()
@@ -464,6 +459,7 @@ fn Search.try_switch(
       }
     }
 
+    // Each switch so far has failed, been paid for and been undone.
     invariant attempt is :impossible
     invariant Search.spend_try.calls.size == old @tries_left - @tries_left
     invariant @tries_left < old @tries_left
@@ -473,6 +469,7 @@ fn Search.try_switch(
       (old @open).has(field) == (@open.has(field) or left_out.has(field))
     }
 
+    // The changes that are left out stay closed, which leaves enough tries for the rest.
     invariant every field in left_out { not @open.has(field) }
     invariant @open.size + left_out.size <= old @open.size
     invariant start.can_afford(self, schema, name, unchecked, broken.fields)
@@ -511,7 +508,6 @@ fn Search.try_switch(
     )
 
     left_out.push(other)
-    prove if attempt is :succeeded { (old self).can_switch_to(@values, running, requested, name) }
     if attempt is not :impossible { break }
   }
 

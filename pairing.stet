@@ -35,6 +35,7 @@ fn Mixture.apply_pairs(
     spec start = self
     undecided_before = @undecided.size
     for at, name in changes {
+      // A round only applies changes, and until it applies one, all that it has tried still stands.
       invariant schema.allows(@values) and @builds_on(old self, requested)
       invariant Mixture.try_pair.calls.size <= 40 * changes.size * rounds + 40 * at
       invariant @undecided.size < undecided_before

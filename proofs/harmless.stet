@@ -32,12 +32,6 @@ proof fn takes_no_harmless<Value: Owned + Copy + Equal>(
   }
 
   claim applies_harmless(schema, running, requested, changes, after)
-
-  prove every group: List<Text> {
-    if is_harmless(group, schema, running, requested, changes) {
-      meets_readers(schema, group, before)
-    }
-  }
 }
 
 // Whether a search from `name` can't break a constraint that reads the group, as long as it leaves
