@@ -61,7 +61,7 @@ A search tries at most `search_limit` combinations, and a change gets at most tw
 
 In a group that's too large for the limit, one change that can't be made may use up the tries of all the others. So at the default limit or above, the undecided changes are then tried alone and in pairs. In a group of up to 40 linked changes, a request or a restart never leaves a change waiting that it could still apply, either by itself or with just one other waiting change. In a larger group, at a lower limit, or if it needs more partners, a change may be left `undecided`.
 
-With no clash, a request takes time in proportion to the size of the schema. The slow cases are one constraint over many changes that don't all fit (0.3 s for 100, and 20 s for 1,000), and a long chain of held changes (0.15 s for 1,000, and 20 s for 10,000). Both at once take about as long as the first. A lower limit shortens the first.
+With no clash, a request takes time in proportion to the size of the schema. The slow cases are one constraint over many changes that don't all fit (0.3 s for 100, and 20 s for 1,000), and a long chain of held changes (0.15 s for 1,000, and 20 s for 10,000). Both at once can take about as long as the first. A lower limit shortens the first.
 
 ## What's proved
 - The running settings satisfy every constraint, from `new` onward.
@@ -74,7 +74,7 @@ With no clash, a request takes time in proportion to the size of the schema. The
 - Nothing is pending unless a fixed change is. No valid settings apply more of the immediate changes, apart from those that are marked `undecided`.
 - Immediate changes that keep their constraints when they're made together, whichever other changes are made or held, always take effect, whatever the limit.
 - A change that `clashes` hasn't lost to a later one: of the valid mixtures that the call could have chosen, none has both it and the changes that were made to earlier fields.
-- No change is `undecided` in a group of linked changes that's within the sizes above, for any limit and for the default, however many other changes there are.
+- No change is `undecided` in a group of linked changes that the limit settles (by default 11, or 1,024 if no constraint reads more than two), however many other changes there are.
 - At the default limit or above, no change in a group of up to 40 linked changes is left waiting if the call could still apply it, alone or with one other.
 - The search tries at most n × (2 × `search_limit` + n) combinations in all, for n changes, and looking for pairs takes at most 40 × n × n more.
 - No test is run on values that break a constraint that it relies on.
