@@ -444,6 +444,8 @@ fn Search.try_switch(
   proof breaks_only_readers(schema, old @values, @values, name)
   proof start.spares_at_first(@values, schema, running, requested, name)
 
+  // If nothing is broken, this one switch is the answer.
+  prove (old self).can_switch_to(@values, running, requested, name)
   broken_at = schema.find_broken(suspects, @values) else return :succeeded
 
   spec tried = self
@@ -508,6 +510,9 @@ fn Search.try_switch(
     )
 
     left_out.push(other)
+
+    // What the deeper search switched is open to this one too.
+    prove if attempt is :succeeded { (old self).can_switch_to(@values, running, requested, name) }
     if attempt is not :impossible { break }
   }
 
