@@ -13,9 +13,13 @@ None.
 7. When changes compete, mine never loses to a field that I declared later, unless an earlier change needs that one or I'm told that it's undecided.
 8. With the default limit, I'm never told that a change is undecided among 11 linked changes or fewer, or among 1,024 if no constraint reads more than two of them.
 9. A constraint's test that panics never leaves my settings half changed.
-10. The search limit bounds the work: no change gets more than two searches, and n changes get at most n × (2 × limit + 41 × n) tries in all, however they're linked.
+10. The search limit bounds the work of a request or a restart, including each restart that a schedule tries: no change gets more than two searches, and n changes get at most n × (2 × limit + 41 × n) tries in all, however they're linked.
 11. A constraint's test is never run on values that break an earlier constraint that it relies on.
 12. With the default limit or above, and up to 40 linked changes, nothing is left waiting that could take effect alone or with one partner.
+13. A schedule comes true. If I restart its stages in order, each changes exactly the fields that it lists, and exactly those that it says are left stay pending.
+14. No component is in two stages, or needs a restart after its stage, and a spared one is in none.
+15. With nothing spared, following the schedule leaves nothing pending and runs my last accepted request, whatever the search limit.
+16. Asking for a schedule changes nothing, even if a constraint's test panics.
 
 ## Other rules
 - As little as possible is held back. That can take exponential time, so the search has a limit, and a change that reaches it waits as `undecided`.
@@ -27,3 +31,6 @@ None.
 - At the default limit or above, the changes that are still undecided are then tried alone and in pairs, earliest field first, each with the earliest partner that will do. Those that are left stay `undecided`. Below the default, that step is skipped.
 - An invalid request reports one problem: an unknown field or a NaN, or else a missing field, or else the first constraint that it breaks, in the order declared.
 - Values are compared by `==` alone, so a reordered Map or Set isn't a change, and nor is going from 0.0 to -0.0.
+- A schedule is for the settings as they stand. After another request, or a restart that isn't its next stage, I have to ask again.
+- Every restart tries the held immediate changes again, so a stage may list an `undecided` one that isn't linked to its components.
+- The fields that a schedule leaves waiting are in declared order.
