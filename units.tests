@@ -1,0 +1,36 @@
+import ./schema { Schema }
+
+fn allow_all(_values: [Int]) -> Bool { true }
+
+// Returns the units of each group. A field is named after its components, which are digits, so
+// "0 2" needs 0 and 2, and "x" is immediate. All are pending, apart from one called "settled".
+fn grouped(fields: [Text], constraints: [List<Text>]) -> List<List<Unit>> {
+  var declared = Schema<Int>.new()
+  for name in fields {
+    if name[0].is_digit() {
+      declared.add_fixed(name, name.words().map(word => "{word}"))
+    } else {
+      declared.add_immediate(name)
+    }
+  }
+
+  for names in constraints { declared.add_constraint("link", names, allow_all) }
+  pending = fields.filter(name => name != "settled").map(name => declared.fields[name])
+  listed = Set.of(pending.flat_map(field => field.components).sorted())
+  groups(pending, listed).map(group => group.units)
+}
+
+test "the components of one field are a unit, and units that overlap are one" {
+  expect grouped([], []).is_empty()
+  expect grouped(["0 2", "1", "3 4", "4 2", "5 5"], []) == [[[0, 2, 3, 4]], [[1]], [[5]]]
+}
+
+test "a constraint links units, directly or through pending fields and other units" {
+  expect grouped(["0", "1", "2"], [["2", "0"]]) == [[[0], [2]], [[1]]]
+  expect grouped(["0", "1", "x", "y"], [["0", "x"], ["y", "1"], ["x", "y"]]) == [[[0], [1]]]
+  expect grouped(["0", "1", "1 2", "2", "3"], [["0", "1"], ["2", "3"]]) == [[[0], [1, 2], [3]]]
+}
+
+test "a field that isn't pending links nothing" {
+  expect grouped(["0", "1", "settled"], [["0", "settled"], ["settled", "1"]]) == [[[0]], [[1]]]
+}
