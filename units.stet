@@ -1,15 +1,22 @@
-// Sorts the components that need a restart into units, and the units into linked groups.
+// Sorts the components that need a restart into units, and the units into linked groups, and lists
+// the sets of them that a schedule considers.
 //
 // A component is known here by its position in the list of restarts.
 
 import graph { UnionFind }
 import ./schema { Field }
 
+// The most linked units of which every set is considered.
+const largest_split_group = 10
+
 // Components that have to restart together, since pending fields need them together.
 type Unit = List<Size>
 
 // Units that constraints link to each other, and to no others.
 internal data Group { components: List<Size>, units: List<Unit> }
+
+// A set of components that could be a stage, in rising order.
+internal data Candidate { components: List<Size>, is_marked: Bool = false }
 
 // Returns the groups of the `listed` components, which have to include all that the fields need.
 internal fn groups(pending: [Field], listed: Set<Text>) -> List<Group> {
@@ -38,4 +45,39 @@ fn positions(components: [Text], listed: Set<Text>) -> List<Size> {
 
 fn join(edit sets: UnionFind, members: [Size]) {
   for member in members { _ = sets.union(members[0], member) }
+}
+
+// Returns the sets of `size` components that are considered, with the winner of a tie first.
+internal fn considered(groups: [Group], size: Int) -> List<Candidate> {
+  groups.flat_map(group => group.candidates(size)).sorted_by(candidate => candidate.components[..])
+}
+
+fn Group.candidates(self, size: Int) -> List<Candidate> {
+  if size > @components.size { return [] }
+  is_large = @units.size > largest_split_group
+  if size == @components.size {
+    return [Candidate { components: @components, is_marked: is_large }]
+  }
+
+  most_units = if is_large { 2 } else { @units.size }
+  unions(@units, size, most_units).map(components => Candidate { components: components.sorted() })
+}
+
+// Returns each way to make up `size` components from at most `most_units` of the units.
+fn unions(units: [Unit], size: Int, most_units: Int) -> List<List<Size>> {
+  claim terminates
+
+  var found = List<List<Size>>()
+  for at, unit in units {
+    if unit.size == size {
+      found.push(unit)
+    } else if unit.size < size and most_units > 1 {
+      // allow(deep-input): each level takes one unit, and a set has at most 10.
+      for rest in unions(units[at + 1..], size - unit.size, most_units - 1) {
+        found.push(unit + rest)
+      }
+    }
+  }
+
+  found
 }

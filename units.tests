@@ -34,3 +34,30 @@ test "a constraint links units, directly or through pending fields and other uni
 test "a field that isn't pending links nothing" {
   expect grouped(["0", "1", "settled"], [["0", "settled"], ["settled", "1"]]) == [[[0]], [[1]]]
 }
+
+fn group_of(units: [Unit]) -> Group {
+  Group { components: units.flat_map(unit => unit).sorted(), units }
+}
+
+test "sets are sized and ordered by their components, and never mix two groups" {
+  linked = [group_of([[0, 5], [3], [4]]), group_of([[1], [2]])]
+  expect List.filled_by(5, at => considered(linked, at + 1).map(set => set.components))
+    == [[[1], [2], [3], [4]], [[0, 5], [1, 2], [3, 4]], [[0, 3, 5], [0, 4, 5]], [[0, 3, 4, 5]], []]
+}
+
+// Returns all that's considered in one group of units that have `width` components each.
+fn all_considered(count: Size, width: Size) -> List<Candidate> {
+  units = List.filled_by(count, unit => List.filled_by(width, at => Size(unit * width + at)))
+  List.filled_by(count * width, at => at + 1).flat_map(size => considered([group_of(units)], size))
+}
+
+test "every set of 10 linked units is considered, and none is marked" {
+  sets = all_considered(10, each(1, 2))
+  expect sets.size == 1023 and not sets.any(set => set.is_marked)
+}
+
+test "of 11, it's each unit, each pair and the whole group, which is marked" {
+  width = each(1, 2)
+  expect all_considered(11, width).map(set => (set.components.size / width, set.is_marked))
+    == List.filled(11, (1, false)) + List.filled(55, (2, false)) + [(11, true)]
+}
