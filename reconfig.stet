@@ -6,10 +6,11 @@
 
 pub module
 
-part proofs/settings
+part scheduling, proofs/settings
 
 import ./mixing { is_same }
 import ./schema as declared { Constraint }
+import ./units
 
 pub type Schema<Value: Owned + Copy + Equal> = declared.Schema<Value>
 pub type SchemaError = declared.SchemaError
@@ -175,8 +176,8 @@ fn Settings.advance(
   claim @runs_harmless_changes(old @running, restarting)
   claim @leaves_no_pair(old @running, restarting)
 
-  changes = free_changes(@schema, @running, requested, restarting)
-  mixture = mixing.mix(@schema, @running, requested, changes, @search_limit)
+  mixture = @mixture(requested, restarting)
+  spec changes = free_changes(@schema, @running, requested, restarting)
   pending = remainder(@schema, mixture, requested, restarting)
   changed = differences(@schema, @running, mixture.values)
 
@@ -202,6 +203,18 @@ fn Settings.advance(
   proof @harmless_carries_over(old @running, restarting, changes)
   proof @pairs_carry_over(old @running, restarting, changes)
   @plan(changed)
+}
+
+// Chooses the values that `advance` would run.
+fn Settings.mixture(
+  self,
+  requested: Map<Text, Value>,
+  restarting: [Text],
+) -> mixing.Mixture<Value> {
+  proved require @schema.accepts(requested)
+
+  changes = free_changes(@schema, @running, requested, restarting)
+  mixing.mix(@schema, @running, requested, changes, @search_limit)
 }
 
 // Makes all of a call's changes together, once the user's tests have run.

@@ -259,6 +259,10 @@ internal fn Field.can_change(self, restarting: [Text]) -> Bool {
   @components.all(component => restarting.has(component))
 }
 
+internal fn Field.needs_any(self, components: [Text]) -> Bool {
+  @components.any(component => components.has(component))
+}
+
 // Runs the test of the constraint at this position.
 internal fn Schema.holds(self, position: Size, values: Map<Text, Value>) -> Bool {
   // A test is never run on values that break a constraint that it relies on.

@@ -1,0 +1,52 @@
+// Puts the restarts in stages, by rehearsing them on a copy of the settings.
+
+part of reconfig
+
+// An order of restarts. It holds names and never a value, which could be a secret.
+pub data Schedule {
+  stages: List<Stage>,
+  // The fields that are still pending after the last stage, in the order that they were declared.
+  waiting: List<Text>,
+}
+
+pub data Stage {
+  // The components to restart together, in the order of `Settings.restarts`.
+  components: List<Text>,
+  // Every field that then takes effect, in the order that they were declared.
+  fields: List<Text>,
+  // Whether it has too many units to try every split, so that a smaller stage might have done.
+  is_marked: Bool = false,
+}
+
+// Returns an order in which to restart the components, each once, and as few at a time as will do.
+pub fn Settings.schedule(self) -> Schedule {
+  var rehearsal = copy self, stages = List<Stage>()
+  while rehearsal.first_ready() is some((components, is_marked)) {
+    plan = rehearsal.restart(components)
+    stages.push(Stage { components, fields: plan.changed, is_marked })
+  }
+
+  Schedule { stages, waiting: rehearsal.pending.keys() }
+}
+
+// Returns the smallest ready set of components that's considered, and whether it's marked.
+fn Settings.first_ready(self) -> (List<Text>, Bool)? {
+  listed = @restarts()
+  groups = units.groups(@pending.keys().map(name => @schema.fields[name]), Set.of(listed))
+  for size in 1..=listed.size {
+    for candidate in units.considered(groups, size) {
+      components = candidate.components.map(at => listed[at])
+      if @is_ready(components) { return (components, candidate.is_marked) }
+    }
+  }
+
+  none
+}
+
+// Whether restarting just these components would apply every pending change that needs any of them.
+fn Settings.is_ready(self, components: [Text]) -> Bool {
+  mixture = @mixture(@requested, components)
+  @pending.all((name, change) => {
+    not @schema.fields[name].needs_any(components) or mixture.values[name] == change.value
+  })
+}
