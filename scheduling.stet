@@ -19,9 +19,10 @@ pub data Stage {
 }
 
 // Returns an order in which to restart the components, each once, and as few at a time as will do.
-pub fn Settings.schedule(self) -> Schedule {
+// It leaves out those that are spared, and any that would need another restart because of them.
+pub fn Settings.schedule(self, spared: [Text] = []) -> Schedule {
   var rehearsal = copy self, stages = List<Stage>()
-  while rehearsal.first_ready() is some((components, is_marked)) {
+  while rehearsal.first_ready(spared) is some((components, is_marked)) {
     plan = rehearsal.restart(components)
     stages.push(Stage { components, fields: plan.changed, is_marked })
   }
@@ -30,9 +31,9 @@ pub fn Settings.schedule(self) -> Schedule {
 }
 
 // Returns the smallest ready set of components that's considered, and whether it's marked.
-fn Settings.first_ready(self) -> (List<Text>, Bool)? {
+fn Settings.first_ready(self, spared: [Text]) -> (List<Text>, Bool)? {
   listed = @restarts()
-  groups = units.groups(@pending.keys().map(name => @schema.fields[name]), Set.of(listed))
+  groups = units.groups(@pending.keys().map(name => @schema.fields[name]), Set.of(listed), spared)
   for size in 1..=listed.size {
     for candidate in units.considered(groups, size) {
       components = candidate.components.map(at => listed[at])

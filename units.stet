@@ -18,18 +18,17 @@ internal data Group { components: List<Size>, units: List<Unit> }
 // A set of components that could be a stage, in rising order.
 internal data Candidate { components: List<Size>, is_marked: Bool = false }
 
-// Returns the groups of the `listed` components, which have to include all that the fields need.
-internal fn groups(pending: [Field], listed: Set<Text>) -> List<Group> {
-  var units = UnionFind.new(), links = UnionFind.new()
-  for field in pending {
-    join(edit units, positions(field.components, listed))
-    join(edit links, linked_by(field, listed))
-  }
+// Returns the groups of the `listed` components, which have to include all that the fields need. A
+// unit with a spared component is left out, and its fields link nothing.
+internal fn groups(pending: [Field], listed: Set<Text>, spared: [Text]) -> List<Group> {
+  unit_of = join_all(pending.map(field => positions(field.components, listed))).labels(listed.size)
+  left_out = Set.of(spared.filter_map(name => listed.position(name)).map(at => unit_of[at]))
+  is_kept = unit_of.map(unit => not left_out.has(unit))
 
-  unit_of = units.labels(listed.size)
-  group_of = links.labels(listed.size)
-  all = List.filled_by(listed.size, at => Size(at))
-  all.group_by(at => group_of[at]).values().map(components => {
+  linking = pending.filter(field => positions(field.components, listed).all(at => is_kept[at]))
+  group_of = join_all(linking.map(field => linked_by(field, listed))).labels(listed.size)
+  kept = List.filled_by(listed.size, at => Size(at)).filter(at => is_kept[at])
+  kept.group_by(at => group_of[at]).values().map(components => {
     Group { components, units: components.group_by(at => unit_of[at]).values() }
   })
 }
@@ -43,8 +42,14 @@ fn positions(components: [Text], listed: Set<Text>) -> List<Size> {
   components.map(name => listed.position(name) else panic("it isn't listed"))
 }
 
-fn join(edit sets: UnionFind, members: [Size]) {
-  for member in members { _ = sets.union(members[0], member) }
+// Puts each list's members in one set, and merges the sets that overlap.
+fn join_all(lists: [List<Size>]) -> UnionFind {
+  var sets = UnionFind.new()
+  for members in lists {
+    for member in members { _ = sets.union(members[0], member) }
+  }
+
+  sets
 }
 
 // Returns the sets of `size` components that are considered, with the winner of a tie first.

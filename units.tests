@@ -4,7 +4,7 @@ fn allow_all(_values: [Int]) -> Bool { true }
 
 // Returns the units of each group. A field is named after its components, which are digits, so
 // "0 2" needs 0 and 2, and "x" is immediate. All are pending, apart from one called "settled".
-fn grouped(fields: [Text], constraints: [List<Text>]) -> List<List<Unit>> {
+fn grouped(fields: [Text], constraints: [List<Text>], spared: [Text] = []) -> List<List<Unit>> {
   var declared = Schema<Int>.new()
   for name in fields {
     if name[0].is_digit() {
@@ -17,7 +17,7 @@ fn grouped(fields: [Text], constraints: [List<Text>]) -> List<List<Unit>> {
   for names in constraints { declared.add_constraint("link", names, allow_all) }
   pending = fields.filter(name => name != "settled").map(name => declared.fields[name])
   listed = Set.of(pending.flat_map(field => field.components).sorted())
-  groups(pending, listed).map(group => group.units)
+  groups(pending, listed, spared).map(group => group.units)
 }
 
 test "the components of one field are a unit, and units that overlap are one" {
@@ -33,6 +33,13 @@ test "a constraint links units, directly or through pending fields and other uni
 
 test "a field that isn't pending links nothing" {
   expect grouped(["0", "1", "settled"], [["0", "settled"], ["settled", "1"]]) == [[[0]], [[1]]]
+}
+
+test "a unit with a spared component is left out, and none of its fields links the others" {
+  fields: List<Text> = ["0", "1", "1 2", "3"]
+  spared: List<Text> = [each("1", "2"), "unlisted"]
+  expect grouped(fields, [["0", "1"], ["1", "3"]], spared) == [[[0]], [[3]]]
+  expect grouped(fields, [["1", "0", "3"]], spared) == [[[0], [3]]]
 }
 
 fn group_of(units: [Unit]) -> Group {

@@ -127,6 +127,27 @@ test "a field that isn't pending doesn't tie its components together" {
   ])
 }
 
+test "a spared component is in no stage, and nor is one that has to wait for it" {
+  db = stage(["db"], ["connections"])
+  listener = stage(["listener"], ["port"])
+  expect pooler().schedule(spared: ["db"])
+    == Schedule { stages: [listener], waiting: ["pool", "connections", "workers"] }
+  expect pooler().schedule(spared: ["pooler"])
+    == Schedule { stages: [db, listener], waiting: ["pool", "workers"] }
+}
+
+test "sparing a component leaves out the rest of its unit" {
+  expect proxy().schedule(spared: ["cache"]) == Schedule {
+    stages: [stage(["listener"], ["port"]), stage(["proxy", "app"], ["client_tls", "server_tls"])],
+    waiting: ["key", "size"],
+  }
+}
+
+test "sparing a name that needs no restart makes no difference" {
+  expect pooler().schedule(spared: ["mail"]) == pooler().schedule()
+  expect proxy(key: 1).schedule(spared: ["cache"]) == proxy(key: 1).schedule()
+}
+
 test "a component isn't ready if an earlier immediate field would take the room that it needs" {
   work: List<Field> = [("work", [])]
   fixed: List<Field> = [("buffers", ["db"]), ("slots", ["db"]), ("heap", ["app"])]
