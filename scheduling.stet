@@ -18,6 +18,13 @@ pub data Stage {
   is_marked: Bool = false,
 }
 
+Stage is Shown {
+  fn text(self) -> Text {
+    mark = if @is_marked { " (too many to try every split)" } else { "" }
+    "restart {@components.join(", ")} to apply: {@fields.join(", ")}{mark}"
+  }
+}
+
 // Returns an order in which to restart the components, each once, and as few at a time as will do.
 // It leaves out those that are spared, and any that would need another restart because of them.
 pub fn Settings.schedule(self, spared: [Text] = []) -> Schedule {

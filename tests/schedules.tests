@@ -209,3 +209,11 @@ test "a chain of 100 restarts from its far end" {
   expect raised(numbered_fields(100), rules).schedule()
     == complete(List.filled_by(100, at => numbered_stage(100 - at, 100 - at)))
 }
+
+test "a program that imports the package can show a stage" {
+  expect "{pooler().schedule().stages[1]}" == "restart pooler to apply: pool, workers"
+  expect "{proxy().schedule().stages[1]}" == "restart proxy, app to apply: client_tls, server_tls"
+  expect "{star(11, 3).schedule().stages[0]}"
+    == "restart c1, c2, c3, c4, c5, c6, c7, c8, c9, c10, c11 to apply: "
+      + "v1, v2, v3, v4, v5, v6, v7, v8, v9, v10, v11 (too many to try every split)"
+}
