@@ -9,16 +9,16 @@ const names: List<Text> = ["a", "b", "c", "d", "e", "f", "g"]
 const component_sets: List<List<Text>> = [["front"], ["back"], ["front", "back"]]
 
 // Each value is 0, 1 or 2, and `permitted` has a row for each number that they spell in base 3.
-data Rule { name: Text, fields: List<Text>, permitted: List<Bool> }
+pub data Rule { name: Text, fields: List<Text>, permitted: List<Bool> }
 
-data World {
+pub data World {
   owners: Map<Text, List<Text>>,
   rules: List<Rule>,
   // Sets of values that all the rules permit. Few others are valid.
   valid: List<Map<Text, Int>>,
 }
 
-fn row(values: [Int]) -> Int {
+pub fn row(values: [Int]) -> Int {
   var number = 0
   for value in values { number = number * 3 + value }
   number
@@ -69,7 +69,7 @@ fn random_world(edit rng: random.Rng, layout: Layout) -> World {
   World { owners, rules, valid }
 }
 
-fn World.schema(self) -> Schema<Int> {
+pub fn World.schema(self) -> Schema<Int> {
   var schema = Schema<Int>.new()
   for name, owners in @owners {
     if owners.is_empty() { schema.add_immediate(name) } else { schema.add_fixed(name, owners) }

@@ -82,6 +82,16 @@ test "a restart in which a constraint panics loses nothing, and a full restart s
   expect settings.restart_all().running == named([2, 2, 2, 2])
 }
 
+test "a schedule in which a constraint panics changes nothing" {
+  sim.allow_panics(1)
+  var settings = server(each([2, 2, 2, 1], [2, 2, 1, 1]))
+  _ = settings.request(named([2, 2, 2, 2]))
+  before = copy settings
+
+  expect tasks.isolated(() => settings.schedule()) fails tasks.StopReport { .. }
+  expect settings == before and settings.restart_all().running == named([2, 2, 2, 2])
+}
+
 test "a server doesn't start if a constraint panics at its first values" {
   sim.allow_panics(1)
   expect tasks.isolated(() => server([1, 1, 1, 1])) fails tasks.StopReport { .. }

@@ -1,4 +1,4 @@
-// Examples of schedules. model.tests checks those of random schemas.
+// Examples of schedules. schedule_model.tests checks those of random schemas.
 
 import reconfig { Schedule, Schema, Settings, Stage }
 
@@ -23,7 +23,13 @@ fn named(fields: [Field], values: [Int]) -> Map<Text, Int> {
   by_name
 }
 
-fn reloaded(fields: [Field], rules: [Rule], running: [Int], requested: [Int]) -> Settings<Int> {
+fn reloaded(
+  fields: [Field],
+  rules: [Rule],
+  running: [Int],
+  requested: [Int],
+  search_limit: Int = reconfig.default_search_limit,
+) -> Settings<Int> {
   var schema = Schema<Int>.new()
   for (name, components) in fields {
     if components.is_empty() {
@@ -34,7 +40,7 @@ fn reloaded(fields: [Field], rules: [Rule], running: [Int], requested: [Int]) ->
   }
 
   for (relation, names) in rules { schema.add_constraint("rule", names, relates(_, relation)) }
-  var settings = Settings.new(schema, named(fields, running))
+  var settings = Settings.new(schema, named(fields, running), search_limit)
   _ = settings.request(named(fields, requested))
   settings
 }
@@ -156,6 +162,29 @@ test "a component isn't ready if an earlier immediate field would take the room 
     == complete([stage(["app"], ["heap"]), stage(["db"], ["work", "buffers", "slots"])])
   expect reloaded(fixed + work, rules, [2, 2, 4, 2], [4, 4, 2, 4]).schedule()
     == complete([stage(["db"], ["buffers", "slots"]), stage(["app"], ["heap", "work"])])
+}
+
+test "a stage lists the undecided changes that it applies, even if they aren't linked to it" {
+  fields: List<Field> = [
+    ("port", ["listener"]),
+    ("cache", []),
+    ("reads", []),
+    ("writes", []),
+    ("logs", []),
+    ("heap", ["app"]),
+  ]
+  rules: List<Rule> = [
+    (:within_ten, ["cache", "heap", "logs"]),
+    (:within_ten, ["cache", "heap", "reads"]),
+    (:equal, ["reads", "writes"]),
+  ]
+
+  settings = reloaded(fields, rules, [1, 3, 3, 3, 3, 4], [2, 2, 4, 4, 5, 2], search_limit: 1)
+  expect settings.pending["reads"].reason is :undecided(_)
+  expect settings.schedule() == complete([
+    stage(["listener"], ["port", "reads", "writes"]),
+    stage(["app"], ["logs", "heap"]),
+  ])
 }
 
 fn numbered(prefix: Str, first: Int, last: Int) -> List<Text> {
