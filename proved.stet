@@ -1,6 +1,6 @@
 // Laws about several calls. This file is only here for its proofs, and can't be imported.
 import ./mixing { combinations }
-import ./reconfig { Plan, Schema, Settings }
+import ./reconfig { Plan, Schema, Settings, Stage }
 
 pub type Step = request(Map<Text, Int>) | restart(List<Text>) | restart_all
 
@@ -36,6 +36,33 @@ pub fn restart_listed(edit settings: Settings<Int>) {
 
   // A restart makes nothing new wait.
   prove every name, _ in settings.pending { before.pending.has(name) }
+}
+
+// Restarting a schedule's stages in order changes exactly their fields, and leaves what it says.
+pub fn follow_schedule(edit settings: Settings<Int>, spared: [Text]) -> Bool {
+  claim result
+
+  schedule = settings.schedule(spared)
+  for at, stage in schedule.stages {
+    invariant (old settings).after(schedule.stages[..at]) is some(reached)
+      and identical(reached, settings)
+
+    proof first_stages_come_true(old settings, schedule.stages, at + 1)
+    if settings.restart(stage.components).changed != stage.fields { return false }
+  }
+
+  settings.pending.keys() == schedule.waiting
+}
+
+proof fn first_stages_come_true(settings: Settings<Int>, stages: [Stage], count: Int) {
+  require settings.after(stages) is not none and 0 <= count <= stages.size
+  claim settings.after(stages[..count]) is not none
+  decreases stages.size - count
+
+  if count < stages.size {
+    first_stages_come_true(settings, stages, count + 1)
+    prove identical(stages[..count + 1][..count], stages[..count])
+  }
 }
 
 // The default limit settles 11 linked changes, or 1,024 if no constraint reads more than two of

@@ -28,8 +28,13 @@ Stage is Shown {
 // Returns an order in which to restart the components, each once, and as few at a time as will do.
 // It leaves out those that are spared, and any that would need another restart because of them.
 pub fn Settings.schedule(self, spared: [Text] = []) -> Schedule {
+  // The schedule comes true.
+  claim @after(result.stages) is some(end) and end.pending.keys() == result.waiting
+
   var rehearsal = copy self, stages = List<Stage>()
   while rehearsal.first_ready(spared) is some((components, is_marked)) {
+    invariant @after(stages) is some(reached) and identical(reached, rehearsal)
+
     plan = rehearsal.restart(components)
     stages.push(Stage { components, fields: plan.changed, is_marked })
   }
@@ -57,4 +62,19 @@ fn Settings.is_ready(self, components: [Text]) -> Bool {
   @pending.all((name, change) => {
     not @schema.fields[name].needs_any(components) or mixture.values[name] == change.value
   })
+}
+
+// The claims are written in terms of these definitions, which nothing else calls.
+
+// The settings after a stage has restarted, or none if that doesn't change exactly its fields.
+fn Settings.after_stage(self, stage: Stage) -> Settings<Value>? {
+  var next = copy self
+  if next.restart(stage.components).changed == stage.fields { next } else { none }
+}
+
+// The same for several stages, in order.
+pub spec fn Settings.after(self, stages: [Stage]) -> Settings<Value>? {
+  last = stages.last() else return self
+  before = try @after(stages[..stages.size - 1])
+  before.after_stage(last)
 }
