@@ -175,6 +175,7 @@ fn Settings.advance(
   claim @settles_small_groups(old @running, restarting)
   claim @runs_harmless_changes(old @running, restarting)
   claim @leaves_no_pair(old @running, restarting)
+  claim identical(@running, (old self).mixture(old requested, restarting).values)
 
   mixture = @mixture(requested, restarting)
   spec changes = free_changes(@schema, @running, requested, restarting)

@@ -31,12 +31,25 @@ pub fn Settings.schedule(self, spared: [Text] = []) -> Schedule {
   // The schedule comes true.
   claim @after(result.stages) is some(end) and end.pending.keys() == result.waiting
 
+  // No component is in two stages, or needs a restart after its stage, and a spared one is in none.
+  claim share_no_component(result.stages) and @needs_no_second_restart(result.stages)
+  claim every stage in result.stages { @may_schedule(stage.components, spared) }
+
   var rehearsal = copy self, stages = List<Stage>()
   while rehearsal.first_ready(spared) is some((components, is_marked)) {
     invariant @after(stages) is some(reached) and identical(reached, rehearsal)
+    invariant rehearsal.is_done_with(stages)
+    invariant every component: Text {
+      if rehearsal.waits_for(component) { @waits_for(component) }
+    }
 
-    plan = rehearsal.restart(components)
-    stages.push(Stage { components, fields: plan.changed, is_marked })
+    invariant share_no_component(stages) and @needs_no_second_restart(stages)
+    invariant every stage in stages { @may_schedule(stage.components, spared) }
+
+    spec earlier = stages
+    fields = rehearsal.restart_ready(components)
+    stages.push(Stage { components, fields, is_marked })
+    prove every count in 0..=earlier.size { identical(stages[..count], earlier[..count]) }
   }
 
   Schedule { stages, waiting: rehearsal.pending.keys() }
@@ -44,11 +57,15 @@ pub fn Settings.schedule(self, spared: [Text] = []) -> Schedule {
 
 // Returns the smallest ready set of components that's considered, and whether it's marked.
 fn Settings.first_ready(self, spared: [Text]) -> (List<Text>, Bool)? {
-  listed = @restarts()
-  groups = units.groups(@pending.keys().map(name => @schema.fields[name]), Set.of(listed), spared)
+  claim if result is some((components, _)) {
+    @may_schedule(components, spared) and @is_ready(components)
+  }
+
+  listed = Set.of(@restarts())
+  groups = units.groups(@pending.keys().map(name => @schema.fields[name]), listed, spared)
   for size in 1..=listed.size {
     for candidate in units.considered(groups, size) {
-      components = candidate.components.map(at => listed[at])
+      components = candidate.components.map(at => copy listed.key_at(at))
       if @is_ready(components) { return (components, candidate.is_marked) }
     }
   }
@@ -64,6 +81,22 @@ fn Settings.is_ready(self, components: [Text]) -> Bool {
   })
 }
 
+// Restarts a ready set, and returns the fields that change.
+fn Settings.restart_ready(edit self, components: [Text]) -> List<Text> {
+  proved require @is_ready(components)
+  claim every component: Text {
+    if @waits_for(component) {
+      (old self).waits_for(component) and not components.has(component)
+    }
+  }
+
+  plan = @restart(components)
+  prove every name, _ in @pending { (old @pending).has(name) }
+  prove identical(@running, (old self).mixture(old @requested, components).values)
+  prove every name, _ in @pending { not @schema.fields[name].needs_any(components) }
+  plan.changed
+}
+
 // The claims are written in terms of these definitions, which nothing else calls.
 
 // The settings after a stage has restarted, or none if that doesn't change exactly its fields.
@@ -77,4 +110,31 @@ pub spec fn Settings.after(self, stages: [Stage]) -> Settings<Value>? {
   last = stages.last() else return self
   before = try @after(stages[..stages.size - 1])
   before.after_stage(last)
+}
+
+pub spec fn share_no_component(stages: [Stage]) -> Bool {
+  every later in 0..stages.size {
+    every at in 0..later {
+      every component in stages[at].components { not stages[later].components.has(component) }
+    }
+  }
+}
+
+// Whether each of these components needs a restart, and isn't spared.
+pub spec fn Settings.may_schedule(self, components: [Text], spared: [Text]) -> Bool {
+  every component in components { @waits_for(component) and not spared.has(component) }
+}
+
+// Whether no component of these stages needs a restart.
+pub spec fn Settings.is_done_with(self, stages: [Stage]) -> Bool {
+  every stage in stages {
+    every component in stage.components { not @waits_for(component) }
+  }
+}
+
+// Whether that's true of the stages so far, at each point as they're followed.
+pub spec fn Settings.needs_no_second_restart(self, stages: [Stage]) -> Bool {
+  every count in 0..=stages.size {
+    @after(stages[..count]) is some(reached) and reached.is_done_with(stages[..count])
+  }
 }

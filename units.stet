@@ -21,6 +21,12 @@ internal data Candidate { components: List<Size>, is_marked: Bool = false }
 // Returns the groups of the `listed` components, which have to include all that the fields need. A
 // unit with a spared component is left out, and its fields link nothing.
 internal fn groups(pending: [Field], listed: Set<Text>, spared: [Text]) -> List<Group> {
+  claim every group in result {
+    every name in spared {
+      if listed.position(name) is some(at) { not group.has(at) }
+    }
+  }
+
   unit_of = join_all(pending.map(field => positions(field.components, listed))).labels(listed.size)
   left_out = Set.of(spared.filter_map(name => listed.position(name)).map(at => unit_of[at]))
   is_kept = unit_of.map(unit => not left_out.has(unit))
@@ -54,10 +60,20 @@ fn join_all(lists: [List<Size>]) -> UnionFind {
 
 // Returns the sets of `size` components that are considered, with the winner of a tie first.
 internal fn considered(groups: [Group], size: Int) -> List<Candidate> {
+  claim every candidate in result {
+    every at in candidate.components {
+      any group in groups { group.has(at) }
+    }
+  }
+
   groups.flat_map(group => group.candidates(size)).sorted_by(candidate => candidate.components[..])
 }
 
 fn Group.candidates(self, size: Int) -> List<Candidate> {
+  claim every candidate in result {
+    every at in candidate.components { @has(at) }
+  }
+
   if size > @components.size { return [] }
   is_large = @units.size > largest_split_group
   if size == @components.size {
@@ -70,6 +86,12 @@ fn Group.candidates(self, size: Int) -> List<Candidate> {
 
 // Returns each way to make up `size` components from at most `most_units` of the units.
 fn unions(units: [Unit], size: Int, most_units: Int) -> List<List<Size>> {
+  claim every union in result {
+    every component in union {
+      any unit in units { unit.has(component) }
+    }
+  }
+
   claim terminates
 
   var found = List<List<Size>>()
@@ -85,4 +107,10 @@ fn unions(units: [Unit], size: Int, most_units: Int) -> List<List<Size>> {
   }
 
   found
+}
+
+// The claims are written in terms of these definitions, which are never compiled.
+
+internal spec fn Group.has(self, component: Size) -> Bool {
+  @components.has(component) or any unit in @units { unit.has(component) }
 }
