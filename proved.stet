@@ -42,6 +42,11 @@ pub fn restart_listed(edit settings: Settings<Int>) {
 pub fn follow_schedule(edit settings: Settings<Int>, spared: [Text]) -> Bool {
   claim result
 
+  // With nothing spared, that runs the whole request.
+  claim if spared.is_empty() {
+    settings.pending.is_empty() and settings.running == old settings.requested
+  }
+
   schedule = settings.schedule(spared)
   for at, stage in schedule.stages {
     invariant (old settings).after(schedule.stages[..at]) is some(reached)

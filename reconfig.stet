@@ -6,8 +6,9 @@
 
 pub module
 
-part scheduling, proofs/settings
+part scheduling, proofs/scheduling, proofs/settings
 
+import graph { UnionFind }
 import ./mixing { is_same }
 import ./schema as declared { Constraint }
 import ./units
@@ -35,6 +36,7 @@ pub type Settings<Value: Owned + Copy + Equal> {
 }
   claim @schema.accepts(@running) and @schema.accepts(@requested)
   claim is_remainder(@pending, @running, @requested)
+  claim only_awaits_restarts(@pending, @schema)
 
 pub data Pending<Value: Owned + Copy + Equal> { value: Value, reason: Reason }
 
@@ -190,6 +192,11 @@ fn Settings.advance(
     nothing_remains(pending, mixture.values, requested)
   }
 
+  // So if anything waits, a fixed change does.
+  prove every name: Text {
+    if @schema.is_free(name, []) { @schema.is_free(name, restarting) }
+  }
+
   // A free field that isn't one of the changes already has its requested value.
   prove every name: Text {
     if @schema.is_free(name, restarting) {
@@ -227,6 +234,7 @@ fn Settings.commit(
 ) {
   proved require @schema.accepts(running) and @schema.accepts(requested)
   proved require is_remainder(pending, running, requested)
+  proved require only_awaits_restarts(pending, @schema)
 
   @running = running
   @requested = requested
@@ -321,6 +329,14 @@ spec fn is_remainder<Value: Owned + Copy + Equal>(
   (every name: Text {
     pending.has(name) == (running.get(name) != requested.get(name))
   }) and every name, change in pending { requested.get(name) == change.value }
+}
+
+// Whether nothing is pending unless a fixed change is.
+spec fn only_awaits_restarts<Value: Owned + Copy + Equal>(
+  pending: Map<Text, Pending<Value>>,
+  schema: Schema<Value>,
+) -> Bool {
+  pending.is_empty() or any name, _ in pending { not schema.is_free(name, []) }
 }
 
 // Whether the changes that aren't free, and no others, say that they need their fields' components.

@@ -35,10 +35,15 @@ pub fn Settings.schedule(self, spared: [Text] = []) -> Schedule {
   claim share_no_component(result.stages) and @needs_no_second_restart(result.stages)
   claim every stage in result.stages { @may_schedule(stage.components, spared) }
 
+  // With nothing spared, it runs the whole request, whatever the search limit.
+  claim if spared.is_empty() {
+    result.waiting.is_empty() and @after(result.stages) is some(end) and end.running == @requested
+  }
+
   var rehearsal = copy self, stages = List<Stage>()
-  while rehearsal.first_ready(spared) is some((components, is_marked)) {
+  while rehearsal.smallest_ready(spared) is some((components, is_marked)) {
     invariant @after(stages) is some(reached) and identical(reached, rehearsal)
-    invariant rehearsal.is_done_with(stages)
+    invariant rehearsal.is_done_with(stages) and identical(rehearsal.requested, @requested)
     invariant every component: Text {
       if rehearsal.waits_for(component) { @waits_for(component) }
     }
@@ -56,26 +61,83 @@ pub fn Settings.schedule(self, spared: [Text] = []) -> Schedule {
 }
 
 // Returns the smallest ready set of components that's considered, and whether it's marked.
-fn Settings.first_ready(self, spared: [Text]) -> (List<Text>, Bool)? {
+fn Settings.smallest_ready(self, spared: [Text]) -> (List<Text>, Bool)? {
   claim if result is some((components, _)) {
     @may_schedule(components, spared) and @is_ready(components)
   }
 
+  claim if result is none and spared.is_empty() { @pending.is_empty() }
+
   listed = Set.of(@restarts())
-  groups = units.groups(@pending.keys().map(name => @schema.fields[name]), listed, spared)
-  for size in 1..=listed.size {
-    for candidate in units.considered(groups, size) {
-      components = candidate.components.map(at => copy listed.key_at(at))
-      if @is_ready(components) { return (components, candidate.is_marked) }
+  groups = units.groups(@pending_fields(), listed, spared)
+  prove if listed.is_empty() { @pending.is_empty() } by {
+    prove every name, _ in @pending {
+      every component in @schema.fields[name].components { listed.has(component) }
     }
+  }
+
+  for smaller in 0..listed.size {
+    // With nothing spared, it never gets past the size of a whole group.
+    invariant not spared.is_empty() or every group in groups { group.components.size > smaller }
+
+    if @first_ready(units.considered(groups, smaller + 1), listed) is some(ready) { return ready }
+  }
+
+  prove not spared.is_empty() or groups.size == 0 or groups[0].components.size <= listed.size
+  none
+}
+
+fn Settings.first_ready(
+  self,
+  candidates: [units.Candidate],
+  listed: Set<Text>,
+) -> (List<Text>, Bool)? {
+  claim if result is some((components, _)) {
+    @is_ready(components) and every name in components {
+      listed.position(name) is some(at)
+        and any candidate in candidates { candidate.components.has(at) }
+    }
+  } else {
+    // A whole group is always ready.
+    every candidate in candidates {
+      not units.is_whole(candidate.components, @pending_fields(), listed)
+    }
+  }
+
+  for tried, candidate in candidates {
+    invariant every earlier in candidates[..tried] {
+      not units.is_whole(earlier.components, @pending_fields(), listed)
+    }
+
+    components = candidate.components.map(at => copy listed.key_at(at))
+    proof @whole_group_is_independent(candidate.components, @pending_fields(), listed, components)
+    if @is_ready(components) { return (components, candidate.is_marked) }
   }
 
   none
 }
 
+fn Settings.pending_fields(self) -> List<declared.Field> {
+  @pending.keys().map(name => @schema.fields[name])
+}
+
 // Whether restarting just these components would apply every pending change that needs any of them.
 fn Settings.is_ready(self, components: [Text]) -> Bool {
+  claim if @is_independent(components) { result }
+
   mixture = @mixture(@requested, components)
+  prove every group: List<Text> {
+    if @frees_whole_group(components, group) {
+      every name in group { is_same(mixture.values, @requested, name) }
+    }
+  } by {
+    @whole_group_is_harmless(
+      components,
+      group,
+      free_changes(@schema, @running, @requested, components),
+    )
+  }
+
   @pending.all((name, change) => {
     not @schema.fields[name].needs_any(components) or mixture.values[name] == change.value
   })

@@ -27,21 +27,45 @@ internal fn groups(pending: [Field], listed: Set<Text>, spared: [Text]) -> List<
     }
   }
 
+  claim if spared.is_empty() {
+    result.is_empty() == listed.is_empty()
+      and every group in result { is_whole(group.components, pending, listed) }
+  }
+
   unit_of = join_all(pending.map(field => positions(field.components, listed))).labels(listed.size)
   left_out = Set.of(spared.filter_map(name => listed.position(name)).map(at => unit_of[at]))
   is_kept = unit_of.map(unit => not left_out.has(unit))
 
   linking = pending.filter(field => positions(field.components, listed).all(at => is_kept[at]))
-  group_of = join_all(linking.map(field => linked_by(field, listed))).labels(listed.size)
+  links = link(linking, listed)
+  group_of = links.labels(listed.size)
   kept = List.filled_by(listed.size, at => Size(at)).filter(at => is_kept[at])
-  kept.group_by(at => group_of[at]).values().map(components => {
+  found = kept.group_by(at => group_of[at]).values().map(components => {
     Group { components, units: components.group_by(at => unit_of[at]).values() }
   })
+
+  prove if spared.is_empty() {
+    every at in 0..listed.size { is_kept[at] and kept.has(at) }
+  }
+
+  prove if spared.is_empty() {
+    every field in pending { is_joined(field, listed, links) }
+  }
+
+  prove if spared.is_empty() {
+    every group in found { is_one_set(group.components, links, pending, listed) }
+  }
+
+  found
 }
 
 // A pending field links its components and its constraints, which are numbered after those.
-fn linked_by(field: Field, listed: Set<Text>) -> List<Size> {
-  positions(field.components, listed) + field.constraints.map(at => Size(listed.size + at))
+fn link(fields: [Field], listed: Set<Text>) -> UnionFind {
+  claim every field in fields { is_joined(field, listed, result) }
+
+  join_all(fields.map(field => {
+    positions(field.components, listed) + field.constraints.map(at => Size(listed.size + at))
+  }))
 }
 
 fn positions(components: [Text], listed: Set<Text>) -> List<Size> {
@@ -50,9 +74,18 @@ fn positions(components: [Text], listed: Set<Text>) -> List<Size> {
 
 // Puts each list's members in one set, and merges the sets that overlap.
 fn join_all(lists: [List<Size>]) -> UnionFind {
+  claim every members in lists { are_together(members, result) }
+
   var sets = UnionFind.new()
-  for members in lists {
-    for member in members { _ = sets.union(members[0], member) }
+  for done, members in lists {
+    invariant every earlier in lists[..done] { are_together(earlier, sets) }
+
+    for at, member in members {
+      invariant every earlier in lists[..done] { are_together(earlier, sets) }
+      invariant are_together(members[..at], sets)
+
+      _ = sets.union(members[0], member)
+    }
   }
 
   sets
@@ -66,6 +99,12 @@ internal fn considered(groups: [Group], size: Int) -> List<Candidate> {
     }
   }
 
+  // A whole group is always considered.
+  claim every group in groups {
+    group.components.size != size
+      or any candidate in result { candidate.components == group.components }
+  }
+
   groups.flat_map(group => group.candidates(size)).sorted_by(candidate => candidate.components[..])
 }
 
@@ -73,6 +112,8 @@ fn Group.candidates(self, size: Int) -> List<Candidate> {
   claim every candidate in result {
     every at in candidate.components { @has(at) }
   }
+
+  claim if size == @components.size { result is [whole] and whole.components == @components }
 
   if size > @components.size { return [] }
   is_large = @units.size > largest_split_group
@@ -113,4 +154,47 @@ fn unions(units: [Unit], size: Int, most_units: Int) -> List<List<Size>> {
 
 internal spec fn Group.has(self, component: Size) -> Bool {
   @components.has(component) or any unit in @units { unit.has(component) }
+}
+
+spec fn are_together(members: [Size], sets: UnionFind) -> Bool {
+  every member in members {
+    sets.smallest_in_set(member) == sets.smallest_in_set(members[0])
+  }
+}
+
+// The set that has a field's first component, or else its first constraint.
+internal spec fn set_of(field: Field, listed: Set<Text>, links: UnionFind) -> Int? {
+  if field.components.first() is some(name) {
+    return links.smallest_in_set(try listed.position(name))
+  }
+
+  links.smallest_in_set(listed.size + (try field.constraints.first()))
+}
+
+// Whether all of a field's components and constraints are in that set.
+spec fn is_joined(field: Field, listed: Set<Text>, links: UnionFind) -> Bool {
+  set = set_of(field, listed, links)
+  (every name in field.components {
+    listed.position(name) is some(at) and set == links.smallest_in_set(at)
+  }) and every at in field.constraints { set == links.smallest_in_set(listed.size + at) }
+}
+
+// Whether these are just the components of one set, and no pending field spans two sets.
+internal spec fn is_one_set(
+  components: [Size],
+  links: UnionFind,
+  pending: [Field],
+  listed: Set<Text>,
+) -> Bool {
+  first = components.first() else return false
+  (every field in pending { is_joined(field, listed, links) }) and every at: Size {
+    components.has(at)
+      == (at < listed.size and links.smallest_in_set(at) == links.smallest_in_set(first))
+  }
+}
+
+// Whether nothing links these components to any other.
+internal spec fn is_whole(components: [Size], pending: [Field], listed: Set<Text>) -> Bool {
+  1 <= components.size <= listed.size
+    and any links: UnionFind { is_one_set(components, links, pending, listed) }
 }

@@ -204,7 +204,7 @@ proof fn Search.looks_for_the_rest(
 }
 
 // A constraint's verdict depends only on its own fields.
-proof fn same_verdict<Value: Owned + Copy + Equal>(
+internal proof fn same_verdict<Value: Owned + Copy + Equal>(
   constraint: Constraint<Value>,
   values: Map<Text, Value>,
 ) {
