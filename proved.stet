@@ -32,10 +32,16 @@ pub fn restart_listed(edit settings: Settings<Int>) {
   claim settings.pending.is_empty() and settings.running == old settings.requested
 
   spec before = settings
-  _ = settings.restart(settings.restarts())
+  listed = settings.restarts()
+  _ = settings.restart(listed)
 
   // A restart makes nothing new wait.
   prove every name, _ in settings.pending { before.pending.has(name) }
+
+  // So whatever still waited would have had all of its components restarted.
+  prove every component: Text {
+    if settings.waits_for(component) { listed.has(component) }
+  }
 }
 
 // Restarting a schedule's stages in order changes exactly their fields, and leaves what it says.
@@ -64,10 +70,7 @@ proof fn first_stages_come_true(settings: Settings<Int>, stages: [Stage], count:
   claim settings.after(stages[..count]) is not none
   decreases stages.size - count
 
-  if count < stages.size {
-    first_stages_come_true(settings, stages, count + 1)
-    prove identical(stages[..count + 1][..count], stages[..count])
-  }
+  if count < stages.size { first_stages_come_true(settings, stages, count + 1) }
 }
 
 // The default limit settles 11 linked changes, or 1,024 if no constraint reads more than two of

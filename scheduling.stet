@@ -152,9 +152,15 @@ fn Settings.restart_ready(edit self, components: [Text]) -> List<Text> {
     }
   }
 
+  // The restart runs the very mixture that showed the set to be ready.
+  spec values = @mixture(@requested, components).values
+  prove every name, _ in @pending {
+    if @schema.fields[name].needs_any(components) { values.get(name) == @requested.get(name) }
+  }
+
   plan = @restart(components)
+  prove identical(@running, values)
   prove every name, _ in @pending { (old @pending).has(name) }
-  prove identical(@running, (old self).mixture(old @requested, components).values)
   prove every name, _ in @pending { not @schema.fields[name].needs_any(components) }
   plan.changed
 }

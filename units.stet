@@ -36,6 +36,11 @@ internal fn groups(pending: [Field], listed: Set<Text>, spared: [Text]) -> List<
   left_out = Set.of(spared.filter_map(name => listed.position(name)).map(at => unit_of[at]))
   is_kept = unit_of.map(unit => not left_out.has(unit))
 
+  // A spared component's own unit is left out.
+  prove every name in spared {
+    if listed.position(name) is some(at) { not is_kept[at] }
+  }
+
   linking = pending.filter(field => positions(field.components, listed).all(at => is_kept[at]))
   links = link(linking, listed)
   group_of = links.labels(listed.size)
@@ -43,6 +48,17 @@ internal fn groups(pending: [Field], listed: Set<Text>, spared: [Text]) -> List<
   found = kept.group_by(at => group_of[at]).values().map(components => {
     Group { components, units: components.group_by(at => unit_of[at]).values() }
   })
+
+  // Grouping adds no component.
+  prove every group in found {
+    every at in group.components { is_kept[at] }
+  }
+
+  prove every group in found {
+    every at: Size {
+      if group.has(at) { group.components.has(at) }
+    }
+  }
 
   prove if spared.is_empty() {
     every at in 0..listed.size { is_kept[at] and kept.has(at) }
@@ -78,6 +94,7 @@ fn join_all(lists: [List<Size>]) -> UnionFind {
 
   var sets = UnionFind.new()
   for done, members in lists {
+    // Merging two sets never parts what's already together.
     invariant every earlier in lists[..done] { are_together(earlier, sets) }
 
     for at, member in members {
