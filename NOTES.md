@@ -1,7 +1,7 @@
 # Notes
 
 ## Open questions
-None.
+- Should a schedule say when the limit of 10 made it stop early? In a larger group, if no unit or pair is ready and the whole group needs a spared component, all of it is left waiting, even if three units are ready. That's as the ticket says, and only a stage can be marked, so nothing shows that more could have been done.
 
 ## What must always hold
 1. The settings that I'm told to run satisfy every constraint, at all times, including those that rely on others.

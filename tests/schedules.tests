@@ -218,6 +218,13 @@ test "11 linked units that no pair can start are one marked stage" {
   expect star(11, 3).schedule() == complete([Stage { ..numbered_stage(1, 11), is_marked: true }])
 }
 
+test "a large group gets no stage if no pair is ready, and the whole needs a spared component" {
+  var rules: List<Rule> = [(:equal, numbered("v", 1, 3)), (:ascending, ["v11", "v12"])]
+  for name in numbered("v", 4, 11) { rules.push((:ascending, [name, "v1"])) }
+  expect raised(numbered_fields(12), rules).schedule(spared: ["c12"])
+    == Schedule { stages: [], waiting: numbered("v", 1, 12) }
+}
+
 test "the limit is on each group, and not on all of them together" {
   firsts = [1, 4, 7, 10]
   rules: List<Rule> = firsts.map(first => (:equal, numbered("v", first, first + 2)))
