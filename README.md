@@ -42,6 +42,7 @@ A value can be of any type that has `==`. For settings of several types, use a v
 | `settings.request(values)` | Replaces the last request with a whole new one, and returns a `Plan`, or fails with `Invalid`. |
 | `settings.restart(components)` | Records that those components restart together, and returns a `Plan`. |
 | `settings.restart_all()` | Records a full restart, and returns a `Plan`. |
+| `settings.schedule(spared)` | Returns a `Schedule` of restarts, and changes nothing. By default no component is spared. |
 | `settings.running`, `.requested`, `.pending`, `.restarts()` | Say where things stand. |
 
 A `Plan` has the settings to run (`running`), the fields that just `changed`, the `pending` values, each with its reason, and the components that need `restarts`. Apply the changed fields together, since some may not be valid without the others.
@@ -63,6 +64,60 @@ In a group that's too large for the limit, one change that can't be made may use
 
 With no clash, a request takes time in proportion to the size of the schema. The slow cases are one constraint over many changes that don't all fit (0.3 s for 100, and 20 s for 1,000), and a long chain of held changes (0.15 s for 1,000, and 20 s for 10,000). Both at once can take about as long as the first. A lower limit shortens the first.
 
+## Restarting in stages
+A plan's `restarts` is only sure to work if those components all go down together. A schedule says what to restart first, what has to go down together, and what each restart releases.
+
+```stet
+import local/reconfig { Schema, Settings }
+
+fn at_most(values: [Int]) -> Bool { values is [low, high] and low <= high }
+
+fn sizes(pool: Int, connections: Int, workers: Int) -> Map<Text, Int> {
+  Map.of_pairs([("pool", pool), ("connections", connections), ("workers", workers)])
+}
+
+fn main() {
+  var schema = Schema<Int>.new()
+  schema.add_fixed("pool", ["pooler"])
+  schema.add_fixed("connections", ["db"])
+  schema.add_immediate("workers")
+  schema.add_constraint("the pool fits", ["pool", "connections"], at_most)
+  schema.add_constraint("the workers fit", ["workers", "pool"], at_most)
+
+  var settings = Settings.new(schema, sizes(90, 100, 50))
+  _ = settings.request(sizes(250, 300, 200))
+  Console.print("{settings.schedule(spared: ["pooler"]).waiting}")  // ["pool", "workers"]
+
+  schedule = settings.schedule()
+  for stage in schedule.stages {
+    plan = settings.restart(stage.components)  // Start them again with plan.running.
+    Console.print("{stage}, and run {plan.running.values()}")
+    // restart db to apply: connections, and run [90, 300, 50]
+    // restart pooler to apply: pool, workers, and run [250, 300, 200]
+  }
+}
+```
+
+A `Schedule` has its `stages`, and the fields that are still `waiting` after the last. A `Stage` has the `components` to restart together, in the order of `restarts`, and all the `fields` that then take effect, held immediate ones included. Fields are in the order declared, and a schedule never holds a value. You're free to restart in another order, but after that or a new request, ask for a new schedule.
+
+A set of components is *ready* if restarting just those would apply every pending change that needs any of them. Each stage is the ready set with the fewest components, of those that are considered, and a tie goes to the one whose components are listed earliest. The schedule ends when none is ready.
+- Components that one pending field needs are a *unit*, and units that overlap are one.
+- Units are in one *group* if constraints join their pending fields, directly or through other pending fields or units. Groups are worked out afresh for each stage, and a stage never mixes two.
+- In a group of up to 10 units, every set of them is considered. In a larger one, only each unit, each pair and the whole group are. A stage of more than 10 units has `is_marked`, since a smaller one might have done, and its text ends with `(too many to try every split)`.
+- A unit with a spared component is left out, and its fields link nothing. Whatever can't be ready without it waits too. If that holds up a group of more than 10 units, only its ready units and pairs get stages, and the rest of it waits, with no mark.
+
+A schedule works out a whole restart for each set that it tries, smallest first, and starts again for each stage. These are its slow cases, where each component has one field:
+
+| Components | 100 of them | More |
+|-|-|-|
+| With no constraints | 0.007 s | 0.6 s for 1,000, and 65 s for 10,000 |
+| In a chain, where the last has to restart first | 0.06 s | 43 s for 1,000 |
+| That all have to restart together | 0.06 s | 35 s for 1,000 |
+| In groups of 10 that have to restart together | 0.8 s | 15 s for 300 |
+| In a chain of pairs | 1 s | 43 s for 300 |
+
+Each try also pays for the rest of the schema, and for searching the held changes again. So the chain of 100 takes 2.3 s beside 10,000 other fields, and a chain of 10 takes 12 s beside one constraint over 100 changes that don't all fit.
+
 ## What's proved
 - The running settings satisfy every constraint, from `new` onward.
 - A request is accepted exactly when it's valid, and one that's refused changes nothing.
@@ -76,10 +131,13 @@ With no clash, a request takes time in proportion to the size of the schema. The
 - A change that `clashes` hasn't lost to a later one: of the valid mixtures that the call could have chosen, none has both it and the changes that were made to earlier fields.
 - No change is `undecided` in a group of linked changes that the limit settles (by default 11, or 1,024 if no constraint reads more than two), however many other changes there are.
 - At the default limit or above, no change in a group of up to 40 linked changes is left waiting if the call could still apply it, alone or with one other.
-- The search tries at most n × (2 × `search_limit` + n) combinations in all, for n changes, and looking for pairs takes at most 40 × n × n more.
+- In a request or a restart, the search tries at most n × (2 × `search_limit` + n) combinations in all, for n changes, and looking for pairs takes at most 40 × n × n more.
+- A schedule comes true. If its stages restart in order, each changes exactly the fields that it lists, and exactly those in `waiting` stay pending.
+- No component is in two stages, or needs a restart after its stage, and a spared one is in none.
+- With nothing spared, following the schedule leaves nothing pending and runs the last accepted request, whatever the search limit.
 - No test is run on values that break a constraint that it relies on.
 - `request` and `restart` change nothing until the last of your tests has run, and `restart_all` runs none. So a test that panics can't leave the settings half changed.
 
-The proofs are checked with Int values, and most with the demo's variant too. Those in proved.stet, about several calls and the default limit, are only checked with Int. So none covers two values that are `==` and yet differ, and a full restart swaps one for the other without listing it as `changed`. All but the last two rules cover just the calls that return, and it isn't proved that no call panics: the package's own indexes and sums are proved safe or else checked as it runs, and a search that's hundreds of thousands of changes deep, under a limit that high, can run out of stack. To rely on a proof for your own type and tests, claim it on your function that calls the package.
+The proofs are checked with Int values, and most with the demo's variant too. Those about schedules, and those in proved.stet about several calls and the default limit, are only checked with Int. So none covers two values that are `==` and yet differ, and a full restart swaps one for the other without listing it as `changed`. All but the last two rules cover just the calls that return, and it isn't proved that no call panics: the package's own indexes and sums are proved safe or else checked as it runs, and a search that's hundreds of thousands of changes deep, under a limit that high, can run out of stack. To rely on a proof for your own type and tests, claim it on your function that calls the package.
 
-The rest is only tested, mostly on random schemas, by trying every mixture: which constraints a reason names, which problem a refusal names, the order of a plan's lists, what else is applied in a group that's too large for the limit, which of two competing pairs wins there, floats, and carrying on after a panic. The times above were measured by hand.
+The rest is only tested, mostly on random schemas, by trying every mixture: which constraints a reason names, which problem a refusal names, the order of a plan's lists, what else is applied in a group that's too large for the limit, which of two competing pairs wins there, floats, and carrying on after a panic. It's also only tested, against a slow model, that each stage is the smallest ready set that's considered, which one wins a tie, the order of its components, which stages are marked, and how much is still scheduled when something is spared. The times above were measured by hand.
