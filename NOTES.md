@@ -1,7 +1,7 @@
 # Notes
 
 ## Open questions
-- Should a schedule say when the limit of 10 made it stop early? In a larger group, if no unit or pair is ready and the whole group needs a spared component, all of it is left waiting, even if three units are ready. That's as the ticket says, and only a stage can be marked, so nothing shows that more could have been done.
+- Is it right that a refusal leaves out a constraint that relies on a broken one? I asked for all the problems that it can find, and only excepted constraints that read a missing field or a NaN. But rule 11 forbids running that constraint's test, which might panic, so it's left out too, and can take another reload to find.
 
 ## What must always hold
 1. The settings that I'm told to run satisfy every constraint, at all times, including those that rely on others.
@@ -20,6 +20,7 @@
 14. No component is in two stages, or needs a restart after its stage, and a spared one is in none.
 15. With nothing spared, following the schedule leaves nothing pending and runs my last accepted request, whatever the search limit.
 16. Asking for a schedule changes nothing, even if a constraint's test panics.
+17. A refusal lists at least one problem, and every problem that it lists is real. It holds names, and never a value.
 
 ## Other rules
 - As little as possible is held back. That can take exponential time, so the search has a limit, and a change that reaches it waits as `undecided`.
@@ -29,7 +30,7 @@
 - A reason describes the latest call. A fixed field that a restart couldn't apply has `clashes`, and goes back to `needs_restart` at the next request.
 - A change that reaches the search limit gets a second search once others have been decided, and then it's tried by itself. If that rules it out, it has `clashes`, unless a later field's change was applied first. Then it stays `undecided`, since it might have had that one's room.
 - At the default limit or above, the changes that are still undecided are then tried alone and in pairs, earliest field first, each with the earliest partner that will do. Those that are left stay `undecided`. Below the default, that step is skipped.
-- An invalid request reports one problem: an unknown field or a NaN, or else a missing field, or else the first constraint that it breaks, in the order declared.
+- A refusal lists each unknown field and NaN in the order that I gave them, then each missing field, and then each constraint that's found to be broken, both in declared order. It leaves out a constraint that reads a missing field or a NaN, or relies on a broken one.
 - Values are compared by `==` alone, so a reordered Map or Set isn't a change, and nor is going from 0.0 to -0.0.
 - A schedule is for the settings as they stand. After another request, or a restart that isn't its next stage, I have to ask again.
 - Every restart tries the held immediate changes again, so a stage may list an `undecided` one that isn't linked to its components.
