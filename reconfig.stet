@@ -16,6 +16,7 @@ import ./units
 pub type Schema<Value: Owned + Copy + Equal> = declared.Schema<Value>
 pub type SchemaError = declared.SchemaError
 pub type Invalid = declared.Invalid
+pub type Problem = declared.Problem
 pub type SearchLimit = mixing.SearchLimit
 
 // No call runs a test on values that break a constraint that it relies on, since that has to be

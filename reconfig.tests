@@ -32,7 +32,9 @@ fn edited(edits: [(Str, Int)]) -> Map<Text, Int> {
 }
 
 test "a server can't start with invalid settings" {
-  expect Settings.new(server_schema(), edited([("pool", 1)])) fails :breaks("max <= pool")
+  expect Settings.new(server_schema(), edited([("pool", 1)])) fails Invalid {
+    problems: [:breaks("max <= pool")],
+  }
 }
 
 test "an immediate change takes effect, and a fixed one waits" {
@@ -68,9 +70,15 @@ test "an invalid request changes nothing, even if its immediate part is valid" {
   var settings = server()
   _ = settings.request(edited([("port", 443)]))
   before = copy settings
-  expect settings.request(edited([("log_level", 3), ("pool", 1)])) fails :breaks("max <= pool")
-  expect settings.request(edited([("log_level", 3), ("prot", 1)])) fails :unknown("prot")
-  expect settings.request(Map()) fails :missing("log_level")
+  expect settings.request(edited([("log_level", 3), ("pool", 1)])) fails Invalid {
+    problems: [:breaks("max <= pool")],
+  }
+
+  expect settings.request(edited([("log_level", 3), ("prot", 1)])) fails Invalid {
+    problems: [:unknown("prot")],
+  }
+
+  expect settings.request(Map()) fails Invalid { problems: [:missing("log_level")] }
   expect settings == before
   expect settings.restart_all().running == edited([("port", 443)])
 }

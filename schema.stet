@@ -49,10 +49,17 @@ SchemaError is Shown {
   }
 }
 
-// Why a set of values was refused. It holds a name and never a value, which could be a secret.
-pub type Invalid = unknown(Text) | missing(Text) | not_comparable(Text) | breaks(Text)
+// Why a set of values was refused. It holds names and never a value, which could be a secret.
+pub data Invalid { problems: List<Problem> } where not problems.is_empty()
 
 Invalid is Shown {
+  fn text(self) -> Text { @problems.map(problem => "{problem}").join("; ") }
+}
+
+// `breaks` holds a constraint's name, and the other cases hold a field's.
+pub type Problem = unknown(Text) | missing(Text) | not_comparable(Text) | breaks(Text)
+
+Problem is Shown {
   fn text(self) -> Text {
     match self {
       :unknown(name) => "there is no setting called {name}"
@@ -140,18 +147,18 @@ pub fn Schema.validate(self, values: Map<Text, Value>) fails Invalid {
   claim succeeds == @accepts(values)
 
   for name, value in values {
-    if not @fields.has(name) { fail :unknown(name) }
+    if not @fields.has(name) { fail Invalid { problems: [:unknown(name)] } }
 
     // Such a value would always look changed, so a restart could never clear it.
-    if value != value { fail :not_comparable(name) }
+    if value != value { fail Invalid { problems: [:not_comparable(name)] } }
   }
 
   for name, _ in @fields {
-    if not values.has(name) { fail :missing(name) }
+    if not values.has(name) { fail Invalid { problems: [:missing(name)] } }
   }
 
   for position, constraint in @constraints {
-    if not @holds(position, values) { fail :breaks(constraint.name) }
+    if not @holds(position, values) { fail Invalid { problems: [:breaks(constraint.name)] } }
   }
 }
 

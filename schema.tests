@@ -11,28 +11,35 @@ fn pool_schema() -> Schema<Int> {
 test "a constraint gets its values in the order that it lists them" {
   schema = pool_schema()
   expect schema.validate(Map.of_pairs([("pool", 8), ("workers", 4)])) succeeds
-  expect schema.validate(Map.of_pairs([("pool", 4), ("workers", 8)])) fails :breaks(
-    "workers fit the pool"
-  )
+  expect schema.validate(Map.of_pairs([("pool", 4), ("workers", 8)])) fails Invalid {
+    problems: [:breaks("workers fit the pool")],
+  }
 }
 
 test "every field has to be given, and no other" {
   schema = pool_schema()
-  expect schema.validate(Map.of_pairs([("pool", 8)])) fails :missing("workers")
-  expect schema.validate(Map.of_pairs([("pool", 8), ("wrokers", 4)])) fails :unknown("wrokers")
+  expect schema.validate(Map.of_pairs([("pool", 8)])) fails Invalid {
+    problems: [:missing("workers")],
+  }
+
+  expect schema.validate(Map.of_pairs([("pool", 8), ("wrokers", 4)])) fails Invalid {
+    problems: [:unknown("wrokers")],
+  }
 }
 
 test "an empty schema accepts only empty settings" {
   schema = Schema<Int>.new()
   expect schema.validate(Map()) succeeds
-  expect schema.validate(Map.of_pairs([("pool", 8)])) fails :unknown("pool")
+  expect schema.validate(Map.of_pairs([("pool", 8)])) fails Invalid { problems: [:unknown("pool")] }
 }
 
 test "a float is accepted unless it's NaN" {
   var schema = Schema<F64>.new()
   schema.add_immediate("rate")
   expect schema.validate(Map.of_pairs([("rate", F64.infinity())])) succeeds
-  expect schema.validate(Map.of_pairs([("rate", 0.0 / 0.0)])) fails :not_comparable("rate")
+  expect schema.validate(Map.of_pairs([("rate", 0.0 / 0.0)])) fails Invalid {
+    problems: [:not_comparable("rate")],
+  }
 }
 
 test "a bad declaration is refused, and changes nothing" {
@@ -57,9 +64,9 @@ test "each failure names what's wrong" {
   expect "{SchemaError.no_component("a")}" == "the fixed field a has no component to restart"
   expect "{SchemaError.undeclared_field("a")}"
     == "a constraint reads the field a, which isn't declared"
-  expect "{Invalid.unknown("a")}" == "there is no setting called a"
-  expect "{Invalid.missing("a")}" == "the setting a is missing"
-  expect "{Invalid.not_comparable("a")}"
+  expect "{Problem.unknown("a")}" == "there is no setting called a"
+  expect "{Problem.missing("a")}" == "the setting a is missing"
+  expect "{Problem.not_comparable("a")}"
     == "the setting a has a value, such as NaN, that can't be compared"
-  expect "{Invalid.breaks("a fits b")}" == "the settings break a constraint: a fits b"
+  expect "{Problem.breaks("a fits b")}" == "the settings break a constraint: a fits b"
 }

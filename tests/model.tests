@@ -3,7 +3,7 @@
 // it's run on values that break a constraint that it relies on.
 
 import random
-import reconfig { Pending, Plan, Reason, Schema, Settings }
+import reconfig { Invalid, Pending, Plan, Reason, Schema, Settings }
 
 const names: List<Text> = ["a", "b", "c", "d", "e", "f", "g"]
 const component_sets: List<List<Text>> = [["front"], ["back"], ["front", "back"]]
@@ -189,7 +189,7 @@ fn play(seed: Int, search_limit: Int, layout: Layout = :scattered) -> List<Reaso
       else => {
         values = if rng.chance(0.7) { world.valid[rng.below(4)] } else { random_values(edit rng) }
         if world.broken(values).first() is some(first) {
-          expect settings.request(values) fails :breaks(first)
+          expect settings.request(values) fails Invalid { problems: [:breaks(first)] }
           expect settings.running == before.running and settings.pending == before.pending
           expect settings.requested == requested
           continue

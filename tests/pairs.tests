@@ -1,7 +1,7 @@
 // In a group of up to 40 linked changes, none waits that could take effect alone or with one other.
 
 import random
-import reconfig { Schema, Settings, default_search_limit }
+import reconfig { Invalid, Schema, Settings, default_search_limit }
 
 fn at_most(values: [Int]) -> Bool { values[0] <= values[1] }
 fn average_100(values: [Int]) -> Bool { values.sum() == 100 * values.size }
@@ -101,7 +101,7 @@ test "random weights leave nothing waiting that's valid alone or with one partne
       var more = copy plan.running
       more[name] = wanted[name]
       more[partner] = wanted[partner]
-      expect schema.validate(more) fails :breaks(_)
+      expect schema.validate(more) fails Invalid { problems: [:breaks(_)] }
     }
   }
 }

@@ -1,6 +1,6 @@
 // A constraint relies on each earlier one that reads only fields that it reads too.
 
-import reconfig { Schema, Settings }
+import reconfig { Invalid, Schema, Settings }
 
 fn is_less(values: [Int]) -> Bool { values[0] < values[1] }
 fn at_most(values: [Int]) -> Bool { values[0] <= values[1] }
@@ -58,9 +58,12 @@ test "a restart doesn't run a test on such a mixture either" {
 }
 
 test "a refusal names the constraint that's relied on" {
-  expect Settings.new(ramp_schema(), named([20, 20, 50])) fails :breaks("order")
+  expect Settings.new(ramp_schema(), named([20, 20, 50])) fails Invalid {
+    problems: [:breaks("order")],
+  }
+
   var settings = Settings.new(ramp_schema(), named([10, 20, 50]))
-  expect settings.request(named([20, 20, 50])) fails :breaks("order")
+  expect settings.request(named([20, 20, 50])) fails Invalid { problems: [:breaks("order")] }
 }
 
 test "of two constraints on the same fields, the later relies on the earlier" {
