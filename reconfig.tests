@@ -78,7 +78,8 @@ test "an invalid request changes nothing, even if its immediate part is valid" {
     problems: [:unknown("prot")],
   }
 
-  expect settings.request(Map()) fails Invalid { problems: [:missing("log_level")] }
+  expect settings.request(Map()) fails Invalid { problems }
+    and problems == at_start.keys().map(name => Problem.missing(name))
   expect settings == before
   expect settings.restart_all().running == edited([("port", 443)])
 }

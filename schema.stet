@@ -142,20 +142,26 @@ pub fn Schema.add_constraint(
   @constraints.push(Constraint { name, fields, test })
 }
 
-// Fails with the first thing that's wrong with a whole set of values.
+// Fails with every field that's wrong in a whole set of values, or else the first broken
+// constraint.
 pub fn Schema.validate(self, values: Map<Text, Value>) fails Invalid {
   claim succeeds == @accepts(values)
 
+  var problems = List<Problem>()
   for name, value in values {
-    if not @fields.has(name) { fail Invalid { problems: [:unknown(name)] } }
-
-    // Such a value would always look changed, so a restart could never clear it.
-    if value != value { fail Invalid { problems: [:not_comparable(name)] } }
+    if not @fields.has(name) {
+      problems.push(:unknown(name))
+    } else if value != value {
+      // Such a value would always look changed, so a restart could never clear it.
+      problems.push(:not_comparable(name))
+    }
   }
 
   for name, _ in @fields {
-    if not values.has(name) { fail Invalid { problems: [:missing(name)] } }
+    if not values.has(name) { problems.push(:missing(name)) }
   }
+
+  if not problems.is_empty() { fail Invalid { problems } }
 
   for position, constraint in @constraints {
     if not @holds(position, values) { fail Invalid { problems: [:breaks(constraint.name)] } }

@@ -23,7 +23,7 @@ test "every field has to be given, and no other" {
   }
 
   expect schema.validate(Map.of_pairs([("pool", 8), ("wrokers", 4)])) fails Invalid {
-    problems: [:unknown("wrokers")],
+    problems: [:unknown("wrokers"), :missing("workers")],
   }
 }
 

@@ -1,9 +1,85 @@
 // Examples of refusals, as a program that imports the package sees them.
 
-import reconfig { Invalid }
+import reconfig { Invalid, Problem, Schema, Settings }
+
+const names: List<Text> = ["timeout", "workers", "pool", "connections", "port"]
+
+fn is_port(values: [F64]) -> Bool { 1.0 <= values[0] <= 65_535.0 }
+fn at_most(values: [F64]) -> Bool { values[0] <= values[1] }
+
+fn nan() -> F64 { 0.0 / 0.0 }
+
+fn named(values: [Int]) -> Map<Text, F64> {
+  var by_name = Map<Text, F64>()
+  for at, value in values { by_name[names[at]] = F64(value) }
+  by_name
+}
+
+fn server_schema() -> Schema<F64> {
+  var schema = Schema<F64>.new()
+  schema.add_immediate("timeout")
+  schema.add_immediate("workers")
+  schema.add_fixed("pool", ["pooler"])
+  schema.add_fixed("connections", ["db"])
+  schema.add_fixed("port", ["listener"])
+  schema.add_constraint("port range", ["port"], is_port)
+  schema.add_constraint("pool fits", ["pool", "connections"], at_most)
+  schema.add_constraint("workers fit", ["workers", "pool"], at_most)
+  schema
+}
+
+fn server() -> Settings<F64> { Settings.new(server_schema(), named([30, 50, 90, 100, 80])) }
+
+// Checking the values, starting from them and requesting them all have to give this list.
+fn expect_problems(values: Map<Text, F64>, expected: List<Problem>) {
+  expect server_schema().validate(values) fails Invalid { problems } and problems == expected
+  expect Settings.new(server_schema(), values) fails Invalid { problems } and problems == expected
+  var settings = server()
+  expect settings.request(values) fails Invalid { problems } and problems == expected
+  expect settings == server()
+}
 
 test "a refusal is shown as its problems, joined by semicolons" {
   expect "{Invalid { problems: [:missing("a")] }}" == "the setting a is missing"
   expect "{Invalid { problems: [:unknown("b"), :missing("a"), :breaks("c")] }}"
     == "there is no setting called b; the setting a is missing; the settings break a constraint: c"
+}
+
+test "an empty request is missing every field, and breaks no constraint" {
+  expect_problems(Map(), [
+    :missing("timeout"),
+    :missing("workers"),
+    :missing("pool"),
+    :missing("connections"),
+    :missing("port"),
+  ])
+}
+
+test "unknown fields and NaNs are listed together, in the order that they were given" {
+  values: Map<Text, F64> = Map.of_pairs([
+    ("port", nan()),
+    ("z", 1.0),
+    ("workers", nan()),
+    ("a", nan()),
+    ("timeout", 30.0),
+    ("pool", 90.0),
+    ("connections", 100.0),
+  ])
+  expect_problems(values, [
+    :not_comparable("port"),
+    :unknown("z"),
+    :not_comparable("workers"),
+    :unknown("a"),
+  ])
+}
+
+test "a program can show why its request was refused" {
+  var settings = server()
+  expect settings.request(named([30, 50, 90, 100, 0])) fails Invalid(refusal)
+    and "{refusal}" == "the settings break a constraint: port range"
+
+  var misspelled = named([30, 50, 90, 100])
+  misspelled["prot"] = 80.0
+  expect settings.request(misspelled) fails Invalid(refusal)
+    and "{refusal}" == "there is no setting called prot; the setting port is missing"
 }
