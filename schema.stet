@@ -142,30 +142,35 @@ pub fn Schema.add_constraint(
   @constraints.push(Constraint { name, fields, test })
 }
 
-// Fails with every field that's wrong in a whole set of values, or else the first broken
-// constraint.
+// Fails with all the problems that can be found in a whole set of values. A constraint can't be
+// tested if it reads a missing field or a NaN, or relies on a broken one, and then it's left out.
 pub fn Schema.validate(self, values: Map<Text, Value>) fails Invalid {
   claim succeeds == @accepts(values)
 
-  var problems = List<Problem>()
+  var problems = List<Problem>(), left_out = Set<Size>()
   for name, value in values {
     if not @fields.has(name) {
       problems.push(:unknown(name))
     } else if value != value {
       // Such a value would always look changed, so a restart could never clear it.
       problems.push(:not_comparable(name))
+      left_out.extend(@fields[name].constraints)
     }
   }
 
-  for name, _ in @fields {
-    if not values.has(name) { problems.push(:missing(name)) }
+  for name, field in @fields {
+    if values.has(name) { continue }
+    problems.push(:missing(name))
+    left_out.extend(field.constraints)
+  }
+
+  for position, constraint in @constraints {
+    if left_out.has(position) or @holds(position, values) { continue }
+    problems.push(:breaks(constraint.name))
+    left_out.extend(@dependents(position))
   }
 
   if not problems.is_empty() { fail Invalid { problems } }
-
-  for position, constraint in @constraints {
-    if not @holds(position, values) { fail Invalid { problems: [:breaks(constraint.name)] } }
-  }
 }
 
 // Returns the names of the constraints that the values break, of those that read one field. They
@@ -193,13 +198,16 @@ internal fn Schema.broken_by(self, values: Map<Text, Value>, name: Str) -> List<
   broken
 }
 
-// Returns the constraints that rely on the one at this position, which has to read a field.
+// Returns the constraints that rely on the one at this position.
 fn Schema.dependents(self, position: Size) -> List<Size> {
   claim every later, _ in @constraints { result.has(later) == @relies_on(later, position) }
 
   // They read all of its fields, so it's enough to look at the field that has the fewest readers.
+  // If it reads no field, then every later constraint relies on it.
   names = @constraints[position].fields
-  rarest = names.min_by(name => @fields[name].constraints.size) else panic("it reads no field")
+  rarest = names.min_by(name => @fields[name].constraints.size)
+    else return List.filled_by(@constraints.size - position - 1, at => Size(position + 1 + at))
+
   prove names.has(rarest)
   @fields[rarest].constraints.filter(later => later > position and @reads_all(later, names))
 }

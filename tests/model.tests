@@ -3,7 +3,7 @@
 // it's run on values that break a constraint that it relies on.
 
 import random
-import reconfig { Invalid, Pending, Plan, Reason, Schema, Settings }
+import reconfig { Invalid, Pending, Plan, Problem, Reason, Schema, Settings }
 
 const names: List<Text> = ["a", "b", "c", "d", "e", "f", "g"]
 const component_sets: List<List<Text>> = [["front"], ["back"], ["front", "back"]]
@@ -188,8 +188,9 @@ fn play(seed: Int, search_limit: Int, layout: Layout = :scattered) -> List<Reaso
       }
       else => {
         values = if rng.chance(0.7) { world.valid[rng.below(4)] } else { random_values(edit rng) }
-        if world.broken(values).first() is some(first) {
-          expect settings.request(values) fails Invalid { problems: [:breaks(first)] }
+        broken = world.broken(values).map(name => Problem.breaks(name))
+        if not broken.is_empty() {
+          expect settings.request(values) fails Invalid { problems } and problems == broken
           expect settings.running == before.running and settings.pending == before.pending
           expect settings.requested == requested
           continue

@@ -101,7 +101,7 @@ test "random weights leave nothing waiting that's valid alone or with one partne
       var more = copy plan.running
       more[name] = wanted[name]
       more[partner] = wanted[partner]
-      expect schema.validate(more) fails Invalid { problems: [:breaks(_)] }
+      expect schema.validate(more) fails Invalid { problems: [:breaks(_), ..] }
     }
   }
 }

@@ -83,3 +83,63 @@ test "a program can show why its request was refused" {
   expect settings.request(misspelled) fails Invalid(refusal)
     and "{refusal}" == "there is no setting called prot; the setting port is missing"
 }
+
+test "every broken constraint is listed, in declared order" {
+  expect_problems(named([10, 500, 400, 300, 80_800]), [
+    :breaks("port range"),
+    :breaks("pool fits"),
+    :breaks("workers fit"),
+  ])
+}
+
+test "unknown fields come before missing ones, and broken constraints come last" {
+  values: Map<Text, F64> = Map.of_pairs([
+    ("prot", 8080.0),
+    ("timeout", 10.0),
+    ("pool", 400.0),
+    ("connections", 300.0),
+    ("wrokers", 60.0),
+  ])
+  expect_problems(values, [
+    :unknown("prot"),
+    :unknown("wrokers"),
+    :missing("workers"),
+    :missing("port"),
+    :breaks("pool fits"),
+  ])
+}
+
+test "a constraint that reads a NaN isn't listed, and the others still are" {
+  values: Map<Text, F64> = Map.of_pairs([
+    ("workers", nan()),
+    ("extra", nan()),
+    ("pool", 90.0),
+    ("connections", 100.0),
+    ("port", 0.0),
+  ])
+  expect_problems(values, [
+    :not_comparable("workers"),
+    :unknown("extra"),
+    :missing("timeout"),
+    :breaks("port range"),
+  ])
+}
+
+test "a refusal leaves what's pending, and its schedule, as they were" {
+  var settings = server()
+  plan = settings.request(named([30, 200, 250, 300, 80]))
+  expect settings.request(named([10, 500, 400, 300, 80_800])) fails Invalid { problems: [_, _, _] }
+
+  expect settings.running["timeout"] == 30.0 and settings.pending == plan.pending
+  expect settings.pending.keys() == ["workers", "pool", "connections"]
+  expect settings.schedule().stages.map(stage => "{stage}")
+    == ["restart db to apply: connections", "restart pooler to apply: workers, pool"]
+}
+
+test "two constraints that share a name get an entry each" {
+  var schema = server_schema()
+  schema.add_constraint("port range", ["timeout"], is_port)
+  expect schema.validate(named([0, 50, 90, 100, 0])) fails Invalid {
+    problems: [:breaks("port range"), :breaks("port range")],
+  }
+}

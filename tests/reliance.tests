@@ -66,6 +66,33 @@ test "a refusal names the constraint that's relied on" {
   expect settings.request(named([20, 20, 50])) fails Invalid { problems: [:breaks("order")] }
 }
 
+test "a refusal goes on past a constraint that relies on a broken one" {
+  var schema = ramp_schema()
+  schema.add_fixed("pool", ["cache"])
+  schema.add_constraint("room", ["low", "pool"], at_most)
+  expect schema.validate(named([20, 20, 50, 15])) fails Invalid {
+    problems: [:breaks("order"), :breaks("room")],
+  }
+
+  expect schema.validate(named([20, 20, 50])) fails Invalid {
+    problems: [:missing("pool"), :breaks("order")],
+  }
+}
+
+fn is_never_met(_values: [Int]) -> Bool { false }
+
+test "every later constraint relies on one that reads no field" {
+  var schema = ramp_schema()
+  schema.add_constraint("licensed", [], is_never_met)
+  for _ in 0..each(0..3) {
+    schema.add_constraint("later", each([], ["ramp"]), is_never_met)
+  }
+
+  expect schema.validate(named([20, 20, 50])) fails Invalid {
+    problems: [:breaks("order"), :breaks("licensed")],
+  }
+}
+
 test "of two constraints on the same fields, the later relies on the earlier" {
   (declared, low, broken) = each(
     (["order", "gap"], 20, "order"),
