@@ -158,10 +158,13 @@ pub fn Schema.validate(self, values: Map<Text, Value>) fails Invalid {
     }
   }
 
-  for name, field in @fields {
-    if values.has(name) { continue }
-    problems.push(:missing(name))
-    left_out.extend(field.constraints)
+  // If each value is for a field, and there are as many values as fields, then none is missing.
+  if not problems.is_empty() or values.size != @fields.size {
+    for name, field in @fields {
+      if values.has(name) { continue }
+      problems.push(:missing(name))
+      left_out.extend(field.constraints)
+    }
   }
 
   for position, constraint in @constraints {
