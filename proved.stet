@@ -1,6 +1,6 @@
 // Laws about several calls. This file is only here for its proofs, and can't be imported.
 import ./mixing { combinations }
-import ./reconfig { Plan, Schema, Settings, Stage }
+import ./reconfig { Invalid, Plan, Schema, Settings, Stage }
 
 pub type Step = request(Map<Text, Int>) | restart(List<Text>) | restart_all
 
@@ -97,4 +97,23 @@ pub fn request_by_default(
 
   var settings = Settings.new(schema, running)
   settings.request(requested)
+}
+
+// A refusal's list is right for floats too, which unlike Ints can be NaN.
+pub fn validate_floats(schema: Schema<F64>, values: Map<Text, F64>) {
+  claim succeeds == schema.accepts(values)
+  claim if fails Invalid { problems } { schema.has_problems(values, problems) }
+
+  // Nobody is sent to mend a constraint if filling in the missing values and the NaNs would do.
+  claim if fails Invalid { problems } and problems.any(problem => problem is :breaks(_)) {
+    every filled: Map<Text, F64> {
+      if every name, value in values {
+        value.is_nan() or (filled.has(name) and identical(filled[name], value))
+      } {
+        not schema.allows(filled)
+      }
+    }
+  }
+
+  schema.validate(values)
 }

@@ -82,6 +82,7 @@ pub fn Settings.new(
   search_limit: SearchLimit = default_search_limit,
 ) -> Settings<Value> fails Invalid {
   claim succeeds == (old schema).accepts(old running)
+  claim if fails Invalid { problems } { (old schema).has_problems(old running, problems) }
   claim if succeeds {
     identical(result.schema, old schema)
       and identical(result.running, old running)
@@ -98,6 +99,7 @@ pub fn Settings.new(
 pub fn Settings.request(edit self, take values: Map<Text, Value>) -> Plan<Value> fails Invalid {
   claim succeeds == (old @schema).accepts(old values)
   claim if fails { identical(self, old self) }
+  claim if fails Invalid { problems } { @schema.has_problems(old values, problems) }
   claim if succeeds {
     identical(@requested, old values)
       and @follows(old self, [], result)

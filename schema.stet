@@ -146,9 +146,68 @@ pub fn Schema.add_constraint(
 // tested if it reads a missing field or a NaN, or relies on a broken one, and then it's left out.
 pub fn Schema.validate(self, values: Map<Text, Value>) fails Invalid {
   claim succeeds == @accepts(values)
+  claim if fails Invalid { problems } { @has_problems(values, problems) }
 
-  var problems = List<Problem>(), left_out = Set<Size>()
+  var left_out = Set<Size>()
+  var problems = @field_problems(values, edit left_out)
+  prove every name, _ in @fields {
+    is_usable(values, name)
+      == not (problems.has(:missing(name)) or problems.has(:not_comparable(name)))
+  }
+
+  prove every name, _ in values { @fields.has(name) or problems.has(:unknown(name)) }
+
+  spec of_fields = problems
+  for position, constraint in @constraints {
+    invariant every problem: Problem {
+      problems.has(problem)
+        == if problem is :breaks(name) {
+          @breaks_before(values, name, position)
+        } else {
+          of_fields.has(problem)
+        }
+    }
+
+    invariant problems.is_empty()
+      == (@fits(values) and every at in 0..position { @constraints[at].is_met(values) })
+    invariant every later, other in @constraints {
+      left_out.has(later)
+        == (not other.can_read(values) or any earlier in 0..position {
+          @relies_on(later, earlier) and not @constraints[earlier].is_met(values)
+        })
+    }
+
+    if left_out.has(position) or @holds(position, values) { continue }
+    problems.push(:breaks(constraint.name))
+    left_out.extend(@dependents(position))
+  }
+
+  if not problems.is_empty() { fail Invalid { problems } }
+}
+
+// Lists the unknown, NaN and missing fields, and leaves out the constraints that read them.
+fn Schema.field_problems(
+  self,
+  values: Map<Text, Value>,
+  edit left_out: Set<Size>,
+) -> List<Problem> {
+  proved require left_out.is_empty()
+  claim @leaves_out(left_out, result)
+  claim every problem: Problem {
+    result.has(problem) == (problem is not :breaks(_) and @has_problem(values, problem))
+  }
+
+  var problems = List<Problem>()
   for name, value in values {
+    invariant every problem: Problem {
+      problems.has(problem)
+        == (problem is :unknown(given) | :not_comparable(given)
+          and not _rest.has(given)
+          and @has_problem(values, problem))
+    }
+
+    invariant @leaves_out(left_out, problems)
+
     if not @fields.has(name) {
       problems.push(:unknown(name))
     } else if value != value {
@@ -159,21 +218,29 @@ pub fn Schema.validate(self, values: Map<Text, Value>) fails Invalid {
   }
 
   // If each value is for a field, and there are as many values as fields, then none is missing.
+  prove if problems.is_empty() and values.size == @fields.size { @is_covered_by(values) } by {
+    prove every name, _ in values { @fields.has(name) or problems.has(:unknown(name)) }
+    pigeonhole(values.keys(), name => name, @fields.keys())
+  }
+
   if not problems.is_empty() or values.size != @fields.size {
     for name, field in @fields {
+      invariant every problem: Problem {
+        problems.has(problem)
+          == (@has_problem(values, problem)
+            and problem is not :breaks(_)
+            and not (problem is :missing(later) and _rest.has(later)))
+      }
+
+      invariant @leaves_out(left_out, problems)
+
       if values.has(name) { continue }
       problems.push(:missing(name))
       left_out.extend(field.constraints)
     }
   }
 
-  for position, constraint in @constraints {
-    if left_out.has(position) or @holds(position, values) { continue }
-    problems.push(:breaks(constraint.name))
-    left_out.extend(@dependents(position))
-  }
-
-  if not problems.is_empty() { fail Invalid { problems } }
+  problems
 }
 
 // Returns the names of the constraints that the values break, of those that read one field. They
@@ -362,6 +429,51 @@ pub spec fn Schema.fits(self, values: Map<Text, Value>) -> Bool {
 // Whether the values would be a valid request.
 pub spec fn Schema.accepts(self, values: Map<Text, Value>) -> Bool {
   @fits(values) and @allows(values)
+}
+
+// Whether these are all of the problems that can be found in the values, and there's at least one.
+pub spec fn Schema.has_problems(self, values: Map<Text, Value>, problems: [Problem]) -> Bool {
+  not problems.is_empty()
+    and every problem: Problem { problems.has(problem) == @has_problem(values, problem) }
+}
+
+// Whether a problem is real, and can be found without running a test that mustn't be run.
+pub spec fn Schema.has_problem(self, values: Map<Text, Value>, problem: Problem) -> Bool {
+  match problem {
+    :unknown(name) => values.has(name) and not @fields.has(name)
+    :missing(name) => @fields.has(name) and not values.has(name)
+    :not_comparable(name) => @fields.has(name) and values.has(name) and not is_usable(values, name)
+    :breaks(name) => @breaks_before(values, name, @constraints.size)
+  }
+}
+
+// Whether a constraint that comes before position `end` has this name, can be tested and is broken.
+spec fn Schema.breaks_before(self, values: Map<Text, Value>, name: Str, end: Int) -> Bool {
+  any position, constraint in @constraints {
+    position < end
+      and constraint.name == name
+      and constraint.can_read(values)
+      and @can_test(position, values)
+      and not constraint.is_met(values)
+  }
+}
+
+// Whether there's a value of this name, and it isn't a NaN.
+spec fn is_usable<Value: Owned + Copy + Equal>(values: Map<Text, Value>, name: Str) -> Bool {
+  values.get(name) is some(value) and value == value
+}
+
+spec fn Constraint.can_read(self, values: Map<Text, Value>) -> Bool {
+  every name in @fields { is_usable(values, name) }
+}
+
+// Whether a set has just the constraints that read a field that's listed as missing or as a NaN.
+spec fn Schema.leaves_out(self, positions: Set<Size>, problems: [Problem]) -> Bool {
+  every position, constraint in @constraints {
+    positions.has(position) == any name in constraint.fields {
+      problems.has(:missing(name)) or problems.has(:not_comparable(name))
+    }
+  }
 }
 
 // Whether a field is immediate, or else all of its components are among those that restart.
