@@ -71,6 +71,17 @@ test "a request in which a constraint panics isn't accepted, and the next one wo
   expect settings.restart_all().running == named([4, 2, 4, 4])
 }
 
+test "a constraint is tested even if the request has another problem, so it can panic there" {
+  sim.allow_panics(1)
+  settings = server([3, 3, 3, 3])
+  var values = named([3, 3, 3, 3])
+  values["prot"] = 3
+  expect tasks.isolated(() => {
+    var draft = copy settings
+    draft.request(values)
+  }) fails tasks.StopReport { .. }
+}
+
 test "a restart in which a constraint panics loses nothing, and a full restart still works" {
   sim.allow_panics(1)
   var settings = server(each([2, 2, 2, 1], [2, 2, 1, 1]))
