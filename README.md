@@ -37,7 +37,7 @@ A value can be of any type that has `==`. For settings of several types, use a v
 | `schema.add_immediate(name)` | Declares a field that can change at once. |
 | `schema.add_fixed(name, components)` | Declares a field that's fixed until all of those components restart together. |
 | `schema.add_constraint(name, fields, test)` | Declares a constraint. `test` is a named function, and gets those fields' values in that order. It's tried on mixtures that break other constraints, apart from those that it relies on (see below), so it should return false and not panic. It shouldn't tell apart values that are `==`, such as 0.0 and -0.0. |
-| `schema.validate(values)` | Fails with `Invalid` if a field is unknown, missing or NaN, or a constraint is broken. |
+| `schema.validate(values)` | Fails with `Invalid` if a field is unknown, missing or NaN, or a constraint is broken. That lists all the problems that it can find (see below). |
 | `Settings.new(schema, running)` | Starts from valid values, or fails with `Invalid`. |
 | `settings.request(values)` | Replaces the last request with a whole new one, and returns a `Plan`, or fails with `Invalid`. |
 | `settings.restart(components)` | Records that those components restart together, and returns a `Plan`. |
@@ -54,6 +54,45 @@ To change one field, edit a copy of `settings.requested` and request that. To pr
 A constraint *relies on* each earlier one that reads only fields that it reads too, in whatever order they're listed. No call runs its test on values that break one of those. So after a constraint that `low < high`, one that reads both can divide by `high - low`. To rely on a constraint that reads other fields, list those fields as well.
 
 A panic in a constraint's test can't be caught. It ends the task that made the call, or the whole program if that's `main` or a shared value's method. To outlive one, make the call on a copy inside `tasks.isolated`, as tests/panics.tests does.
+
+## What a refusal lists
+`validate`, `Settings.new` and `request` all refuse with the same `Invalid`. Its `problems` is a list of at least one `Problem`, with no limit on its length. Each is a case that holds a name, and never a value. As text, they're joined by `; `.
+
+```stet
+import local/reconfig { Schema }
+
+fn at_most(values: [Int]) -> Bool { values is [low, high] and low <= high }
+
+fn main() {
+  var schema = Schema<Int>.new()
+  for name in ["workers", "pool", "connections"] { schema.add_immediate(name) }
+  schema.add_constraint("pool fits", ["pool", "connections"], at_most)
+  schema.add_constraint("workers fit", ["workers", "pool"], at_most)
+
+  values: Map<Text, Int> = Map.of_pairs([("wrokers", 500), ("pool", 400), ("connections", 300)])
+  schema.validate(values) catch refusal {
+    Console.print("{refusal}")
+    // there is no setting called wrokers; the setting workers is missing; the settings break a constraint: pool fits
+
+    for problem in refusal.problems {
+      match problem {
+        :unknown(field) => Console.print("remove {field}")
+        :missing(field) | :not_comparable(field) => Console.print("set {field}")
+        :breaks(constraint) => Console.print("see that the {constraint}")
+      }
+    }
+  }
+}
+```
+
+Exactly these are listed, in this order:
+1. Each field that's `unknown`, and each whose value is `not_comparable` because it isn't `==` to itself, like NaN, in the order that you gave them. An unknown field is only listed as unknown, whatever its value.
+2. Each `missing` field, in the order declared.
+3. Each constraint that's tested and that the values break, as `breaks`, in the order declared. Two that share a name get an entry each.
+
+A constraint is neither tested nor listed if it reads a missing field or a value that can't be compared, as "workers fit" does here, or if it relies on a broken constraint. So mending one problem can bring another to light. Every other constraint is tested, even once a problem has been found, so a test that panics can do so in a call that would have been refused.
+
+A refusal with 10,000 problems takes 0.002 s, and one with a million takes 0.4 s. The slow case is many broken constraints that overlap heavily, since it looks for those that rely on each: with one for every 7 of 16 fields, 11,440 in all, it takes 2 s.
 
 ## What's held back
 An immediate change waits only if it would break a constraint, and the search finds no set of other immediate changes that mends that. So a minimum and a maximum that are only valid together move together. A change that waits keeps its running value, and the reason `clashes` names the constraints that it would break, in the order declared, leaving out any that relies on a broken one. If there's room for only one of two changes, the field that was declared first gets it, unless a change that's earlier still can't do without the other. The order in which a constraint lists its fields plays no part, unless the search reaches its limit.
@@ -121,6 +160,7 @@ Each try also pays for the rest of the schema, and for searching the held change
 ## What's proved
 - The running settings satisfy every constraint, from `new` onward.
 - A request is accepted exactly when it's valid, and one that's refused changes nothing.
+- A refusal lists at least one problem, and every problem that it lists is real. Each kind and name that "What a refusal lists" calls for is there.
 - A field only changes to its requested value, and a fixed one only when all of its components restart.
 - `pending` holds exactly the requested values that aren't running, and requesting a field's running value takes it out.
 - A plan's `changed` names exactly the fields that changed, and its `restarts` names exactly the components of the pending fixed fields. Restarting those together runs the whole request.
@@ -138,6 +178,6 @@ Each try also pays for the rest of the schema, and for searching the held change
 - No test is run on values that break a constraint that it relies on.
 - `request` and `restart` change nothing until the last of your tests has run, and `restart_all` runs none. So a test that panics can't leave the settings half changed.
 
-The proofs are checked with Int values, and most with the demo's variant too. Those about schedules, and those in proved.stet about several calls and the default limit, are only checked with Int. So none covers two values that are `==` and yet differ, and a full restart swaps one for the other without listing it as `changed`. All but the last two rules cover just the calls that return, and it isn't proved that no call panics: the package's own indexes and sums are proved safe or else checked as it runs, and a search that's hundreds of thousands of changes deep, under a limit that high, can run out of stack. To rely on a proof for your own type and tests, claim it on your function that calls the package.
+The proofs are checked with Int values, and most with the demo's variant too. Those about schedules, and those in proved.stet about several calls and the default limit, are only checked with Int. What `validate` accepts and lists is also checked with floats, including NaN. None of the others covers two values that are `==` and yet differ, and a full restart swaps one for the other without listing it as `changed`. All but the last two rules cover just the calls that return, and it isn't proved that no call panics: the package's own indexes and sums are proved safe or else checked as it runs, and a search that's hundreds of thousands of changes deep, under a limit that high, can run out of stack. To rely on a proof for your own type and tests, claim it on your function that calls the package.
 
-The rest is only tested, mostly on random schemas, by trying every mixture: which constraints a reason names, which problem a refusal names, the order of a plan's lists, what else is applied in a group that's too large for the limit, which of two competing pairs wins there, floats, and carrying on after a panic. It's also only tested, against a slow model, that each stage is the smallest ready set that's considered, which one wins a tie, the order of its components, which stages are marked, and how much is still scheduled when something is spared. The times above were measured by hand.
+The rest is only tested, mostly on random schemas, by trying every mixture: which constraints a reason names, a refusal's text, the order of its problems and how many times each is listed, the order of a plan's lists, what else is applied in a group that's too large for the limit, which of two competing pairs wins there, floats in any call but `validate`, and carrying on after a panic. It's also only tested, against a slow model, that each stage is the smallest ready set that's considered, which one wins a tie, the order of its components, which stages are marked, and how much is still scheduled when something is spared. The times above were measured by hand.
