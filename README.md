@@ -158,26 +158,46 @@ A schedule works out a whole restart for each set that it tries, smallest first,
 Each try also pays for the rest of the schema, and for searching the held changes again. So the chain of 100 takes 2.3 s beside 10,000 other fields, and a chain of 10 takes 12 s beside one constraint over 100 changes that don't all fit.
 
 ## What's proved
+Requests and restarts:
 - The running settings satisfy every constraint, from `new` onward.
 - A request is accepted exactly when it's valid, and one that's refused changes nothing.
-- A refusal lists at least one problem, and every problem that it lists is real. Each kind and name that "What a refusal lists" calls for is there.
-- A field only changes to its requested value, and a fixed one only when all of its components restart.
+- A refusal lists at least one problem, and every problem that it lists is real. It has each problem that "What a refusal lists" calls for, though for constraints that share a name, only one entry is proved.
+- A field only changes to its requested value, and a fixed one only when all of its components restart together.
 - `pending` holds exactly the requested values that aren't running, and requesting a field's running value takes it out.
 - A plan's `changed` names exactly the fields that changed, and its `restarts` names exactly the components of the pending fixed fields. Restarting those together runs the whole request.
-- A change has the reason `needs_restart` exactly when one of its field's components isn't restarting, and that reason lists all of them.
+- A pending change has the reason `needs_restart` exactly when its field is fixed, and the latest call didn't restart all of its components. That reason lists all of them.
 - After any series of calls, a full restart yields exactly the last accepted request.
-- Nothing is pending unless a fixed change is. No valid settings apply more of the immediate changes, apart from those that are marked `undecided`.
-- Immediate changes that keep their constraints when they're made together, whichever other changes are made or held, always take effect, whatever the limit.
-- A change that `clashes` hasn't lost to a later one: of the valid mixtures that the call could have chosen, none has both it and the changes that were made to earlier fields.
-- No change is `undecided` in a group of linked changes that the limit settles (by default 11, or 1,024 if no constraint reads more than two), however many other changes there are.
+
+What's held back:
+- Nothing is pending unless a fixed change is.
+- No waiting immediate change could be added to those that were applied, alone or with others, unless it's `undecided`. That needn't be the most changes possible, since one early field may take the room of several later ones.
+- Immediate changes that can't clash always take effect, whatever the limit. Those are changes that together keep their constraints, whichever other changes are made or held.
+- A change that `clashes` can't go with the changes that were made to fields declared before it, whichever later ones are made. So it only loses to a later field if an earlier change needs that one.
+- No change is `undecided` in a group of linked changes that's small enough for the limit, however many other changes there are. By default that's 11, or 1,024 if no constraint reads more than two of them.
 - At the default limit or above, no change in a group of up to 40 linked changes is left waiting if the call could still apply it, alone or with one other.
-- In a request or a restart, the search tries at most n × (2 × `search_limit` + n) combinations in all, for n changes, and looking for pairs takes at most 40 × n × n more.
+- For n changes, a request or a restart searches at most n × (2 × `search_limit` + n) combinations, and then tries at most 40 × n × n pairs. That counts tries, and not time: one try may run many tests, and a large request can take minutes (see REVIEWS.md).
+
+Schedules:
 - A schedule comes true. If its stages restart in order, each changes exactly the fields that it lists, and exactly those in `waiting` stay pending.
 - No component is in two stages, or needs a restart after its stage, and a spared one is in none.
 - With nothing spared, following the schedule leaves nothing pending and runs the last accepted request, whatever the search limit.
+
+Your constraints' tests:
 - No test is run on values that break a constraint that it relies on.
 - `request` and `restart` change nothing until the last of your tests has run, and `restart_all` runs none. So a test that panics can't leave the settings half changed.
 
-The proofs are checked with Int values, and most with the demo's variant too. Those about schedules, and those in proved.stet about several calls and the default limit, are only checked with Int. What `validate` accepts and lists is also checked with floats, including NaN. None of the others covers two values that are `==` and yet differ, and a full restart swaps one for the other without listing it as `changed`. All but the last two rules cover just the calls that return, and it isn't proved that no call panics: the package's own indexes and sums are proved safe or else checked as it runs, and a search that's hundreds of thousands of changes deep, under a limit that high, can run out of stack. To rely on a proof for your own type and tests, claim it on your function that calls the package.
+### What the proofs leave out
+- **Panics.** All but the last two rules cover just the calls that return, and it isn't proved that no call panics. The package's own indexes and sums are proved safe or else checked as it runs. If you raise the limit to hundreds of thousands, a search through that many changes can run out of stack.
+- **Other types of value.** The proofs are checked with Int values. Most are also checked with the demo's variant, and what `validate` accepts and lists is checked with floats, including NaN. To rely on a proof for your own type and tests, claim it on your function that calls the package.
+- **Values that are `==` and yet differ,** such as 0.0 and -0.0. Only `validate`'s proof covers those. A full restart swaps one for the other without listing it as `changed`.
 
-The rest is only tested, mostly on random schemas, by trying every mixture: which constraints a reason names, a refusal's text, the order of its problems and how many times each is listed, the order of a plan's lists, what else is applied in a group that's too large for the limit, which of two competing pairs wins there, floats in any call but `validate`, and carrying on after a panic. It's also only tested, against a slow model, that each stage is the smallest ready set that's considered, which one wins a tie, the order of its components, which stages are marked, and how much is still scheduled when something is spared. The times above were measured by hand.
+### What's only tested
+Most of these are checked on random schemas, against slow models that try every choice.
+- A refusal's text, the order of its problems, and how many times each is listed.
+- Which constraints a reason names, and the order of a plan's lists.
+- In a group that's too large for the limit, what else is applied, and which of two competing pairs wins.
+- That each stage is the smallest ready set that's considered, which one wins a tie, the order of its components, and which stages are marked.
+- That the other components get any stages at all when one is spared.
+- Floats in any call but `validate`, and carrying on after a panic.
+
+The times in this file were measured by hand.
