@@ -186,6 +186,35 @@ Your constraints' tests:
 - No test is run on values that break a constraint that it relies on.
 - `request` and `restart` change nothing until the last of your tests has run, and `restart_all` runs none. So a test that panics can't leave the settings half changed.
 
+### Relying on a proof in your own program
+The package is proved afresh for your type of value and your tests, if you claim a rule on a function of yours that calls it. This program needs no hints to pass `stet prove` and `stet release`.
+
+```stet
+import local/reconfig { Schema, Settings }
+
+type Value = Int
+type Values = Map<Text, Value>
+
+fn reload(schema: Schema<Value>, running: Values, requested: Values) -> Values {
+  claim if succeeds { schema.allows(result) }
+
+  var settings = Settings.new(schema, running)
+  settings.request(requested).running
+}
+
+fn are_equal(values: [Value]) -> Bool { values is [first, second] and first == second }
+
+fn both(value: Value) -> Values { Map.of_pairs([("client", value), ("server", value)]) }
+
+fn main() {
+  var schema = Schema<Value>.new()
+  schema.add_immediate("client")
+  schema.add_fixed("server", ["listener"])
+  schema.add_constraint("they match", ["client", "server"], are_equal)
+  Console.print("{reload(schema, both(1), both(2)) == both(1)}")  // true
+}
+```
+
 ### What the proofs leave out
 - **Panics.** All but the last two rules cover just the calls that return, and it isn't proved that no call panics. The package's own indexes and sums are proved safe or else checked as it runs. If you raise the limit to hundreds of thousands, a search through that many changes can run out of stack.
 - **Other types of value.** The proofs are checked with Int values. Most are also checked with the demo's variant, and what `validate` accepts and lists is checked with floats, including NaN. To rely on a proof for your own type and tests, claim it on your function that calls the package.
