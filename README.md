@@ -187,7 +187,7 @@ Your constraints' tests:
 - `request` and `restart` change nothing until the last of your tests has run, and `restart_all` runs none. So a test that panics can't leave the settings half changed.
 
 ### Relying on a proof in your own program
-The package is proved afresh for your type of value and your tests, if you claim a rule on a function of yours that calls it. This program needs no hints to pass `stet prove` and `stet release`.
+The package is proved afresh for your type of value and your tests, if you claim a rule on a function of yours that calls it. This program needs no hints to pass `stet prove` and `stet release`, with `Value` as an Int, a Text or the demo's variant. test/importer.sh and slow/importers.sh check that.
 
 ```stet
 import local/reconfig { Schema, Settings }
@@ -215,9 +215,11 @@ fn main() {
 }
 ```
 
+**If your values are floats or can hold one, you can't prove a claim that relies on `request`, `restart` or `schedule`,** not even this one. Their proofs need values that are `==` to be the same, which 0.0 and -0.0 aren't. Those calls work on floats, but that's only tested. Expect the same of a Map, a Set or a type with its own `==`.
+
 ### What the proofs leave out
 - **Panics.** All but the last two rules cover just the calls that return, and it isn't proved that no call panics. The package's own indexes and sums are proved safe or else checked as it runs. If you raise the limit to hundreds of thousands, a search through that many changes can run out of stack.
-- **Other types of value.** The proofs are checked with Int values. Most are also checked with the demo's variant, and what `validate` accepts and lists is checked with floats, including NaN. To rely on a proof for your own type and tests, claim it on your function that calls the package.
+- **Other types of value.** The proofs are checked with Int values. Most are also checked with the demo's variant, and what `validate` accepts and lists is checked with floats, including NaN.
 - **Values that are `==` and yet differ,** such as 0.0 and -0.0. Only `validate`'s proof covers those. A full restart swaps one for the other without listing it as `changed`.
 
 ### What's only tested

@@ -136,7 +136,13 @@ internal fn mix<Value: Owned + Copy + Equal>(
 
   proof mixture.keeps_promises(searched, schema, running, requested, changes)
   proof mixture.has_no_pair_left(schema, requested, changes)
-  proof all_are_harmless(schema, running, requested, changes, mixture.values)
+  proof all_are_harmless(schema, running, requested, changes)
+
+  // This step can't go in that lemma, whose list may be one that no `List<Text>` could hold.
+  prove if is_harmless(changes, schema, running, requested, changes) {
+    every name in changes { is_same(mixture.values, requested, name) }
+  }
+
   mixture
 }
 

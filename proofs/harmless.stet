@@ -177,13 +177,10 @@ proof fn all_are_harmless<Value: Owned + Copy + Equal>(
   running: Map<Text, Value>,
   requested: Map<Text, Value>,
   changes: [Text],
-  values: Map<Text, Value>,
 ) {
-  require applies_some(changes, running, requested, values)
-  require applies_harmless(schema, running, requested, changes, values)
   claim every goal: Map<Text, Value> {
     if schema.allows(goal) and applies_all(changes, running, requested, goal) {
-      applies_all(changes, running, requested, values)
+      is_harmless(changes, schema, running, requested, changes)
     }
   }
 
@@ -193,15 +190,5 @@ proof fn all_are_harmless<Value: Owned + Copy + Equal>(
         if applies_all(changes, running, requested, other) { schema.allows(other) }
       }
     }
-  }
-
-  prove every goal: Map<Text, Value> {
-    if schema.allows(goal) and applies_all(changes, running, requested, goal) {
-      is_harmless(changes, schema, running, requested, changes)
-    }
-  }
-
-  prove if is_harmless(changes, schema, running, requested, changes) {
-    every name in changes { is_same(values, requested, name) }
   }
 }
