@@ -1,6 +1,6 @@
 // Laws about several calls. This file is only here for its proofs, and can't be imported.
 import ./mixing { combinations }
-import ./reconfig { Invalid, Plan, Schema, Settings, Stage }
+import ./reconfig { Invalid, Plan, Schema, SearchLimit, Settings, Stage }
 
 pub type Step = request(Map<Text, Int>) | restart(List<Text>) | restart_all
 
@@ -25,6 +25,50 @@ pub fn restart_after(take settings: Settings<Int>, steps: [Step]) -> Bool {
   }
 
   current.restart_all().running == last_accepted
+}
+
+// Whatever has happened so far, repeating the last accepted request, or restarting only components
+// that no pending field needs, applies only changes that were undecided.
+pub fn ask_for_nothing_new(
+  schema: Schema<Int>,
+  running: Map<Text, Int>,
+  limit: SearchLimit,
+  steps: [Step],
+  last: Step,
+) -> Bool {
+  claim result
+
+  var current = Settings.new(schema, running, limit) catch _ { return true }
+  var restarted = List<Text>()
+  for step in steps {
+    invariant current.holds_back_only_clashes(restarted)
+
+    match step {
+      :request(values) => {
+        _ = current.request(values) catch _ { continue }
+        restarted = []
+      }
+      :restart(components) => {
+        _ = current.restart(components)
+        restarted = components
+      }
+      :restart_all => _ = current.restart_all()
+    }
+  }
+
+  before = copy current
+  plan = match last {
+    :request(values) if values == before.requested => current.request(values) catch _ {
+      return true
+    }
+    :restart(components) if not before.restarts().any(needed => components.has(needed)) =>
+      current.restart(components)
+    else => return true
+  }
+
+  // The call before this one could have gone as far.
+  prove before.is_step(before.running, current.running, restarted)
+  plan.changed.all(name => before.pending.get(name)?.reason is some(:undecided(_)))
 }
 
 // Restarting just the components that are listed is enough to run the whole request.
