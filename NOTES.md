@@ -1,7 +1,7 @@
 # Notes
 
 ## Open questions
-- Is it right that a refusal leaves out a constraint that relies on a broken one? I asked for all the problems that it can find, and only excepted constraints that read a missing field or a NaN. But rule 11 forbids running that constraint's test, which might panic, so it's left out too, and can take another reload to find.
+None.
 
 ## What must always hold
 1. The settings that I'm told to run satisfy every constraint, at all times, including those that rely on others.
@@ -21,12 +21,14 @@
 15. With nothing spared, following the schedule leaves nothing pending and runs my last accepted request, whatever the search limit.
 16. Asking for a schedule changes nothing, even if a constraint's test panics.
 17. A refusal lists at least one problem, and every problem that it lists is real. It holds names, and never a value.
+18. Repeating my last accepted request, or restarting only components that no pending field needs, applies nothing but changes that were undecided.
 
 ## Other rules
 - As little as possible is held back. That can take exponential time, so the search has a limit, and a change that reaches it waits as `undecided`.
 - Of two competing changes, the field declared first wins. A loser that the limit leaves in doubt stays `undecided`, even if it's known to clash with what's now running.
 - Some components may restart without the others. A change that would then break a constraint goes on waiting.
-- Any name can be given to `restart`, since a component needn't have a fixed field. One that has none changes nothing.
+- Any name can be given to `restart`, since a component needn't have a fixed field.
+- Repeating the last accepted request, or restarting only components that no pending field needs, may apply changes that were undecided. If nothing is undecided, it changes no running value. So I have to apply the plan of every call.
 - A reason describes the latest call. A fixed field that a restart couldn't apply has `clashes`, and goes back to `needs_restart` at the next request.
 - A change that reaches the search limit gets a second search once others have been decided, and then it's tried by itself. If that rules it out, it has `clashes`, unless a later field's change was applied first. Then it stays `undecided`, since it might have had that one's room.
 - At the default limit or above, the changes that are still undecided are then tried alone and in pairs, earliest field first, each with the earliest partner that will do. Those that are left stay `undecided`. Below the default, that step is skipped.

@@ -47,6 +47,8 @@ A value can be of any type that has `==`. For settings of several types, use a v
 
 A `Plan` has the settings to run (`running`), the fields that just `changed`, the `pending` values, each with its reason, and the components that need `restarts`. Apply the changed fields together, since some may not be valid without the others.
 
+**Apply the plan of every call,** even one that asks for nothing new. Repeating the last accepted request, or restarting only components that no pending field needs, may apply changes that were `undecided`, and applies no others. So if nothing is undecided, it changes no running value.
+
 A reason can be interpolated, as an `Invalid` can. It shows names and never a value, as in `it needs a restart of: cache, proxy`, `it would break: order, room` or `it would break: total (the search reached its limit)`.
 
 To change one field, edit a copy of `settings.requested` and request that. To preview a call, or if applying its plan might fail, make it on a `copy` of the settings, and keep the copy once it has worked.
@@ -167,6 +169,7 @@ Requests and restarts:
 - A plan's `changed` names exactly the fields that changed, and its `restarts` names exactly the components of the pending fixed fields. Restarting those together runs the whole request.
 - A pending change has the reason `needs_restart` exactly when its field is fixed, and the latest call didn't restart all of its components. That reason lists all of them.
 - After any series of calls, a full restart yields exactly the last accepted request.
+- After any series of calls, repeating the last accepted request, or restarting only components that no pending field needs, applies only changes that were `undecided`.
 
 What's held back:
 - Nothing is pending unless a fixed change is.

@@ -223,7 +223,7 @@ test "a restart doesn't apply a change that clashes with another component's" {
   expect settings.restart(plan.restarts).running == wanted
 }
 
-test "restarting a component that has no fixed fields changes nothing" {
+test "restarting a component that has no fixed fields changes nothing, if nothing is undecided" {
   var settings = server()
   _ = settings.request(edited([("port", 443)]))
   before = copy settings
