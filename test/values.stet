@@ -1,4 +1,5 @@
 // Times calls whose values are large. No constraint looks at more than their sizes.
+import random
 import reconfig { Schema, Settings }
 
 type Value = number(Int) | hosts(List<Text>)
@@ -46,6 +47,43 @@ fn blocklists_pass() -> Bool {
     and plan.restarts == ["firewall"]
 }
 
+// `bulk` is the same in every value, so it all has to be read to copy a value or to compare two.
+data Padded { bulk: List<Text>, amount: Int }
+
+// The first value is a fixed field's. Changing it lifts the constraint, so any request is valid.
+fn is_lifted_or_near_zero(values: [Padded], slack: Int) -> Bool {
+  values[0].amount == 1 or values[1..].sum(value => value.amount).abs() <= slack
+}
+
+// Makes each kind of call on a random schema, and returns what they changed or would. Its
+// constraints overlap, some list a field twice, and the wide ones take whole searches and then
+// pairs.
+fn answers(seed: Int, bulk: List<Text>) -> List<List<Text>> {
+  var rng = random.new(seed), schema = Schema<Padded>.new()
+  names = numbered(30)
+  for name in names[..27] { schema.add_immediate(name) }
+  for name in names[27..] + ["lifted"] { schema.add_fixed(name, [name]) }
+  for width in [rng.between(1, 4), rng.between(1, 4), 30, 60] {
+    fields = ["lifted"] + List.filled_by(width, _ => names[rng.below(names.size)])
+    schema.add_constraint("balance", fields, is_lifted_or_near_zero(_, rng.below(3)))
+  }
+
+  var requested = Map.of(names, name => (name, Padded { bulk, amount: rng.between(-20, 99) }))
+  requested["lifted"] = Padded { bulk, amount: 1 }
+  var settings =
+    Settings.new(schema, Map.of(requested.keys(), name => (name, Padded { bulk, amount: 0 })))
+  changed = settings.request(requested).changed
+  waiting = settings.schedule(spared: ["lifted"]).waiting
+  [changed, waiting, settings.restart(names[27..]).changed]
+}
+
+// Paying for the bulk on each try would take minutes.
+fn padding_passes(seed: Int) -> Bool {
+  expected = answers(seed, [])
+  start = Clock.monotonic()
+  answers(seed, numbered(10_000)) == expected and is_quick("padded values", start)
+}
+
 fn main() -> u8 {
-  if blocklists_pass() { 0 } else { 1 }
+  if blocklists_pass() and [1, 2, 3, 4].all(seed => padding_passes(seed)) { 0 } else { 1 }
 }
