@@ -13,6 +13,7 @@
 
 part pairing, proofs/harmless, proofs/pairs, proofs/search, proofs/tries
 
+import ./draft { Draft }
 import ./schema { Constraint, Schema }
 
 // How many combinations one search may try. It also limits the depth of the recursion.
@@ -79,13 +80,13 @@ internal fn mix<Value: Owned + Copy + Equal>(
   // After that, each has at most 40 tries for pairs in a round, and there's at most a round for
   // each.
   claim if succeeds {
-    Mixture.try_pair.calls.size <= 40 * changes.size * changes.size
+    Search.try_pair.calls.size <= 40 * changes.size * changes.size
   }
 
   claim terminates
 
   var search = Search {
-    values: avoid_clashes(schema, running, requested, changes),
+    draft: avoid_clashes(schema, running, requested, changes),
     open: Set.of(changes),
     undecided: Set.of(changes),
   }
@@ -101,7 +102,7 @@ internal fn mix<Value: Owned + Copy + Equal>(
     invariant search.rules_out_rightly(schema, running, requested, changes)
     invariant search.is_in_order(schema, running, requested, changes)
     invariant round > 0 or search.settles_small_groups(schema, changes, limit, 0)
-    invariant applies_harmless(schema, running, requested, changes, search.values)
+    invariant applies_harmless(schema, running, requested, changes, search.draft.values)
     decreases search.open.size
 
     tries: SearchLimit = if round < searches_per_change { limit } else { 1 }
@@ -114,7 +115,7 @@ internal fn mix<Value: Owned + Copy + Equal>(
       invariant search.rules_out_rightly(schema, running, requested, changes)
       invariant search.is_in_order(schema, running, requested, changes)
       invariant round > 0 or search.settles_small_groups(schema, changes, limit, at)
-      invariant applies_harmless(schema, running, requested, changes, search.values)
+      invariant applies_harmless(schema, running, requested, changes, search.draft.values)
 
       search.take_turn(schema, running, requested, changes, at, tries)
     }
@@ -128,22 +129,21 @@ internal fn mix<Value: Owned + Copy + Equal>(
 
   proof search.ends_well(schema, running, requested, changes)
   proof pigeonhole(search.undecided.keys(), name => name, changes)
-  var mixture = Mixture { values: search.values, undecided: search.undecided }
-  spec searched = mixture
+  spec searched = search
 
   // A caller who lowers the limit has asked for less work.
-  if limit >= default_limit { mixture.apply_pairs(schema, requested, changes) }
+  if limit >= default_limit { search.apply_pairs(schema, requested, changes) }
 
-  proof mixture.keeps_promises(searched, schema, running, requested, changes)
-  proof mixture.has_no_pair_left(schema, requested, changes)
+  proof search.keeps_promises(searched, schema, running, requested, changes)
+  proof search.has_no_pair_left(schema, requested, changes)
   proof all_are_harmless(schema, running, requested, changes)
 
   // This step can't go in that lemma, whose list may be one that no `List<Text>` could hold.
   prove if is_harmless(changes, schema, running, requested, changes) {
-    every name in changes { is_same(mixture.values, requested, name) }
+    every name in changes { is_same(search.draft.values, requested, name) }
   }
 
-  mixture
+  Mixture { values: search.draft.to_map(), undecided: search.undecided }
 }
 
 // Applies all of the changes, and then takes back those that a broken constraint reads, until none
@@ -153,30 +153,30 @@ fn avoid_clashes<Value: Owned + Copy + Equal>(
   running: Map<Text, Value>,
   requested: Map<Text, Value>,
   changes: [Text],
-) -> Map<Text, Value> {
+) -> Draft<Value> {
   proved require schema.allows(running)
   proved require every name in changes { running.has(name) and requested.has(name) }
-  claim schema.allows(result) and applies_some(changes, running, requested, result)
-  claim applies_harmless(schema, running, requested, changes, result)
+  claim schema.allows(result.values) and applies_some(changes, running, requested, result.values)
+  claim applies_harmless(schema, running, requested, changes, result.values)
   claim terminates
 
-  var values = copy running
+  var draft = Draft.new(schema, running, requested)
   for at, name in changes {
-    invariant applies_all(changes[..at], running, requested, values)
+    invariant applies_all(changes[..at], running, requested, draft.values)
 
-    values[name] = requested[name]
+    draft.switch(name)
   }
 
   // A constraint can only be broken if it's among the suspects.
   var suspects = List.filled_by(schema.constraints.size, position => Size(position))
   var applied = Set.of(changes)
   while not suspects.is_empty() {
-    invariant applies_just(applied, running, requested, values)
+    invariant applies_just(applied, running, requested, draft.values)
     invariant every name in applied { changes.has(name) }
-    invariant applies_harmless(schema, running, requested, changes, values)
+    invariant applies_harmless(schema, running, requested, changes, draft.values)
     invariant schema.is_safe_order(suspects)
     invariant every position, constraint in schema.constraints {
-      constraint.is_met(values) or suspects.has(position)
+      constraint.is_met(draft.values) or suspects.has(position)
     }
 
     decreases (applied.size, suspects.size)
@@ -186,31 +186,31 @@ fn avoid_clashes<Value: Owned + Copy + Equal>(
     var disturbed = Set<Size>()
     spec applied_before = applied.size
     for at, position in suspects {
-      invariant applies_just(applied, running, requested, values)
+      invariant applies_just(applied, running, requested, draft.values)
       invariant every name in applied { changes.has(name) }
-      invariant applies_harmless(schema, running, requested, changes, values)
+      invariant applies_harmless(schema, running, requested, changes, draft.values)
       invariant applied.size < applied_before
         or (applied.size == applied_before and disturbed.is_empty())
       invariant schema.has_dependents_in(disturbed)
       invariant every other, constraint in schema.constraints {
-        constraint.is_met(values) or suspects[at..].has(other) or disturbed.has(other)
+        constraint.is_met(draft.values) or suspects[at..].has(other) or disturbed.has(other)
       }
 
-      if disturbed.has(position) or schema.holds(position, values) { continue }
+      if disturbed.has(position) or draft.holds(position) { continue }
 
-      spec before = values
+      spec before = draft.values
       fields = schema.constraints[position].fields
-      take_back(schema, running, fields, edit values, edit applied, edit disturbed)
-      prove every name in fields { is_same(values, running, name) }
+      take_back(schema, running, fields, edit draft, edit applied, edit disturbed)
+      prove every name in fields { is_same(draft.values, running, name) }
       proof same_verdict(schema.constraints[position], running)
-      prove schema.constraints[position].is_met(values)
-      proof takes_no_harmless(schema, running, requested, changes, before, values, position)
+      prove schema.constraints[position].is_met(draft.values)
+      proof takes_no_harmless(schema, running, requested, changes, before, draft.values, position)
     }
 
     suspects = disturbed.keys().sorted()
   }
 
-  values
+  draft
 }
 
 // Takes back those of the named changes that are applied, and adds their readers to `disturbed`.
@@ -218,15 +218,15 @@ fn take_back<Value: Owned + Copy + Equal>(
   schema: Schema<Value>,
   running: Map<Text, Value>,
   names: [Text],
-  edit values: Map<Text, Value>,
+  edit draft: Draft<Value>,
   edit applied: Set<Text>,
   edit disturbed: Set<Size>,
 ) {
   claim every name: Text {
     applied.has(name) == ((old applied).has(name) and not names.has(name))
       and is_same(
-        values,
-        if (old applied).has(name) and names.has(name) { running } else { old values },
+        draft.values,
+        if (old applied).has(name) and names.has(name) { running } else { old draft.values },
         name,
       )
   }
@@ -236,31 +236,37 @@ fn take_back<Value: Owned + Copy + Equal>(
   claim every position in old disturbed { disturbed.has(position) }
   claim if schema.has_dependents_in(old disturbed) { schema.has_dependents_in(disturbed) }
   claim every position, constraint in schema.constraints {
-    disturbed.has(position) or constraint.is_met(values) == constraint.is_met(old values)
+    disturbed.has(position)
+      or constraint.is_met(draft.values) == constraint.is_met(old draft.values)
   }
 
   for at, name in names {
     invariant every other: Text {
       applied.has(other) == ((old applied).has(other) and not names[..at].has(other))
         and is_same(
-          values,
-          if (old applied).has(other) and names[..at].has(other) { running } else { old values },
+          draft.values,
+          if (old applied).has(other) and names[..at].has(other) {
+            running
+          } else {
+            old draft.values
+          },
           other,
         )
     }
 
     if not applied.swap_remove(name) { continue }
-    values[name] = running[name]
+    draft.switch(name)
     disturbed.extend(schema.fields[name].constraints)
   }
 
   prove every position, constraint in schema.constraints {
-    disturbed.has(position) or every name in constraint.fields { is_same(values, old values, name) }
+    disturbed.has(position)
+      or every name in constraint.fields { is_same(draft.values, old draft.values, name) }
   }
 }
 
 type Search<Value: Owned + Copy + Equal> {
-  values: Map<Text, Value>,
+  draft: Draft<Value>,
   // The changes that have been neither kept nor ruled out. Each may be applied for now, or not.
   open: Set<Text>,
   // The open changes, and those that were only ruled out after a later one was kept.
@@ -296,8 +302,8 @@ fn Search.take_turn(
     @settles_small_groups(schema, changes, limit, at + 1)
   }
 
-  claim if applies_harmless(schema, running, requested, changes, old @values) {
-    applies_harmless(schema, running, requested, changes, @values)
+  claim if applies_harmless(schema, running, requested, changes, old @draft.values) {
+    applies_harmless(schema, running, requested, changes, @draft.values)
   }
 
   name = changes[at]
@@ -308,7 +314,7 @@ fn Search.take_turn(
 
   spec start = self
   attempt = @decide(schema, running, requested, name, limit)
-  proof start.keeps_harmless(@values, schema, running, requested, changes, name)
+  proof start.keeps_harmless(@draft.values, schema, running, requested, changes, name)
   match attempt {
     :succeeded => {
       @undecided.swap_remove(name)
@@ -337,15 +343,15 @@ fn Search.decide(
   name: Str,
   limit: SearchLimit,
 ) -> Attempt {
-  proved require schema.allows(@values) and @is_ready(schema, running, requested)
+  proved require schema.allows(@draft.values) and @is_ready(schema, running, requested)
   proved require @open.has(name)
-  claim schema.allows(@values) and (old self).can_reach(@values, running, requested)
-  claim (result is :succeeded) == is_same(@values, requested, name)
+  claim schema.allows(@draft.values) and (old self).can_reach(@draft.values, running, requested)
+  claim (result is :succeeded) == is_same(@draft.values, requested, name)
   claim if succeeds { Search.spend_try.calls.size <= limit }
-  claim if is_same(old @values, requested, name) {
-    identical(@values, old @values)
+  claim if is_same(old @draft.values, requested, name) {
+    identical(@draft.values, old @draft.values)
   } else {
-    (old self).spares(@values, schema, running, requested, name)
+    (old self).spares(@draft.values, schema, running, requested, name)
   }
 
   claim @open.size <= old @open.size
@@ -357,7 +363,7 @@ fn Search.decide(
   claim if result is :impossible {
     every goal: Map<Text, Value> {
       if schema.allows(goal) and (old self).can_reach(goal, running, requested) {
-        is_same(goal, @values, name)
+        is_same(goal, @draft.values, name)
       }
     }
   }
@@ -376,13 +382,13 @@ fn Search.decide(
     fewer_among(@open, before.open, name)
   }
 
-  if @values[name] == requested[name] { return :succeeded }
+  if @draft.is_applied(name) { return :succeeded }
 
   @tries_left = limit
   spec start = self
   attempt = @try_switch(schema, running, requested, name, [])
-  proof before.spares_at_first(@values, schema, running, requested, name)
-  proof before.spares_from(start, @values, schema, running, requested, name)
+  proof before.spares_at_first(@draft.values, schema, running, requested, name)
+  proof before.spares_from(start, @draft.values, schema, running, requested, name)
   if attempt is :gave_up { @open.add(name) }
   attempt
 }
@@ -399,20 +405,22 @@ fn Search.try_switch(
   unchecked: [Size],
 ) -> Attempt {
   proved require @is_ready(schema, running, requested) and not @open.has(name)
-  proved require is_either(@values, running, requested, name) and schema.fields.has(name)
+  proved require is_either(@draft.values, running, requested, name) and schema.fields.has(name)
   proved require schema.is_safe_order(unchecked)
   proved require every position, constraint in schema.constraints {
-    constraint.is_met(@values) or unchecked.has(position) or constraint.fields.has(name)
+    constraint.is_met(@draft.values) or unchecked.has(position) or constraint.fields.has(name)
   }
 
   claim if result is :succeeded {
-    schema.allows(@values) and (old self).can_switch_to(@values, running, requested, name)
+    schema.allows(@draft.values)
+      and (old self).can_switch_to(@draft.values, running, requested, name)
   } else {
-    every other: Text { is_same(@values, old @values, other) }
+    every other: Text { is_same(@draft.values, old @draft.values, other) }
   }
 
   claim every other: Text { @open.has(other) == (old @open).has(other) }
-  claim result is not :succeeded or (old self).spares(@values, schema, running, requested, name)
+  claim result is not :succeeded
+    or (old self).spares(@draft.values, schema, running, requested, name)
 
   // It only says that a switch is impossible if no choice of the open changes makes it valid.
   claim if result is :impossible {
@@ -443,16 +451,15 @@ fn Search.try_switch(
   if @tries_left == 0 { return :gave_up }
   @spend_try()
 
-  switched = if @values[name] == requested[name] { running[name] } else { requested[name] }
-  previous = replace(edit @values[name], switched)
+  @draft.switch(name)
   suspects = schema.with_readers(unchecked, name)
 
-  proof breaks_only_readers(schema, old @values, @values, name)
-  proof start.spares_at_first(@values, schema, running, requested, name)
+  proof breaks_only_readers(schema, old @draft.values, @draft.values, name)
+  proof start.spares_at_first(@draft.values, schema, running, requested, name)
 
   // If nothing is broken, this one switch is the answer.
-  prove (old self).can_switch_to(@values, running, requested, name)
-  broken_at = schema.find_broken(suspects, @values) else return :succeeded
+  prove (old self).can_switch_to(@draft.values, running, requested, name)
+  broken_at = @draft.find_broken(suspects) else return :succeeded
 
   spec tried = self
 
@@ -463,7 +470,7 @@ fn Search.try_switch(
     invariant every field in broken.fields[..at] { not @open.has(field) }
     invariant every goal: Map<Text, Value> {
       if schema.allows(goal) and tried.can_reach(goal, running, requested) {
-        every field in left_out { is_same(goal, tried.values, field) }
+        every field in left_out { is_same(goal, tried.draft.values, field) }
       }
     }
 
@@ -472,7 +479,7 @@ fn Search.try_switch(
     invariant Search.spend_try.calls.size == old @tries_left - @tries_left
     invariant @tries_left < old @tries_left
     invariant old @tries_left < 0 or @tries_left >= 0
-    invariant every field: Text { is_same(@values, tried.values, field) }
+    invariant every field: Text { is_same(@draft.values, tried.draft.values, field) }
     invariant every field: Text {
       (old @open).has(field) == (@open.has(field) or left_out.has(field))
     }
@@ -495,7 +502,7 @@ fn Search.try_switch(
 
     if not @open.swap_remove(other) { continue }
     spec trying = self
-    proof passes_suspects_on(schema, tried.values, @values, suspects, broken_at, other)
+    proof passes_suspects_on(schema, tried.draft.values, @draft.values, suspects, broken_at, other)
     proof tried.looks_for_the_rest(trying, schema, running, requested, left_out, other)
 
     // allow(deep-input): each level uses up one of the tries, which the caller limits.
@@ -504,9 +511,9 @@ fn Search.try_switch(
       before, trying, self, schema, name, unchecked, suspects, broken_at, other, attempt,
     )
     proof start.spares_while_mending(
-      tried.values,
+      tried.draft.values,
       trying,
-      @values,
+      @draft.values,
       schema,
       running,
       requested,
@@ -518,7 +525,10 @@ fn Search.try_switch(
     left_out.push(other)
 
     // What the deeper search switched is open to this one too.
-    prove if attempt is :succeeded { (old self).can_switch_to(@values, running, requested, name) }
+    prove if attempt is :succeeded {
+      (old self).can_switch_to(@draft.values, running, requested, name)
+    }
+
     if attempt is not :impossible { break }
   }
 
@@ -526,16 +536,17 @@ fn Search.try_switch(
   prove if attempt is :impossible {
     every goal: Map<Text, Value> {
       if schema.allows(goal) and tried.can_reach(goal, running, requested) {
-        broken.is_met(goal) and every field in broken.fields { is_same(goal, tried.values, field) }
+        broken.is_met(goal)
+          and every field in broken.fields { is_same(goal, tried.draft.values, field) }
       }
     }
   }
 
-  proof same_verdict(broken, tried.values)
+  proof same_verdict(broken, tried.draft.values)
   proof start.affords_stopping(self, schema, name, unchecked, broken.fields)
 
   @open.extend(left_out)
-  if attempt is not :succeeded { @values[name] = previous }
+  if attempt is not :succeeded { @draft.switch(name) }
   attempt
 }
 

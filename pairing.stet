@@ -8,36 +8,36 @@ part of mixing
 const largest_paired_group = 40
 
 // Goes on until no undecided change can be applied, since applying some may make room for others.
-fn Mixture.apply_pairs(
+fn Search.apply_pairs(
   edit self,
   schema: Schema<Value>,
   requested: Map<Text, Value>,
   changes: [Text],
 ) {
-  proved require schema.allows(@values)
-  claim schema.allows(@values) and @builds_on(old self, requested)
+  proved require schema.allows(@draft.values)
+  claim schema.allows(@draft.values) and @builds_on(old self, requested)
   claim every name in changes { @has_tried_pairs(schema, requested, name) }
   claim if succeeds {
-    Mixture.try_pair.calls.size <= 40 * changes.size * old @undecided.size
+    Search.try_pair.calls.size <= 40 * changes.size * old @undecided.size
   }
 
   // No pair is tried for free.
-  claim never uses Constraint.run except [Mixture.try_pair]
+  claim never uses Constraint.run except [Search.try_pair]
   claim terminates
 
   spec var rounds = 0
   while not @undecided.is_empty() {
-    invariant schema.allows(@values) and @builds_on(old self, requested)
+    invariant schema.allows(@draft.values) and @builds_on(old self, requested)
     invariant 0 <= rounds and rounds + @undecided.size <= old @undecided.size
-    invariant Mixture.try_pair.calls.size <= 40 * changes.size * rounds
+    invariant Search.try_pair.calls.size <= 40 * changes.size * rounds
     decreases @undecided.size
 
     spec start = self
     undecided_before = @undecided.size
     for at, name in changes {
       // A round only applies changes, and until it applies one, all that it has tried still stands.
-      invariant schema.allows(@values) and @builds_on(old self, requested)
-      invariant Mixture.try_pair.calls.size <= 40 * changes.size * rounds + 40 * at
+      invariant schema.allows(@draft.values) and @builds_on(old self, requested)
+      invariant Search.try_pair.calls.size <= 40 * changes.size * rounds + 40 * at
       invariant @undecided.size < undecided_before
         or (identical(@undecided, start.undecided)
           and every other in changes[..at] { start.has_tried_pairs(schema, requested, other) })
@@ -53,13 +53,13 @@ fn Mixture.apply_pairs(
 }
 
 // Applies a change if it's undecided, and is valid alone or with one other that is.
-fn Mixture.pair_up(edit self, schema: Schema<Value>, requested: Map<Text, Value>, name: Str) {
-  proved require schema.allows(@values)
-  claim schema.allows(@values) and @builds_on(old self, requested)
+fn Search.pair_up(edit self, schema: Schema<Value>, requested: Map<Text, Value>, name: Str) {
+  proved require schema.allows(@draft.values)
+  claim schema.allows(@draft.values) and @builds_on(old self, requested)
   claim @undecided.size < old @undecided.size
     or (identical(@undecided, old @undecided)
       and (old self).has_tried_pairs(schema, requested, name))
-  claim if succeeds { Mixture.try_pair.calls.size <= 40 }
+  claim if succeeds { Search.try_pair.calls.size <= 40 }
 
   if not @undecided.has(name) { return }
   broken = @try_pair(schema, requested, name, name) else return
@@ -67,19 +67,19 @@ fn Mixture.pair_up(edit self, schema: Schema<Value>, requested: Map<Text, Value>
   // A partner has to mend the broken constraint, so it's one of that one's fields.
   fields = schema.constraints[broken].fields
   prove every other: Text {
-    fields.has(other) or pair_clashes(schema, requested, old @values, name, other)
+    fields.has(other) or pair_clashes(schema, requested, old @draft.values, name, other)
   }
 
-  prove pair_clashes(schema, requested, old @values, name, name)
+  prove pair_clashes(schema, requested, old @draft.values, name, name)
   partners = Set.of(fields.filter(other => other != name and @undecided.has(other)))
   proof @links_partners(schema, broken, name, partners)
   if partners.size >= largest_paired_group { return }
 
   in_order = schema.in_declared_order(partners)
   for at, partner in in_order {
-    invariant identical(@undecided, old @undecided) and Mixture.try_pair.calls.size <= 1 + at
+    invariant identical(@undecided, old @undecided) and Search.try_pair.calls.size <= 1 + at
     invariant every other in in_order[..at] {
-      pair_clashes(schema, requested, old @values, name, other)
+      pair_clashes(schema, requested, old @draft.values, name, other)
     }
 
     if @try_pair(schema, requested, name, partner) is none { return }
@@ -88,32 +88,32 @@ fn Mixture.pair_up(edit self, schema: Schema<Value>, requested: Map<Text, Value>
 
 // Applies two changes, or one if it's its own partner. If that would break a constraint, it returns
 // that one's position instead.
-fn Mixture.try_pair(
+fn Search.try_pair(
   edit self,
   schema: Schema<Value>,
   requested: Map<Text, Value>,
   name: Str,
   partner: Str,
 ) -> Size? {
-  proved require schema.allows(@values) and @undecided.has(name) and @undecided.has(partner)
-  claim schema.allows(@values) and @builds_on(old self, requested)
+  proved require schema.allows(@draft.values) and @undecided.has(name) and @undecided.has(partner)
+  claim schema.allows(@draft.values) and @builds_on(old self, requested)
   claim if result is some(broken) {
     identical(@undecided, old @undecided)
       and broken < schema.constraints.size
-      and pair_breaks(schema.constraints[broken], requested, old @values, name, partner)
+      and pair_breaks(schema.constraints[broken], requested, old @draft.values, name, partner)
       and (schema.constraints[broken].fields.has(name)
         or schema.constraints[broken].fields.has(partner))
   } else {
     @undecided.size < old @undecided.size
   }
 
-  previous = replace(edit @values[name], requested[name])
-  partners_previous = replace(edit @values[partner], requested[partner])
+  @draft.switch(name)
+  if partner != name { @draft.switch(partner) }
   suspects = schema.with_readers(schema.fields[name].constraints, partner)
-  proof only_pair_matters(schema, requested, old @values, @values, name, partner)
-  if schema.find_broken(suspects, @values) is some(at) {
-    @values[partner] = partners_previous
-    @values[name] = previous
+  proof only_pair_matters(schema, requested, old @draft.values, @draft.values, name, partner)
+  if @draft.find_broken(suspects) is some(at) {
+    if partner != name { @draft.switch(partner) }
+    @draft.switch(name)
     return suspects[at]
   }
 

@@ -9,6 +9,7 @@ pub module
 part scheduling, proofs/scheduling, proofs/settings
 
 import graph { UnionFind }
+import ./draft { Draft }
 import ./mixing { is_same }
 import ./schema as declared { Constraint }
 import ./units
@@ -20,8 +21,8 @@ pub type Problem = declared.Problem
 pub type SearchLimit = mixing.SearchLimit
 
 // No call runs a test on values that break a constraint that it relies on, since that has to be
-// proved wherever Schema.holds is called.
-claim never uses Constraint.run except [declared.Schema.holds]
+// proved wherever Schema.holds or Draft.holds is called.
+claim never uses Constraint.run except [declared.Schema.holds, Draft.holds]
 
 // Enough to try every combination of 11 changes.
 pub const default_search_limit = mixing.default_limit
@@ -296,22 +297,22 @@ fn remainder<Value: Owned + Copy + Equal>(
 
   claim names_components(result, schema, restarting)
 
-  var pending = Map<Text, Pending<Value>>(), values = copy mixture.values
+  var pending = Map<Text, Pending<Value>>(), draft = Draft.new(schema, mixture.values, requested)
   waiting = differences(schema, mixture.values, requested)
   for at, name in waiting {
     invariant every other: Text { pending.has(other) == waiting[..at].has(other) }
     invariant every other, change in pending { requested.get(other) == change.value }
     invariant names_components(pending, schema, restarting)
-    invariant every other: Text { is_same(values, mixture.values, other) }
+    invariant every other: Text { is_same(draft.values, mixture.values, other) }
 
     value = requested[name]
     field = schema.fields[name]
     reason: Reason = if not field.can_change(restarting) {
       :needs_restart(field.components)
     } else {
-      values[name] = value
-      broken = schema.broken_by(values, name)
-      values[name] = mixture.values[name]
+      draft.switch(name)
+      broken = draft.broken_by(name)
+      draft.switch(name)
       if mixture.undecided.has(name) { :undecided(broken) } else { :clashes(broken) }
     }
 

@@ -12,6 +12,8 @@ pub type Schema<Value: Owned + Copy + Equal> {
     }
   }
 
+  claim every constraint in @constraints { constraint.knows_positions(@fields) }
+
   // A field knows of no other constraints.
   claim every name, field in @fields {
     every position in field.constraints {
@@ -33,6 +35,8 @@ internal type Field {
 internal type Constraint<Value: Owned + Copy + Equal> {
   internal readonly name: Text,
   internal readonly fields: List<Text>,
+  // Where each of those is in Schema.fields.
+  internal readonly positions: List<Size>,
   test: fn([Value]) -> Bool,
 }
 
@@ -119,10 +123,11 @@ pub fn Schema.add_constraint(
 ) fails SchemaError {
   claim succeeds == every field in old fields { (old @fields).has(field) }
   claim if succeeds {
-    identical(
-      @constraints,
-      old @constraints + [Constraint { name, fields: old fields, test: old test }],
-    )
+    @constraints.last() is some(added)
+      and identical(
+        @constraints,
+        old @constraints + [Constraint { ..added, name, fields: old fields, test: old test }],
+      )
   } else {
     identical(self, old self)
   }
@@ -139,7 +144,8 @@ pub fn Schema.add_constraint(
     if readers.last() != position { readers.push(position) }
   }
 
-  @constraints.push(Constraint { name, fields, test })
+  positions = fields.map(field => @position_of(field))
+  @constraints.push(Constraint { name, fields, positions, test })
 }
 
 // Fails with all the problems that can be found in a whole set of values. A constraint can't be
@@ -243,33 +249,8 @@ fn Schema.field_problems(
   problems
 }
 
-// Returns the names of the constraints that the values break, of those that read one field. They
-// have to meet all the others. One that relies on a broken one can't be tested, and is left out.
-internal fn Schema.broken_by(self, values: Map<Text, Value>, name: Str) -> List<Text> {
-  proved require every constraint in @constraints {
-    constraint.is_met(values) or constraint.fields.has(name)
-  }
-
-  var broken = List<Text>(), left_out = Set<Size>()
-  readers = @fields[name].constraints
-  for at, position in readers {
-    invariant @has_dependents_in(left_out)
-    invariant every earlier in readers[..at] {
-      @constraints[earlier].is_met(values) or every later, _ in @constraints {
-        if @relies_on(later, earlier) { left_out.has(later) }
-      }
-    }
-
-    if left_out.has(position) or @holds(position, values) { continue }
-    broken.push(@constraints[position].name)
-    left_out.extend(@dependents(position))
-  }
-
-  broken
-}
-
 // Returns the constraints that rely on the one at this position.
-fn Schema.dependents(self, position: Size) -> List<Size> {
+internal fn Schema.dependents(self, position: Size) -> List<Size> {
   claim every later, _ in @constraints { result.has(later) == @relies_on(later, position) }
 
   // They read all of its fields, so it's enough to look at the field that has the fewest readers.
@@ -290,35 +271,6 @@ fn Schema.reads_all(self, position: Size, names: [Text]) -> Bool {
   names.all(name => @fields[name].is_read_by(position))
 }
 
-// Tests the constraints at these positions in turn, and returns how many come before a broken one.
-internal fn Schema.find_broken(self, suspects: [Size], values: Map<Text, Value>) -> Size? {
-  proved require @is_safe_order(suspects)
-  proved require every position, constraint in @constraints {
-    constraint.is_met(values) or suspects.has(position)
-  }
-
-  claim if result is some(at) {
-    at < suspects.size
-      and suspects[at] < @constraints.size
-      and not @constraints[suspects[at]].is_met(values)
-      and every position, constraint in @constraints {
-        constraint.is_met(values) or suspects[at..].has(position)
-      }
-  } else {
-    @allows(values)
-  }
-
-  for at, position in suspects {
-    invariant every other, constraint in @constraints {
-      constraint.is_met(values) or suspects[at..].has(other)
-    }
-
-    if not @holds(position, values) { return at }
-  }
-
-  none
-}
-
 // Adds the constraints that read a field to a list of those that need testing. Any that it already
 // has are moved to the end with the rest, since they may rely on those.
 internal fn Schema.with_readers(self, suspects: [Size], name: Str) -> List<Size> {
@@ -336,7 +288,11 @@ internal fn Schema.with_readers(self, suspects: [Size], name: Str) -> List<Size>
 internal fn Schema.in_declared_order(self, names: Set<Text>) -> List<Text> {
   claim result.size == names.size and every name: Text { result.has(name) == names.has(name) }
 
-  names.keys().sorted_by(name => @fields.position(name) else panic("it isn't a field"))
+  names.keys().sorted_by(name => @position_of(name))
+}
+
+internal fn Schema.position_of(self, name: Str) -> Size {
+  @fields.position(name) else panic("it isn't a field")
 }
 
 fn Field.is_read_by(self, position: Size) -> Bool {
@@ -355,7 +311,7 @@ internal fn Field.needs_any(self, components: [Text]) -> Bool {
 }
 
 // Runs the test of the constraint at this position.
-internal fn Schema.holds(self, position: Size, values: Map<Text, Value>) -> Bool {
+fn Schema.holds(self, position: Size, values: Map<Text, Value>) -> Bool {
   // A test is never run on values that break a constraint that it relies on.
   proved require @can_test(position, values)
   claim position < @constraints.size and result == @constraints[position].is_met(values)
@@ -365,7 +321,7 @@ internal fn Schema.holds(self, position: Size, values: Map<Text, Value>) -> Bool
 }
 
 // This is the only call of a user's test, so that claims can say when one runs.
-fn Constraint.run(self, arguments: [Value]) -> Bool { @test(arguments) }
+internal fn Constraint.run(self, arguments: [Value]) -> Bool { @test(arguments) }
 
 // The claims are written in terms of these definitions, which are never compiled.
 
@@ -374,6 +330,11 @@ internal spec fn Constraint.is_met(self, values: Map<Text, Value>) -> Bool {
   if not every name in @fields { values.has(name) } { return false }
   arguments = @fields.map(name => values[name])
   @run(arguments) returns _ and @run(arguments)
+}
+
+spec fn Constraint.knows_positions(self, declared: Map<Text, Field>) -> Bool {
+  @positions.size == @fields.size
+    and every at, name in @fields { declared.position(name) == @positions[at] }
 }
 
 // Whether one constraint comes after another, and reads every field that the other does.

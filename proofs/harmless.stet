@@ -46,7 +46,7 @@ spec fn Search.cannot_upset(
 ) -> Bool {
   not group.has(name) and every goal: Map<Text, Value> {
     if every other: Text {
-      is_same(goal, @values, other)
+      is_same(goal, @draft.values, other)
         or (not group.has(other)
           and (other == name or @open.has(other))
           and is_either(goal, running, requested, other))
@@ -68,7 +68,7 @@ spec fn Search.spares(
   opaque
   every group: List<Text> {
     if @cannot_upset(schema, running, requested, group, name) {
-      every field in group { is_same(after, @values, field) }
+      every field in group { is_same(after, @draft.values, field) }
     }
   }
 }
@@ -82,7 +82,7 @@ proof fn Search.spares_at_first(
   requested: Map<Text, Value>,
   name: Str,
 ) {
-  claim if every other: Text { other == name or is_same(after, @values, other) } {
+  claim if every other: Text { other == name or is_same(after, @draft.values, other) } {
     @spares(after, schema, running, requested, name)
   }
 }
@@ -97,7 +97,8 @@ proof fn Search.spares_from(
   requested: Map<Text, Value>,
   name: Str,
 ) {
-  require identical(start.values, @values) and every field in start.open { @open.has(field) }
+  require identical(start.draft.values, @draft.values)
+    and every field in start.open { @open.has(field) }
   claim if start.spares(after, schema, running, requested, name) {
     @spares(after, schema, running, requested, name)
   }
@@ -116,9 +117,9 @@ proof fn Search.spares_while_mending(
   broken: Size,
   other: Str,
 ) {
-  require every field: Text { field == name or is_same(tried, @values, field) }
+  require every field: Text { field == name or is_same(tried, @draft.values, field) }
   require is_either(tried, running, requested, name)
-  require every field: Text { is_same(trying.values, tried, field) }
+  require every field: Text { is_same(trying.draft.values, tried, field) }
   require @open.has(other) and every field in trying.open { @open.has(field) }
   require broken < schema.constraints.size and schema.constraints[broken].fields.has(other)
   require not schema.constraints[broken].is_met(tried)
@@ -149,20 +150,20 @@ proof fn Search.keeps_harmless(
   changes: [Text],
   name: Str,
 ) {
-  require applies_some(changes, running, requested, @values)
+  require applies_some(changes, running, requested, @draft.values)
   require changes.has(name) and every other in @open { changes.has(other) }
-  require if is_same(@values, requested, name) {
-    identical(after, @values)
+  require if is_same(@draft.values, requested, name) {
+    identical(after, @draft.values)
   } else {
     @spares(after, schema, running, requested, name)
   }
 
-  claim if applies_harmless(schema, running, requested, changes, @values) {
+  claim if applies_harmless(schema, running, requested, changes, @draft.values) {
     applies_harmless(schema, running, requested, changes, after)
   }
 
-  if is_same(@values, requested, name) { return }
-  if not applies_harmless(schema, running, requested, changes, @values) { return }
+  if is_same(@draft.values, requested, name) { return }
+  if not applies_harmless(schema, running, requested, changes, @draft.values) { return }
 
   prove every group: List<Text> {
     if is_harmless(group, schema, running, requested, changes) {

@@ -3,12 +3,12 @@
 part of mixing
 
 // Whether this is an earlier mixture, with some of its undecided changes applied.
-spec fn Mixture.builds_on(self, earlier: Mixture<Value>, requested: Map<Text, Value>) -> Bool {
+spec fn Search.builds_on(self, earlier: Search<Value>, requested: Map<Text, Value>) -> Bool {
   every name: Text {
     if @undecided.has(name) == earlier.undecided.has(name) {
-      is_same(@values, earlier.values, name)
+      is_same(@draft.values, earlier.draft.values, name)
     } else {
-      earlier.undecided.has(name) and is_same(@values, requested, name)
+      earlier.undecided.has(name) and is_same(@draft.values, requested, name)
     }
   }
 }
@@ -31,7 +31,7 @@ spec fn pair_breaks<Value: Owned + Copy + Equal>(
 }
 
 // Whether a change is linked to too many undecided ones to be in a group of up to 40.
-spec fn Mixture.is_crowded(self, schema: Schema<Value>, name: Str) -> Bool {
+spec fn Search.is_crowded(self, schema: Schema<Value>, name: Str) -> Bool {
   opaque
   every group: List<Text> {
     if group.has(name) and schema.separates(group, @undecided.keys()) { group.size > 40 }
@@ -39,26 +39,26 @@ spec fn Mixture.is_crowded(self, schema: Schema<Value>, name: Str) -> Bool {
 }
 
 // Whether a change is decided, or is in too large a group, or clashes with each undecided partner.
-spec fn Mixture.has_tried_pairs(
+spec fn Search.has_tried_pairs(
   self,
   schema: Schema<Value>,
   requested: Map<Text, Value>,
   name: Str,
 ) -> Bool {
-  not @undecided.has(name)
-    or @is_crowded(schema, name)
-    or every partner in @undecided { pair_clashes(schema, requested, @values, name, partner) }
+  not @undecided.has(name) or @is_crowded(schema, name) or every partner in @undecided {
+    pair_clashes(schema, requested, @draft.values, name, partner)
+  }
 }
 
 // What's been tried still stands as long as nothing has changed.
-proof fn Mixture.tries_carry_over(
+proof fn Search.tries_carry_over(
   self,
-  other: Mixture<Value>,
+  other: Search<Value>,
   schema: Schema<Value>,
   requested: Map<Text, Value>,
 ) {
   claim if identical(@undecided, other.undecided)
-      and every name: Text { is_same(@values, other.values, name) } {
+      and every name: Text { is_same(@draft.values, other.draft.values, name) } {
     every name: Text {
       if @has_tried_pairs(schema, requested, name) {
         other.has_tried_pairs(schema, requested, name)
@@ -68,7 +68,7 @@ proof fn Mixture.tries_carry_over(
 }
 
 // A change's group holds it and all of its partners.
-proof fn Mixture.links_partners(
+proof fn Search.links_partners(
   self,
   schema: Schema<Value>,
   position: Size,
@@ -120,36 +120,36 @@ proof fn only_pair_matters<Value: Owned + Copy + Equal>(
 }
 
 // What's true of the search's result is still true once more of its undecided changes are applied.
-proof fn Mixture.keeps_promises(
+proof fn Search.keeps_promises(
   self,
-  searched: Mixture<Value>,
+  searched: Search<Value>,
   schema: Schema<Value>,
   running: Map<Text, Value>,
   requested: Map<Text, Value>,
   changes: [Text],
 ) {
   require @builds_on(searched, requested) and every name in searched.undecided { changes.has(name) }
-  require applies_some(changes, running, requested, searched.values)
-  require leaves_only(searched.undecided, schema, searched.values, requested, changes)
-  require favors_earlier(schema, running, requested, changes, searched)
-  require applies_harmless(schema, running, requested, changes, searched.values)
-  claim applies_some(changes, running, requested, @values)
-  claim leaves_only(@undecided, schema, @values, requested, changes)
-  claim favors_earlier(schema, running, requested, changes, self)
-  claim applies_harmless(schema, running, requested, changes, @values)
+  require applies_some(changes, running, requested, searched.draft.values)
+  require leaves_only(searched.undecided, schema, searched.draft.values, requested, changes)
+  require favors_earlier(schema, running, requested, changes, searched.mixture())
+  require applies_harmless(schema, running, requested, changes, searched.draft.values)
+  claim applies_some(changes, running, requested, @draft.values)
+  claim leaves_only(@undecided, schema, @draft.values, requested, changes)
+  claim favors_earlier(schema, running, requested, changes, @mixture())
+  claim applies_harmless(schema, running, requested, changes, @draft.values)
 }
 
 // Only undecided changes can still be applied, so it's enough to have tried the pairs of those.
-proof fn Mixture.has_no_pair_left(
+proof fn Search.has_no_pair_left(
   self,
   schema: Schema<Value>,
   requested: Map<Text, Value>,
   changes: [Text],
 ) {
   require every name in @undecided { changes.has(name) }
-  require leaves_only(@undecided, schema, @values, requested, changes)
+  require leaves_only(@undecided, schema, @draft.values, requested, changes)
   claim if every name in changes { @has_tried_pairs(schema, requested, name) } {
-    leaves_no_pair(schema, requested, changes, @values)
+    leaves_no_pair(schema, requested, changes, @draft.values)
   }
 
   prove every group: List<Text> {
@@ -158,7 +158,8 @@ proof fn Mixture.has_no_pair_left(
 
   prove every name in changes {
     if @has_tried_pairs(schema, requested, name) {
-      @is_crowded(schema, name) or is_applied_or_stuck(schema, requested, changes, @values, name)
+      @is_crowded(schema, name)
+        or is_applied_or_stuck(schema, requested, changes, @draft.values, name)
     }
   }
 }

@@ -22,7 +22,7 @@ spec fn Search.is_ready(
   requested: Map<Text, Value>,
 ) -> Bool {
   every name in @open {
-    schema.fields.has(name) and is_either(@values, running, requested, name)
+    schema.fields.has(name) and is_either(@draft.values, running, requested, name)
   }
 }
 
@@ -34,7 +34,8 @@ spec fn Search.can_reach(
   requested: Map<Text, Value>,
 ) -> Bool {
   every name: Text {
-    is_same(goal, @values, name) or (@open.has(name) and is_either(goal, running, requested, name))
+    is_same(goal, @draft.values, name)
+      or (@open.has(name) and is_either(goal, running, requested, name))
   }
 }
 
@@ -46,17 +47,17 @@ spec fn Search.can_switch_to(
   requested: Map<Text, Value>,
   name: Str,
 ) -> Bool {
-  is_same(goal, if is_same(@values, requested, name) { running } else { requested }, name)
+  is_same(goal, if is_same(@draft.values, requested, name) { running } else { requested }, name)
     and every other: Text {
       other == name
-        or is_same(goal, @values, other)
+        or is_same(goal, @draft.values, other)
         or (@open.has(other) and is_either(goal, running, requested, other))
     }
 }
 
 // Whether a change is applied, and can no longer be taken back.
 spec fn Search.keeps(self, requested: Map<Text, Value>, name: Str) -> Bool {
-  not @open.has(name) and is_same(@values, requested, name)
+  not @open.has(name) and is_same(@draft.values, requested, name)
 }
 
 // Whether the values are a valid mixture, and the other fields are as their comments say.
@@ -71,8 +72,8 @@ spec fn Search.is_sound(
     and (every name in changes {
       running.has(name) and requested.has(name) and schema.fields.has(name)
     })
-    and schema.allows(@values)
-    and applies_some(changes, running, requested, @values)
+    and schema.allows(@draft.values)
+    and applies_some(changes, running, requested, @draft.values)
     and (every name in @open { @undecided.has(name) })
     and (every name in @undecided { changes.has(name) })
     and every at, name in changes { at < @kept_until or not @keeps(requested, name) }
@@ -118,6 +119,10 @@ spec fn Search.is_in_order(
   }
 }
 
+spec fn Search.mixture(self) -> Mixture<Value> {
+  Mixture { values: @draft.values, undecided: @undecided }
+}
+
 // What the search's invariants say about its result.
 proof fn Search.ends_well(
   self,
@@ -128,14 +133,11 @@ proof fn Search.ends_well(
 ) {
   require @is_sound(schema, running, requested, changes)
   claim if @rules_out_rightly(schema, running, requested, changes) {
-    leaves_only(@undecided, schema, @values, requested, changes)
+    leaves_only(@undecided, schema, @draft.values, requested, changes)
   }
 
   claim if @is_in_order(schema, running, requested, changes) {
-    favors_earlier(schema, running, requested, changes, Mixture {
-      values: @values,
-      undecided: @undecided,
-    })
+    favors_earlier(schema, running, requested, changes, @mixture())
   }
 }
 
@@ -188,17 +190,17 @@ proof fn Search.looks_for_the_rest(
 ) {
   require @is_ready(schema, running, requested) and @open.has(other)
   require every field in trying.open { @open.has(field) }
-  require every field: Text { is_same(trying.values, @values, field) }
+  require every field: Text { is_same(trying.draft.values, @draft.values, field) }
   require every field in @open {
     field == other or trying.open.has(field) or left_out.has(field)
   }
 
   claim trying.is_ready(schema, running, requested)
-  claim is_either(trying.values, running, requested, other) and schema.fields.has(other)
+  claim is_either(trying.draft.values, running, requested, other) and schema.fields.has(other)
   claim every goal: Map<Text, Value> {
     if @can_reach(goal, running, requested)
-        and every field in left_out { is_same(goal, @values, field) } {
-      is_same(goal, @values, other) or trying.can_switch_to(goal, running, requested, other)
+        and every field in left_out { is_same(goal, @draft.values, field) } {
+      is_same(goal, @draft.values, other) or trying.can_switch_to(goal, running, requested, other)
     }
   }
 }
