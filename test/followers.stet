@@ -1,29 +1,55 @@
-// Times a request in which 10,000 fields follow `cap`, which is held by the fixed field `hard`.
-// Every field goes from 1 to 2.
+// Times requests in which 10,000 fields follow `cap`, which is held by the fixed field `hard`.
+// Every field goes from 1 to 2. Each follower takes a whole search, so these take minutes if a try
+// pays for the constraints that it doesn't come to.
 import reconfig { Schema, Settings }
+
+type Shape =
+  // cap is declared first, and is at most hard.
+  | plain
+  // cap is declared last, so it can't be ruled out before the others have their turns.
+  | late
+  // cap and `other` share the room under hard, so it takes a search to rule it out.
+  | shared_room
+  // Each follower has a second constraint, which is far from its first.
+  | doubled
 
 fn at_most(values: [Int]) -> Bool { values[0] <= values[1] }
 fn are_equal(values: [Int]) -> Bool { values[0] == values[1] }
+fn fit_in_last(values: [Int]) -> Bool { values[0] + values[1] <= 2 * values[2] }
 
-fn passes() -> Bool {
-  followers = List.filled_by(10_000, at => "v{at + 1}")
+fn schema_of(shape: Shape, names: [Text], followers: [Text]) -> Schema<Int> {
   var schema = Schema<Int>.new()
-  schema.add_immediate("cap")
-  schema.add_fixed("hard", ["db"])
-  for name in followers {
-    schema.add_immediate(name)
-    schema.add_constraint("follows", [name, "cap"], are_equal)
+  for name in names {
+    if name == "hard" { schema.add_fixed(name, ["db"]) } else { schema.add_immediate(name) }
   }
 
-  schema.add_constraint("held", ["cap", "hard"], at_most)
+  for name in followers { schema.add_constraint("follows", [name, "cap"], are_equal) }
+  match shape {
+    :plain | :late => schema.add_constraint("held", ["cap", "hard"], at_most)
+    :shared_room => schema.add_constraint("held", ["cap", "other", "hard"], fit_in_last)
+    :doubled => {
+      for name in followers { schema.add_constraint("under", [name, "cap"], at_most) }
+      schema.add_constraint("held", ["cap", "hard"], at_most)
+    }
+  }
 
-  names = ["cap", "hard"] + followers
-  var settings = Settings.new(schema, Map.of(names, name => (name, 1)))
+  schema
+}
+
+fn passes(shape: Shape) -> Bool {
+  followers = List.filled_by(10_000, at => "v{at + 1}")
+  names = match shape {
+    :plain | :doubled => ["cap", "hard"] + followers
+    :late => followers + ["cap", "hard"]
+    :shared_room => ["cap", "other", "hard"] + followers
+  }
+
+  var settings = Settings.new(schema_of(shape, names, followers), Map.of(names, name => (name, 1)))
   start = Clock.monotonic()
   plan = settings.request(Map.of(names, name => (name, 2)))
   restarted = settings.restart(["db"])
   took = Clock.monotonic() - start
-  Console.print("{followers.size} followers in {took}")
+  Console.print("{shape.name}: {followers.size} followers in {took}")
   if took > 10s {
     Log.line("that has to take under 10 seconds")
     return false
@@ -36,5 +62,5 @@ fn passes() -> Bool {
 }
 
 fn main() -> u8 {
-  if passes() { 0 } else { 1 }
+  if Shape.all.all(shape => passes(shape)) { 0 } else { 1 }
 }
