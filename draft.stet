@@ -5,6 +5,7 @@
 // copied when a test first needs it, and that copy is then lent to each later test.
 
 import ./schema { Schema }
+import ./trail { Place, Suspect, Trail }
 
 internal type Draft<Value: Owned + Copy + Equal> {
   schema: read Schema<Value>,
@@ -14,6 +15,8 @@ internal type Draft<Value: Owned + Copy + Equal> {
   internal readonly values: ProofOnly<Map<Text, Value>>,
   // There's one for each field, in the order that they were declared.
   slots: List<Slot<Value>>,
+  // The switches that can still be undone.
+  trail: Trail<Value>,
 }
 
 type Slot<Value: Owned + Copy + Equal> {
@@ -31,7 +34,7 @@ internal fn Draft.new(
   requested: Map<Text, Value>,
 ) -> Draft<Value> {
   slots = List.filled(schema.fields.size, Slot<Value> {})
-  Draft { schema, running, requested, values: proof_only(running), slots }
+  Draft { schema, running, requested, values: proof_only(running), slots, trail: Trail.new(schema) }
 }
 
 internal fn Draft.is_applied(self, name: Str) -> Bool {
@@ -40,11 +43,33 @@ internal fn Draft.is_applied(self, name: Str) -> Bool {
 
 // Applies a field's change, or takes it back if it's applied.
 internal fn Draft.switch(edit self, name: Str) {
-  edit slot = @slots[@schema.position_of(name)]
+  field = @schema.position_of(name)
+  @trail.push(field)
+  @flip(field)
+}
+
+// Undoes the latest switch that hasn't been kept, and returns whether there was one.
+internal fn Draft.undo(edit self) -> ignorable Bool {
+  field = @trail.pop() else return false
+  @flip(field)
+  true
+}
+
+internal fn Draft.keep_switches(edit self) {
+  while @trail.pop() is not none {}
+}
+
+fn Draft.flip(edit self, field: Size) {
+  edit slot = @slots[field]
   slot.is_applied = not slot.is_applied
   swap(edit slot.copies, edit slot.other_copies)
-  @values =
-    proof_only(with_value(@values, name, if slot.is_applied { @requested } else { @running }))
+  @values = proof_only(
+    with_value(
+      @values,
+      @schema.fields.key_at(field),
+      if slot.is_applied { @requested } else { @running },
+    )
+  )
 }
 
 // Runs the test of the constraint at this position.
@@ -66,30 +91,12 @@ internal fn Draft.holds(edit self, position: Size) -> Bool {
   is_met
 }
 
-// Tests the constraints at these positions in turn, and returns how many come before a broken one.
-internal fn Draft.find_broken(edit self, suspects: [Size]) -> Size? {
-  proved require @schema.is_safe_order(suspects)
-  proved require every position, constraint in @schema.constraints {
-    constraint.is_met(@values) or suspects.has(position)
-  }
-
-  claim if result is some(at) {
-    at < suspects.size
-      and suspects[at] < @schema.constraints.size
-      and not @schema.constraints[suspects[at]].is_met(@values)
-      and every position, constraint in @schema.constraints {
-        constraint.is_met(@values) or suspects[at..].has(position)
-      }
-  } else {
-    @schema.allows(@values)
-  }
-
-  for at, position in suspects {
-    invariant every other, constraint in @schema.constraints {
-      constraint.is_met(@values) or suspects[at..].has(other)
-    }
-
-    if not @holds(position) { return at }
+// Tests the suspects in turn from this place on, and returns the first that's broken.
+internal fn Draft.find_broken(edit self, from: Place) -> Suspect? {
+  var place = from
+  while @trail.suspect(place) is some(suspect) {
+    if not @holds(suspect.position) { return suspect }
+    place = suspect.next
   }
 
   none
@@ -130,6 +137,8 @@ internal fn Draft.to_map(self) -> Map<Text, Value> {
 
   values
 }
+
+internal spec fn Draft.switched(self) -> [Text] { @trail.names }
 
 fn with_value<Value: Owned + Copy + Equal>(
   values: Map<Text, Value>,

@@ -15,6 +15,7 @@ part pairing, proofs/harmless, proofs/pairs, proofs/search, proofs/tries
 
 import ./draft { Draft }
 import ./schema { Constraint, Schema }
+import ./trail { Place }
 
 // How many combinations one search may try. It also limits the depth of the recursion.
 pub type SearchLimit = Int where it >= 1
@@ -167,6 +168,8 @@ fn avoid_clashes<Value: Owned + Copy + Equal>(
     draft.switch(name)
   }
 
+  draft.keep_switches()
+
   // A constraint can only be broken if it's among the suspects.
   var suspects = List.filled_by(schema.constraints.size, position => Size(position))
   var applied = Set.of(changes)
@@ -256,6 +259,7 @@ fn take_back<Value: Owned + Copy + Equal>(
 
     if not applied.swap_remove(name) { continue }
     draft.switch(name)
+    draft.keep_switches()
     disturbed.extend(schema.fields[name].constraints)
   }
 
@@ -309,7 +313,7 @@ fn Search.take_turn(
   name = changes[at]
   if not @open.has(name) { return }
   prove every group: List<Text> {
-    if schema.separates(group, changes) and group.has(name) { @stays_in(schema, group, name, []) }
+    if schema.separates(group, changes) and group.has(name) { @stays_in(schema, group, name) }
   }
 
   spec start = self
@@ -370,7 +374,7 @@ fn Search.decide(
 
   claim if result is :gave_up {
     every group: List<Text> {
-      if (old self).stays_in(schema, group, name, []) { not is_small(schema, group, limit) }
+      if (old self).stays_in(schema, group, name) { not is_small(schema, group, limit) }
     }
   }
 
@@ -386,7 +390,8 @@ fn Search.decide(
 
   @tries_left = limit
   spec start = self
-  attempt = @try_switch(schema, running, requested, name, [])
+  attempt = @try_switch(schema, running, requested, name, Place {})
+  @draft.keep_switches()
   proof before.spares_at_first(@draft.values, schema, running, requested, name)
   proof before.spares_from(start, @draft.values, schema, running, requested, name)
   if attempt is :gave_up { @open.add(name) }
@@ -394,22 +399,18 @@ fn Search.decide(
 }
 
 // Applies the change to `name`, or takes it back if it's applied, and does the same to any open
-// changes that this needs. If it can't, it leaves the values as they were. `unchecked` has the
-// position of every constraint that may be broken, apart from those that read `name`.
+// changes that this needs. If it can't, it leaves the values as they were. Only the suspects
+// `from` this place on may be broken.
 fn Search.try_switch(
   edit self,
   schema: Schema<Value>,
   running: Map<Text, Value>,
   requested: Map<Text, Value>,
   name: Str,
-  unchecked: [Size],
+  from: Place,
 ) -> Attempt {
   proved require @is_ready(schema, running, requested) and not @open.has(name)
   proved require is_either(@draft.values, running, requested, name) and schema.fields.has(name)
-  proved require schema.is_safe_order(unchecked)
-  proved require every position, constraint in schema.constraints {
-    constraint.is_met(@draft.values) or unchecked.has(position) or constraint.fields.has(name)
-  }
 
   claim if result is :succeeded {
     schema.allows(@draft.values)
@@ -432,12 +433,7 @@ fn Search.try_switch(
   // It tries each combination of the open changes that are linked to this one at most once. If the
   // constraints only link pairs, it never has a choice, so it tries each of those changes once.
   claim if result is :gave_up { @tries_left == 0 }
-  claim (old self).needs_few_tries(
-    schema,
-    name,
-    unchecked,
-    tries_wanted(old @tries_left, @tries_left, result),
-  )
+  claim (old self).needs_few_tries(schema, name, tries_wanted(old @tries_left, @tries_left, result))
 
   // No combination is tried for free, and none once the tries have run out.
   claim result is :gave_up or @tries_left < old @tries_left
@@ -447,25 +443,24 @@ fn Search.try_switch(
   decreases @open.size
 
   spec start = self
-  proof @affords_first_try(schema, name, unchecked)
+  proof @affords_first_try(schema, name)
   if @tries_left == 0 { return :gave_up }
   @spend_try()
 
   @draft.switch(name)
-  suspects = schema.with_readers(unchecked, name)
 
   proof breaks_only_readers(schema, old @draft.values, @draft.values, name)
   proof start.spares_at_first(@draft.values, schema, running, requested, name)
 
   // If nothing is broken, this one switch is the answer.
   prove (old self).can_switch_to(@draft.values, running, requested, name)
-  broken_at = @draft.find_broken(suspects) else return :succeeded
+  suspect = @draft.find_broken(from) else return :succeeded
 
   spec tried = self
 
   // A switch that didn't help stays out while the rest are tried, so no combination is tried twice.
   var attempt = Attempt.impossible, left_out = List<Text>()
-  broken = schema.constraints[suspects[broken_at]]
+  broken = schema.constraints[suspect.position]
   for at, other in broken.fields {
     invariant every field in broken.fields[..at] { not @open.has(field) }
     invariant every goal: Map<Text, Value> {
@@ -487,38 +482,22 @@ fn Search.try_switch(
     // The changes that are left out stay closed, which leaves enough tries for the rest.
     invariant every field in left_out { not @open.has(field) }
     invariant @open.size + left_out.size <= old @open.size
-    invariant start.can_afford(self, schema, name, unchecked, broken.fields)
+    invariant start.can_afford(self, schema, name, broken.fields)
 
     spec before = self
 
     // The tries are paid for from here, before `other` is closed.
-    prove start.can_afford(
-      before,
-      schema,
-      name,
-      unchecked,
-      schema.constraints[suspects[broken_at]].fields,
-    )
+    prove start.can_afford(before, schema, name, schema.constraints[suspect.position].fields)
 
     if not @open.swap_remove(other) { continue }
     spec trying = self
-    proof passes_suspects_on(schema, tried.draft.values, @draft.values, suspects, broken_at, other)
     proof tried.looks_for_the_rest(trying, schema, running, requested, left_out, other)
 
     // allow(deep-input): each level uses up one of the tries, which the caller limits.
-    attempt = @try_switch(schema, running, requested, other, suspects[broken_at + 1..])
-    proof start.pays_for_try(
-      before, trying, self, schema, name, unchecked, suspects, broken_at, other, attempt,
-    )
+    attempt = @try_switch(schema, running, requested, other, suspect.next)
+    proof start.pays_for_try(before, trying, self, schema, name, suspect.position, other, attempt)
     proof start.spares_while_mending(
-      tried.draft.values,
-      trying,
-      @draft.values,
-      schema,
-      running,
-      requested,
-      name,
-      suspects[broken_at],
+      tried.draft.values, trying, @draft.values, schema, running, requested, name, suspect.position,
       other,
     )
 
@@ -543,10 +522,10 @@ fn Search.try_switch(
   }
 
   proof same_verdict(broken, tried.draft.values)
-  proof start.affords_stopping(self, schema, name, unchecked, broken.fields)
+  proof start.affords_stopping(self, schema, name, broken.fields)
 
   @open.extend(left_out)
-  if attempt is not :succeeded { @draft.switch(name) }
+  if attempt is not :succeeded { @draft.undo() }
   attempt
 }
 

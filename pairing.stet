@@ -107,16 +107,17 @@ fn Search.try_pair(
     @undecided.size < old @undecided.size
   }
 
-  @draft.switch(name)
-  if partner != name { @draft.switch(partner) }
-  suspects = schema.with_readers(schema.fields[name].constraints, partner)
-  proof only_pair_matters(schema, requested, old @draft.values, @draft.values, name, partner)
-  if @draft.find_broken(suspects) is some(at) {
-    if partner != name { @draft.switch(partner) }
-    @draft.switch(name)
-    return suspects[at]
+  for field in [name, partner] {
+    if not @draft.is_applied(field) { @draft.switch(field) }
   }
 
+  proof only_pair_matters(schema, requested, old @draft.values, @draft.values, name, partner)
+  if @draft.find_broken(Place {}) is some(broken) {
+    while @draft.undo() {}
+    return broken.position
+  }
+
+  @draft.keep_switches()
   @undecided.swap_remove(name)
   @undecided.swap_remove(partner)
   none

@@ -312,7 +312,7 @@ fn remainder<Value: Owned + Copy + Equal>(
     } else {
       draft.switch(name)
       broken = draft.broken_by(name)
-      draft.switch(name)
+      draft.undo()
       if mixture.undecided.has(name) { :undecided(broken) } else { :clashes(broken) }
     }
 

@@ -271,19 +271,6 @@ fn Schema.reads_all(self, position: Size, names: [Text]) -> Bool {
   names.all(name => @fields[name].is_read_by(position))
 }
 
-// Adds the constraints that read a field to a list of those that need testing. Any that it already
-// has are moved to the end with the rest, since they may rely on those.
-internal fn Schema.with_readers(self, suspects: [Size], name: Str) -> List<Size> {
-  claim every position: Size {
-    result.has(position) == (suspects.has(position) or @fields[name].constraints.has(position))
-  }
-
-  claim if @is_safe_order(suspects) { @is_safe_order(result) }
-
-  field = @fields[name]
-  suspects.filter(position => not field.is_read_by(position)) + field.constraints
-}
-
 // Lists some of the fields in the order that they were declared.
 internal fn Schema.in_declared_order(self, names: Set<Text>) -> List<Text> {
   claim result.size == names.size and every name: Text { result.has(name) == names.has(name) }
@@ -295,7 +282,7 @@ internal fn Schema.position_of(self, name: Str) -> Size {
   @fields.position(name) else panic("it isn't a field")
 }
 
-fn Field.is_read_by(self, position: Size) -> Bool {
+internal fn Field.is_read_by(self, position: Size) -> Bool {
   claim if is_rising(@constraints) { result == @constraints.has(position) }
 
   @constraints.get(@constraints.partition_point(reader => reader < position)) == position

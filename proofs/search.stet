@@ -154,30 +154,6 @@ proof fn breaks_only_readers<Value: Owned + Copy + Equal>(
   }
 }
 
-// The next search needn't be told of the broken constraint, since that reads its own field.
-proof fn passes_suspects_on<Value: Owned + Copy + Equal>(
-  schema: Schema<Value>,
-  tried: Map<Text, Value>,
-  values: Map<Text, Value>,
-  suspects: [Size],
-  broken_at: Size,
-  other: Str,
-) {
-  require broken_at < suspects.size and suspects[broken_at] < schema.constraints.size
-  require schema.constraints[suspects[broken_at]].fields.has(other)
-  require every field: Text { is_same(values, tried, field) }
-  require every position, constraint in schema.constraints {
-    constraint.is_met(tried) or suspects[broken_at..].has(position)
-  }
-
-  claim if schema.is_safe_order(suspects) { schema.is_safe_order(suspects[broken_at + 1..]) }
-  claim every position, constraint in schema.constraints {
-    constraint.is_met(values)
-      or suspects[broken_at + 1..].has(position)
-      or constraint.fields.has(other)
-  }
-}
-
 // If a mixture switches `other` and none of the fields left out, the next search looks for it.
 proof fn Search.looks_for_the_rest(
   self,

@@ -22,14 +22,8 @@ spec fn Search.settles_small_groups(
 }
 
 // Whether a search from `name` can only come to the group's fields. No constraint links those to
-// another open change, and each unchecked one reads a field of the group that's already switched.
-spec fn Search.stays_in(
-  self,
-  schema: Schema<Value>,
-  group: [Text],
-  name: Str,
-  unchecked: [Size],
-) -> Bool {
+// another open change, and all that's been switched so far is in the group.
+spec fn Search.stays_in(self, schema: Schema<Value>, group: [Text], name: Str) -> Bool {
   group.has(name)
     and (every constraint in schema.constraints {
       every inside in constraint.fields {
@@ -38,11 +32,7 @@ spec fn Search.stays_in(
         }
       }
     })
-    and every position in unchecked {
-      position < schema.constraints.size and any field in schema.constraints[position].fields {
-        group.has(field) and not @open.has(field)
-      }
-    }
+    and every field in @draft.switched() { group.has(field) and not @open.has(field) }
 }
 
 // How many of a group's fields are in a set.
@@ -67,16 +57,10 @@ spec fn tries_wanted(before: Int, after: Int, attempt: Attempt) -> Int {
 }
 
 // Whether this is no more than the most tries for any group that a search from `name` stays in.
-spec fn Search.needs_few_tries(
-  self,
-  schema: Schema<Value>,
-  name: Str,
-  unchecked: [Size],
-  tries: Int,
-) -> Bool {
+spec fn Search.needs_few_tries(self, schema: Schema<Value>, name: Str, tries: Int) -> Bool {
   opaque
   every group: List<Text> {
-    if @stays_in(schema, group, name, unchecked) { tries <= most_tries(schema, group, @open) }
+    if @stays_in(schema, group, name) { tries <= most_tries(schema, group, @open) }
   }
 }
 
@@ -87,13 +71,12 @@ spec fn Search.can_afford(
   now: Search<Value>,
   schema: Schema<Value>,
   name: Str,
-  unchecked: [Size],
   fields: [Text],
 ) -> Bool {
   opaque
   used = @tries_left - now.tries_left
   every group: List<Text> {
-    if @stays_in(schema, group, name, unchecked) {
+    if @stays_in(schema, group, name) {
       among(group, now.open) <= among(group, @open)
         and if schema.links_only_pairs(group) {
           used == 1
@@ -107,12 +90,12 @@ spec fn Search.can_afford(
 }
 
 // A search can afford its first try, and then has all the rest to spend.
-proof fn Search.affords_first_try(self, schema: Schema<Value>, name: Str, unchecked: [Size]) {
-  claim @needs_few_tries(schema, name, unchecked, 1)
+proof fn Search.affords_first_try(self, schema: Schema<Value>, name: Str) {
+  claim @needs_few_tries(schema, name, 1)
   claim every now: Search<Value> {
     every fields: List<Text> {
       if identical(now.open, @open) and now.tries_left == @tries_left - 1 {
-        @can_afford(now, schema, name, unchecked, fields)
+        @can_afford(now, schema, name, fields)
       }
     }
   }
@@ -124,11 +107,10 @@ proof fn Search.affords_stopping(
   now: Search<Value>,
   schema: Schema<Value>,
   name: Str,
-  unchecked: [Size],
   fields: [Text],
 ) {
-  claim if @can_afford(now, schema, name, unchecked, fields) {
-    @needs_few_tries(schema, name, unchecked, @tries_left - now.tries_left)
+  claim if @can_afford(now, schema, name, fields) {
+    @needs_few_tries(schema, name, @tries_left - now.tries_left)
   }
 }
 
@@ -141,22 +123,18 @@ proof fn Search.pays_for_try(
   after: Search<Value>,
   schema: Schema<Value>,
   name: Str,
-  unchecked: [Size],
-  suspects: [Size],
-  broken_at: Size,
+  broken: Size,
   other: Str,
   attempt: Attempt,
 ) {
   require schema.fields.has(name) and not @open.has(name)
-  require every position in suspects {
-    unchecked.has(position) or schema.fields[name].constraints.has(position)
-  }
+  require trying.draft.switched() == @draft.switched() + [name]
+  require broken < schema.constraints.size
 
-  require broken_at < suspects.size and suspects[broken_at] < schema.constraints.size
-
-  spec fields = schema.constraints[suspects[broken_at]].fields
+  spec fields = schema.constraints[broken].fields
   spec tries = tries_wanted(trying.tries_left, after.tries_left, attempt)
 
+  require any field in fields { trying.draft.switched().has(field) }
   require fields.has(other) and before.open.has(other) and trying.tries_left == before.tries_left
   require every field in before.open { @open.has(field) }
   require every field: Text {
@@ -164,26 +142,17 @@ proof fn Search.pays_for_try(
       and after.open.has(field) == trying.open.has(field)
   }
 
-  require @can_afford(before, schema, name, unchecked, fields)
-  require trying.needs_few_tries(schema, other, suspects[broken_at + 1..], tries)
+  require @can_afford(before, schema, name, fields)
+  require trying.needs_few_tries(schema, other, tries)
 
-  claim attempt is :gave_up or @can_afford(after, schema, name, unchecked, fields)
-  claim @needs_few_tries(
-    schema,
-    name,
-    unchecked,
-    tries_wanted(@tries_left, after.tries_left, attempt),
-  )
+  claim attempt is :gave_up or @can_afford(after, schema, name, fields)
+  claim @needs_few_tries(schema, name, tries_wanted(@tries_left, after.tries_left, attempt))
 
   fewer_among(trying.open, before.open, other)
   same_among(after.open, trying.open)
   prove every group: List<Text> {
-    if @stays_in(schema, group, name, unchecked) { @stays_in(schema, group, name, suspects) }
-  }
-
-  prove every group: List<Text> {
-    if @stays_in(schema, group, name, unchecked) {
-      trying.stays_in(schema, group, other, suspects[broken_at + 1..])
+    if @stays_in(schema, group, name) {
+      trying.stays_in(schema, group, other)
         and 2 * combinations(among(group, trying.open)) <= combinations(among(group, before.open))
         and (not schema.links_only_pairs(group)
           or every field in fields { not trying.open.has(field) })
