@@ -2,6 +2,7 @@
 import reconfig { Schedule, Schema, Settings, Stage }
 
 fn are_equal(values: [Int]) -> Bool { values.all(value => value == values[0]) }
+fn are_positive(values: [Int]) -> Bool { values.all(value => value > 0) }
 fn fit_in_first(values: [Int]) -> Bool { values[1..].sum() <= values[0] }
 
 fn numbered(prefix: Str, first: Int, last: Int) -> List<Text> {
@@ -91,10 +92,57 @@ fn lockstep_passes() -> Bool {
   })
 }
 
+// Why no set of services is ready while db is spared.
+type Obstacle =
+  // Their fields are over a budget.
+  | budget
+  // They are, and it also holds back a few immediate changes.
+  | mixed_budget
+  // They have to change together, and are over a budget that holds back many immediate changes.
+  | lockstep_in_budget
+  // They'd fit, but each one's restart frees an earlier field, which takes the room.
+  | rivals
+
+// Returns a server that also has 50 held changes that nothing links to the services.
+fn blocked(obstacle: Obstacle) -> Server {
+  var server = Server {}
+  for name in v { server.add(name, []) }
+  server.add_budget("cap", v, room: 50)
+
+  fixed = numbered("fixed", 1, 50)
+  immediate = numbered("immediate", 1, match obstacle {
+    :budget => 0
+    :mixed_budget => 3
+    :lockstep_in_budget | :rivals => 50
+  })
+
+  for name in immediate { server.add(name, []) }
+  server.deal(fixed)
+  if obstacle is not :rivals { server.add_budget("shared cap", immediate + fixed, room: 0) }
+  if obstacle is :lockstep_in_budget { server.schema.add_constraint("equal", fixed, are_equal) }
+  if obstacle is :rivals {
+    server.schema.add_constraint("link", fixed, are_positive)
+    server.deal(numbered("slots", 1, 50))
+    for at, rival in immediate {
+      server.schema.add_constraint("slots", ["slots{at + 1}", rival], fit_in_first)
+      server.add_budget("cap{at}", [rival, fixed[at]], room: 1)
+    }
+  }
+
+  server
+}
+
+fn obstacle_passes(obstacle: Obstacle) -> Bool {
+  server = blocked(obstacle)
+  waiting = server.running.keys().filter(name => not v[..50].has(name))
+  server.schedules(obstacle.name, ["db"], Schedule { stages: [], waiting })
+}
+
 fn main() -> u8 {
   passed = unrelated_budget_passes()
     and shared_budget_passes(0)
     and shared_budget_passes(5)
     and lockstep_passes()
+    and Obstacle.all.all(obstacle => obstacle_passes(obstacle))
   if passed { 0 } else { 1 }
 }

@@ -84,6 +84,25 @@ fn padding_passes(seed: Int) -> Bool {
   answers(seed, numbered(10_000)) == expected and is_quick("padded values", start)
 }
 
+fn have_one_amount(values: [Value]) -> Bool {
+  values.all(value => value.amount() == values[0].amount())
+}
+
+// Ten services have to change their 100 lists together, so all 1,023 sets of them are tried.
+fn services_pass() -> Bool {
+  lists = numbered(100)
+  var schema = Schema<Value>.new()
+  for at, name in lists { schema.add_fixed(name, ["c{at % 10}"]) }
+  schema.add_constraint("one size", lists, have_one_amount)
+
+  var settings = Settings.new(schema, Map.of(lists, name => (name, hosts(10_000))))
+  _ = settings.request(Map.of(lists, name => (name, hosts(11_000))))
+  start = Clock.monotonic()
+  schedule = settings.schedule()
+  is_quick("services", start) and schedule.stages is [stage] and stage.fields == lists
+}
+
 fn main() -> u8 {
-  if blocklists_pass() and [1, 2, 3, 4].all(seed => padding_passes(seed)) { 0 } else { 1 }
+  passed = blocklists_pass() and [1, 2, 3, 4].all(seed => padding_passes(seed)) and services_pass()
+  if passed { 0 } else { 1 }
 }
