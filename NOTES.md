@@ -31,7 +31,7 @@ None.
 - Repeating the last accepted request, or restarting only components that no pending field needs, may apply changes that were undecided. If nothing is undecided, it changes no running value. So I have to apply the plan of every call.
 - A reason describes the latest call. A fixed field that a restart couldn't apply has `clashes`, and goes back to `needs_restart` at the next request.
 - A change that reaches the search limit gets a second search once others have been decided, and then it's tried by itself. If that rules it out, it has `clashes`, unless a later field's change was applied first. Then it stays `undecided`, since it might have had that one's room.
-- At the default limit or above, the changes that are still undecided are then tried alone and in pairs, earliest field first, each with the earliest partner that will do. Those that are left stay `undecided`. Below the default, that step is skipped.
+- At the default limit or above, the undecided changes that haven't been ruled out are then tried alone and in pairs, earliest field first, each with the earliest partner that will do. Those that are left stay `undecided`. Below the default, that step is skipped.
 - A refusal lists each unknown field and NaN in the order that I gave them, then each missing field, and then each constraint that's found to be broken, both in declared order. It leaves out a constraint that reads a missing field or a NaN, or relies on a broken one.
 - Values are compared by `==` alone, so a reordered Map or Set isn't a change, and nor is going from 0.0 to -0.0.
 - A schedule is for the settings as they stand. After another request, or a restart that isn't its next stage, I have to ask again.

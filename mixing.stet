@@ -9,7 +9,7 @@
 // A change that's applied before its own turn stays open until then, and a search may take it back.
 // So it can't use up the room of a change that comes before it.
 //
-// Last, pairing.stet tries the changes that are still undecided, alone and two at a time.
+// Last, pairing.stet tries the changes that are still open, alone and two at a time.
 
 part pairing, proofs/harmless, proofs/pairs, proofs/search, proofs/tries
 
@@ -129,7 +129,7 @@ internal fn mix<Value: Owned + Copy + Equal>(
   }
 
   proof search.ends_well(schema, running, requested, changes)
-  proof pigeonhole(search.undecided.keys(), name => name, changes)
+  proof pigeonhole(search.open.keys(), name => name, changes)
   spec searched = search
 
   // A caller who lowers the limit has asked for less work.

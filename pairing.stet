@@ -1,4 +1,4 @@
-// Applies the undecided changes that are valid alone or with one partner. The search can miss
+// Applies the open changes that are valid alone or with one partner. The search can miss
 // those, since it may spend all of its tries on combinations that have one hopeless change.
 
 part of mixing
@@ -7,7 +7,7 @@ part of mixing
 // slow down a constraint over very many changes.
 const largest_paired_group = 40
 
-// Goes on until no undecided change can be applied, since applying some may make room for others.
+// Goes on until no open change can be applied, since applying some may make room for others.
 fn Search.apply_pairs(
   edit self,
   schema: Schema<Value>,
@@ -18,7 +18,7 @@ fn Search.apply_pairs(
   claim schema.allows(@draft.values) and @builds_on(old self, requested)
   claim every name in changes { @has_tried_pairs(schema, requested, name) }
   claim if succeeds {
-    Search.try_pair.calls.size <= 40 * changes.size * old @undecided.size
+    Search.try_pair.calls.size <= 40 * changes.size * old @open.size
   }
 
   // No pair is tried for free.
@@ -26,20 +26,20 @@ fn Search.apply_pairs(
   claim terminates
 
   spec var rounds = 0
-  while not @undecided.is_empty() {
+  while not @open.is_empty() {
     invariant schema.allows(@draft.values) and @builds_on(old self, requested)
-    invariant 0 <= rounds and rounds + @undecided.size <= old @undecided.size
+    invariant 0 <= rounds and rounds + @open.size <= old @open.size
     invariant Search.try_pair.calls.size <= 40 * changes.size * rounds
-    decreases @undecided.size
+    decreases @open.size
 
     spec start = self
-    undecided_before = @undecided.size
+    open_before = @open.size
     for at, name in changes {
       // A round only applies changes, and until it applies one, all that it has tried still stands.
       invariant schema.allows(@draft.values) and @builds_on(old self, requested)
       invariant Search.try_pair.calls.size <= 40 * changes.size * rounds + 40 * at
-      invariant @undecided.size < undecided_before
-        or (identical(@undecided, start.undecided)
+      invariant @open.size < open_before
+        or (identical(@open, start.open)
           and every other in changes[..at] { start.has_tried_pairs(schema, requested, other) })
 
       proof @tries_carry_over(start, schema, requested)
@@ -48,20 +48,19 @@ fn Search.apply_pairs(
 
     spec rounds += 1
     proof start.tries_carry_over(self, schema, requested)
-    if @undecided.size == undecided_before { break }
+    if @open.size == open_before { break }
   }
 }
 
-// Applies a change if it's undecided, and is valid alone or with one other that is.
+// Applies a change if it's open, and is valid alone or with one other that is.
 fn Search.pair_up(edit self, schema: Schema<Value>, requested: Map<Text, Value>, name: Str) {
   proved require schema.allows(@draft.values)
   claim schema.allows(@draft.values) and @builds_on(old self, requested)
-  claim @undecided.size < old @undecided.size
-    or (identical(@undecided, old @undecided)
-      and (old self).has_tried_pairs(schema, requested, name))
+  claim @open.size < old @open.size
+    or (identical(@open, old @open) and (old self).has_tried_pairs(schema, requested, name))
   claim if succeeds { Search.try_pair.calls.size <= 40 }
 
-  if not @undecided.has(name) { return }
+  if not @open.has(name) { return }
   broken = @try_pair(schema, requested, name, name) else return
 
   // A partner has to mend the broken constraint, so it's one of that one's fields.
@@ -71,13 +70,13 @@ fn Search.pair_up(edit self, schema: Schema<Value>, requested: Map<Text, Value>,
   }
 
   prove pair_clashes(schema, requested, old @draft.values, name, name)
-  partners = Set.of(fields.filter(other => other != name and @undecided.has(other)))
+  partners = Set.of(fields.filter(other => other != name and @open.has(other)))
   proof @links_partners(schema, broken, name, partners)
   if partners.size >= largest_paired_group { return }
 
   in_order = schema.in_declared_order(partners)
   for at, partner in in_order {
-    invariant identical(@undecided, old @undecided) and Search.try_pair.calls.size <= 1 + at
+    invariant identical(@open, old @open) and Search.try_pair.calls.size <= 1 + at
     invariant every other in in_order[..at] {
       pair_clashes(schema, requested, old @draft.values, name, other)
     }
@@ -95,16 +94,16 @@ fn Search.try_pair(
   name: Str,
   partner: Str,
 ) -> Size? {
-  proved require schema.allows(@draft.values) and @undecided.has(name) and @undecided.has(partner)
+  proved require schema.allows(@draft.values) and @open.has(name) and @open.has(partner)
   claim schema.allows(@draft.values) and @builds_on(old self, requested)
   claim if result is some(broken) {
-    identical(@undecided, old @undecided)
+    identical(@open, old @open)
       and broken < schema.constraints.size
       and pair_breaks(schema.constraints[broken], requested, old @draft.values, name, partner)
       and (schema.constraints[broken].fields.has(name)
         or schema.constraints[broken].fields.has(partner))
   } else {
-    @undecided.size < old @undecided.size
+    @open.size < old @open.size
   }
 
   for field in [name, partner] {
@@ -118,7 +117,10 @@ fn Search.try_pair(
   }
 
   @draft.keep_switches()
-  @undecided.swap_remove(name)
-  @undecided.swap_remove(partner)
+  for field in [name, partner] {
+    @open.swap_remove(field)
+    @undecided.swap_remove(field)
+  }
+
   none
 }

@@ -2,13 +2,16 @@
 
 part of mixing
 
-// Whether this is an earlier mixture, with some of its undecided changes applied.
+// Whether this is an earlier search, with some of its open changes applied.
 spec fn Search.builds_on(self, earlier: Search<Value>, requested: Map<Text, Value>) -> Bool {
   every name: Text {
-    if @undecided.has(name) == earlier.undecided.has(name) {
+    if @open.has(name) == earlier.open.has(name) {
       is_same(@draft.values, earlier.draft.values, name)
+        and @undecided.has(name) == earlier.undecided.has(name)
     } else {
-      earlier.undecided.has(name) and is_same(@draft.values, requested, name)
+      earlier.open.has(name)
+        and is_same(@draft.values, requested, name)
+        and not @undecided.has(name)
     }
   }
 }
@@ -30,22 +33,22 @@ spec fn pair_breaks<Value: Owned + Copy + Equal>(
   }
 }
 
-// Whether a change is linked to too many undecided ones to be in a group of up to 40.
+// Whether a change is linked to too many open ones to be in a group of up to 40.
 spec fn Search.is_crowded(self, schema: Schema<Value>, name: Str) -> Bool {
   opaque
   every group: List<Text> {
-    if group.has(name) and schema.separates(group, @undecided.keys()) { group.size > 40 }
+    if group.has(name) and schema.separates(group, @open.keys()) { group.size > 40 }
   }
 }
 
-// Whether a change is decided, or is in too large a group, or clashes with each undecided partner.
+// Whether a change is decided, or is in too large a group, or clashes with each open partner.
 spec fn Search.has_tried_pairs(
   self,
   schema: Schema<Value>,
   requested: Map<Text, Value>,
   name: Str,
 ) -> Bool {
-  not @undecided.has(name) or @is_crowded(schema, name) or every partner in @undecided {
+  not @open.has(name) or @is_crowded(schema, name) or every partner in @open {
     pair_clashes(schema, requested, @draft.values, name, partner)
   }
 }
@@ -57,7 +60,7 @@ proof fn Search.tries_carry_over(
   schema: Schema<Value>,
   requested: Map<Text, Value>,
 ) {
-  claim if identical(@undecided, other.undecided)
+  claim if identical(@open, other.open)
       and every name: Text { is_same(@draft.values, other.draft.values, name) } {
     every name: Text {
       if @has_tried_pairs(schema, requested, name) {
@@ -77,13 +80,13 @@ proof fn Search.links_partners(
 ) {
   require position < schema.constraints.size and schema.constraints[position].fields.has(name)
   require every other in partners {
-    other != name and @undecided.has(other) and schema.constraints[position].fields.has(other)
+    other != name and @open.has(other) and schema.constraints[position].fields.has(other)
   }
 
   claim partners.size < 40 or @is_crowded(schema, name)
 
   prove every group: List<Text> {
-    if group.has(name) and schema.separates(group, @undecided.keys()) { group.size > partners.size }
+    if group.has(name) and schema.separates(group, @open.keys()) { group.size > partners.size }
   } by {
     is_larger(group, partners, name)
   }
@@ -119,7 +122,7 @@ proof fn only_pair_matters<Value: Owned + Copy + Equal>(
   }
 }
 
-// What's true of the search's result is still true once more of its undecided changes are applied.
+// What's true of the search's result is still true once more of its open changes are applied.
 proof fn Search.keeps_promises(
   self,
   searched: Search<Value>,
@@ -128,32 +131,32 @@ proof fn Search.keeps_promises(
   requested: Map<Text, Value>,
   changes: [Text],
 ) {
-  require @builds_on(searched, requested) and every name in searched.undecided { changes.has(name) }
+  require @builds_on(searched, requested) and every name in searched.open { changes.has(name) }
   require applies_some(changes, running, requested, searched.draft.values)
-  require leaves_only(searched.undecided, schema, searched.draft.values, requested, changes)
+  require leaves_only(searched.open, schema, searched.draft.values, requested, changes)
   require favors_earlier(schema, running, requested, changes, searched.mixture())
   require applies_harmless(schema, running, requested, changes, searched.draft.values)
   claim applies_some(changes, running, requested, @draft.values)
-  claim leaves_only(@undecided, schema, @draft.values, requested, changes)
+  claim leaves_only(@open, schema, @draft.values, requested, changes)
   claim favors_earlier(schema, running, requested, changes, @mixture())
   claim applies_harmless(schema, running, requested, changes, @draft.values)
 }
 
-// Only undecided changes can still be applied, so it's enough to have tried the pairs of those.
+// Only open changes can still be applied, so it's enough to have tried the pairs of those.
 proof fn Search.has_no_pair_left(
   self,
   schema: Schema<Value>,
   requested: Map<Text, Value>,
   changes: [Text],
 ) {
-  require every name in @undecided { changes.has(name) }
-  require leaves_only(@undecided, schema, @draft.values, requested, changes)
+  require every name in @open { changes.has(name) }
+  require leaves_only(@open, schema, @draft.values, requested, changes)
   claim if every name in changes { @has_tried_pairs(schema, requested, name) } {
     leaves_no_pair(schema, requested, changes, @draft.values)
   }
 
   prove every group: List<Text> {
-    if schema.separates(group, changes) { schema.separates(group, @undecided.keys()) }
+    if schema.separates(group, changes) { schema.separates(group, @open.keys()) }
   }
 
   prove every name in changes {

@@ -133,7 +133,7 @@ proof fn Search.ends_well(
 ) {
   require @is_sound(schema, running, requested, changes)
   claim if @rules_out_rightly(schema, running, requested, changes) {
-    leaves_only(@undecided, schema, @draft.values, requested, changes)
+    leaves_only(@open, schema, @draft.values, requested, changes)
   }
 
   claim if @is_in_order(schema, running, requested, changes) {

@@ -124,3 +124,29 @@ test "of two partners that would do, the one that was declared first is applied"
   expect changed_by([1, -1, -1], []) == ["w1", "w2"]
   expect changed_by([1, 1, -1], []) == ["w1", "w3"]
 }
+
+fn is_lifted_or_unmoved(values: [Int]) -> Bool { values[0] == 1 or values[1] == 0 }
+
+// A schedule relies on this, since it tries a set of components without the unlinked changes.
+test "a change that isn't linked to a group has no bearing on which of its pairs are tried" {
+  set_time_limit(120s)
+  var schema = Schema<Int>.new()
+  blocked = List.filled_by(10, at => "blocked {at}")
+  names = weights(41) + blocked + ["log_level"]
+  for name in names { schema.add_immediate(name) }
+  schema.add_fixed("lifted", ["server"])
+
+  // w41's second search rules it out, which leaves 40. It stays undecided if the log level changes.
+  schema.add_constraint("stuck", ["lifted", "w41"] + blocked, is_lifted_or_unmoved)
+  schema.add_constraint("blocked", ["lifted"] + blocked, is_lifted_or_balanced)
+  schema.add_constraint("total", ["lifted"] + weights(41).reversed(), is_lifted_or_balanced)
+
+  running = Map.of(names + ["lifted"], name => (name, 0))
+  var wanted = Map.of(running.keys(), name => (name, 1000))
+  for (name, value) in [("w1", 1), ("w2", -1), ("lifted", 1), ("log_level", each(0, 1))] {
+    wanted[name] = value
+  }
+
+  var settings = Settings.new(schema, running)
+  expect settings.request(wanted).changed.filter(name => name != "log_level") == ["w1", "w2"]
+}
