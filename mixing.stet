@@ -11,7 +11,7 @@
 //
 // Last, pairing.stet tries the changes that are still open, alone and two at a time.
 
-part pairing, proofs/harmless, proofs/pairs, proofs/search, proofs/tries
+part pairing, readiness, proofs/harmless, proofs/pairs, proofs/search, proofs/tries
 
 import ./draft { Draft }
 import ./schema { Constraint, Schema }
@@ -48,27 +48,48 @@ internal fn mix<Value: Owned + Copy + Equal>(
   }
 
   proved require changes.all_distinct(name => name)
-  claim schema.allows(result.values) and applies_some(changes, running, requested, result.values)
+
+  var search = Search.new(schema, running, requested)
+  search.decide_all(schema, running, requested, changes, limit)
+  Mixture { values: search.draft.to_map(), undecided: search.undecided }
+}
+
+// Does the work of `mix`, on a draft that has no change applied.
+fn Search.decide_all(
+  edit self,
+  schema: Schema<Value>,
+  running: Map<Text, Value>,
+  requested: Map<Text, Value>,
+  changes: [Text],
+  limit: SearchLimit,
+) {
+  proved require schema.allows(running)
+  proved require every name in changes {
+    running.has(name) and requested.has(name) and schema.fields.has(name)
+  }
+
+  proved require changes.all_distinct(name => name)
+  claim schema.allows(@draft.values) and applies_some(changes, running, requested, @draft.values)
 
   // No valid mixture applies more, apart from the undecided changes.
-  claim leaves_only(result.undecided, schema, result.values, requested, changes)
+  claim leaves_only(@undecided, schema, @draft.values, requested, changes)
 
   // A change that isn't undecided only gives way to earlier ones.
-  claim favors_earlier(schema, running, requested, changes, result)
+  claim favors_earlier(schema, running, requested, changes, @mixture())
 
   // The limit is never reached in a small group of linked changes.
-  claim avoids_small_groups(result.undecided, schema, changes, limit)
+  claim avoids_small_groups(@undecided, schema, changes, limit)
 
   // In a group of up to 40, no change waits that could be applied alone or with one partner.
-  claim limit < 1024 or leaves_no_pair(schema, requested, changes, result.values)
+  claim limit < 1024 or leaves_no_pair(schema, requested, changes, @draft.values)
 
   // Changes that can't clash are applied, whatever the limit.
-  claim applies_harmless(schema, running, requested, changes, result.values)
+  claim applies_harmless(schema, running, requested, changes, @draft.values)
 
   // If the changes are valid all together, then they're all applied.
   claim every goal: Map<Text, Value> {
     if schema.allows(goal) and applies_all(changes, running, requested, goal) {
-      applies_all(changes, running, requested, result.values)
+      applies_all(changes, running, requested, @draft.values)
     }
   }
 
@@ -86,65 +107,62 @@ internal fn mix<Value: Owned + Copy + Equal>(
 
   claim terminates
 
-  var search = Search {
-    draft: avoid_clashes(schema, running, requested, changes),
-    open: Set.of(changes),
-    undecided: Set.of(changes),
-  }
+  avoid_clashes(schema, running, requested, changes, edit @draft)
+  @open = Set.of(changes)
+  @undecided = @open
+  @kept_until = 0
 
   var round = 0
   spec var allowed = 0
   loop {
-    invariant 0 <= round and round + search.open.size <= changes.size
+    invariant 0 <= round and round + @open.size <= changes.size
     invariant allowed == if round <= 2 { round * limit } else { 2 * limit + round - 2 }
     invariant Search.spend_try.calls.size <= changes.size * allowed
-    invariant round == 0 or avoids_small_groups(search.undecided, schema, changes, limit)
-    invariant search.is_sound(schema, running, requested, changes)
-    invariant search.rules_out_rightly(schema, running, requested, changes)
-    invariant search.is_in_order(schema, running, requested, changes)
-    invariant round > 0 or search.settles_small_groups(schema, changes, limit, 0)
-    invariant applies_harmless(schema, running, requested, changes, search.draft.values)
-    decreases search.open.size
+    invariant round == 0 or avoids_small_groups(@undecided, schema, changes, limit)
+    invariant @is_sound(schema, running, requested, changes)
+    invariant @rules_out_rightly(schema, running, requested, changes)
+    invariant @is_in_order(schema, running, requested, changes)
+    invariant round > 0 or @settles_small_groups(schema, changes, limit, 0)
+    invariant applies_harmless(schema, running, requested, changes, @draft.values)
+    decreases @open.size
 
     tries: SearchLimit = if round < searches_per_change { limit } else { 1 }
-    open_before = search.open.size
+    open_before = @open.size
     for at in 0..changes.size {
       invariant Search.spend_try.calls.size <= changes.size * allowed + at * tries
-      invariant round == 0 or avoids_small_groups(search.undecided, schema, changes, limit)
-      invariant search.open.size <= open_before
-      invariant search.is_sound(schema, running, requested, changes)
-      invariant search.rules_out_rightly(schema, running, requested, changes)
-      invariant search.is_in_order(schema, running, requested, changes)
-      invariant round > 0 or search.settles_small_groups(schema, changes, limit, at)
-      invariant applies_harmless(schema, running, requested, changes, search.draft.values)
+      invariant round == 0 or avoids_small_groups(@undecided, schema, changes, limit)
+      invariant @open.size <= open_before
+      invariant @is_sound(schema, running, requested, changes)
+      invariant @rules_out_rightly(schema, running, requested, changes)
+      invariant @is_in_order(schema, running, requested, changes)
+      invariant round > 0 or @settles_small_groups(schema, changes, limit, at)
+      invariant applies_harmless(schema, running, requested, changes, @draft.values)
 
-      search.take_turn(schema, running, requested, changes, at, tries)
+      @take_turn(schema, running, requested, changes, at, tries)
     }
 
     round += 1
     spec allowed += tries
 
     // Deciding one change can make another easy, so those that reached the limit get another turn.
-    if search.open.size == open_before { break }
+    if @open.size == open_before { break }
   }
 
-  proof search.ends_well(schema, running, requested, changes)
-  proof pigeonhole(search.open.keys(), name => name, changes)
-  spec searched = search
+  proof @ends_well(schema, running, requested, changes)
+  proof pigeonhole(@open.keys(), name => name, changes)
+  spec searched = self
 
   // A caller who lowers the limit has asked for less work.
-  if limit >= default_limit { search.apply_pairs(schema, requested, changes) }
+  if limit >= default_limit { @apply_pairs(schema, requested, changes) }
 
-  proof search.keeps_promises(searched, schema, running, requested, changes)
-  proof search.has_no_pair_left(schema, requested, changes)
+  proof @keeps_promises(searched, schema, running, requested, changes)
+  proof @has_no_pair_left(schema, requested, changes)
   proof all_are_harmless(schema, running, requested, changes)
 
   // This step can't go in that lemma, whose list may be one that no `List<Text>` could hold.
   prove if is_harmless(changes, schema, running, requested, changes) {
-    every name in changes { is_same(search.draft.values, requested, name) }
+    every name in changes { is_same(@draft.values, requested, name) }
   }
-
-  Mixture { values: search.draft.to_map(), undecided: search.undecided }
 }
 
 // Applies all of the changes, and then takes back those that a broken constraint reads, until none
@@ -154,14 +172,14 @@ fn avoid_clashes<Value: Owned + Copy + Equal>(
   running: Map<Text, Value>,
   requested: Map<Text, Value>,
   changes: [Text],
-) -> Draft<Value> {
+  edit draft: Draft<Value>,
+) {
   proved require schema.allows(running)
   proved require every name in changes { running.has(name) and requested.has(name) }
-  claim schema.allows(result.values) and applies_some(changes, running, requested, result.values)
-  claim applies_harmless(schema, running, requested, changes, result.values)
+  claim schema.allows(draft.values) and applies_some(changes, running, requested, draft.values)
+  claim applies_harmless(schema, running, requested, changes, draft.values)
   claim terminates
 
-  var draft = Draft.new(schema, running, requested)
   for at, name in changes {
     invariant applies_all(changes[..at], running, requested, draft.values)
 
@@ -171,7 +189,7 @@ fn avoid_clashes<Value: Owned + Copy + Equal>(
   draft.keep_switches()
 
   // A constraint can only be broken if it's among the suspects.
-  var suspects = List.filled_by(schema.constraints.size, position => Size(position))
+  var suspects = schema.readers_of(changes)
   var applied = Set.of(changes)
   while not suspects.is_empty() {
     invariant applies_just(applied, running, requested, draft.values)
@@ -212,8 +230,6 @@ fn avoid_clashes<Value: Owned + Copy + Equal>(
 
     suspects = disturbed.keys().sorted()
   }
-
-  draft
 }
 
 // Takes back those of the named changes that are applied, and adds their readers to `disturbed`.
@@ -269,15 +285,23 @@ fn take_back<Value: Owned + Copy + Equal>(
   }
 }
 
-type Search<Value: Owned + Copy + Equal> {
+internal type Search<Value: Owned + Copy + Equal> {
   draft: Draft<Value>,
   // The changes that have been neither kept nor ruled out. Each may be applied for now, or not.
-  open: Set<Text>,
+  open: Set<Text> = Set(),
   // The open changes, and those that were only ruled out after a later one was kept.
-  undecided: Set<Text>,
+  undecided: Set<Text> = Set(),
   // No change has been kept from this position on.
   kept_until: Size = 0,
   tries_left: Int = 0,
+}
+
+internal fn Search.new(
+  schema: Schema<Value>,
+  running: Map<Text, Value>,
+  requested: Map<Text, Value>,
+) -> Search<Value> {
+  Search { draft: Draft.new(schema, running, requested) }
 }
 
 type Attempt = succeeded | impossible | gave_up

@@ -76,11 +76,13 @@ fn Settings.smallest_ready(self, spared: [Text]) -> (List<Text>, Bool)? {
     }
   }
 
+  var search = mixing.Search.new(@schema, @running, @requested)
   for smaller in 0..listed.size {
     // With nothing spared, it never gets past the size of a whole group.
     invariant not spared.is_empty() or every group in groups { group.components.size > smaller }
 
-    if @first_ready(units.considered(groups, smaller + 1), listed) is some(ready) { return ready }
+    candidates = units.considered(groups, smaller + 1)
+    if @first_ready(edit search, candidates, listed, spared) is some(ready) { return ready }
   }
 
   prove not spared.is_empty() or groups.size == 0 or groups[0].components.size <= listed.size
@@ -89,8 +91,10 @@ fn Settings.smallest_ready(self, spared: [Text]) -> (List<Text>, Bool)? {
 
 fn Settings.first_ready(
   self,
+  edit search: mixing.Search<Value>,
   candidates: [units.Candidate],
   listed: Set<Text>,
+  spared: [Text],
 ) -> (List<Text>, Bool)? {
   claim if result is some((components, _)) {
     @is_ready(components) and every name in components {
@@ -98,18 +102,23 @@ fn Settings.first_ready(
         and any candidate in candidates { candidate.components.has(at) }
     }
   } else {
-    // A whole group is always ready.
-    every candidate in candidates {
-      not units.is_whole(candidate.components, @pending_fields(), listed)
+    // With nothing spared, a whole group is always ready.
+    not spared.is_empty() or every candidate in candidates {
+      not candidate.is_whole_group
+        or not units.is_whole(candidate.components, @pending_fields(), listed)
     }
   }
 
   for tried, candidate in candidates {
-    invariant every earlier in candidates[..tried] {
-      not units.is_whole(earlier.components, @pending_fields(), listed)
+    invariant not spared.is_empty() or every earlier in candidates[..tried] {
+      not earlier.is_whole_group
+        or not units.is_whole(earlier.components, @pending_fields(), listed)
     }
 
     components = candidate.components.map(at => copy listed.key_at(at))
+    must_be_ready = candidate.is_whole_group and spared.is_empty()
+    if not must_be_ready and not @looks_ready(edit search, components) { continue }
+
     proof @whole_group_is_independent(candidate.components, @pending_fields(), listed, components)
     if @is_ready(components) { return (components, candidate.is_marked) }
   }
@@ -119,6 +128,17 @@ fn Settings.first_ready(
 
 fn Settings.pending_fields(self) -> List<declared.Field> {
   @pending.keys().map(name => @schema.fields[name])
+}
+
+// Gives the answer of `is_ready` for far less work, as it leaves out the changes that aren't linked
+// to these components' own. That's only tested, so a set that passes is then tried in full.
+fn Settings.looks_ready(self, edit search: mixing.Search<Value>, components: [Text]) -> Bool {
+  needed = @pending.keys().filter(name => @schema.fields[name].needs_any(components))
+  changes = @schema.linked_to(
+    needed,
+    name => @pending.has(name) and @schema.fields[name].can_change(components),
+  )
+  search.would_apply(@schema, @running, @requested, changes, needed, @search_limit)
 }
 
 // Whether restarting just these components would apply every pending change that needs any of them.

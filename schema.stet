@@ -271,6 +271,31 @@ fn Schema.reads_all(self, position: Size, names: [Text]) -> Bool {
   names.all(name => @fields[name].is_read_by(position))
 }
 
+// Returns the positions of the constraints that read any of these fields, in rising order.
+internal fn Schema.readers_of(self, names: [Text]) -> List<Size> {
+  var readers = Set<Size>()
+  for name in names { readers.extend(@fields[name].constraints) }
+  readers.into_list().sorted()
+}
+
+// Returns these fields, and the free ones that constraints link to them, directly or through other
+// free ones. They're in the order that they were declared.
+internal fn Schema.linked_to(self, names: [Text], is_free: fn(Str) -> Bool) -> List<Text> {
+  var linked = Set.of(names), followed = Set<Size>(), done = 0
+  while done < linked.size {
+    readers = @fields[linked.key_at(done)].constraints
+    done += 1
+    for position in readers {
+      if not followed.add(position) { continue }
+      for name in @constraints[position].fields {
+        if is_free(name) { linked.add(name) }
+      }
+    }
+  }
+
+  @in_declared_order(linked)
+}
+
 // Lists some of the fields in the order that they were declared.
 internal fn Schema.in_declared_order(self, names: Set<Text>) -> List<Text> {
   claim result.size == names.size and every name: Text { result.has(name) == names.has(name) }

@@ -16,7 +16,11 @@ type Unit = List<Size>
 internal data Group { components: List<Size>, units: List<Unit> }
 
 // A set of components that could be a stage, in rising order.
-internal data Candidate { components: List<Size>, is_marked: Bool = false }
+internal data Candidate {
+  components: List<Size>,
+  is_whole_group: Bool = false,
+  is_marked: Bool = false,
+}
 
 // Returns the groups of the `listed` components, which have to include all that the fields need. A
 // unit with a spared component is left out, and its fields link nothing.
@@ -118,8 +122,9 @@ internal fn considered(groups: [Group], size: Int) -> List<Candidate> {
 
   // A whole group is always considered.
   claim every group in groups {
-    group.components.size != size
-      or any candidate in result { candidate.components == group.components }
+    group.components.size != size or any candidate in result {
+      candidate.is_whole_group and candidate.components == group.components
+    }
   }
 
   groups.flat_map(group => group.candidates(size)).sorted_by(candidate => candidate.components[..])
@@ -130,12 +135,14 @@ fn Group.candidates(self, size: Int) -> List<Candidate> {
     every at in candidate.components { @has(at) }
   }
 
-  claim if size == @components.size { result is [whole] and whole.components == @components }
+  claim if size == @components.size {
+    result is [whole] and whole.is_whole_group and whole.components == @components
+  }
 
   if size > @components.size { return [] }
   is_large = @units.size > largest_split_group
   if size == @components.size {
-    return [Candidate { components: @components, is_marked: is_large }]
+    return [Candidate { components: @components, is_whole_group: true, is_marked: is_large }]
   }
 
   most_units = if is_large { 2 } else { @units.size }
