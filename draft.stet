@@ -1,9 +1,8 @@
 // A mixture of running and requested values that's cheap to change and to test, however large the
 // values are.
-//
-// It only records which changes are applied. A test needs its arguments side by side, so a value is
-// copied when a test first needs it, and that copy is then lent to each later test.
+// It only records which changes are applied.
 
+import ./arguments { Arguments }
 import ./schema { Schema }
 import ./trail { Place, Suspect, Trail }
 
@@ -13,18 +12,11 @@ internal type Draft<Value: Owned + Copy + Equal> {
   requested: read Map<Text, Value>,
   // The mixture that this stands for.
   internal readonly values: ProofOnly<Map<Text, Value>>,
-  // There's one for each field, in the order that they were declared.
-  slots: List<Slot<Value>>,
+  // Whether each field has its requested value, in the order that they were declared.
+  applied: List<Bool>,
   // The switches that can still be undone.
   trail: Trail<Value>,
-}
-
-type Slot<Value: Owned + Copy + Equal> {
-  is_applied: Bool = false,
-  // Copies of the field's value. It takes more than one if a constraint lists the field twice.
-  copies: List<Value> = [],
-  // Copies of the value that it would have if it were switched.
-  other_copies: List<Value> = [],
+  arguments: Arguments<Value>,
 }
 
 // Starts with no change applied.
@@ -33,13 +25,18 @@ internal fn Draft.new(
   running: Map<Text, Value>,
   requested: Map<Text, Value>,
 ) -> Draft<Value> {
-  slots = List.filled(schema.fields.size, Slot<Value> {})
-  Draft { schema, running, requested, values: proof_only(running), slots, trail: Trail.new(schema) }
+  Draft {
+    schema,
+    running,
+    requested,
+    values: proof_only(running),
+    applied: List.filled(schema.fields.size, false),
+    trail: Trail.new(schema),
+    arguments: Arguments.new(schema),
+  }
 }
 
-internal fn Draft.is_applied(self, name: Str) -> Bool {
-  @slots[@schema.position_of(name)].is_applied
-}
+internal fn Draft.is_applied(self, name: Str) -> Bool { @applied[@schema.position_of(name)] }
 
 // Applies a field's change, or takes it back if it's applied.
 internal fn Draft.switch(edit self, name: Str) {
@@ -60,14 +57,12 @@ internal fn Draft.keep_switches(edit self) {
 }
 
 fn Draft.flip(edit self, field: Size) {
-  edit slot = @slots[field]
-  slot.is_applied = not slot.is_applied
-  swap(edit slot.copies, edit slot.other_copies)
+  @applied[field] = not @applied[field]
   @values = proof_only(
     with_value(
       @values,
       @schema.fields.key_at(field),
-      if slot.is_applied { @requested } else { @running },
+      if @applied[field] { @requested } else { @running },
     )
   )
 }
@@ -77,18 +72,7 @@ internal fn Draft.holds(edit self, position: Size) -> Bool {
   // A test is never run on values that break a constraint that it relies on.
   proved require @schema.can_test(position, @values)
 
-  constraint = @schema.constraints[position]
-  var arguments = List<Value>()
-  arguments.reserve(constraint.positions.size)
-  for at, field in constraint.positions {
-    edit slot = @slots[field]
-    source = if slot.is_applied { @requested } else { @running }
-    arguments.push(slot.copies.pop() else source[constraint.fields[at]])
-  }
-
-  is_met = constraint.run(arguments)
-  for at, argument in take arguments { @slots[constraint.positions[at]].copies.push(argument) }
-  is_met
+  @arguments.run(@schema.constraints[position], @running, @requested, @applied)
 }
 
 // Tests the suspects in turn from this place on, and returns the first that's broken.
@@ -130,9 +114,9 @@ internal fn Draft.broken_by(edit self, name: Str) -> List<Text> {
 // Returns a copy of the whole mixture.
 internal fn Draft.to_map(self) -> Map<Text, Value> {
   var values = copy @running
-  for field, slot in @slots {
+  for field, is_applied in @applied {
     name = @schema.fields.key_at(field)
-    if slot.is_applied { values[name] = @requested[name] }
+    if is_applied { values[name] = @requested[name] }
   }
 
   values

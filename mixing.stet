@@ -304,6 +304,9 @@ internal fn Search.new(
   Search { draft: Draft.new(schema, running, requested) }
 }
 
+// How many of a constraint's first fields are known to be closed.
+data Progress { position: Size = 0, closed: Size = 0 }
+
 type Attempt = succeeded | impossible | gave_up
 
 // Tries to decide the change at this position, if it's still open.
@@ -432,6 +435,7 @@ fn Search.try_switch(
   requested: Map<Text, Value>,
   name: Str,
   from: Place,
+  done: Progress = Progress {},
 ) -> Attempt {
   proved require @is_ready(schema, running, requested) and not @open.has(name)
   proved require is_either(@draft.values, running, requested, name) and schema.fields.has(name)
@@ -485,7 +489,8 @@ fn Search.try_switch(
   // A switch that didn't help stays out while the rest are tried, so no combination is tried twice.
   var attempt = Attempt.impossible, left_out = List<Text>()
   broken = schema.constraints[suspect.position]
-  for at, other in broken.fields {
+  first = if done.position == suspect.position { done.closed } else { 0 }
+  for at in first..broken.fields.size {
     invariant every field in broken.fields[..at] { not @open.has(field) }
     invariant every goal: Map<Text, Value> {
       if schema.allows(goal) and tried.can_reach(goal, running, requested) {
@@ -513,12 +518,17 @@ fn Search.try_switch(
     // The tries are paid for from here, before `other` is closed.
     prove start.can_afford(before, schema, name, schema.constraints[suspect.position].fields)
 
+    other = broken.fields[at]
     if not @open.swap_remove(other) { continue }
     spec trying = self
     proof tried.looks_for_the_rest(trying, schema, running, requested, left_out, other)
 
     // allow(deep-input): each level uses up one of the tries, which the caller limits.
-    attempt = @try_switch(schema, running, requested, other, suspect.next)
+    attempt = @try_switch(schema, running, requested, other, suspect.next, Progress {
+      position: suspect.position,
+      closed: at + 1,
+    })
+
     proof start.pays_for_try(before, trying, self, schema, name, suspect.position, other, attempt)
     proof start.spares_while_mending(
       tried.draft.values, trying, @draft.values, schema, running, requested, name, suspect.position,
