@@ -1,23 +1,25 @@
 // A mixture of running and requested values that's cheap to change and to test, however large the
-// values are.
-// It only records which changes are applied.
+// values are. It only records which changes are applied.
 
-import ./arguments { Arguments }
+import ./arguments { Arguments, is_marked }
+import ./mixing { is_same }
 import ./schema { Schema }
-import ./trail { Place, Suspect, Trail }
+import ./trail { Place, Suspect, Trail, is_suspect }
 
 internal type Draft<Value: Owned + Copy + Equal> {
-  schema: read Schema<Value>,
-  running: read Map<Text, Value>,
-  requested: read Map<Text, Value>,
-  // The mixture that this stands for.
-  internal readonly values: ProofOnly<Map<Text, Value>>,
+  internal readonly schema: read Schema<Value>,
+  internal readonly running: read Map<Text, Value>,
+  internal readonly requested: read Map<Text, Value>,
   // Whether each field has its requested value, in the order that they were declared.
   applied: List<Bool>,
+  // The mixture that this stands for.
+  internal readonly values: ProofOnly<Map<Text, Value>>,
   // The switches that can still be undone.
   trail: Trail<Value>,
   arguments: Arguments<Value>,
 }
+  claim is_mixture(@values, @schema, @running, @requested, @applied)
+  claim identical(@trail.schema, @schema) and @arguments.are_from(@schema, @running, @requested)
 
 // Starts with no change applied.
 internal fn Draft.new(
@@ -25,21 +27,31 @@ internal fn Draft.new(
   running: Map<Text, Value>,
   requested: Map<Text, Value>,
 ) -> Draft<Value> {
+  proved require schema.is_covered_by(running) and schema.is_covered_by(requested)
+  claim result.is_blank(schema, running, requested)
+
   Draft {
     schema,
     running,
     requested,
-    values: proof_only(running),
     applied: List.filled(schema.fields.size, false),
+    values: proof_only(running),
     trail: Trail.new(schema),
     arguments: Arguments.new(schema),
   }
 }
 
-internal fn Draft.is_applied(self, name: Str) -> Bool { @applied[@schema.position_of(name)] }
+internal fn Draft.is_applied(self, name: Str) -> Bool {
+  claim is_same(@values, if result { @requested } else { @running }, name)
+
+  @applied[@schema.position_of(name)]
+}
 
 // Applies a field's change, or takes it back if it's applied.
 internal fn Draft.switch(edit self, name: Str) {
+  proved require @schema.fields.has(name) and not @switched().has(name)
+  claim @switches(old self, [name]) and @switched() == (old self).switched() + [name]
+
   field = @schema.position_of(name)
   @trail.push(field)
   @flip(field)
@@ -47,38 +59,104 @@ internal fn Draft.switch(edit self, name: Str) {
 
 // Undoes the latest switch that hasn't been kept, and returns whether there was one.
 internal fn Draft.undo(edit self) -> ignorable Bool {
+  claim if (old self).switched().last() is some(name) {
+    result
+      and @switches(old self, [name])
+      and (old self).switched() == @switched() + [name]
+      and not @switched().has(name)
+  } else {
+    not result and @switches(old self, []) and @switched().is_empty()
+  }
+
   field = @trail.pop() else return false
   @flip(field)
   true
 }
 
+internal fn Draft.undo_all(edit self) {
+  claim @switches(old self, (old self).switched()) and @switched().is_empty()
+  claim terminates
+
+  spec all = @switched()
+  while @undo() {
+    invariant @switched().is_prefix_of(all) and @switches(old self, all[@switched().size..])
+    invariant every name in all[@switched().size..] { not @switched().has(name) }
+    decreases @switched().size
+  }
+}
+
 internal fn Draft.keep_switches(edit self) {
-  while @trail.pop() is not none {}
+  claim @switched().is_empty()
+  claim terminates
+
+  while @trail.pop() is not none {
+    decreases @switched().size
+  }
+}
+
+// Takes back every change.
+internal fn Draft.reset(edit self) {
+  claim @is_blank(@schema, @running, @requested)
+
+  @keep_switches()
+  @applied.fill(false)
+  @values = proof_only(@running)
 }
 
 fn Draft.flip(edit self, field: Size) {
+  proved require field < @schema.fields.size
+  claim @switches(old self, [@schema.fields.key_at(field)])
+
+  name = @schema.fields.key_at(field)
+  source = if @applied[field] { @running } else { @requested }
+  @values = proof_only(with_value(@values, name, source))
   @applied[field] = not @applied[field]
-  @values = proof_only(
-    with_value(
-      @values,
-      @schema.fields.key_at(field),
-      if @applied[field] { @requested } else { @running },
-    )
-  )
 }
 
 // Runs the test of the constraint at this position.
 internal fn Draft.holds(edit self, position: Size) -> Bool {
   // A test is never run on values that break a constraint that it relies on.
-  proved require @schema.can_test(position, @values)
+  proved require position < @schema.constraints.size and @schema.can_test(position, @values)
+  claim result == @schema.constraints[position].is_met(@values)
 
-  @arguments.run(@schema.constraints[position], @running, @requested, @applied)
+  @arguments.line_up(@schema, @running, @requested, @applied, position)
+  constraint = @schema.constraints[position]
+  arguments = @arguments.values[..constraint.fields.size]
+  prove every name in constraint.fields { @values.has(name) }
+  prove identical(arguments, constraint.fields.map(name => @values[name])[..])
+  constraint.run(arguments)
 }
 
 // Tests the suspects in turn from this place on, and returns the first that's broken.
 internal fn Draft.find_broken(edit self, from: Place) -> Suspect? {
+  proved require every position, constraint in @schema.constraints {
+    constraint.is_met(@values) or is_suspect(@schema, @switched(), from, position)
+  }
+
+  claim if result is some(broken) {
+    broken.position < @schema.constraints.size
+      and not @schema.constraints[broken.position].is_met(@values)
+      and broken.next.step < @switched().size
+      and @schema.constraints[broken.position].fields.has(@switched()[broken.next.step])
+      and every position, constraint in @schema.constraints {
+        constraint.is_met(@values)
+          or position == broken.position
+          or is_suspect(@schema, @switched(), broken.next, position)
+      }
+  } else {
+    @schema.allows(@values)
+  }
+
+  claim terminates
+
   var place = from
   while @trail.suspect(place) is some(suspect) {
+    invariant every position, constraint in @schema.constraints {
+      constraint.is_met(@values) or is_suspect(@schema, @switched(), place, position)
+    }
+
+    decreases (@switched().size - place.step, (1 << 56) - place.reader)
+
     if not @holds(suspect.position) { return suspect }
     place = suspect.next
   }
@@ -113,8 +191,18 @@ internal fn Draft.broken_by(edit self, name: Str) -> List<Text> {
 
 // Returns a copy of the whole mixture.
 internal fn Draft.to_map(self) -> Map<Text, Value> {
+  claim every name: Text { is_same(result, @values, name) }
+
   var values = copy @running
   for field, is_applied in @applied {
+    invariant every name: Text {
+      is_same(
+        values,
+        if is_marked(@schema, @applied[..field], name) { @requested } else { @running },
+        name,
+      )
+    }
+
     name = @schema.fields.key_at(field)
     if is_applied { values[name] = @requested[name] }
   }
@@ -122,14 +210,85 @@ internal fn Draft.to_map(self) -> Map<Text, Value> {
   values
 }
 
+// The claims are written in terms of these definitions, which nothing else calls.
+
+internal spec fn Draft.is_of(
+  self,
+  schema: Schema<Value>,
+  running: Map<Text, Value>,
+  requested: Map<Text, Value>,
+) -> Bool {
+  identical(@schema, schema) and identical(@running, running) and identical(@requested, requested)
+}
+
+// Whether it also has no switch to undo.
+internal spec fn Draft.is_at_rest(
+  self,
+  schema: Schema<Value>,
+  running: Map<Text, Value>,
+  requested: Map<Text, Value>,
+) -> Bool {
+  @is_of(schema, running, requested) and @switched().is_empty()
+}
+
+// Whether it also has no change applied.
+internal spec fn Draft.is_blank(
+  self,
+  schema: Schema<Value>,
+  running: Map<Text, Value>,
+  requested: Map<Text, Value>,
+) -> Bool {
+  @is_at_rest(schema, running, requested) and every name: Text { is_same(@values, running, name) }
+}
+
+// The fields on the trail.
 internal spec fn Draft.switched(self) -> [Text] { @trail.names }
 
+// Whether this is an earlier draft, with just these fields switched.
+internal spec fn Draft.switches(self, earlier: Draft<Value>, names: [Text]) -> Bool {
+  @is_of(earlier.schema, earlier.running, earlier.requested) and every name: Text {
+    if not names.has(name) {
+      is_same(@values, earlier.values, name)
+    } else if is_same(earlier.values, @requested, name) {
+      is_same(@values, @running, name)
+    } else {
+      is_same(earlier.values, @running, name) and is_same(@values, @requested, name)
+    }
+  }
+}
+
+// Whether `values` has the requested values of the fields that are applied, and else running ones.
+spec fn is_mixture<Value: Owned + Copy + Equal>(
+  values: Map<Text, Value>,
+  schema: Schema<Value>,
+  running: Map<Text, Value>,
+  requested: Map<Text, Value>,
+  applied: [Bool],
+) -> Bool {
+  opaque
+  schema.is_covered_by(running)
+    and schema.is_covered_by(requested)
+    and applied.size == schema.fields.size
+    and every name: Text {
+      is_same(values, if is_marked(schema, applied, name) { requested } else { running }, name)
+    }
+}
+
+// A spec function can't edit a Map.
 fn with_value<Value: Owned + Copy + Equal>(
   values: Map<Text, Value>,
   name: Str,
   source: Map<Text, Value>,
 ) -> Map<Text, Value> {
+  require values.has(name) and source.has(name)
+  claim every other: Text {
+    is_same(result, if other == name { source } else { values }, other)
+  }
+
+  claim never panics
+  claim terminates
+
   var next = copy values
-  next[name] = source[name]
+  _ = replace(edit next[name], source[name])
   next
 }

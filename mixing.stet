@@ -15,7 +15,7 @@ part pairing, readiness, proofs/harmless, proofs/pairs, proofs/search, proofs/tr
 
 import ./draft { Draft }
 import ./schema { Constraint, Schema }
-import ./trail { Place }
+import ./trail { Place, Suspect, is_suspect }
 
 // How many combinations one search may try. It also limits the depth of the recursion.
 pub type SearchLimit = Int where it >= 1
@@ -42,54 +42,29 @@ internal fn mix<Value: Owned + Copy + Equal>(
   changes: [Text],
   limit: SearchLimit,
 ) -> Mixture<Value> {
-  proved require schema.allows(running)
-  proved require every name in changes {
-    running.has(name) and requested.has(name) and schema.fields.has(name)
-  }
-
-  proved require changes.all_distinct(name => name)
-
-  var search = Search.new(schema, running, requested)
-  search.decide_all(schema, running, requested, changes, limit)
-  Mixture { values: search.draft.to_map(), undecided: search.undecided }
-}
-
-// Does the work of `mix`, on a draft that has no change applied.
-fn Search.decide_all(
-  edit self,
-  schema: Schema<Value>,
-  running: Map<Text, Value>,
-  requested: Map<Text, Value>,
-  changes: [Text],
-  limit: SearchLimit,
-) {
-  proved require schema.allows(running)
-  proved require every name in changes {
-    running.has(name) and requested.has(name) and schema.fields.has(name)
-  }
-
-  proved require changes.all_distinct(name => name)
-  claim schema.allows(@draft.values) and applies_some(changes, running, requested, @draft.values)
+  proved require schema.allows(running) and are_changes(changes, schema, running, requested)
+  proved require schema.is_covered_by(running) and schema.is_covered_by(requested)
+  claim schema.allows(result.values) and applies_some(changes, running, requested, result.values)
 
   // No valid mixture applies more, apart from the undecided changes.
-  claim leaves_only(@undecided, schema, @draft.values, requested, changes)
+  claim leaves_only(result.undecided, schema, result.values, requested, changes)
 
   // A change that isn't undecided only gives way to earlier ones.
-  claim favors_earlier(schema, running, requested, changes, @mixture())
+  claim favors_earlier(schema, running, requested, changes, result)
 
   // The limit is never reached in a small group of linked changes.
-  claim avoids_small_groups(@undecided, schema, changes, limit)
+  claim avoids_small_groups(result.undecided, schema, changes, limit)
 
   // In a group of up to 40, no change waits that could be applied alone or with one partner.
-  claim limit < 1024 or leaves_no_pair(schema, requested, changes, @draft.values)
+  claim limit < 1024 or leaves_no_pair(schema, requested, changes, result.values)
 
   // Changes that can't clash are applied, whatever the limit.
-  claim applies_harmless(schema, running, requested, changes, @draft.values)
+  claim applies_harmless(schema, running, requested, changes, result.values)
 
   // If the changes are valid all together, then they're all applied.
   claim every goal: Map<Text, Value> {
     if schema.allows(goal) and applies_all(changes, running, requested, goal) {
-      applies_all(changes, running, requested, @draft.values)
+      applies_all(changes, running, requested, result.values)
     }
   }
 
@@ -107,6 +82,42 @@ fn Search.decide_all(
 
   claim terminates
 
+  var search = Search.new(schema, running, requested)
+  search.decide_all(schema, running, requested, changes, limit)
+  spec decided = search.mixture()
+  mixture = Mixture { values: search.draft.to_map(), undecided: search.undecided }
+  proof mixture.is_as_good(decided, schema, running, requested, changes, limit)
+  proof all_are_harmless(schema, running, requested, changes)
+
+  // This step can't go in that lemma, whose list may be one that no `List<Text>` could hold.
+  prove if is_harmless(changes, schema, running, requested, changes) {
+    every name in changes { is_same(mixture.values, requested, name) }
+  }
+
+  mixture
+}
+
+// Does the work of `mix`, whatever this search has done before.
+fn Search.decide_all(
+  edit self,
+  schema: Schema<Value>,
+  running: Map<Text, Value>,
+  requested: Map<Text, Value>,
+  changes: [Text],
+  limit: SearchLimit,
+) {
+  proved require schema.allows(running) and are_changes(changes, schema, running, requested)
+  proved require @draft.is_of(schema, running, requested)
+  claim @draft.is_at_rest(schema, running, requested)
+  claim @mixture().is_best(schema, running, requested, changes, limit)
+  claim if succeeds {
+    Search.spend_try.calls.size <= changes.size * (2 * limit + changes.size)
+      and Search.try_pair.calls.size <= 40 * changes.size * changes.size
+  }
+
+  claim terminates
+
+  @draft.reset()
   avoid_clashes(schema, running, requested, changes, edit @draft)
   @open = Set.of(changes)
   @undecided = @open
@@ -157,12 +168,6 @@ fn Search.decide_all(
 
   proof @keeps_promises(searched, schema, running, requested, changes)
   proof @has_no_pair_left(schema, requested, changes)
-  proof all_are_harmless(schema, running, requested, changes)
-
-  // This step can't go in that lemma, whose list may be one that no `List<Text>` could hold.
-  prove if is_harmless(changes, schema, running, requested, changes) {
-    every name in changes { is_same(@draft.values, requested, name) }
-  }
 }
 
 // Applies all of the changes, and then takes back those that a broken constraint reads, until none
@@ -174,28 +179,31 @@ fn avoid_clashes<Value: Owned + Copy + Equal>(
   changes: [Text],
   edit draft: Draft<Value>,
 ) {
-  proved require schema.allows(running)
-  proved require every name in changes { running.has(name) and requested.has(name) }
+  proved require schema.allows(running) and are_changes(changes, schema, running, requested)
+  proved require draft.is_blank(schema, running, requested)
+  claim draft.is_at_rest(schema, running, requested)
   claim schema.allows(draft.values) and applies_some(changes, running, requested, draft.values)
   claim applies_harmless(schema, running, requested, changes, draft.values)
   claim terminates
 
   for at, name in changes {
     invariant applies_all(changes[..at], running, requested, draft.values)
+    invariant draft.is_at_rest(schema, running, requested)
 
     draft.switch(name)
+    draft.keep_switches()
   }
-
-  draft.keep_switches()
 
   // A constraint can only be broken if it's among the suspects.
   var suspects = schema.readers_of(changes)
   var applied = Set.of(changes)
   while not suspects.is_empty() {
+    invariant draft.is_at_rest(schema, running, requested)
     invariant applies_just(applied, running, requested, draft.values)
     invariant every name in applied { changes.has(name) }
     invariant applies_harmless(schema, running, requested, changes, draft.values)
     invariant schema.is_safe_order(suspects)
+    invariant every position in suspects { position < schema.constraints.size }
     invariant every position, constraint in schema.constraints {
       constraint.is_met(draft.values) or suspects.has(position)
     }
@@ -207,12 +215,14 @@ fn avoid_clashes<Value: Owned + Copy + Equal>(
     var disturbed = Set<Size>()
     spec applied_before = applied.size
     for at, position in suspects {
+      invariant draft.is_at_rest(schema, running, requested)
       invariant applies_just(applied, running, requested, draft.values)
       invariant every name in applied { changes.has(name) }
       invariant applies_harmless(schema, running, requested, changes, draft.values)
       invariant applied.size < applied_before
         or (applied.size == applied_before and disturbed.is_empty())
       invariant schema.has_dependents_in(disturbed)
+      invariant every other in disturbed { other < schema.constraints.size }
       invariant every other, constraint in schema.constraints {
         constraint.is_met(draft.values) or suspects[at..].has(other) or disturbed.has(other)
       }
@@ -221,7 +231,7 @@ fn avoid_clashes<Value: Owned + Copy + Equal>(
 
       spec before = draft.values
       fields = schema.constraints[position].fields
-      take_back(schema, running, fields, edit draft, edit applied, edit disturbed)
+      take_back(schema, running, requested, fields, edit draft, edit applied, edit disturbed)
       prove every name in fields { is_same(draft.values, running, name) }
       proof same_verdict(schema.constraints[position], running)
       prove schema.constraints[position].is_met(draft.values)
@@ -236,11 +246,22 @@ fn avoid_clashes<Value: Owned + Copy + Equal>(
 fn take_back<Value: Owned + Copy + Equal>(
   schema: Schema<Value>,
   running: Map<Text, Value>,
+  requested: Map<Text, Value>,
   names: [Text],
   edit draft: Draft<Value>,
   edit applied: Set<Text>,
   edit disturbed: Set<Size>,
 ) {
+  proved require draft.is_at_rest(schema, running, requested)
+  proved require every name in applied {
+    schema.fields.has(name) and is_same(draft.values, requested, name)
+  }
+
+  claim draft.is_at_rest(schema, running, requested)
+  claim every position in disturbed {
+    (old disturbed).has(position) or position < schema.constraints.size
+  }
+
   claim every name: Text {
     applied.has(name) == ((old applied).has(name) and not names.has(name))
       and is_same(
@@ -260,6 +281,8 @@ fn take_back<Value: Owned + Copy + Equal>(
   }
 
   for at, name in names {
+    invariant draft.is_at_rest(schema, running, requested)
+    invariant if schema.has_dependents_in(old disturbed) { schema.has_dependents_in(disturbed) }
     invariant every other: Text {
       applied.has(other) == ((old applied).has(other) and not names[..at].has(other))
         and is_same(
@@ -286,7 +309,7 @@ fn take_back<Value: Owned + Copy + Equal>(
 }
 
 internal type Search<Value: Owned + Copy + Equal> {
-  draft: Draft<Value>,
+  internal readonly draft: Draft<Value>,
   // The changes that have been neither kept nor ruled out. Each may be applied for now, or not.
   open: Set<Text> = Set(),
   // The open changes, and those that were only ruled out after a later one was kept.
@@ -301,6 +324,8 @@ internal fn Search.new(
   running: Map<Text, Value>,
   requested: Map<Text, Value>,
 ) -> Search<Value> {
+  proved require schema.is_covered_by(running) and schema.is_covered_by(requested)
+
   Search { draft: Draft.new(schema, running, requested) }
 }
 
@@ -375,7 +400,9 @@ fn Search.decide(
   limit: SearchLimit,
 ) -> Attempt {
   proved require schema.allows(@draft.values) and @is_ready(schema, running, requested)
-  proved require @open.has(name)
+  proved require @open.has(name) and not is_same(running, requested, name)
+  proved require @draft.switched().is_empty()
+  claim @draft.is_at_rest(schema, running, requested)
   claim schema.allows(@draft.values) and (old self).can_reach(@draft.values, running, requested)
   claim (result is :succeeded) == is_same(@draft.values, requested, name)
   claim if succeeds { Search.spend_try.calls.size <= limit }
@@ -439,7 +466,17 @@ fn Search.try_switch(
 ) -> Attempt {
   proved require @is_ready(schema, running, requested) and not @open.has(name)
   proved require is_either(@draft.values, running, requested, name) and schema.fields.has(name)
+  proved require every field in @draft.switched() { field != name and not @open.has(field) }
+  proved require from.step < @draft.switched().size or from == Place {}
+  proved require every position, constraint in schema.constraints {
+    constraint.is_met(@draft.values)
+      or is_suspect(schema, @draft.switched(), from, position)
+      or constraint.fields.has(name)
+  }
 
+  proved require @has_closed(schema, done)
+  claim @draft.is_of(schema, running, requested)
+  claim result is :succeeded or @draft.switched() == (old @draft).switched()
   claim if result is :succeeded {
     schema.allows(@draft.values)
       and (old self).can_switch_to(@draft.values, running, requested, name)
@@ -477,6 +514,7 @@ fn Search.try_switch(
 
   @draft.switch(name)
 
+  proof suspects_readers(schema, (old @draft).switched(), from, name)
   proof breaks_only_readers(schema, old @draft.values, @draft.values, name)
   proof start.spares_at_first(@draft.values, schema, running, requested, name)
 
@@ -490,8 +528,8 @@ fn Search.try_switch(
   var attempt = Attempt.impossible, left_out = List<Text>()
   broken = schema.constraints[suspect.position]
   first = if done.position == suspect.position { done.closed } else { 0 }
-  for at in first..broken.fields.size {
-    invariant every field in broken.fields[..at] { not @open.has(field) }
+  for at, other in broken.fields[first..] {
+    invariant every field in broken.fields[..first + at] { not @open.has(field) }
     invariant every goal: Map<Text, Value> {
       if schema.allows(goal) and tried.can_reach(goal, running, requested) {
         every field in left_out { is_same(goal, tried.draft.values, field) }
@@ -500,6 +538,8 @@ fn Search.try_switch(
 
     // Each switch so far has failed, been paid for and been undone.
     invariant attempt is :impossible
+    invariant @draft.is_of(schema, running, requested)
+      and @draft.switched() == tried.draft.switched()
     invariant Search.spend_try.calls.size == old @tries_left - @tries_left
     invariant @tries_left < old @tries_left
     invariant old @tries_left < 0 or @tries_left >= 0
@@ -518,15 +558,15 @@ fn Search.try_switch(
     // The tries are paid for from here, before `other` is closed.
     prove start.can_afford(before, schema, name, schema.constraints[suspect.position].fields)
 
-    other = broken.fields[at]
     if not @open.swap_remove(other) { continue }
     spec trying = self
+    proof passes_suspects_on(schema, tried.draft, @draft, suspect, other)
     proof tried.looks_for_the_rest(trying, schema, running, requested, left_out, other)
 
     // allow(deep-input): each level uses up one of the tries, which the caller limits.
     attempt = @try_switch(schema, running, requested, other, suspect.next, Progress {
       position: suspect.position,
-      closed: at + 1,
+      closed: first + at + 1,
     })
 
     proof start.pays_for_try(before, trying, self, schema, name, suspect.position, other, attempt)
@@ -575,6 +615,21 @@ internal spec fn is_same<Value: Owned + Copy + Equal>(
   name: Str,
 ) -> Bool {
   identical(a.get(name), b.get(name))
+}
+
+// Whether these are different fields, and each one's requested value isn't its running one.
+internal spec fn are_changes<Value: Owned + Copy + Equal>(
+  changes: [Text],
+  schema: Schema<Value>,
+  running: Map<Text, Value>,
+  requested: Map<Text, Value>,
+) -> Bool {
+  changes.all_distinct(name => name) and every name in changes {
+    running.has(name)
+      and requested.has(name)
+      and schema.fields.has(name)
+      and not is_same(running, requested, name)
+  }
 }
 
 // Whether `after` is `before`, with some of the changes given their requested values.

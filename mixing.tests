@@ -21,8 +21,9 @@ fn mixed(
   changes: Str,
   limit: SearchLimit = 100,
 ) -> (List<Int>, Text) {
-  // This is what `mix` asks of its callers: each change is to a field, and is listed once.
-  require letters(changes).all(name => lettered(running).has(name))
+  // This is what `mix` asks of its callers: each change is a real one, and is listed once.
+  require running.size == requested.size
+  require letters(changes).all(name => lettered(running).get(name) != lettered(requested).get(name))
   require Set.of(letters(changes)).size == changes.size
 
   var schema = Schema<Int>.new()

@@ -14,8 +14,8 @@ fn Search.apply_pairs(
   requested: Map<Text, Value>,
   changes: [Text],
 ) {
-  proved require schema.allows(@draft.values)
-  claim schema.allows(@draft.values) and @builds_on(old self, requested)
+  proved require @can_pair(schema, requested)
+  claim @can_pair(schema, requested) and @builds_on(old self, requested)
   claim every name in changes { @has_tried_pairs(schema, requested, name) }
   claim if succeeds {
     Search.try_pair.calls.size <= 40 * changes.size * old @open.size
@@ -27,7 +27,7 @@ fn Search.apply_pairs(
 
   spec var rounds = 0
   while not @open.is_empty() {
-    invariant schema.allows(@draft.values) and @builds_on(old self, requested)
+    invariant @can_pair(schema, requested) and @builds_on(old self, requested)
     invariant 0 <= rounds and rounds + @open.size <= old @open.size
     invariant Search.try_pair.calls.size <= 40 * changes.size * rounds
     decreases @open.size
@@ -36,7 +36,7 @@ fn Search.apply_pairs(
     open_before = @open.size
     for at, name in changes {
       // A round only applies changes, and until it applies one, all that it has tried still stands.
-      invariant schema.allows(@draft.values) and @builds_on(old self, requested)
+      invariant @can_pair(schema, requested) and @builds_on(old self, requested)
       invariant Search.try_pair.calls.size <= 40 * changes.size * rounds + 40 * at
       invariant @open.size < open_before
         or (identical(@open, start.open)
@@ -54,8 +54,8 @@ fn Search.apply_pairs(
 
 // Applies a change if it's open, and is valid alone or with one other that is.
 fn Search.pair_up(edit self, schema: Schema<Value>, requested: Map<Text, Value>, name: Str) {
-  proved require schema.allows(@draft.values)
-  claim schema.allows(@draft.values) and @builds_on(old self, requested)
+  proved require @can_pair(schema, requested)
+  claim @can_pair(schema, requested) and @builds_on(old self, requested)
   claim @open.size < old @open.size
     or (identical(@open, old @open) and (old self).has_tried_pairs(schema, requested, name))
   claim if succeeds { Search.try_pair.calls.size <= 40 }
@@ -94,8 +94,8 @@ fn Search.try_pair(
   name: Str,
   partner: Str,
 ) -> Size? {
-  proved require schema.allows(@draft.values) and @open.has(name) and @open.has(partner)
-  claim schema.allows(@draft.values) and @builds_on(old self, requested)
+  proved require @can_pair(schema, requested) and @open.has(name) and @open.has(partner)
+  claim @can_pair(schema, requested) and @builds_on(old self, requested)
   claim if result is some(broken) {
     identical(@open, old @open)
       and broken < schema.constraints.size
@@ -106,21 +106,20 @@ fn Search.try_pair(
     @open.size < old @open.size
   }
 
-  for field in [name, partner] {
-    if not @draft.is_applied(field) { @draft.switch(field) }
-  }
-
+  if not @draft.is_applied(name) { @draft.switch(name) }
+  if not @draft.is_applied(partner) { @draft.switch(partner) }
+  proof suspects_all_readers(schema, @draft.switched())
   proof only_pair_matters(schema, requested, old @draft.values, @draft.values, name, partner)
   if @draft.find_broken(Place {}) is some(broken) {
-    while @draft.undo() {}
+    @draft.undo_all()
+    proof same_validity(schema, old @draft.values, @draft.values)
     return broken.position
   }
 
   @draft.keep_switches()
-  for field in [name, partner] {
-    @open.swap_remove(field)
-    @undecided.swap_remove(field)
-  }
-
+  @open.swap_remove(name)
+  @open.swap_remove(partner)
+  @undecided.swap_remove(name)
+  @undecided.swap_remove(partner)
   none
 }

@@ -4,7 +4,7 @@
 part of mixing
 
 // `changes` has the `needed` ones and those that are linked to them, in order. No others could
-// affect the answer. This leaves no change applied, so one search can be asked many times.
+// affect the answer. One search can be asked many times, and then shares its copies of the values.
 internal fn Search.would_apply(
   edit self,
   schema: Schema<Value>,
@@ -14,47 +14,75 @@ internal fn Search.would_apply(
   needed: [Text],
   limit: SearchLimit,
 ) -> Bool {
-  @open = Set.of(changes).difference(Set.of(needed))
-  if @rules_out(schema, running, requested, needed, limit) { return false }
+  proved require schema.allows(running) and @draft.is_of(schema, running, requested)
+  proved require are_changes(changes, schema, running, requested)
+  proved require are_changes(needed, schema, running, requested)
+  claim @draft.is_of(schema, running, requested)
+
+  if @rules_out(schema, running, requested, changes, needed, limit) { return false }
 
   // They may be valid, and yet lose their room to an earlier change, or not be found in time.
   @decide_all(schema, running, requested, changes, limit)
-  are_applied = needed.all(name => @draft.is_applied(name))
-  for name in changes {
-    if @draft.is_applied(name) { @draft.switch(name) }
-  }
-
-  @draft.keep_switches()
-  are_applied
+  needed.all(name => @draft.is_applied(name))
 }
 
-// Whether one search shows that no choice of the open changes makes the needed ones valid.
+// Whether one search shows that no choice of the other changes makes the needed ones valid.
 fn Search.rules_out(
   edit self,
   schema: Schema<Value>,
   running: Map<Text, Value>,
   requested: Map<Text, Value>,
+  changes: [Text],
   needed: [Text],
   limit: SearchLimit,
 ) -> Bool {
-  last = needed.last() else return false
-  for name in needed { @draft.switch(name) }
+  proved require schema.allows(running) and @draft.is_of(schema, running, requested)
+  proved require are_changes(changes, schema, running, requested)
+  proved require are_changes(needed, schema, running, requested)
+  claim @draft.is_of(schema, running, requested)
+  claim if succeeds { Search.spend_try.calls.size <= limit }
 
-  // The search could spend all of its tries before it came to a constraint that nothing can mend.
-  var is_impossible = @breaks_for_good(schema, schema.readers_of(needed))
-  if not is_impossible {
-    @draft.undo()
-    @tries_left = limit
-    is_impossible = @try_switch(schema, running, requested, last, Place {}) is :impossible
+  last = needed.last() else return false
+  @open = Set.of(changes).difference(Set.of(needed))
+  @draft.reset()
+  for at, name in needed {
+    invariant @draft.is_of(schema, running, requested) and @draft.switched() == needed[..at]
+    invariant applies_all(needed[..at], running, requested, @draft.values)
+
+    @draft.switch(name)
   }
 
-  while @draft.undo() {}
-  is_impossible
+  prove every constraint in schema.constraints {
+    constraint.is_met(@draft.values) or any name in constraint.fields { needed.has(name) }
+  } by {
+    same_verdict(constraint, running)
+  }
+
+  // The search could spend all of its tries before it came to a constraint that nothing can mend.
+  if @breaks_for_good(schema, schema.readers_of(needed)) { return true }
+
+  spec applied = @draft.values
+  @draft.undo()
+  proof breaks_only_readers(schema, applied, @draft.values, last)
+  proof suspects_all_readers(schema, @draft.switched())
+  @tries_left = limit
+  @try_switch(schema, running, requested, last, Place {}) is :impossible
 }
 
 // Whether one of the suspects is broken, and reads no open change.
 fn Search.breaks_for_good(edit self, schema: Schema<Value>, suspects: [Size]) -> Bool {
-  for position in suspects {
+  proved require identical(@draft.schema, schema) and schema.is_safe_order(suspects)
+  proved require every position, constraint in schema.constraints {
+    constraint.is_met(@draft.values) or suspects.has(position)
+  }
+
+  for at, position in suspects {
+    invariant every other, constraint in schema.constraints {
+      constraint.is_met(@draft.values)
+        or suspects[at..].has(other)
+        or any name in constraint.fields { @open.has(name) }
+    }
+
     if schema.constraints[position].fields.any(name => @open.has(name)) { continue }
     if not @draft.holds(position) { return true }
   }

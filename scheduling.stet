@@ -78,6 +78,8 @@ fn Settings.smallest_ready(self, spared: [Text]) -> (List<Text>, Bool)? {
 
   var search = mixing.Search.new(@schema, @running, @requested)
   for smaller in 0..listed.size {
+    invariant search.draft.is_of(@schema, @running, @requested)
+
     // With nothing spared, it never gets past the size of a whole group.
     invariant not spared.is_empty() or every group in groups { group.components.size > smaller }
 
@@ -96,6 +98,8 @@ fn Settings.first_ready(
   listed: Set<Text>,
   spared: [Text],
 ) -> (List<Text>, Bool)? {
+  proved require search.draft.is_of(@schema, @running, @requested)
+  claim search.draft.is_of(@schema, @running, @requested)
   claim if result is some((components, _)) {
     @is_ready(components) and every name in components {
       listed.position(name) is some(at)
@@ -110,6 +114,7 @@ fn Settings.first_ready(
   }
 
   for tried, candidate in candidates {
+    invariant search.draft.is_of(@schema, @running, @requested)
     invariant not spared.is_empty() or every earlier in candidates[..tried] {
       not earlier.is_whole_group
         or not units.is_whole(earlier.components, @pending_fields(), listed)
@@ -133,6 +138,9 @@ fn Settings.pending_fields(self) -> List<declared.Field> {
 // Gives the answer of `is_ready` for far less work, as it leaves out the changes that aren't linked
 // to these components' own. That's only tested, so a set that passes is then tried in full.
 fn Settings.looks_ready(self, edit search: mixing.Search<Value>, components: [Text]) -> Bool {
+  proved require search.draft.is_of(@schema, @running, @requested)
+  claim search.draft.is_of(@schema, @running, @requested)
+
   needed = @pending.keys().filter(name => @schema.fields[name].needs_any(components))
   changes = @schema.linked_to(
     needed,

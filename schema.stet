@@ -138,13 +138,13 @@ pub fn Schema.add_constraint(
     if not @fields.has(field) { fail :undeclared_field(field) }
   }
 
+  positions = fields.map(field => @position_of(field))
   position = @constraints.size
   for field in fields {
     edit readers = @fields[field].constraints
     if readers.last() != position { readers.push(position) }
   }
 
-  positions = fields.map(field => @position_of(field))
   @constraints.push(Constraint { name, fields, positions, test })
 }
 
@@ -273,21 +273,44 @@ fn Schema.reads_all(self, position: Size, names: [Text]) -> Bool {
 
 // Returns the positions of the constraints that read any of these fields, in rising order.
 internal fn Schema.readers_of(self, names: [Text]) -> List<Size> {
+  claim @is_safe_order(result)
+  claim every position in result { position < @constraints.size }
+  claim every position, constraint in @constraints {
+    every name in constraint.fields { not names.has(name) or result.has(position) }
+  }
+
   var readers = Set<Size>()
-  for name in names { readers.extend(@fields[name].constraints) }
+  for at, name in names {
+    invariant every position in readers { position < @constraints.size }
+    invariant every position, constraint in @constraints {
+      every other in constraint.fields { not names[..at].has(other) or readers.has(position) }
+    }
+
+    readers.extend(@fields[name].constraints)
+  }
+
   readers.into_list().sorted()
 }
 
 // Returns these fields, and the free ones that constraints link to them, directly or through other
 // free ones. They're in the order that they were declared.
 internal fn Schema.linked_to(self, names: [Text], is_free: fn(Str) -> Bool) -> List<Text> {
+  claim result.all_distinct(name => name)
+  claim every name in result { names.has(name) or is_free(name) }
+
   var linked = Set.of(names), followed = Set<Size>(), done = 0
   while done < linked.size {
+    invariant every name in linked { names.has(name) or is_free(name) }
+
     readers = @fields[linked.key_at(done)].constraints
     done += 1
     for position in readers {
+      invariant every name in linked { names.has(name) or is_free(name) }
+
       if not followed.add(position) { continue }
       for name in @constraints[position].fields {
+        invariant every other in linked { names.has(other) or is_free(other) }
+
         if is_free(name) { linked.add(name) }
       }
     }
@@ -299,6 +322,7 @@ internal fn Schema.linked_to(self, names: [Text], is_free: fn(Str) -> Bool) -> L
 // Lists some of the fields in the order that they were declared.
 internal fn Schema.in_declared_order(self, names: Set<Text>) -> List<Text> {
   claim result.size == names.size and every name: Text { result.has(name) == names.has(name) }
+  claim result.all_distinct(name => name)
 
   names.keys().sorted_by(name => @position_of(name))
 }

@@ -8,13 +8,14 @@
 import ./schema { Schema }
 
 internal type Trail<Value: Owned + Copy + Equal> {
-  schema: read Schema<Value>,
+  internal readonly schema: read Schema<Value>,
   // The fields' positions, in the order that they were switched.
   fields: List<Size> = [],
   // For each field in the schema, how long the trail is up to and including it, or else 0.
   depths: List<Size>,
   internal readonly names: ProofOnly<List<Text>> = proof_only([]),
 }
+  claim are_in_step(@schema, @fields, @depths, @names)
 
 // A place in the order of suspects: a field of the trail, and one of its readers.
 internal data Place { step: Size = 0, reader: Size = 0 }
@@ -23,16 +24,29 @@ internal data Place { step: Size = 0, reader: Size = 0 }
 internal data Suspect { position: Size, next: Place }
 
 internal fn Trail.new(schema: Schema<Value>) -> Trail<Value> {
+  claim identical(result.schema, schema) and result.names.is_empty()
+
   Trail { schema, depths: List.filled(schema.fields.size, 0) }
 }
 
 internal fn Trail.push(edit self, field: Size) {
+  proved require field < @schema.fields.size and not @names.has(@schema.fields.key_at(field))
+  claim @names == old @names + [@schema.fields.key_at(field)]
+
   @fields.push(field)
   @depths[field] = @fields.size
   @names = proof_only(@names + [@schema.fields.key_at(field)])
 }
 
 internal fn Trail.pop(edit self) -> Size? {
+  claim if result is some(field) {
+    field < @schema.fields.size
+      and old @names == @names + [@schema.fields.key_at(field)]
+      and not @names.has(@schema.fields.key_at(field))
+  } else {
+    (old @names).is_empty() and @names.is_empty()
+  }
+
   field = try @fields.pop()
   @depths[field] = 0
   @names = proof_only(@names[..@fields.size])
@@ -41,10 +55,39 @@ internal fn Trail.pop(edit self) -> Size? {
 
 // Returns the first suspect from this place on.
 internal fn Trail.suspect(self, from: Place) -> Suspect? {
+  claim if result is some(found) {
+    found.position < @schema.constraints.size
+      and found.next.step < @names.size
+      and @schema.constraints[found.position].fields.has(@names[found.next.step])
+      and (from.step < found.next.step
+        or (from.step == found.next.step and from.reader < found.next.reader))
+  }
+
+  // It skips no suspect, and none that's left is one that this one relies on.
+  claim every position, _ in @schema.constraints {
+    not is_suspect(@schema, @names, from, position)
+      or (result is some(found)
+        and not @schema.relies_on(found.position, position)
+        and (position == found.position or is_suspect(@schema, @names, found.next, position)))
+  }
+
   for step in from.step..@fields.size {
+    invariant every position, _ in @schema.constraints {
+      if is_suspect(@schema, @names, from, position) {
+        is_suspect(@schema, @names, if step == from.step { from } else { Place { step } }, position)
+      }
+    }
+
     readers = @schema.fields.value_at(@fields[step]).constraints
     first = if step == from.step { from.reader } else { 0 }
+    prove identical(readers, @schema.fields[@names[step]].constraints)
     for reader in first..readers.size {
+      invariant every position, _ in @schema.constraints {
+        if is_suspect(@schema, @names, from, position) {
+          is_suspect(@schema, @names, Place { step, reader }, position)
+        }
+      }
+
       position = readers[reader]
       if @reads_after(position, step) { continue }
       return Suspect { position, next: Place { step, reader: reader + 1 } }
@@ -56,11 +99,54 @@ internal fn Trail.suspect(self, from: Place) -> Suspect? {
 
 // Whether a constraint reads a field that comes after this step. Either list may be very long.
 fn Trail.reads_after(self, position: Size, step: Size) -> Bool {
+  proved require position < @schema.constraints.size and step < @names.size
+  claim result
+    == any at in step + 1..@names.size { @schema.constraints[position].fields.has(@names[at]) }
+
   later = @fields[step + 1..]
   read_fields = @schema.constraints[position].positions
   if later.size < read_fields.size {
     later.any(field => @schema.fields.value_at(field).is_read_by(position))
   } else {
     read_fields.any(field => @depths[field] > step + 1)
+  }
+}
+
+// The claims are written in terms of these definitions, which are never compiled.
+
+// Whether a trail's lists all say the same thing.
+spec fn are_in_step<Value: Owned + Copy + Equal>(
+  schema: Schema<Value>,
+  fields: [Size],
+  depths: [Size],
+  names: [Text],
+) -> Bool {
+  opaque
+  depths.size == schema.fields.size
+    and names.size == fields.size
+    and (every step, field in fields {
+      field < depths.size
+        and depths[field] == step + 1
+        and schema.fields.position(names[step]) == field
+    })
+    and every field, depth in depths {
+      depth == 0 or (depth <= fields.size and fields[depth - 1] == field)
+    }
+}
+
+// Whether a constraint is listed as a reader of one of the switched fields, from this place on.
+internal spec fn is_suspect<Value: Owned + Copy + Equal>(
+  schema: Schema<Value>,
+  switched: [Text],
+  from: Place,
+  position: Int,
+) -> Bool {
+  opaque
+  0 <= position < schema.constraints.size and any step, name in switched {
+    schema.constraints[position].fields.has(name)
+      and (step > from.step
+        or (step == from.step
+          and schema.fields[name].constraints.get(from.reader) is some(first)
+          and first <= position))
   }
 }

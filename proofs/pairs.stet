@@ -2,9 +2,18 @@
 
 part of mixing
 
+// Whether the values are valid, and each open change is a real one.
+spec fn Search.can_pair(self, schema: Schema<Value>, requested: Map<Text, Value>) -> Bool {
+  @draft.is_at_rest(schema, @draft.running, requested)
+    and schema.allows(@draft.values)
+    and every name in @open {
+      schema.fields.has(name) and not is_same(@draft.running, requested, name)
+    }
+}
+
 // Whether this is an earlier search, with some of its open changes applied.
 spec fn Search.builds_on(self, earlier: Search<Value>, requested: Map<Text, Value>) -> Bool {
-  every name: Text {
+  identical(@draft.running, earlier.draft.running) and every name: Text {
     if @open.has(name) == earlier.open.has(name) {
       is_same(@draft.values, earlier.draft.values, name)
         and @undecided.has(name) == earlier.undecided.has(name)

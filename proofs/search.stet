@@ -21,7 +21,7 @@ spec fn Search.is_ready(
   running: Map<Text, Value>,
   requested: Map<Text, Value>,
 ) -> Bool {
-  every name in @open {
+  @draft.is_of(schema, running, requested) and every name in @open {
     schema.fields.has(name) and is_either(@draft.values, running, requested, name)
   }
 }
@@ -68,10 +68,8 @@ spec fn Search.is_sound(
   requested: Map<Text, Value>,
   changes: [Text],
 ) -> Bool {
-  changes.all_distinct(name => name)
-    and (every name in changes {
-      running.has(name) and requested.has(name) and schema.fields.has(name)
-    })
+  are_changes(changes, schema, running, requested)
+    and @draft.is_at_rest(schema, running, requested)
     and schema.allows(@draft.values)
     and applies_some(changes, running, requested, @draft.values)
     and (every name in @open { @undecided.has(name) })
@@ -123,6 +121,74 @@ spec fn Search.mixture(self) -> Mixture<Value> {
   Mixture { values: @draft.values, undecided: @undecided }
 }
 
+// Whether a mixture is all that `mix` claims.
+spec fn Mixture.is_best(
+  self,
+  schema: Schema<Value>,
+  running: Map<Text, Value>,
+  requested: Map<Text, Value>,
+  changes: [Text],
+  limit: Int,
+) -> Bool {
+  schema.allows(@values)
+    and applies_some(changes, running, requested, @values)
+    and leaves_only(@undecided, schema, @values, requested, changes)
+    and favors_earlier(schema, running, requested, changes, self)
+    and avoids_small_groups(@undecided, schema, changes, limit)
+    and (limit < 1024 or leaves_no_pair(schema, requested, changes, @values))
+    and applies_harmless(schema, running, requested, changes, @values)
+}
+
+// That only depends on each field's value, and not on how the Map was built.
+proof fn Mixture.is_as_good(
+  self,
+  other: Mixture<Value>,
+  schema: Schema<Value>,
+  running: Map<Text, Value>,
+  requested: Map<Text, Value>,
+  changes: [Text],
+  limit: Int,
+) {
+  require identical(@undecided, other.undecided)
+    and every name: Text { is_same(@values, other.values, name) }
+  require other.is_best(schema, running, requested, changes, limit)
+  claim @is_best(schema, running, requested, changes, limit)
+}
+
+spec fn Search.has_closed(self, schema: Schema<Value>, done: Progress) -> Bool {
+  done.closed == 0
+    or (schema.constraints.get(done.position) is some(constraint)
+      and done.closed <= constraint.fields.size
+      and every field in constraint.fields[..done.closed] { not @open.has(field) })
+}
+
+// Switching a field makes suspects of its readers, and clears no others.
+proof fn suspects_readers<Value: Owned + Copy + Equal>(
+  schema: Schema<Value>,
+  switched: [Text],
+  from: Place,
+  name: Str,
+) {
+  require from.step < switched.size or from == Place {}
+  claim every position, constraint in schema.constraints {
+    if is_suspect(schema, switched, from, position) or constraint.fields.has(name) {
+      is_suspect(schema, switched + [name], from, position)
+    }
+  }
+}
+
+// From the start of a trail, every reader of its fields is a suspect.
+proof fn suspects_all_readers<Value: Owned + Copy + Equal>(
+  schema: Schema<Value>,
+  switched: [Text],
+) {
+  claim every position, constraint in schema.constraints {
+    every name in constraint.fields {
+      not switched.has(name) or is_suspect(schema, switched, Place {}, position)
+    }
+  }
+}
+
 // What the search's invariants say about its result.
 proof fn Search.ends_well(
   self,
@@ -154,6 +220,31 @@ proof fn breaks_only_readers<Value: Owned + Copy + Equal>(
   }
 }
 
+// The next search needn't be told of the broken constraint, since that reads its own field.
+proof fn passes_suspects_on<Value: Owned + Copy + Equal>(
+  schema: Schema<Value>,
+  tried: Draft<Value>,
+  draft: Draft<Value>,
+  broken: Suspect,
+  other: Str,
+) {
+  require broken.position < schema.constraints.size
+  require schema.constraints[broken.position].fields.has(other)
+  require every field: Text { is_same(draft.values, tried.values, field) }
+  require identical(draft.switched(), tried.switched())
+  require every position, constraint in schema.constraints {
+    constraint.is_met(tried.values)
+      or position == broken.position
+      or is_suspect(schema, tried.switched(), broken.next, position)
+  }
+
+  claim every position, constraint in schema.constraints {
+    constraint.is_met(draft.values)
+      or is_suspect(schema, draft.switched(), broken.next, position)
+      or constraint.fields.has(other)
+  }
+}
+
 // If a mixture switches `other` and none of the fields left out, the next search looks for it.
 proof fn Search.looks_for_the_rest(
   self,
@@ -165,6 +256,7 @@ proof fn Search.looks_for_the_rest(
   other: Str,
 ) {
   require @is_ready(schema, running, requested) and @open.has(other)
+  require trying.draft.is_of(schema, running, requested)
   require every field in trying.open { @open.has(field) }
   require every field: Text { is_same(trying.draft.values, @draft.values, field) }
   require every field in @open {
@@ -191,4 +283,13 @@ internal proof fn same_verdict<Value: Owned + Copy + Equal>(
       constraint.is_met(other) == constraint.is_met(values)
     }
   }
+}
+
+proof fn same_validity<Value: Owned + Copy + Equal>(
+  schema: Schema<Value>,
+  before: Map<Text, Value>,
+  after: Map<Text, Value>,
+) {
+  require schema.allows(before) and every name: Text { is_same(after, before, name) }
+  claim schema.allows(after)
 }
