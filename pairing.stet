@@ -77,10 +77,12 @@ fn Search.pair_up(edit self, schema: Schema<Value>, requested: Map<Text, Value>,
   in_order = schema.in_declared_order(partners)
   for at, partner in in_order {
     invariant identical(@open, old @open) and Search.try_pair.calls.size <= 1 + at
+    invariant @can_pair(schema, requested) and @builds_on(old self, requested)
     invariant every other in in_order[..at] {
       pair_clashes(schema, requested, old @draft.values, name, other)
     }
 
+    proof clashes_carry_over(schema, requested, old @draft.values, @draft.values, name, partner)
     if @try_pair(schema, requested, name, partner) is none { return }
   }
 }

@@ -311,6 +311,7 @@ fn remainder<Value: Owned + Copy + Equal>(
       :needs_restart(field.components)
     } else {
       draft.switch(name)
+      proof mixing.breaks_only_readers(schema, mixture.values, draft.values, name)
       broken = draft.broken_by(name)
       draft.undo()
       if mixture.undecided.has(name) { :undecided(broken) } else { :clashes(broken) }

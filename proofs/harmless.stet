@@ -44,6 +44,7 @@ spec fn Search.cannot_upset(
   group: [Text],
   name: Str,
 ) -> Bool {
+  opaque
   not group.has(name) and every goal: Map<Text, Value> {
     if every other: Text {
       is_same(goal, @draft.values, other)
@@ -137,6 +138,17 @@ proof fn Search.spares_while_mending(
     if @cannot_upset(schema, running, requested, group, name) {
       trying.cannot_upset(schema, running, requested, group, other)
     }
+  }
+
+  prove every group: List<Text> {
+    if @cannot_upset(schema, running, requested, group, name)
+        and trying.spares(after, schema, running, requested, other) {
+      every field in group { is_same(after, @draft.values, field) }
+    }
+  } by {
+    unfold trying.spares(after, schema, running, requested, other)
+    prove not group.has(name)
+    prove every field in group { is_same(after, trying.draft.values, field) }
   }
 }
 

@@ -33,6 +33,7 @@ spec fn pair_breaks<Value: Owned + Copy + Equal>(
   name: Str,
   partner: Str,
 ) -> Bool {
+  opaque
   every goal: Map<Text, Value> {
     if every other in constraint.fields {
       is_same(goal, if other == name or other == partner { requested } else { values }, other)
@@ -75,6 +76,23 @@ proof fn Search.tries_carry_over(
       if @has_tried_pairs(schema, requested, name) {
         other.has_tried_pairs(schema, requested, name)
       }
+    }
+  }
+}
+
+// A pair that breaks a constraint after some failed tries would have clashed before them.
+proof fn clashes_carry_over<Value: Owned + Copy + Equal>(
+  schema: Schema<Value>,
+  requested: Map<Text, Value>,
+  before: Map<Text, Value>,
+  after: Map<Text, Value>,
+  name: Str,
+  partner: Str,
+) {
+  require every other: Text { is_same(after, before, other) }
+  claim every constraint in schema.constraints {
+    if pair_breaks(constraint, requested, after, name, partner) {
+      pair_clashes(schema, requested, before, name, partner)
     }
   }
 }

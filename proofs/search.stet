@@ -85,6 +85,7 @@ spec fn Search.rules_out_rightly(
   requested: Map<Text, Value>,
   changes: [Text],
 ) -> Bool {
+  opaque
   every goal: Map<Text, Value> {
     if schema.allows(goal)
         and applies_some(changes, running, requested, goal)
@@ -104,6 +105,7 @@ spec fn Search.is_in_order(
   requested: Map<Text, Value>,
   changes: [Text],
 ) -> Bool {
+  opaque
   every at, name in changes {
     @undecided.has(name) or @keeps(requested, name) or every goal: Map<Text, Value> {
       if schema.allows(goal)
@@ -208,7 +210,7 @@ proof fn Search.ends_well(
 }
 
 // Switching a field can only break the constraints that read it.
-proof fn breaks_only_readers<Value: Owned + Copy + Equal>(
+internal proof fn breaks_only_readers<Value: Owned + Copy + Equal>(
   schema: Schema<Value>,
   before: Map<Text, Value>,
   after: Map<Text, Value>,
