@@ -35,6 +35,6 @@ None.
 - A refusal lists each unknown field and NaN in the order that I gave them, then each missing field, and then each constraint that's found to be broken, both in declared order. It leaves out a constraint that reads a missing field or a NaN, or relies on a broken one.
 - Values are compared by `==` alone, so a reordered Map or Set isn't a change, and nor is going from 0.0 to -0.0.
 - A schedule is for the settings as they stand. After another request, or a restart that isn't its next stage, I have to ask again.
-- A schedule first tries a set of components with one search for a way to apply all of their changes, and then with just the changes that are linked to those. It only works out the whole restart for a set that passes both.
+- A schedule first tries a set of components with one search for a way to apply all of their changes, of at most 1,024 tries, and then with just the changes that are linked to those. It only works out the whole restart for a set that passes both.
 - Every restart tries the held immediate changes again, so a stage may list an `undecided` one that isn't linked to its components.
 - The fields that a schedule leaves waiting are in declared order.

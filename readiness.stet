@@ -19,7 +19,9 @@ internal fn Search.would_apply(
   proved require are_changes(needed, schema, running, requested)
   claim @draft.is_of(schema, running, requested)
 
-  if @rules_out(schema, running, requested, changes, needed, limit) { return false }
+  // This is only a shortcut, so it isn't worth a long search.
+  tries = min(limit, default_limit)
+  if @rules_out(schema, running, requested, changes, needed, tries) { return false }
 
   // They may be valid, and yet lose their room to an earlier change, or not be found in time.
   @decide_all(schema, running, requested, changes, limit)

@@ -253,3 +253,20 @@ test "a program that imports the package can show a stage" {
     == "restart c1, c2, c3, c4, c5, c6, c7, c8, c9, c10, c11 to apply: "
       + "v1, v2, v3, v4, v5, v6, v7, v8, v9, v10, v11 (too many to try every split)"
 }
+
+test "a high search limit doesn't slow a schedule whose restarts need no long search" {
+  // The followers can all change with `a`. `b` is held by a chain that ends in the spared database.
+  followers = numbered("v", 1, 40)
+  chain = numbered("link", 1, 20)
+  var fields: List<Field> = [("a", ["app"]), ("b", ["app"]), ("cap", ["db"])]
+  for name in followers + chain { fields.push((name, [])) }
+
+  var rules: List<Rule> = []
+  for name in followers { rules.push((:ascending, [name, "a"])) }
+  rules.push((:equal, ["a"] + followers))
+  path = ["b"] + chain + ["cap"]
+  for at in 1..path.size { rules.push((:ascending, path[at - 1..=at])) }
+
+  settings = reloaded(fields, rules, fields.map(_ => 1), fields.map(_ => 2), 1 << 40)
+  expect settings.schedule(spared: ["db"]).stages.is_empty()
+}
