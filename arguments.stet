@@ -1,9 +1,9 @@
 // Lines up the values for a constraint's test, without copying them for each test.
 //
 // A value is copied when a test first needs it. That copy stays where it is in the list until
-// another value needs its place, and is then put by for later.
+// another value needs its place, and is then kept as a spare.
 
-import ./schema { Constraint, Schema }
+import ./schema { Schema }
 
 internal type Arguments<Value: Owned + Copy + Equal> {
   // The latest test's arguments, followed by any that are left from a longer list.

@@ -85,6 +85,7 @@ internal fn Draft.undo_all(edit self) {
   }
 }
 
+// Empties the trail, and leaves the values as they are.
 internal fn Draft.keep_switches(edit self) {
   claim @switched().is_empty()
   claim terminates
@@ -274,7 +275,7 @@ spec fn is_mixture<Value: Owned + Copy + Equal>(
     }
 }
 
-// A spec function can't edit a Map.
+// Gives one field its value in `source`. It never runs, but a spec function can't edit a Map.
 fn with_value<Value: Owned + Copy + Equal>(
   values: Map<Text, Value>,
   name: Str,
@@ -289,6 +290,8 @@ fn with_value<Value: Owned + Copy + Equal>(
   claim terminates
 
   var next = copy values
+
+  // Unlike `next[name] = …`, this can't grow the Map, so it's proved to return.
   _ = replace(edit next[name], source[name])
   next
 }

@@ -329,7 +329,8 @@ internal fn Search.new(
   Search { draft: Draft.new(schema, running, requested) }
 }
 
-// How many of a constraint's first fields are known to be closed.
+// How many of a constraint's first fields are known to be closed, so that a deeper search needn't
+// look at them again.
 data Progress { position: Size = 0, closed: Size = 0 }
 
 type Attempt = succeeded | impossible | gave_up
@@ -453,8 +454,8 @@ fn Search.decide(
 }
 
 // Applies the change to `name`, or takes it back if it's applied, and does the same to any open
-// changes that this needs. If it can't, it leaves the values as they were. Only the suspects
-// `from` this place on may be broken.
+// changes that this needs. If it can't, it leaves the values as they were. No constraint is
+// broken apart from those that read `name`, and the suspects from the place `from` on.
 fn Search.try_switch(
   edit self,
   schema: Schema<Value>,

@@ -61,7 +61,7 @@ fn Search.rules_out(
   }
 
   // The search could spend all of its tries before it came to a constraint that nothing can mend.
-  if @breaks_for_good(schema, schema.readers_of(needed)) { return true }
+  if @breaks_beyond_repair(schema, schema.readers_of(needed)) { return true }
 
   spec applied = @draft.values
   @draft.undo()
@@ -72,7 +72,7 @@ fn Search.rules_out(
 }
 
 // Whether one of the suspects is broken, and reads no open change.
-fn Search.breaks_for_good(edit self, schema: Schema<Value>, suspects: [Size]) -> Bool {
+fn Search.breaks_beyond_repair(edit self, schema: Schema<Value>, suspects: [Size]) -> Bool {
   proved require identical(@draft.schema, schema) and schema.is_safe_order(suspects)
   proved require every position, constraint in schema.constraints {
     constraint.is_met(@draft.values) or suspects.has(position)

@@ -12,8 +12,6 @@ pub type Schema<Value: Owned + Copy + Equal> {
     }
   }
 
-  claim every constraint in @constraints { constraint.knows_positions(@fields) }
-
   // A field knows of no other constraints.
   claim every name, field in @fields {
     every position in field.constraints {
@@ -23,6 +21,9 @@ pub type Schema<Value: Owned + Copy + Equal> {
 
   // A field lists its constraints in the order that they were declared.
   claim every _, field in @fields { is_rising(field.constraints) }
+
+  // A constraint knows where its fields are.
+  claim every constraint in @constraints { constraint.knows_positions(@fields) }
 
 internal type Field {
   // The components that have to restart for a change to take effect. An immediate field has none.
