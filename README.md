@@ -103,7 +103,16 @@ A search tries at most `search_limit` combinations, and a change gets at most tw
 
 In a group that's too large for the limit, one change that can't be made may use up the tries of all the others. So at the default limit or above, the undecided changes are then tried alone and in pairs. In a group of up to 40 linked changes, a request or a restart never leaves a change waiting that it could still apply, either by itself or with just one other waiting change. In a larger group, at a lower limit, or if it needs more partners, a change may be left `undecided`.
 
-With no clash, a request takes time in proportion to the size of the schema. The slow cases are one constraint over many changes that don't all fit (0.3 s for 100, and 20 s for 1,000), and a long chain of held changes (0.15 s for 1,000, and 20 s for 10,000). Both at once can take about as long as the first. A lower limit shortens the first.
+With no clash, a request takes time in proportion to the size of the schema and its values. A large value isn't copied or compared again for each combination that's tried, so 50 lists of 10,000 names under one budget take 0.2 s. Checking that a request is valid does copy it once for each constraint that reads it, which is 0.6 s for one such list and 10,000 constraints.
+
+These are the slow cases for a request or a restart. A lower limit shortens those in which the searches reach it.
+
+| Changes | Time |
+|-|-|
+| Under one constraint, where they don't all fit | 0.02 s for 100, and 0.8 s for 1,000 |
+| That each follow one held change | 0.7 s to 2.3 s for 10,000 |
+| In a chain that's held at its end | 0.1 s for 1,000, and 8 s for 10,000 |
+| In such a chain, with a constraint that reads them all, even one that's never broken | 0.7 s for 1,000, and 21 s for 4,000 |
 
 ## Restarting in stages
 A plan's `restarts` is only sure to work if those components all go down together. A schedule says what to restart first, what has to go down together, and what each restart releases.
@@ -147,17 +156,20 @@ A set of components is *ready* if restarting just those would apply every pendin
 - In a group of up to 10 units, every set of them is considered. In a larger one, only each unit, each pair and the whole group are. A stage of more than 10 units has `is_marked`, since a smaller one might have done, and its text ends with `(too many to try every split)`.
 - A unit with a spared component is left out, and its fields link nothing. Whatever can't be ready without it waits too. If that holds up a group of more than 10 units, only its ready units and pairs get stages, and the rest of it waits, with no mark.
 
-A schedule works out a whole restart for each set that it tries, smallest first, and starts again for each stage. These are its slow cases, where each component has one field:
+A schedule tries the sets smallest first, and starts again for each stage. It only searches the changes that are linked to a set's own, and one short search usually shows that a set isn't ready. So ten components with 100 fields take under 0.1 s, whether they have to restart together or share the budget of a spared one. These are its slow cases, where each component has one field:
 
 | Components | 100 of them | More |
 |-|-|-|
-| With no constraints | 0.007 s | 0.6 s for 1,000, and 65 s for 10,000 |
-| In a chain, where the last has to restart first | 0.06 s | 43 s for 1,000 |
-| That all have to restart together | 0.06 s | 35 s for 1,000 |
-| In groups of 10 that have to restart together | 0.8 s | 15 s for 300 |
-| In a chain of pairs | 1 s | 43 s for 300 |
+| With no constraints | 0.005 s | 0.3 s for 1,000, and 50 s for 10,000 |
+| In a chain, where the last has to restart first | 0.02 s | 7 s for 1,000 |
+| That all have to restart together | 0.01 s | 9 s for 1,000 |
+| In groups of 10 that have to restart together | 0.14 s | 2.3 s for 300 |
+| In a chain of pairs | 0.2 s | 9 s for 300 |
 
-Each try also pays for the rest of the schema, and for searching the held changes again. So the chain of 100 takes 2.3 s beside 10,000 other fields, and a chain of 10 takes 12 s beside one constraint over 100 changes that don't all fit.
+Three more things slow it down:
+- **Many held immediate changes under the same constraint as the components' fields.** Then each set takes all of its restart's searches. Ten components that share a full budget of 100 fields with 25 to 45 held changes take 10 s.
+- **Unrelated stages,** since the sets that aren't ready are tried again for each. 300 components that have to restart together take 52 s beside 100 stages of three components.
+- **The rest of the schema,** since each stage works out a whole restart twice, which copies every value. The chain of 100 takes 0.25 s beside 10,000 other fields, and a chain of 10 takes 0.5 s beside one constraint over 100 changes that don't all fit.
 
 ## What's proved
 Requests and restarts:
@@ -178,7 +190,7 @@ What's held back:
 - A change that `clashes` can't go with the changes that were made to fields declared before it, whichever later ones are made. So it only loses to a later field if an earlier change needs that one.
 - No change is `undecided` in a group of linked changes that's small enough for the limit, however many other changes there are. By default that's 11, or 1,024 if no constraint reads more than two of them.
 - At the default limit or above, no change in a group of up to 40 linked changes is left waiting if the call could still apply it, alone or with one other.
-- For n changes, a request or a restart searches at most n × (2 × `search_limit` + n) combinations, and then tries at most 40 × n × n pairs. That counts tries, and not time: one try may run many tests, and a large request can take minutes (see REVIEWS.md).
+- For n changes, a request or a restart searches at most n × (2 × `search_limit` + n) combinations, and then tries at most 40 × n × n pairs. That counts tries, and not time: one try may run many tests. "What's held back" has the slow cases.
 
 Schedules:
 - A schedule comes true. If its stages restart in order, each changes exactly the fields that it lists, and exactly those in `waiting` stay pending.
@@ -222,7 +234,7 @@ fn main() {
 
 ### What the proofs leave out
 - **Panics.** All but the last two rules cover just the calls that return, and it isn't proved that no call panics. The package's own indexes and sums are proved safe or else checked as it runs. If you raise the limit to hundreds of thousands, a search through that many changes can run out of stack.
-- **Other types of value.** The proofs are checked with Int values. Most are also checked with the demo's variant, and what `validate` accepts and lists is checked with floats, including NaN.
+- **Other types of value.** The proofs are checked with Int values. Most are also checked with the demo's variant, the first with Text, and what `validate` accepts and lists is checked with floats, including NaN.
 - **Values that are `==` and yet differ,** such as 0.0 and -0.0. Only `validate`'s proof covers those. A full restart swaps one for the other without listing it as `changed`.
 
 ### What's only tested
@@ -231,7 +243,9 @@ Most of these are checked on random schemas, against slow models that try every 
 - Which constraints a reason names, and the order of a plan's lists.
 - In a group that's too large for the limit, what else is applied, and which of two competing pairs wins.
 - That each stage is the smallest ready set that's considered, which one wins a tie, the order of its components, and which stages are marked.
+- That the shortcuts for trying a set never pass over one that's ready.
 - That the other components get any stages at all when one is spared.
+- That a try doesn't cost more for large values, or for constraints that it doesn't come to. Scripts in test/ time those.
 - Floats in any call but `validate`, and carrying on after a panic.
 
 The times in this file were measured by hand.
