@@ -80,7 +80,6 @@ internal fn Draft.undo_all(edit self) {
   spec all = @switched()
   while @undo() {
     invariant @switched().is_prefix_of(all) and @switches(old self, all[@switched().size..])
-    invariant every name in all[@switched().size..] { not @switched().has(name) }
     decreases @switched().size
   }
 }

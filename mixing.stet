@@ -227,6 +227,8 @@ fn avoid_clashes<Value: Owned + Copy + Equal>(
         constraint.is_met(draft.values) or suspects[at..].has(other) or disturbed.has(other)
       }
 
+      // This is the only suspect that the next pass of this loop leaves behind.
+      prove every other in suspects[at..] { other == position or suspects[at + 1..].has(other) }
       if disturbed.has(position) or draft.holds(position) { continue }
 
       spec before = draft.values
@@ -388,6 +390,19 @@ fn Search.take_turn(
   }
 
   prove every position, other in changes { other != name or position == at }
+
+  proof start.still_rules_out_rightly(self, schema, running, requested, changes, name)
+
+  // The decisions that were in order still are, and so is this one.
+  prove if start.rules_out_rightly(schema, running, requested, changes)
+      and start.is_in_order(schema, running, requested, changes) {
+    @is_in_order(schema, running, requested, changes)
+  } by {
+    unfold start.rules_out_rightly(schema, running, requested, changes)
+    unfold start.is_in_order(schema, running, requested, changes)
+    unfold @is_in_order(schema, running, requested, changes)
+    cases attempt
+  }
 }
 
 // Keeps an open change or rules it out, unless that takes more tries than the limit. One that's

@@ -27,6 +27,7 @@ fn Search.apply_pairs(
 
   spec var rounds = 0
   while not @open.is_empty() {
+    // The values stay valid, and nothing that's applied is taken back.
     invariant @can_pair(schema, requested) and @builds_on(old self, requested)
     invariant 0 <= rounds and rounds + @open.size <= old @open.size
     invariant Search.try_pair.calls.size <= 40 * changes.size * rounds
@@ -71,7 +72,7 @@ fn Search.pair_up(edit self, schema: Schema<Value>, requested: Map<Text, Value>,
 
   prove pair_clashes(schema, requested, old @draft.values, name, name)
   partners = Set.of(fields.filter(other => other != name and @open.has(other)))
-  proof @links_partners(schema, broken, name, partners)
+  proof { (old self).links_partners(schema, broken, name, partners) }
   if partners.size >= largest_paired_group { return }
 
   in_order = schema.in_declared_order(partners)
@@ -84,6 +85,15 @@ fn Search.pair_up(edit self, schema: Schema<Value>, requested: Map<Text, Value>,
 
     proof clashes_carry_over(schema, requested, old @draft.values, @draft.values, name, partner)
     if @try_pair(schema, requested, name, partner) is none { return }
+  }
+
+  // Every open change that could have mended it has now been tried.
+  prove every other in old @open {
+    pair_clashes(schema, requested, old @draft.values, name, other)
+  } by {
+    cases other == name
+    cases fields.has(other)
+    prove other == name or not fields.has(other) or in_order.has(other)
   }
 }
 

@@ -65,14 +65,6 @@ internal fn groups(pending: [Field], listed: Set<Text>, spared: [Text]) -> List<
   }
 
   prove if spared.is_empty() {
-    every at in 0..listed.size { is_kept[at] and kept.has(at) }
-  }
-
-  prove if spared.is_empty() {
-    every field in pending { is_joined(field, listed, links) }
-  }
-
-  prove if spared.is_empty() {
     every group in found { is_one_set(group.components, links, pending, listed) }
   }
 

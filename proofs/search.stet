@@ -191,6 +191,35 @@ proof fn suspects_all_readers<Value: Owned + Copy + Equal>(
   }
 }
 
+// A mixture that has all that's kept after one change's turn has all that was kept before it.
+proof fn Search.still_rules_out_rightly(
+  self,
+  after: Search<Value>,
+  schema: Schema<Value>,
+  running: Map<Text, Value>,
+  requested: Map<Text, Value>,
+  changes: [Text],
+  name: Str,
+) {
+  require changes.has(name) and @open.has(name)
+  require @can_reach(after.draft.values, running, requested)
+  require every other: Text { other == name or after.open.has(other) == @open.has(other) }
+  require after.open.has(name) or after.keeps(requested, name) or every goal: Map<Text, Value> {
+    if schema.allows(goal) and @can_reach(goal, running, requested) {
+      is_same(goal, after.draft.values, name)
+    }
+  }
+
+  require every other in @open { is_either(@draft.values, running, requested, other) }
+  claim if @rules_out_rightly(schema, running, requested, changes) {
+    after.rules_out_rightly(schema, running, requested, changes)
+  }
+
+  prove every other in changes {
+    not @keeps(requested, other) or after.keeps(requested, other)
+  }
+}
+
 // What the search's invariants say about its result.
 proof fn Search.ends_well(
   self,
