@@ -2,7 +2,7 @@
 // values are. It only records which changes are applied.
 
 import ./arguments { Arguments, is_marked }
-import ./mixing { is_same }
+import ./mixtures { is_same }
 import ./schema { Schema }
 import ./trail { Place, Suspect, Trail, is_suspect }
 

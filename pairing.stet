@@ -1,7 +1,7 @@
 // Applies the open changes that are valid alone or with one partner. The search can miss
 // those, since it may spend all of its tries on combinations that have one hopeless change.
 
-part of mixing
+part of search
 
 // The most linked changes among which every pair is found. Looking at more partners than that would
 // slow down a constraint over very many changes.

@@ -1,5 +1,5 @@
 // Laws about several calls. This file is only here for its proofs, and can't be imported.
-import ./mixing { combinations }
+import ./mixtures { combinations }
 import ./reconfig { Invalid, Plan, Schema, SearchLimit, Settings, Stage }
 
 pub type Step = request(Map<Text, Int>) | restart(List<Text>) | restart_all

@@ -1,7 +1,7 @@
 // Says whether `mix` would apply the changes that some components need, with far less work than it
 // takes to find all that it would apply.
 
-part of mixing
+part of search
 
 // `changes` has the `needed` ones and those that are linked to them, in order. No others could
 // affect the answer. One search can be asked many times, and then shares its copies of the values.

@@ -10,22 +10,24 @@ part scheduling, proofs/scheduling, proofs/settings
 
 import graph { UnionFind }
 import ./draft { Draft }
-import ./mixing { is_same }
+import ./mixing
+import ./mixtures { Mixture, is_same }
 import ./schema as declared { Constraint }
+import ./search { Search }
 import ./units
 
 pub type Schema<Value: Owned + Copy + Equal> = declared.Schema<Value>
 pub type SchemaError = declared.SchemaError
 pub type Invalid = declared.Invalid
 pub type Problem = declared.Problem
-pub type SearchLimit = mixing.SearchLimit
+pub type SearchLimit = search.SearchLimit
 
 // No call runs a test on values that break a constraint that it relies on, since that has to be
 // proved wherever Schema.holds or Draft.holds is called.
 claim never uses Constraint.run except [declared.Schema.holds, Draft.holds]
 
 // Enough to try every combination of 11 changes.
-pub const default_search_limit = mixing.default_limit
+pub const default_search_limit = search.default_limit
 
 pub type Settings<Value: Owned + Copy + Equal> {
   schema: Schema<Value>,
@@ -192,7 +194,7 @@ fn Settings.advance(
   prove if every name in pending.keys() { @schema.is_free(name, restarting) } {
     pending.is_empty()
   } by {
-    prove mixing.applies_all(changes, @running, requested, requested)
+    prove mixtures.applies_all(changes, @running, requested, requested)
     nothing_remains(pending, mixture.values, requested)
   }
 
@@ -218,11 +220,7 @@ fn Settings.advance(
 }
 
 // Chooses the values that `advance` would run.
-fn Settings.mixture(
-  self,
-  requested: Map<Text, Value>,
-  restarting: [Text],
-) -> mixing.Mixture<Value> {
+fn Settings.mixture(self, requested: Map<Text, Value>, restarting: [Text]) -> Mixture<Value> {
   proved require @schema.accepts(requested)
 
   changes = free_changes(@schema, @running, requested, restarting)
@@ -284,7 +282,7 @@ fn free_changes<Value: Owned + Copy + Equal>(
 // Returns the requested values that the mixture leaves out, each with its reason.
 fn remainder<Value: Owned + Copy + Equal>(
   schema: Schema<Value>,
-  mixture: mixing.Mixture<Value>,
+  mixture: Mixture<Value>,
   requested: Map<Text, Value>,
   restarting: [Text],
 ) -> Map<Text, Pending<Value>> {
@@ -311,7 +309,7 @@ fn remainder<Value: Owned + Copy + Equal>(
       :needs_restart(field.components)
     } else {
       draft.switch(name)
-      proof mixing.breaks_only_readers(schema, mixture.values, draft.values, name)
+      proof mixtures.breaks_only_readers(schema, mixture.values, draft.values, name)
       broken = draft.broken_by(name)
       draft.undo()
       if mixture.undecided.has(name) { :undecided(broken) } else { :clashes(broken) }
@@ -449,7 +447,7 @@ pub spec fn Settings.settles_small_groups(
 ) -> Bool {
   changes = @schema.changes_between(before, @requested, restarting)
   every group: List<Text> {
-    if @schema.separates(group, changes) and mixing.is_small(@schema, group, @search_limit) {
+    if @schema.separates(group, changes) and mixtures.is_small(@schema, group, @search_limit) {
       every name, change in @pending { not (group.has(name) and change.reason is :undecided(_)) }
     }
   }
@@ -463,7 +461,7 @@ pub spec fn Settings.runs_harmless_changes(
   restarting: [Text],
 ) -> Bool {
   changes = @schema.changes_between(before, @requested, restarting)
-  mixing.applies_harmless(@schema, before, @requested, changes, @running)
+  mixtures.applies_harmless(@schema, before, @requested, changes, @running)
 }
 
 // Whether, at the default limit or above, none of the changes from `before` is left waiting that
@@ -471,5 +469,5 @@ pub spec fn Settings.runs_harmless_changes(
 pub spec fn Settings.leaves_no_pair(self, before: Map<Text, Value>, restarting: [Text]) -> Bool {
   changes = @schema.changes_between(before, @requested, restarting)
   @search_limit < default_search_limit
-    or mixing.leaves_no_pair(@schema, @requested, changes, @running)
+    or mixtures.leaves_no_pair(@schema, @requested, changes, @running)
 }

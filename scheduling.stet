@@ -76,7 +76,7 @@ fn Settings.smallest_ready(self, spared: [Text]) -> (List<Text>, Bool)? {
     }
   }
 
-  var search = mixing.Search.new(@schema, @running, @requested)
+  var search = Search.new(@schema, @running, @requested)
   for smaller in 0..listed.size {
     invariant search.draft.is_of(@schema, @running, @requested)
 
@@ -93,7 +93,7 @@ fn Settings.smallest_ready(self, spared: [Text]) -> (List<Text>, Bool)? {
 
 fn Settings.first_ready(
   self,
-  edit search: mixing.Search<Value>,
+  edit search: Search<Value>,
   candidates: [units.Candidate],
   listed: Set<Text>,
   spared: [Text],
@@ -137,7 +137,7 @@ fn Settings.pending_fields(self) -> List<declared.Field> {
 
 // Gives the answer of `is_ready` for far less work, as it leaves out the changes that aren't linked
 // to these components' own. That's only tested, so a set that passes is then tried in full.
-fn Settings.looks_ready(self, edit search: mixing.Search<Value>, components: [Text]) -> Bool {
+fn Settings.looks_ready(self, edit search: Search<Value>, components: [Text]) -> Bool {
   proved require search.draft.is_of(@schema, @running, @requested)
   claim search.draft.is_of(@schema, @running, @requested)
 

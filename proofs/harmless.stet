@@ -1,38 +1,6 @@
 // The invariants and lemmas which show that a search never takes back changes that can't clash.
 
-part of mixing
-
-// Whether `values` has the requested value for just these fields, and the running one for the rest.
-spec fn applies_just<Value: Owned + Copy + Equal>(
-  applied: Set<Text>,
-  running: Map<Text, Value>,
-  requested: Map<Text, Value>,
-  values: Map<Text, Value>,
-) -> Bool {
-  every name: Text {
-    is_same(values, if applied.has(name) { requested } else { running }, name)
-  }
-}
-
-// A broken constraint reads no harmless change, so taking back its fields leaves those applied.
-proof fn takes_no_harmless<Value: Owned + Copy + Equal>(
-  schema: Schema<Value>,
-  running: Map<Text, Value>,
-  requested: Map<Text, Value>,
-  changes: [Text],
-  before: Map<Text, Value>,
-  after: Map<Text, Value>,
-  broken: Size,
-) {
-  require applies_some(changes, running, requested, before)
-  require applies_harmless(schema, running, requested, changes, before)
-  require broken < schema.constraints.size and not schema.constraints[broken].is_met(before)
-  require every name: Text {
-    schema.constraints[broken].fields.has(name) or is_same(after, before, name)
-  }
-
-  claim applies_harmless(schema, running, requested, changes, after)
-}
+part of search
 
 // Whether a search from `name` can't break a constraint that reads the group, as long as it leaves
 // the group as it is.
@@ -180,28 +148,6 @@ proof fn Search.keeps_harmless(
   prove every group: List<Text> {
     if is_harmless(group, schema, running, requested, changes) {
       @cannot_upset(schema, running, requested, group, name)
-    }
-  }
-}
-
-// Changes that are valid all together can't clash, since there are no others.
-proof fn all_are_harmless<Value: Owned + Copy + Equal>(
-  schema: Schema<Value>,
-  running: Map<Text, Value>,
-  requested: Map<Text, Value>,
-  changes: [Text],
-) {
-  claim every goal: Map<Text, Value> {
-    if schema.allows(goal) and applies_all(changes, running, requested, goal) {
-      is_harmless(changes, schema, running, requested, changes)
-    }
-  }
-
-  prove every goal: Map<Text, Value> {
-    if schema.allows(goal) and applies_all(changes, running, requested, goal) {
-      every other: Map<Text, Value> {
-        if applies_all(changes, running, requested, other) { schema.allows(other) }
-      }
     }
   }
 }

@@ -1,6 +1,6 @@
 // The invariants and lemmas which show that no valid pair of changes is left waiting.
 
-part of mixing
+part of search
 
 // Whether the values are valid, and each open change is a real one.
 spec fn Search.can_pair(self, schema: Schema<Value>, requested: Map<Text, Value>) -> Bool {

@@ -31,11 +31,11 @@ proof fn Settings.whole_group_is_harmless(
     changes.has(name) == (@schema.is_free(name, components) and @pending.has(name))
   }
 
-  claim mixing.is_harmless(group, @schema, @running, @requested, changes)
+  claim mixtures.is_harmless(group, @schema, @running, @requested, changes)
 
   prove every goal: Map<Text, Value> {
     every constraint in @schema.constraints {
-      if mixing.applies_some(changes, @running, @requested, goal)
+      if mixtures.applies_some(changes, @running, @requested, goal)
           and (every name in group { is_same(goal, @requested, name) })
           and any name in constraint.fields { group.has(name) } {
         constraint.is_met(goal)
@@ -43,7 +43,7 @@ proof fn Settings.whole_group_is_harmless(
     }
   } by {
     prove every name in constraint.fields { is_same(goal, @requested, name) }
-    mixing.same_verdict(constraint, @requested)
+    mixtures.same_verdict(constraint, @requested)
   }
 }
 

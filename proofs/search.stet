@@ -1,6 +1,6 @@
 // The invariants and lemmas which show that the search finds the best valid mixture.
 
-part of mixing
+part of search
 
 // Whether a field has a running value and a requested one, and `values` gives it one of them.
 spec fn is_either<Value: Owned + Copy + Equal>(
@@ -119,42 +119,8 @@ spec fn Search.is_in_order(
   }
 }
 
-spec fn Search.mixture(self) -> Mixture<Value> {
+internal spec fn Search.mixture(self) -> Mixture<Value> {
   Mixture { values: @draft.values, undecided: @undecided }
-}
-
-// Whether a mixture is all that `mix` claims.
-spec fn Mixture.is_best(
-  self,
-  schema: Schema<Value>,
-  running: Map<Text, Value>,
-  requested: Map<Text, Value>,
-  changes: [Text],
-  limit: Int,
-) -> Bool {
-  schema.allows(@values)
-    and applies_some(changes, running, requested, @values)
-    and leaves_only(@undecided, schema, @values, requested, changes)
-    and favors_earlier(schema, running, requested, changes, self)
-    and avoids_small_groups(@undecided, schema, changes, limit)
-    and (limit < 1024 or leaves_no_pair(schema, requested, changes, @values))
-    and applies_harmless(schema, running, requested, changes, @values)
-}
-
-// That only depends on each field's value, and not on how the Map was built.
-proof fn Mixture.is_as_good(
-  self,
-  other: Mixture<Value>,
-  schema: Schema<Value>,
-  running: Map<Text, Value>,
-  requested: Map<Text, Value>,
-  changes: [Text],
-  limit: Int,
-) {
-  require identical(@undecided, other.undecided)
-    and every name: Text { is_same(@values, other.values, name) }
-  require other.is_best(schema, running, requested, changes, limit)
-  claim @is_best(schema, running, requested, changes, limit)
 }
 
 spec fn Search.has_closed(self, schema: Schema<Value>, done: Progress) -> Bool {
@@ -238,19 +204,6 @@ proof fn Search.ends_well(
   }
 }
 
-// Switching a field can only break the constraints that read it.
-internal proof fn breaks_only_readers<Value: Owned + Copy + Equal>(
-  schema: Schema<Value>,
-  before: Map<Text, Value>,
-  after: Map<Text, Value>,
-  name: Str,
-) {
-  require every other: Text { other == name or is_same(after, before, other) }
-  claim every constraint in schema.constraints {
-    constraint.fields.has(name) or constraint.is_met(after) == constraint.is_met(before)
-  }
-}
-
 // The next search needn't be told of the broken constraint, since that reads its own field.
 proof fn passes_suspects_on<Value: Owned + Copy + Equal>(
   schema: Schema<Value>,
@@ -302,25 +255,4 @@ proof fn Search.looks_for_the_rest(
       is_same(goal, @draft.values, other) or trying.can_switch_to(goal, running, requested, other)
     }
   }
-}
-
-// A constraint's verdict depends only on its own fields.
-internal proof fn same_verdict<Value: Owned + Copy + Equal>(
-  constraint: Constraint<Value>,
-  values: Map<Text, Value>,
-) {
-  claim every other: Map<Text, Value> {
-    if every field in constraint.fields { is_same(other, values, field) } {
-      constraint.is_met(other) == constraint.is_met(values)
-    }
-  }
-}
-
-proof fn same_validity<Value: Owned + Copy + Equal>(
-  schema: Schema<Value>,
-  before: Map<Text, Value>,
-  after: Map<Text, Value>,
-) {
-  require schema.allows(before) and every name: Text { is_same(after, before, name) }
-  claim schema.allows(after)
 }

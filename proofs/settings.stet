@@ -19,10 +19,10 @@ proof fn Settings.order_carries_over(
   before: Map<Text, Value>,
   restarting: [Text],
   changes: [Text],
-  mixture: mixing.Mixture<Value>,
+  mixture: Mixture<Value>,
 ) {
   require identical(@running, mixture.values) and @schema.orders(changes)
-  require mixing.applies_some(changes, before, @requested, @running)
+  require mixtures.applies_some(changes, before, @requested, @running)
   require every name: Text {
     changes.has(name)
       == (@schema.is_free(name, restarting) and before.get(name) != @requested.get(name))
@@ -33,7 +33,7 @@ proof fn Settings.order_carries_over(
       == (mixture.undecided.has(name) and @schema.is_free(name, restarting))
   }
 
-  require mixing.favors_earlier(@schema, before, @requested, changes, mixture)
+  require mixtures.favors_earlier(@schema, before, @requested, changes, mixture)
   claim @favors_earlier_fields(before, restarting)
 }
 
@@ -53,7 +53,7 @@ proof fn Settings.limit_carries_over(
     change.reason is not :undecided(_) or undecided.has(name)
   }
 
-  require mixing.avoids_small_groups(undecided, @schema, changes, @search_limit)
+  require mixtures.avoids_small_groups(undecided, @schema, changes, @search_limit)
   claim @settles_small_groups(before, restarting)
 
   prove every name in changes {
@@ -73,7 +73,7 @@ proof fn Settings.harmless_carries_over(
       == (@schema.is_free(name, restarting) and before.get(name) != @requested.get(name))
   }
 
-  require mixing.applies_harmless(@schema, before, @requested, changes, @running)
+  require mixtures.applies_harmless(@schema, before, @requested, changes, @running)
   claim @runs_harmless_changes(before, restarting)
 
   spec listed = @schema.changes_between(before, @requested, restarting)
@@ -92,7 +92,7 @@ proof fn Settings.pairs_carry_over(
       == (@schema.is_free(name, restarting) and before.get(name) != @requested.get(name))
   }
 
-  require @search_limit < 1024 or mixing.leaves_no_pair(@schema, @requested, changes, @running)
+  require @search_limit < 1024 or mixtures.leaves_no_pair(@schema, @requested, changes, @running)
   claim @leaves_no_pair(before, restarting)
 
   spec listed = @schema.changes_between(before, @requested, restarting)

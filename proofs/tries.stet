@@ -1,6 +1,6 @@
 // The invariants and lemmas which limit how many tries the search takes.
 
-part of mixing
+part of search
 
 // Whether a change in a small group is only undecided because its first turn is still to come.
 spec fn Search.settles_small_groups(
@@ -173,10 +173,4 @@ proof fn fewer_among(smaller: Set<Text>, larger: Set<Text>, removed: Str) {
 proof fn same_among(a: Set<Text>, b: Set<Text>) {
   require every name: Text { a.has(name) == b.has(name) }
   claim every group: List<Text> { among(group, a) == among(group, b) }
-}
-
-// Each thing more at least doubles the combinations.
-proof fn combinations_grow(fewer: Int, more: Int) {
-  about combinations(fewer), combinations(more)
-  claim if 0 <= fewer < more { 2 * combinations(fewer) <= combinations(more) }
 }

@@ -1,0 +1,416 @@
+// Decides a list of changes one at a time, in order.
+//
+// If applying a change breaks a constraint, only another change to one of that constraint's fields
+// can mend it, so the search tries each of those in turn. That finds changes which are only valid
+// together, such as a minimum and a maximum, and never looks at fields that have nothing to do with
+// the clash.
+//
+// A change that's applied before its own turn stays open until then, and a search may take it back.
+// So it can't use up the room of a change that comes before it.
+
+part pairing, readiness, proofs/harmless, proofs/pairs, proofs/search, proofs/tries
+
+import ./draft { Draft }
+import ./first_pass { avoid_clashes }
+import ./mixtures {
+  Mixture, applies_all, applies_harmless, applies_some, are_changes, avoids_small_groups,
+  breaks_only_readers, combinations, favors_earlier, is_applied_or_stuck, is_harmless, is_same,
+  is_small, leaves_no_pair, leaves_only, meets_readers, pair_clashes, same_validity, same_verdict,
+}
+import ./schema { Constraint, Schema }
+import ./trail { Place, Suspect, is_suspect }
+
+// How many combinations one search may try. It also limits the depth of the recursion.
+pub type SearchLimit = Int where it >= 1
+
+// Enough to try every combination of 11 changes.
+internal const default_limit = 1024
+
+// How many searches a change gets. After those it's only tried by itself, or else a chain that's
+// decided one link at a time would cost a search of every change for each link.
+const searches_per_change = 2
+
+internal type Search<Value: Owned + Copy + Equal> {
+  internal readonly draft: Draft<Value>,
+  // The changes that have been neither kept nor ruled out. Each may be applied for now, or not.
+  open: Set<Text> = Set(),
+  // The open changes, and those that were only ruled out after a later one was kept.
+  internal readonly undecided: Set<Text> = Set(),
+  // No change has been kept from this position on.
+  kept_until: Size = 0,
+  tries_left: Int = 0,
+}
+
+// How many of a constraint's first fields are known to be closed, so that a deeper search needn't
+// look at them again.
+data Progress { position: Size = 0, closed: Size = 0 }
+
+type Attempt = succeeded | impossible | gave_up
+
+internal fn Search.new(
+  schema: Schema<Value>,
+  running: Map<Text, Value>,
+  requested: Map<Text, Value>,
+) -> Search<Value> {
+  proved require schema.is_covered_by(running) and schema.is_covered_by(requested)
+
+  Search { draft: Draft.new(schema, running, requested) }
+}
+
+// Does the work of `mix`, whatever this search has done before.
+internal fn Search.decide_all(
+  edit self,
+  schema: Schema<Value>,
+  running: Map<Text, Value>,
+  requested: Map<Text, Value>,
+  changes: [Text],
+  limit: SearchLimit,
+) {
+  proved require schema.allows(running) and are_changes(changes, schema, running, requested)
+  proved require @draft.is_of(schema, running, requested)
+  claim @draft.is_at_rest(schema, running, requested)
+  claim @mixture().is_best(schema, running, requested, changes, limit)
+  claim if succeeds {
+    Search.spend_try.calls.size <= changes.size * (2 * limit + changes.size)
+      and Search.try_pair.calls.size <= 40 * changes.size * changes.size
+  }
+
+  claim terminates
+
+  @draft.reset()
+  avoid_clashes(schema, running, requested, changes, edit @draft)
+  @open = Set.of(changes)
+  @undecided = @open
+  @kept_until = 0
+
+  var round = 0
+  spec var allowed = 0
+  loop {
+    invariant 0 <= round and round + @open.size <= changes.size
+    invariant allowed == if round <= 2 { round * limit } else { 2 * limit + round - 2 }
+    invariant Search.spend_try.calls.size <= changes.size * allowed
+    invariant round == 0 or avoids_small_groups(@undecided, schema, changes, limit)
+    invariant @is_sound(schema, running, requested, changes)
+    invariant @rules_out_rightly(schema, running, requested, changes)
+    invariant @is_in_order(schema, running, requested, changes)
+    invariant round > 0 or @settles_small_groups(schema, changes, limit, 0)
+    invariant applies_harmless(schema, running, requested, changes, @draft.values)
+    decreases @open.size
+
+    tries: SearchLimit = if round < searches_per_change { limit } else { 1 }
+    open_before = @open.size
+    for at in 0..changes.size {
+      invariant Search.spend_try.calls.size <= changes.size * allowed + at * tries
+      invariant round == 0 or avoids_small_groups(@undecided, schema, changes, limit)
+      invariant @open.size <= open_before
+      invariant @is_sound(schema, running, requested, changes)
+      invariant @rules_out_rightly(schema, running, requested, changes)
+      invariant @is_in_order(schema, running, requested, changes)
+      invariant round > 0 or @settles_small_groups(schema, changes, limit, at)
+      invariant applies_harmless(schema, running, requested, changes, @draft.values)
+
+      @take_turn(schema, running, requested, changes, at, tries)
+    }
+
+    round += 1
+    spec allowed += tries
+
+    // Deciding one change can make another easy, so those that reached the limit get another turn.
+    if @open.size == open_before { break }
+  }
+
+  proof @ends_well(schema, running, requested, changes)
+  proof pigeonhole(@open.keys(), name => name, changes)
+  spec searched = self
+
+  // A caller who lowers the limit has asked for less work.
+  if limit >= default_limit { @apply_pairs(schema, requested, changes) }
+
+  proof @keeps_promises(searched, schema, running, requested, changes)
+  proof @has_no_pair_left(schema, requested, changes)
+}
+
+// Tries to decide the change at this position, if it's still open.
+fn Search.take_turn(
+  edit self,
+  schema: Schema<Value>,
+  running: Map<Text, Value>,
+  requested: Map<Text, Value>,
+  changes: [Text],
+  at: Size,
+  limit: SearchLimit,
+) {
+  proved require at < changes.size and @is_sound(schema, running, requested, changes)
+  claim @is_sound(schema, running, requested, changes) and @open.size <= old @open.size
+  claim every name in @undecided { (old @undecided).has(name) }
+  claim if succeeds { Search.spend_try.calls.size <= limit }
+  claim if (old self).rules_out_rightly(schema, running, requested, changes) {
+    @rules_out_rightly(schema, running, requested, changes)
+      and (not (old self).is_in_order(schema, running, requested, changes)
+        or @is_in_order(schema, running, requested, changes))
+  }
+
+  claim if (old self).settles_small_groups(schema, changes, limit, at) {
+    @settles_small_groups(schema, changes, limit, at + 1)
+  }
+
+  claim if applies_harmless(schema, running, requested, changes, old @draft.values) {
+    applies_harmless(schema, running, requested, changes, @draft.values)
+  }
+
+  name = changes[at]
+  if not @open.has(name) { return }
+  prove every group: List<Text> {
+    if schema.separates(group, changes) and group.has(name) { @stays_in(schema, group, name) }
+  }
+
+  spec start = self
+  attempt = @decide(schema, running, requested, name, limit)
+  proof start.keeps_harmless(@draft.values, schema, running, requested, changes, name)
+  match attempt {
+    :succeeded => {
+      @undecided.swap_remove(name)
+      @kept_until = max(@kept_until, at + 1)
+    }
+    // If a later change was kept first, a longer search might have given this one its room.
+    :impossible => if @kept_until <= at { @undecided.swap_remove(name) }
+    :gave_up => {}
+  }
+
+  prove every other in changes {
+    @keeps(requested, other)
+      == ((old self).keeps(requested, other) or (other == name and attempt is :succeeded))
+  }
+
+  prove every position, other in changes { other != name or position == at }
+
+  proof start.still_rules_out_rightly(self, schema, running, requested, changes, name)
+
+  // The decisions that were in order still are, and so is this one.
+  prove if start.rules_out_rightly(schema, running, requested, changes)
+      and start.is_in_order(schema, running, requested, changes) {
+    @is_in_order(schema, running, requested, changes)
+  } by {
+    unfold start.rules_out_rightly(schema, running, requested, changes)
+    unfold start.is_in_order(schema, running, requested, changes)
+    unfold @is_in_order(schema, running, requested, changes)
+    cases attempt
+  }
+}
+
+// Keeps an open change or rules it out, unless that takes more tries than the limit. One that's
+// ruled out stays so, since keeping other changes only leaves fewer combinations.
+fn Search.decide(
+  edit self,
+  schema: Schema<Value>,
+  running: Map<Text, Value>,
+  requested: Map<Text, Value>,
+  name: Str,
+  limit: SearchLimit,
+) -> Attempt {
+  proved require schema.allows(@draft.values) and @is_ready(schema, running, requested)
+  proved require @open.has(name) and not is_same(running, requested, name)
+  proved require @draft.switched().is_empty()
+  claim @draft.is_at_rest(schema, running, requested)
+  claim schema.allows(@draft.values) and (old self).can_reach(@draft.values, running, requested)
+  claim (result is :succeeded) == is_same(@draft.values, requested, name)
+  claim if succeeds { Search.spend_try.calls.size <= limit }
+  claim if is_same(old @draft.values, requested, name) {
+    identical(@draft.values, old @draft.values)
+  } else {
+    (old self).spares(@draft.values, schema, running, requested, name)
+  }
+
+  claim @open.size <= old @open.size
+  claim every other: Text {
+    @open.has(other) == ((old @open).has(other) and (other != name or result is :gave_up))
+  }
+
+  // A change is only ruled out if no valid mixture has it.
+  claim if result is :impossible {
+    every goal: Map<Text, Value> {
+      if schema.allows(goal) and (old self).can_reach(goal, running, requested) {
+        is_same(goal, @draft.values, name)
+      }
+    }
+  }
+
+  claim if result is :gave_up {
+    every group: List<Text> {
+      if (old self).stays_in(schema, group, name) { not is_small(schema, group, limit) }
+    }
+  }
+
+  spec before = self
+  @open.swap_remove(name)
+  prove every group: List<Text> {
+    if group.has(name) { among(group, @open) < group.size }
+  } by {
+    fewer_among(@open, before.open, name)
+  }
+
+  if @draft.is_applied(name) { return :succeeded }
+
+  @tries_left = limit
+  spec start = self
+  attempt = @try_switch(schema, running, requested, name, Place {})
+  @draft.keep_switches()
+  proof before.spares_at_first(@draft.values, schema, running, requested, name)
+  proof before.spares_from(start, @draft.values, schema, running, requested, name)
+  if attempt is :gave_up { @open.add(name) }
+  attempt
+}
+
+// Applies the change to `name`, or takes it back if it's applied, and does the same to any open
+// changes that this needs. If it can't, it leaves the values as they were. No constraint is
+// broken apart from those that read `name`, and the suspects from the place `from` on.
+fn Search.try_switch(
+  edit self,
+  schema: Schema<Value>,
+  running: Map<Text, Value>,
+  requested: Map<Text, Value>,
+  name: Str,
+  from: Place,
+  done: Progress = Progress {},
+) -> Attempt {
+  proved require @is_ready(schema, running, requested) and not @open.has(name)
+  proved require is_either(@draft.values, running, requested, name) and schema.fields.has(name)
+  proved require every field in @draft.switched() { field != name and not @open.has(field) }
+  proved require from.step < @draft.switched().size or from == Place {}
+  proved require every position, constraint in schema.constraints {
+    constraint.is_met(@draft.values)
+      or is_suspect(schema, @draft.switched(), from, position)
+      or constraint.fields.has(name)
+  }
+
+  proved require @has_closed(schema, done)
+  claim @draft.is_of(schema, running, requested)
+  claim result is :succeeded or @draft.switched() == (old @draft).switched()
+  claim if result is :succeeded {
+    schema.allows(@draft.values)
+      and (old self).can_switch_to(@draft.values, running, requested, name)
+  } else {
+    every other: Text { is_same(@draft.values, old @draft.values, other) }
+  }
+
+  claim every other: Text { @open.has(other) == (old @open).has(other) }
+  claim result is not :succeeded
+    or (old self).spares(@draft.values, schema, running, requested, name)
+
+  // It only says that a switch is impossible if no choice of the open changes makes it valid.
+  claim if result is :impossible {
+    every goal: Map<Text, Value> {
+      if (old self).can_switch_to(goal, running, requested, name) { not schema.allows(goal) }
+    }
+  }
+
+  // It tries each combination of the open changes that are linked to this one at most once. If the
+  // constraints only link pairs, it never has a choice, so it tries each of those changes once.
+  claim if result is :gave_up { @tries_left == 0 }
+  claim (old self).needs_few_tries(schema, name, tries_wanted(old @tries_left, @tries_left, result))
+
+  // No combination is tried for free, and none once the tries have run out.
+  claim result is :gave_up or @tries_left < old @tries_left
+  claim Search.spend_try.calls.size == old @tries_left - @tries_left
+  claim old @tries_left < 0 or @tries_left >= 0
+  claim @open.size <= old @open.size
+  decreases @open.size
+
+  spec start = self
+  proof @affords_first_try(schema, name)
+  if @tries_left == 0 { return :gave_up }
+  @spend_try()
+
+  @draft.switch(name)
+
+  proof suspects_readers(schema, (old @draft).switched(), from, name)
+  proof breaks_only_readers(schema, old @draft.values, @draft.values, name)
+  proof start.spares_at_first(@draft.values, schema, running, requested, name)
+
+  // If nothing is broken, this one switch is the answer.
+  prove (old self).can_switch_to(@draft.values, running, requested, name)
+  suspect = @draft.find_broken(from) else return :succeeded
+
+  spec tried = self
+
+  // A switch that didn't help stays out while the rest are tried, so no combination is tried twice.
+  var attempt = Attempt.impossible, left_out = List<Text>()
+  broken = schema.constraints[suspect.position]
+  first = if done.position == suspect.position { done.closed } else { 0 }
+  for at, other in broken.fields[first..] {
+    invariant every field in broken.fields[..first + at] { not @open.has(field) }
+    invariant every goal: Map<Text, Value> {
+      if schema.allows(goal) and tried.can_reach(goal, running, requested) {
+        every field in left_out { is_same(goal, tried.draft.values, field) }
+      }
+    }
+
+    // Each switch so far has failed, been paid for and been undone.
+    invariant attempt is :impossible
+    invariant @draft.is_of(schema, running, requested)
+      and @draft.switched() == tried.draft.switched()
+    invariant Search.spend_try.calls.size == old @tries_left - @tries_left
+    invariant @tries_left < old @tries_left
+    invariant old @tries_left < 0 or @tries_left >= 0
+    invariant every field: Text { is_same(@draft.values, tried.draft.values, field) }
+    invariant every field: Text {
+      (old @open).has(field) == (@open.has(field) or left_out.has(field))
+    }
+
+    // The changes that are left out stay closed, which leaves enough tries for the rest.
+    invariant every field in left_out { not @open.has(field) }
+    invariant @open.size + left_out.size <= old @open.size
+    invariant start.can_afford(self, schema, name, broken.fields)
+
+    spec before = self
+
+    // The tries are paid for from here, before `other` is closed.
+    prove start.can_afford(before, schema, name, schema.constraints[suspect.position].fields)
+
+    if not @open.swap_remove(other) { continue }
+    spec trying = self
+    proof passes_suspects_on(schema, tried.draft, @draft, suspect, other)
+    proof tried.looks_for_the_rest(trying, schema, running, requested, left_out, other)
+
+    // allow(deep-input): each level uses up one of the tries, which the caller limits.
+    attempt = @try_switch(schema, running, requested, other, suspect.next, Progress {
+      position: suspect.position,
+      closed: first + at + 1,
+    })
+
+    proof start.pays_for_try(before, trying, self, schema, name, suspect.position, other, attempt)
+    proof start.spares_while_mending(
+      tried.draft.values, trying, @draft.values, schema, running, requested, name, suspect.position,
+      other,
+    )
+
+    left_out.push(other)
+
+    // What the deeper search switched is open to this one too.
+    prove if attempt is :succeeded {
+      (old self).can_switch_to(@draft.values, running, requested, name)
+    }
+
+    if attempt is not :impossible { break }
+  }
+
+  // With all of its open fields left out, the broken constraint can't be mended.
+  prove if attempt is :impossible {
+    every goal: Map<Text, Value> {
+      if schema.allows(goal) and tried.can_reach(goal, running, requested) {
+        broken.is_met(goal)
+          and every field in broken.fields { is_same(goal, tried.draft.values, field) }
+      }
+    }
+  }
+
+  proof same_verdict(broken, tried.draft.values)
+  proof start.affords_stopping(self, schema, name, broken.fields)
+
+  @open.extend(left_out)
+  if attempt is not :succeeded { @draft.undo() }
+  attempt
+}
+
+// This is called once for each combination that's tried, so that claims can count them.
+fn Search.spend_try(edit self) { @tries_left -= 1 }
