@@ -7,6 +7,7 @@ import ./schema { Schema }
 import ./trail { Place, Suspect, Trail, is_suspect }
 
 internal type Draft<Value: Owned + Copy + Equal> {
+  // These three inputs never change.
   internal readonly schema: read Schema<Value>,
   internal readonly running: read Map<Text, Value>,
   internal readonly requested: read Map<Text, Value>,
@@ -28,7 +29,7 @@ internal fn Draft.new(
   requested: Map<Text, Value>,
 ) -> Draft<Value> {
   proved require schema.is_covered_by(running) and schema.is_covered_by(requested)
-  claim result.is_blank(schema, running, requested)
+  claim result.is_of(schema, running, requested) and result.is_blank()
 
   Draft {
     schema,
@@ -65,7 +66,7 @@ internal fn Draft.undo(edit self) -> ignorable Bool {
       and (old self).switched() == @switched() + [name]
       and not @switched().has(name)
   } else {
-    not result and @switches(old self, []) and @switched().is_empty()
+    not result and @switches(old self, []) and @is_at_rest()
   }
 
   field = @trail.pop() else return false
@@ -74,7 +75,7 @@ internal fn Draft.undo(edit self) -> ignorable Bool {
 }
 
 internal fn Draft.undo_all(edit self) {
-  claim @switches(old self, (old self).switched()) and @switched().is_empty()
+  claim @switches(old self, (old self).switched()) and @is_at_rest()
   claim terminates
 
   spec all = @switched()
@@ -86,7 +87,7 @@ internal fn Draft.undo_all(edit self) {
 
 // Empties the trail, and leaves the values as they are.
 internal fn Draft.keep_switches(edit self) {
-  claim @switched().is_empty()
+  claim @is_at_rest()
   claim terminates
 
   while @trail.pop() is not none {
@@ -96,7 +97,7 @@ internal fn Draft.keep_switches(edit self) {
 
 // Takes back every change.
 internal fn Draft.reset(edit self) {
-  claim @is_blank(@schema, @running, @requested)
+  claim @is_blank()
 
   @keep_switches()
   @applied.fill(false)
@@ -144,7 +145,7 @@ internal fn Draft.find_broken(edit self, from: Place) -> Suspect? {
           or is_suspect(@schema, @switched(), broken.next, position)
       }
   } else {
-    @schema.allows(@values)
+    @is_valid()
   }
 
   claim terminates
@@ -221,24 +222,31 @@ internal spec fn Draft.is_of(
   identical(@schema, schema) and identical(@running, running) and identical(@requested, requested)
 }
 
-// Whether it also has no switch to undo.
-internal spec fn Draft.is_at_rest(
-  self,
-  schema: Schema<Value>,
-  running: Map<Text, Value>,
-  requested: Map<Text, Value>,
-) -> Bool {
-  @is_of(schema, running, requested) and @switched().is_empty()
+// A lemma about two states of one search has to be told this, as it could be given any two.
+internal spec fn Draft.has_inputs_of(self, other: Draft<Value>) -> Bool {
+  @is_of(other.schema, other.running, other.requested)
 }
 
+// Whether it has no switch to undo.
+internal spec fn Draft.is_at_rest(self) -> Bool { @switched().is_empty() }
+
 // Whether it also has no change applied.
-internal spec fn Draft.is_blank(
-  self,
-  schema: Schema<Value>,
-  running: Map<Text, Value>,
-  requested: Map<Text, Value>,
-) -> Bool {
-  @is_at_rest(schema, running, requested) and every name: Text { is_same(@values, running, name) }
+internal spec fn Draft.is_blank(self) -> Bool {
+  @is_at_rest() and every name: Text { is_same(@values, @running, name) }
+}
+
+internal spec fn Draft.is_valid(self) -> Bool { @schema.allows(@values) }
+
+internal spec fn Draft.has_changes(self, changes: [Text]) -> Bool {
+  mixtures.are_changes(changes, @schema, @running, @requested)
+}
+
+internal spec fn Draft.applies_some(self, changes: [Text]) -> Bool {
+  mixtures.applies_some(changes, @running, @requested, @values)
+}
+
+internal spec fn Draft.applies_harmless(self, changes: [Text]) -> Bool {
+  mixtures.applies_harmless(@schema, @running, @requested, changes, @values)
 }
 
 // The fields on the trail.
@@ -246,7 +254,7 @@ internal spec fn Draft.switched(self) -> [Text] { @trail.names }
 
 // Whether this is an earlier draft, with just these fields switched.
 internal spec fn Draft.switches(self, earlier: Draft<Value>, names: [Text]) -> Bool {
-  @is_of(earlier.schema, earlier.running, earlier.requested) and every name: Text {
+  every name: Text {
     if not names.has(name) {
       is_same(@values, earlier.values, name)
     } else if is_same(earlier.values, @requested, name) {

@@ -61,7 +61,7 @@ internal fn mix<Value: Owned + Copy + Equal>(
   claim terminates
 
   var search = Search.new(schema, running, requested)
-  search.decide_all(schema, running, requested, changes, limit)
+  search.decide_all(changes, limit)
   spec decided = search.mixture()
   mixture = Mixture { values: search.draft.to_map(), undecided: search.undecided }
   proof mixture.is_as_good(decided, schema, running, requested, changes, limit)

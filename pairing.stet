@@ -8,15 +8,10 @@ part of search
 const largest_paired_group = 40
 
 // Goes on until no open change can be applied, since applying some may make room for others.
-fn Search.apply_pairs(
-  edit self,
-  schema: Schema<Value>,
-  requested: Map<Text, Value>,
-  changes: [Text],
-) {
-  proved require @can_pair(schema, requested)
-  claim @can_pair(schema, requested) and @builds_on(old self, requested)
-  claim every name in changes { @has_tried_pairs(schema, requested, name) }
+fn Search.apply_pairs(edit self, changes: [Text]) {
+  proved require @can_pair()
+  claim @can_pair() and @builds_on(old self)
+  claim every name in changes { @has_tried_pairs(name) }
   claim if succeeds {
     Search.try_pair.calls.size <= 40 * changes.size * old @open.size
   }
@@ -28,7 +23,7 @@ fn Search.apply_pairs(
   spec var rounds = 0
   while not @open.is_empty() {
     // The values stay valid, and nothing that's applied is taken back.
-    invariant @can_pair(schema, requested) and @builds_on(old self, requested)
+    invariant @can_pair() and @builds_on(old self)
     invariant 0 <= rounds and rounds + @open.size <= old @open.size
     invariant Search.try_pair.calls.size <= 40 * changes.size * rounds
     decreases @open.size
@@ -37,59 +32,67 @@ fn Search.apply_pairs(
     open_before = @open.size
     for at, name in changes {
       // A round only applies changes, and until it applies one, all that it has tried still stands.
-      invariant @can_pair(schema, requested) and @builds_on(old self, requested)
+      invariant @can_pair() and @builds_on(old self)
       invariant Search.try_pair.calls.size <= 40 * changes.size * rounds + 40 * at
       invariant @open.size < open_before
         or (identical(@open, start.open)
-          and every other in changes[..at] { start.has_tried_pairs(schema, requested, other) })
+          and every other in changes[..at] { start.has_tried_pairs(other) })
 
-      proof @tries_carry_over(start, schema, requested)
-      @pair_up(schema, requested, name)
+      proof @tries_carry_over(start)
+      @pair_up(name)
     }
 
     spec rounds += 1
-    proof start.tries_carry_over(self, schema, requested)
+    proof start.tries_carry_over(self)
     if @open.size == open_before { break }
   }
 }
 
 // Applies a change if it's open, and is valid alone or with one other that is.
-fn Search.pair_up(edit self, schema: Schema<Value>, requested: Map<Text, Value>, name: Str) {
-  proved require @can_pair(schema, requested)
-  claim @can_pair(schema, requested) and @builds_on(old self, requested)
+fn Search.pair_up(edit self, name: Str) {
+  proved require @can_pair()
+  claim @can_pair() and @builds_on(old self)
   claim @open.size < old @open.size
-    or (identical(@open, old @open) and (old self).has_tried_pairs(schema, requested, name))
+    or (identical(@open, old @open) and (old self).has_tried_pairs(name))
   claim if succeeds { Search.try_pair.calls.size <= 40 }
 
   if not @open.has(name) { return }
-  broken = @try_pair(schema, requested, name, name) else return
+  broken = @try_pair(name, name) else return
 
   // A partner has to mend the broken constraint, so it's one of that one's fields.
-  fields = schema.constraints[broken].fields
+  fields = @draft.schema.constraints[broken].fields
   prove every other: Text {
-    fields.has(other) or pair_clashes(schema, requested, old @draft.values, name, other)
+    fields.has(other)
+      or pair_clashes(@draft.schema, @draft.requested, old @draft.values, name, other)
   }
 
-  prove pair_clashes(schema, requested, old @draft.values, name, name)
+  prove pair_clashes(@draft.schema, @draft.requested, old @draft.values, name, name)
   partners = Set.of(fields.filter(other => other != name and @open.has(other)))
-  proof { (old self).links_partners(schema, broken, name, partners) }
+  proof { (old self).links_partners(broken, name, partners) }
   if partners.size >= largest_paired_group { return }
 
-  in_order = schema.in_declared_order(partners)
+  in_order = @draft.schema.in_declared_order(partners)
   for at, partner in in_order {
     invariant identical(@open, old @open) and Search.try_pair.calls.size <= 1 + at
-    invariant @can_pair(schema, requested) and @builds_on(old self, requested)
+    invariant @can_pair() and @builds_on(old self)
     invariant every other in in_order[..at] {
-      pair_clashes(schema, requested, old @draft.values, name, other)
+      pair_clashes(@draft.schema, @draft.requested, old @draft.values, name, other)
     }
 
-    proof clashes_carry_over(schema, requested, old @draft.values, @draft.values, name, partner)
-    if @try_pair(schema, requested, name, partner) is none { return }
+    proof clashes_carry_over(
+      @draft.schema,
+      @draft.requested,
+      old @draft.values,
+      @draft.values,
+      name,
+      partner,
+    )
+    if @try_pair(name, partner) is none { return }
   }
 
   // Every open change that could have mended it has now been tried.
   prove every other in old @open {
-    pair_clashes(schema, requested, old @draft.values, name, other)
+    pair_clashes(@draft.schema, @draft.requested, old @draft.values, name, other)
   } by {
     cases other == name
     cases fields.has(other)
@@ -99,32 +102,39 @@ fn Search.pair_up(edit self, schema: Schema<Value>, requested: Map<Text, Value>,
 
 // Applies two changes, or one if it's its own partner. If that would break a constraint, it returns
 // that one's position instead.
-fn Search.try_pair(
-  edit self,
-  schema: Schema<Value>,
-  requested: Map<Text, Value>,
-  name: Str,
-  partner: Str,
-) -> Size? {
-  proved require @can_pair(schema, requested) and @open.has(name) and @open.has(partner)
-  claim @can_pair(schema, requested) and @builds_on(old self, requested)
+fn Search.try_pair(edit self, name: Str, partner: Str) -> Size? {
+  proved require @can_pair() and @open.has(name) and @open.has(partner)
+  claim @can_pair() and @builds_on(old self)
   claim if result is some(broken) {
     identical(@open, old @open)
-      and broken < schema.constraints.size
-      and pair_breaks(schema.constraints[broken], requested, old @draft.values, name, partner)
-      and (schema.constraints[broken].fields.has(name)
-        or schema.constraints[broken].fields.has(partner))
+      and broken < @draft.schema.constraints.size
+      and pair_breaks(
+        @draft.schema.constraints[broken],
+        @draft.requested,
+        old @draft.values,
+        name,
+        partner,
+      )
+      and (@draft.schema.constraints[broken].fields.has(name)
+        or @draft.schema.constraints[broken].fields.has(partner))
   } else {
     @open.size < old @open.size
   }
 
   if not @draft.is_applied(name) { @draft.switch(name) }
   if not @draft.is_applied(partner) { @draft.switch(partner) }
-  proof suspects_all_readers(schema, @draft.switched())
-  proof only_pair_matters(schema, requested, old @draft.values, @draft.values, name, partner)
+  proof suspects_all_readers(@draft.schema, @draft.switched())
+  proof only_pair_matters(
+    @draft.schema,
+    @draft.requested,
+    old @draft.values,
+    @draft.values,
+    name,
+    partner,
+  )
   if @draft.find_broken(Place {}) is some(broken) {
     @draft.undo_all()
-    proof same_validity(schema, old @draft.values, @draft.values)
+    proof same_validity(@draft.schema, old @draft.values, @draft.values)
     return broken.position
   }
 

@@ -7,85 +7,72 @@ part of search
 // affect the answer. One search can be asked many times, and then shares its copies of the values.
 internal fn Search.would_apply(
   edit self,
-  schema: Schema<Value>,
-  running: Map<Text, Value>,
-  requested: Map<Text, Value>,
   changes: [Text],
   needed: [Text],
   limit: SearchLimit,
 ) -> Bool {
-  proved require schema.allows(running) and @draft.is_of(schema, running, requested)
-  proved require are_changes(changes, schema, running, requested)
-  proved require are_changes(needed, schema, running, requested)
-  claim @draft.is_of(schema, running, requested)
+  proved require @draft.schema.allows(@draft.running)
+  proved require @draft.has_changes(changes)
+  proved require @draft.has_changes(needed)
 
   // This is only a shortcut, so it isn't worth a long search.
   tries = min(limit, default_limit)
-  if @rules_out(schema, running, requested, changes, needed, tries) { return false }
+  if @rules_out(changes, needed, tries) { return false }
 
   // They may be valid, and yet lose their room to an earlier change, or not be found in time.
-  @decide_all(schema, running, requested, changes, limit)
+  @decide_all(changes, limit)
   needed.all(name => @draft.is_applied(name))
 }
 
 // Whether one search shows that no choice of the other changes makes the needed ones valid.
-fn Search.rules_out(
-  edit self,
-  schema: Schema<Value>,
-  running: Map<Text, Value>,
-  requested: Map<Text, Value>,
-  changes: [Text],
-  needed: [Text],
-  limit: SearchLimit,
-) -> Bool {
-  proved require schema.allows(running) and @draft.is_of(schema, running, requested)
-  proved require are_changes(changes, schema, running, requested)
-  proved require are_changes(needed, schema, running, requested)
-  claim @draft.is_of(schema, running, requested)
+fn Search.rules_out(edit self, changes: [Text], needed: [Text], limit: SearchLimit) -> Bool {
+  proved require @draft.schema.allows(@draft.running)
+  proved require @draft.has_changes(changes)
+  proved require @draft.has_changes(needed)
   claim if succeeds { Search.spend_try.calls.size <= limit }
 
   last = needed.last() else return false
   @open = Set.of(changes).difference(Set.of(needed))
   @draft.reset()
   for at, name in needed {
-    invariant @draft.is_of(schema, running, requested) and @draft.switched() == needed[..at]
-    invariant applies_all(needed[..at], running, requested, @draft.values)
+    invariant @draft.switched() == needed[..at]
+    invariant applies_all(needed[..at], @draft.running, @draft.requested, @draft.values)
 
     @draft.switch(name)
   }
 
-  prove every constraint in schema.constraints {
+  prove every constraint in @draft.schema.constraints {
     constraint.is_met(@draft.values) or any name in constraint.fields { needed.has(name) }
   } by {
-    same_verdict(constraint, running)
+    same_verdict(constraint, @draft.running)
   }
 
   // The search could spend all of its tries before it came to a constraint that nothing can mend.
-  if @breaks_beyond_repair(schema, schema.readers_of(needed)) { return true }
+  if @breaks_beyond_repair(@draft.schema.readers_of(needed)) { return true }
 
   spec applied = @draft.values
   @draft.undo()
-  proof breaks_only_readers(schema, applied, @draft.values, last)
-  proof suspects_all_readers(schema, @draft.switched())
+  proof breaks_only_readers(@draft.schema, applied, @draft.values, last)
+  proof suspects_all_readers(@draft.schema, @draft.switched())
   @tries_left = limit
-  @try_switch(schema, running, requested, last, Place {}) is :impossible
+  @try_switch(last, Place {}) is :impossible
 }
 
 // Whether one of the suspects is broken, and reads no open change.
-fn Search.breaks_beyond_repair(edit self, schema: Schema<Value>, suspects: [Size]) -> Bool {
-  proved require identical(@draft.schema, schema) and schema.is_safe_order(suspects)
-  proved require every position, constraint in schema.constraints {
+fn Search.breaks_beyond_repair(edit self, suspects: [Size]) -> Bool {
+  proved require identical(@draft.schema, @draft.schema) and @draft.schema.is_safe_order(suspects)
+  proved require every position, constraint in @draft.schema.constraints {
     constraint.is_met(@draft.values) or suspects.has(position)
   }
 
   for at, position in suspects {
-    invariant every other, constraint in schema.constraints {
+    invariant every other, constraint in @draft.schema.constraints {
       constraint.is_met(@draft.values)
         or suspects[at..].has(other)
         or any name in constraint.fields { @open.has(name) }
     }
 
-    if schema.constraints[position].fields.any(name => @open.has(name)) { continue }
+    if @draft.schema.constraints[position].fields.any(name => @open.has(name)) { continue }
     if not @draft.holds(position) { return true }
   }
 

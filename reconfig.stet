@@ -301,7 +301,7 @@ fn remainder<Value: Owned + Copy + Equal>(
     invariant every other: Text { pending.has(other) == waiting[..at].has(other) }
     invariant every other, change in pending { requested.get(other) == change.value }
     invariant names_components(pending, schema, restarting)
-    invariant draft.is_blank(schema, mixture.values, requested)
+    invariant draft.is_blank()
 
     value = requested[name]
     field = schema.fields[name]

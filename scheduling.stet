@@ -78,8 +78,6 @@ fn Settings.smallest_ready(self, spared: [Text]) -> (List<Text>, Bool)? {
 
   var search = Search.new(@schema, @running, @requested)
   for smaller in 0..listed.size {
-    invariant search.draft.is_of(@schema, @running, @requested)
-
     // With nothing spared, it never gets past the size of a whole group.
     invariant not spared.is_empty() or every group in groups { group.components.size > smaller }
 
@@ -99,7 +97,6 @@ fn Settings.first_ready(
   spared: [Text],
 ) -> (List<Text>, Bool)? {
   proved require search.draft.is_of(@schema, @running, @requested)
-  claim search.draft.is_of(@schema, @running, @requested)
   claim if result is some((components, _)) {
     @is_ready(components) and every name in components {
       listed.position(name) is some(at)
@@ -114,7 +111,6 @@ fn Settings.first_ready(
   }
 
   for tried, candidate in candidates {
-    invariant search.draft.is_of(@schema, @running, @requested)
     invariant not spared.is_empty() or every earlier in candidates[..tried] {
       not earlier.is_whole_group
         or not units.is_whole(earlier.components, @pending_fields(), listed)
@@ -139,14 +135,13 @@ fn Settings.pending_fields(self) -> List<declared.Field> {
 // to these components' own. That's only tested, so a set that passes is then tried in full.
 fn Settings.looks_ready(self, edit search: Search<Value>, components: [Text]) -> Bool {
   proved require search.draft.is_of(@schema, @running, @requested)
-  claim search.draft.is_of(@schema, @running, @requested)
 
   needed = @pending.keys().filter(name => @schema.fields[name].needs_any(components))
   changes = @schema.linked_to(
     needed,
     name => @pending.has(name) and @schema.fields[name].can_change(components),
   )
-  search.would_apply(@schema, @running, @requested, changes, needed, @search_limit)
+  search.would_apply(changes, needed, @search_limit)
 }
 
 // Whether restarting just these components would apply every pending change that needs any of them.

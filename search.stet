@@ -58,18 +58,10 @@ internal fn Search.new(
 }
 
 // Does the work of `mix`, whatever this search has done before.
-internal fn Search.decide_all(
-  edit self,
-  schema: Schema<Value>,
-  running: Map<Text, Value>,
-  requested: Map<Text, Value>,
-  changes: [Text],
-  limit: SearchLimit,
-) {
-  proved require schema.allows(running) and are_changes(changes, schema, running, requested)
-  proved require @draft.is_of(schema, running, requested)
-  claim @draft.is_at_rest(schema, running, requested)
-  claim @mixture().is_best(schema, running, requested, changes, limit)
+internal fn Search.decide_all(edit self, changes: [Text], limit: SearchLimit) {
+  proved require @draft.schema.allows(@draft.running) and @draft.has_changes(changes)
+  claim @draft.is_at_rest()
+  claim @mixture().is_best(@draft.schema, @draft.running, @draft.requested, changes, limit)
   claim if succeeds {
     Search.spend_try.calls.size <= changes.size * (2 * limit + changes.size)
       and Search.try_pair.calls.size <= 40 * changes.size * changes.size
@@ -78,7 +70,7 @@ internal fn Search.decide_all(
   claim terminates
 
   @draft.reset()
-  avoid_clashes(schema, running, requested, changes, edit @draft)
+  avoid_clashes(changes, edit @draft)
   @open = Set.of(changes)
   @undecided = @open
   @kept_until = 0
@@ -89,27 +81,27 @@ internal fn Search.decide_all(
     invariant 0 <= round and round + @open.size <= changes.size
     invariant allowed == if round <= 2 { round * limit } else { 2 * limit + round - 2 }
     invariant Search.spend_try.calls.size <= changes.size * allowed
-    invariant round == 0 or avoids_small_groups(@undecided, schema, changes, limit)
-    invariant @is_sound(schema, running, requested, changes)
-    invariant @rules_out_rightly(schema, running, requested, changes)
-    invariant @is_in_order(schema, running, requested, changes)
-    invariant round > 0 or @settles_small_groups(schema, changes, limit, 0)
-    invariant applies_harmless(schema, running, requested, changes, @draft.values)
+    invariant round == 0 or avoids_small_groups(@undecided, @draft.schema, changes, limit)
+    invariant @is_sound(changes)
+    invariant @rules_out_rightly(changes)
+    invariant @is_in_order(changes)
+    invariant round > 0 or @settles_small_groups(changes, limit, 0)
+    invariant @draft.applies_harmless(changes)
     decreases @open.size
 
     tries: SearchLimit = if round < searches_per_change { limit } else { 1 }
     open_before = @open.size
     for at in 0..changes.size {
       invariant Search.spend_try.calls.size <= changes.size * allowed + at * tries
-      invariant round == 0 or avoids_small_groups(@undecided, schema, changes, limit)
+      invariant round == 0 or avoids_small_groups(@undecided, @draft.schema, changes, limit)
       invariant @open.size <= open_before
-      invariant @is_sound(schema, running, requested, changes)
-      invariant @rules_out_rightly(schema, running, requested, changes)
-      invariant @is_in_order(schema, running, requested, changes)
-      invariant round > 0 or @settles_small_groups(schema, changes, limit, at)
-      invariant applies_harmless(schema, running, requested, changes, @draft.values)
+      invariant @is_sound(changes)
+      invariant @rules_out_rightly(changes)
+      invariant @is_in_order(changes)
+      invariant round > 0 or @settles_small_groups(changes, limit, at)
+      invariant @draft.applies_harmless(changes)
 
-      @take_turn(schema, running, requested, changes, at, tries)
+      @take_turn(changes, at, tries)
     }
 
     round += 1
@@ -119,54 +111,42 @@ internal fn Search.decide_all(
     if @open.size == open_before { break }
   }
 
-  proof @ends_well(schema, running, requested, changes)
+  proof @ends_well(changes)
   proof pigeonhole(@open.keys(), name => name, changes)
   spec searched = self
 
   // A caller who lowers the limit has asked for less work.
-  if limit >= default_limit { @apply_pairs(schema, requested, changes) }
+  if limit >= default_limit { @apply_pairs(changes) }
 
-  proof @keeps_promises(searched, schema, running, requested, changes)
-  proof @has_no_pair_left(schema, requested, changes)
+  proof @keeps_promises(searched, changes)
+  proof @has_no_pair_left(changes)
 }
 
 // Tries to decide the change at this position, if it's still open.
-fn Search.take_turn(
-  edit self,
-  schema: Schema<Value>,
-  running: Map<Text, Value>,
-  requested: Map<Text, Value>,
-  changes: [Text],
-  at: Size,
-  limit: SearchLimit,
-) {
-  proved require at < changes.size and @is_sound(schema, running, requested, changes)
-  claim @is_sound(schema, running, requested, changes) and @open.size <= old @open.size
+fn Search.take_turn(edit self, changes: [Text], at: Size, limit: SearchLimit) {
+  proved require at < changes.size and @is_sound(changes)
+  claim @is_sound(changes) and @open.size <= old @open.size
   claim every name in @undecided { (old @undecided).has(name) }
   claim if succeeds { Search.spend_try.calls.size <= limit }
-  claim if (old self).rules_out_rightly(schema, running, requested, changes) {
-    @rules_out_rightly(schema, running, requested, changes)
-      and (not (old self).is_in_order(schema, running, requested, changes)
-        or @is_in_order(schema, running, requested, changes))
+  claim if (old self).rules_out_rightly(changes) {
+    @rules_out_rightly(changes) and (not (old self).is_in_order(changes) or @is_in_order(changes))
   }
 
-  claim if (old self).settles_small_groups(schema, changes, limit, at) {
-    @settles_small_groups(schema, changes, limit, at + 1)
+  claim if (old self).settles_small_groups(changes, limit, at) {
+    @settles_small_groups(changes, limit, at + 1)
   }
 
-  claim if applies_harmless(schema, running, requested, changes, old @draft.values) {
-    applies_harmless(schema, running, requested, changes, @draft.values)
-  }
+  claim if (old @draft).applies_harmless(changes) { @draft.applies_harmless(changes) }
 
   name = changes[at]
   if not @open.has(name) { return }
   prove every group: List<Text> {
-    if schema.separates(group, changes) and group.has(name) { @stays_in(schema, group, name) }
+    if @draft.schema.separates(group, changes) and group.has(name) { @stays_in(group, name) }
   }
 
   spec start = self
-  attempt = @decide(schema, running, requested, name, limit)
-  proof start.keeps_harmless(@draft.values, schema, running, requested, changes, name)
+  attempt = @decide(name, limit)
+  proof start.keeps_harmless(@draft.values, changes, name)
   match attempt {
     :succeeded => {
       @undecided.swap_remove(name)
@@ -178,47 +158,38 @@ fn Search.take_turn(
   }
 
   prove every other in changes {
-    @keeps(requested, other)
-      == ((old self).keeps(requested, other) or (other == name and attempt is :succeeded))
+    @keeps(other) == ((old self).keeps(other) or (other == name and attempt is :succeeded))
   }
 
   prove every position, other in changes { other != name or position == at }
 
-  proof start.still_rules_out_rightly(self, schema, running, requested, changes, name)
+  proof start.still_rules_out_rightly(self, changes, name)
 
   // The decisions that were in order still are, and so is this one.
-  prove if start.rules_out_rightly(schema, running, requested, changes)
-      and start.is_in_order(schema, running, requested, changes) {
-    @is_in_order(schema, running, requested, changes)
+  prove if start.rules_out_rightly(changes) and start.is_in_order(changes) {
+    @is_in_order(changes)
   } by {
-    unfold start.rules_out_rightly(schema, running, requested, changes)
-    unfold start.is_in_order(schema, running, requested, changes)
-    unfold @is_in_order(schema, running, requested, changes)
+    unfold start.rules_out_rightly(changes)
+    unfold start.is_in_order(changes)
+    unfold @is_in_order(changes)
     cases attempt
   }
 }
 
 // Keeps an open change or rules it out, unless that takes more tries than the limit. One that's
 // ruled out stays so, since keeping other changes only leaves fewer combinations.
-fn Search.decide(
-  edit self,
-  schema: Schema<Value>,
-  running: Map<Text, Value>,
-  requested: Map<Text, Value>,
-  name: Str,
-  limit: SearchLimit,
-) -> Attempt {
-  proved require schema.allows(@draft.values) and @is_ready(schema, running, requested)
-  proved require @open.has(name) and not is_same(running, requested, name)
+fn Search.decide(edit self, name: Str, limit: SearchLimit) -> Attempt {
+  proved require @draft.is_valid() and @is_ready()
+  proved require @open.has(name) and not is_same(@draft.running, @draft.requested, name)
   proved require @draft.switched().is_empty()
-  claim @draft.is_at_rest(schema, running, requested)
-  claim schema.allows(@draft.values) and (old self).can_reach(@draft.values, running, requested)
-  claim (result is :succeeded) == is_same(@draft.values, requested, name)
+  claim @draft.is_at_rest()
+  claim @draft.is_valid() and (old self).can_reach(@draft.values)
+  claim (result is :succeeded) == is_same(@draft.values, @draft.requested, name)
   claim if succeeds { Search.spend_try.calls.size <= limit }
-  claim if is_same(old @draft.values, requested, name) {
+  claim if is_same(old @draft.values, @draft.requested, name) {
     identical(@draft.values, old @draft.values)
   } else {
-    (old self).spares(@draft.values, schema, running, requested, name)
+    (old self).spares(@draft.values, name)
   }
 
   claim @open.size <= old @open.size
@@ -229,7 +200,7 @@ fn Search.decide(
   // A change is only ruled out if no valid mixture has it.
   claim if result is :impossible {
     every goal: Map<Text, Value> {
-      if schema.allows(goal) and (old self).can_reach(goal, running, requested) {
+      if @draft.schema.allows(goal) and (old self).can_reach(goal) {
         is_same(goal, @draft.values, name)
       }
     }
@@ -237,7 +208,7 @@ fn Search.decide(
 
   claim if result is :gave_up {
     every group: List<Text> {
-      if (old self).stays_in(schema, group, name) { not is_small(schema, group, limit) }
+      if (old self).stays_in(group, name) { not is_small(@draft.schema, group, limit) }
     }
   }
 
@@ -253,10 +224,10 @@ fn Search.decide(
 
   @tries_left = limit
   spec start = self
-  attempt = @try_switch(schema, running, requested, name, Place {})
+  attempt = @try_switch(name, Place {})
   @draft.keep_switches()
-  proof before.spares_at_first(@draft.values, schema, running, requested, name)
-  proof before.spares_from(start, @draft.values, schema, running, requested, name)
+  proof before.spares_at_first(@draft.values, name)
+  proof before.spares_from(start, @draft.values, name)
   if attempt is :gave_up { @open.add(name) }
   attempt
 }
@@ -264,50 +235,40 @@ fn Search.decide(
 // Applies the change to `name`, or takes it back if it's applied, and does the same to any open
 // changes that this needs. If it can't, it leaves the values as they were. No constraint is
 // broken apart from those that read `name`, and the suspects from the place `from` on.
-fn Search.try_switch(
-  edit self,
-  schema: Schema<Value>,
-  running: Map<Text, Value>,
-  requested: Map<Text, Value>,
-  name: Str,
-  from: Place,
-  done: Progress = Progress {},
-) -> Attempt {
-  proved require @is_ready(schema, running, requested) and not @open.has(name)
-  proved require is_either(@draft.values, running, requested, name) and schema.fields.has(name)
+fn Search.try_switch(edit self, name: Str, from: Place, done: Progress = Progress {}) -> Attempt {
+  proved require @is_ready() and not @open.has(name)
+  proved require is_either(@draft.values, @draft.running, @draft.requested, name)
+    and @draft.schema.fields.has(name)
   proved require every field in @draft.switched() { field != name and not @open.has(field) }
   proved require from.step < @draft.switched().size or from == Place {}
-  proved require every position, constraint in schema.constraints {
+  proved require every position, constraint in @draft.schema.constraints {
     constraint.is_met(@draft.values)
-      or is_suspect(schema, @draft.switched(), from, position)
+      or is_suspect(@draft.schema, @draft.switched(), from, position)
       or constraint.fields.has(name)
   }
 
-  proved require @has_closed(schema, done)
-  claim @draft.is_of(schema, running, requested)
+  proved require @has_closed(done)
   claim result is :succeeded or @draft.switched() == (old @draft).switched()
   claim if result is :succeeded {
-    schema.allows(@draft.values)
-      and (old self).can_switch_to(@draft.values, running, requested, name)
+    @draft.is_valid() and (old self).can_switch_to(@draft.values, name)
   } else {
     every other: Text { is_same(@draft.values, old @draft.values, other) }
   }
 
   claim every other: Text { @open.has(other) == (old @open).has(other) }
-  claim result is not :succeeded
-    or (old self).spares(@draft.values, schema, running, requested, name)
+  claim result is not :succeeded or (old self).spares(@draft.values, name)
 
   // It only says that a switch is impossible if no choice of the open changes makes it valid.
   claim if result is :impossible {
     every goal: Map<Text, Value> {
-      if (old self).can_switch_to(goal, running, requested, name) { not schema.allows(goal) }
+      if (old self).can_switch_to(goal, name) { not @draft.schema.allows(goal) }
     }
   }
 
   // It tries each combination of the open changes that are linked to this one at most once. If the
   // constraints only link pairs, it never has a choice, so it tries each of those changes once.
   claim if result is :gave_up { @tries_left == 0 }
-  claim (old self).needs_few_tries(schema, name, tries_wanted(old @tries_left, @tries_left, result))
+  claim (old self).needs_few_tries(name, tries_wanted(old @tries_left, @tries_left, result))
 
   // No combination is tried for free, and none once the tries have run out.
   claim result is :gave_up or @tries_left < old @tries_left
@@ -317,38 +278,37 @@ fn Search.try_switch(
   decreases @open.size
 
   spec start = self
-  proof @affords_first_try(schema, name)
+  proof @affords_first_try(name)
   if @tries_left == 0 { return :gave_up }
   @spend_try()
 
   @draft.switch(name)
 
-  proof suspects_readers(schema, (old @draft).switched(), from, name)
-  proof breaks_only_readers(schema, old @draft.values, @draft.values, name)
-  proof start.spares_at_first(@draft.values, schema, running, requested, name)
+  proof suspects_readers(@draft.schema, (old @draft).switched(), from, name)
+  proof breaks_only_readers(@draft.schema, old @draft.values, @draft.values, name)
+  proof start.spares_at_first(@draft.values, name)
 
   // If nothing is broken, this one switch is the answer.
-  prove (old self).can_switch_to(@draft.values, running, requested, name)
+  prove (old self).can_switch_to(@draft.values, name)
   suspect = @draft.find_broken(from) else return :succeeded
 
   spec tried = self
 
   // A switch that didn't help stays out while the rest are tried, so no combination is tried twice.
   var attempt = Attempt.impossible, left_out = List<Text>()
-  broken = schema.constraints[suspect.position]
+  broken = @draft.schema.constraints[suspect.position]
   first = if done.position == suspect.position { done.closed } else { 0 }
   for at, other in broken.fields[first..] {
     invariant every field in broken.fields[..first + at] { not @open.has(field) }
     invariant every goal: Map<Text, Value> {
-      if schema.allows(goal) and tried.can_reach(goal, running, requested) {
+      if @draft.schema.allows(goal) and tried.can_reach(goal) {
         every field in left_out { is_same(goal, tried.draft.values, field) }
       }
     }
 
     // Each switch so far has failed, been paid for and been undone.
     invariant attempt is :impossible
-    invariant @draft.is_of(schema, running, requested)
-      and @draft.switched() == tried.draft.switched()
+    invariant @draft.switched() == tried.draft.switched()
     invariant Search.spend_try.calls.size == old @tries_left - @tries_left
     invariant @tries_left < old @tries_left
     invariant old @tries_left < 0 or @tries_left >= 0
@@ -360,36 +320,33 @@ fn Search.try_switch(
     // The changes that are left out stay closed, which leaves enough tries for the rest.
     invariant every field in left_out { not @open.has(field) }
     invariant @open.size + left_out.size <= old @open.size
-    invariant start.can_afford(self, schema, name, broken.fields)
+    invariant start.can_afford(self, name, broken.fields)
 
     spec before = self
 
     // The tries are paid for from here, before `other` is closed.
-    prove start.can_afford(before, schema, name, schema.constraints[suspect.position].fields)
+    prove start.can_afford(before, name, @draft.schema.constraints[suspect.position].fields)
 
     if not @open.swap_remove(other) { continue }
     spec trying = self
-    proof passes_suspects_on(schema, tried.draft, @draft, suspect, other)
-    proof tried.looks_for_the_rest(trying, schema, running, requested, left_out, other)
+    proof passes_suspects_on(@draft.schema, tried.draft, @draft, suspect, other)
+    proof tried.looks_for_the_rest(trying, left_out, other)
 
     // allow(deep-input): each level uses up one of the tries, which the caller limits.
-    attempt = @try_switch(schema, running, requested, other, suspect.next, Progress {
+    attempt = @try_switch(other, suspect.next, Progress {
       position: suspect.position,
       closed: first + at + 1,
     })
 
-    proof start.pays_for_try(before, trying, self, schema, name, suspect.position, other, attempt)
+    proof start.pays_for_try(before, trying, self, name, suspect.position, other, attempt)
     proof start.spares_while_mending(
-      tried.draft.values, trying, @draft.values, schema, running, requested, name, suspect.position,
-      other,
+      tried.draft.values, trying, @draft.values, name, suspect.position, other,
     )
 
     left_out.push(other)
 
     // What the deeper search switched is open to this one too.
-    prove if attempt is :succeeded {
-      (old self).can_switch_to(@draft.values, running, requested, name)
-    }
+    prove if attempt is :succeeded { (old self).can_switch_to(@draft.values, name) }
 
     if attempt is not :impossible { break }
   }
@@ -397,7 +354,7 @@ fn Search.try_switch(
   // With all of its open fields left out, the broken constraint can't be mended.
   prove if attempt is :impossible {
     every goal: Map<Text, Value> {
-      if schema.allows(goal) and tried.can_reach(goal, running, requested) {
+      if @draft.schema.allows(goal) and tried.can_reach(goal) {
         broken.is_met(goal)
           and every field in broken.fields { is_same(goal, tried.draft.values, field) }
       }
@@ -405,7 +362,7 @@ fn Search.try_switch(
   }
 
   proof same_verdict(broken, tried.draft.values)
-  proof start.affords_stopping(self, schema, name, broken.fields)
+  proof start.affords_stopping(self, name, broken.fields)
 
   @open.extend(left_out)
   if attempt is not :succeeded { @draft.undo() }

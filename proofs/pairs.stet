@@ -3,23 +3,21 @@
 part of search
 
 // Whether the values are valid, and each open change is a real one.
-spec fn Search.can_pair(self, schema: Schema<Value>, requested: Map<Text, Value>) -> Bool {
-  @draft.is_at_rest(schema, @draft.running, requested)
-    and schema.allows(@draft.values)
-    and every name in @open {
-      schema.fields.has(name) and not is_same(@draft.running, requested, name)
-    }
+spec fn Search.can_pair(self) -> Bool {
+  @draft.is_at_rest() and @draft.is_valid() and every name in @open {
+    @draft.schema.fields.has(name) and not is_same(@draft.running, @draft.requested, name)
+  }
 }
 
 // Whether this is an earlier search, with some of its open changes applied.
-spec fn Search.builds_on(self, earlier: Search<Value>, requested: Map<Text, Value>) -> Bool {
-  identical(@draft.running, earlier.draft.running) and every name: Text {
+spec fn Search.builds_on(self, earlier: Search<Value>) -> Bool {
+  every name: Text {
     if @open.has(name) == earlier.open.has(name) {
       is_same(@draft.values, earlier.draft.values, name)
         and @undecided.has(name) == earlier.undecided.has(name)
     } else {
       earlier.open.has(name)
-        and is_same(@draft.values, requested, name)
+        and is_same(@draft.values, @draft.requested, name)
         and not @undecided.has(name)
     }
   }
@@ -44,38 +42,27 @@ spec fn pair_breaks<Value: Owned + Copy + Equal>(
 }
 
 // Whether a change is linked to too many open ones to be in a group of up to 40.
-spec fn Search.is_crowded(self, schema: Schema<Value>, name: Str) -> Bool {
+spec fn Search.is_crowded(self, name: Str) -> Bool {
   opaque
   every group: List<Text> {
-    if group.has(name) and schema.separates(group, @open.keys()) { group.size > 40 }
+    if group.has(name) and @draft.schema.separates(group, @open.keys()) { group.size > 40 }
   }
 }
 
 // Whether a change is decided, or is in too large a group, or clashes with each open partner.
-spec fn Search.has_tried_pairs(
-  self,
-  schema: Schema<Value>,
-  requested: Map<Text, Value>,
-  name: Str,
-) -> Bool {
-  not @open.has(name) or @is_crowded(schema, name) or every partner in @open {
-    pair_clashes(schema, requested, @draft.values, name, partner)
+spec fn Search.has_tried_pairs(self, name: Str) -> Bool {
+  not @open.has(name) or @is_crowded(name) or every partner in @open {
+    pair_clashes(@draft.schema, @draft.requested, @draft.values, name, partner)
   }
 }
 
 // What's been tried still stands as long as nothing has changed.
-proof fn Search.tries_carry_over(
-  self,
-  other: Search<Value>,
-  schema: Schema<Value>,
-  requested: Map<Text, Value>,
-) {
+proof fn Search.tries_carry_over(self, other: Search<Value>) {
+  require other.draft.has_inputs_of(@draft)
   claim if identical(@open, other.open)
       and every name: Text { is_same(@draft.values, other.draft.values, name) } {
     every name: Text {
-      if @has_tried_pairs(schema, requested, name) {
-        other.has_tried_pairs(schema, requested, name)
-      }
+      if @has_tried_pairs(name) { other.has_tried_pairs(name) }
     }
   }
 }
@@ -98,22 +85,19 @@ proof fn clashes_carry_over<Value: Owned + Copy + Equal>(
 }
 
 // A change's group holds it and all of its partners.
-proof fn Search.links_partners(
-  self,
-  schema: Schema<Value>,
-  position: Size,
-  name: Str,
-  partners: Set<Text>,
-) {
-  require position < schema.constraints.size and schema.constraints[position].fields.has(name)
+proof fn Search.links_partners(self, position: Size, name: Str, partners: Set<Text>) {
+  require position < @draft.schema.constraints.size
+    and @draft.schema.constraints[position].fields.has(name)
   require every other in partners {
-    other != name and @open.has(other) and schema.constraints[position].fields.has(other)
+    other != name and @open.has(other) and @draft.schema.constraints[position].fields.has(other)
   }
 
-  claim partners.size < 40 or @is_crowded(schema, name)
+  claim partners.size < 40 or @is_crowded(name)
 
   prove every group: List<Text> {
-    if group.has(name) and schema.separates(group, @open.keys()) { group.size > partners.size }
+    if group.has(name) and @draft.schema.separates(group, @open.keys()) {
+      group.size > partners.size
+    }
   } by {
     is_larger(group, partners, name)
   }
@@ -150,46 +134,43 @@ proof fn only_pair_matters<Value: Owned + Copy + Equal>(
 }
 
 // What's true of the search's result is still true once more of its open changes are applied.
-proof fn Search.keeps_promises(
-  self,
-  searched: Search<Value>,
-  schema: Schema<Value>,
-  running: Map<Text, Value>,
-  requested: Map<Text, Value>,
-  changes: [Text],
-) {
-  require @builds_on(searched, requested) and every name in searched.open { changes.has(name) }
-  require applies_some(changes, running, requested, searched.draft.values)
-  require leaves_only(searched.open, schema, searched.draft.values, requested, changes)
-  require favors_earlier(schema, running, requested, changes, searched.mixture())
-  require applies_harmless(schema, running, requested, changes, searched.draft.values)
-  claim applies_some(changes, running, requested, @draft.values)
-  claim leaves_only(@open, schema, @draft.values, requested, changes)
-  claim favors_earlier(schema, running, requested, changes, @mixture())
-  claim applies_harmless(schema, running, requested, changes, @draft.values)
+proof fn Search.keeps_promises(self, searched: Search<Value>, changes: [Text]) {
+  require searched.draft.has_inputs_of(@draft)
+  require @builds_on(searched) and every name in searched.open { changes.has(name) }
+  require searched.draft.applies_some(changes)
+  require leaves_only(
+    searched.open, @draft.schema, searched.draft.values, @draft.requested, changes,
+  )
+  require favors_earlier(
+    @draft.schema,
+    @draft.running,
+    @draft.requested,
+    changes,
+    searched.mixture(),
+  )
+  require searched.draft.applies_harmless(changes)
+  claim @draft.applies_some(changes)
+  claim leaves_only(@open, @draft.schema, @draft.values, @draft.requested, changes)
+  claim favors_earlier(@draft.schema, @draft.running, @draft.requested, changes, @mixture())
+  claim @draft.applies_harmless(changes)
 }
 
 // Only open changes can still be applied, so it's enough to have tried the pairs of those.
-proof fn Search.has_no_pair_left(
-  self,
-  schema: Schema<Value>,
-  requested: Map<Text, Value>,
-  changes: [Text],
-) {
+proof fn Search.has_no_pair_left(self, changes: [Text]) {
   require every name in @open { changes.has(name) }
-  require leaves_only(@open, schema, @draft.values, requested, changes)
-  claim if every name in changes { @has_tried_pairs(schema, requested, name) } {
-    leaves_no_pair(schema, requested, changes, @draft.values)
+  require leaves_only(@open, @draft.schema, @draft.values, @draft.requested, changes)
+  claim if every name in changes { @has_tried_pairs(name) } {
+    leaves_no_pair(@draft.schema, @draft.requested, changes, @draft.values)
   }
 
   prove every group: List<Text> {
-    if schema.separates(group, changes) { schema.separates(group, @open.keys()) }
+    if @draft.schema.separates(group, changes) { @draft.schema.separates(group, @open.keys()) }
   }
 
   prove every name in changes {
-    if @has_tried_pairs(schema, requested, name) {
-      @is_crowded(schema, name)
-        or is_applied_or_stuck(schema, requested, changes, @draft.values, name)
+    if @has_tried_pairs(name) {
+      @is_crowded(name)
+        or is_applied_or_stuck(@draft.schema, @draft.requested, changes, @draft.values, name)
     }
   }
 }

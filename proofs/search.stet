@@ -15,105 +15,74 @@ spec fn is_either<Value: Owned + Copy + Equal>(
 }
 
 // Whether each open change is to a declared field, which has one of its two values.
-spec fn Search.is_ready(
-  self,
-  schema: Schema<Value>,
-  running: Map<Text, Value>,
-  requested: Map<Text, Value>,
-) -> Bool {
-  @draft.is_of(schema, running, requested) and every name in @open {
-    schema.fields.has(name) and is_either(@draft.values, running, requested, name)
+spec fn Search.is_ready(self) -> Bool {
+  every name in @open {
+    @draft.schema.fields.has(name)
+      and is_either(@draft.values, @draft.running, @draft.requested, name)
   }
 }
 
 // Whether `goal` is these values with some of the open changes switched.
-spec fn Search.can_reach(
-  self,
-  goal: Map<Text, Value>,
-  running: Map<Text, Value>,
-  requested: Map<Text, Value>,
-) -> Bool {
+spec fn Search.can_reach(self, goal: Map<Text, Value>) -> Bool {
   every name: Text {
     is_same(goal, @draft.values, name)
-      or (@open.has(name) and is_either(goal, running, requested, name))
+      or (@open.has(name) and is_either(goal, @draft.running, @draft.requested, name))
   }
 }
 
 // Whether `goal` is these values with `name` switched, and some of the open changes too.
-spec fn Search.can_switch_to(
-  self,
-  goal: Map<Text, Value>,
-  running: Map<Text, Value>,
-  requested: Map<Text, Value>,
-  name: Str,
-) -> Bool {
-  is_same(goal, if is_same(@draft.values, requested, name) { running } else { requested }, name)
+spec fn Search.can_switch_to(self, goal: Map<Text, Value>, name: Str) -> Bool {
+  is_same(
+    goal,
+    if is_same(@draft.values, @draft.requested, name) { @draft.running } else { @draft.requested },
+    name,
+  )
     and every other: Text {
       other == name
         or is_same(goal, @draft.values, other)
-        or (@open.has(other) and is_either(goal, running, requested, other))
+        or (@open.has(other) and is_either(goal, @draft.running, @draft.requested, other))
     }
 }
 
 // Whether a change is applied, and can no longer be taken back.
-spec fn Search.keeps(self, requested: Map<Text, Value>, name: Str) -> Bool {
-  not @open.has(name) and is_same(@draft.values, requested, name)
+spec fn Search.keeps(self, name: Str) -> Bool {
+  not @open.has(name) and is_same(@draft.values, @draft.requested, name)
 }
 
 // Whether the values are a valid mixture, and the other fields are as their comments say.
-spec fn Search.is_sound(
-  self,
-  schema: Schema<Value>,
-  running: Map<Text, Value>,
-  requested: Map<Text, Value>,
-  changes: [Text],
-) -> Bool {
-  are_changes(changes, schema, running, requested)
-    and @draft.is_at_rest(schema, running, requested)
-    and schema.allows(@draft.values)
-    and applies_some(changes, running, requested, @draft.values)
+spec fn Search.is_sound(self, changes: [Text]) -> Bool {
+  @draft.has_changes(changes)
+    and @draft.is_at_rest()
+    and @draft.is_valid()
+    and @draft.applies_some(changes)
     and (every name in @open { @undecided.has(name) })
     and (every name in @undecided { changes.has(name) })
-    and every at, name in changes { at < @kept_until or not @keeps(requested, name) }
+    and every at, name in changes { at < @kept_until or not @keeps(name) }
 }
 
 // Whether no valid mixture has all the changes that are kept, and one that's been ruled out.
-spec fn Search.rules_out_rightly(
-  self,
-  schema: Schema<Value>,
-  running: Map<Text, Value>,
-  requested: Map<Text, Value>,
-  changes: [Text],
-) -> Bool {
+spec fn Search.rules_out_rightly(self, changes: [Text]) -> Bool {
   opaque
   every goal: Map<Text, Value> {
-    if schema.allows(goal)
-        and applies_some(changes, running, requested, goal)
-        and every name in changes {
-          not @keeps(requested, name) or is_same(goal, requested, name)
-        } {
-      @can_reach(goal, running, requested)
+    if @draft.schema.allows(goal)
+        and applies_some(changes, @draft.running, @draft.requested, goal)
+        and every name in changes { not @keeps(name) or is_same(goal, @draft.requested, name) } {
+      @can_reach(goal)
     }
   }
 }
 
 // Whether each change that's been decided is kept, or can't go with the earlier ones that are.
-spec fn Search.is_in_order(
-  self,
-  schema: Schema<Value>,
-  running: Map<Text, Value>,
-  requested: Map<Text, Value>,
-  changes: [Text],
-) -> Bool {
+spec fn Search.is_in_order(self, changes: [Text]) -> Bool {
   opaque
   every at, name in changes {
-    @undecided.has(name) or @keeps(requested, name) or every goal: Map<Text, Value> {
-      if schema.allows(goal)
-          and applies_some(changes, running, requested, goal)
+    @undecided.has(name) or @keeps(name) or every goal: Map<Text, Value> {
+      if @draft.schema.allows(goal)
+          and applies_some(changes, @draft.running, @draft.requested, goal)
           and every earlier in changes[..at] {
-            not @keeps(requested, earlier) or is_same(goal, requested, earlier)
+            not @keeps(earlier) or is_same(goal, @draft.requested, earlier)
           } {
-        not is_same(goal, requested, name)
+        not is_same(goal, @draft.requested, name)
       }
     }
   }
@@ -123,9 +92,9 @@ internal spec fn Search.mixture(self) -> Mixture<Value> {
   Mixture { values: @draft.values, undecided: @undecided }
 }
 
-spec fn Search.has_closed(self, schema: Schema<Value>, done: Progress) -> Bool {
+spec fn Search.has_closed(self, done: Progress) -> Bool {
   done.closed == 0
-    or (schema.constraints.get(done.position) is some(constraint)
+    or (@draft.schema.constraints.get(done.position) is some(constraint)
       and done.closed <= constraint.fields.size
       and every field in constraint.fields[..done.closed] { not @open.has(field) })
 }
@@ -158,49 +127,32 @@ proof fn suspects_all_readers<Value: Owned + Copy + Equal>(
 }
 
 // A mixture that has all that's kept after one change's turn has all that was kept before it.
-proof fn Search.still_rules_out_rightly(
-  self,
-  after: Search<Value>,
-  schema: Schema<Value>,
-  running: Map<Text, Value>,
-  requested: Map<Text, Value>,
-  changes: [Text],
-  name: Str,
-) {
-  require changes.has(name) and @open.has(name)
-  require @can_reach(after.draft.values, running, requested)
+proof fn Search.still_rules_out_rightly(self, after: Search<Value>, changes: [Text], name: Str) {
+  require after.draft.has_inputs_of(@draft) and changes.has(name) and @open.has(name)
+  require @can_reach(after.draft.values)
   require every other: Text { other == name or after.open.has(other) == @open.has(other) }
-  require after.open.has(name) or after.keeps(requested, name) or every goal: Map<Text, Value> {
-    if schema.allows(goal) and @can_reach(goal, running, requested) {
-      is_same(goal, after.draft.values, name)
-    }
+  require after.open.has(name) or after.keeps(name) or every goal: Map<Text, Value> {
+    if @draft.schema.allows(goal) and @can_reach(goal) { is_same(goal, after.draft.values, name) }
   }
 
-  require every other in @open { is_either(@draft.values, running, requested, other) }
-  claim if @rules_out_rightly(schema, running, requested, changes) {
-    after.rules_out_rightly(schema, running, requested, changes)
+  require every other in @open {
+    is_either(@draft.values, @draft.running, @draft.requested, other)
   }
 
-  prove every other in changes {
-    not @keeps(requested, other) or after.keeps(requested, other)
-  }
+  claim if @rules_out_rightly(changes) { after.rules_out_rightly(changes) }
+
+  prove every other in changes { not @keeps(other) or after.keeps(other) }
 }
 
 // What the search's invariants say about its result.
-proof fn Search.ends_well(
-  self,
-  schema: Schema<Value>,
-  running: Map<Text, Value>,
-  requested: Map<Text, Value>,
-  changes: [Text],
-) {
-  require @is_sound(schema, running, requested, changes)
-  claim if @rules_out_rightly(schema, running, requested, changes) {
-    leaves_only(@open, schema, @draft.values, requested, changes)
+proof fn Search.ends_well(self, changes: [Text]) {
+  require @is_sound(changes)
+  claim if @rules_out_rightly(changes) {
+    leaves_only(@open, @draft.schema, @draft.values, @draft.requested, changes)
   }
 
-  claim if @is_in_order(schema, running, requested, changes) {
-    favors_earlier(schema, running, requested, changes, @mixture())
+  claim if @is_in_order(changes) {
+    favors_earlier(@draft.schema, @draft.running, @draft.requested, changes, @mixture())
   }
 }
 
@@ -230,29 +182,21 @@ proof fn passes_suspects_on<Value: Owned + Copy + Equal>(
 }
 
 // If a mixture switches `other` and none of the fields left out, the next search looks for it.
-proof fn Search.looks_for_the_rest(
-  self,
-  trying: Search<Value>,
-  schema: Schema<Value>,
-  running: Map<Text, Value>,
-  requested: Map<Text, Value>,
-  left_out: [Text],
-  other: Str,
-) {
-  require @is_ready(schema, running, requested) and @open.has(other)
-  require trying.draft.is_of(schema, running, requested)
+proof fn Search.looks_for_the_rest(self, trying: Search<Value>, left_out: [Text], other: Str) {
+  require @is_ready() and @open.has(other)
+  require trying.draft.has_inputs_of(@draft)
   require every field in trying.open { @open.has(field) }
   require every field: Text { is_same(trying.draft.values, @draft.values, field) }
   require every field in @open {
     field == other or trying.open.has(field) or left_out.has(field)
   }
 
-  claim trying.is_ready(schema, running, requested)
-  claim is_either(trying.draft.values, running, requested, other) and schema.fields.has(other)
+  claim trying.is_ready()
+  claim is_either(trying.draft.values, @draft.running, @draft.requested, other)
+    and @draft.schema.fields.has(other)
   claim every goal: Map<Text, Value> {
-    if @can_reach(goal, running, requested)
-        and every field in left_out { is_same(goal, @draft.values, field) } {
-      is_same(goal, @draft.values, other) or trying.can_switch_to(goal, running, requested, other)
+    if @can_reach(goal) and every field in left_out { is_same(goal, @draft.values, field) } {
+      is_same(goal, @draft.values, other) or trying.can_switch_to(goal, other)
     }
   }
 }

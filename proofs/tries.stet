@@ -3,15 +3,9 @@
 part of search
 
 // Whether a change in a small group is only undecided because its first turn is still to come.
-spec fn Search.settles_small_groups(
-  self,
-  schema: Schema<Value>,
-  changes: [Text],
-  limit: Int,
-  turn: Int,
-) -> Bool {
+spec fn Search.settles_small_groups(self, changes: [Text], limit: Int, turn: Int) -> Bool {
   every group: List<Text> {
-    if schema.separates(group, changes) and is_small(schema, group, limit) {
+    if @draft.schema.separates(group, changes) and is_small(@draft.schema, group, limit) {
       every at, name in changes {
         if group.has(name) and @undecided.has(name) {
           @open.has(name) and @kept_until <= turn <= at
@@ -23,9 +17,9 @@ spec fn Search.settles_small_groups(
 
 // Whether a search from `name` can only come to the group's fields. No constraint links those to
 // another open change, and all that's been switched so far is in the group.
-spec fn Search.stays_in(self, schema: Schema<Value>, group: [Text], name: Str) -> Bool {
+spec fn Search.stays_in(self, group: [Text], name: Str) -> Bool {
   group.has(name)
-    and (every constraint in schema.constraints {
+    and (every constraint in @draft.schema.constraints {
       every inside in constraint.fields {
         every other in constraint.fields {
           if group.has(inside) and @open.has(other) { group.has(other) }
@@ -57,28 +51,22 @@ spec fn tries_wanted(before: Int, after: Int, attempt: Attempt) -> Int {
 }
 
 // Whether this is no more than the most tries for any group that a search from `name` stays in.
-spec fn Search.needs_few_tries(self, schema: Schema<Value>, name: Str, tries: Int) -> Bool {
+spec fn Search.needs_few_tries(self, name: Str, tries: Int) -> Bool {
   opaque
   every group: List<Text> {
-    if @stays_in(schema, group, name) { tries <= most_tries(schema, group, @open) }
+    if @stays_in(group, name) { tries <= most_tries(@draft.schema, group, @open) }
   }
 }
 
 // Whether a search that has come to `now` could still try each of a broken constraint's open
 // `fields`, and take no more than the most tries.
-spec fn Search.can_afford(
-  self,
-  now: Search<Value>,
-  schema: Schema<Value>,
-  name: Str,
-  fields: [Text],
-) -> Bool {
+spec fn Search.can_afford(self, now: Search<Value>, name: Str, fields: [Text]) -> Bool {
   opaque
   used = @tries_left - now.tries_left
   every group: List<Text> {
-    if @stays_in(schema, group, name) {
+    if @stays_in(group, name) {
       among(group, now.open) <= among(group, @open)
-        and if schema.links_only_pairs(group) {
+        and if @draft.schema.links_only_pairs(group) {
           used == 1
             or (used <= 1 + among(group, @open)
               and every field in fields { not now.open.has(field) })
@@ -90,28 +78,20 @@ spec fn Search.can_afford(
 }
 
 // A search can afford its first try, and then has all the rest to spend.
-proof fn Search.affords_first_try(self, schema: Schema<Value>, name: Str) {
-  claim @needs_few_tries(schema, name, 1)
+proof fn Search.affords_first_try(self, name: Str) {
+  claim @needs_few_tries(name, 1)
   claim every now: Search<Value> {
     every fields: List<Text> {
       if identical(now.open, @open) and now.tries_left == @tries_left - 1 {
-        @can_afford(now, schema, name, fields)
+        @can_afford(now, name, fields)
       }
     }
   }
 }
 
 // A search that can afford to go on hasn't taken too many tries yet.
-proof fn Search.affords_stopping(
-  self,
-  now: Search<Value>,
-  schema: Schema<Value>,
-  name: Str,
-  fields: [Text],
-) {
-  claim if @can_afford(now, schema, name, fields) {
-    @needs_few_tries(schema, name, @tries_left - now.tries_left)
-  }
+proof fn Search.affords_stopping(self, now: Search<Value>, name: Str, fields: [Text]) {
+  claim if @can_afford(now, name, fields) { @needs_few_tries(name, @tries_left - now.tries_left) }
 }
 
 // Leaving a field out halves the combinations that remain, and the other half pays for trying it.
@@ -121,17 +101,17 @@ proof fn Search.pays_for_try(
   before: Search<Value>,
   trying: Search<Value>,
   after: Search<Value>,
-  schema: Schema<Value>,
   name: Str,
   broken: Size,
   other: Str,
   attempt: Attempt,
 ) {
-  require schema.fields.has(name) and not @open.has(name)
+  require @draft.schema.fields.has(name) and not @open.has(name)
+  require trying.draft.has_inputs_of(@draft)
   require trying.draft.switched() == @draft.switched() + [name]
-  require broken < schema.constraints.size
+  require broken < @draft.schema.constraints.size
 
-  spec fields = schema.constraints[broken].fields
+  spec fields = @draft.schema.constraints[broken].fields
   spec tries = tries_wanted(trying.tries_left, after.tries_left, attempt)
 
   require any field in fields { trying.draft.switched().has(field) }
@@ -142,19 +122,19 @@ proof fn Search.pays_for_try(
       and after.open.has(field) == trying.open.has(field)
   }
 
-  require @can_afford(before, schema, name, fields)
-  require trying.needs_few_tries(schema, other, tries)
+  require @can_afford(before, name, fields)
+  require trying.needs_few_tries(other, tries)
 
-  claim attempt is :gave_up or @can_afford(after, schema, name, fields)
-  claim @needs_few_tries(schema, name, tries_wanted(@tries_left, after.tries_left, attempt))
+  claim attempt is :gave_up or @can_afford(after, name, fields)
+  claim @needs_few_tries(name, tries_wanted(@tries_left, after.tries_left, attempt))
 
   fewer_among(trying.open, before.open, other)
   same_among(after.open, trying.open)
   prove every group: List<Text> {
-    if @stays_in(schema, group, name) {
-      trying.stays_in(schema, group, other)
+    if @stays_in(group, name) {
+      trying.stays_in(group, other)
         and 2 * combinations(among(group, trying.open)) <= combinations(among(group, before.open))
-        and (not schema.links_only_pairs(group)
+        and (not @draft.schema.links_only_pairs(group)
           or every field in fields { not trying.open.has(field) })
     }
   }
