@@ -31,7 +31,6 @@ fn Search.rules_out(edit self, changes: [Text], needed: [Text], limit: SearchLim
   proved require @draft.has_changes(needed)
   claim if succeeds { Search.spend_try.calls.size <= limit }
 
-  last = needed.last() else return false
   @open = Set.of(changes).difference(Set.of(needed))
   @draft.reset()
   for at, name in needed {
@@ -50,17 +49,14 @@ fn Search.rules_out(edit self, changes: [Text], needed: [Text], limit: SearchLim
   // The search could spend all of its tries before it came to a constraint that nothing can mend.
   if @breaks_beyond_repair(@draft.schema.readers_of(needed)) { return true }
 
-  spec applied = @draft.values
-  @draft.undo()
-  proof breaks_only_readers(@draft.schema, applied, @draft.values, last)
   proof suspects_all_readers(@draft.schema, @draft.switched())
   @tries_left = limit
-  @try_switch(last, Place {}) is :impossible
+  @mend() is :impossible
 }
 
 // Whether one of the suspects is broken, and reads no open change.
 fn Search.breaks_beyond_repair(edit self, suspects: [Size]) -> Bool {
-  proved require identical(@draft.schema, @draft.schema) and @draft.schema.is_safe_order(suspects)
+  proved require @draft.schema.is_safe_order(suspects)
   proved require every position, constraint in @draft.schema.constraints {
     constraint.is_met(@draft.values) or suspects.has(position)
   }

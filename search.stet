@@ -141,7 +141,7 @@ fn Search.take_turn(edit self, changes: [Text], at: Size, limit: SearchLimit) {
   name = changes[at]
   if not @open.has(name) { return }
   prove every group: List<Text> {
-    if @draft.schema.separates(group, changes) and group.has(name) { @stays_in(group, name) }
+    if @draft.schema.separates(group, changes) { @stays_in(group) }
   }
 
   spec start = self
@@ -179,9 +179,9 @@ fn Search.take_turn(edit self, changes: [Text], at: Size, limit: SearchLimit) {
 // Keeps an open change or rules it out, unless that takes more tries than the limit. One that's
 // ruled out stays so, since keeping other changes only leaves fewer combinations.
 fn Search.decide(edit self, name: Str, limit: SearchLimit) -> Attempt {
-  proved require @draft.is_valid() and @is_ready()
+  proved require @draft.is_valid() and @can_switch_open()
   proved require @open.has(name) and not is_same(@draft.running, @draft.requested, name)
-  proved require @draft.switched().is_empty()
+  proved require @draft.is_at_rest()
   claim @draft.is_at_rest()
   claim @draft.is_valid() and (old self).can_reach(@draft.values)
   claim (result is :succeeded) == is_same(@draft.values, @draft.requested, name)
@@ -189,7 +189,7 @@ fn Search.decide(edit self, name: Str, limit: SearchLimit) -> Attempt {
   claim if is_same(old @draft.values, @draft.requested, name) {
     identical(@draft.values, old @draft.values)
   } else {
-    (old self).spares(@draft.values, name)
+    (old self).only_makes_room(@draft.values, name)
   }
 
   claim @open.size <= old @open.size
@@ -208,7 +208,9 @@ fn Search.decide(edit self, name: Str, limit: SearchLimit) -> Attempt {
 
   claim if result is :gave_up {
     every group: List<Text> {
-      if (old self).stays_in(group, name) { not is_small(@draft.schema, group, limit) }
+      if group.has(name) and (old self).stays_in(group) {
+        not is_small(@draft.schema, group, limit)
+      }
     }
   }
 
@@ -223,52 +225,54 @@ fn Search.decide(edit self, name: Str, limit: SearchLimit) -> Attempt {
   if @draft.is_applied(name) { return :succeeded }
 
   @tries_left = limit
-  spec start = self
-  attempt = @try_switch(name, Place {})
-  @draft.keep_switches()
-  proof before.spares_at_first(@draft.values, name)
-  proof before.spares_from(start, @draft.values, name)
+  @draft.switch(name)
+  spec trying = self
+  proof suspects_all_readers(@draft.schema, @draft.switched())
+  proof breaks_only_readers(@draft.schema, before.draft.values, @draft.values, name)
+  proof before.looks_for_the_rest(trying, [], name)
+
+  attempt = @mend()
+  if attempt is :succeeded { @draft.keep_switches() } else { @draft.undo() }
+  proof before.upsets_no_more(trying, @draft.values, name)
+  proof before.upsets_nothing(@draft.values)
+  prove if attempt is not :succeeded { @draft.is_valid() } by {
+    same_validity(@draft.schema, before.draft.values, @draft.values)
+  }
+
   if attempt is :gave_up { @open.add(name) }
   attempt
 }
 
-// Applies the change to `name`, or takes it back if it's applied, and does the same to any open
-// changes that this needs. If it can't, it leaves the values as they were. No constraint is
-// broken apart from those that read `name`, and the suspects from the place `from` on.
-fn Search.try_switch(edit self, name: Str, from: Place, done: Progress = Progress {}) -> Attempt {
-  proved require @is_ready() and not @open.has(name)
-  proved require is_either(@draft.values, @draft.running, @draft.requested, name)
-    and @draft.schema.fields.has(name)
-  proved require every field in @draft.switched() { field != name and not @open.has(field) }
-  proved require from.step < @draft.switched().size or from == Place {}
+// Makes the draft valid by switching open changes, or else leaves it as it was. No constraint is
+// broken apart from the suspects from the place `from` on.
+fn Search.mend(edit self, from: Place = Place {}, done: Progress = Progress {}) -> Attempt {
+  proved require @can_switch_open() and every name in @draft.switched() { not @open.has(name) }
   proved require every position, constraint in @draft.schema.constraints {
-    constraint.is_met(@draft.values)
-      or is_suspect(@draft.schema, @draft.switched(), from, position)
-      or constraint.fields.has(name)
+    constraint.is_met(@draft.values) or is_suspect(@draft.schema, @draft.switched(), from, position)
   }
 
   proved require @has_closed(done)
   claim result is :succeeded or @draft.switched() == (old @draft).switched()
   claim if result is :succeeded {
-    @draft.is_valid() and (old self).can_switch_to(@draft.values, name)
+    @draft.is_valid() and (old self).can_reach(@draft.values)
   } else {
-    every other: Text { is_same(@draft.values, old @draft.values, other) }
+    every name: Text { is_same(@draft.values, old @draft.values, name) }
   }
 
-  claim every other: Text { @open.has(other) == (old @open).has(other) }
-  claim result is not :succeeded or (old self).spares(@draft.values, name)
+  claim every name: Text { @open.has(name) == (old @open).has(name) }
+  claim result is not :succeeded or (old self).only_mends(@draft.values)
 
-  // It only says that a switch is impossible if no choice of the open changes makes it valid.
+  // It only says that that's impossible if no choice of the open changes is valid.
   claim if result is :impossible {
     every goal: Map<Text, Value> {
-      if (old self).can_switch_to(goal, name) { not @draft.schema.allows(goal) }
+      if (old self).can_reach(goal) { not @draft.schema.allows(goal) }
     }
   }
 
-  // It tries each combination of the open changes that are linked to this one at most once. If the
-  // constraints only link pairs, it never has a choice, so it tries each of those changes once.
+  // It tries each combination of the open changes that are linked to the switched ones at most
+  // once. If the constraints only link pairs, it never has a choice, so it tries each change once.
   claim if result is :gave_up { @tries_left == 0 }
-  claim (old self).needs_few_tries(name, tries_wanted(old @tries_left, @tries_left, result))
+  claim (old self).needs_few_tries(tries_wanted(old @tries_left, @tries_left, result))
 
   // No combination is tried for free, and none once the tries have run out.
   claim result is :gave_up or @tries_left < old @tries_left
@@ -278,94 +282,80 @@ fn Search.try_switch(edit self, name: Str, from: Place, done: Progress = Progres
   decreases @open.size
 
   spec start = self
-  proof @affords_first_try(name)
+  proof @affords_first_try()
+  proof @upsets_nothing(@draft.values)
+
   if @tries_left == 0 { return :gave_up }
   @spend_try()
-
-  @draft.switch(name)
-
-  proof suspects_readers(@draft.schema, (old @draft).switched(), from, name)
-  proof breaks_only_readers(@draft.schema, old @draft.values, @draft.values, name)
-  proof start.spares_at_first(@draft.values, name)
-
-  // If nothing is broken, this one switch is the answer.
-  prove (old self).can_switch_to(@draft.values, name)
   suspect = @draft.find_broken(from) else return :succeeded
-
-  spec tried = self
 
   // A switch that didn't help stays out while the rest are tried, so no combination is tried twice.
   var attempt = Attempt.impossible, left_out = List<Text>()
   broken = @draft.schema.constraints[suspect.position]
   first = if done.position == suspect.position { done.closed } else { 0 }
-  for at, other in broken.fields[first..] {
-    invariant every field in broken.fields[..first + at] { not @open.has(field) }
+  for at, name in broken.fields[first..] {
+    invariant every other in broken.fields[..first + at] { not @open.has(other) }
     invariant every goal: Map<Text, Value> {
-      if @draft.schema.allows(goal) and tried.can_reach(goal) {
-        every field in left_out { is_same(goal, tried.draft.values, field) }
+      if @draft.schema.allows(goal) and start.can_reach(goal) {
+        every other in left_out { is_same(goal, start.draft.values, other) }
       }
     }
 
     // Each switch so far has failed, been paid for and been undone.
     invariant attempt is :impossible
-    invariant @draft.switched() == tried.draft.switched()
+    invariant @draft.switched() == start.draft.switched()
     invariant Search.spend_try.calls.size == old @tries_left - @tries_left
     invariant @tries_left < old @tries_left
     invariant old @tries_left < 0 or @tries_left >= 0
-    invariant every field: Text { is_same(@draft.values, tried.draft.values, field) }
-    invariant every field: Text {
-      (old @open).has(field) == (@open.has(field) or left_out.has(field))
+    invariant every other: Text { is_same(@draft.values, start.draft.values, other) }
+    invariant every other: Text {
+      (old @open).has(other) == (@open.has(other) or left_out.has(other))
     }
 
     // The changes that are left out stay closed, which leaves enough tries for the rest.
-    invariant every field in left_out { not @open.has(field) }
+    invariant every other in left_out { not @open.has(other) }
     invariant @open.size + left_out.size <= old @open.size
-    invariant start.can_afford(self, name, broken.fields)
+    invariant start.can_afford(self, broken.fields)
 
     spec before = self
 
-    // The tries are paid for from here, before `other` is closed.
-    prove start.can_afford(before, name, @draft.schema.constraints[suspect.position].fields)
+    // The tries are paid for from here, before `name` is closed.
+    prove start.can_afford(before, @draft.schema.constraints[suspect.position].fields)
 
-    if not @open.swap_remove(other) { continue }
+    if not @open.swap_remove(name) { continue }
+    @draft.switch(name)
     spec trying = self
-    proof passes_suspects_on(@draft.schema, tried.draft, @draft, suspect, other)
-    proof tried.looks_for_the_rest(trying, left_out, other)
+    proof passes_suspects_on(start.draft, @draft, suspect, name)
+    proof start.looks_for_the_rest(trying, left_out, name)
 
     // allow(deep-input): each level uses up one of the tries, which the caller limits.
-    attempt = @try_switch(other, suspect.next, Progress {
-      position: suspect.position,
-      closed: first + at + 1,
-    })
-
-    proof start.pays_for_try(before, trying, self, name, suspect.position, other, attempt)
-    proof start.spares_while_mending(
-      tried.draft.values, trying, @draft.values, name, suspect.position, other,
-    )
-
-    left_out.push(other)
+    attempt = @mend(suspect.next, Progress { position: suspect.position, closed: first + at + 1 })
+    proof start.pays_for_try(before, trying, self, suspect.position, name, attempt)
+    proof start.upsets_no_more(trying, @draft.values, name)
+    proof start.switches_to_mend(@draft.values, suspect.position, name)
 
     // What the deeper search switched is open to this one too.
-    prove if attempt is :succeeded { (old self).can_switch_to(@draft.values, name) }
+    prove if attempt is :succeeded { start.can_reach(@draft.values) }
 
+    left_out.push(name)
+    if attempt is not :succeeded { @draft.undo() }
     if attempt is not :impossible { break }
   }
 
   // With all of its open fields left out, the broken constraint can't be mended.
   prove if attempt is :impossible {
     every goal: Map<Text, Value> {
-      if @draft.schema.allows(goal) and tried.can_reach(goal) {
+      if @draft.schema.allows(goal) and start.can_reach(goal) {
         broken.is_met(goal)
-          and every field in broken.fields { is_same(goal, tried.draft.values, field) }
+          and every name in broken.fields { is_same(goal, start.draft.values, name) }
       }
     }
   }
 
-  proof same_verdict(broken, tried.draft.values)
-  proof start.affords_stopping(self, name, broken.fields)
+  proof same_verdict(broken, start.draft.values)
+  proof start.affords_stopping(self, broken.fields)
 
   @open.extend(left_out)
-  if attempt is not :succeeded { @draft.undo() }
   attempt
 }
 

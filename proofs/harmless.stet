@@ -2,83 +2,87 @@
 
 part of search
 
-// Whether a search from `name` can't break a constraint that reads the group, as long as it leaves
-// the group as it is.
-spec fn Search.cannot_upset(self, group: [Text], name: Str) -> Bool {
+// Whether a search can't break a constraint that reads the group, as long as it leaves the group as
+// it is.
+spec fn Search.cannot_upset(self, group: [Text]) -> Bool {
   opaque
-  not group.has(name) and every goal: Map<Text, Value> {
-    if every other: Text {
-      is_same(goal, @draft.values, other)
-        or (not group.has(other)
-          and (other == name or @open.has(other))
-          and is_either(goal, @draft.running, @draft.requested, other))
+  every goal: Map<Text, Value> {
+    if every name: Text {
+      is_same(goal, @draft.values, name)
+        or (not group.has(name)
+          and @open.has(name)
+          and is_either(goal, @draft.running, @draft.requested, name))
     } {
       meets_readers(@draft.schema, group, goal)
     }
   }
 }
 
-// Whether `after` leaves alone every group that a search from `name` can't upset.
-spec fn Search.spares(self, after: Map<Text, Value>, name: Str) -> Bool {
+// Whether `after` leaves alone every group that the search can't upset.
+spec fn Search.only_mends(self, after: Map<Text, Value>) -> Bool {
   opaque
   every group: List<Text> {
-    if @cannot_upset(group, name) {
-      every field in group { is_same(after, @draft.values, field) }
+    if @cannot_upset(group) {
+      every name in group { is_same(after, @draft.values, name) }
     }
   }
 }
 
-// Switching just `name` spares every such group.
-proof fn Search.spares_at_first(self, after: Map<Text, Value>, name: Str) {
-  claim if every other: Text { other == name or is_same(after, @draft.values, other) } {
-    @spares(after, name)
+// The same, apart from the groups that have `name`, which is the change to make room for.
+spec fn Search.only_makes_room(self, after: Map<Text, Value>, name: Str) -> Bool {
+  opaque
+  every group: List<Text> {
+    if @cannot_upset(group) and not group.has(name) {
+      every other in group { is_same(after, @draft.values, other) }
+    }
   }
 }
 
-// Closing changes doesn't widen what a search may do.
-proof fn Search.spares_from(self, start: Search<Value>, after: Map<Text, Value>, name: Str) {
-  require start.draft.has_inputs_of(@draft)
-  require identical(start.draft.values, @draft.values)
-    and every field in start.open { @open.has(field) }
-  claim if start.spares(after, name) { @spares(after, name) }
+// Switching nothing leaves every group alone.
+proof fn Search.upsets_nothing(self, after: Map<Text, Value>) {
+  claim if every name: Text { is_same(after, @draft.values, name) } {
+    @only_mends(after) and every name: Text { @only_makes_room(after, name) }
+  }
 }
 
-// A broken constraint reads no such group, so the search that mends it spares them too.
-proof fn Search.spares_while_mending(
-  self,
-  tried: Map<Text, Value>,
-  trying: Search<Value>,
-  after: Map<Text, Value>,
-  name: Str,
-  broken: Size,
-  other: Str,
-) {
+// A search that has switched `name` can't upset any more groups, apart from those that have it.
+proof fn Search.upsets_no_more(self, trying: Search<Value>, after: Map<Text, Value>, name: Str) {
   require trying.draft.has_inputs_of(@draft)
-  require every field: Text { field == name or is_same(tried, @draft.values, field) }
-  require is_either(tried, @draft.running, @draft.requested, name)
-  require every field: Text { is_same(trying.draft.values, tried, field) }
-  require @open.has(other) and every field in trying.open { @open.has(field) }
-  require broken < @draft.schema.constraints.size
-    and @draft.schema.constraints[broken].fields.has(other)
-  require not @draft.schema.constraints[broken].is_met(tried)
-  claim if trying.spares(after, other) { @spares(after, name) }
+  require every other: Text {
+    other == name or is_same(trying.draft.values, @draft.values, other)
+  }
+
+  require is_either(trying.draft.values, @draft.running, @draft.requested, name)
+  require @open.has(name) and every other in trying.open { @open.has(other) }
+  claim if trying.only_mends(after) { @only_makes_room(after, name) }
 
   prove every group: List<Text> {
-    if @cannot_upset(group, name) { meets_readers(@draft.schema, group, tried) }
+    if @cannot_upset(group) and not group.has(name) { trying.cannot_upset(group) }
   }
 
   prove every group: List<Text> {
-    if @cannot_upset(group, name) { trying.cannot_upset(group, other) }
-  }
-
-  prove every group: List<Text> {
-    if @cannot_upset(group, name) and trying.spares(after, other) {
-      every field in group { is_same(after, @draft.values, field) }
+    if @cannot_upset(group) and not group.has(name) and trying.only_mends(after) {
+      every other in group { is_same(after, @draft.values, other) }
     }
   } by {
-    unfold trying.spares(after, other)
-    prove not group.has(name)
-    prove every field in group { is_same(after, trying.draft.values, field) }
+    unfold trying.only_mends(after)
+    prove every other in group { is_same(after, trying.draft.values, other) }
+  }
+}
+
+// A broken constraint reads no group that the search can't upset, so none of those has its field.
+proof fn Search.switches_to_mend(self, after: Map<Text, Value>, broken: Size, name: Str) {
+  require broken < @draft.schema.constraints.size
+  require @draft.schema.constraints[broken].fields.has(name)
+  require not @draft.schema.constraints[broken].is_met(@draft.values)
+  claim if @only_makes_room(after, name) { @only_mends(after) }
+
+  prove every group: List<Text> {
+    if @cannot_upset(group) { meets_readers(@draft.schema, group, @draft.values) }
+  }
+
+  prove every group: List<Text> {
+    if @cannot_upset(group) { not group.has(name) }
   }
 }
 
@@ -89,7 +93,7 @@ proof fn Search.keeps_harmless(self, after: Map<Text, Value>, changes: [Text], n
   require if is_same(@draft.values, @draft.requested, name) {
     identical(after, @draft.values)
   } else {
-    @spares(after, name)
+    @only_makes_room(after, name)
   }
 
   claim if @draft.applies_harmless(changes) {
@@ -101,7 +105,7 @@ proof fn Search.keeps_harmless(self, after: Map<Text, Value>, changes: [Text], n
 
   prove every group: List<Text> {
     if is_harmless(group, @draft.schema, @draft.running, @draft.requested, changes) {
-      @cannot_upset(group, name)
+      @cannot_upset(group) and not group.has(name)
     }
   }
 }

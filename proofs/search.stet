@@ -15,7 +15,7 @@ spec fn is_either<Value: Owned + Copy + Equal>(
 }
 
 // Whether each open change is to a declared field, which has one of its two values.
-spec fn Search.is_ready(self) -> Bool {
+spec fn Search.can_switch_open(self) -> Bool {
   every name in @open {
     @draft.schema.fields.has(name)
       and is_either(@draft.values, @draft.running, @draft.requested, name)
@@ -28,20 +28,6 @@ spec fn Search.can_reach(self, goal: Map<Text, Value>) -> Bool {
     is_same(goal, @draft.values, name)
       or (@open.has(name) and is_either(goal, @draft.running, @draft.requested, name))
   }
-}
-
-// Whether `goal` is these values with `name` switched, and some of the open changes too.
-spec fn Search.can_switch_to(self, goal: Map<Text, Value>, name: Str) -> Bool {
-  is_same(
-    goal,
-    if is_same(@draft.values, @draft.requested, name) { @draft.running } else { @draft.requested },
-    name,
-  )
-    and every other: Text {
-      other == name
-        or is_same(goal, @draft.values, other)
-        or (@open.has(other) and is_either(goal, @draft.running, @draft.requested, other))
-    }
 }
 
 // Whether a change is applied, and can no longer be taken back.
@@ -106,7 +92,7 @@ proof fn suspects_readers<Value: Owned + Copy + Equal>(
   from: Place,
   name: Str,
 ) {
-  require from.step < switched.size or from == Place {}
+  require from.step < switched.size
   claim every position, constraint in schema.constraints {
     if is_suspect(schema, switched, from, position) or constraint.fields.has(name) {
       is_suspect(schema, switched + [name], from, position)
@@ -156,47 +142,48 @@ proof fn Search.ends_well(self, changes: [Text]) {
   }
 }
 
-// The next search needn't be told of the broken constraint, since that reads its own field.
+// Switching a broken constraint's field makes a suspect of that one again, and of any that it
+// breaks.
 proof fn passes_suspects_on<Value: Owned + Copy + Equal>(
-  schema: Schema<Value>,
-  tried: Draft<Value>,
-  draft: Draft<Value>,
+  before: Draft<Value>,
+  after: Draft<Value>,
   broken: Suspect,
-  other: Str,
+  name: Str,
 ) {
-  require broken.position < schema.constraints.size
-  require schema.constraints[broken.position].fields.has(other)
-  require every field: Text { is_same(draft.values, tried.values, field) }
-  require identical(draft.switched(), tried.switched())
+  spec schema = before.schema
+
+  require broken.position < schema.constraints.size and broken.next.step < before.switched().size
+  require schema.constraints[broken.position].fields.has(name)
+  require every other: Text { other == name or is_same(after.values, before.values, other) }
+  require after.switched() == before.switched() + [name]
   require every position, constraint in schema.constraints {
-    constraint.is_met(tried.values)
+    constraint.is_met(before.values)
       or position == broken.position
-      or is_suspect(schema, tried.switched(), broken.next, position)
+      or is_suspect(schema, before.switched(), broken.next, position)
   }
 
   claim every position, constraint in schema.constraints {
-    constraint.is_met(draft.values)
-      or is_suspect(schema, draft.switched(), broken.next, position)
-      or constraint.fields.has(other)
+    constraint.is_met(after.values) or is_suspect(schema, after.switched(), broken.next, position)
   }
+
+  suspects_readers(schema, before.switched(), broken.next, name)
+  breaks_only_readers(schema, before.values, after.values, name)
 }
 
-// If a mixture switches `other` and none of the fields left out, the next search looks for it.
-proof fn Search.looks_for_the_rest(self, trying: Search<Value>, left_out: [Text], other: Str) {
-  require @is_ready() and @open.has(other)
-  require trying.draft.has_inputs_of(@draft)
-  require every field in trying.open { @open.has(field) }
-  require every field: Text { is_same(trying.draft.values, @draft.values, field) }
-  require every field in @open {
-    field == other or trying.open.has(field) or left_out.has(field)
+// If a mixture switches `name` and none of the fields left out, the next search looks for it.
+proof fn Search.looks_for_the_rest(self, trying: Search<Value>, left_out: [Text], name: Str) {
+  require @can_switch_open() and @open.has(name)
+  require trying.draft.has_inputs_of(@draft) and trying.draft.switches(@draft, [name])
+  require every other in trying.open { @open.has(other) }
+  require every other in @open {
+    other == name or trying.open.has(other) or left_out.has(other)
   }
 
-  claim trying.is_ready()
-  claim is_either(trying.draft.values, @draft.running, @draft.requested, other)
-    and @draft.schema.fields.has(other)
+  claim trying.can_switch_open()
+  claim is_either(trying.draft.values, @draft.running, @draft.requested, name)
   claim every goal: Map<Text, Value> {
-    if @can_reach(goal) and every field in left_out { is_same(goal, @draft.values, field) } {
-      is_same(goal, @draft.values, other) or trying.can_switch_to(goal, other)
+    if @can_reach(goal) and every other in left_out { is_same(goal, @draft.values, other) } {
+      is_same(goal, @draft.values, name) or trying.can_reach(goal)
     }
   }
 }

@@ -15,18 +15,16 @@ spec fn Search.settles_small_groups(self, changes: [Text], limit: Int, turn: Int
   }
 }
 
-// Whether a search from `name` can only come to the group's fields. No constraint links those to
-// another open change, and all that's been switched so far is in the group.
-spec fn Search.stays_in(self, group: [Text], name: Str) -> Bool {
-  group.has(name)
-    and (every constraint in @draft.schema.constraints {
-      every inside in constraint.fields {
-        every other in constraint.fields {
-          if group.has(inside) and @open.has(other) { group.has(other) }
-        }
+// Whether a search can only come to the group's fields. No constraint links those to another open
+// change, and all that's been switched so far is in the group.
+spec fn Search.stays_in(self, group: [Text]) -> Bool {
+  (every constraint in @draft.schema.constraints {
+    every inside in constraint.fields {
+      every other in constraint.fields {
+        if group.has(inside) and @open.has(other) { group.has(other) }
       }
-    })
-    and every field in @draft.switched() { group.has(field) and not @open.has(field) }
+    }
+  }) and every name in @draft.switched() { group.has(name) and not @open.has(name) }
 }
 
 // How many of a group's fields are in a set.
@@ -50,21 +48,21 @@ spec fn tries_wanted(before: Int, after: Int, attempt: Attempt) -> Int {
   before - after + Int(attempt is :gave_up)
 }
 
-// Whether this is no more than the most tries for any group that a search from `name` stays in.
-spec fn Search.needs_few_tries(self, name: Str, tries: Int) -> Bool {
+// Whether this is no more than the most tries for any group that a search stays in.
+spec fn Search.needs_few_tries(self, tries: Int) -> Bool {
   opaque
   every group: List<Text> {
-    if @stays_in(group, name) { tries <= most_tries(@draft.schema, group, @open) }
+    if @stays_in(group) { tries <= most_tries(@draft.schema, group, @open) }
   }
 }
 
 // Whether a search that has come to `now` could still try each of a broken constraint's open
 // `fields`, and take no more than the most tries.
-spec fn Search.can_afford(self, now: Search<Value>, name: Str, fields: [Text]) -> Bool {
+spec fn Search.can_afford(self, now: Search<Value>, fields: [Text]) -> Bool {
   opaque
   used = @tries_left - now.tries_left
   every group: List<Text> {
-    if @stays_in(group, name) {
+    if @stays_in(group) {
       among(group, now.open) <= among(group, @open)
         and if @draft.schema.links_only_pairs(group) {
           used == 1
@@ -78,35 +76,33 @@ spec fn Search.can_afford(self, now: Search<Value>, name: Str, fields: [Text]) -
 }
 
 // A search can afford its first try, and then has all the rest to spend.
-proof fn Search.affords_first_try(self, name: Str) {
-  claim @needs_few_tries(name, 1)
+proof fn Search.affords_first_try(self) {
+  claim @needs_few_tries(1)
   claim every now: Search<Value> {
     every fields: List<Text> {
       if identical(now.open, @open) and now.tries_left == @tries_left - 1 {
-        @can_afford(now, name, fields)
+        @can_afford(now, fields)
       }
     }
   }
 }
 
 // A search that can afford to go on hasn't taken too many tries yet.
-proof fn Search.affords_stopping(self, now: Search<Value>, name: Str, fields: [Text]) {
-  claim if @can_afford(now, name, fields) { @needs_few_tries(name, @tries_left - now.tries_left) }
+proof fn Search.affords_stopping(self, now: Search<Value>, fields: [Text]) {
+  claim if @can_afford(now, fields) { @needs_few_tries(@tries_left - now.tries_left) }
 }
 
 // Leaving a field out halves the combinations that remain, and the other half pays for trying it.
-// The search was at `before`, closed `other` to be at `trying`, and ended that try at `after`.
+// The search was at `before`, closed `name` to be at `trying`, and ended that try at `after`.
 proof fn Search.pays_for_try(
   self,
   before: Search<Value>,
   trying: Search<Value>,
   after: Search<Value>,
-  name: Str,
   broken: Size,
-  other: Str,
+  name: Str,
   attempt: Attempt,
 ) {
-  require @draft.schema.fields.has(name) and not @open.has(name)
   require trying.draft.has_inputs_of(@draft)
   require trying.draft.switched() == @draft.switched() + [name]
   require broken < @draft.schema.constraints.size
@@ -114,28 +110,28 @@ proof fn Search.pays_for_try(
   spec fields = @draft.schema.constraints[broken].fields
   spec tries = tries_wanted(trying.tries_left, after.tries_left, attempt)
 
-  require any field in fields { trying.draft.switched().has(field) }
-  require fields.has(other) and before.open.has(other) and trying.tries_left == before.tries_left
-  require every field in before.open { @open.has(field) }
-  require every field: Text {
-    trying.open.has(field) == (before.open.has(field) and field != other)
-      and after.open.has(field) == trying.open.has(field)
+  require any other in fields { @draft.switched().has(other) }
+  require fields.has(name) and before.open.has(name) and trying.tries_left == before.tries_left
+  require every other in before.open { @open.has(other) }
+  require every other: Text {
+    trying.open.has(other) == (before.open.has(other) and other != name)
+      and after.open.has(other) == trying.open.has(other)
   }
 
-  require @can_afford(before, name, fields)
-  require trying.needs_few_tries(other, tries)
+  require @can_afford(before, fields)
+  require trying.needs_few_tries(tries)
 
-  claim attempt is :gave_up or @can_afford(after, name, fields)
-  claim @needs_few_tries(name, tries_wanted(@tries_left, after.tries_left, attempt))
+  claim attempt is :gave_up or @can_afford(after, fields)
+  claim @needs_few_tries(tries_wanted(@tries_left, after.tries_left, attempt))
 
-  fewer_among(trying.open, before.open, other)
+  fewer_among(trying.open, before.open, name)
   same_among(after.open, trying.open)
   prove every group: List<Text> {
-    if @stays_in(group, name) {
-      trying.stays_in(group, other)
+    if @stays_in(group) {
+      trying.stays_in(group)
         and 2 * combinations(among(group, trying.open)) <= combinations(among(group, before.open))
         and (not @draft.schema.links_only_pairs(group)
-          or every field in fields { not trying.open.has(field) })
+          or every other in fields { not trying.open.has(other) })
     }
   }
 }
