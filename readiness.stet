@@ -1,76 +1,121 @@
-// Says whether `mix` would apply the changes that some components need, with far less work than it
-// takes to find all that it would apply.
+// Finds the set of components to restart next. A set is ready if restarting just those components
+// would apply every pending change that needs any of them.
+//
+// Only `is_ready` decides that a set is ready, by working out its whole restart. That's slow, so
+// `passes_shortcuts` first weeds out the sets that aren't.
 
-part of search
+part of reconfig
 
-// `changes` has the `needed` ones and those that are linked to them, in order. No others could
-// affect the answer. One search can be asked many times, and then shares its copies of the values.
-internal fn Search.would_apply(
-  edit self,
-  changes: [Text],
-  needed: [Text],
-  limit: SearchLimit,
-) -> Bool {
-  proved require @draft.schema.allows(@draft.running)
-  proved require @draft.has_changes(changes)
-  proved require @draft.has_changes(needed)
+// A stage whose fields aren't known yet.
+data ReadySet { components: List<Text>, is_marked: Bool }
 
-  // This is only a shortcut, so it isn't worth a long search.
-  tries = min(limit, default_limit)
-  if @rules_out(changes, needed, tries) { return false }
+// Returns the smallest ready set of components that's considered.
+fn Settings.smallest_ready(self, spared: [Text]) -> ReadySet? {
+  claim if result is some(ReadySet { components, .. }) {
+    @may_schedule(components, spared) and @is_ready(components)
+  }
 
-  // They may be valid, and yet lose their room to an earlier change, or not be found in time.
-  @decide_all(changes, limit)
-  needed.all(name => @draft.is_applied(name))
+  claim if result is none and spared.is_empty() { @pending.is_empty() }
+
+  listed = Set.of(@restarts())
+  groups = units.groups(@pending_fields(), listed, spared)
+  prove if listed.is_empty() { @pending.is_empty() } by {
+    prove every name, _ in @pending {
+      every component in @schema.fields[name].components { listed.has(component) }
+    }
+  }
+
+  // All of the shortcuts share one search, and so its copies of the values.
+  var search = Search.new(@schema, @running, @requested)
+  for smaller in 0..listed.size {
+    // With nothing spared, it never gets past the size of a whole group.
+    invariant not spared.is_empty() or every group in groups { group.components.size > smaller }
+
+    candidates = units.considered(groups, smaller + 1)
+    if @first_ready(edit search, candidates, listed, spared) is some(ready) { return ready }
+  }
+
+  prove not spared.is_empty() or groups.size == 0 or groups[0].components.size <= listed.size
+  none
 }
 
-// Whether one search shows that no choice of the other changes makes the needed ones valid.
-fn Search.rules_out(edit self, changes: [Text], needed: [Text], limit: SearchLimit) -> Bool {
-  proved require @draft.schema.allows(@draft.running)
-  proved require @draft.has_changes(changes)
-  proved require @draft.has_changes(needed)
-  claim if succeeds { Search.spend_try.calls.size <= limit }
-
-  @open = Set.of(changes).difference(Set.of(needed))
-  @draft.reset()
-  for at, name in needed {
-    invariant @draft.switched() == needed[..at]
-    invariant applies_all(needed[..at], @draft.running, @draft.requested, @draft.values)
-
-    @draft.switch(name)
+fn Settings.first_ready(
+  self,
+  edit search: Search<Value>,
+  candidates: [units.Candidate],
+  listed: Set<Text>,
+  spared: [Text],
+) -> ReadySet? {
+  proved require search.draft.is_of(@schema, @running, @requested)
+  claim if result is some(ReadySet { components, .. }) {
+    @is_ready(components) and every name in components {
+      listed.position(name) is some(at)
+        and any candidate in candidates { candidate.components.has(at) }
+    }
+  } else {
+    // With nothing spared, a whole group is always ready.
+    not spared.is_empty() or every candidate in candidates {
+      not candidate.is_whole_group
+        or not units.is_whole(candidate.components, @pending_fields(), listed)
+    }
   }
 
-  prove every constraint in @draft.schema.constraints {
-    constraint.is_met(@draft.values) or any name in constraint.fields { needed.has(name) }
-  } by {
-    same_verdict(constraint, @draft.running)
-  }
-
-  // The search could spend all of its tries before it came to a constraint that nothing can mend.
-  if @breaks_beyond_repair(@draft.schema.readers_of(needed)) { return true }
-
-  proof suspects_all_readers(@draft.schema, @draft.switched())
-  @tries_left = limit
-  @mend() is :impossible
-}
-
-// Whether one of the suspects is broken, and reads no open change.
-fn Search.breaks_beyond_repair(edit self, suspects: [Size]) -> Bool {
-  proved require @draft.schema.is_safe_order(suspects)
-  proved require every position, constraint in @draft.schema.constraints {
-    constraint.is_met(@draft.values) or suspects.has(position)
-  }
-
-  for at, position in suspects {
-    invariant every other, constraint in @draft.schema.constraints {
-      constraint.is_met(@draft.values)
-        or suspects[at..].has(other)
-        or any name in constraint.fields { @open.has(name) }
+  for tried, candidate in candidates {
+    invariant not spared.is_empty() or every earlier in candidates[..tried] {
+      not earlier.is_whole_group
+        or not units.is_whole(earlier.components, @pending_fields(), listed)
     }
 
-    if @draft.schema.constraints[position].fields.any(name => @open.has(name)) { continue }
-    if not @draft.holds(position) { return true }
+    components = candidate.components.map(at => copy listed.key_at(at))
+    must_be_ready = candidate.is_whole_group and spared.is_empty()
+    if not must_be_ready and not @passes_shortcuts(edit search, components) { continue }
+
+    proof @whole_group_is_independent(candidate.components, @pending_fields(), listed, components)
+    if @is_ready(components) {
+      return ReadySet { components, is_marked: candidate.is_marked }
+    }
   }
 
-  false
+  none
+}
+
+// Gives the answer of `is_ready` for far less work, as it leaves out the changes that aren't linked
+// to these components' own. That the two agree is only tested.
+fn Settings.passes_shortcuts(self, edit search: Search<Value>, components: [Text]) -> Bool {
+  proved require search.draft.is_of(@schema, @running, @requested)
+
+  needed = @pending.keys().filter(name => @schema.fields[name].needs_any(components))
+  linked = @schema.linked_to(
+    needed,
+    name => @pending.has(name) and @schema.fields[name].can_change(components),
+  )
+
+  search.may_fit(needed, linked, @search_limit)
+    and search.would_apply(needed, linked, @search_limit)
+}
+
+// Decides whether a set is ready, from the very mixture that its restart would run.
+fn Settings.is_ready(self, components: [Text]) -> Bool {
+  claim if @is_independent(components) { result }
+
+  mixture = @mixture(@requested, components)
+  prove every group: List<Text> {
+    if @frees_whole_group(components, group) {
+      every name in group { is_same(mixture.values, @requested, name) }
+    }
+  } by {
+    @whole_group_is_harmless(
+      components,
+      group,
+      free_changes(@schema, @running, @requested, components),
+    )
+  }
+
+  @pending.all((name, change) => {
+    not @schema.fields[name].needs_any(components) or mixture.values[name] == change.value
+  })
+}
+
+fn Settings.pending_fields(self) -> List<declared.Field> {
+  @pending.keys().map(name => @schema.fields[name])
 }

@@ -6,7 +6,7 @@
 
 pub module
 
-part scheduling, proofs/scheduling, proofs/settings
+part readiness, scheduling, proofs/scheduling, proofs/settings
 
 import graph { UnionFind }
 import ./draft { Draft }

@@ -41,7 +41,7 @@ pub fn Settings.schedule(self, spared: [Text] = []) -> Schedule {
   }
 
   var rehearsal = copy self, stages = List<Stage>()
-  while rehearsal.smallest_ready(spared) is some((components, is_marked)) {
+  while rehearsal.smallest_ready(spared) is some(ReadySet { components, is_marked }) {
     invariant @after(stages) is some(reached) and identical(reached, rehearsal)
     invariant rehearsal.is_done_with(stages) and identical(rehearsal.requested, @requested)
     invariant every component: Text {
@@ -58,112 +58,6 @@ pub fn Settings.schedule(self, spared: [Text] = []) -> Schedule {
   }
 
   Schedule { stages, waiting: rehearsal.pending.keys() }
-}
-
-// Returns the smallest ready set of components that's considered, and whether it's marked.
-fn Settings.smallest_ready(self, spared: [Text]) -> (List<Text>, Bool)? {
-  claim if result is some((components, _)) {
-    @may_schedule(components, spared) and @is_ready(components)
-  }
-
-  claim if result is none and spared.is_empty() { @pending.is_empty() }
-
-  listed = Set.of(@restarts())
-  groups = units.groups(@pending_fields(), listed, spared)
-  prove if listed.is_empty() { @pending.is_empty() } by {
-    prove every name, _ in @pending {
-      every component in @schema.fields[name].components { listed.has(component) }
-    }
-  }
-
-  var search = Search.new(@schema, @running, @requested)
-  for smaller in 0..listed.size {
-    // With nothing spared, it never gets past the size of a whole group.
-    invariant not spared.is_empty() or every group in groups { group.components.size > smaller }
-
-    candidates = units.considered(groups, smaller + 1)
-    if @first_ready(edit search, candidates, listed, spared) is some(ready) { return ready }
-  }
-
-  prove not spared.is_empty() or groups.size == 0 or groups[0].components.size <= listed.size
-  none
-}
-
-fn Settings.first_ready(
-  self,
-  edit search: Search<Value>,
-  candidates: [units.Candidate],
-  listed: Set<Text>,
-  spared: [Text],
-) -> (List<Text>, Bool)? {
-  proved require search.draft.is_of(@schema, @running, @requested)
-  claim if result is some((components, _)) {
-    @is_ready(components) and every name in components {
-      listed.position(name) is some(at)
-        and any candidate in candidates { candidate.components.has(at) }
-    }
-  } else {
-    // With nothing spared, a whole group is always ready.
-    not spared.is_empty() or every candidate in candidates {
-      not candidate.is_whole_group
-        or not units.is_whole(candidate.components, @pending_fields(), listed)
-    }
-  }
-
-  for tried, candidate in candidates {
-    invariant not spared.is_empty() or every earlier in candidates[..tried] {
-      not earlier.is_whole_group
-        or not units.is_whole(earlier.components, @pending_fields(), listed)
-    }
-
-    components = candidate.components.map(at => copy listed.key_at(at))
-    must_be_ready = candidate.is_whole_group and spared.is_empty()
-    if not must_be_ready and not @looks_ready(edit search, components) { continue }
-
-    proof @whole_group_is_independent(candidate.components, @pending_fields(), listed, components)
-    if @is_ready(components) { return (components, candidate.is_marked) }
-  }
-
-  none
-}
-
-fn Settings.pending_fields(self) -> List<declared.Field> {
-  @pending.keys().map(name => @schema.fields[name])
-}
-
-// Gives the answer of `is_ready` for far less work, as it leaves out the changes that aren't linked
-// to these components' own. That's only tested, so a set that passes is then tried in full.
-fn Settings.looks_ready(self, edit search: Search<Value>, components: [Text]) -> Bool {
-  proved require search.draft.is_of(@schema, @running, @requested)
-
-  needed = @pending.keys().filter(name => @schema.fields[name].needs_any(components))
-  changes = @schema.linked_to(
-    needed,
-    name => @pending.has(name) and @schema.fields[name].can_change(components),
-  )
-  search.would_apply(changes, needed, @search_limit)
-}
-
-// Whether restarting just these components would apply every pending change that needs any of them.
-fn Settings.is_ready(self, components: [Text]) -> Bool {
-  claim if @is_independent(components) { result }
-
-  mixture = @mixture(@requested, components)
-  prove every group: List<Text> {
-    if @frees_whole_group(components, group) {
-      every name in group { is_same(mixture.values, @requested, name) }
-    }
-  } by {
-    @whole_group_is_harmless(
-      components,
-      group,
-      free_changes(@schema, @running, @requested, components),
-    )
-  }
-
-  @pending.all((name, change) => {
-    not @schema.fields[name].needs_any(components) or mixture.values[name] == change.value
-  })
 }
 
 // Restarts a ready set, and returns the fields that change.

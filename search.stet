@@ -8,7 +8,7 @@
 // A change that's applied before its own turn stays open until then, and a search may take it back.
 // So it can't use up the room of a change that comes before it.
 
-part pairing, readiness, proofs/harmless, proofs/pairs, proofs/search, proofs/tries
+part pairing, shortcuts, proofs/harmless, proofs/pairs, proofs/search, proofs/tries
 
 import ./draft { Draft }
 import ./first_pass { avoid_clashes }
