@@ -17,6 +17,12 @@ fn Settings.smallest_ready(self, spared: [Text]) -> ReadySet? {
 
   claim if result is none and spared.is_empty() { @pending.is_empty() }
 
+  // Even with something spared, a schedule goes on for as long as any group is independent.
+  claim result is not none
+    or every group in units.groups(@pending_fields(), Set.of(@restarts()), spared) {
+      not units.is_independent(group.components, @pending_fields(), Set.of(@restarts()))
+    }
+
   listed = Set.of(@restarts())
   groups = units.groups(@pending_fields(), listed, spared)
   prove if listed.is_empty() { @pending.is_empty() } by {
@@ -28,50 +34,56 @@ fn Settings.smallest_ready(self, spared: [Text]) -> ReadySet? {
   // All of the shortcuts share one search, and so its copies of the values.
   var search = Search.new(@schema, @running, @requested)
   for smaller in 0..listed.size {
-    // With nothing spared, it never gets past the size of a whole group.
-    invariant not spared.is_empty() or every group in groups { group.components.size > smaller }
+    // It never gets past the size of an independent group.
+    invariant every group in groups {
+      group.components.size > smaller
+        or not units.is_independent(group.components, @pending_fields(), listed)
+    }
 
     candidates = units.considered(groups, smaller + 1)
-    if @first_ready(edit search, candidates, listed, spared) is some(ready) { return ready }
+    if @first_ready(edit search, candidates, listed) is some(ready) { return ready }
   }
 
   prove not spared.is_empty() or groups.size == 0 or groups[0].components.size <= listed.size
   none
 }
 
+// Returns the first of the candidates that's ready.
 fn Settings.first_ready(
   self,
   edit search: Search<Value>,
   candidates: [units.Candidate],
   listed: Set<Text>,
-  spared: [Text],
 ) -> ReadySet? {
   proved require search.draft.is_of(@schema, @running, @requested)
+  proved require every candidate in candidates {
+    candidate.is_independent
+      or not units.is_independent(candidate.components, @pending_fields(), listed)
+  }
+
   claim if result is some(ReadySet { components, .. }) {
     @is_ready(components) and every name in components {
       listed.position(name) is some(at)
         and any candidate in candidates { candidate.components.has(at) }
     }
   } else {
-    // With nothing spared, a whole group is always ready.
-    not spared.is_empty() or every candidate in candidates {
-      not candidate.is_whole_group
-        or not units.is_whole(candidate.components, @pending_fields(), listed)
+    // A whole group that nothing links to any other component is never passed over.
+    every candidate in candidates {
+      not units.is_independent(candidate.components, @pending_fields(), listed)
     }
   }
 
   for tried, candidate in candidates {
-    invariant not spared.is_empty() or every earlier in candidates[..tried] {
-      not earlier.is_whole_group
-        or not units.is_whole(earlier.components, @pending_fields(), listed)
+    invariant every earlier in candidates[..tried] {
+      not units.is_independent(earlier.components, @pending_fields(), listed)
     }
 
     components = candidate.components.map(at => copy listed.key_at(at))
-    must_be_ready = candidate.is_whole_group and spared.is_empty()
-    if not must_be_ready and not @passes_shortcuts(edit search, components) { continue }
-
     proof @whole_group_is_independent(candidate.components, @pending_fields(), listed, components)
-    if @is_ready(components) {
+
+    // An independent group is always ready, so the shortcuts would be wasted on it.
+    is_promising = candidate.is_independent or @passes_shortcuts(edit search, components)
+    if is_promising and @is_ready(components) {
       return ReadySet { components, is_marked: candidate.is_marked }
     }
   }

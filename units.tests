@@ -2,9 +2,9 @@ import ./schema { Schema }
 
 fn allow_all(_values: [Int]) -> Bool { true }
 
-// Returns the units of each group. A field is named after its components, which are digits, so
-// "0 2" needs 0 and 2, and "x" is immediate. All are pending, apart from one called "settled".
-fn grouped(fields: [Text], constraints: [List<Text>], spared: [Text] = []) -> List<List<Unit>> {
+// A field is named after its components, which are digits, so "0 2" needs 0 and 2, and "x" is
+// immediate. All are pending, apart from one called "settled".
+fn groups_for(fields: [Text], constraints: [List<Text>], spared: [Text]) -> List<Group> {
   var declared = Schema<Int>.new()
   for name in fields {
     if name[0].is_digit() {
@@ -17,7 +17,12 @@ fn grouped(fields: [Text], constraints: [List<Text>], spared: [Text] = []) -> Li
   for names in constraints { declared.add_constraint("link", names, allow_all) }
   pending = fields.filter(name => name != "settled").map(name => declared.fields[name])
   listed = Set.of(pending.flat_map(field => field.components).sorted())
-  groups(pending, listed, spared).map(group => group.units)
+  groups(pending, listed, spared)
+}
+
+// Returns the units of each group.
+fn grouped(fields: [Text], constraints: [List<Text>], spared: [Text] = []) -> List<List<Unit>> {
+  groups_for(fields, constraints, spared).map(group => group.units)
 }
 
 test "the components of one field are a unit, and units that overlap are one" {
@@ -40,6 +45,14 @@ test "a unit with a spared component is left out, and none of its fields links t
   spared: List<Text> = [each("1", "2"), "unlisted"]
   expect grouped(fields, [["0", "1"], ["1", "3"]], spared) == [[[0]], [[3]]]
   expect grouped(fields, [["1", "0", "3"]], spared) == [[[0], [3]]]
+}
+
+test "a group is independent unless something links it to a unit that's left out" {
+  fields: List<Text> = ["0", "1", "2", "3", "3 4", "x", "settled"]
+  links: List<List<Text>> = [["0", "3"], ["1", "x"], ["x", "3"], ["2", "settled"], ["settled", "3"]]
+  expect groups_for(fields, links, []).map(group => group.is_independent) == [true, true]
+  expect groups_for(fields, links, [each("3", "4")]).map(group => group.is_independent)
+    == [false, false, true]
 }
 
 fn group_of(units: [Unit]) -> Group {

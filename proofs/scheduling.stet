@@ -60,7 +60,7 @@ proof fn Settings.whole_group_is_independent(
     components.has(name) == (listed.position(name) is some(at) and group.has(at))
   }
 
-  claim if units.is_whole(group, fields, listed) { @is_independent(components) }
+  claim if units.is_independent(group, fields, listed) { @is_independent(components) }
 
   prove every links: UnionFind {
     if units.is_one_set(group, links, fields, listed) { @is_independent(components) }
