@@ -1,7 +1,7 @@
 // Lines up the values for a constraint's test, without copying them for each test.
 //
 // A value is copied when a test first needs it. That copy stays where it is in the list until
-// another value needs its place, and is then kept as a spare.
+// another value needs its place, and is then kept for later.
 
 import ./schema { Schema }
 
@@ -11,14 +11,14 @@ internal type Arguments<Value: Owned + Copy + Equal> {
   // Where each of those came from.
   origins: List<Origin> = [],
   // The copies that aren't in use, by their origins.
-  spares: List<List<Value>>,
+  unused: List<List<Value>>,
 }
 
-// Twice a field's position for its running value, and one more for its requested one.
+// Twice a field's index for its running value, and one more for its requested one.
 type Origin = Size
 
 internal fn Arguments.new(schema: Schema<Value>) -> Arguments<Value> {
-  Arguments { spares: List.filled(2 * schema.fields.size, List<Value>()) }
+  Arguments { unused: List.filled(2 * schema.fields.size, List<Value>()) }
 }
 
 // Puts a constraint's arguments at the start of `values`. `applied` says which fields have their
@@ -33,26 +33,26 @@ internal fn Arguments.line_up(
 ) {
   proved require @are_from(schema, running, requested) and position < schema.constraints.size
   claim @are_from(schema, running, requested)
-  claim schema.constraints[position].fields.size <= @values.size
-  claim every at, name in schema.constraints[position].fields {
+  claim schema.constraints[position].field_names.size <= @values.size
+  claim every at, name in schema.constraints[position].field_names {
     identical(
-      (if is_marked(schema, applied, name) { requested } else { running }).get(name),
+      (if is_flagged(schema, applied, name) { requested } else { running }).get(name),
       @values[at],
     )
   }
 
   constraint = schema.constraints[position]
-  for at, field in constraint.positions {
+  for at, index in constraint.field_indexes {
     invariant @are_from(schema, running, requested) and at <= @origins.size
-    invariant every done, other in constraint.positions[..at] {
+    invariant every done, other in constraint.field_indexes[..at] {
       other < applied.size and @origins[done] == 2 * other + Int(applied[other])
     }
 
-    origin = 2 * field + Int(applied[field])
+    origin = 2 * index + Int(applied[index])
     if @origins.get(at) == origin { continue }
 
-    source = if applied[field] { requested } else { running }
-    @put(at, origin, @spares[origin].pop() else source[constraint.fields[at]])
+    source = if applied[index] { requested } else { running }
+    @put(at, origin, @unused[origin].pop() else source[constraint.field_names[at]])
   }
 }
 
@@ -61,7 +61,7 @@ fn Arguments.put(edit self, at: Size, origin: Origin, take value: Value) {
     @values.push(value)
     @origins.push(origin)
   } else {
-    @spares[@origins[at]].push(replace(edit @values[at], value))
+    @unused[@origins[at]].push(replace(edit @values[at], value))
     @origins[at] = origin
   }
 }
@@ -69,12 +69,12 @@ fn Arguments.put(edit self, at: Size, origin: Origin, take value: Value) {
 // The claims are written in terms of these definitions, which are never compiled.
 
 // Whether a list that has a flag for each field has this one's set.
-internal spec fn is_marked<Value: Owned + Copy + Equal>(
+internal spec fn is_flagged<Value: Owned + Copy + Equal>(
   schema: Schema<Value>,
   flags: [Bool],
   name: Str,
 ) -> Bool {
-  schema.fields.position(name) is some(field) and field < flags.size and flags[field]
+  schema.fields.position(name) is some(index) and index < flags.size and flags[index]
 }
 
 spec fn is_copy<Value: Owned + Copy + Equal>(
@@ -100,9 +100,9 @@ internal spec fn Arguments.are_from(
 ) -> Bool {
   opaque
   @origins.size == @values.size
-    and @spares.size == 2 * schema.fields.size
+    and @unused.size == 2 * schema.fields.size
     and (every at, origin in @origins { is_copy(@values[at], origin, schema, running, requested) })
-    and every origin, copies in @spares {
+    and every origin, copies in @unused {
       every value in copies { is_copy(value, origin, schema, running, requested) }
     }
 }

@@ -1,7 +1,7 @@
 // A mixture of running and requested values that's cheap to change and to test, however large the
 // values are. It only records which changes are applied.
 
-import ./arguments { Arguments, is_marked }
+import ./arguments { Arguments, is_flagged }
 import ./mixtures { is_same }
 import ./schema { Schema }
 import ./trail { Place, Suspect, Trail, is_suspect }
@@ -45,7 +45,7 @@ internal fn Draft.new(
 internal fn Draft.is_applied(self, name: Str) -> Bool {
   claim is_same(@values, if result { @requested } else { @running }, name)
 
-  @applied[@schema.position_of(name)]
+  @applied[@schema.index_of(name)]
 }
 
 // Applies a field's change, or takes it back if it's applied.
@@ -53,9 +53,9 @@ internal fn Draft.switch(edit self, name: Str) {
   proved require @schema.fields.has(name) and not @switched().has(name)
   claim @switches(old self, [name]) and @switched() == (old self).switched() + [name]
 
-  field = @schema.position_of(name)
-  @trail.push(field)
-  @flip(field)
+  index = @schema.index_of(name)
+  @trail.push(index)
+  @flip(index)
 }
 
 // Undoes the latest switch that hasn't been kept, and returns whether there was one.
@@ -69,8 +69,8 @@ internal fn Draft.undo(edit self) -> ignorable Bool {
     not result and @switches(old self, []) and @is_at_rest()
   }
 
-  field = @trail.pop() else return false
-  @flip(field)
+  index = @trail.pop() else return false
+  @flip(index)
   true
 }
 
@@ -104,14 +104,14 @@ internal fn Draft.reset(edit self) {
   @values = proof_only(@running)
 }
 
-fn Draft.flip(edit self, field: Size) {
-  proved require field < @schema.fields.size
-  claim @switches(old self, [@schema.fields.key_at(field)])
+fn Draft.flip(edit self, index: Size) {
+  proved require index < @schema.fields.size
+  claim @switches(old self, [@schema.fields.key_at(index)])
 
-  name = @schema.fields.key_at(field)
-  source = if @applied[field] { @running } else { @requested }
+  name = @schema.fields.key_at(index)
+  source = if @applied[index] { @running } else { @requested }
   @values = proof_only(with_value(@values, name, source))
-  @applied[field] = not @applied[field]
+  @applied[index] = not @applied[index]
 }
 
 // Runs the test of the constraint at this position.
@@ -122,9 +122,9 @@ internal fn Draft.holds(edit self, position: Size) -> Bool {
 
   @arguments.line_up(@schema, @running, @requested, @applied, position)
   constraint = @schema.constraints[position]
-  arguments = @arguments.values[..constraint.fields.size]
-  prove every name in constraint.fields { @values.has(name) }
-  prove identical(arguments, constraint.fields.map(name => @values[name])[..])
+  arguments = @arguments.values[..constraint.field_names.size]
+  prove every name in constraint.field_names { @values.has(name) }
+  prove identical(arguments, constraint.field_names.map(name => @values[name])[..])
   constraint.run(arguments)
 }
 
@@ -138,7 +138,7 @@ internal fn Draft.find_broken(edit self, from: Place) -> Suspect? {
     broken.position < @schema.constraints.size
       and not @schema.constraints[broken.position].is_met(@values)
       and broken.next.step < @switched().size
-      and @schema.constraints[broken.position].fields.has(@switched()[broken.next.step])
+      and @schema.constraints[broken.position].field_names.has(@switched()[broken.next.step])
       and every position, constraint in @schema.constraints {
         constraint.is_met(@values)
           or position == broken.position
@@ -169,7 +169,7 @@ internal fn Draft.find_broken(edit self, from: Place) -> Suspect? {
 // have to meet all the others. One that relies on a broken one can't be tested, and is left out.
 internal fn Draft.broken_by(edit self, name: Str) -> List<Text> {
   proved require every constraint in @schema.constraints {
-    constraint.is_met(@values) or constraint.fields.has(name)
+    constraint.is_met(@values) or constraint.field_names.has(name)
   }
 
   var broken = List<Text>(), left_out = Set<Size>()
@@ -195,16 +195,16 @@ internal fn Draft.to_map(self) -> Map<Text, Value> {
   claim every name: Text { is_same(result, @values, name) }
 
   var values = copy @running
-  for field, is_applied in @applied {
+  for index, is_applied in @applied {
     invariant every name: Text {
       is_same(
         values,
-        if is_marked(@schema, @applied[..field], name) { @requested } else { @running },
+        if is_flagged(@schema, @applied[..index], name) { @requested } else { @running },
         name,
       )
     }
 
-    name = @schema.fields.key_at(field)
+    name = @schema.fields.key_at(index)
     if is_applied { values[name] = @requested[name] }
   }
 
@@ -278,7 +278,7 @@ spec fn is_mixture<Value: Owned + Copy + Equal>(
     and schema.is_covered_by(requested)
     and applied.size == schema.fields.size
     and every name: Text {
-      is_same(values, if is_marked(schema, applied, name) { requested } else { running }, name)
+      is_same(values, if is_flagged(schema, applied, name) { requested } else { running }, name)
     }
 }
 

@@ -64,9 +64,9 @@ internal fn avoid_clashes<Value: Owned + Copy + Equal>(changes: [Text], edit dra
       if disturbed.has(position) or draft.holds(position) { continue }
 
       spec before = draft.values
-      fields = draft.schema.constraints[position].fields
-      take_back(fields, edit draft, edit applied, edit disturbed)
-      prove every name in fields { is_same(draft.values, draft.running, name) }
+      names = draft.schema.constraints[position].field_names
+      take_back(names, edit draft, edit applied, edit disturbed)
+      prove every name in names { is_same(draft.values, draft.running, name) }
       proof same_verdict(draft.schema.constraints[position], draft.running)
       prove draft.schema.constraints[position].is_met(draft.values)
       proof takes_no_harmless(
@@ -143,6 +143,6 @@ fn take_back<Value: Owned + Copy + Equal>(
 
   prove every position, constraint in draft.schema.constraints {
     disturbed.has(position)
-      or every name in constraint.fields { is_same(draft.values, old draft.values, name) }
+      or every name in constraint.field_names { is_same(draft.values, old draft.values, name) }
   }
 }

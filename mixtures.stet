@@ -115,7 +115,7 @@ internal spec fn meets_readers<Value: Owned + Copy + Equal>(
   values: Map<Text, Value>,
 ) -> Bool {
   every constraint in schema.constraints {
-    every name in constraint.fields { not group.has(name) or constraint.is_met(values) }
+    every name in constraint.field_names { not group.has(name) or constraint.is_met(values) }
   }
 }
 

@@ -60,14 +60,14 @@ fn Search.pair_up(edit self, name: Str) {
   broken = @try_pair(name, name) else return
 
   // A partner has to mend the broken constraint, so it's one of that one's fields.
-  fields = @draft.schema.constraints[broken].fields
+  names = @draft.schema.constraints[broken].field_names
   prove every other: Text {
-    fields.has(other)
+    names.has(other)
       or pair_clashes(@draft.schema, @draft.requested, old @draft.values, name, other)
   }
 
   prove pair_clashes(@draft.schema, @draft.requested, old @draft.values, name, name)
-  partners = Set.of(fields.filter(other => other != name and @open.has(other)))
+  partners = Set.of(names.filter(other => other != name and @open.has(other)))
   proof { (old self).links_partners(broken, name, partners) }
   if partners.size >= largest_paired_group { return }
 
@@ -95,8 +95,8 @@ fn Search.pair_up(edit self, name: Str) {
     pair_clashes(@draft.schema, @draft.requested, old @draft.values, name, other)
   } by {
     cases other == name
-    cases fields.has(other)
-    prove other == name or not fields.has(other) or in_order.has(other)
+    cases names.has(other)
+    prove other == name or not names.has(other) or in_order.has(other)
   }
 }
 
@@ -115,8 +115,8 @@ fn Search.try_pair(edit self, name: Str, partner: Str) -> Size? {
         name,
         partner,
       )
-      and (@draft.schema.constraints[broken].fields.has(name)
-        or @draft.schema.constraints[broken].fields.has(partner))
+      and (@draft.schema.constraints[broken].field_names.has(name)
+        or @draft.schema.constraints[broken].field_names.has(partner))
   } else {
     @open.size < old @open.size
   }

@@ -1,4 +1,5 @@
-// Laws about several calls. This file is only here for its proofs, and can't be imported.
+// Laws that no single function can claim, since they're about several calls or about one type of
+// value. This file is only here for its proofs, and can't be imported.
 import ./mixtures { combinations }
 import ./reconfig { Invalid, Plan, Schema, SearchLimit, Settings, Stage }
 

@@ -1,4 +1,7 @@
 // What a user declares about their settings, and whether a set of values fits that.
+//
+// Throughout the package, a `field` is a Field. It's known by its `name`, or by its `index` in
+// Schema.fields. A `position` is where a constraint is in Schema.constraints.
 
 // Value is what a field can hold, such as an Int, a Text or a variant of the user's own.
 pub type Schema<Value: Owned + Copy + Equal> {
@@ -7,7 +10,7 @@ pub type Schema<Value: Owned + Copy + Equal> {
 }
   // A constraint reads only declared fields, and each of those knows of it.
   claim every position, constraint in @constraints {
-    every name in constraint.fields {
+    every name in constraint.field_names {
       @fields.has(name) and @fields[name].constraints.has(position)
     }
   }
@@ -15,7 +18,7 @@ pub type Schema<Value: Owned + Copy + Equal> {
   // A field knows of no other constraints.
   claim every name, field in @fields {
     every position in field.constraints {
-      position < @constraints.size and @constraints[position].fields.has(name)
+      position < @constraints.size and @constraints[position].field_names.has(name)
     }
   }
 
@@ -23,7 +26,7 @@ pub type Schema<Value: Owned + Copy + Equal> {
   claim every _, field in @fields { is_rising(field.constraints) }
 
   // A constraint knows where its fields are.
-  claim every constraint in @constraints { constraint.knows_positions(@fields) }
+  claim every constraint in @constraints { constraint.knows_indexes(@fields) }
 
 internal type Field {
   // The components that have to restart for a change to take effect. An immediate field has none.
@@ -35,9 +38,9 @@ internal type Field {
 // The test is given only the fields that are listed, so no other field can affect it.
 internal type Constraint<Value: Owned + Copy + Equal> {
   internal readonly name: Text,
-  internal readonly fields: List<Text>,
+  internal readonly field_names: List<Text>,
   // Where each of those is in Schema.fields.
-  internal readonly positions: List<Size>,
+  internal readonly field_indexes: List<Size>,
   test: fn([Value]) -> Bool,
 }
 
@@ -122,12 +125,12 @@ pub fn Schema.add_constraint(
   take fields: List<Text>,
   take test: fn([Value]) -> Bool,
 ) fails SchemaError {
-  claim succeeds == every field in old fields { (old @fields).has(field) }
+  claim succeeds == every field_name in old fields { (old @fields).has(field_name) }
   claim if succeeds {
     @constraints.last() is some(added)
       and identical(
         @constraints,
-        old @constraints + [Constraint { ..added, name, fields: old fields, test: old test }],
+        old @constraints + [Constraint { ..added, name, field_names: old fields, test: old test }],
       )
   } else {
     identical(self, old self)
@@ -135,18 +138,18 @@ pub fn Schema.add_constraint(
 
   claim @extends(old self) and @fields.keys() == (old @fields).keys()
 
-  for field in fields {
-    if not @fields.has(field) { fail :undeclared_field(field) }
+  for field_name in fields {
+    if not @fields.has(field_name) { fail :undeclared_field(field_name) }
   }
 
-  positions = fields.map(field => @position_of(field))
+  field_indexes = fields.map(field_name => @index_of(field_name))
   position = @constraints.size
-  for field in fields {
-    edit readers = @fields[field].constraints
+  for field_name in fields {
+    edit readers = @fields[field_name].constraints
     if readers.last() != position { readers.push(position) }
   }
 
-  @constraints.push(Constraint { name, fields, positions, test })
+  @constraints.push(Constraint { name, field_names: fields, field_indexes, test })
 }
 
 // Fails with all the problems that can be found in a whole set of values. A constraint can't be
@@ -256,7 +259,7 @@ internal fn Schema.dependents(self, position: Size) -> List<Size> {
 
   // They read all of its fields, so it's enough to look at the field that has the fewest readers.
   // If it reads no field, then every later constraint relies on it.
-  names = @constraints[position].fields
+  names = @constraints[position].field_names
   rarest = names.min_by(name => @fields[name].constraints.size)
     else return List.filled_by(@constraints.size - position - 1, at => Size(position + 1 + at))
 
@@ -266,7 +269,7 @@ internal fn Schema.dependents(self, position: Size) -> List<Size> {
 
 fn Schema.reads_all(self, position: Size, names: [Text]) -> Bool {
   claim if position < @constraints.size {
-    result == every name in names { @constraints[position].fields.has(name) }
+    result == every name in names { @constraints[position].field_names.has(name) }
   }
 
   names.all(name => @fields[name].is_read_by(position))
@@ -277,14 +280,14 @@ internal fn Schema.readers_of(self, names: [Text]) -> List<Size> {
   claim @is_safe_order(result)
   claim every position in result { position < @constraints.size }
   claim every position, constraint in @constraints {
-    every name in constraint.fields { not names.has(name) or result.has(position) }
+    every name in constraint.field_names { not names.has(name) or result.has(position) }
   }
 
   var readers = Set<Size>()
   for at, name in names {
     invariant every position in readers { position < @constraints.size }
     invariant every position, constraint in @constraints {
-      every other in constraint.fields { not names[..at].has(other) or readers.has(position) }
+      every other in constraint.field_names { not names[..at].has(other) or readers.has(position) }
     }
 
     readers.extend(@fields[name].constraints)
@@ -309,7 +312,7 @@ internal fn Schema.linked_to(self, names: [Text], is_free: fn(Str) -> Bool) -> L
       invariant every name in linked { names.has(name) or is_free(name) }
 
       if not followed.add(position) { continue }
-      for name in @constraints[position].fields {
+      for name in @constraints[position].field_names {
         invariant every other in linked { names.has(other) or is_free(other) }
 
         if is_free(name) { linked.add(name) }
@@ -325,10 +328,10 @@ internal fn Schema.in_declared_order(self, names: Set<Text>) -> List<Text> {
   claim result.size == names.size and every name: Text { result.has(name) == names.has(name) }
   claim result.all_distinct(name => name)
 
-  names.keys().sorted_by(name => @position_of(name))
+  names.keys().sorted_by(name => @index_of(name))
 }
 
-internal fn Schema.position_of(self, name: Str) -> Size {
+internal fn Schema.index_of(self, name: Str) -> Size {
   @fields.position(name) else panic("it isn't a field")
 }
 
@@ -354,7 +357,7 @@ fn Schema.holds(self, position: Size, values: Map<Text, Value>) -> Bool {
   claim position < @constraints.size and result == @constraints[position].is_met(values)
 
   constraint = @constraints[position]
-  constraint.run(constraint.fields.map(name => values[name]))
+  constraint.run(constraint.field_names.map(name => values[name]))
 }
 
 // This is the only call of a user's test, so that claims can say when one runs.
@@ -364,20 +367,21 @@ internal fn Constraint.run(self, arguments: [Value]) -> Bool { @test(arguments) 
 
 // Whether the user's test returns true for these values, as opposed to false or a panic.
 internal spec fn Constraint.is_met(self, values: Map<Text, Value>) -> Bool {
-  if not every name in @fields { values.has(name) } { return false }
-  arguments = @fields.map(name => values[name])
+  if not every name in @field_names { values.has(name) } { return false }
+  arguments = @field_names.map(name => values[name])
   @run(arguments) returns _ and @run(arguments)
 }
 
-spec fn Constraint.knows_positions(self, declared: Map<Text, Field>) -> Bool {
-  @positions.size == @fields.size
-    and every at, name in @fields { declared.position(name) == @positions[at] }
+spec fn Constraint.knows_indexes(self, declared: Map<Text, Field>) -> Bool {
+  @field_indexes.size == @field_names.size
+    and every at, name in @field_names { declared.position(name) == @field_indexes[at] }
 }
 
 // Whether one constraint comes after another, and reads every field that the other does.
 internal spec fn Schema.relies_on(self, later: Int, earlier: Int) -> Bool {
-  0 <= earlier < later < @constraints.size
-    and every name in @constraints[earlier].fields { @constraints[later].fields.has(name) }
+  0 <= earlier < later < @constraints.size and every name in @constraints[earlier].field_names {
+    @constraints[later].field_names.has(name)
+  }
 }
 
 // Whether the values meet every constraint that the one at this position relies on.
@@ -462,13 +466,13 @@ spec fn is_usable<Value: Owned + Copy + Equal>(values: Map<Text, Value>, name: S
 }
 
 spec fn Constraint.can_read(self, values: Map<Text, Value>) -> Bool {
-  every name in @fields { is_usable(values, name) }
+  every name in @field_names { is_usable(values, name) }
 }
 
 // Whether a set has just the constraints that read a field that's listed as missing or as a NaN.
 spec fn Schema.leaves_out(self, positions: Set<Size>, problems: [Problem]) -> Bool {
   every position, constraint in @constraints {
-    positions.has(position) == any name in constraint.fields {
+    positions.has(position) == any name in constraint.field_names {
       problems.has(:missing(name)) or problems.has(:not_comparable(name))
     }
   }
@@ -505,8 +509,8 @@ pub spec fn Schema.changes_between(
 // Whether no constraint links a field in the group to one of the changes that's outside it.
 pub spec fn Schema.separates(self, group: [Text], changes: [Text]) -> Bool {
   every constraint in @constraints {
-    every inside in constraint.fields {
-      every other in constraint.fields {
+    every inside in constraint.field_names {
+      every other in constraint.field_names {
         if group.has(inside) and changes.has(other) { group.has(other) }
       }
     }
@@ -516,9 +520,9 @@ pub spec fn Schema.separates(self, group: [Text], changes: [Text]) -> Bool {
 // Whether no constraint reads more than two of the group's fields.
 pub spec fn Schema.links_only_pairs(self, group: [Text]) -> Bool {
   every constraint in @constraints {
-    every a in constraint.fields {
-      every b in constraint.fields {
-        every c in constraint.fields {
+    every a in constraint.field_names {
+      every b in constraint.field_names {
+        every c in constraint.field_names {
           if group.has(a) and group.has(b) and group.has(c) { a == b or b == c or a == c }
         }
       }

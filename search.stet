@@ -36,7 +36,7 @@ internal type Search<Value: Owned + Copy + Equal> {
   open: Set<Text> = Set(),
   // The open changes, and those that were only ruled out after a later one was kept.
   internal readonly undecided: Set<Text> = Set(),
-  // No change has been kept from this position on.
+  // No change has been kept from this one on, in the list of changes.
   kept_until: Size = 0,
   tries_left: Int = 0,
 }
@@ -122,7 +122,7 @@ internal fn Search.decide_all(edit self, changes: [Text], limit: SearchLimit) {
   proof @has_no_pair_left(changes)
 }
 
-// Tries to decide the change at this position, if it's still open.
+// Tries to decide `changes[at]`, if it's still open.
 fn Search.take_turn(edit self, changes: [Text], at: Size, limit: SearchLimit) {
   proved require at < changes.size and @is_sound(changes)
   claim @is_sound(changes) and @open.size <= old @open.size
@@ -161,7 +161,7 @@ fn Search.take_turn(edit self, changes: [Text], at: Size, limit: SearchLimit) {
     @keeps(other) == ((old self).keeps(other) or (other == name and attempt is :succeeded))
   }
 
-  prove every position, other in changes { other != name or position == at }
+  prove every turn, other in changes { other != name or turn == at }
 
   proof start.still_rules_out_rightly(self, changes, name)
 
@@ -293,8 +293,8 @@ fn Search.mend(edit self, from: Place = Place {}, done: Progress = Progress {}) 
   var attempt = Attempt.impossible, left_out = List<Text>()
   broken = @draft.schema.constraints[suspect.position]
   first = if done.position == suspect.position { done.closed } else { 0 }
-  for at, name in broken.fields[first..] {
-    invariant every other in broken.fields[..first + at] { not @open.has(other) }
+  for at, name in broken.field_names[first..] {
+    invariant every other in broken.field_names[..first + at] { not @open.has(other) }
     invariant every goal: Map<Text, Value> {
       if @draft.schema.allows(goal) and start.can_reach(goal) {
         every other in left_out { is_same(goal, start.draft.values, other) }
@@ -315,12 +315,12 @@ fn Search.mend(edit self, from: Place = Place {}, done: Progress = Progress {}) 
     // The changes that are left out stay closed, which leaves enough tries for the rest.
     invariant every other in left_out { not @open.has(other) }
     invariant @open.size + left_out.size <= old @open.size
-    invariant start.can_afford(self, broken.fields)
+    invariant start.can_afford(self, broken.field_names)
 
     spec before = self
 
     // The tries are paid for from here, before `name` is closed.
-    prove start.can_afford(before, @draft.schema.constraints[suspect.position].fields)
+    prove start.can_afford(before, @draft.schema.constraints[suspect.position].field_names)
 
     if not @open.swap_remove(name) { continue }
     @draft.switch(name)
@@ -347,13 +347,13 @@ fn Search.mend(edit self, from: Place = Place {}, done: Progress = Progress {}) 
     every goal: Map<Text, Value> {
       if @draft.schema.allows(goal) and start.can_reach(goal) {
         broken.is_met(goal)
-          and every name in broken.fields { is_same(goal, start.draft.values, name) }
+          and every name in broken.field_names { is_same(goal, start.draft.values, name) }
       }
     }
   }
 
   proof same_verdict(broken, start.draft.values)
-  proof start.affords_stopping(self, broken.fields)
+  proof start.affords_stopping(self, broken.field_names)
 
   @open.extend(left_out)
   attempt

@@ -21,7 +21,7 @@ internal fn Search.may_fit(edit self, needed: [Text], linked: [Text], limit: Sea
   }
 
   prove every constraint in @draft.schema.constraints {
-    constraint.is_met(@draft.values) or any name in constraint.fields { needed.has(name) }
+    constraint.is_met(@draft.values) or any name in constraint.field_names { needed.has(name) }
   } by {
     same_verdict(constraint, @draft.running)
   }
@@ -47,10 +47,10 @@ fn Search.breaks_beyond_repair(edit self, suspects: [Size]) -> Bool {
     invariant every other, constraint in @draft.schema.constraints {
       constraint.is_met(@draft.values)
         or suspects[at..].has(other)
-        or any name in constraint.fields { @open.has(name) }
+        or any name in constraint.field_names { @open.has(name) }
     }
 
-    if @draft.schema.constraints[position].fields.any(name => @open.has(name)) { continue }
+    if @draft.schema.constraints[position].field_names.any(name => @open.has(name)) { continue }
     if not @draft.holds(position) { return true }
   }
 

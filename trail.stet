@@ -9,13 +9,13 @@ import ./schema { Schema }
 
 internal type Trail<Value: Owned + Copy + Equal> {
   internal readonly schema: read Schema<Value>,
-  // The fields' positions, in the order that they were switched.
-  fields: List<Size> = [],
+  // The fields' indexes, in the order that they were switched.
+  indexes: List<Size> = [],
   // For each field in the schema, how long the trail is up to and including it, or else 0.
   depths: List<Size>,
   internal readonly names: ProofOnly<List<Text>> = proof_only([]),
 }
-  claim are_in_step(@schema, @fields, @depths, @names)
+  claim are_in_step(@schema, @indexes, @depths, @names)
 
 // A place in the order of suspects: a field of the trail, and one of its readers.
 internal data Place { step: Size = 0, reader: Size = 0 }
@@ -29,28 +29,28 @@ internal fn Trail.new(schema: Schema<Value>) -> Trail<Value> {
   Trail { schema, depths: List.filled(schema.fields.size, 0) }
 }
 
-internal fn Trail.push(edit self, field: Size) {
-  proved require field < @schema.fields.size and not @names.has(@schema.fields.key_at(field))
-  claim @names == old @names + [@schema.fields.key_at(field)]
+internal fn Trail.push(edit self, index: Size) {
+  proved require index < @schema.fields.size and not @names.has(@schema.fields.key_at(index))
+  claim @names == old @names + [@schema.fields.key_at(index)]
 
-  @fields.push(field)
-  @depths[field] = @fields.size
-  @names = proof_only(@names + [@schema.fields.key_at(field)])
+  @indexes.push(index)
+  @depths[index] = @indexes.size
+  @names = proof_only(@names + [@schema.fields.key_at(index)])
 }
 
 internal fn Trail.pop(edit self) -> Size? {
-  claim if result is some(field) {
-    field < @schema.fields.size
-      and old @names == @names + [@schema.fields.key_at(field)]
-      and not @names.has(@schema.fields.key_at(field))
+  claim if result is some(index) {
+    index < @schema.fields.size
+      and old @names == @names + [@schema.fields.key_at(index)]
+      and not @names.has(@schema.fields.key_at(index))
   } else {
     (old @names).is_empty() and @names.is_empty()
   }
 
-  field = try @fields.pop()
-  @depths[field] = 0
-  @names = proof_only(@names[..@fields.size])
-  field
+  index = try @indexes.pop()
+  @depths[index] = 0
+  @names = proof_only(@names[..@indexes.size])
+  index
 }
 
 // Returns the first suspect from this place on.
@@ -58,7 +58,7 @@ internal fn Trail.suspect(self, from: Place) -> Suspect? {
   claim if result is some(found) {
     found.position < @schema.constraints.size
       and found.next.step < @names.size
-      and @schema.constraints[found.position].fields.has(@names[found.next.step])
+      and @schema.constraints[found.position].field_names.has(@names[found.next.step])
       and (from.step < found.next.step
         or (from.step == found.next.step and from.reader < found.next.reader))
   }
@@ -71,14 +71,14 @@ internal fn Trail.suspect(self, from: Place) -> Suspect? {
         and (position == found.position or is_suspect(@schema, @names, found.next, position)))
   }
 
-  for step in from.step..@fields.size {
+  for step in from.step..@indexes.size {
     invariant every position, _ in @schema.constraints {
       if is_suspect(@schema, @names, from, position) {
         is_suspect(@schema, @names, if step == from.step { from } else { Place { step } }, position)
       }
     }
 
-    readers = @schema.fields.value_at(@fields[step]).constraints
+    readers = @schema.fields.value_at(@indexes[step]).constraints
     first = if step == from.step { from.reader } else { 0 }
     prove identical(readers, @schema.fields[@names[step]].constraints)
     for reader in first..readers.size {
@@ -101,14 +101,14 @@ internal fn Trail.suspect(self, from: Place) -> Suspect? {
 fn Trail.reads_after(self, position: Size, step: Size) -> Bool {
   proved require position < @schema.constraints.size and step < @names.size
   claim result
-    == any at in step + 1..@names.size { @schema.constraints[position].fields.has(@names[at]) }
+    == any at in step + 1..@names.size { @schema.constraints[position].field_names.has(@names[at]) }
 
-  later = @fields[step + 1..]
-  read_fields = @schema.constraints[position].positions
-  if later.size < read_fields.size {
-    later.any(field => @schema.fields.value_at(field).is_read_by(position))
+  later = @indexes[step + 1..]
+  field_indexes = @schema.constraints[position].field_indexes
+  if later.size < field_indexes.size {
+    later.any(index => @schema.fields.value_at(index).is_read_by(position))
   } else {
-    read_fields.any(field => @depths[field] > step + 1)
+    field_indexes.any(index => @depths[index] > step + 1)
   }
 }
 
@@ -117,20 +117,20 @@ fn Trail.reads_after(self, position: Size, step: Size) -> Bool {
 // Whether a trail's lists all say the same thing.
 spec fn are_in_step<Value: Owned + Copy + Equal>(
   schema: Schema<Value>,
-  fields: [Size],
+  indexes: [Size],
   depths: [Size],
   names: [Text],
 ) -> Bool {
   opaque
   depths.size == schema.fields.size
-    and names.size == fields.size
-    and (every step, field in fields {
-      field < depths.size
-        and depths[field] == step + 1
-        and schema.fields.position(names[step]) == field
+    and names.size == indexes.size
+    and (every step, index in indexes {
+      index < depths.size
+        and depths[index] == step + 1
+        and schema.fields.position(names[step]) == index
     })
-    and every field, depth in depths {
-      depth == 0 or (depth <= fields.size and fields[depth - 1] == field)
+    and every index, depth in depths {
+      depth == 0 or (depth <= indexes.size and indexes[depth - 1] == index)
     }
 }
 
@@ -143,7 +143,7 @@ internal spec fn is_suspect<Value: Owned + Copy + Equal>(
 ) -> Bool {
   opaque
   0 <= position < schema.constraints.size and any step, name in switched {
-    schema.constraints[position].fields.has(name)
+    schema.constraints[position].field_names.has(name)
       and (step > from.step
         or (step == from.step
           and schema.fields[name].constraints.get(from.reader) is some(first)

@@ -16,8 +16,8 @@ fn Trail.suspects(self) -> List<Size> {
 fn model_suspects(constraints: [List<Size>], switched: [Size]) -> List<Size> {
   positions = List.filled_by(constraints.size, position => Size(position))
   var suspects = List<Size>()
-  for field in switched {
-    readers = positions.filter(position => constraints[position].has(field))
+  for index in switched {
+    readers = positions.filter(position => constraints[position].has(index))
     suspects = suspects.filter(position => not readers.has(position)) + readers
   }
 
@@ -26,20 +26,20 @@ fn model_suspects(constraints: [List<Size>], switched: [Size]) -> List<Size> {
 
 test "each suspect comes once, with the last of its fields that was switched" (seed: Int) {
   var rng = random.new(seed), schema = Schema<Int>.new()
-  for field in 0..8 { schema.add_immediate("{field}") }
+  for index in 0..8 { schema.add_immediate("{index}") }
   constraints = List.filled_by(6, _ => List.filled_by(rng.below(5), _ => Size(rng.below(8))))
-  for fields in constraints {
-    schema.add_constraint("any", fields.map(field => "{field}"), allow_all)
+  for indexes in constraints {
+    schema.add_constraint("any", indexes.map(index => "{index}"), allow_all)
   }
 
   var trail = Trail.new(schema), switched = List<Size>()
   for _ in 0..30 {
-    field = Size(rng.below(8))
-    if switched.has(field) {
+    index = Size(rng.below(8))
+    if switched.has(index) {
       expect trail.pop() == switched.pop()
     } else {
-      trail.push(field)
-      switched.push(field)
+      trail.push(index)
+      switched.push(index)
     }
 
     expect trail.suspects() == model_suspects(constraints, switched)

@@ -1,7 +1,7 @@
 // Sorts the components that need a restart into units, and the units into linked groups, and lists
 // the sets of them that a schedule considers.
 //
-// A component is known here by its position in the list of restarts.
+// A component is known here by its number in the list of restarts, counting from 0.
 
 part proofs/units
 
@@ -46,7 +46,7 @@ internal fn groups(pending: [Field], listed: Set<Text>, spared: [Text]) -> List<
 
   claim every group in result { group.knows_independence(pending, listed) }
 
-  unit_of = join_all(pending.map(field => positions(field.components, listed))).labels(listed.size)
+  unit_of = join_all(pending.map(field => numbers_of(field.components, listed))).labels(listed.size)
   left_out = Set.of(spared.filter_map(name => listed.position(name)).map(at => unit_of[at]))
   is_kept = unit_of.map(unit => not left_out.has(unit))
 
@@ -128,7 +128,7 @@ fn set_aside(pending: [Field], listed: Set<Text>, is_kept: [Bool]) -> (List<Fiel
     invariant is_kept.has(false) or every other in pending[..done] { linking.has(other) }
     invariant every position in obstacles { is_obstacle(position, pending, listed, is_kept) }
 
-    if positions(field.components, listed).all(at => is_kept[at]) {
+    if numbers_of(field.components, listed).all(at => is_kept[at]) {
       linking.push(field)
     } else {
       obstacles.extend(field.constraints)
@@ -144,7 +144,8 @@ fn link(fields: [Field], listed: Set<Text>) -> UnionFind {
   claim joins_only_for(fields, listed, result)
 
   join_all(fields.map(field => {
-    positions(field.components, listed) + field.constraints.map(at => Size(listed.size + at))
+    numbers_of(field.components, listed)
+      + field.constraints.map(position => Size(listed.size + position))
   }))
 }
 
@@ -170,7 +171,7 @@ fn sets_of(constraints: [Size], listed: Set<Text>, take links: UnionFind) -> Set
   sets
 }
 
-fn positions(components: [Text], listed: Set<Text>) -> List<Size> {
+fn numbers_of(components: [Text], listed: Set<Text>) -> List<Size> {
   components.map(name => listed.position(name) else panic("it isn't listed"))
 }
 
@@ -296,7 +297,8 @@ spec fn is_joined(field: Field, listed: Set<Text>, links: UnionFind) -> Bool {
   set = set_of(field, listed, links)
   (every name in field.components {
     listed.position(name) is some(at) and set == links.smallest_in_set(at)
-  }) and every at in field.constraints { set == links.smallest_in_set(listed.size + at) }
+  })
+    and every position in field.constraints { set == links.smallest_in_set(listed.size + position) }
 }
 
 // Whether these are just the components of one set, and no pending field spans two sets.

@@ -28,7 +28,7 @@ proof fn takes_no_harmless<Value: Owned + Copy + Equal>(
   require applies_harmless(schema, running, requested, changes, before)
   require broken < schema.constraints.size and not schema.constraints[broken].is_met(before)
   require every name: Text {
-    schema.constraints[broken].fields.has(name) or is_same(after, before, name)
+    schema.constraints[broken].field_names.has(name) or is_same(after, before, name)
   }
 
   claim applies_harmless(schema, running, requested, changes, after)

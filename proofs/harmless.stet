@@ -73,7 +73,7 @@ proof fn Search.upsets_no_more(self, trying: Search<Value>, after: Map<Text, Val
 // A broken constraint reads no group that the search can't upset, so none of those has its field.
 proof fn Search.switches_to_mend(self, after: Map<Text, Value>, broken: Size, name: Str) {
   require broken < @draft.schema.constraints.size
-  require @draft.schema.constraints[broken].fields.has(name)
+  require @draft.schema.constraints[broken].field_names.has(name)
   require not @draft.schema.constraints[broken].is_met(@draft.values)
   claim if @only_makes_room(after, name) { @only_mends(after) }
 

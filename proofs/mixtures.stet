@@ -8,7 +8,7 @@ internal proof fn same_verdict<Value: Owned + Copy + Equal>(
   values: Map<Text, Value>,
 ) {
   claim every other: Map<Text, Value> {
-    if every field in constraint.fields { is_same(other, values, field) } {
+    if every name in constraint.field_names { is_same(other, values, name) } {
       constraint.is_met(other) == constraint.is_met(values)
     }
   }
@@ -33,7 +33,7 @@ internal proof fn breaks_only_readers<Value: Owned + Copy + Equal>(
 ) {
   require every other: Text { other == name or is_same(after, before, other) }
   claim every constraint in schema.constraints {
-    constraint.fields.has(name) or constraint.is_met(after) == constraint.is_met(before)
+    constraint.field_names.has(name) or constraint.is_met(after) == constraint.is_met(before)
   }
 }
 

@@ -33,7 +33,7 @@ spec fn pair_breaks<Value: Owned + Copy + Equal>(
 ) -> Bool {
   opaque
   every goal: Map<Text, Value> {
-    if every other in constraint.fields {
+    if every other in constraint.field_names {
       is_same(goal, if other == name or other == partner { requested } else { values }, other)
     } {
       not constraint.is_met(goal)
@@ -87,9 +87,11 @@ proof fn clashes_carry_over<Value: Owned + Copy + Equal>(
 // A change's group holds it and all of its partners.
 proof fn Search.links_partners(self, position: Size, name: Str, partners: Set<Text>) {
   require position < @draft.schema.constraints.size
-    and @draft.schema.constraints[position].fields.has(name)
+    and @draft.schema.constraints[position].field_names.has(name)
   require every other in partners {
-    other != name and @open.has(other) and @draft.schema.constraints[position].fields.has(other)
+    other != name
+      and @open.has(other)
+      and @draft.schema.constraints[position].field_names.has(other)
   }
 
   claim partners.size < 40 or @is_crowded(name)
@@ -125,7 +127,9 @@ proof fn only_pair_matters<Value: Owned + Copy + Equal>(
   }
 
   claim every constraint in schema.constraints {
-    constraint.is_met(after) or constraint.fields.has(name) or constraint.fields.has(partner)
+    constraint.is_met(after)
+      or constraint.field_names.has(name)
+      or constraint.field_names.has(partner)
   }
 
   claim every constraint in schema.constraints {

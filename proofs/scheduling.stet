@@ -37,12 +37,12 @@ proof fn Settings.whole_group_is_harmless(
     every constraint in @schema.constraints {
       if mixtures.applies_some(changes, @running, @requested, goal)
           and (every name in group { is_same(goal, @requested, name) })
-          and any name in constraint.fields { group.has(name) } {
+          and any name in constraint.field_names { group.has(name) } {
         constraint.is_met(goal)
       }
     }
   } by {
-    prove every name in constraint.fields { is_same(goal, @requested, name) }
+    prove every name in constraint.field_names { is_same(goal, @requested, name) }
     mixtures.same_verdict(constraint, @requested)
   }
 }

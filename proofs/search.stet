@@ -81,8 +81,8 @@ internal spec fn Search.mixture(self) -> Mixture<Value> {
 spec fn Search.has_closed(self, done: Progress) -> Bool {
   done.closed == 0
     or (@draft.schema.constraints.get(done.position) is some(constraint)
-      and done.closed <= constraint.fields.size
-      and every field in constraint.fields[..done.closed] { not @open.has(field) })
+      and done.closed <= constraint.field_names.size
+      and every name in constraint.field_names[..done.closed] { not @open.has(name) })
 }
 
 // Switching a field makes suspects of its readers, and clears no others.
@@ -94,7 +94,7 @@ proof fn suspects_readers<Value: Owned + Copy + Equal>(
 ) {
   require from.step < switched.size
   claim every position, constraint in schema.constraints {
-    if is_suspect(schema, switched, from, position) or constraint.fields.has(name) {
+    if is_suspect(schema, switched, from, position) or constraint.field_names.has(name) {
       is_suspect(schema, switched + [name], from, position)
     }
   }
@@ -106,7 +106,7 @@ proof fn suspects_all_readers<Value: Owned + Copy + Equal>(
   switched: [Text],
 ) {
   claim every position, constraint in schema.constraints {
-    every name in constraint.fields {
+    every name in constraint.field_names {
       not switched.has(name) or is_suspect(schema, switched, Place {}, position)
     }
   }
@@ -153,7 +153,7 @@ proof fn passes_suspects_on<Value: Owned + Copy + Equal>(
   spec schema = before.schema
 
   require broken.position < schema.constraints.size and broken.next.step < before.switched().size
-  require schema.constraints[broken.position].fields.has(name)
+  require schema.constraints[broken.position].field_names.has(name)
   require every other: Text { other == name or is_same(after.values, before.values, other) }
   require after.switched() == before.switched() + [name]
   require every position, constraint in schema.constraints {

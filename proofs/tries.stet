@@ -19,8 +19,8 @@ spec fn Search.settles_small_groups(self, changes: [Text], limit: Int, turn: Int
 // change, and all that's been switched so far is in the group.
 spec fn Search.stays_in(self, group: [Text]) -> Bool {
   (every constraint in @draft.schema.constraints {
-    every inside in constraint.fields {
-      every other in constraint.fields {
+    every inside in constraint.field_names {
+      every other in constraint.field_names {
         if group.has(inside) and @open.has(other) { group.has(other) }
       }
     }
@@ -56,9 +56,9 @@ spec fn Search.needs_few_tries(self, tries: Int) -> Bool {
   }
 }
 
-// Whether a search that has come to `now` could still try each of a broken constraint's open
-// `fields`, and take no more than the most tries.
-spec fn Search.can_afford(self, now: Search<Value>, fields: [Text]) -> Bool {
+// Whether a search that has come to `now` could still try each open one of a broken constraint's
+// `names`, and take no more than the most tries.
+spec fn Search.can_afford(self, now: Search<Value>, names: [Text]) -> Bool {
   opaque
   used = @tries_left - now.tries_left
   every group: List<Text> {
@@ -66,8 +66,7 @@ spec fn Search.can_afford(self, now: Search<Value>, fields: [Text]) -> Bool {
       among(group, now.open) <= among(group, @open)
         and if @draft.schema.links_only_pairs(group) {
           used == 1
-            or (used <= 1 + among(group, @open)
-              and every field in fields { not now.open.has(field) })
+            or (used <= 1 + among(group, @open) and every name in names { not now.open.has(name) })
         } else {
           used + combinations(among(group, now.open)) <= 1 + combinations(among(group, @open))
         }
@@ -79,17 +78,17 @@ spec fn Search.can_afford(self, now: Search<Value>, fields: [Text]) -> Bool {
 proof fn Search.affords_first_try(self) {
   claim @needs_few_tries(1)
   claim every now: Search<Value> {
-    every fields: List<Text> {
+    every names: List<Text> {
       if identical(now.open, @open) and now.tries_left == @tries_left - 1 {
-        @can_afford(now, fields)
+        @can_afford(now, names)
       }
     }
   }
 }
 
 // A search that can afford to go on hasn't taken too many tries yet.
-proof fn Search.affords_stopping(self, now: Search<Value>, fields: [Text]) {
-  claim if @can_afford(now, fields) { @needs_few_tries(@tries_left - now.tries_left) }
+proof fn Search.affords_stopping(self, now: Search<Value>, names: [Text]) {
+  claim if @can_afford(now, names) { @needs_few_tries(@tries_left - now.tries_left) }
 }
 
 // Leaving a field out halves the combinations that remain, and the other half pays for trying it.
@@ -107,21 +106,21 @@ proof fn Search.pays_for_try(
   require trying.draft.switched() == @draft.switched() + [name]
   require broken < @draft.schema.constraints.size
 
-  spec fields = @draft.schema.constraints[broken].fields
+  spec names = @draft.schema.constraints[broken].field_names
   spec tries = tries_wanted(trying.tries_left, after.tries_left, attempt)
 
-  require any other in fields { @draft.switched().has(other) }
-  require fields.has(name) and before.open.has(name) and trying.tries_left == before.tries_left
+  require any other in names { @draft.switched().has(other) }
+  require names.has(name) and before.open.has(name) and trying.tries_left == before.tries_left
   require every other in before.open { @open.has(other) }
   require every other: Text {
     trying.open.has(other) == (before.open.has(other) and other != name)
       and after.open.has(other) == trying.open.has(other)
   }
 
-  require @can_afford(before, fields)
+  require @can_afford(before, names)
   require trying.needs_few_tries(tries)
 
-  claim attempt is :gave_up or @can_afford(after, fields)
+  claim attempt is :gave_up or @can_afford(after, names)
   claim @needs_few_tries(tries_wanted(@tries_left, after.tries_left, attempt))
 
   fewer_among(trying.open, before.open, name)
@@ -131,7 +130,7 @@ proof fn Search.pays_for_try(
       trying.stays_in(group)
         and 2 * combinations(among(group, trying.open)) <= combinations(among(group, before.open))
         and (not @draft.schema.links_only_pairs(group)
-          or every other in fields { not trying.open.has(other) })
+          or every other in names { not trying.open.has(other) })
     }
   }
 }
