@@ -13,6 +13,9 @@ import ./search { Search, SearchLimit }
 
 // Gives as many of the fields in `changes` their requested values as the constraints allow. Earlier
 // ones take priority. `running` has to be valid, and `requested` has to have every field.
+//
+// Its claims write 1024, 40 and 2 in place of the search's constants, to pin what README.md
+// promises. So a constant that no longer keeps the promise fails the proof.
 internal fn mix<Value: Owned + Copy + Equal>(
   schema: Schema<Value>,
   running: Map<Text, Value>,

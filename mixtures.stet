@@ -181,7 +181,8 @@ internal spec fn is_applied_or_stuck<Value: Owned + Copy + Equal>(
     or every partner in changes { pair_clashes(schema, requested, values, name, partner) }
 }
 
-// Whether that's true of each change in every group of up to 40 linked changes.
+// Whether that's true of each change in every group of up to 40 linked changes. The number is
+// written out to pin the promise, whatever pairing.stet's constant may be.
 internal spec fn leaves_no_pair<Value: Owned + Copy + Equal>(
   schema: Schema<Value>,
   requested: Map<Text, Value>,
@@ -227,7 +228,7 @@ internal spec fn avoids_small_groups<Value: Owned + Copy + Equal>(
   }
 }
 
-// Whether a mixture is all that `mix` claims.
+// Whether a mixture is all that `mix` claims. As there, 1024 is written out to pin the promise.
 internal spec fn Mixture.is_best(
   self,
   schema: Schema<Value>,

@@ -13,7 +13,7 @@ fn Search.apply_pairs(edit self, changes: [Text]) {
   claim @can_pair() and @builds_on(old self)
   claim every name in changes { @has_tried_pairs(name) }
   claim if succeeds {
-    Search.try_pair.calls.size <= 40 * changes.size * old @open.size
+    Search.try_pair.calls.size <= largest_paired_group * changes.size * old @open.size
   }
 
   // No pair is tried for free.
@@ -25,7 +25,7 @@ fn Search.apply_pairs(edit self, changes: [Text]) {
     // The values stay valid, and nothing that's applied is taken back.
     invariant @can_pair() and @builds_on(old self)
     invariant 0 <= rounds and rounds + @open.size <= old @open.size
-    invariant Search.try_pair.calls.size <= 40 * changes.size * rounds
+    invariant Search.try_pair.calls.size <= largest_paired_group * changes.size * rounds
     decreases @open.size
 
     spec start = self
@@ -33,7 +33,8 @@ fn Search.apply_pairs(edit self, changes: [Text]) {
     for at, name in changes {
       // A round only applies changes, and until it applies one, all that it has tried still stands.
       invariant @can_pair() and @builds_on(old self)
-      invariant Search.try_pair.calls.size <= 40 * changes.size * rounds + 40 * at
+      invariant Search.try_pair.calls.size
+        <= largest_paired_group * changes.size * rounds + largest_paired_group * at
       invariant @open.size < open_before
         or (identical(@open, start.open)
           and every other in changes[..at] { start.has_tried_pairs(other) })
@@ -54,7 +55,7 @@ fn Search.pair_up(edit self, name: Str) {
   claim @can_pair() and @builds_on(old self)
   claim @open.size < old @open.size
     or (identical(@open, old @open) and (old self).has_tried_pairs(name))
-  claim if succeeds { Search.try_pair.calls.size <= 40 }
+  claim if succeeds { Search.try_pair.calls.size <= largest_paired_group }
 
   if not @open.has(name) { return }
   broken = @try_pair(name, name) else return

@@ -63,8 +63,8 @@ internal fn Search.decide_all(edit self, changes: [Text], limit: SearchLimit) {
   claim @draft.is_at_rest()
   claim @mixture().is_best(@draft.schema, @draft.running, @draft.requested, changes, limit)
   claim if succeeds {
-    Search.spend_try.calls.size <= changes.size * (2 * limit + changes.size)
-      and Search.try_pair.calls.size <= 40 * changes.size * changes.size
+    Search.spend_try.calls.size <= changes.size * (searches_per_change * limit + changes.size)
+      and Search.try_pair.calls.size <= largest_paired_group * changes.size * changes.size
   }
 
   claim terminates
@@ -79,7 +79,13 @@ internal fn Search.decide_all(edit self, changes: [Text], limit: SearchLimit) {
   spec var allowed = 0
   loop {
     invariant 0 <= round and round + @open.size <= changes.size
-    invariant allowed == if round <= 2 { round * limit } else { 2 * limit + round - 2 }
+    invariant allowed
+      == if round <= searches_per_change {
+        round * limit
+      } else {
+        searches_per_change * limit + round - searches_per_change
+      }
+
     invariant Search.spend_try.calls.size <= changes.size * allowed
     invariant round == 0 or avoids_small_groups(@undecided, @draft.schema, changes, limit)
     invariant @is_sound(changes)

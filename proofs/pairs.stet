@@ -41,11 +41,13 @@ spec fn pair_breaks<Value: Owned + Copy + Equal>(
   }
 }
 
-// Whether a change is linked to too many open ones to be in a group of up to 40.
+// Whether a change is linked to too many open ones to be in a group whose pairs are tried.
 spec fn Search.is_crowded(self, name: Str) -> Bool {
   opaque
   every group: List<Text> {
-    if group.has(name) and @draft.schema.separates(group, @open.keys()) { group.size > 40 }
+    if group.has(name) and @draft.schema.separates(group, @open.keys()) {
+      group.size > largest_paired_group
+    }
   }
 }
 
@@ -94,7 +96,7 @@ proof fn Search.links_partners(self, position: Size, name: Str, partners: Set<Te
       and @draft.schema.constraints[position].field_names.has(other)
   }
 
-  claim partners.size < 40 or @is_crowded(name)
+  claim partners.size < largest_paired_group or @is_crowded(name)
 
   prove every group: List<Text> {
     if group.has(name) and @draft.schema.separates(group, @open.keys()) {

@@ -92,7 +92,8 @@ proof fn Settings.pairs_carry_over(
       == (@schema.is_free(name, restarting) and before.get(name) != @requested.get(name))
   }
 
-  require @search_limit < 1024 or mixtures.leaves_no_pair(@schema, @requested, changes, @running)
+  require @search_limit < default_search_limit
+    or mixtures.leaves_no_pair(@schema, @requested, changes, @running)
   claim @leaves_no_pair(before, restarting)
 
   spec listed = @schema.changes_between(before, @requested, restarting)
