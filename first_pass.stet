@@ -3,9 +3,7 @@
 part proofs/first_pass
 
 import ./draft { Draft }
-import ./mixtures {
-  applies_all, applies_harmless, applies_some, are_changes, is_same, same_verdict,
-}
+import ./mixtures { applies_all, applies_harmless, applies_some, is_same, same_verdict }
 import ./schema { Schema }
 
 // Applies all of the changes, and then takes back those that a broken constraint reads, until none

@@ -57,44 +57,31 @@ fn Search.pair_up(edit self, name: Str) {
     or (identical(@open, old @open) and (old self).has_tried_pairs(name))
   claim if succeeds { Search.try_pair.calls.size <= largest_paired_group }
 
+  spec start = self
   if not @open.has(name) { return }
   broken = @try_pair(name, name) else return
 
   // A partner has to mend the broken constraint, so it's one of that one's fields.
   names = @draft.schema.constraints[broken].field_names
-  prove every other: Text {
-    names.has(other)
-      or pair_clashes(@draft.schema, @draft.requested, old @draft.values, name, other)
-  }
+  prove every other: Text { names.has(other) or start.pair_clashes(name, other) }
 
-  prove pair_clashes(@draft.schema, @draft.requested, old @draft.values, name, name)
+  prove start.pair_clashes(name, name)
   partners = Set.of(names.filter(other => other != name and @open.has(other)))
-  proof { (old self).links_partners(broken, name, partners) }
+  proof start.links_partners(broken, name, partners)
   if partners.size >= largest_paired_group { return }
 
   in_order = @draft.schema.in_declared_order(partners)
   for at, partner in in_order {
     invariant identical(@open, old @open) and Search.try_pair.calls.size <= 1 + at
     invariant @can_pair() and @builds_on(old self)
-    invariant every other in in_order[..at] {
-      pair_clashes(@draft.schema, @draft.requested, old @draft.values, name, other)
-    }
+    invariant every other in in_order[..at] { start.pair_clashes(name, other) }
 
-    proof clashes_carry_over(
-      @draft.schema,
-      @draft.requested,
-      old @draft.values,
-      @draft.values,
-      name,
-      partner,
-    )
+    proof start.clashes_carry_over(self, name, partner)
     if @try_pair(name, partner) is none { return }
   }
 
   // Every open change that could have mended it has now been tried.
-  prove every other in old @open {
-    pair_clashes(@draft.schema, @draft.requested, old @draft.values, name, other)
-  } by {
+  prove every other in old @open { start.pair_clashes(name, other) } by {
     cases other == name
     cases names.has(other)
     prove other == name or not names.has(other) or in_order.has(other)
@@ -109,30 +96,18 @@ fn Search.try_pair(edit self, name: Str, partner: Str) -> Size? {
   claim if result is some(broken) {
     identical(@open, old @open)
       and broken < @draft.schema.constraints.size
-      and pair_breaks(
-        @draft.schema.constraints[broken],
-        @draft.requested,
-        old @draft.values,
-        name,
-        partner,
-      )
+      and (old self).pair_breaks(broken, name, partner)
       and (@draft.schema.constraints[broken].field_names.has(name)
         or @draft.schema.constraints[broken].field_names.has(partner))
   } else {
     @open.size < old @open.size
   }
 
+  spec start = self
   if not @draft.is_applied(name) { @draft.switch(name) }
   if not @draft.is_applied(partner) { @draft.switch(partner) }
   proof suspects_all_readers(@draft.schema, @draft.switched())
-  proof only_pair_matters(
-    @draft.schema,
-    @draft.requested,
-    old @draft.values,
-    @draft.values,
-    name,
-    partner,
-  )
+  proof start.only_pair_matters(@draft.values, name, partner)
   if @draft.find_broken(Place {}) is some(broken) {
     @draft.undo_all()
     proof same_validity(@draft.schema, old @draft.values, @draft.values)

@@ -13,9 +13,9 @@ part pairing, shortcuts, proofs/harmless, proofs/pairs, proofs/search, proofs/tr
 import ./draft { Draft }
 import ./first_pass { avoid_clashes }
 import ./mixtures {
-  Mixture, applies_all, applies_harmless, applies_some, are_changes, avoids_small_groups,
-  breaks_only_readers, combinations, favors_earlier, is_applied_or_stuck, is_harmless, is_same,
-  is_small, leaves_no_pair, leaves_only, meets_readers, pair_clashes, same_validity, same_verdict,
+  Mixture, applies_all, applies_harmless, applies_some, avoids_small_groups, breaks_only_readers,
+  combinations, favors_earlier, is_applied_or_stuck, is_harmless, is_same, is_small, leaves_no_pair,
+  leaves_only, meets_readers, same_validity, same_verdict,
 }
 import ./schema { Constraint, Schema }
 import ./trail { Place, Suspect, is_suspect }

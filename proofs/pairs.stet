@@ -23,22 +23,26 @@ spec fn Search.builds_on(self, earlier: Search<Value>) -> Bool {
   }
 }
 
-// Whether applying two changes to the values would break this constraint.
-spec fn pair_breaks<Value: Owned + Copy + Equal>(
-  constraint: Constraint<Value>,
-  requested: Map<Text, Value>,
-  values: Map<Text, Value>,
-  name: Str,
-  partner: Str,
-) -> Bool {
+// Whether applying two changes to the draft would break the constraint at this position.
+spec fn Search.pair_breaks(self, position: Int, name: Str, partner: Str) -> Bool {
   opaque
+  constraint = @draft.schema.constraints.get(position) else return false
   every goal: Map<Text, Value> {
     if every other in constraint.field_names {
-      is_same(goal, if other == name or other == partner { requested } else { values }, other)
+      is_same(
+        goal,
+        if other == name or other == partner { @draft.requested } else { @draft.values },
+        other,
+      )
     } {
       not constraint.is_met(goal)
     }
   }
+}
+
+// Whether it would break any constraint.
+spec fn Search.pair_clashes(self, name: Str, partner: Str) -> Bool {
+  mixtures.pair_clashes(@draft.schema, @draft.requested, @draft.values, name, partner)
 }
 
 // Whether a change is linked to too many open ones to be in a group whose pairs are tried.
@@ -53,9 +57,9 @@ spec fn Search.is_crowded(self, name: Str) -> Bool {
 
 // Whether a change is decided, or is in too large a group, or clashes with each open partner.
 spec fn Search.has_tried_pairs(self, name: Str) -> Bool {
-  not @open.has(name) or @is_crowded(name) or every partner in @open {
-    pair_clashes(@draft.schema, @draft.requested, @draft.values, name, partner)
-  }
+  not @open.has(name)
+    or @is_crowded(name)
+    or every partner in @open { @pair_clashes(name, partner) }
 }
 
 // What's been tried still stands as long as nothing has changed.
@@ -70,19 +74,11 @@ proof fn Search.tries_carry_over(self, other: Search<Value>) {
 }
 
 // A pair that breaks a constraint after some failed tries would have clashed before them.
-proof fn clashes_carry_over<Value: Owned + Copy + Equal>(
-  schema: Schema<Value>,
-  requested: Map<Text, Value>,
-  before: Map<Text, Value>,
-  after: Map<Text, Value>,
-  name: Str,
-  partner: Str,
-) {
-  require every other: Text { is_same(after, before, other) }
-  claim every constraint in schema.constraints {
-    if pair_breaks(constraint, requested, after, name, partner) {
-      pair_clashes(schema, requested, before, name, partner)
-    }
+proof fn Search.clashes_carry_over(self, later: Search<Value>, name: Str, partner: Str) {
+  require later.draft.has_inputs_of(@draft)
+  require every other: Text { is_same(later.draft.values, @draft.values, other) }
+  claim every position, _ in @draft.schema.constraints {
+    if later.pair_breaks(position, name, partner) { @pair_clashes(name, partner) }
   }
 }
 
@@ -116,26 +112,23 @@ proof fn is_larger(group: [Text], members: Set<Text>, extra: Str) {
 }
 
 // Applying two changes can only break their readers, and breaks those whatever other fields hold.
-proof fn only_pair_matters<Value: Owned + Copy + Equal>(
-  schema: Schema<Value>,
-  requested: Map<Text, Value>,
-  before: Map<Text, Value>,
-  after: Map<Text, Value>,
-  name: Str,
-  partner: Str,
-) {
-  require schema.allows(before) and every other: Text {
-    is_same(after, if other == name or other == partner { requested } else { before }, other)
+proof fn Search.only_pair_matters(self, after: Map<Text, Value>, name: Str, partner: Str) {
+  require @draft.is_valid() and every other: Text {
+    is_same(
+      after,
+      if other == name or other == partner { @draft.requested } else { @draft.values },
+      other,
+    )
   }
 
-  claim every constraint in schema.constraints {
+  claim every constraint in @draft.schema.constraints {
     constraint.is_met(after)
       or constraint.field_names.has(name)
       or constraint.field_names.has(partner)
   }
 
-  claim every constraint in schema.constraints {
-    constraint.is_met(after) or pair_breaks(constraint, requested, before, name, partner)
+  claim every position, constraint in @draft.schema.constraints {
+    constraint.is_met(after) or @pair_breaks(position, name, partner)
   }
 }
 

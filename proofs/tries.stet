@@ -92,7 +92,7 @@ proof fn Search.affords_stopping(self, now: Search<Value>, names: [Text]) {
 }
 
 // Leaving a field out halves the combinations that remain, and the other half pays for trying it.
-// The search was at `before`, closed `name` to be at `trying`, and ended that try at `after`.
+// The search was at `before`, closed and switched `name` to be at `trying`, and ended at `after`.
 proof fn Search.pays_for_try(
   self,
   before: Search<Value>,

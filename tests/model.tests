@@ -3,7 +3,7 @@
 // it's run on values that break a constraint that it relies on.
 
 import random
-import reconfig { Invalid, Pending, Plan, Problem, Reason, Schema, Settings }
+import reconfig { Invalid, Plan, Problem, Reason, Schema, Settings }
 
 const names: List<Text> = ["a", "b", "c", "d", "e", "f", "g"]
 const component_sets: List<List<Text>> = [["front"], ["back"], ["front", "back"]]
