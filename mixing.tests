@@ -1,14 +1,12 @@
-fn is_ascending(values: [Int]) -> Bool { values.is_sorted() }
-fn are_equal(values: [Int]) -> Bool { values.all(value => value == values[0]) }
+import ./tests/helpers { are_all_equal, at_most, is_ascending, named }
+
 fn fit_in_last(values: [Int]) -> Bool { values[..values.size - 1].sum() <= values[values.size - 1] }
 
 // The fields are a, b, c and so on, and a constraint lists its fields as a word, such as "ab".
 fn letters(word: Str) -> List<Text> { word.chars.map(letter => "{letter}") }
 
 fn lettered(values: [Int]) -> Map<Text, Int> {
-  var named = Map<Text, Int>()
-  for at, name in letters("abcdefghijklmnopqrstuvwxyz")[..values.size] { named[name] = values[at] }
-  named
+  named(letters("abcdefghijklmnopqrstuvwxyz"), values)
 }
 
 data Rule { fields: Text, test: fn([Int]) -> Bool }
@@ -51,7 +49,7 @@ test "holding one change holds those that depend on it" {
 }
 
 test "changes that are only valid together are applied together" {
-  rules = [rule("abc", are_equal), rule("de", is_ascending)]
+  rules = [rule("abc", are_all_equal), rule("de", is_ascending)]
   expect mixed(rules, [1, 1, 1, 1, 1], [2, 2, 2, 2, 2], "abcd") == ([2, 2, 2, 1, 1], "")
 }
 
@@ -81,7 +79,7 @@ test "a partner that doesn't help is put back" {
 
 test "a change that reaches the limit waits, and is undecided" {
   // d can't change, and its clash draws in a.
-  rules = [rule("abc", are_equal), rule("dea", is_ascending)]
+  rules = [rule("abc", are_all_equal), rule("dea", is_ascending)]
   expect mixed(rules, [1, 1, 1, 1, 1], [2, 2, 2, 2, 2], "abcd", 2) == ([1, 1, 1, 1, 1], "abcd")
   expect mixed(rules, [1, 1, 1, 1, 1], [2, 2, 2, 2, 2], "abcd", 3) == ([2, 2, 2, 1, 1], "")
 }
@@ -96,7 +94,7 @@ test "a change that reached the limit is tried again after a later one makes roo
 
 test "a change that reached the limit is undecided if a later one then takes its room" {
   // a and c move together, and there's room for either a or b.
-  rules = [rule("abd", fit_in_last), rule("ac", are_equal)]
+  rules = [rule("abd", fit_in_last), rule("ac", are_all_equal)]
   expect mixed(rules, [1, 1, 1, 6], [5, 5, 5, 10], "abc", 1) == ([1, 5, 1, 6], "a")
   expect mixed(rules, [1, 1, 1, 6], [5, 5, 5, 10], "abc", 2) == ([5, 1, 5, 6], "")
 }
@@ -113,21 +111,19 @@ test "a change that has had its two searches is still applied once it fits by it
     rule("bc", is_ascending),
     rule("cd", is_ascending),
     rule("de", is_ascending),
-    rule("fgabcde", starts_ascending),
+    rule("fgabcde", at_most),
   ]
 
   running = [1, 1, 1, 1, 1, 1, 1]
   expect mixed(rules, running, [2, 2, 2, 2, 2, 2, 2], "abcdef", 2).0 == [2, 2, 2, 2, 2, 1, 1]
 }
 
-fn starts_ascending(values: [Int]) -> Bool { values[0] <= values[1] }
-
 test "the limit doesn't matter when nothing clashes" {
-  expect mixed([rule("abc", are_equal)], [1, 1, 1], [2, 2, 2], "abc", 1) == ([2, 2, 2], "")
+  expect mixed([rule("abc", are_all_equal)], [1, 1, 1], [2, 2, 2], "abc", 1) == ([2, 2, 2], "")
 }
 
 test "the limit doesn't matter to changes that have no part in the clash, even if they're linked" {
-  rules = [rule("abc", are_equal), rule("de", is_ascending), rule("da", is_ascending)]
+  rules = [rule("abc", are_all_equal), rule("de", is_ascending), rule("da", is_ascending)]
   changes = each("abcd", "dabc")
   expect mixed(rules, [1, 1, 1, 1, 1], [2, 2, 2, 2, 2], changes, 1) == ([2, 2, 2, 1, 1], "")
 }
@@ -140,6 +136,6 @@ test "1,024 tries settle 11 linked changes, and not always 12" {
   running = List.filled(size + 1, 1)
   requested = List.filled(size + 1, 2)
   (values, undecided) =
-    mixed([rule(all_fields, are_equal)], running, requested, all_fields[..size], 1024)
+    mixed([rule(all_fields, are_all_equal)], running, requested, all_fields[..size], 1024)
   expect values == running and undecided.is_empty() == (size == 11)
 }

@@ -1,4 +1,4 @@
-fn is_ascending(values: [Int]) -> Bool { values.is_sorted() }
+import ./tests/helpers { are_all_equal, fit_in_first, is_ascending, numbered }
 
 const at_start: Map<Text, Int> = Map.of_pairs([
   ("log_level", 1),
@@ -124,12 +124,10 @@ test "a change that the search gave up on says so" {
 
 fn is_at_most_double(values: [Int]) -> Bool { values[0] <= 2 * values[1] }
 
-fn are_equal(values: [Int]) -> Bool { values.all(value => value == values[0]) }
-
 test "changes that only fit together don't wait for a clash that they have no part in" {
   // README.md suggests a lower limit for speed, and the default is 1,024.
   (count, limit) = each((2, 1), (20, 16), (1025, default_search_limit))
-  replicas = List.filled_by(count, number => "replica {number}")
+  replicas = numbered("replica ", 1, count)
   var schema = server_schema(), running = copy at_start
   var wanted = edited([("pool", 50), ("max_workers", 40)])
   for name in replicas {
@@ -139,7 +137,7 @@ test "changes that only fit together don't wait for a clash that they have no pa
   }
 
   for at in 1..count {
-    schema.add_constraint("in step", replicas[at - 1..=at], are_equal)
+    schema.add_constraint("in step", replicas[at - 1..=at], are_all_equal)
   }
 
   var settings = Settings.new(schema, running, limit)
@@ -147,12 +145,10 @@ test "changes that only fit together don't wait for a clash that they have no pa
   expect plan.changed == replicas and plan.pending.keys() == ["pool", "max_workers"]
 }
 
-fn fit_in_first(values: [Int]) -> Bool { values[1..].sum() <= values[0] }
-
 // A test may only take so many steps. This needs a small part of them, unless every tier that's
 // still undecided is searched in full again each time that one is ruled out.
 test "a chain of held changes that share a budget is decided in good time" {
-  tiers = List.filled_by(200, number => "tier {number}")
+  tiers = numbered("tier ", 1, 200)
   var schema = Schema<Int>.new()
   for name in tiers { schema.add_immediate(name) }
   for name in ["top", "memory"] { schema.add_fixed(name, ["cache"]) }

@@ -1,4 +1,4 @@
-fn is_ascending(values: [Int]) -> Bool { values.is_sorted() }
+import ./tests/helpers { is_ascending }
 
 fn pool_schema() -> Schema<Int> {
   var schema = Schema<Int>.new()

@@ -1,6 +1,5 @@
 import random
-
-fn allow_all(_values: [Int]) -> Bool { true }
+import ./tests/helpers { allow_all }
 
 fn Trail.suspects(self) -> List<Size> {
   var positions = List<Size>(), place = Place {}

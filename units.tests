@@ -1,17 +1,13 @@
 import ./schema { Schema }
-
-fn allow_all(_values: [Int]) -> Bool { true }
+import ./tests/helpers { allow_all, declare }
 
 // A field is named after its components, which are digits, so "0 2" needs 0 and 2, and "x" is
 // immediate. All are pending, apart from one called "settled".
 fn groups_for(fields: [Text], constraints: [List<Text>], spared: [Text]) -> List<Group> {
   var declared = Schema<Int>.new()
   for name in fields {
-    if name[0].is_digit() {
-      declared.add_fixed(name, name.words().map(word => "{word}"))
-    } else {
-      declared.add_immediate(name)
-    }
+    components = name.words().map(word => "{word}").filter(word => word[0].is_digit())
+    declare(edit declared, name, components)
   }
 
   for names in constraints { declared.add_constraint("link", names, allow_all) }

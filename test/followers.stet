@@ -2,6 +2,7 @@
 // Every field goes from 1 to 2. Each follower takes a whole search, so these take minutes if a try
 // pays for the constraints that it doesn't come to.
 import reconfig { Schema, Settings }
+import /tests/helpers { are_all_equal, at_most, numbered }
 
 type Shape =
   // cap is declared first, and is at most hard.
@@ -13,9 +14,7 @@ type Shape =
   // Each follower has a second constraint, which is far from its first.
   | doubled
 
-fn at_most(values: [Int]) -> Bool { values[0] <= values[1] }
-fn are_equal(values: [Int]) -> Bool { values[0] == values[1] }
-fn fit_in_last(values: [Int]) -> Bool { values[0] + values[1] <= 2 * values[2] }
+fn average_at_most_last(values: [Int]) -> Bool { values[0] + values[1] <= 2 * values[2] }
 
 fn schema_of(shape: Shape, names: [Text], followers: [Text]) -> Schema<Int> {
   var schema = Schema<Int>.new()
@@ -23,10 +22,13 @@ fn schema_of(shape: Shape, names: [Text], followers: [Text]) -> Schema<Int> {
     if name == "hard" { schema.add_fixed(name, ["db"]) } else { schema.add_immediate(name) }
   }
 
-  for name in followers { schema.add_constraint("follows", [name, "cap"], are_equal) }
+  for name in followers {
+    schema.add_constraint("follows", [name, "cap"], are_all_equal)
+  }
+
   match shape {
     :plain | :late => schema.add_constraint("held", ["cap", "hard"], at_most)
-    :shared_room => schema.add_constraint("held", ["cap", "other", "hard"], fit_in_last)
+    :shared_room => schema.add_constraint("held", ["cap", "other", "hard"], average_at_most_last)
     :doubled => {
       for name in followers { schema.add_constraint("under", [name, "cap"], at_most) }
       schema.add_constraint("held", ["cap", "hard"], at_most)
@@ -37,7 +39,7 @@ fn schema_of(shape: Shape, names: [Text], followers: [Text]) -> Schema<Int> {
 }
 
 fn passes(shape: Shape) -> Bool {
-  followers = List.filled_by(10_000, at => "v{at + 1}")
+  followers = numbered("v", 1, 10_000)
   names = match shape {
     :plain | :doubled => ["cap", "hard"] + followers
     :late => followers + ["cap", "hard"]

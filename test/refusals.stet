@@ -1,8 +1,7 @@
 // Times two refusals that have a problem for each of 10,000 fields, and checks their lists. Each
 // field has a constraint of its own that it's at most `cap`. To time another size, give it.
 import reconfig { Problem, Schema, Settings }
-
-fn at_most(values: [Int]) -> Bool { values[0] <= values[1] }
+import /tests/helpers { at_most, numbered }
 
 fn settings_of(names: [Text]) -> Settings<Int> {
   var schema = Schema<Int>.new()
@@ -36,7 +35,7 @@ fn refuses(edit settings: Settings<Int>, values: Map<Text, Int>, expected: [Prob
 }
 
 fn passes(size: Size) -> Bool {
-  names = List.filled_by(size, at => "v{at + 1}")
+  names = numbered("v", 1, size)
   var settings = settings_of(names)
   var lowered = copy settings.running
   lowered["cap"] = 0

@@ -2,6 +2,7 @@
 // one fixed field, and every field goes from 1 to 2. To time one shape at another size, give its
 // name and the number of components.
 import reconfig { Schema, Settings }
+import /tests/helpers { are_all_equal, at_most, numbered }
 
 // `together` is how many neighboring fields have to be equal, and so how large a stage is.
 table Shape | together: Int? | is_chained: Bool {
@@ -17,16 +18,13 @@ table Shape | together: Int? | is_chained: Bool {
   lockstep  | none           | false
 }
 
-fn at_most(values: [Int]) -> Bool { values[0] <= values[1] }
-fn are_equal(values: [Int]) -> Bool { values[0] == values[1] }
-
 fn settings_of(shape: Shape, size: Size) -> Settings<Int> {
-  names = List.filled_by(size, number => "field {number}")
+  names = numbered("field ", 1, size)
   var schema = Schema<Int>.new()
   for at, name in names { schema.add_fixed(name, ["component {at}"]) }
   for at in 1..size {
     if at % (shape.together else size) != 0 {
-      schema.add_constraint(names[at], [names[at - 1], names[at]], are_equal)
+      schema.add_constraint(names[at], [names[at - 1], names[at]], are_all_equal)
     } else if shape.is_chained {
       schema.add_constraint(names[at], [names[at - 1], names[at]], at_most)
     }

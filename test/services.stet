@@ -1,13 +1,8 @@
 // Times schedules for ten services, c0 to c9, in which all 1,023 sets of them have to be tried.
 import reconfig { Schedule, Schema, Settings, Stage }
+import /tests/helpers { are_all_equal, declare, fit_in_first, numbered }
 
-fn are_equal(values: [Int]) -> Bool { values.all(value => value == values[0]) }
 fn are_positive(values: [Int]) -> Bool { values.all(value => value > 0) }
-fn fit_in_first(values: [Int]) -> Bool { values[1..].sum() <= values[0] }
-
-fn numbered(prefix: Str, first: Int, last: Int) -> List<Text> {
-  List.filled_by(last - first + 1, at => "{prefix}{first + at}")
-}
 
 type Server {
   schema: Schema<Int> = Schema<Int>.new(),
@@ -17,11 +12,7 @@ type Server {
 
 // An immediate field has no components.
 fn Server.add(edit self, name: Str, components: [Text], from: Int = 1, to: Int = 2) {
-  if components.is_empty() {
-    @schema.add_immediate(name)
-  } else {
-    @schema.add_fixed(name, components)
-  }
+  declare(edit @schema, name, components)
 
   @running[name] = from
   @requested[name] = to
@@ -59,7 +50,7 @@ fn unrelated_budget_passes() -> Bool {
   for name in v { server.add(name, []) }
   server.add_budget("cap", v, room: 50)
   server.deal(tls)
-  server.schema.add_constraint("tls", tls, are_equal)
+  server.schema.add_constraint("tls", tls, are_all_equal)
   server.schedules("beside a budget", ["db"], Schedule {
     stages: [Stage { components: services, fields: tls }],
     waiting: v[50..] + ["cap"],
@@ -85,7 +76,7 @@ fn shared_budget_passes(ready: Size) -> Bool {
 fn lockstep_passes() -> Bool {
   var server = Server {}
   server.deal(v)
-  server.schema.add_constraint("equal", v, are_equal)
+  server.schema.add_constraint("equal", v, are_all_equal)
   server.schedules("all equal", [], Schedule {
     stages: [Stage { components: services, fields: v }],
     waiting: [],
@@ -119,7 +110,7 @@ fn blocked(obstacle: Obstacle) -> Server {
   for name in immediate { server.add(name, []) }
   server.deal(fixed)
   if obstacle is not :rivals { server.add_budget("shared cap", immediate + fixed, room: 0) }
-  if obstacle is :lockstep_in_budget { server.schema.add_constraint("equal", fixed, are_equal) }
+  if obstacle is :lockstep_in_budget { server.schema.add_constraint("equal", fixed, are_all_equal) }
   if obstacle is :rivals {
     server.schema.add_constraint("link", fixed, are_positive)
     server.deal(numbered("slots", 1, 50))

@@ -1,6 +1,7 @@
 // Times one large request on each shape of schema, and checks how much of it takes effect. Every
 // field goes from 1 to 2, including the fixed one, `limit`.
 import reconfig { Schema, Settings }
+import /tests/helpers { are_all_equal, is_ascending, numbered }
 
 // `size` is the number of immediate fields, and `applied` is how many of them can change.
 table Shape | size: Int | applied: Int {
@@ -13,9 +14,6 @@ table Shape | size: Int | applied: Int {
   // The fields share one budget, which has room for half of the changes.
   budget    | 100       | 50
 }
-
-fn is_ascending(values: [Int]) -> Bool { values.is_sorted() }
-fn are_equal(values: [Int]) -> Bool { values[0] == values[1] }
 
 // The first value is `limit`. The budget is 1.5 for each field, and rises to 3.
 fn fit_budget(values: [Int]) -> Bool { 2 * values[1..].sum() <= 3 * values[0] * (values.size - 1) }
@@ -35,7 +33,7 @@ fn schema_of(shape: Shape, names: [Text]) -> Schema<Int> {
       schema.add_constraint(name, [name, names.get(at + 1) else "limit"], is_ascending)
     }
     :lockstep => for at in 1..names.size {
-      schema.add_constraint(names[at], [names[at - 1], names[at]], are_equal)
+      schema.add_constraint(names[at], [names[at - 1], names[at]], are_all_equal)
     }
     :budget => schema.add_constraint("budget", ["limit"] + names, fit_budget)
   }
@@ -49,7 +47,7 @@ fn all_set_to(names: [Text], value: Int) -> Map<Text, Int> {
 
 fn main() -> u8 {
   for shape in Shape.all {
-    names = List.filled_by(shape.size, number => "field {number}")
+    names = numbered("field ", 1, shape.size)
     var settings = Settings.new(schema_of(shape, names), all_set_to(names, 1))
     start = Clock.monotonic()
     plan = settings.request(all_set_to(names, 2))

@@ -1,6 +1,7 @@
 // Times calls whose values are large. No constraint looks at more than their sizes.
 import random
 import reconfig { Schema, Settings }
+import /tests/helpers { numbered }
 
 type Value = number(Int) | hosts(List<Text>)
 
@@ -12,9 +13,8 @@ fn Value.amount(self) -> Int {
 }
 
 fn hosts(count: Size) -> Value { :hosts(List.filled_by(count, at => "host-{at}.example.com")) }
-fn numbered(count: Size) -> List<Text> { List.filled_by(count, at => "v{at + 1}") }
 
-fn fit_in_first(values: [Value]) -> Bool {
+fn amounts_fit_in_first(values: [Value]) -> Bool {
   values[1..].sum(value => value.amount()) <= values[0].amount()
 }
 
@@ -27,11 +27,11 @@ fn is_quick(what: Str, start: MonotonicTime) -> Bool {
 
 // 50 blocklists grow from 10,000 names to 11,000, and there's room for half of them to.
 fn blocklists_pass() -> Bool {
-  lists = numbered(50)
+  lists = numbered("v", 1, 50)
   var schema = Schema<Value>.new()
   for name in lists { schema.add_immediate(name) }
   schema.add_fixed("cap", ["firewall"])
-  schema.add_constraint("budget", ["cap"] + lists, fit_in_first)
+  schema.add_constraint("budget", ["cap"] + lists, amounts_fit_in_first)
 
   var running = Map.of(lists, name => (name, hosts(10_000)))
   var requested = Map.of(lists, name => (name, hosts(11_000)))
@@ -60,7 +60,7 @@ fn is_lifted_or_near_zero(values: [Padded], slack: Int) -> Bool {
 // pairs.
 fn answers(seed: Int, bulk: List<Text>) -> List<List<Text>> {
   var rng = random.new(seed), schema = Schema<Padded>.new()
-  names = numbered(30)
+  names = numbered("v", 1, 30)
   for name in names[..27] { schema.add_immediate(name) }
   for name in names[27..] + ["lifted"] { schema.add_fixed(name, [name]) }
   for width in [rng.between(1, 4), rng.between(1, 4), 30, 60] {
@@ -81,7 +81,7 @@ fn answers(seed: Int, bulk: List<Text>) -> List<List<Text>> {
 fn padding_passes(seed: Int) -> Bool {
   expected = answers(seed, [])
   start = Clock.monotonic()
-  answers(seed, numbered(10_000)) == expected and is_quick("padded values", start)
+  answers(seed, numbered("v", 1, 10_000)) == expected and is_quick("padded values", start)
 }
 
 fn have_one_amount(values: [Value]) -> Bool {
@@ -90,7 +90,7 @@ fn have_one_amount(values: [Value]) -> Bool {
 
 // Ten services have to change their 100 lists together, so all 1,023 sets of them are tried.
 fn services_pass() -> Bool {
-  lists = numbered(100)
+  lists = numbered("v", 1, 100)
   var schema = Schema<Value>.new()
   for at, name in lists { schema.add_fixed(name, ["c{at % 10}"]) }
   schema.add_constraint("one size", lists, have_one_amount)

@@ -4,6 +4,7 @@
 
 import random
 import reconfig { Invalid, Plan, Problem, Reason, Schema, Settings }
+import ./helpers { declare, row }
 
 const names: List<Text> = ["a", "b", "c", "d", "e", "f", "g"]
 const component_sets: List<List<Text>> = [["front"], ["back"], ["front", "back"]]
@@ -18,14 +19,8 @@ pub data World {
   valid: List<Map<Text, Int>>,
 }
 
-pub fn row(values: [Int]) -> Int {
-  var number = 0
-  for value in values { number = number * 3 + value }
-  number
-}
-
 fn Rule.permits(self, values: Map<Text, Int>) -> Bool {
-  @permitted[row(@fields.map(name => values[name]))]
+  @permitted[row(@fields.map(name => values[name]), base: 3)]
 }
 
 fn trusting_test(arguments: [Int], rule: Rule, relied_on: [Rule]) -> Bool {
@@ -62,7 +57,10 @@ fn random_world(edit rng: random.Rng, layout: Layout) -> World {
   for number in 0..rng.below(7) {
     fields = random_fields(edit rng, layout, rules)
     var permitted = List.filled_by(3.pow(fields.size), _ => rng.chance(0.5))
-    for values in valid { permitted[row(fields.map(name => values[name]))] = true }
+    for values in valid {
+      permitted[row(fields.map(name => values[name]), base: 3)] = true
+    }
+
     rules.push(Rule { name: "rule {number}", fields, permitted })
   }
 
@@ -71,9 +69,7 @@ fn random_world(edit rng: random.Rng, layout: Layout) -> World {
 
 pub fn World.schema(self) -> Schema<Int> {
   var schema = Schema<Int>.new()
-  for name, owners in @owners {
-    if owners.is_empty() { schema.add_immediate(name) } else { schema.add_fixed(name, owners) }
-  }
+  for name, owners in @owners { declare(edit schema, name, owners) }
 
   for at, rule in @rules {
     schema.add_constraint(rule.name, rule.fields, trusting_test(_, rule, @relied_on(at)))

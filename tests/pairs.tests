@@ -2,22 +2,16 @@
 
 import random
 import reconfig { Invalid, Schema, Settings, default_search_limit }
+import ./helpers { at_most, declare, is_lifted_or_unchanged, numbered }
 
-fn at_most(values: [Int]) -> Bool { values[0] <= values[1] }
 fn average_100(values: [Int]) -> Bool { values.sum() == 100 * values.size }
 
-fn weights(count: Size) -> List<Text> { List.filled_by(count, at => "w{at + 1}") }
+fn weights(count: Size) -> List<Text> { numbered("w", 1, count) }
 
 // The weights are immediate, unless they're given components.
 fn balancer(count: Size, components: [Text], limit: Int = default_search_limit) -> Settings<Int> {
   var schema = Schema<Int>.new()
-  for name in weights(count) {
-    if components.is_empty() {
-      schema.add_immediate(name)
-    } else {
-      schema.add_fixed(name, components)
-    }
-  }
+  for name in weights(count) { declare(edit schema, name, components) }
 
   schema.add_fixed("cap", ["proxy"])
   schema.add_constraint("total", weights(count), average_100)
@@ -125,19 +119,17 @@ test "of two partners that would do, the one that was declared first is applied"
   expect changed_by([1, 1, -1], []) == ["w1", "w3"]
 }
 
-fn is_lifted_or_unmoved(values: [Int]) -> Bool { values[0] == 1 or values[1] == 0 }
-
 // A schedule relies on this, since it tries a set of components without the unlinked changes.
 test "a change that isn't linked to a group has no bearing on which of its pairs are tried" {
   set_time_limit(120s)
   var schema = Schema<Int>.new()
-  blocked = List.filled_by(10, at => "blocked {at}")
+  blocked = numbered("blocked ", 1, 10)
   names = weights(41) + blocked + ["log_level"]
   for name in names { schema.add_immediate(name) }
   schema.add_fixed("lifted", ["server"])
 
   // w41's second search rules it out, which leaves 40. It stays undecided if the log level changes.
-  schema.add_constraint("stuck", ["lifted", "w41"] + blocked, is_lifted_or_unmoved)
+  schema.add_constraint("stuck", ["lifted", "w41"] + blocked, is_lifted_or_unchanged)
   schema.add_constraint("blocked", ["lifted"] + blocked, is_lifted_or_balanced)
   schema.add_constraint("total", ["lifted"] + weights(41).reversed(), is_lifted_or_balanced)
 

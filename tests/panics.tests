@@ -4,22 +4,14 @@
 import reconfig { Plan, Schema, Settings }
 import sim
 import tasks
-
-fn at_most(values: [Int]) -> Bool { values[0] <= values[1] }
+import ./helpers { at_most, named }
 
 fn panic_at(values: [Int], fatal: [Int]) -> Bool {
   if values == fatal { panic("the constraint can't handle these values") }
   true
 }
 
-fn named(values: [Int]) -> Map<Text, Int> {
-  Map.of_pairs([
-    ("log_level", values[0]),
-    ("port", values[1]),
-    ("workers", values[2]),
-    ("pool", values[3]),
-  ])
-}
+const names: List<Text> = ["log_level", "port", "workers", "pool"]
 
 // Every field starts at 1. One constraint panics at the `fatal` values, and allows all others.
 fn server(take fatal: List<Int>) -> Settings<Int> {
@@ -32,7 +24,7 @@ fn server(take fatal: List<Int>) -> Settings<Int> {
 
   // This lists the log level only so that it takes a search to apply it.
   schema.add_constraint("workers <= pool", ["workers", "pool", "log_level"], at_most)
-  Settings.new(schema, named([1, 1, 1, 1]))
+  Settings.new(schema, named(names, [1, 1, 1, 1]))
 }
 
 type Call = request(List<Int>) | restart(Text)
@@ -42,7 +34,7 @@ fn try_call(edit settings: Settings<Int>, call: Call) -> Plan<Int>? {
   (next, plan) = tasks.isolated(() => {
     var draft = copy settings
     plan = match call {
-      :request(values) => draft.request(named(values))
+      :request(values) => draft.request(named(names, values))
       :restart(component) => draft.restart([component])
     }
 
@@ -65,16 +57,16 @@ test "a request in which a constraint panics isn't accepted, and the next one wo
   before = copy settings
 
   expect try_call(edit settings, :request([3, 3, 3, 3])) is none
-  expect settings == before and settings.requested == named([2, 2, 1, 1])
+  expect settings == before and settings.requested == named(names, [2, 2, 1, 1])
 
-  expect try_call(edit settings, :request([4, 2, 4, 4]))?.running == named([4, 1, 1, 1])
-  expect settings.restart_all().running == named([4, 2, 4, 4])
+  expect try_call(edit settings, :request([4, 2, 4, 4]))?.running == named(names, [4, 1, 1, 1])
+  expect settings.restart_all().running == named(names, [4, 2, 4, 4])
 }
 
 test "a constraint is tested even if the request has another problem, so it can panic there" {
   sim.allow_panics(1)
   settings = server([3, 3, 3, 3])
-  var values = named([3, 3, 3, 3])
+  var values = named(names, [3, 3, 3, 3])
   values["prot"] = 3
   expect tasks.isolated(() => {
     var draft = copy settings
@@ -85,22 +77,22 @@ test "a constraint is tested even if the request has another problem, so it can 
 test "a restart in which a constraint panics loses nothing, and a full restart still works" {
   sim.allow_panics(1)
   var settings = server(each([2, 2, 2, 1], [2, 2, 1, 1]))
-  _ = settings.request(named([2, 2, 2, 2]))
+  _ = settings.request(named(names, [2, 2, 2, 2]))
   before = copy settings
 
   expect try_call(edit settings, :restart("http")) is none
   expect settings == before and settings.restarts() == ["http", "database"]
-  expect settings.restart_all().running == named([2, 2, 2, 2])
+  expect settings.restart_all().running == named(names, [2, 2, 2, 2])
 }
 
 test "a schedule in which a constraint panics changes nothing" {
   sim.allow_panics(1)
   var settings = server(each([2, 2, 2, 1], [2, 2, 1, 1]))
-  _ = settings.request(named([2, 2, 2, 2]))
+  _ = settings.request(named(names, [2, 2, 2, 2]))
   before = copy settings
 
   expect tasks.isolated(() => settings.schedule()) fails tasks.StopReport { .. }
-  expect settings == before and settings.restart_all().running == named([2, 2, 2, 2])
+  expect settings == before and settings.restart_all().running == named(names, [2, 2, 2, 2])
 }
 
 test "a server doesn't start if a constraint panics at its first values" {

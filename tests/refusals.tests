@@ -1,19 +1,15 @@
 // Examples of refusals, as a program that imports the package sees them.
 
 import reconfig { Invalid, Problem, Schema, Settings }
+import ./helpers { at_most, named }
 
 const names: List<Text> = ["timeout", "workers", "pool", "connections", "port"]
 
 fn is_port(values: [F64]) -> Bool { 1.0 <= values[0] <= 65_535.0 }
-fn at_most(values: [F64]) -> Bool { values[0] <= values[1] }
 
 fn nan() -> F64 { 0.0 / 0.0 }
 
-fn named(values: [Int]) -> Map<Text, F64> {
-  var by_name = Map<Text, F64>()
-  for at, value in values { by_name[names[at]] = F64(value) }
-  by_name
-}
+fn floats(values: [Int]) -> Map<Text, F64> { named(names, values.map(value => F64(value))) }
 
 fn server_schema() -> Schema<F64> {
   var schema = Schema<F64>.new()
@@ -28,7 +24,7 @@ fn server_schema() -> Schema<F64> {
   schema
 }
 
-fn server() -> Settings<F64> { Settings.new(server_schema(), named([30, 50, 90, 100, 80])) }
+fn server() -> Settings<F64> { Settings.new(server_schema(), floats([30, 50, 90, 100, 80])) }
 
 // Checking the values, starting from them and requesting them all have to give this list.
 fn expect_problems(values: Map<Text, F64>, expected: List<Problem>) {
@@ -75,17 +71,17 @@ test "unknown fields and NaNs are listed together, in the order that they were g
 
 test "a program can show why its request was refused" {
   var settings = server()
-  expect settings.request(named([30, 50, 90, 100, 0])) fails Invalid(refusal)
+  expect settings.request(floats([30, 50, 90, 100, 0])) fails Invalid(refusal)
     and "{refusal}" == "the settings break a constraint: port range"
 
-  var misspelled = named([30, 50, 90, 100])
+  var misspelled = floats([30, 50, 90, 100])
   misspelled["prot"] = 80.0
   expect settings.request(misspelled) fails Invalid(refusal)
     and "{refusal}" == "there is no setting called prot; the setting port is missing"
 }
 
 test "every broken constraint is listed, in declared order" {
-  expect_problems(named([10, 500, 400, 300, 80_800]), [
+  expect_problems(floats([10, 500, 400, 300, 80_800]), [
     :breaks("port range"),
     :breaks("pool fits"),
     :breaks("workers fit"),
@@ -127,8 +123,8 @@ test "a constraint that reads a NaN isn't listed, and the others still are" {
 
 test "a refusal leaves what's pending, and its schedule, as they were" {
   var settings = server()
-  plan = settings.request(named([30, 200, 250, 300, 80]))
-  expect settings.request(named([10, 500, 400, 300, 80_800])) fails Invalid { problems: [_, _, _] }
+  plan = settings.request(floats([30, 200, 250, 300, 80]))
+  expect settings.request(floats([10, 500, 400, 300, 80_800])) fails Invalid { problems: [_, _, _] }
 
   expect settings.running["timeout"] == 30.0 and settings.pending == plan.pending
   expect settings.pending.keys() == ["workers", "pool", "connections"]
@@ -139,7 +135,7 @@ test "a refusal leaves what's pending, and its schedule, as they were" {
 test "two constraints that share a name get an entry each" {
   var schema = server_schema()
   schema.add_constraint("port range", ["timeout"], is_port)
-  expect schema.validate(named([0, 50, 90, 100, 0])) fails Invalid {
+  expect schema.validate(floats([0, 50, 90, 100, 0])) fails Invalid {
     problems: [:breaks("port range"), :breaks("port range")],
   }
 }

@@ -1,28 +1,20 @@
 // A constraint relies on each earlier one that reads only fields that it reads too.
 
 import reconfig { Invalid, Schema, Settings }
+import ./helpers { at_most, declare, named }
 
 fn is_less(values: [Int]) -> Bool { values[0] < values[1] }
-fn at_most(values: [Int]) -> Bool { values[0] <= values[1] }
 fn is_five_more(values: [Int]) -> Bool { values[0] - values[1] >= 5 }
 
 // This divides by zero if high equals low.
 fn is_gentle(values: [Int]) -> Bool { values is [ramp, high, low] and ramp / (high - low) <= 10 }
 
-fn named(values: [Int]) -> Map<Text, Int> {
-  var by_name = Map<Text, Int>()
-  for at, value in values { by_name[["low", "high", "ramp", "pool"][at]] = value }
-  by_name
-}
+const names: List<Text> = ["low", "high", "ramp", "pool"]
 
 // `low` is immediate, unless it's given components.
-fn ramp_schema(take low_components: List<Text> = []) -> Schema<Int> {
+fn ramp_schema(low_components: [Text] = []) -> Schema<Int> {
   var schema = Schema<Int>.new()
-  if low_components.is_empty() {
-    schema.add_immediate("low")
-  } else {
-    schema.add_fixed("low", low_components)
-  }
+  declare(edit schema, "low", low_components)
 
   schema.add_fixed("high", ["cache"])
   schema.add_immediate("ramp")
@@ -32,8 +24,8 @@ fn ramp_schema(take low_components: List<Text> = []) -> Schema<Int> {
 }
 
 test "a test isn't run on a mixture that breaks a constraint that it relies on" {
-  var settings = Settings.new(ramp_schema(), named([10, 20, 50]))
-  plan = settings.request(named([20, 40, 100]))
+  var settings = Settings.new(ramp_schema(), named(names, [10, 20, 50]))
+  plan = settings.request(named(names, [20, 40, 100]))
   expect plan.changed == ["ramp"] and plan.pending["low"].reason == :clashes(["order"])
   expect plan.pending["high"].reason == :needs_restart(["cache"])
   expect settings.restart(["cache"]).changed == ["low", "high"] and settings.pending.is_empty()
@@ -43,14 +35,14 @@ test "a reason still names the broken constraints that rely on no broken one" {
   var schema = ramp_schema()
   schema.add_fixed("pool", ["cache"])
   schema.add_constraint("room", ["low", "pool"], at_most)
-  var settings = Settings.new(schema, named([10, 20, 50, 15]))
-  plan = settings.request(named([20, 40, 100, 30]))
+  var settings = Settings.new(schema, named(names, [10, 20, 50, 15]))
+  plan = settings.request(named(names, [20, 40, 100, 30]))
   expect plan.changed == ["ramp"] and plan.pending["low"].reason == :clashes(["order", "room"])
 }
 
 test "a restart doesn't run a test on such a mixture either" {
-  var settings = Settings.new(ramp_schema(["reader"]), named([10, 20, 50]))
-  expect settings.request(named([20, 40, 100])).changed == ["ramp"]
+  var settings = Settings.new(ramp_schema(["reader"]), named(names, [10, 20, 50]))
+  expect settings.request(named(names, [20, 40, 100])).changed == ["ramp"]
   plan = settings.restart(["reader"])
   expect plan.changed.is_empty() and plan.pending["low"].reason == :clashes(["order"])
   expect settings.restart(["cache"]).changed == ["high"]
@@ -58,23 +50,23 @@ test "a restart doesn't run a test on such a mixture either" {
 }
 
 test "a refusal names the constraint that's relied on" {
-  expect Settings.new(ramp_schema(), named([20, 20, 50])) fails Invalid {
+  expect Settings.new(ramp_schema(), named(names, [20, 20, 50])) fails Invalid {
     problems: [:breaks("order")],
   }
 
-  var settings = Settings.new(ramp_schema(), named([10, 20, 50]))
-  expect settings.request(named([20, 20, 50])) fails Invalid { problems: [:breaks("order")] }
+  var settings = Settings.new(ramp_schema(), named(names, [10, 20, 50]))
+  expect settings.request(named(names, [20, 20, 50])) fails Invalid { problems: [:breaks("order")] }
 }
 
 test "a refusal goes on past a constraint that relies on a broken one" {
   var schema = ramp_schema()
   schema.add_fixed("pool", ["cache"])
   schema.add_constraint("room", ["low", "pool"], at_most)
-  expect schema.validate(named([20, 20, 50, 15])) fails Invalid {
+  expect schema.validate(named(names, [20, 20, 50, 15])) fails Invalid {
     problems: [:breaks("order"), :breaks("room")],
   }
 
-  expect schema.validate(named([20, 20, 50])) fails Invalid {
+  expect schema.validate(named(names, [20, 20, 50])) fails Invalid {
     problems: [:missing("pool"), :breaks("order")],
   }
 }
@@ -88,7 +80,7 @@ test "every later constraint relies on one that reads no field" {
     schema.add_constraint("later", each([], ["ramp"]), is_never_met)
   }
 
-  expect schema.validate(named([20, 20, 50])) fails Invalid {
+  expect schema.validate(named(names, [20, 20, 50])) fails Invalid {
     problems: [:breaks("order"), :breaks("licensed")],
   }
 }
@@ -112,6 +104,6 @@ test "of two constraints on the same fields, the later relies on the earlier" {
     }
   }
 
-  var settings = Settings.new(schema, named([10, 20]))
-  expect settings.request(named([low, 40])).pending["low"].reason == :clashes([broken])
+  var settings = Settings.new(schema, named(names, [10, 20]))
+  expect settings.request(named(names, [low, 40])).pending["low"].reason == :clashes([broken])
 }

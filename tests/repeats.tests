@@ -3,8 +3,8 @@
 
 import random
 import reconfig { Plan, Schema, Settings }
+import ./helpers { at_most, named, numbered }
 
-fn at_most(values: [Int]) -> Bool { values[0] <= values[1] }
 fn average_10(values: [Int]) -> Bool { values.sum() == 10 * values.size }
 
 type Repeat = request | restart
@@ -26,15 +26,14 @@ fn repeated(edit settings: Settings<Int>, schema: Schema<Int>, repeat: Repeat) -
 
 // Every weight runs at 10 and `cap` at 15, and these weights are requested with a cap of 100.
 fn reweighted(weights: [Int]) -> (Schema<Int>, Settings<Int>) {
-  names = List.filled_by(weights.size, at => "w{at + 1}")
+  names = numbered("w", 1, weights.size)
   var schema = Schema<Int>.new()
   for name in names { schema.add_immediate(name) }
   schema.add_fixed("cap", ["db"])
   schema.add_constraint("total", names, average_10)
   for name in names { schema.add_constraint("capped", [name, "cap"], at_most) }
 
-  var running = Map.of(names, name => (name, 10)), requested = Map<Text, Int>()
-  for at, name in names { requested[name] = weights[at] }
+  var running = Map.of(names, name => (name, 10)), requested = named(names, weights)
   running["cap"] = 15
   requested["cap"] = 100
 
@@ -64,18 +63,15 @@ test "it applies no others, whatever the weights" {
   for repeat in Repeat.all { _ = repeated(edit settings, schema, repeat) }
 }
 
-fn sizes(timeout: Int, workers: Int, connections: Int) -> Map<Text, Int> {
-  Map.of_pairs([("timeout", timeout), ("workers", workers), ("connections", connections)])
-}
-
 test "with nothing undecided, it changes nothing" {
   var schema = Schema<Int>.new()
   schema.add_immediate("timeout")
   schema.add_immediate("workers")
   schema.add_fixed("connections", ["db"])
   schema.add_constraint("room", ["workers", "connections"], at_most)
-  var settings = Settings.new(schema, sizes(30, 4, 8))
-  expect settings.request(sizes(10, 16, 32)).changed == ["timeout"]
+  names: List<Text> = ["timeout", "workers", "connections"]
+  var settings = Settings.new(schema, named(names, [30, 4, 8]))
+  expect settings.request(named(names, [10, 16, 32])).changed == ["timeout"]
 
   for repeat in Repeat.all {
     plan = repeated(edit settings, schema, repeat)

@@ -1,15 +1,11 @@
 // Examples of restarts that come too early, name odd components or are rolled back.
 
 import reconfig { Schedule, Schema, Settings }
+import ./helpers { at_most, named }
 
-fn at_most(values: [Int]) -> Bool { values[0] <= values[1] }
-
-fn sizes(pool: Int, connections: Int, workers: Int) -> Map<Text, Int> {
-  Map.of_pairs([("pool", pool), ("connections", connections), ("workers", workers)])
-}
-
-const small: Map<Text, Int> = sizes(90, 100, 50)
-const large: Map<Text, Int> = sizes(250, 300, 200)
+const names: List<Text> = ["pool", "connections", "workers"]
+const small: Map<Text, Int> = named(names, [90, 100, 50])
+const large: Map<Text, Int> = named(names, [250, 300, 200])
 
 // The small sizes are running, and all of the large ones are pending.
 fn growing() -> Settings<Int> {
@@ -21,7 +17,7 @@ fn growing() -> Settings<Int> {
   schema.add_constraint("workers fit", ["workers", "pool"], at_most)
 
   var settings = Settings.new(schema, small)
-  expect settings.request(large).pending.keys() == ["pool", "connections", "workers"]
+  expect settings.request(large).pending.keys() == names
   settings
 }
 
@@ -53,7 +49,7 @@ test "rolling back after a restart takes another restart" {
   var settings = growing()
   _ = settings.restart(["db"])
   plan = settings.request(small)
-  expect plan.changed.is_empty() and plan.running == sizes(90, 300, 50)
+  expect plan.changed.is_empty() and plan.running == named(names, [90, 300, 50])
   expect plan.pending.keys() == ["connections"] and plan.pending["connections"].value == 100
   expect shown(settings.schedule()) == ["restart db to apply: connections"]
 }
@@ -63,6 +59,6 @@ test "a restart may list no component, one that has no field, or one twice" {
   expect settings.restart([]).changed.is_empty() and settings == growing()
 
   plan = settings.restart(["db", "mail", "db"])
-  expect plan.changed == ["connections"] and plan.running == sizes(90, 300, 50)
+  expect plan.changed == ["connections"] and plan.running == named(names, [90, 300, 50])
   expect plan.restarts == ["pooler"]
 }

@@ -3,12 +3,13 @@
 
 import random
 import reconfig { Schedule, Settings, Stage }
-import ./model { Rule, World, row }
+import ./model { Rule, World }
+import ./helpers { numbered, row }
 
 // Most worlds are large, and most fields have their own component, so some groups pass 10 units.
 fn random_world(edit rng: random.Rng) -> World {
   count = max(rng.between(2, 17), rng.between(2, 17))
-  names = List.filled_by(count, at => "v{at}")
+  names = numbered("v", 0, count - 1)
   var owners = Map<Text, List<Text>>(), rules = List<Rule>()
   for at, name in names {
     owners[name] = match rng.below(10) {
@@ -24,7 +25,10 @@ fn random_world(edit rng: random.Rng) -> World {
   for number in 0..rng.below(2 * count) {
     fields = List.filled_by(rng.between(2, 4), _ => names[rng.below(count)])
     var permitted = List.filled_by(3.pow(fields.size), _ => rng.chance(leniency))
-    for values in valid { permitted[row(fields.map(name => values[name]))] = true }
+    for values in valid {
+      permitted[row(fields.map(name => values[name]), base: 3)] = true
+    }
+
     rules.push(Rule { name: "rule {number}", fields, permitted })
   }
 

@@ -1,6 +1,7 @@
 // Examples of schedules. schedule_model.tests checks those of random schemas.
 
 import reconfig { Schedule, Schema, Settings, Stage }
+import ./helpers { are_all_equal, declare, is_ascending, named, numbered }
 
 // A field's name and its components. An immediate field has none.
 type Field = (Text, List<Text>)
@@ -11,16 +12,10 @@ type Rule = (Relation, List<Text>)
 
 fn relates(values: [Int], relation: Relation) -> Bool {
   match relation {
-    :ascending => values.is_sorted()
-    :equal => values.all(value => value == values[0])
+    :ascending => is_ascending(values)
+    :equal => are_all_equal(values)
     :within_ten => values.sum() <= 10
   }
-}
-
-fn named(fields: [Field], values: [Int]) -> Map<Text, Int> {
-  var by_name = Map<Text, Int>()
-  for at, (name, _) in fields { by_name[name] = values[at] }
-  by_name
 }
 
 fn reloaded(
@@ -31,17 +26,12 @@ fn reloaded(
   search_limit: Int = reconfig.default_search_limit,
 ) -> Settings<Int> {
   var schema = Schema<Int>.new()
-  for (name, components) in fields {
-    if components.is_empty() {
-      schema.add_immediate(name)
-    } else {
-      schema.add_fixed(name, components)
-    }
-  }
+  for (name, components) in fields { declare(edit schema, name, components) }
 
-  for (relation, names) in rules { schema.add_constraint("rule", names, relates(_, relation)) }
-  var settings = Settings.new(schema, named(fields, running), search_limit)
-  _ = settings.request(named(fields, requested))
+  for (relation, related) in rules { schema.add_constraint("rule", related, relates(_, relation)) }
+  names = fields.map(field => field.0)
+  var settings = Settings.new(schema, named(names, running), search_limit)
+  _ = settings.request(named(names, requested))
   settings
 }
 
@@ -85,7 +75,7 @@ test "the database restarts before the pooler on the way up, and after it on the
     expect settings.restart(next.components).changed == next.fields
   }
 
-  expect settings.request(named(pooler_fields, [90, 100, 50, 80])).changed == ["workers"]
+  expect settings.request(before.running).changed == ["workers"]
   expect settings.schedule() == complete([
     stage(["pooler"], ["pool"]),
     stage(["db"], ["connections"]),
@@ -185,10 +175,6 @@ test "a stage lists the undecided changes that it applies, even if they aren't l
     stage(["listener"], ["port", "reads", "writes"]),
     stage(["app"], ["logs", "heap"]),
   ])
-}
-
-fn numbered(prefix: Str, first: Int, last: Int) -> List<Text> {
-  List.filled_by(last - first + 1, at => "{prefix}{first + at}")
 }
 
 // The field v1 needs the component c1, and so on.

@@ -3,26 +3,21 @@
 
 import random
 import reconfig { Schema, Settings }
+import ./helpers { is_lifted_or_unchanged, numbered, row }
 
 // The fields are numbered in the order that they're declared, and each is asked to go from 0 to 1.
 // `permitted` has a row for each number that a rule's fields spell in binary. Row 0 is always true.
 data Rule { fields: List<Size>, permitted: List<Bool> }
 
-fn row(bits: [Int]) -> Int {
-  var number = 0
-  for bit in bits { number = number * 2 + bit }
-  number
+fn Rule.permits(self, bits: [Int]) -> Bool {
+  @permitted[row(@fields.map(field => bits[field]), base: 2)]
 }
-
-fn Rule.permits(self, bits: [Int]) -> Bool { @permitted[row(@fields.map(field => bits[field]))] }
 
 // Every constraint also reads a fixed field first. Changing that lifts them all, so the request is
 // valid.
 fn is_lifted_or_permitted(values: [Int], permitted: [Bool]) -> Bool {
-  values[0] == 1 or permitted[row(values[1..])]
+  values[0] == 1 or permitted[row(values[1..], base: 2)]
 }
-
-fn is_lifted_or_unchanged(values: [Int]) -> Bool { values[0] == 1 or values[1] == 0 }
 
 // When changes are `tangled`, a constraint that always clashes reads them, so each needs a search.
 type Start = plain | tangled
@@ -35,7 +30,7 @@ fn outcome(
   start: Start,
   limit: Int = reconfig.default_search_limit,
 ) -> Outcome {
-  names = List.filled_by(size, field => "{field}")
+  names = numbered("", 0, size - 1)
   var schema = Schema<Int>.new()
   for name in names { schema.add_immediate(name) }
   schema.add_fixed("lifted", ["server"])
