@@ -3,6 +3,7 @@
 // pays for the constraints that it doesn't come to.
 import reconfig { Schema, Settings }
 import /tests/helpers { are_all_equal, at_most, numbered }
+import ./timing { check, timed }
 
 type Shape =
   // cap is declared first, and is at most hard.
@@ -38,7 +39,7 @@ fn schema_of(shape: Shape, names: [Text], followers: [Text]) -> Schema<Int> {
   schema
 }
 
-fn passes(shape: Shape) -> Bool {
+fn time_shape(shape: Shape) {
   followers = numbered("v", 1, 10_000)
   names = match shape {
     :plain | :doubled => ["cap", "hard"] + followers
@@ -47,22 +48,14 @@ fn passes(shape: Shape) -> Bool {
   }
 
   var settings = Settings.new(schema_of(shape, names, followers), Map.of(names, name => (name, 1)))
-  start = Clock.monotonic()
-  plan = settings.request(Map.of(names, name => (name, 2)))
-  restarted = settings.restart(["db"])
-  took = Clock.monotonic() - start
-  Console.print("{shape.name}: {followers.size} followers in {took}")
-  if took > 10s {
-    Log.line("that has to take under 10 seconds")
-    return false
-  }
+  (plan, restarted) = timed("{shape.name}, {followers.size} followers", limit: 10s, () => {
+    (settings.request(Map.of(names, name => (name, 2))), settings.restart(["db"]))
+  })
 
-  plan.changed.is_empty()
-    and plan.pending.keys() == names
-    and plan.restarts == ["db"]
-    and restarted.changed == names
+  check(plan.changed.is_empty() and plan.pending.keys() == names and plan.restarts == ["db"])
+  check(restarted.changed == names)
 }
 
-fn main() -> u8 {
-  if Shape.all.all(shape => passes(shape)) { 0 } else { 1 }
+fn main() {
+  for shape in Shape.all { time_shape(shape) }
 }

@@ -2,6 +2,7 @@
 // field has a constraint of its own that it's at most `cap`. To time another size, give it.
 import reconfig { Problem, Schema, Settings }
 import /tests/helpers { at_most, numbered }
+import ./timing { check, timed }
 
 fn settings_of(names: [Text]) -> Settings<Int> {
   var schema = Schema<Int>.new()
@@ -14,44 +15,42 @@ fn settings_of(names: [Text]) -> Settings<Int> {
   Settings.new(schema, Map.of(["cap"] + names, name => (name, 1)))
 }
 
-fn refuses(edit settings: Settings<Int>, values: Map<Text, Int>, expected: [Problem]) -> Bool {
-  start = Clock.monotonic()
+// Returns the problems with a request and their text, or none if it's accepted.
+fn refuse(edit settings: Settings<Int>, values: Map<Text, Int>) -> (List<Problem>, Text)? {
   _ = settings.request(values) catch refusal {
     text = "{refusal}"
-    took = Clock.monotonic() - start
-    Console.print(
-      "{refusal.problems.size} problems in {took}, starting with: {refusal.problems[0]}"
-    )
-
-    if expected.size <= 10_000 and took > 1s {
-      Log.line("10,000 problems have to be listed within a second")
-      return false
-    }
-
-    return refusal.problems == expected and text.count("; ") == expected.size - 1
+    return (refusal.problems, text)
   }
 
-  false
+  none
 }
 
-fn passes(size: Size) -> Bool {
+fn time_refusal(edit settings: Settings<Int>, values: Map<Text, Int>, expected: [Problem]) {
+  what = "{expected.size} problems, such as that {expected[0]}"
+  limit: Duration? = if expected.size <= 10_000 { 1s } else { none }
+  (problems, text) =
+    timed(what, limit, () => refuse(edit settings, values)) else fail timing.Failure.wrong_answer
+  check(problems == expected and text.count("; ") == expected.size - 1)
+}
+
+fn time_refusals(size: Size) {
   names = numbered("v", 1, size)
   var settings = settings_of(names)
   var lowered = copy settings.running
   lowered["cap"] = 0
-  refuses(edit settings, lowered, names.map(_ => Problem.breaks("under cap")))
-    and refuses(edit settings, Map.of_pairs([("cap", 0)]), names.map(name => Problem.missing(name)))
+  time_refusal(edit settings, lowered, names.map(_ => Problem.breaks("under cap")))
+  time_refusal(edit settings, Map.of_pairs([("cap", 0)]), names.map(name => Problem.missing(name)))
 }
 
 fn main() -> u8 {
-  passed = match Env.args() {
-    [] => passes(10_000)
-    [number] if number.to_int() is some(size) => passes(size)
+  match Env.args() {
+    [] => time_refusals(10_000)
+    [number] if number.to_int() is some(size) => time_refusals(size)
     else => {
       Log.line("usage: refusals [FIELDS]")
-      false
+      return 1
     }
   }
 
-  if passed { 0 } else { 1 }
+  0
 }

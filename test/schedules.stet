@@ -3,6 +3,7 @@
 // name and the number of components.
 import reconfig { Schema, Settings }
 import /tests/helpers { are_all_equal, at_most, numbered }
+import ./timing { check, timed }
 
 // `together` is how many neighboring fields have to be equal, and so how large a stage is.
 table Shape | together: Int? | is_chained: Bool {
@@ -35,31 +36,24 @@ fn settings_of(shape: Shape, size: Size) -> Settings<Int> {
   settings
 }
 
-fn passes(shape: Shape, size: Size) -> Bool {
+fn time_shape(shape: Shape, size: Size) {
   settings = settings_of(shape, size)
-  start = Clock.monotonic()
-  schedule = settings.schedule()
-  took = Clock.monotonic() - start
-  Console.print("{shape.name}: {size} components in {schedule.stages.size} stages, in {took}")
-
-  if shape is :chain and size == 100 and took > 1s {
-    Log.line("a chain of 100 has to be scheduled within a second")
-    return false
-  }
-
-  schedule.waiting.is_empty() and schedule.stages.size == size.ceil_div(shape.together else size)
+  limit: Duration? = if shape is :chain and size == 100 { 1s } else { none }
+  schedule = timed("{shape.name}, {size} components", limit, () => settings.schedule())
+  check(schedule.waiting.is_empty())
+  check(schedule.stages.size == size.ceil_div(shape.together else size))
 }
 
 fn main() -> u8 {
-  passed = match Env.args() {
-    [] => Shape.all.all(shape => passes(shape, 100))
+  match Env.args() {
+    [] => for shape in Shape.all { time_shape(shape, 100) }
     [name, number] if Shape.from_name("{name}") is some(shape) and number.to_int() is some(size) =>
-      passes(shape, size)
+      time_shape(shape, size)
     else => {
       Log.line("usage: schedules [SHAPE COMPONENTS]")
-      false
+      return 1
     }
   }
 
-  if passed { 0 } else { 1 }
+  0
 }

@@ -1,6 +1,7 @@
 // Times schedules for ten services, c0 to c9, in which all 1,023 sets of them have to be tried.
 import reconfig { Schedule, Schema, Settings, Stage }
 import /tests/helpers { are_all_equal, declare, fit_in_first, numbered }
+import ./timing { check, timed }
 
 fn are_positive(values: [Int]) -> Bool { values.all(value => value > 0) }
 
@@ -29,29 +30,23 @@ fn Server.add_budget(edit self, cap: Str, names: [Text], room: Int) {
   @schema.add_constraint("budget", [cap] + names, fit_in_first)
 }
 
-fn Server.schedules(self, what: Str, spared: [Text], expected: Schedule) -> Bool {
+fn Server.time_schedule(self, what: Str, spared: [Text], expected: Schedule) {
   var settings = Settings.new(@schema, @running)
   _ = settings.request(@requested)
-  start = Clock.monotonic()
-  schedule = settings.schedule(spared)
-  took = Clock.monotonic() - start
-  Console.print("{what}: {took}")
-  if took > 10s { Log.line("that has to take under 10 seconds") }
-  if schedule != expected { Log.line("the schedule is wrong: {schedule}") }
-  took <= 10s and schedule == expected
+  check(timed(what, limit: 10s, () => settings.schedule(spared)) == expected)
 }
 
 const services: List<Text> = numbered("c", 0, 9)
 const v: List<Text> = numbered("v", 1, 100)
 
-fn unrelated_budget_passes() -> Bool {
+fn time_unrelated_budget() {
   tls = numbered("tls", 0, 9)
   var server = Server {}
   for name in v { server.add(name, []) }
   server.add_budget("cap", v, room: 50)
   server.deal(tls)
   server.schema.add_constraint("tls", tls, are_all_equal)
-  server.schedules("beside a budget", ["db"], Schedule {
+  server.time_schedule("beside a budget", ["db"], Schedule {
     stages: [Stage { components: services, fields: tls }],
     waiting: v[50..] + ["cap"],
   })
@@ -63,21 +58,21 @@ fn dealt(names: [Text], first: Int, last: Int) -> List<Text> {
 }
 
 // There's room for the changes of `ready` services.
-fn shared_budget_passes(ready: Size) -> Bool {
+fn time_shared_budget(ready: Size) {
   var server = Server {}
   server.deal(v)
   server.add_budget("cap", v, room: 10 * ready)
-  server.schedules("a budget with room for {ready}", ["db"], Schedule {
+  server.time_schedule("a budget with room for {ready}", ["db"], Schedule {
     stages: List.filled_by(ready, at => Stage { components: ["c{at}"], fields: dealt(v, at, at) }),
     waiting: dealt(v, ready, 9) + ["cap"],
   })
 }
 
-fn lockstep_passes() -> Bool {
+fn time_lockstep() {
   var server = Server {}
   server.deal(v)
   server.schema.add_constraint("equal", v, are_all_equal)
-  server.schedules("all equal", [], Schedule {
+  server.time_schedule("all equal", [], Schedule {
     stages: [Stage { components: services, fields: v }],
     waiting: [],
   })
@@ -123,17 +118,16 @@ fn blocked(obstacle: Obstacle) -> Server {
   server
 }
 
-fn obstacle_passes(obstacle: Obstacle) -> Bool {
+fn time_obstacle(obstacle: Obstacle) {
   server = blocked(obstacle)
   waiting = server.running.keys().filter(name => not v[..50].has(name))
-  server.schedules(obstacle.name, ["db"], Schedule { stages: [], waiting })
+  server.time_schedule(obstacle.name, ["db"], Schedule { stages: [], waiting })
 }
 
-fn main() -> u8 {
-  passed = unrelated_budget_passes()
-    and shared_budget_passes(0)
-    and shared_budget_passes(5)
-    and lockstep_passes()
-    and Obstacle.all.all(obstacle => obstacle_passes(obstacle))
-  if passed { 0 } else { 1 }
+fn main() {
+  time_unrelated_budget()
+  time_shared_budget(0)
+  time_shared_budget(5)
+  time_lockstep()
+  for obstacle in Obstacle.all { time_obstacle(obstacle) }
 }

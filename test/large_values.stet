@@ -2,6 +2,7 @@
 import random
 import reconfig { Schema, Settings }
 import /tests/helpers { numbered }
+import ./timing { check, timed }
 
 type Value = number(Int) | hosts(List<Text>)
 
@@ -18,15 +19,8 @@ fn amounts_fit_in_first(values: [Value]) -> Bool {
   values[1..].sum(value => value.amount()) <= values[0].amount()
 }
 
-fn is_quick(what: Str, start: MonotonicTime) -> Bool {
-  took = Clock.monotonic() - start
-  Console.print("{what}: {took}")
-  if took > 10s { Log.line("that has to take under 10 seconds") }
-  took <= 10s
-}
-
 // 50 blocklists grow from 10,000 names to 11,000, and there's room for half of them to.
-fn blocklists_pass() -> Bool {
+fn time_blocklists() {
   lists = numbered("v", 1, 50)
   var schema = Schema<Value>.new()
   for name in lists { schema.add_immediate(name) }
@@ -39,12 +33,9 @@ fn blocklists_pass() -> Bool {
   requested["cap"] = :number(1_000_000)
 
   var settings = Settings.new(schema, running)
-  start = Clock.monotonic()
-  plan = settings.request(requested)
-  is_quick("blocklists", start)
-    and plan.changed == lists[..25]
-    and plan.pending.keys() == lists[25..] + ["cap"]
-    and plan.restarts == ["firewall"]
+  plan = timed("blocklists", limit: 10s, () => settings.request(requested))
+  check(plan.changed == lists[..25] and plan.pending.keys() == lists[25..] + ["cap"])
+  check(plan.restarts == ["firewall"])
 }
 
 // `bulk` is the same in every value, so it all has to be read to copy a value or to compare two.
@@ -78,10 +69,10 @@ fn answers(seed: Int, bulk: List<Text>) -> List<List<Text>> {
 }
 
 // Paying for the bulk on each try would take minutes.
-fn padding_passes(seed: Int) -> Bool {
+fn time_padding(seed: Int) {
   expected = answers(seed, [])
-  start = Clock.monotonic()
-  answers(seed, numbered("v", 1, 10_000)) == expected and is_quick("padded values", start)
+  bulk = numbered("v", 1, 10_000)
+  check(timed("padded values", limit: 10s, () => answers(seed, bulk)) == expected)
 }
 
 fn have_one_amount(values: [Value]) -> Bool {
@@ -89,7 +80,7 @@ fn have_one_amount(values: [Value]) -> Bool {
 }
 
 // Ten services have to change their 100 lists together, so all 1,023 sets of them are tried.
-fn services_pass() -> Bool {
+fn time_services() {
   lists = numbered("v", 1, 100)
   var schema = Schema<Value>.new()
   for at, name in lists { schema.add_fixed(name, ["c{at % 10}"]) }
@@ -97,12 +88,12 @@ fn services_pass() -> Bool {
 
   var settings = Settings.new(schema, Map.of(lists, name => (name, hosts(10_000))))
   _ = settings.request(Map.of(lists, name => (name, hosts(11_000))))
-  start = Clock.monotonic()
-  schedule = settings.schedule()
-  is_quick("services", start) and schedule.stages is [stage] and stage.fields == lists
+  schedule = timed("services", limit: 10s, () => settings.schedule())
+  check(schedule.stages is [stage] and stage.fields == lists)
 }
 
-fn main() -> u8 {
-  passed = blocklists_pass() and [1, 2, 3, 4].all(seed => padding_passes(seed)) and services_pass()
-  if passed { 0 } else { 1 }
+fn main() {
+  time_blocklists()
+  for seed in 1..=4 { time_padding(seed) }
+  time_services()
 }

@@ -2,6 +2,7 @@
 // field goes from 1 to 2, including the fixed one, `limit`.
 import reconfig { Schema, Settings }
 import /tests/helpers { are_all_equal, is_ascending, numbered }
+import ./timing { check, timed }
 
 // `size` is the number of immediate fields, and `applied` is how many of them can change.
 table Shape | size: Int | applied: Int {
@@ -45,19 +46,12 @@ fn all_set_to(names: [Text], value: Int) -> Map<Text, Int> {
   Map.of(names + ["limit", "held"], name => (name, value))
 }
 
-fn main() -> u8 {
+fn main() {
   for shape in Shape.all {
     names = numbered("field ", 1, shape.size)
     var settings = Settings.new(schema_of(shape, names), all_set_to(names, 1))
-    start = Clock.monotonic()
-    plan = settings.request(all_set_to(names, 2))
-    Console.print("{shape.name}: {shape.size} fields in {Clock.monotonic() - start}")
-
-    if plan.changed.size != shape.applied {
-      Log.line("{plan.changed.size} fields changed, and not {shape.applied}")
-      return 1
-    }
+    what = "{shape.name}, {shape.size} fields"
+    plan = timed(what, limit: none, () => settings.request(all_set_to(names, 2)))
+    check(plan.changed.size == shape.applied)
   }
-
-  0
 }
