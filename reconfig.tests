@@ -1,4 +1,4 @@
-import ./tests/helpers { are_all_equal, fit_in_first, is_ascending, numbered }
+import ./tests/helpers { are_all_equal, fit_in_first, is_ascending, named, numbered }
 
 const at_start: Map<Text, Int> = Map.of_pairs([
   ("log_level", 1),
@@ -233,4 +233,19 @@ test "floats can be settings, and 0.0 is the same value as -0.0" {
   var settings = Settings.new(schema, running)
   expect settings.request(Map.of_pairs([("sample_rate", 0.5)])).restarts == ["tracer"]
   expect settings.request(Map.of_pairs([("sample_rate", -0.0)])).pending.is_empty()
+}
+
+fn have_one_sign(values: [F64]) -> Bool { (1.0 / values[0] < 0.0) == (values[1] < 0.0) }
+
+test "a test that tells 0.0 from -0.0 can leave a change waiting with no restart listed" {
+  names: List<Text> = ["offset", "gain"]
+  var schema = Schema<F64>.new()
+  schema.add_fixed("offset", ["mixer"])
+  schema.add_immediate("gain")
+  schema.add_constraint("one sign", names, have_one_sign)
+
+  var settings = Settings.new(schema, named(names, [0.0, 1.0]))
+  plan = settings.request(named(names, [-0.0, -1.0]))
+  expect plan.pending.keys() == ["gain"] and plan.restarts.is_empty()
+  expect settings.restart_all().changed == ["gain"]
 }
