@@ -62,8 +62,12 @@ internal fn avoid_clashes<Value: Owned + Copy + Equal>(changes: [Text], edit dra
       if disturbed.has(position) or draft.holds(position) { continue }
 
       spec before = draft.values
+      spec were_applied = applied
       names = draft.schema.constraints[position].field_names
       take_back(names, edit draft, edit applied, edit disturbed)
+
+      // Taking changes back applies no new one.
+      prove every name in applied { were_applied.has(name) }
       prove every name in names { is_same(draft.values, draft.running, name) }
       proof same_verdict(draft.schema.constraints[position], draft.running)
       prove draft.schema.constraints[position].is_met(draft.values)

@@ -166,6 +166,13 @@ proof fn Search.has_no_pair_left(self, changes: [Text]) {
     if @draft.schema.separates(group, changes) { @draft.schema.separates(group, @open.keys()) }
   }
 
+  // A change that's been ruled out clashes with any other.
+  prove every name in changes {
+    @open.has(name)
+      or is_same(@draft.values, @draft.requested, name)
+      or every other in changes { @pair_clashes(name, other) and @pair_clashes(other, name) }
+  }
+
   prove every name in changes {
     if @has_tried_pairs(name) {
       @is_crowded(name)
