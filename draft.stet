@@ -124,6 +124,8 @@ internal fn Draft.holds(edit self, position: Size) -> Bool {
   constraint = @schema.constraints[position]
   arguments = @arguments.values[..constraint.field_names.size]
   prove every name in constraint.field_names { @values.has(name) }
+
+  // These are the very arguments that `is_met` gives the test.
   prove identical(arguments, constraint.field_names.map(name => @values[name])[..])
   constraint.run(arguments)
 }

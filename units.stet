@@ -123,11 +123,7 @@ fn set_aside(pending: [Field], listed: Set<Text>, is_kept: [Bool]) -> (List<Fiel
   claim every position in result.1 { is_obstacle(position, pending, listed, is_kept) }
 
   var linking = List<Field>(), obstacles = List<Size>()
-  for done, field in pending {
-    invariant every other in linking { pending.has(other) }
-    invariant is_kept.has(false) or every other in pending[..done] { linking.has(other) }
-    invariant every position in obstacles { is_obstacle(position, pending, listed, is_kept) }
-
+  for field in pending {
     if numbers_of(field.components, listed).all(at => is_kept[at]) {
       linking.push(field)
     } else {
@@ -161,10 +157,6 @@ fn sets_of(constraints: [Size], listed: Set<Text>, take links: UnionFind) -> Set
       links.smallest_in_set(member) == (old links).smallest_in_set(member)
     }
 
-    invariant every set in sets {
-      any other in constraints { set == (old links).smallest_in_set(listed.size + other) }
-    }
-
     sets.add(links.find(listed.size + position))
   }
 
@@ -187,7 +179,6 @@ fn join_all(lists: [List<Size>]) -> UnionFind {
     invariant joins_only(lists, sets)
 
     for at, member in members {
-      invariant every earlier in lists[..done] { are_together(earlier, sets) }
       invariant are_together(members[..at], sets) and joins_only(lists, sets)
 
       _ = sets.union(members[0], member)

@@ -59,15 +59,6 @@ proof fn Search.upsets_no_more(self, trying: Search<Value>, after: Map<Text, Val
   prove every group: List<Text> {
     if @cannot_upset(group) and not group.has(name) { trying.cannot_upset(group) }
   }
-
-  prove every group: List<Text> {
-    if @cannot_upset(group) and not group.has(name) and trying.only_mends(after) {
-      every other in group { is_same(after, @draft.values, other) }
-    }
-  } by {
-    unfold trying.only_mends(after)
-    prove every other in group { is_same(after, trying.draft.values, other) }
-  }
 }
 
 // A broken constraint reads no group that the search can't upset, so none of those has its field.
@@ -76,10 +67,6 @@ proof fn Search.switches_to_mend(self, after: Map<Text, Value>, broken: Size, na
   require @draft.schema.constraints[broken].field_names.has(name)
   require not @draft.schema.constraints[broken].is_met(@draft.values)
   claim if @only_makes_room(after, name) { @only_mends(after) }
-
-  prove every group: List<Text> {
-    if @cannot_upset(group) { meets_readers(@draft.schema, group, @draft.values) }
-  }
 
   prove every group: List<Text> {
     if @cannot_upset(group) { not group.has(name) }

@@ -85,21 +85,6 @@ spec fn Search.has_closed(self, done: Progress) -> Bool {
       and every name in constraint.field_names[..done.closed] { not @open.has(name) })
 }
 
-// Switching a field makes suspects of its readers, and clears no others.
-proof fn suspects_readers<Value: Owned + Copy + Equal>(
-  schema: Schema<Value>,
-  switched: [Text],
-  from: Place,
-  name: Str,
-) {
-  require from.step < switched.size
-  claim every position, constraint in schema.constraints {
-    if is_suspect(schema, switched, from, position) or constraint.field_names.has(name) {
-      is_suspect(schema, switched + [name], from, position)
-    }
-  }
-}
-
 // From the start of a trail, every reader of its fields is a suspect.
 proof fn suspects_all_readers<Value: Owned + Copy + Equal>(
   schema: Schema<Value>,
@@ -165,9 +150,6 @@ proof fn passes_suspects_on<Value: Owned + Copy + Equal>(
   claim every position, constraint in schema.constraints {
     constraint.is_met(after.values) or is_suspect(schema, after.switched(), broken.next, position)
   }
-
-  suspects_readers(schema, before.switched(), broken.next, name)
-  breaks_only_readers(schema, before.values, after.values, name)
 }
 
 // If a mixture switches `name` and none of the fields left out, the next search looks for it.

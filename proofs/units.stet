@@ -66,8 +66,11 @@ proof fn Group.has_no_independent_part(
       }
     }
   } by {
+    // Whatever the links join, the independent set keeps together.
     prove is_finer(links, wider)
     prove wider.smallest_in_set(subset[0]) == wider.smallest_in_set(set)
+
+    // So it has the whole group.
     prove every at in @components { subset.has(at) }
     pigeonhole(@components, at => at, subset)
     prove every position in obstacles {
